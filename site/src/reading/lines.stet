@@ -1,0 +1,71 @@
+// What the three readers share: the lines of a pasted text, and what there is to say about them.
+import csv
+import unicode
+
+// Lines are numbered from 1, as the clerk sees them.
+pub data Line { number: Size, text: Text }
+
+// A line that's `unread` plays no part in the record, so it has to be mended or set aside. A `note`
+// only tells the clerk how a line was taken.
+pub type Severity = unread | note
+
+pub data Finding { line: Size, severity: Severity, message: Text }
+
+// A reader fails with this to say why it can't use a line.
+pub data Unreadable { reason: Text }
+
+pub fn Line.unread(self, message: Str) -> Finding {
+  Finding { line: @number, severity: :unread, message }
+}
+
+pub fn Line.note(self, message: Str) -> Finding {
+  Finding { line: @number, severity: :note, message }
+}
+
+const aside_mark = "# "
+
+// Returns the lines that aren't blank or set aside.
+pub fn lines_of(text: Str) -> List<Line> {
+  var lines = List<Line>()
+  for index, line in text.lines() {
+    // Spreadsheets put a no-break space before AM and PM.
+    plain = line.replace("\u{a0}", " ").replace("\u{202f}", " ").replace("\u{feff}", "")
+    if plain.starts_with(aside_mark) or unicode.words(plain).is_empty() { continue }
+    lines.push(Line { number: index + 1, text: plain })
+  }
+
+  lines
+}
+
+// Marks lines so that they're no longer read. They stay in the text, where the clerk can see them.
+pub fn set_aside(text: Str, numbers: [Size]) -> Text {
+  var marked = ""
+  for index, line in text.split_inclusive('\n') {
+    if numbers.has(index + 1) and not line.starts_with(aside_mark) { marked.add(aside_mark) }
+    marked.add(line)
+  }
+
+  marked
+}
+
+pub fn count_set_aside(text: Str) -> Int {
+  text.lines().count(line => line.starts_with(aside_mark))
+}
+
+// Cells that come from a spreadsheet have tabs between them, and may then hold commas.
+pub fn separator_of(line: Str) -> csv.Separator {
+  if line.has('\t') { '\t' } else if line.has('|') { '|' } else { ',' }
+}
+
+pub fn cells_of(line: Str, separator: csv.Separator) -> List<Text> {
+  // A quote only opens a cell if it comes straight after the separator.
+  tight = line.trim_chars(spaces).replace(", \"", ",\"")
+  repaired = csv.repair(tight, separator, csv.Leniency { quotes: :allow_bare })
+  rows = csv.rows(repaired, separator) catch _ {
+    fail Unreadable { reason: "The quotation marks on this line don't pair up." }
+  }
+
+  rows.flatten().map(cell => Text(cell.trim()))
+}
+
+const spaces = ascii_set(" ")
