@@ -1,0 +1,97 @@
+// Reads the times when cases were called, from lines such as "9:05-9:20, 26-CV-0113, Hale v.
+// Ortiz".
+import ../rules/clock { Second, Span, noon, time_text }
+import ../rules/court { Case, id_of }
+import ./lines { Finding, Line, Unreadable, lines_of }
+import ./stamp { Stamp, read_stamp }
+
+pub data Docket { cases: List<Case>, findings: List<Finding> }
+
+data Call { line: Line, start: Second, end: Second?, number: Text, title: Text }
+
+const separators = ascii_set(",|\t")
+const padding = ascii_set(",|\t -:\"")
+
+// A call with no end runs until the next one, and the last of the day until `log_end`.
+pub fn read_docket(text: Str, log_end: Second?) -> Docket {
+  var calls = List<Call>(), findings = List<Finding>()
+  for index, line in lines_of(text) {
+    is_heading = index == 0 and not line.text.bytes.any(byte => byte.is_digit())
+    if is_heading { continue }
+    calls.push(read_call(line)) catch e { findings.push(line.unread(e.reason)) }
+  }
+
+  calls.sort_by(call => call.start)
+  var cases = Map<Text, Case>()
+  for call in calls {
+    next_start = calls.first_where(other => other.start > call.start)?.start
+    end = call.end else (next_start else (log_end else call.start))
+    if end <= call.start {
+      findings.push(call.line.unread("This call needs an end time, since the log stops before it."))
+      continue
+    }
+
+    if next_start is some(next) and next < end {
+      findings.push(call.line.note("This runs past the next call, at {time_text(next)}."))
+    }
+
+    id = id_of(call.number)
+    edit case = cases.get_or_insert(id, Case { id, number: call.number, title: "", calls: [] })
+    case.calls.push(Span { start: call.start, end })
+    if case.title.is_empty() { case.title = call.title }
+  }
+
+  Docket { cases: cases.values(), findings: findings.sorted_by(finding => finding.line) }
+}
+
+fn read_call(line: Line) -> Call {
+  (first, after_start) = read_stamp(line.text)
+    else fail Unreadable { reason: "Begin with the time, as in “9:05-9:20, 26-CV-0113”." }
+  var start = first.time, end: Second? = none, rest = after_start
+  if read_stamp(without_dash(after_start)) is some((last, after_end)) {
+    (start, end, rest) = (start_of_range(first, last), last.time, after_end)
+    if last.time <= start {
+      fail Unreadable { reason: "This call has to end after it starts." }
+    }
+  }
+
+  (number, title) = split_number(without_dash(rest))
+  if id_of(number).is_empty() {
+    fail Unreadable { reason: "Put the case number after the time." }
+  }
+
+  if number.has(':') {
+    fail Unreadable { reason: "“{number}” isn't a time or a case number." }
+  }
+
+  Call { line, start, end, number, title }
+}
+
+fn without_dash(text: Str) -> Str {
+  bare = text.trim_start_chars(padding).trim_prefix("–").trim_prefix("—").trim_prefix("to ")
+  bare.trim_start_chars(padding)
+}
+
+// In "7:00-7:30 PM", both times are in the evening.
+fn start_of_range(first: Stamp, last: Stamp) -> Second {
+  if not first.says_am_or_pm and last.says_am_or_pm and first.time + noon < last.time {
+    first.time + noon
+  } else {
+    first.time
+  }
+}
+
+// A number such as "2026 CV 113" needs a comma after it. Otherwise it's the first word.
+fn split_number(text: Str) -> (Str, Str) {
+  (cell, after_cell) = text.cut_in(separators)
+  ends_in_digit = cell.trim_chars(padding).bytes.last()?.is_digit() else false
+  (number, title) = if after_cell is not none and ends_in_digit {
+    (cell, after_cell)
+  } else {
+    text.cut_in(word_ends)
+  }
+
+  (number.trim_chars(padding), without_dash(title else "").trim_end_chars(padding))
+}
+
+const word_ends = ascii_set(",|\t ")

@@ -1,0 +1,44 @@
+import ./docket { read_docket }
+
+fn roster_of(text: Str) -> Roster {
+  read_roster(text, read_docket("9:00 A-1\n9:10 B-2", 36_000).cases)
+}
+
+fn outline(text: Str) -> List<Text> {
+  roster_of(text).people.map(person => {
+    roles = person.roles.map(role => "{role.title}@{role.case_id else "all"}")
+    "{person.name}|{roles.join(" ")}|{person.aliases.join("+")}"
+  })
+}
+
+fn findings(text: Str) -> List<Text> {
+  roster_of(text).findings.map(it => "{it.line} {it.severity.name}: {it.message}")
+}
+
+test "a person has a role, cases and other names" {
+  text = each(
+    "Bo Li, Counsel, A-1; B-2, 555-0100; Bobby",
+    "Bo Li, Counsel, a 1, B-2, 555-0100, Bobby",
+    "Name\tRole\tCases\nBo Li\tCounsel\tA-1, B-2\t555-0100\tBobby",
+  )
+
+  expect outline(text) == ["Bo Li|Counsel@a 1 Counsel@b 2|555-0100+Bobby"]
+  expect findings(text).is_empty()
+}
+
+expect outline(`"Li, Bo", Judge, All`) == ["Li, Bo|Judge@all|"]
+
+test "a name that's listed twice is one person, and the clerk is told" {
+  text = "Bo Li, Plaintiff, A-1\nbo  li, Witness, B-2, Bobby"
+  expect outline(text) == ["Bo Li|Plaintiff@a 1 Witness@b 2|Bobby"]
+  expect findings(text)
+    == ["2 note: bo  li is listed above too. If these are two people, give them different names."]
+}
+
+test "a missing name, a missing case and an unknown case are reported" {
+  expect findings(", Judge\nAnn Roe\nBo Li, Witness, C-3") == [
+    "1 unread: Begin with the person's name.",
+    "2 note: With no case, Ann Roe is expected at them all.",
+    "3 note: “C-3” isn't among the cases that were called.",
+  ]
+}
