@@ -1,0 +1,135 @@
+// Reads what a line of the log says happened, as in "Maria's iPhone was moved to the waiting room".
+// The words are read from the end, since a screen name can be anything.
+import unicode
+
+pub type Action =
+  | joins
+  | joins_waiting_room
+  | is_admitted
+  | is_sent_to_wait
+  | leaves
+  | leaves_waiting_room
+  | is_renamed(to: Text)
+  | meeting_ends
+  | changes_nothing
+
+pub data Happening { name: Text, action: Action }
+
+type Verb = arrive | admit | move | leave | other
+
+// `waiting_room` is that room with no "to" or "from" before it.
+type Place = unsaid | waiting_room | to_waiting_room | from_waiting_room | to_hearing | from_hearing
+
+table action_for(verb: Verb, place: Place) -> Action? {
+  :other            | _                                   => :changes_nothing
+  :arrive or :admit | :waiting_room or :to_waiting_room   => :joins_waiting_room
+  :leave            | :waiting_room or :from_waiting_room => :leaves_waiting_room
+  :leave or :move   | :waiting_room or :to_waiting_room   => :is_sent_to_wait
+  :leave            | _                                   => :leaves
+  :arrive           | :unsaid or :to_hearing              => :joins
+  :admit            | :unsaid                             => :is_admitted
+  _                 | :to_hearing or :from_waiting_room   => :is_admitted
+  _                 | _                                   => none
+}
+
+table phrases_for(verb: Verb) -> Str {
+  :arrive => "joined,join,rejoined,entered,connected,reconnected,dialed in,called in"
+  :admit  => "admitted,admit"
+  :move   => "moved,sent,put,placed,returned"
+  :leave  => "left,leave,disconnected,dropped,removed,hung up,lost connection,timed out"
+  :other  => "muted,unmuted,raised hand,lowered hand,started video,stopped video"
+}
+
+const waiting_rooms = "waiting room,waiting-room,lobby"
+const hearings = "main room,main session,meeting,hearing,courtroom,call"
+const renamings = [" renamed to ", " changed name to ", " changed their name to "]
+const punctuation = ascii_set(" \t,;:|-\".")
+
+pub fn read_happening(text: Str) -> Happening? {
+  sentence = text.trim_chars(punctuation).trim_prefix("–").trim_prefix("—")
+  if about_the_meeting(sentence) is some(action) { return Happening { name: "", action } }
+  if read_renaming(sentence) is some(renaming) { return renaming }
+  if read_movement(sentence) is some(movement) { return movement }
+
+  // A reason may follow a leave, as in "left (network error)". After any other verb, what's in the
+  // brackets might be a room that isn't known here, so it can't be passed over.
+  (before_reason, some(_)) = sentence.cut_last('(') else return none
+  movement = try read_movement(before_reason)
+  if movement.action is :leaves | :leaves_waiting_room { movement } else { none }
+}
+
+fn about_the_meeting(sentence: Str) -> Action? {
+  var rest = sentence
+  if take_phrase(edit rest, "ended the meeting,meeting ended,hearing ended,meeting has ended") {
+    return :meeting_ends
+  }
+
+  is_aside = take_phrase(edit rest, "meeting started,recording started,recording stopped")
+  if is_aside { :changes_nothing } else { none }
+}
+
+fn read_renaming(sentence: Str) -> Happening? {
+  for phrase in renamings {
+    at = sentence.lower_ascii().find_bytes(phrase) else continue
+    new_name = name_in(sentence[at + phrase.size..])
+    name = name_in(sentence[..at])
+    if name.is_empty() or new_name.is_empty() { return none }
+    return Happening { name, action: :is_renamed(new_name) }
+  }
+
+  none
+}
+
+fn read_movement(sentence: Str) -> Happening? {
+  var rest = sentence
+  place = take_place(edit rest)
+  for verb in Verb.all {
+    if not take_phrase(edit rest, phrases_for(verb)) { continue }
+    name = name_in(rest)
+    return if name.is_empty() {
+      none
+    } else {
+      Happening { name, action: try action_for(verb, place) }
+    }
+  }
+
+  none
+}
+
+fn take_place(edit rest: Str) -> Place {
+  is_waiting_room = take_phrase(edit rest, waiting_rooms)
+  if not is_waiting_room and not take_phrase(edit rest, hearings) { return :unsaid }
+  _ = take_phrase(edit rest, "the")
+  if take_phrase(edit rest, "from,out of") {
+    return if is_waiting_room { :from_waiting_room } else { :from_hearing }
+  }
+
+  says_to = take_phrase(edit rest, "back to,back in,to,into,in")
+  if not is_waiting_room { return :to_hearing }
+  if says_to { :to_waiting_room } else { :waiting_room }
+}
+
+// If the text ends with one of the phrases, which have commas between them, this takes that off.
+fn take_phrase(edit rest: Str, phrases: Str) -> Bool {
+  text = rest.trim_end_chars(phrase_edges)
+  lower = text.lower_ascii()
+  for phrase in phrases.split(',') {
+    before = lower.strip_suffix(phrase) else continue
+    if before.bytes.last() is some(byte) and not phrase_edges.has(byte) { continue }
+    rest = text[..before.size]
+    return true
+  }
+
+  false
+}
+
+const phrase_edges = ascii_set(" \t,;:|\"()")
+
+fn name_in(text: Str) -> Text {
+  var rest = text
+  _ = take_phrase(edit rest, "has been,has,was,is")
+  name = unicode.words(rest.trim_chars(name_edges)).map(word => Text(word)).join(" ")
+  name.trim_suffix(" -").trim_suffix(" –").trim_suffix(" —")
+}
+
+const name_edges = ascii_set(" \t,;:|\"")

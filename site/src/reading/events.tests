@@ -1,0 +1,42 @@
+fn action_of(words: Str) -> Action? {
+  happening = try read_happening("Bo Li {words}")
+  expect happening.name == "Bo Li"
+  happening.action
+}
+
+expect action_of(each("joined", "has joined the meeting.", "- JOIN", "dialed in")) == :joins
+
+expect action_of(each("joined the waiting room", "joined (waiting room)", "admitted to the lobby"))
+  == :joins_waiting_room
+
+expect action_of(each("was admitted", "admitted from the lobby", "moved back to the main room"))
+  == :is_admitted
+
+expect action_of(each("was moved to the waiting room", "put in lobby", "removed to lobby"))
+  == :is_sent_to_wait
+
+expect action_of(each("left", "left the call (network error)", "was removed from the meeting"))
+  == :leaves
+
+expect action_of(each("left the waiting room", "removed from lobby")) == :leaves_waiting_room
+expect action_of("was renamed to Robert Li") == :is_renamed("Robert Li")
+expect action_of("was muted") == :changes_nothing
+
+test "what can't be placed isn't guessed at" {
+  expect action_of(each("moved", "joined (on hold)", "joined breakout 2", "waved", "")) is none
+  expect read_happening("joined") is none
+}
+
+test "a screen name keeps its own punctuation and words" {
+  name =
+    each("(555) 010-4477", "***-***-4477", "Left Bank, LLC", "Zoë’s iPad (2)", "Joined", "Al B.")
+  expect read_happening("- {name} joined") == Happening { name, action: :joins }
+  expect read_happening(",\"{name}\",left") == Happening { name, action: :leaves }
+}
+
+expect read_happening("Meeting ended")?.action == :meeting_ends
+
+test "no text makes the reader panic" (text: Text) {
+  _ = read_happening(text)
+  _ = read_happening("{text} renamed to {text} joined")
+}
