@@ -5,9 +5,10 @@ import unicode
 // Lines are numbered from 1, as the clerk sees them.
 pub data Line { number: Size, text: Text }
 
-// A line that's `unread` plays no part in the record, so it has to be mended or set aside. A `note`
-// only tells the clerk how a line was taken.
-pub type Severity = unread | note
+// A line that's `unread` plays no part in the record, so it has to be mended or set aside. One
+// that's `ambiguous` needs the clerk to say whether it's about a second device. A `note` only says
+// how a line was taken.
+pub type Severity = unread | ambiguous | note
 
 pub data Finding { line: Size, severity: Severity, message: Text }
 
@@ -20,6 +21,10 @@ pub fn Line.unread(self, message: Str) -> Finding {
 
 pub fn Line.note(self, message: Str) -> Finding {
   Finding { line: @number, severity: :note, message }
+}
+
+pub fn Line.ambiguous(self, message: Str) -> Finding {
+  Finding { line: @number, severity: :ambiguous, message }
 }
 
 const aside_mark = "# "

@@ -1,0 +1,96 @@
+import ./events { read_happening }
+
+// Plays lines such as "10 Bo joined", which begin with a number of seconds.
+fn played(script: Str) -> Replayed {
+  var events = List<Event>()
+  for index, step in script.split_text("; ") {
+    (seconds, words) = step.cut(' ')
+    happening = read_happening(words else "") else panic("the script is readable")
+    time = Second(seconds.to_int() else panic("the script has times"))
+    line = Line { number: index + 1, text: step }
+    events.push(Event { line, time, name: happening.name, action: happening.action })
+  }
+
+  replay(events, 999)
+}
+
+fn outline(script: Str) -> List<Text> {
+  played(script).connections.map(connection => {
+    stays =
+      connection.stays.map(it => "{it.room.name.first_chars(4)} {it.span.start}-{it.span.end}")
+    "{connection.label()}: {stays.join(", ")}"
+  })
+}
+
+fn findings(script: Str) -> List<Text> {
+  played(script).findings.map(it => "{it.line} {it.severity.name}")
+}
+
+test "a connection follows its device between the rooms, and through a new name" {
+  script = "0 iPad joined the lobby; 10 iPad admitted; 15 iPad renamed to Bo; 20 Bo moved to lobby; 30 Bo left"
+  expect outline(script) == ["iPad → Bo: wait 0-10, hear 10-20, wait 20-30"]
+  expect findings(script).is_empty()
+}
+
+test "when one of two devices with the same name leaves, the other stays" {
+  script = "0 Bo joined; 50 Bo joined; 60 Bo left; 90 Bo left"
+  expect outline(script) == ["Bo: hear 0-60", "Bo: hear 50-90"]
+  expect findings(script).is_empty()
+}
+
+test "a leave that could be from either room is taken from the hearing" {
+  expect outline("0 Bo joined; 50 Bo joined the lobby; 60 Bo left; 70 Bo left")
+    == ["Bo: hear 0-60", "Bo: wait 50-70"]
+}
+
+test "a second arrival with no second leave is the same device, until the clerk answers" {
+  script = "0 Bo joined; 50 Bo entered the lobby; 80 Bo admitted; 90 Bo left"
+  expect outline(script) == ["Bo: hear 0-50", "Bo: wait 50-80, hear 80-90"]
+  expect findings(script) == ["2 ambiguous"]
+}
+
+test "two lines for one move make one connection" {
+  moves = each(
+    "20 Bo admitted; 22 Bo joined",
+    "20 Bo joined; 22 Bo admitted",
+    "20 Bo admitted; 20 Bo left the lobby",
+  )
+
+  script = "0 Bo joined the lobby; {moves}; 60 Bo left; 61 Bo left"
+  expect outline(script) == ["Bo: wait 0-20, hear 20-60"]
+  expect findings(script).is_empty()
+}
+
+test "the time between a plain join and an admission is waiting" {
+  script = "0 Bo joined; 300 Bo admitted; 400 Bo left"
+  expect outline(script) == ["Bo: wait 0-300, hear 300-400"]
+  expect findings(script) == ["2 note"]
+}
+
+test "the end of the meeting closes every connection" {
+  replayed =
+    played("0 Al joined; 5 Bo joined the lobby; 60 Meeting ended; 61 Al left; 70 Cy joined")
+  expect replayed.connections.map(it => (it.span().end, it.is_left_open))
+    == [(60, false), (60, false), (999, true)]
+  expect replayed.findings.is_empty()
+}
+
+test "a line about a device that isn't there has to be looked at" {
+  expect findings("0 Al left; 1 Bo renamed to Cy; 2 Di joined; 99 Di left the lobby")
+    == ["1 unread", "2 unread", "4 unread"]
+}
+
+type Name = al | bo
+
+test "only a join or an admission starts time in the hearing" (steps: List<(u8, Name, Action)>) {
+  var events = List<Event>(), time: Second = 0
+  for (pause, name, action) in steps.first_items(200) {
+    time += pause
+    events.push(Event { line: Line { number: 1, text: "" }, time, name: name.name, action })
+  }
+
+  stays = replay(events, time).connections.flat_map(connection => connection.stays)
+  for stay in stays.filter(stay => stay.room == :hearing) {
+    expect events.any(it => it.time == stay.span.start and it.action is :joins | :is_admitted)
+  }
+}

@@ -1,0 +1,23 @@
+// One device's time on the call, from when it joined until it left.
+import ./clock { Span, hull }
+import ./presence { Stay }
+
+pub data Connection {
+  // This stays the same when other lines of the log change, so a decision can refer to it.
+  key id: Text = "",
+  // Its screen names, in the order that it used them.
+  names: List<Text>,
+  email: Text = "",
+  stays: List<Stay>,
+  // Whether the log stops before it says that this connection left.
+  is_left_open: Bool = false,
+}
+
+pub fn Connection.label(self) -> Text {
+  names = @names.join(" → ")
+  if @email.is_empty() { names } else { "{names} <{@email}>" }
+}
+
+pub fn Connection.span(self) -> Span {
+  hull(@stays.map(stay => stay.span)) else panic("every connection has a stay")
+}
