@@ -1,0 +1,141 @@
+// Reads a whole log, whose lines are sentences or the rows of a table, into connections.
+import ../rules/clock { Second, Span, hull }
+import ../rules/connection { Connection }
+import ./events { read_happening }
+import ./lines { Finding, Line, Unreadable, lines_of }
+import ./replay { Answer, Event, replay }
+import ./report { Heading, Row, read_heading }
+import ./stamp { Stamp, read_stamp }
+
+// `span` runs from the first time in the log to the last.
+pub data ConnectionLog { connections: List<Connection>, span: Span?, findings: List<Finding> }
+
+// A report has one row for the waiting room and the next for the hearing, up to this far apart.
+const handover_seconds = 2
+
+data Reader {
+  heading: Heading? = none,
+  date: Text = "",
+  events: List<Event> = [],
+  rows: List<Connection> = [],
+  findings: List<Finding> = [],
+}
+
+pub fn read_log(text: Str) -> ConnectionLog {
+  var reader = Reader {}
+  for line in lines_of(text) {
+    reader.read_line(line) catch e { reader.findings.push(line.unread(e.reason)) }
+  }
+
+  moments = reader.events.map(event => Span { start: event.time, end: event.time })
+  span = hull(moments + reader.rows.map(row => row.span()))
+  end = span?.end else 0
+  replayed = replay(in_order(reader.events), end)
+  ConnectionLog {
+    connections: with_ids(stitched(replayed.connections + held_until(reader.rows, end))),
+    span,
+    findings: (reader.findings + replayed.findings).sorted_by(finding => finding.line),
+  }
+}
+
+// Keeps each connection that has no leave until `end`.
+pub fn held_until(connections: [Connection], end: Second) -> List<Connection> {
+  var held = connections.list()
+  for edit connection in held {
+    if connection.is_left_open and edit connection.stays.last() is some(stay) {
+      stay.span.end = max(stay.span.end, end)
+    }
+  }
+
+  held
+}
+
+fn Reader.read_line(edit self, line: Line) {
+  if read_heading(line) is some(heading) {
+    if heading.hides_waiting() {
+      @findings.push(
+        line.note("No column shows the waiting room, so every row counts as attending.")
+      )
+    }
+
+    @heading = heading
+    return
+  }
+
+  answer = Answer.all.first_where(it => line.text.trim_end().ends_with(it.tag))
+  bare = Line { ..line, text: line.text.trim_end().trim_suffix(answer?.tag else "") }
+  (stamp, row) = @read_row(bare)
+  if @date.is_empty() { @date = stamp.date }
+  if not stamp.date.is_empty() and stamp.date != @date {
+    fail Unreadable { reason: "This is from another day than the lines above it." }
+  }
+
+  match row {
+    :stay(connection) => @rows.push(connection)
+    :event(sentence) => {
+      happening = read_happening(sentence) else fail Unreadable {
+        reason: "This doesn't say that someone joined, was admitted, was moved or left.",
+      }
+
+      @events.push(Event {
+        line,
+        time: stamp.time,
+        name: happening.name,
+        action: happening.action,
+        answer,
+      })
+    }
+  }
+}
+
+// A sentence such as "10:45 Meeting ended" may follow a table.
+fn Reader.read_row(self, line: Line) -> (Stamp, Row) {
+  if @heading is some(heading) and heading.could_have(line) { return heading.read_row(line) }
+  (stamp, sentence) = read_stamp(line.text)
+    else fail Unreadable { reason: "This doesn't begin with a time." }
+  (stamp, :event(sentence))
+}
+
+// Events in the same second keep their order, so a log that has the newest first is turned round.
+fn in_order(events: [Event]) -> List<Event> {
+  is_newest_first =
+    events.is_sorted_by(event => -event.time) and not events.is_sorted_by(event => event.time)
+  if is_newest_first { events.reversed() } else { events.sorted_by(event => event.time) }
+}
+
+// Joins a spell in the waiting room to the admission that ended it. The moment between the two
+// counts as waiting, so that it doesn't show as a dropout.
+fn stitched(connections: [Connection]) -> List<Connection> {
+  var whole = List<Connection>()
+  for next in connections.sorted_by(it => (it.span().start, it.span().end)) {
+    if whole.find_last_where(earlier => hands_over(earlier, next)) is some(at) {
+      edit earlier = whole[at]
+      earlier.stays[earlier.stays.size - 1].span.end = next.span().start
+      earlier.stays.extend(next.stays)
+      earlier.is_left_open = next.is_left_open
+    } else {
+      whole.push(next)
+    }
+  }
+
+  whole
+}
+
+fn hands_over(earlier: Connection, next: Connection) -> Bool {
+  (last, first) = (earlier.stays[earlier.stays.size - 1], next.stays[0])
+  0 <= first.span.start - last.span.end <= handover_seconds
+    and (last.room, first.room) == (:waiting_room, :hearing)
+    and earlier.label() == next.label()
+}
+
+fn with_ids(connections: [Connection]) -> List<Connection> {
+  var seen = Map<Text, Int>(), named = connections.list()
+  for edit connection in named {
+    stem = "{connection.label()}@{connection.span().start}"
+    edit count = seen.get_or_insert(stem, 0)
+    count += 1
+    connection.id = "{stem}#{count}"
+  }
+
+  named
+}

@@ -1,0 +1,72 @@
+fn outline(text: Str) -> List<Text> {
+  read_log(text).connections.map(connection => {
+    stays = connection.stays.map(it => "{it.room.name.first_chars(4)} {it.span.text()}")
+    "{connection.label()}: {stays.join(", ")}"
+  })
+}
+
+fn findings(text: Str) -> List<Text> {
+  read_log(text).findings.map(it => "{it.line} {it.severity.name}: {it.message}")
+}
+
+test "one visit reads the same in every form of log" {
+  text = each(
+    "9:00:00 Bo joined the waiting room\n9:05:01 Bo was admitted\n9:20:00 Bo left",
+    "9:20:00 Bo left\n9:05:01 Bo joined\n9:05:01 Bo left the lobby\n9:00:00 Bo joined the lobby",
+    "9:05:01,Bo,admitted\n9:20:00,Bo,left\n9:00:00,Bo,entered lobby",
+    "Full Name\tUser Action\tTimestamp\nBo\tJoined lobby\t1/8/27, 9:00 AM\nBo\tAdmitted\t1/8/27, 9:05:01 AM\nBo\tLeft\t1/8/27, 9:20 AM",
+    "Time,Name,Event,Room\n9:00,Bo,Joined,Lobby\n9:05:01,Bo,Joined,Meeting\n9:20,Bo,Left,Meeting",
+    "Name (Original Name),Join Time,Leave Time,In Waiting Room\nBo,9:05:01,9:20:00,No\nBo,9:00:00,9:05:00,Yes",
+  )
+
+  expect outline(text) == ["Bo: wait 9:00:00–9:05:01, hear 9:05:01–9:20:00"]
+  expect findings(text).is_empty()
+}
+
+test "a row with no leave time stays until the log ends" {
+  text = "Name,Email,Joined,Left,Lobby\nBo,bo@example.com,9:00,,no\nAl,,9:10,9:30,no"
+  expect outline(text) == ["Bo <bo@example.com>: hear 9:00:00–9:30:00", "Al: hear 9:10:00–9:30:00"]
+  expect read_log(text).connections.map(it => it.is_left_open) == [true, false]
+}
+
+test "the clerk's answer settles a second arrival" {
+  start = "9:00 Bo joined\n9:10 Bo entered the lobby"
+  end = "\n9:30 Meeting ended"
+  expect read_log(start + end).findings.map(it => it.severity) == [:ambiguous]
+  expect outline("{start} [same device]{end}")
+    == ["Bo: hear 9:00:00–9:10:00", "Bo: wait 9:10:00–9:30:00"]
+  expect outline("{start} [another device]{end}")
+    == ["Bo: hear 9:00:00–9:30:00", "Bo: wait 9:10:00–9:30:00"]
+  expect findings("{start} {each(Answer.all).tag}{end}").is_empty()
+}
+
+test "no line is dropped without a word" {
+  expect findings("Report\n1/8/27 9:00 Bo joined\n9:01 Bo waved\n1/9/27 9:02 Bo left") == [
+    "1 unread: This doesn't begin with a time.",
+    "3 unread: This doesn't say that someone joined, was admitted, was moved or left.",
+    "4 unread: This is from another day than the lines above it.",
+  ]
+
+  rows = "Bo,9:00,8:00,no\n,9:00,9:10,no\nBo,9:00,soon,no\nBo,9:00,9:10,\nLi, Bo,9:00,9:10,no"
+  expect findings("Name,Joined,Left,Waiting\n{rows}") == [
+    "2 unread: This row has to end after it starts, and on the same day.",
+    "3 unread: This row has no name.",
+    "4 unread: “soon” isn't a time.",
+    "5 unread: This row doesn't say whether it was in the waiting room.",
+    "6 unread: This row has more cells than the heading.",
+  ]
+}
+
+expect findings("Name,Joined,Left")
+  == ["1 note: No column shows the waiting room, so every row counts as attending."]
+
+test "twins get different ids, which later lines don't change" {
+  twins = "9:00 iPad joined\n9:00 iPad joined\n9:10 iPad left\n9:20 iPad left"
+  ids = read_log(twins).connections.map(it => it.id)
+  expect ids.size == 2 and ids[0] != ids[1]
+  expect read_log("{twins}\n9:30 iPad joined").connections.map(it => it.id).starts_with(ids)
+}
+
+test "no text makes the reader panic" (text: Text) {
+  _ = read_log("{text}\n9:00 {text} joined\nName,Joined,Left\n{text},{text},9:00")
+}

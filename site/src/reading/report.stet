@@ -1,0 +1,92 @@
+// Reads a log that's a table with a heading. A row is either one event, or one stay with the times
+// that it began and ended.
+import csv
+import ../rules/clock { Span }
+import ../rules/connection { Connection }
+import ../rules/court { id_of }
+import ../rules/presence { Room, Stay }
+import ./lines { Line, Unreadable, cells_of, separator_of }
+import ./stamp { Stamp, read_stamp }
+
+type Column = name | email | joined | left | time | action | room
+
+fn column_headed(title: Str) -> Column? {
+  if title.contains("waiting") or title.contains("lobby") { return :room }
+  if title.contains("email") { return :email }
+  match title {
+    "name" | "full name" | "display name" | "screen name" | "user name" | "name original name" =>
+      :name
+    "participant" | "user" | "attendee" | "device" => :name
+    "join" | "joined" | "join time" | "time joined" => :joined
+    "leave" | "left" | "leave time" | "time left" => :left
+    "time" | "timestamp" | "date and time" => :time
+    "action" | "user action" | "event" => :action
+    "room" | "location" => :room
+    else => none
+  }
+}
+
+pub type Heading { separator: csv.Separator, columns: List<Column?> }
+
+pub type Row = stay(Connection) | event(sentence: Text)
+
+pub fn read_heading(line: Line) -> Heading? {
+  if line.text.bytes.any(byte => byte.is_digit()) { return none }
+  separator = separator_of(line.text)
+  cells = cells_of(line.text, separator) catch _ { return none }
+  heading = Heading { separator, columns: cells.map(cell => column_headed(id_of(cell))) }
+  lists_events = heading.has(:time) and heading.has(:action)
+  if heading.has(:name) and (heading.lists_stays() or lists_events) { heading } else { none }
+}
+
+fn Heading.has(self, column: Column) -> Bool { @columns.has(column) }
+
+fn Heading.lists_stays(self) -> Bool { @has(:joined) and @has(:left) }
+
+// Such a table can't tell waiting from attending, which the clerk needs to know.
+pub fn Heading.hides_waiting(self) -> Bool { @lists_stays() and not @has(:room) }
+
+pub fn Heading.could_have(self, line: Line) -> Bool { line.text.has(@separator) }
+
+// Returns the row and when it begins.
+pub fn Heading.read_row(self, line: Line) -> (Stamp, Row) {
+  cells = cells_of(line.text, @separator)
+  if cells.size > @columns.size and cells[@columns.size..].any(cell => not cell.is_empty()) {
+    fail Unreadable { reason: "This row has more cells than the heading." }
+  }
+
+  name = @cell(cells, :name)
+  if name.is_empty() { fail Unreadable { reason: "This row has no name." } }
+  room = if @has(:room) { room_in(@cell(cells, :room)) } else { Room.hearing }
+  if not @lists_stays() {
+    place = if room == :waiting_room { " (waiting room)" } else { "" }
+    return (stamp_in(@cell(cells, :time)), :event("{name} {@cell(cells, :action)}{place}"))
+  }
+
+  joined = stamp_in(@cell(cells, :joined))
+  is_left_open = @cell(cells, :left).is_empty()
+  left = if is_left_open { joined } else { stamp_in(@cell(cells, :left)) }
+  if left.time < joined.time or (not left.date.is_empty() and left.date != joined.date) {
+    fail Unreadable { reason: "This row has to end after it starts, and on the same day." }
+  }
+
+  stays: List<Stay> = [Stay { span: Span { start: joined.time, end: left.time }, room }]
+  (joined, :stay(Connection { names: [name], email: @cell(cells, :email), stays, is_left_open }))
+}
+
+fn Heading.cell(self, cells: [Text], column: Column) -> Text {
+  cells.get(@columns.find(column) else return "") else ""
+}
+
+fn stamp_in(cell: Str) -> Stamp {
+  if read_stamp(cell) is some((stamp, rest)) and rest.is_blank() { return stamp }
+  fail Unreadable { reason: "“{cell}” isn't a time." }
+}
+
+fn room_in(cell: Str) -> Room {
+  match id_of(cell) {
+    "yes" | "y" | "true" | "waiting" | "waiting room" | "lobby" => :waiting_room
+    "no" | "n" | "false" | "meeting" | "hearing" | "main room" | "courtroom" => :hearing
+    else => fail Unreadable { reason: "This row doesn't say whether it was in the waiting room." }
+  }
+}
