@@ -1,0 +1,139 @@
+// Works out whom a screen name or a phone number might belong to.
+import text_search
+import unicode
+import ./connection { Connection }
+import ./court { Person }
+
+// The best reasons come first. Only a sure one can link a device without the clerk.
+pub table Reason | is_sure: Bool | label: Str {
+  phone          | true          | "same phone number"
+  alias          | true          | "a name or address from your list"
+  full_name      | true          | "same name"
+  both_names     | false         | "first and last name"
+  phone_digits   | false         | "the digits that show fit"
+  initial        | false         | "initial and last name"
+  last_name      | false         | "last name"
+  first_name     | false         | "first name"
+  nickname       | false         | "likely nickname"
+  role           | false         | "role"
+}
+
+pub data Clue { person_id: Text, name: Text, reason: Reason }
+
+// These say nothing about who is calling.
+const fillers = "iphone ipad android galaxy pixel phone mobile cell tablet laptop desktop pc macbook pro air hon dr esq"
+const generations = "jr sr ii iii iv"
+
+// Each group has a name and its short forms. Those that only shorten it, as Chris does, are found
+// without this.
+const nicknames = [
+  "robert bob bobby", "william bill billy liam", "richard dick rick", "james jim jimmy",
+  "john jack johnny", "margaret peggy maggie meg", "elizabeth liz beth betty", "michael mike",
+  "katherine kate kathy katie", "thomas tom tommy", "anthony tony", "joseph joe joey",
+  "edward ted eddie", "charles chuck charlie", "david dave", "stephen steve", "andrew andy drew",
+  "susan sue", "jennifer jenny", "francisco paco pancho", "jose pepe", "guadalupe lupe",
+]
+
+// Returns the best clue for each person whom the connection might be, with the best first.
+pub fn clues_for(connection: Connection, people: [Person]) -> List<Clue> {
+  shown = (connection.names + [connection.email]).map(name => Shown(name))
+  clues = people.filter_map(person => {
+    reason = try shown.filter_map(it => it.reason_for(person)).min_by(reason => Int(reason))
+    Clue { person_id: person.id, name: person.name, reason }
+  })
+
+  clues.sorted_by(clue => Int(clue.reason))
+}
+
+// Returns the clue that settles who this is, if there's one and nobody else comes close. A name
+// that the device has since given up doesn't settle it.
+pub fn sure_clue(connection: Connection, people: [Person]) -> Clue? {
+  close = clues_for(connection, people).filter(it => it.reason.is_sure or it.reason == :both_names)
+  [clue] = close else return none
+  latest = Connection { ..connection, names: connection.names.last_items(1) }
+  if clues_for(latest, people).any(it => it == clue) and clue.reason.is_sure { clue } else { none }
+}
+
+// A screen name, as the words and the digits that it has.
+data Shown { words: List<Text>, digits: List<u8> }
+
+fn Shown.new(name: Str) -> Shown { Shown { words: words_of(name), digits: digits_of(name) } }
+
+fn Shown.reason_for(self, person: Person) -> Reason? {
+  by_alias = person.aliases.filter_map(alias => @reason_by_alias(Shown(alias)))
+  (by_alias + [@reason_by_name(person)].filter_map(it => it)).min_by(reason => Int(reason))
+}
+
+fn Shown.reason_by_alias(self, alias: Shown) -> Reason? {
+  agreeing = agreeing_digits(@digits, alias.digits)
+  if agreeing == full_number { return :phone }
+  is_number = alias.words.all(word => word.bytes.all(byte => byte.is_digit()))
+  if not is_number and @words == alias.words { return :alias }
+  if agreeing >= 3 { :phone_digits } else { none }
+}
+
+fn Shown.reason_by_name(self, person: Person) -> Reason? {
+  name = words_of(person.name)
+  role = person.roles.flat_map(it => words_of(it.title))
+  (first, last) = try first_and_last(person.name)
+
+  // "Maria Ortiz (defendant)" is Maria, but "Maria Ortiz's lawyer" isn't.
+  if name.all(word => @words.has(word)) and @words.all(word => name.has(word) or role.has(word)) {
+    return :full_name
+  }
+
+  initial = first.first_chars(1)
+  if @has(first) and @has(last) or @has(first + last) { return :both_names }
+  if @has(initial) and @has(last) or @has(initial + last) { return :initial }
+  if @has(last) { return :last_name }
+  if @has(first) { return :first_name }
+  if @words.any(word => is_nickname(word, first)) { return :nickname }
+  if not @words.is_empty() and @words.all(word => role.has(word)) { :role } else { none }
+}
+
+fn Shown.has(self, word: Str) -> Bool { @words.any(it => it == word) }
+
+fn first_and_last(name: Str) -> (Text, Text)? {
+  (before_comma, after_comma) = name.cut(',')
+  words =
+    words_of("{after_comma else ""} {before_comma}").filter(it => not is_among(it, generations))
+  (copy try words.first(), copy try words.last())
+}
+
+fn is_nickname(word: Str, first_name: Str) -> Bool {
+  word.size >= 3 and first_name.starts_with(word)
+    or nicknames.any(group => is_among(word, group) and is_among(first_name, group))
+}
+
+fn words_of(name: Str) -> List<Text> {
+  plain = "{text_search.fold(name).replace("’", "'")} ".replace("'s ", " ").replace("'", "")
+  words = unicode.split_where(plain, c => not unicode.is_word_char(c) or c == '_')
+  words.filter_map(word => if word.is_empty() or is_among(word, fillers) {
+    none
+  } else {
+    Text(word)
+  })
+}
+
+fn is_among(word: Str, words: Str) -> Bool { words.words().any(it => it == word) }
+
+// A number is compared without its country code.
+const full_number = 10
+
+// A star stands for a digit that the log hides.
+fn digits_of(name: Str) -> List<u8> {
+  name.bytes.filter(byte => byte.is_digit() or byte == '*').last_items(full_number)
+}
+
+// Lines two numbers up from the right. Returns how many digits agree, or 0 if any differ.
+fn agreeing_digits(one: [u8], other: [u8]) -> Int {
+  var agreeing = 0
+  for back in 1..=min(one.size, other.size) {
+    (a, b) = (one[one.size - back], other[other.size - back])
+    if a == '*' or b == '*' { continue }
+    if a != b { return 0 }
+    agreeing += 1
+  }
+
+  agreeing
+}

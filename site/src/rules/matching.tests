@@ -1,0 +1,60 @@
+import ./court { Role, id_of }
+
+fn person(name: Str, title: Str, aliases: List<Text> = []) -> Person {
+  Person { id: id_of(name), name, roles: [Role { case_id: none, title }], aliases }
+}
+
+fn people() -> List<Person> {
+  [
+    person("María Ortiz", "Defendant", aliases: ["(555) 010-4477", "Mari O", "iPhone"]),
+    person("Robert O'Neil", "Judge", aliases: ["bench@example.com"]),
+    person("Sam Li", "Witness", aliases: ["555-010-9000"]),
+    person("Sam Li, Jr.", "Interpreter", aliases: ["555-010-9000"]),
+  ]
+}
+
+fn named(names: Str) -> Connection {
+  Connection { names: names.split_text(" → ").map(name => Text(name)), stays: [] }
+}
+
+fn linked(names: Str) -> Text? { sure_clue(named(names), people())?.name }
+
+fn suggested(names: Str) -> List<Text> {
+  clues_for(named(names), people()).map(clue => "{clue.name}: {clue.reason.name}")
+}
+
+test "a full name, a listed name or a whole phone number links a device" {
+  name =
+    each("maria ortiz", "Ortiz, Maria (Defendant)", "Maria Ortiz’s iPad", "MARI O", "+15550104477")
+  expect linked(name) == "María Ortiz"
+  expect linked("iPad → Judge Robert ONeil") == "Robert O'Neil"
+  expect sure_clue(Connection { ..named("Room 4"), email: "Bench@example.com" }, people())?.name
+    == "Robert O'Neil"
+}
+
+test "a likeness is only a suggestion" {
+  (name, suggestion) = each(
+    ("Maria Ortiz's lawyer", "María Ortiz: both_names"),
+    ("1555****477", "María Ortiz: phone_digits"),
+    ("010-4477", "María Ortiz: phone_digits"),
+    ("mortiz-laptop", "María Ortiz: initial"),
+    ("Mr. Ortiz", "María Ortiz: last_name"),
+    ("Maria's iPhone", "María Ortiz: first_name"),
+    ("Bobby", "Robert O'Neil: nickname"),
+    ("Interpreter", "Sam Li, Jr.: role"),
+    ("Maria Ortiz → Guest", "María Ortiz: full_name"),
+  )
+
+  expect linked(name) is none
+  expect suggested(name) == [suggestion]
+}
+
+test "a name or a number that fits two people links neither" {
+  name = each("Sam Li", "5550109000", "Maria Ortiz → Robert O'Neil")
+  expect linked(name) is none
+  expect suggested(name).size == 2
+}
+
+test "a device's own name, or someone else's number, suggests nobody" {
+  expect suggested(each("iPhone", "Call-in User_7", "(556) 010-4477", "**********", "")).is_empty()
+}
