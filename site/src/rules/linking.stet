@@ -61,6 +61,7 @@ pub spec fn has_device_in(callers: [Caller], person_id: Text, room: Room, second
 }
 
 pub fn stays_of(callers: [Caller], person_id: Text) -> List<Stay> {
+  claim result == callers.filter(it => it.is_used_by(person_id)).flat_map(it => it.connection.stays)
   claim every room: Room {
     every second: Int {
       is_in(result, room, second) == has_device_in(callers, person_id, room, second)

@@ -1,0 +1,165 @@
+// Draws up the appearance sheet for one case.
+import ./clock { Span, day_length }
+import ./connection { Connection }
+import ./court { Case, Person }
+import ./linking { Caller, has_device_in, stays_of }
+import ./presence {
+  Stay, Stretch, combine, is_during, is_faithful, seconds_by_rule, seconds_spent, total_length,
+}
+
+pub table Status        | label: Str {
+  present               | "Present"
+  present_with_dropouts | "Present, with dropouts"
+  partly_present        | "Present in part"
+  stuck                 | "Stuck in waiting room"
+  dropped_out           | "Dropped out"
+  unresolved            | "Unresolved"
+  absent                | "Absent"
+}
+
+// How many seconds of a case a person spent in each way.
+pub data Tally { attending: Int, waiting: Int, dropout: Int, away: Int }
+
+pub data Appearance { person: Person, status: Status, tally: Tally, stretches: List<Stretch> }
+
+// Why the log can't yet be trusted to show everyone who came.
+pub type Doubt = open_lines | outside_log | log_stops_early
+
+pub data Sheet {
+  case: Case,
+  appearances: List<Appearance>,
+  // The callers from the time of the case, in either room, who might be anyone.
+  unidentified: List<Connection>,
+  doubt: Doubt?,
+}
+
+pub fn Appearance.was_kept_waiting(self) -> Bool { @tally.waiting > 0 }
+
+// The next functions are the rules for a line of the sheet, in the brief's own terms.
+
+// A second counts once if any of their devices was in the hearing. It counts as waiting if none was
+// and one was in the waiting room.
+spec fn is_counted_fairly(appearance: Appearance, case: Case, callers: [Caller]) -> Bool {
+  id = appearance.person.id
+  appearance.tally.attending == range_list(0, day_length).count(second => {
+    is_during(case.calls, second) and has_device_in(callers, id, :hearing, second)
+  })
+    and appearance.tally.waiting == range_list(0, day_length).count(second => {
+      is_during(case.calls, second)
+        and has_device_in(callers, id, :waiting_room, second)
+        and not has_device_in(callers, id, :hearing, second)
+    })
+}
+
+spec fn has_unidentified_caller(case: Case, callers: [Caller]) -> Bool {
+  any caller in callers {
+    caller.identity == :unidentified and any stay in caller.connection.stays {
+      any call in case.calls { stay.span.start <= call.end and call.start <= stay.span.end }
+    }
+  }
+}
+
+// What each status promises about the figures beside it.
+spec fn fits_its_figures(appearance: Appearance) -> Bool {
+  Tally { attending, waiting, dropout, away } = appearance.tally
+  match appearance.status {
+    :present => attending > 0 and waiting == 0 and dropout == 0 and away == 0
+    :present_with_dropouts => attending > 0 and waiting == 0 and dropout > 0 and away == 0
+    :partly_present => attending > 0 and (waiting > 0 or away > 0)
+    :stuck => attending == 0 and waiting > 0
+    :dropped_out => attending == 0 and waiting == 0
+    :unresolved | :absent => attending == 0 and waiting == 0 and dropout == 0
+  }
+}
+
+// Every second of a dropout is tallied, and lies in a stretch that's shown as one.
+spec fn hides_nothing(appearance: Appearance, stays: [Stay], limit: Int, case: Case) -> Bool {
+  appearance.tally.dropout == seconds_by_rule(stays, limit, case.calls, :dropout, day_length)
+    and appearance.tally.dropout == total_length(appearance.stretches, :dropout)
+    and appearance.tally.away == seconds_by_rule(stays, limit, case.calls, :away, day_length)
+    and every stretch in appearance.stretches { is_faithful(stretch, stays, limit, case.calls) }
+}
+
+pub fn draw_up(
+  case: Case,
+  people: [Person],
+  callers: [Caller],
+  dropout_limit: Int,
+  doubt: Doubt?,
+) -> Sheet {
+  claim result.case == case
+  claim result.appearances.map(it => it.person) == people.filter(it => it.is_expected_at(case))
+  claim every appearance in result.appearances {
+    is_counted_fairly(appearance, case, callers) and fits_its_figures(appearance)
+  }
+
+  claim every appearance in result.appearances {
+    hides_nothing(appearance, stays_of(callers, appearance.person.id), dropout_limit, case)
+  }
+
+  claim every appearance in result.appearances {
+    if appearance.status == :absent { doubt is none and not has_unidentified_caller(case, callers) }
+  }
+
+  // A sheet only holds back an absence for a reason that it gives.
+  claim every appearance in result.appearances {
+    if appearance.status == :unresolved {
+      result.doubt is not none or not result.unidentified.is_empty()
+    }
+  }
+
+  unidentified = callers
+    .filter(caller => caller.identity == :unidentified and is_near(caller.connection.stays, case))
+    .map(caller => caller.connection)
+  is_settled = unidentified.is_empty() and doubt is none
+  appearances = people
+    .filter(person => person.is_expected_at(case))
+    .map(person => appearance_of(person, case, callers, dropout_limit, is_settled))
+  Sheet { case, appearances, unidentified, doubt }
+}
+
+// Even a connection that only meets a call's edge, or lasts no time at all, is from that period.
+pub fn is_near(stays: [Stay], case: Case) -> Bool {
+  stays.any(stay => case.calls.any(call => call.touches(stay.span)))
+}
+
+fn appearance_of(
+  person: Person,
+  case: Case,
+  callers: [Caller],
+  dropout_limit: Int,
+  is_settled: Bool,
+) -> Appearance {
+  claim result.person == person
+  claim is_counted_fairly(result, case, callers) and fits_its_figures(result)
+  claim hides_nothing(result, stays_of(callers, person.id), dropout_limit, case)
+  claim if result.status == :absent { is_settled }
+  claim if result.status == :unresolved { not is_settled }
+
+  stays = stays_of(callers, person.id)
+  stretches = combine(stays, dropout_limit, case.calls)
+  tally = tally_of(stretches)
+  was_seen = stays.any(stay => case.calls.any(call => call.has(stay.span.start)))
+  Appearance { person, status: status_for(tally, was_seen, is_settled), tally, stretches }
+}
+
+pub fn tally_of(stretches: [Stretch]) -> Tally {
+  Tally {
+    attending: seconds_spent(stretches, :attending),
+    waiting: seconds_spent(stretches, :waiting),
+    dropout: seconds_spent(stretches, :dropout),
+    away: seconds_spent(stretches, :away),
+  }
+}
+
+// Someone can have been seen with nothing to tally, if they joined and left in the same second.
+fn status_for(tally: Tally, was_seen: Bool, is_settled: Bool) -> Status {
+  if tally.attending > 0 {
+    if tally.waiting > 0 or tally.away > 0 { return :partly_present }
+    return if tally.dropout > 0 { :present_with_dropouts } else { :present }
+  }
+
+  if tally.waiting > 0 { return :stuck }
+  if tally.dropout > 0 or was_seen { return :dropped_out }
+  if is_settled { :absent } else { :unresolved }
+}

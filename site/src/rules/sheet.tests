@@ -1,0 +1,60 @@
+import ./clock { Second }
+import ./court { Role }
+import ./linking { Identity }
+import ./presence { Room }
+
+fn caller(identity: Identity, room: Room, start: Second, end: Second) -> Caller {
+  stays: List<Stay> = [Stay { span: Span { start, end }, room }]
+  Caller { connection: Connection { names: ["iPad"], stays }, identity }
+}
+
+fn bo(room: Room, start: Second, end: Second) -> Caller {
+  caller(:people(["bo"]), room, start, end)
+}
+
+// Bo's case is heard from 100 to 200, and a dropout lasts up to 120 seconds. Al has another case.
+fn sheet_with(callers: [Caller], doubt: Doubt? = none) -> Sheet {
+  case = Case { id: "a", number: "A", title: "", calls: [Span { start: 100, end: 200 }] }
+  people = [("al", "b"), ("bo", "a")].map(((id, case_id)) => {
+    Person { id, name: id, roles: [Role { case_id, title: "" }], aliases: [] }
+  })
+
+  draw_up(case, people, callers, 120, doubt)
+}
+
+fn outcome(callers: [Caller]) -> (Status, Int, Int, Int) {
+  [only] = sheet_with(callers).appearances else panic("only Bo is expected")
+  (only.status, only.tally.attending, only.tally.waiting, only.tally.dropout)
+}
+
+expect outcome([bo(:hearing, 0, 170), bo(:hearing, 120, 300)]) == (:present, 100, 0, 0)
+
+expect outcome([bo(:hearing, 0, 120), bo(:hearing, 150, 300)])
+  == (:present_with_dropouts, 70, 0, 30)
+
+expect outcome([bo(:waiting_room, 0, 140), bo(:hearing, 140, 300)]) == (:partly_present, 60, 40, 0)
+expect outcome([bo(:hearing, 0, 199)]) == (:partly_present, 99, 0, 0)
+expect outcome([bo(:waiting_room, 0, 200), bo(:hearing, 200, 300)]) == (:stuck, 0, 100, 0)
+expect outcome([bo(:hearing, 0, 95), bo(:hearing, 205, 300)]) == (:dropped_out, 0, 0, 100)
+expect outcome([bo(:hearing, 150, 150)]) == (:dropped_out, 0, 0, 0)
+expect outcome([bo(:hearing, 0, 100), bo(:hearing, 221, 300)]) == (:absent, 0, 0, 0)
+expect outcome([caller(:people(["al", "bo"]), :hearing, 0, 300)]) == (:present, 100, 0, 0)
+
+test "an unidentified caller in either room holds back an absence, however brief the call" {
+  (start, end) = each((0, 100), (150, 150), (200, 300), (0, 300))
+  expect outcome([caller(:unidentified, each(Room.all), Second(start), Second(end))]).0
+    == :unresolved
+}
+
+test "a caller from another time, a bystander and someone else don't hold it back" {
+  callers = [
+    caller(:unidentified, :hearing, 0, 99),
+    caller(:unidentified, :hearing, 201, 300),
+    caller(:bystander, :hearing, 0, 300),
+    caller(:people(["al"]), :hearing, 0, 300),
+  ]
+
+  expect outcome(callers).0 == :absent
+}
+
+expect sheet_with([], doubt: each(Doubt.all)).appearances[0].status == :unresolved
