@@ -1,0 +1,90 @@
+// Puts the three pasted texts together into one session of the court.
+import ./reading/docket { read_docket }
+import ./reading/lines { Finding }
+import ./reading/log { ConnectionLog, held_until }
+import ./reading/roster { read_roster }
+import ./rules/clock { Second, Span, hull }
+import ./rules/connection { Connection }
+import ./rules/court { Case, Person }
+import ./rules/linking { Caller }
+import ./rules/matching { sure_clue }
+import ./rules/sheet { Doubt, Sheet, draw_up }
+
+pub table Source | label: Str {
+  log            | "Connection log"
+  docket         | "Case calls"
+  roster         | "Expected participants"
+}
+
+pub data Session {
+  connections: List<Connection>,
+  people: List<Person>,
+  cases: List<Case>,
+  log_span: Span?,
+  findings: List<(Source, Finding)>,
+}
+
+pub fn Session.new(log: ConnectionLog, docket_text: Str, roster_text: Str) -> Session {
+  docket = read_docket(docket_text, log.span?.end)
+  roster = read_roster(roster_text, docket.cases)
+  last_call_end = hull(docket.cases.flat_map(case => case.calls))?.end else 0
+  Session {
+    connections: held_until(log.connections, last_call_end),
+    people: roster.people,
+    cases: docket.cases,
+    log_span: log.span,
+    findings: log.findings.map(it => (Source.log, it))
+      + docket.findings.map(it => (Source.docket, it))
+      + roster.findings.map(it => (Source.roster, it)),
+  }
+}
+
+pub fn Session.findings_in(self, source: Source) -> List<Finding> {
+  @findings.filter(it => it.0 == source).map(it => it.1)
+}
+
+// How many lines the clerk still has to mend, answer for or set aside.
+pub fn Session.open_lines(self) -> Int { @findings.count(it => it.1.severity != :note) }
+
+// From the first thing that happened to the last.
+pub fn Session.span(self) -> Span? {
+  hull(@connections.map(it => it.span()) + @cases.flat_map(case => case.calls))
+}
+
+// Returns the id of the person who surely goes with each label that has one.
+pub fn Session.matches(self) -> Map<Text, Text> {
+  var matches = Map<Text, Text>()
+  for label, connections in @connections.group_by(it => it.label()) {
+    if sure_clue(connections[0], @people) is some(clue) { matches[label] = clue.person_id }
+  }
+
+  matches
+}
+
+// If the log stops during a call with people still connected, this is when the last call ends.
+pub fn Session.assumed_end(self) -> Second? {
+  log_end = try @log_span?.end
+  end = try hull(@cases.flat_map(case => case.calls))?.end
+  if end > log_end and @connections.any(it => it.is_left_open) { end } else { none }
+}
+
+fn Session.doubt_about(self, case: Case) -> Doubt? {
+  if @open_lines() > 0 { return :open_lines }
+  logged = @log_span else return :outside_log
+  runs_on = case.calls.any(call => call.end > logged.end)
+  if runs_on and @connections.any(it => it.is_left_open) { return :log_stops_early }
+  if case.calls.all(call => call.touches(logged)) { none } else { :outside_log }
+}
+
+pub fn Session.sheets(self, callers: [Caller], dropout_limit: Int) -> List<Sheet> {
+  claim result.map(sheet => sheet.case) == @cases
+
+  // A line that couldn't be read might be the very one that shows someone arriving.
+  claim if any finding in @findings { finding.1.severity != :note } {
+    every sheet in result {
+      every appearance in sheet.appearances { appearance.status != :absent }
+    }
+  }
+
+  @cases.map(case => draw_up(case, @people, callers, dropout_limit, @doubt_about(case)))
+}
