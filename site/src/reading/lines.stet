@@ -74,3 +74,24 @@ pub fn cells_of(line: Str, separator: csv.Separator) -> List<Text> {
 }
 
 const spaces = ascii_set(" ")
+
+pub fn add_to_line(text: Str, number: Size, ending: Str) -> Text {
+  var changed = ""
+  for index, line in text.split_inclusive('\n') {
+    words = line.trim_end()
+    changed.add(if index + 1 == number { "{words} {ending}{line[words.size..]}" } else { line })
+  }
+
+  changed
+}
+
+// Windows saves some exports as UTF-16. Returns none for a file that isn't text.
+pub fn decode(bytes: [u8]) -> Text? {
+  if bytes.strip_prefix([0xff, 0xfe]) is some(rest) {
+    return Text.from_utf16(
+      List.filled_by(rest.size / 2, i => u16(rest[2 * i]) | (u16(rest[2 * i + 1]) << 8))
+    )
+  }
+
+  if bytes.has(0) { none } else { Text(try bytes.utf8()).trim_prefix("\u{feff}") }
+}

@@ -13,3 +13,9 @@ test "setting a line aside twice marks it once" {
 expect cells_of(`Ann , "Acme, Inc.",,Bob "Bo" Li`, ',') == ["Ann", "Acme, Inc.", "", `Bob "Bo" Li`]
 expect cells_of("\tLi, Bo\tx", separator_of("\tLi, Bo\tx")) == ["", "Li, Bo", "x"]
 expect cells_of(`"Ann, Bob`, ',') fails Unreadable { .. }
+
+expect add_to_line("a\r\nb\r\nc", 2, "[x]") == "a\r\nb [x]\r\nc"
+
+expect decode([0xff, 0xfe, 'Z', 0, 0xeb, 0]) == "Zë"
+expect decode("\u{feff}Zë") == "Zë"
+expect decode([0x50, 0x4b, 3, 4, 0]) is none

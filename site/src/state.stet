@@ -1,0 +1,67 @@
+// What the clerk has pasted and decided, which is saved in the browser, and all that follows from
+// it.
+import json { Json }
+import storage
+import ./example/example
+import ./reading/lines
+import ./reading/log { read_log }
+import ./reading/replay { Answer }
+import ./rules/clock { Second, time_text }
+import ./session { Session, Source }
+
+data Saved { title: Text = "", log: Text = "", docket: Text = "", roster: Text = "" }
+Saved is Json
+
+live store = storage.slot("appearances", Saved {})
+
+pub live title = @store.value.title
+pub live is_blank = @store.value == Saved {}
+
+// Each text has a live value of its own, so that a long log isn't read again when another changes.
+live log_text = @store.value.log
+live docket_text = @store.value.docket
+live roster_text = @store.value.roster
+live connection_log = read_log(@log_text)
+
+pub live session = Session(@connection_log, @docket_text, @roster_text)
+
+pub fn text_of(source: Source) -> Text {
+  match source {
+    :log => @log_text
+    :docket => @docket_text
+    :roster => @roster_text
+  }
+}
+
+pub fn set_text(source: Source, text: Text) {
+  @store.change(saved => match source {
+    :log => saved.log = text
+    :docket => saved.docket = text
+    :roster => saved.roster = text
+  })
+}
+
+pub fn set_title(text: Text) { @store.change(saved => saved.title = text) }
+
+pub fn set_aside(source: Source, numbers: [Size]) {
+  set_text(source, lines.set_aside(text_of(source), numbers))
+}
+
+pub fn answer(line: Size, given: Answer) {
+  set_text(:log, lines.add_to_line(@log_text, line, given.tag))
+}
+
+pub fn end_meeting(time: Second) {
+  set_text(:log, "{@log_text.trim_end()}\n{time_text(time).pad_start(8, '0')} Meeting ended")
+}
+
+pub fn load_example() {
+  @store.set(Saved {
+    title: example.title,
+    log: example.log,
+    docket: example.docket,
+    roster: example.roster,
+  })
+}
+
+pub fn erase() { @store.set(Saved {}) }

@@ -1,0 +1,73 @@
+// What the readers had to say about one text, with a button wherever one click can settle it.
+import icons { Icon }
+import ../reading/lines { Finding }
+import ../rules/clock { time_text }
+import ../session { Source }
+import ../state
+
+// The wrong file can have thousands of unread lines, and the first few are enough to show that.
+const most_shown = 6
+
+pub view Findings(source: Source) {
+  live findings = state.session.findings_in(source).sorted_by(it => it.severity == :note)
+  live unread = @findings.filter(it => it.severity == :unread).map(it => it.line)
+  var shows_all = false
+
+  <ul class="findings" tabindex="-1">
+    for i, finding in @findings key i {
+      if i < most_shown or @shows_all { <FindingRow source={source} finding={finding}/> }
+    }
+    if source == :log and state.session.assumed_end() is some(end) {
+      <li class="finding open">
+        <Icon name={icons.triangle_alert}/>
+        <p>
+          "The log stops while people are still connected. They're counted until the last case ends."
+        </p>
+        <div class="row">
+          <button class="small" on.click={state.end_meeting(end)}>
+            "They stayed until {time_text(end)}"
+          </button>
+        </div>
+      </li>
+    }
+    if @findings.size > most_shown {
+      <li class="row">
+        <button class="small ghost" on.click={@shows_all = not @shows_all}>
+          if @shows_all { "Show fewer" } else { "Show all {@findings.size}" }
+        </button>
+        if @unread.size > 1 {
+          <button class="small ghost" on.click={state.set_aside(source, @unread)}>
+            "Set aside {@unread.size} unread lines"
+          </button>
+        }
+      </li>
+    }
+  </ul>
+}
+
+view FindingRow(source: Source, finding: Finding) {
+  <li class="finding" class.open={finding.severity != :note}>
+    <Icon name={if finding.severity == :note { icons.info } else { icons.triangle_alert }}/>
+    <p><b>"Line {finding.line}: "</b>{finding.message}</p>
+    match finding.severity {
+      :unread => <div class="row">
+        <button
+          class="small"
+          aria-label="Set aside line {finding.line}"
+          on.click={state.set_aside(source, [finding.line])}
+        >
+          "Set aside"
+        </button>
+      </div>
+      :ambiguous => <div class="row">
+        <button class="small" on.click={state.answer(finding.line, :same_device)}>
+          "Same device"
+        </button>
+        <button class="small" on.click={state.answer(finding.line, :another_device)}>
+          "Another device"
+        </button>
+      </div>
+      :note => {}
+    }
+  </li>
+}
