@@ -1,0 +1,100 @@
+// Puts a sheet into words, once for the screen, the printout and the exports alike.
+import ./rules/clock { Span, hull, length_text, minute_text, whole_day }
+import ./rules/connection { Connection }
+import ./rules/court { Case, Person, distinct }
+import ./rules/linking { Caller, stays_of }
+import ./rules/presence { Presence, combine, seconds_spent }
+import ./rules/sheet { Appearance, Doubt, Sheet, is_near }
+
+pub table presence_label(presence: Presence) -> Str {
+  :attending => "In the hearing"
+  :waiting   => "In the waiting room"
+  :dropout   => "Short dropout"
+  :away      => "Not connected"
+}
+
+// As in "9:47–9:51 and 10:10–10:16".
+pub fn calls_text(case: Case) -> Text { and_list(case.calls.map(call => short_text(call))) }
+
+fn short_text(span: Span) -> Text {
+  if span.start % 60 != 0 or span.end % 60 != 0 { return span.text() }
+  "{minute_text(span.start)}–{minute_text(span.end)}"
+}
+
+pub fn and_list(items: [Text]) -> Text {
+  last = items.last() else return ""
+  if items.size == 1 { last } else { "{items[..items.size - 1].join(", ")} and {last}" }
+}
+
+pub fn labels_of(connections: [Connection]) -> List<Text> {
+  distinct(connections.map(it => it.label()))
+}
+
+// The devices that the person had on the call during the case.
+pub fn devices_of(person: Person, case: Case, callers: [Caller]) -> List<Text> {
+  theirs = callers.filter(it => it.is_used_by(person.id) and is_near(it.connection.stays, case))
+  labels_of(theirs.map(it => it.connection))
+}
+
+// Accounts for every second of the case that the person didn't attend.
+pub fn remarks_on(appearance: Appearance, callers: [Caller]) -> List<Text> {
+  if appearance.status is :absent | :unresolved {
+    all_day = combine(stays_of(callers, appearance.person.id), 0, [whole_day])
+    times = all_day.filter(it => it.presence != :away).map(it => it.span)
+    return if hull(times) is some(span) {
+      ["Only seen outside this case, within {span.text()}"]
+    } else {
+      []
+    }
+  }
+
+  [Presence.waiting, :dropout, :away].filter_map(presence => {
+    times = appearance.stretches.filter(it => it.presence == presence).map(it => it.span.text())
+    if times.is_empty() { return none }
+    what = if presence == :dropout {
+      times.size.with_noun("dropout", "dropouts")
+    } else {
+      presence_label(presence)
+    }
+
+    "{what}, {length_text(seconds_spent(appearance.stretches, presence))}: {times.join(", ")}"
+  })
+}
+
+pub fn waiting_warnings(sheet: Sheet) -> List<Text> {
+  sheet.appearances.filter(it => it.was_kept_waiting()).map(appearance => {
+    ending = if appearance.status == :stuck { ", and never got in" } else { "" }
+    "{appearance.person.name} was in the waiting room for {length_text(appearance.tally.waiting)} while this case was heard{ending}."
+  })
+}
+
+pub fn unidentified_warning(sheet: Sheet) -> Text? {
+  if sheet.unidentified.is_empty() { return none }
+  callers = labels_of(sheet.unidentified).map(label => {
+    stays = sheet.unidentified.filter(it => it.label() == label).flat_map(it => it.stays)
+    waited = seconds_spent(combine(stays, 0, sheet.case.calls), :waiting)
+    if waited == 0 { "“{label}”" } else { "“{label}” ({length_text(waited)} in the waiting room)" }
+  })
+
+  "Nobody is marked absent until it's known who called as {and_list(callers)}."
+}
+
+pub table doubt_warning(doubt: Doubt) -> Str {
+  :open_lines      => "Nobody is marked absent while some of the pasted lines are unsettled."
+  :outside_log     => "Nobody is marked absent, since the log doesn't cover a time when this case was called."
+  :log_stops_early => "Nobody is marked absent, since the log stops before this case ends. Anyone still connected is counted as staying."
+}
+
+// Those who were in the hearing during the case without being expected at it.
+pub fn onlookers(case: Case, people: [Person], callers: [Caller]) -> List<Text> {
+  inside = callers.filter(caller => caller.connection.stays.any(stay => {
+    stay.room == :hearing and case.calls.any(call => call.overlaps(stay.span))
+  }))
+
+  others = people.filter(person => {
+    not person.is_expected_at(case) and inside.any(it => it.is_used_by(person.id))
+  })
+
+  bystanders = inside.filter(it => it.identity == :bystander).map(it => it.connection)
+  others.map(it => it.name) + labels_of(bystanders).map(label => "“{label}” (not a participant)")
+}
