@@ -12,9 +12,11 @@
 
 body { background: var(--desk); }
 
-h1, h2 { font-weight: 600; }
+h1, h2, h3, h4, p { margin: 0; }
 
-h2 { font-size: 1.45rem; }
+h1, h2 { font-family: var(--font-heading); font-weight: 600; }
+
+h2 { font-size: 1.65rem; }
 
 h3 { font-size: 1.1rem; }
 

@@ -27,6 +27,33 @@
 
 .masthead button:hover { background: #27405c; }
 
+.stages {
+  position: sticky;
+  top: 0;
+  z-index: 5;
+  padding-inline: max(1rem, (100% - 76rem) / 2);
+  border-bottom: 1px solid var(--border);
+  background: var(--card);
+}
+
+.stages :global([role="tablist"]) { gap: 1.5rem; margin: 0; border: 0; box-shadow: none; }
+
+.stages :global([role="tab"]) { min-height: 3.1rem; gap: 0.5rem; font-size: 0.95rem; }
+
+.step {
+  display: grid;
+  place-items: center;
+  width: 1.45rem;
+  height: 1.45rem;
+  border-radius: 50%;
+  background: var(--accent);
+  font-size: 0.78rem;
+}
+
+.stages :global([aria-selected="true"]) .step { background: var(--primary); color: var(--primary-foreground); }
+
+footer { text-align: end; }
+
 main {
   max-width: 78rem;
   margin-inline: auto;

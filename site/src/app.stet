@@ -1,15 +1,18 @@
 // The page's frame.
 import icons { Icon }
 import widgets/dialog
+import widgets/tabs
 import widgets/toasts
-import ./state
+import widgets/tooltips
+import ./state { Stage }
 import ./views/paste { PasteStage }
+import ./views/sheets { SheetsStage }
 
 // The clerk's work is never erased without a yes.
 claim before state.erase() { dialog.confirm returned true }
 
 view Page() {
-  <header class="masthead screen-only">
+  <header id="top" class="masthead screen-only">
     <h1><Icon name={icons.scale}/>"Appearances"</h1>
     <p class="wide-only">"From a video hearing's log to who was present"</p>
     if state.is_blank {
@@ -18,9 +21,51 @@ view Page() {
       <button on.click={start_over()}>"Start over"</button>
     }
   </header>
-  <main class="stage"><PasteStage/></main>
+  <nav class="stages screen-only">
+    <tabs.Tabs
+      id="stages"
+      aria-label="Stages"
+      items={Stage.all}
+      selected={state.stage}
+      on.select={state.go_to(value)}
+    >
+      view label(stage) { <StageLabel stage={stage}/> }
+    </tabs.Tabs>
+  </nav>
+  <main>
+    <tabs.Panel id="stages" class="stage">
+      match state.stage {
+        :paste => <PasteStage/>
+        :sheets => <SheetsStage/>
+      }
+      if Stage.all.get(Int(state.stage) + 1) is some(next) and not state.is_blank {
+        <footer class="screen-only">
+          <button class="primary" on.click={state.go_to(next)}>
+            "Next: {next.label}"<Icon name={icons.arrow_right}/>
+          </button>
+        </footer>
+      }
+    </tabs.Panel>
+  </main>
+  <tooltips.Tooltips/>
   <dialog.ConfirmDialog/>
   <toasts.ToastList/>
+}
+
+view StageLabel(stage: Stage) {
+  <span class="step" aria-hidden="true">"{Int(stage) + 1}"</span>
+  <span class="stage-name">{stage.label}</span>
+  if to_do_at(stage) is some(to_do) { <span class="badge warning to-do">{to_do}</span> }
+}
+
+fn to_do_at(stage: Stage) -> Text? {
+  (count, what) = match stage {
+    :paste => (state.session.open_lines(), "to check")
+    :sheets =>
+      (state.sheets.sum(it => it.appearances.count(row => row.was_kept_waiting())), "kept waiting")
+  }
+
+  if count > 0 { "{count} {what}" } else { none }
 }
 
 action start_over() {

@@ -7,13 +7,22 @@ import ./reading/lines
 import ./reading/log { read_log }
 import ./reading/replay { Answer }
 import ./rules/clock { Second, time_text }
+import ./rules/linking { link }
 import ./session { Session, Source }
+
+pub table Stage | label: Str {
+  paste         | "Paste"
+  sheets        | "Sheets"
+}
 
 data Saved { title: Text = "", log: Text = "", docket: Text = "", roster: Text = "" }
 Saved is Json
 
 live store = storage.slot("appearances", Saved {})
 
+pub var stage = Stage.paste
+
+pub live dropout_limit = 120
 pub live title = @store.value.title
 pub live is_blank = @store.value == Saved {}
 
@@ -24,6 +33,14 @@ live roster_text = @store.value.roster
 live connection_log = read_log(@log_text)
 
 pub live session = Session(@connection_log, @docket_text, @roster_text)
+live matches = @session.matches()
+pub live callers = link(@session.connections, @session.people, @matches, Map())
+pub live sheets = @session.sheets(@callers, @dropout_limit)
+
+pub fn go_to(next: Stage) {
+  @stage = next
+  Window.scroll_to("top")
+}
 
 pub fn text_of(source: Source) -> Text {
   match source {
@@ -64,4 +81,7 @@ pub fn load_example() {
   })
 }
 
-pub fn erase() { @store.set(Saved {}) }
+pub fn erase() {
+  @store.set(Saved {})
+  go_to(:paste)
+}

@@ -76,7 +76,9 @@ pub fn unidentified_warning(sheet: Sheet) -> Text? {
     if waited == 0 { "“{label}”" } else { "“{label}” ({length_text(waited)} in the waiting room)" }
   })
 
-  "Nobody is marked absent until it's known who called as {and_list(callers)}."
+  is_holding_back = sheet.appearances.any(it => it.status == :unresolved)
+  ending = if is_holding_back { " Nobody is marked absent until that's settled." } else { "" }
+  "Not yet identified: {and_list(callers)}.{ending}"
 }
 
 pub table doubt_warning(doubt: Doubt) -> Str {

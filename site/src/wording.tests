@@ -29,7 +29,9 @@ test "the remarks give the times of everything but attendance" {
 
 test "an unidentified caller who was kept waiting is pointed out" {
   expect unidentified_warning(sheet_for("9:00 iPad joined\n9:18 Pixel joined the lobby").0)
-    == "Nobody is marked absent until it's known who called as “iPad” and “Pixel” (2m 00s in the waiting room)."
+    == "Not yet identified: “iPad” and “Pixel” (2m 00s in the waiting room). Nobody is marked absent until that's settled."
+  expect unidentified_warning(sheet_for("9:00 iPad joined\n9:00 Al joined").0)
+    == "Not yet identified: “iPad”."
 }
 
 test "someone who waits for their own case isn't an onlooker at this one" {

@@ -1,0 +1,124 @@
+// One case's draft appearance sheet.
+import fields
+import icons { Icon }
+import extra/data_table { column }
+import ../rules/clock { length_text }
+import ../rules/sheet { Appearance, Sheet, Status }
+import ../state
+import ../wording
+import ./strip { Legend, Strip }
+
+// What the table can sort by.
+data Row { id: Text, name: Text, status: Status, attending: Int }
+Row is fields.Fields
+
+table tone_of(status: Status) -> Literal {
+  :present or :present_with_dropouts => "success"
+  :partly_present or :dropped_out    => "hue-1"
+  :stuck                             => "warning"
+  :unresolved                        => "primary"
+  :absent                            => "danger"
+}
+
+pub view CaseSheet(sheet: Sheet) {
+  live onlookers = wording.onlookers(sheet.case, state.session.people, state.callers)
+
+  <article class="sheet card" aria-label="Sheet for {sheet.case.number}">
+    <header>
+      <hgroup>
+        if not state.title.is_blank() { <p class="court">{state.title}</p> }
+        <h3>
+          {if sheet.case.title.is_empty() { sheet.case.number } else { sheet.case.title }}
+        </h3>
+        <p class="called">"Case {sheet.case.number} · Heard {wording.calls_text(sheet.case)}"</p>
+      </hgroup>
+      <span class="stamp">"Draft"</span>
+    </header>
+    <Warnings sheet={sheet}/>
+    <Appearances sheet={sheet}/>
+    if not @onlookers.is_empty() {
+      <p class="onlookers"><b>"Also in the hearing: "</b>{@onlookers.join(", ")}</p>
+    }
+    <footer>
+      <Legend/>
+    </footer>
+    <p class="signature">"Checked by"</p>
+  </article>
+}
+
+view Warnings(sheet: Sheet) {
+  for i, warning in wording.waiting_warnings(sheet) key i {
+    <div class="notice kept-waiting"><Icon name={icons.door_closed}/><p>{warning}</p></div>
+  }
+  if wording.unidentified_warning(sheet) is some(warning) {
+    <div class="notice">
+      <Icon name={icons.phone}/>
+      <p>{warning}</p>
+    </div>
+  }
+  if sheet.doubt is some(doubt) {
+    <div class="notice">
+      <Icon name={icons.file_text}/>
+      <p>{wording.doubt_warning(doubt)}</p>
+      <button class="small screen-only" on.click={state.go_to(:paste)}>"Check the text"</button>
+    </div>
+  }
+}
+
+view Appearances(sheet: Sheet) {
+  live rows = sheet.appearances.map(it => {
+    Row { id: it.person.id, name: it.person.name, status: it.status, attending: it.tally.attending }
+  })
+
+  live columns = [
+    column("name", "Participant", cell_class: "wrap"),
+    column("status", "Appearance"),
+    column("attending", "Attended"),
+    column("course", "During the case", cell_class: "wrap", has_data: false),
+  ]
+  live table = data_table.table(@rows, row => row.id, @columns, data_table.Query {
+    page_size: max(@rows.size, 1),
+  })
+
+  <data_table.Table
+    table={@table}
+    label="Appearances in {sheet.case.number}"
+    empty="Nobody on your list is expected at this case."
+  >
+    view cell(row, field) {
+      appearance = sheet.appearances.first_where(it => it.person.id == row.id) else return
+      match field {
+        "name" => <Participant appearance={appearance} sheet={sheet}/>
+        "status" => <span
+          class="badge verdict {tone_of(row.status)}"
+          class.waited={appearance.was_kept_waiting()}
+        >
+          {row.status.label}
+        </span>
+        "attending" => <span class="attended">{length_text(row.attending)}</span>
+        else => <Course appearance={appearance}/>
+      }
+    }
+  </data_table.Table>
+}
+
+view Participant(appearance: Appearance, sheet: Sheet) {
+  live devices = wording.devices_of(appearance.person, sheet.case, state.callers)
+
+  <div class="who">
+    <b>{appearance.person.name}</b>
+    <small>{appearance.person.role_at(sheet.case)}</small>
+    if not @devices.is_empty() and @devices != [appearance.person.name] {
+      <small class="devices">"As {wording.and_list(@devices.map(label => "“{label}”"))}"</small>
+    }
+  </div>
+}
+
+view Course(appearance: Appearance) {
+  <div class="course">
+    <Strip stretches={appearance.stretches}/>
+    for i, remark in wording.remarks_on(appearance, state.callers) key i {
+      <small class="remark">{remark}</small>
+    }
+  </div>
+}

@@ -1,0 +1,68 @@
+// The last stage: every case's sheet, beside an index that shows which of them need a look.
+import icons { Icon }
+import ../rules/sheet { Sheet }
+import ../state
+import ../wording { and_list, calls_text }
+import ./case_sheet { CaseSheet }
+
+pub view SheetsStage() {
+  live left_out = state.session.people.filter(person => {
+    not state.session.cases.any(case => person.is_expected_at(case))
+  })
+
+  if state.sheets.is_empty() {
+    <div class="empty card">
+      <h2>"No sheets yet"</h2>
+      <p>"There's a sheet for each case, once you've pasted the times when they were called."</p>
+      <button on.click={state.go_to(:paste)}>"Paste the case calls"</button>
+    </div>
+    return
+  }
+
+  <header class="lead screen-only">
+    <hgroup>
+      <h2>"Appearance sheets"</h2>
+      <p>"These are drafts for you to check. Each case prints on its own page."</p>
+    </hgroup>
+    <div class="row">
+      <button class="primary" on.click={Window.print()}><Icon name={icons.printer}/>"Print"</button>
+    </div>
+  </header>
+  if not @left_out.is_empty() {
+    <p class="alert warning left-out screen-only">
+      "On no sheet, since no case of theirs was called: {and_list(@left_out.map(it => it.name))}."
+    </p>
+  }
+  <div class="desk">
+    <nav class="index screen-only" aria-label="Cases">
+      for i, sheet in state.sheets key sheet.case.id {
+        <button class="plain" on.click={Window.scroll_to("sheet-{i}")}>
+          <b>
+            {if sheet.case.title.is_empty() { sheet.case.number } else { sheet.case.title }}
+          </b>
+          <small>{calls_text(sheet.case)}</small>
+          <Flags sheet={sheet}/>
+        </button>
+      }
+    </nav>
+    <div class="papers">
+      for i, sheet in state.sheets key sheet.case.id {
+        <div id="sheet-{i}" class="paper"><CaseSheet sheet={sheet}/></div>
+      }
+    </div>
+  </div>
+}
+
+view Flags(sheet: Sheet) {
+  live waiting = sheet.appearances.count(it => it.was_kept_waiting())
+  live unresolved = sheet.appearances.count(it => it.status == :unresolved)
+  live absent = sheet.appearances.count(it => it.status == :absent)
+
+  <span class="flags">
+    if @waiting > 0 { <span class="badge warning">"{@waiting} kept waiting"</span> }
+    if @unresolved > 0 {
+      <span class="badge primary">"{@unresolved} unresolved"</span>
+    }
+    if @absent > 0 { <span class="badge danger">"{@absent} absent"</span> }
+  </span>
+}

@@ -1,0 +1,74 @@
+import test_tabs { css, open_tab }
+import ./steps { go, open_example, open_with, verdicts }
+
+with test_tabs
+
+test "a sheet counts two devices once, and lists each dropout" {
+  tab = open_example()
+  go(tab, "Sheets")
+  expect tab.texts(css("#sheet-0 .called")) == ["Case 26-CV-0113 · Heard 9:05–9:21"]
+  expect tab.texts(css("#sheet-0 .who b"))
+    == ["Amara Okafor", "Dana Whitfield", "Maria Ortiz", "Sofía Marín"]
+  expect verdicts(tab, 0) == ["Present", "Present", "Present, with dropouts", "Present"]
+  expect tab.texts(css("#sheet-0 .attended")) == ["16m 00s", "16m 00s", "13m 33s", "16m 00s"]
+  expect tab.texts(css("#sheet-0 .devices"))[1]
+    == "As “Dana Whitfield” and “Dana Whitfield's iPhone”"
+  expect tab.texts(css("#sheet-0 .remark"))
+    == ["3 dropouts, 2m 27s: 9:09:44–9:10:31, 9:14:09–9:14:27, 9:17:40–9:19:02"]
+}
+
+test "someone who was stuck in the waiting room is highlighted, and attended nothing" {
+  tab = open_example()
+  go(tab, "Sheets")
+  expect tab.texts(css(".kept-waiting")) == [
+    "Linh Nguyen was in the waiting room for 10m 31s while this case was heard, and never got in.",
+  ]
+  expect tab.texts(css("tr:has(.waited) .who b")) == ["Linh Nguyen"]
+  expect verdicts(tab, 2) == ["Present", "Stuck in waiting room", "Present", "Absent"]
+  expect tab.texts(css("#sheet-2 .attended")) == ["11m 00s", "0s", "11m 00s", "0s"]
+  expect tab.texts(css(".flags .badge"))
+    == ["1 unresolved", "1 kept waiting", "1 absent", "1 unresolved", "1 unresolved"]
+}
+
+test "the bar puts each stretch where it happened, and a dropout of one second still shows" {
+  log =
+    "9:00 Al joined the lobby\n10:00 Al admitted\n12:00 Al left\n12:00:01 Al joined\n13:00 Al left"
+  tab = open_with(log, "9:00-13:00 A", "Al")
+  go(tab, "Sheets")
+  bar = tab.bounding_box(css(".strip"))
+  waiting = tab.bounding_box(css(".strip .mark-waiting"))
+  dropout = tab.bounding_box(css(".strip .mark-dropout"))
+  expect (waiting.x - bar.x).abs() < 1.0 and (waiting.width - bar.width / 4.0).abs() < 1.0
+  expect (dropout.x - bar.x - bar.width * 0.75).abs() < 1.0 and dropout.width >= 3.0
+}
+
+test "an unread line holds back an absence until it's set aside" {
+  tab = open_with("9:00 Al joined\n9:05 Bo showed up\n9:30 Al left", "9:00-9:30 A", "Al\nBo")
+  expect tab.texts(css(".to-do")) == ["1 to check"]
+  go(tab, "Sheets")
+  expect verdicts(tab, 0) == ["Present", "Unresolved"]
+  tab.click("Check the text")
+  tab.click("Set aside line 2")
+  go(tab, "Sheets")
+  expect verdicts(tab, 0) == ["Present", "Absent"]
+}
+
+test "those who sat in, and those whose case wasn't called, are named" {
+  tab = open_with("9:00 Bo joined\n9:30 Bo left", "9:00-9:30 A", "Al,,A\nBo,,B")
+  go(tab, "Sheets")
+  expect tab.texts(css(".onlookers")) == ["Also in the hearing: Bo"]
+  expect tab.texts(css(".left-out")) == ["On no sheet, since no case of theirs was called: Bo."]
+}
+
+test "a long sheet leaves nobody off" {
+  tab = open_with("", "9:00-9:30 A", List.filled_by(137, i => "Juror {i}").join("\n"))
+  go(tab, "Sheets")
+  expect verdicts(tab, 0).size == 137
+}
+
+test "with no cases, the page says what's missing" {
+  tab = open_tab("/")
+  go(tab, "Sheets")
+  tab.click("Paste the case calls")
+  expect tab.is_visible("Paste the session")
+}
