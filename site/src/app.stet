@@ -5,6 +5,7 @@ import widgets/tabs
 import widgets/toasts
 import widgets/tooltips
 import ./state { Stage }
+import ./views/identify { IdentifyStage }
 import ./views/paste { PasteStage }
 import ./views/sheets { SheetsStage }
 
@@ -36,6 +37,7 @@ view Page() {
     <tabs.Panel id="stages" class="stage">
       match state.stage {
         :paste => <PasteStage/>
+        :identify => <IdentifyStage/>
         :sheets => <SheetsStage/>
       }
       if Stage.all.get(Int(state.stage) + 1) is some(next) and not state.is_blank {
@@ -61,6 +63,7 @@ view StageLabel(stage: Stage) {
 fn to_do_at(stage: Stage) -> Text? {
   (count, what) = match stage {
     :paste => (state.session.open_lines(), "to check")
+    :identify => (state.devices.count(it => it.is_unresolved()), "unknown")
     :sheets =>
       (state.sheets.sum(it => it.appearances.count(row => row.was_kept_waiting())), "kept waiting")
   }

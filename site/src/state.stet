@@ -2,20 +2,30 @@
 // it.
 import json { Json }
 import storage
+import ./devices { devices_in }
 import ./example/example
 import ./reading/lines
 import ./reading/log { read_log }
 import ./reading/replay { Answer }
 import ./rules/clock { Second, time_text }
-import ./rules/linking { link }
+import ./rules/connection { Connection }
+import ./rules/linking { Decision, Identity, link }
 import ./session { Session, Source }
 
 pub table Stage | label: Str {
   paste         | "Paste"
+  identify      | "Identify"
   sheets        | "Sheets"
 }
 
-data Saved { title: Text = "", log: Text = "", docket: Text = "", roster: Text = "" }
+data Saved {
+  title: Text = "",
+  log: Text = "",
+  docket: Text = "",
+  roster: Text = "",
+  decisions: Map<Text, Decision> = Map(),
+}
+
 Saved is Json
 
 live store = storage.slot("appearances", Saved {})
@@ -30,11 +40,13 @@ pub live is_blank = @store.value == Saved {}
 live log_text = @store.value.log
 live docket_text = @store.value.docket
 live roster_text = @store.value.roster
+live decisions = @store.value.decisions
 live connection_log = read_log(@log_text)
 
 pub live session = Session(@connection_log, @docket_text, @roster_text)
-live matches = @session.matches()
-pub live callers = link(@session.connections, @session.people, @matches, Map())
+pub live matches = @session.matches()
+pub live callers = link(@session.connections, @session.people, @matches, @decisions)
+pub live devices = devices_in(@callers)
 pub live sheets = @session.sheets(@callers, @dropout_limit)
 
 pub fn go_to(next: Stage) {
@@ -70,6 +82,12 @@ pub fn answer(line: Size, given: Answer) {
 
 pub fn end_meeting(time: Second) {
   set_text(:log, "{@log_text.trim_end()}\n{time_text(time).pad_start(8, '0')} Meeting ended")
+}
+
+// A decision is kept for each connection, so it never passes to a later caller with the same name.
+pub fn decide(connections: [Connection], identity: Identity) {
+  made = connections.map(it => (it.id, Decision { identity, matched: @matches.get(it.label()) }))
+  @store.change(saved => for (id, decision) in made { saved.decisions[id] = decision })
 }
 
 pub fn load_example() {

@@ -6,9 +6,9 @@ import ./court { Person }
 
 // The best reasons come first. Only a sure one can link a device without the clerk.
 pub table Reason | is_sure: Bool | label: Str {
-  phone          | true          | "same phone number"
-  alias          | true          | "a name or address from your list"
-  full_name      | true          | "same name"
+  phone          | true          | "phone number"
+  alias          | true          | "a name from your list"
+  full_name      | true          | "name"
   both_names     | false         | "first and last name"
   phone_digits   | false         | "the digits that show fit"
   initial        | false         | "initial and last name"

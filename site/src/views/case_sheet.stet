@@ -54,6 +54,7 @@ view Warnings(sheet: Sheet) {
     <div class="notice">
       <Icon name={icons.phone}/>
       <p>{warning}</p>
+      <button class="small screen-only" on.click={state.go_to(:identify)}>"Identify"</button>
     </div>
   }
   if sheet.doubt is some(doubt) {

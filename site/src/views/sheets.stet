@@ -4,6 +4,7 @@ import ../rules/sheet { Sheet }
 import ../state
 import ../wording { and_list, calls_text }
 import ./case_sheet { CaseSheet }
+import ./nothing_yet { NothingYet }
 
 pub view SheetsStage() {
   live left_out = state.session.people.filter(person => {
@@ -11,11 +12,9 @@ pub view SheetsStage() {
   })
 
   if state.sheets.is_empty() {
-    <div class="empty card">
-      <h2>"No sheets yet"</h2>
-      <p>"There's a sheet for each case, once you've pasted the times when they were called."</p>
-      <button on.click={state.go_to(:paste)}>"Paste the case calls"</button>
-    </div>
+    <NothingYet title="No sheets yet" button="Paste the case calls">
+      "There's a sheet for each case, once you've pasted the times when they were called."
+    </NothingYet>
     return
   }
 

@@ -1,0 +1,52 @@
+// Gathers the callers by what the log calls them, so that the clerk decides once for each device.
+import ./rules/court { Person }
+import ./rules/linking { Caller, Identity }
+import ./rules/matching { clues_for }
+import ./rules/sheet { Sheet, is_near }
+
+pub data Device { key label: Text, callers: List<Caller> }
+
+pub data Suggestion { key person_id: Text, name: Text, why: Text }
+
+const most_suggestions = 3
+
+pub fn devices_in(callers: [Caller]) -> List<Device> {
+  callers
+    .group_by(it => it.connection.label())
+    .map((label, group) => Device { label, callers: group })
+}
+
+// Returns none if its connections have been given to different people.
+pub fn Device.identity(self) -> Identity? {
+  first = @callers[0].identity
+  if @callers.all(it => it.identity == first) { first } else { none }
+}
+
+pub fn Device.is_unresolved(self) -> Bool { @callers.any(it => it.identity == :unidentified) }
+
+// The people who can't be marked absent while these callers are unidentified.
+pub fn held_back_by(callers: [Caller], sheets: [Sheet]) -> List<Person> {
+  stays = callers.filter(it => it.identity == :unidentified).flat_map(it => it.connection.stays)
+  unresolved = sheets
+    .filter(sheet => is_near(stays, sheet.case))
+    .flat_map(sheet => sheet.appearances.filter(it => it.status == :unresolved))
+  Map.of(unresolved, it => (it.person.id, it.person)).values()
+}
+
+// Those whose name or number is like the device's, or else those who were missing at the time.
+pub fn suggestions_for(callers: [Caller], people: [Person], sheets: [Sheet]) -> List<Suggestion> {
+  missing = held_back_by(callers, sheets)
+  clues = clues_for(callers[0].connection, people)
+    .sorted_by(clue => (Int(clue.reason), not missing.any(it => it.id == clue.person_id)))
+  suggestions = if clues.is_empty() {
+    missing.map(it => Suggestion {
+      person_id: it.id,
+      name: it.name,
+      why: "expected then, and not seen",
+    })
+  } else {
+    clues.map(it => Suggestion { person_id: it.person_id, name: it.name, why: it.reason.label })
+  }
+
+  suggestions.first_items(most_suggestions)
+}

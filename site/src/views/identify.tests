@@ -1,0 +1,101 @@
+import test_tabs { BrowserTab, css, open_tab }
+import ./steps { go, open_example, open_with, verdicts }
+
+with test_tabs
+
+fn choose(tab: BrowserTab, device: Str, typed: Str, name: Str) {
+  tab.type("Who is {device}?", typed)
+  tab.click(css("[role=option]", text: name))
+}
+
+test "only the devices that aren't sure are left for the clerk, each with what hangs on it" {
+  tab = open_example()
+  go(tab, "Identify")
+  expect tab.texts(css(".unknown h4")) == ["Bobby's Galaxy", "Call-in User_3", "1555****162"]
+  expect tab.texts(css(".unknown .when"))[0] == "9:16:55–9:31:20, during 26-CV-0113 and 26-CV-0127"
+  expect tab.texts(css(".held-back")) == [
+    "Leaves Robert Baptiste unresolved",
+    "Leaves Tunde Adeyemi unresolved",
+    "Leaves Patrick Doyle unresolved",
+  ]
+  expect tab.texts(css(".suggestion span"))
+    == ["likely nickname", "expected then, and not seen", "the digits that show fit"]
+  expect tab.texts(css(".progress")) == ["10 of 13 settled"]
+}
+
+test "taking a suggestion puts the device's time on the sheet, and outlasts a reload" {
+  tab = open_example()
+  go(tab, "Identify")
+  tab.click("Bobby's Galaxy is Robert Baptiste")
+  tab.reload()
+  go(tab, "Sheets")
+  expect verdicts(tab, 1) == ["Present", "Present", "Present in part"]
+  expect tab.texts(css("#sheet-1 .attended"))[2] == "4m 24s"
+  expect tab.texts(css("#sheet-1 .notice"))
+    == ["Robert Baptiste was in the waiting room for 3m 10s while this case was heard."]
+}
+
+test "ruling a caller out allows an absence, and taking that back withdraws it" {
+  tab = open_example()
+  for expected in ["Absent", "Unresolved"] {
+    go(tab, "Identify")
+    tab.click("Call-in User_3 is not a participant")
+    go(tab, "Sheets")
+    expect verdicts(tab, 3)[2] == expected
+  }
+}
+
+test "two people can share a device" {
+  tab = open_with("9:00 Al joined\n9:30 Al left", "9:00-9:30 A", "Al\nBo\nCy")
+  go(tab, "Identify")
+  choose(tab, "Al", "b", "Bo")
+  go(tab, "Sheets")
+  expect verdicts(tab, 0) == ["Present", "Present", "Absent"]
+}
+
+test "a match that the clerk removes is unidentified again" {
+  tab = open_with("9:00 Al joined\n9:30 Al left", "9:00-9:30 A", "Al\nBo")
+  go(tab, "Identify")
+  expect tab.texts(css(".reason")) == ["Matched by name"]
+  tab.click(css(".chip-remove"))
+  expect tab.count(css(".reason")) == 0
+  go(tab, "Sheets")
+  expect verdicts(tab, 0) == ["Unresolved", "Unresolved"]
+}
+
+test "two callers with the same screen name can be told apart" {
+  log = "9:00 iPad joined\n9:10 iPad left\n9:15 iPad joined\n9:30 iPad left"
+  tab = open_with(log, "9:00-9:30 A", "Al\nBo\nCy")
+  go(tab, "Identify")
+  tab.click("Decide its 2 connections separately")
+  choose(tab, "iPad, connection 1", "al", "Al")
+  go(tab, "Sheets")
+  expect verdicts(tab, 0) == ["Present in part", "Unresolved", "Unresolved"]
+  go(tab, "Identify")
+  choose(tab, "iPad, connection 2", "bo", "Bo")
+  go(tab, "Sheets")
+  expect tab.texts(css(".attended")) == ["10m 00s", "15m 00s", "0s"]
+  expect verdicts(tab, 0)[2] == "Absent"
+}
+
+test "a decision doesn't pass to a later caller with the same screen name" {
+  log = "9:00 iPad joined\n9:10 iPad left"
+  tab = open_with(log, "9:00-9:30 A", "Al")
+  go(tab, "Identify")
+  tab.click("iPad is not a participant")
+  go(tab, "Paste")
+  tab.type("Connection log", "{log}\n9:15 iPad joined\n9:30 iPad left")
+  go(tab, "Sheets")
+  expect verdicts(tab, 0) == ["Unresolved"]
+}
+
+test "two tabs that decide on different devices keep both decisions" {
+  first = open_example()
+  second = open_tab("/")
+  go(first, "Identify")
+  go(second, "Identify")
+  first.click("Bobby's Galaxy is Robert Baptiste")
+  second.click("1555****162 is Patrick Doyle")
+  expect first.texts(css(".unknown h4")) == ["Call-in User_3"]
+  expect second.texts(css(".unknown h4")) == ["Call-in User_3"]
+}

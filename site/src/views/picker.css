@@ -1,0 +1,13 @@
+.picker { display: grid; gap: 0.4rem; outline: none; }
+
+.pick { display: flex; flex-wrap: wrap; align-items: center; gap: 0.4rem; }
+
+.pick > :global(:first-child) { flex: 1 1 15rem; min-width: 0; }
+
+.suggestions { display: flex; flex-wrap: wrap; gap: 0.4rem; }
+
+.suggestions:not(:has(button)) { display: none; }
+
+.suggestion { flex-wrap: wrap; height: auto; background: var(--selected); color: var(--primary-text); }
+
+.suggestion span { font-weight: 400; }
