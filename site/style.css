@@ -10,7 +10,7 @@
   --dropout: light-dark(#cf3232, #ff6f66);
 }
 
-body { background: var(--desk); }
+html, body { background: var(--desk); }
 
 h1, h2, h3, h4, p { margin: 0; }
 
@@ -44,6 +44,6 @@ h3 { font-size: 1.1rem; }
 }
 
 @media print {
-  body { background: none; }
+  html, body { background: none; }
   .screen-only { display: none !important; }
 }

@@ -8,6 +8,7 @@ import ./state { Stage }
 import ./views/identify { IdentifyStage }
 import ./views/paste { PasteStage }
 import ./views/sheets { SheetsStage }
+import ./views/timeline { TimelineStage }
 
 // The clerk's work is never erased without a yes.
 claim before state.erase() { dialog.confirm returned true }
@@ -38,6 +39,7 @@ view Page() {
       match state.stage {
         :paste => <PasteStage/>
         :identify => <IdentifyStage/>
+        :timeline => <TimelineStage/>
         :sheets => <SheetsStage/>
       }
       if Stage.all.get(Int(state.stage) + 1) is some(next) and not state.is_blank {
@@ -64,6 +66,7 @@ fn to_do_at(stage: Stage) -> Text? {
   (count, what) = match stage {
     :paste => (state.session.open_lines(), "to check")
     :identify => (state.devices.count(it => it.is_unresolved()), "unknown")
+    :timeline => return none
     :sheets =>
       (state.sheets.sum(it => it.appearances.count(row => row.was_kept_waiting())), "kept waiting")
   }

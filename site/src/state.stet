@@ -15,7 +15,16 @@ import ./session { Session, Source }
 pub table Stage | label: Str {
   paste         | "Paste"
   identify      | "Identify"
+  timeline | "Timeline"
   sheets        | "Sheets"
+}
+
+// The longest gap that counts as a short dropout.
+pub table Grace | seconds: Int | label: Str {
+  half_minute | 30 | "30 seconds"
+  one_minute | 60 | "1 minute"
+  two_minutes | 120 | "2 minutes"
+  five_minutes | 300 | "5 minutes"
 }
 
 data Saved {
@@ -24,6 +33,7 @@ data Saved {
   docket: Text = "",
   roster: Text = "",
   decisions: Map<Text, Decision> = Map(),
+  grace: Grace = :two_minutes,
 }
 
 Saved is Json
@@ -32,7 +42,8 @@ live store = storage.slot("appearances", Saved {})
 
 pub var stage = Stage.paste
 
-pub live dropout_limit = 120
+pub live grace = @store.value.grace
+pub live dropout_limit = @grace.seconds
 pub live title = @store.value.title
 pub live is_blank = @store.value == Saved {}
 
@@ -71,6 +82,8 @@ pub fn set_text(source: Source, text: Text) {
 }
 
 pub fn set_title(text: Text) { @store.change(saved => saved.title = text) }
+
+pub fn set_grace(chosen: Grace) { @store.change(saved => saved.grace = chosen) }
 
 pub fn set_aside(source: Source, numbers: [Size]) {
   set_text(source, lines.set_aside(text_of(source), numbers))

@@ -12,42 +12,36 @@ pub fn Step.has_reached(self, other: Step) -> Bool { Int(self) >= Int(other) }
 
 pub data Lane { label: Text, stretches: List<Stretch> }
 
+pub type Kind = device | person | unidentified | bystander
+
 // A person, or a device that isn't linked to one.
 pub data Track {
   key id: Text,
   name: Text,
   detail: Text,
-  is_unknown: Bool = false,
+  kind: Kind,
   connections: List<Connection>,
 }
 
 pub fn tracks_at(step: Step, people: [Person], callers: [Caller]) -> List<Track> {
-  if step == :logged { return device_tracks(callers, "device", "") }
-  by_person = people.map(person => {
-    connections = callers.filter(it => it.is_used_by(person.id)).map(it => it.connection)
-    Track {
-      id: "person {person.id}",
-      name: person.name,
-      detail: role_text(person.roles),
-      connections,
-    }
-  })
-
-  unknown =
-    device_tracks(callers.filter(it => it.identity == :unidentified), "unknown", "Unidentified")
-  by_person
-    + unknown.map(track => Track { ..track, is_unknown: true })
-    + device_tracks(
-      callers.filter(it => it.identity == :bystander),
-      "bystander",
-      "Not a participant",
-    )
+  if step == :logged { return device_tracks(callers, :device, "") }
+  unidentified = callers.filter(it => it.identity == :unidentified)
+  bystanders = callers.filter(it => it.identity == :bystander)
+  people.map(person => person_track(person, callers))
+    + device_tracks(unidentified, :unidentified, "Unidentified")
+    + device_tracks(bystanders, :bystander, "Not a participant")
 }
 
-fn device_tracks(callers: [Caller], kind: Str, detail: Str) -> List<Track> {
+fn person_track(person: Person, callers: [Caller]) -> Track {
+  connections = callers.filter(it => it.is_used_by(person.id)).map(it => it.connection)
+  detail = role_text(person.roles)
+  Track { id: "person {person.id}", name: person.name, detail, kind: :person, connections }
+}
+
+fn device_tracks(callers: [Caller], kind: Kind, detail: Str) -> List<Track> {
   devices_in(callers).map(device => {
     connections = device.callers.map(it => it.connection)
-    Track { id: "{kind} {device.label}", name: device.label, detail, connections }
+    Track { id: "{kind.name} {device.label}", name: device.label, detail, kind, connections }
   })
 }
 

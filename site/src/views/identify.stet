@@ -10,7 +10,7 @@ import ../state
 import ../wording { and_list }
 import ./nothing_yet { NothingYet }
 import ./picker { Picker }
-import ./strip { Strip }
+import ./strip { Legend, Strip }
 
 // The lists go by what the page could match, so a device stays put when the clerk decides on it.
 pub view IdentifyStage() {
@@ -44,6 +44,7 @@ pub view IdentifyStage() {
   </header>
   <DeviceList title="For you to decide" devices={@unmatched}/>
   <DeviceList title="Matched for you" devices={@matched}/>
+  <Legend/>
 }
 
 view DeviceList(title: Str, devices: List<Device>) {

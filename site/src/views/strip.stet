@@ -1,6 +1,7 @@
 // Draws stretches of time as a bar, and says what its colors mean.
 import ../rules/clock { length_text }
 import ../rules/presence { Presence, Stretch }
+import ../state
 import ../wording { presence_label }
 
 data Piece { stretch: Stretch, left: F64, width: F64 }
@@ -41,7 +42,7 @@ pub fn percent(part: Int, whole: Int) -> F64 { 100.0 * F64(part) / F64(whole) }
 pub view Legend() {
   <ul class="legend">
     for presence in Presence.all {
-      <li><span class="mark mark-{presence.name}"></span>{presence_label(presence)}</li>
+      <li><span class="mark mark-{presence.name}"></span>{presence_label(presence)} if presence == :dropout { ", up to {state.grace.label}" }</li>
     }
   </ul>
 }

@@ -1,0 +1,81 @@
+import test_tabs { BrowserTab, css }
+import ./steps { go, open_example, open_with, verdicts }
+
+with test_tabs
+
+fn column(tab: BrowserTab, selector: Str) -> List<Text> {
+  cells = tab.texts(css(".track {selector}"))
+  names = tab.texts(css(".track .name b"))
+  List.filled_by(names.size, i => "{names[i]}: {cells[i]}")
+}
+
+test "the steps take Dana's total down to her time in the hearing" {
+  tab = open_example()
+  go(tab, "Timeline")
+  for (step, total) in [
+    ("As logged", "34m 20s"),
+    ("Link devices", "45m 38s"),
+    ("Separate waiting", "40m 37s"),
+    ("Combine overlaps", "31m 21s"),
+  ] {
+    tab.click(step)
+    expect column(tab, ".total")[1] == "Dana Whitfield: {total}"
+    expect tab.count(css(".strip .mark-dropout")) == 0
+  }
+
+  tab.click("Mark dropouts")
+  expect tab.count(css(".strip .mark-dropout")) == 8
+}
+
+test "one case shows the totals on its sheet, and where everyone was at any second" {
+  tab = open_example()
+  go(tab, "Timeline")
+  tab.click(css(".calls button", text: "26-CV-0113"))
+  expect column(tab, ".total") == [
+    "Amara Okafor: 16m 00s",
+    "Dana Whitfield: 16m 00s",
+    "Maria Ortiz: 13m 33s",
+    "Sofía Marín: 16m 00s",
+    "Bobby's Galaxy: 0s",
+  ]
+
+  tab.type("Moment", "{9 * 3600 + 18 * 60}")
+  expect tab.texts(css(".moment")) == ["At 9:18:00"]
+  expect tab.texts(css(".now")) == [
+    "In the hearing",
+    "In the hearing",
+    "Short dropout",
+    "In the hearing",
+    "In the waiting room",
+  ]
+  tab.click(css(".calls button", text: "26-CV-0113"))
+  expect tab.count(css(".track")) == 16
+}
+
+test "a case's band, a connection's bar and the axis line up" {
+  tab = open_with("9:10 Al joined\n9:20 Al left", "9:10-9:20 A", "Al")
+  go(tab, "Timeline")
+  (band, bar) = (tab.bounding_box(css(".band")), tab.bounding_box(css(".strip .mark")))
+  tick = tab.bounding_box(css(".axis span", text: "9:10"))
+  expect (band.x - bar.x).abs() < 1.0 and (band.width - bar.width).abs() < 1.0
+  expect (tick.x + tick.width / 2.0 - bar.x).abs() < 1.0
+}
+
+test "a shorter limit changes what a gap is called, and not the time attended" {
+  tab = open_example()
+  go(tab, "Timeline")
+  tab.type("Longest short dropout", "1 minute")
+  go(tab, "Sheets")
+  expect verdicts(tab, 0)[2] == "Present in part"
+  expect tab.texts(css("#sheet-0 .attended"))[2] == "13m 33s"
+  expect tab.texts(css("#sheet-0 .remark")) == [
+    "2 dropouts, 1m 05s: 9:09:44–9:10:31, 9:14:09–9:14:27",
+    "Not connected, 1m 22s: 9:17:40–9:19:02",
+  ]
+}
+
+test "a log of one line can be drawn" {
+  tab = open_with("00:00 Al joined", "", "")
+  go(tab, "Timeline")
+  expect column(tab, ".total") == ["Al: 0s"]
+}
