@@ -2,6 +2,8 @@
 import fields
 import icons { Icon }
 import extra/data_table { column }
+import widgets/toasts
+import ../exports { minute_entry }
 import ../rules/clock { length_text }
 import ../rules/sheet { Appearance, Sheet, Status }
 import ../state
@@ -41,9 +43,22 @@ pub view CaseSheet(sheet: Sheet) {
     }
     <footer>
       <Legend/>
+      <button class="small ghost screen-only" aria-label="Copy {sheet.case.number} as text" on.click={copy_sheet(sheet)}>
+        <Icon name={icons.clipboard}/>"Copy as text"
+      </button>
     </footer>
     <p class="signature">"Checked by"</p>
   </article>
+}
+
+action copy_sheet(sheet: Sheet) {
+  queue if running
+
+  if await Clipboard.write(minute_entry(sheet, state.title, state.callers)) {
+    toasts.show("The sheet for {sheet.case.number} was copied.", kind: :success)
+  } else {
+    toasts.show("This browser wouldn't copy it. Print it or download it instead.", kind: :error)
+  }
 }
 
 view Warnings(sheet: Sheet) {

@@ -1,5 +1,7 @@
 // The last stage: every case's sheet, beside an index that shows which of them need a look.
+import browser
 import icons { Icon }
+import ../exports { spreadsheet }
 import ../rules/sheet { Sheet }
 import ../state
 import ../wording { and_list, calls_text }
@@ -24,6 +26,7 @@ pub view SheetsStage() {
       <p>"These are drafts for you to check. Each case prints on its own page."</p>
     </hgroup>
     <div class="row">
+      <button on.click={download()}><Icon name={icons.download}/>"Download CSV"</button>
       <button class="primary" on.click={Window.print()}><Icon name={icons.printer}/>"Print"</button>
     </div>
   </header>
@@ -50,6 +53,10 @@ pub view SheetsStage() {
       }
     </div>
   </div>
+}
+
+fn download() {
+  Files.download(File([spreadsheet(state.sheets, state.callers)], "appearances.csv"))
 }
 
 view Flags(sheet: Sheet) {

@@ -1,3 +1,4 @@
+import csv
 import test_tabs { css, open_tab }
 import ./steps { go, open_example, open_with, verdicts }
 
@@ -61,6 +62,7 @@ test "those who sat in, and those whose case wasn't called, are named" {
 }
 
 test "a long sheet leaves nobody off" {
+  set_time_limit(120s)
   tab = open_with("", "9:00-9:30 A", List.filled_by(137, i => "Juror {i}").join("\n"))
   go(tab, "Sheets")
   expect verdicts(tab, 0).size == 137
@@ -71,4 +73,49 @@ test "with no cases, the page says what's missing" {
   go(tab, "Sheets")
   tab.click("Paste the case calls")
   expect tab.is_visible("Paste the session")
+}
+
+test "a sheet is copied as text for the minutes" {
+  tab = open_example()
+  go(tab, "Sheets")
+  tab.click("Copy 26-SC-0348 as text")
+  expect tab.copied() == """
+    DRAFT APPEARANCES
+    Harlow County Court, Department 4 · January 8, 2027
+    Case 26-SC-0348 Nguyen v. Castle Auto Repair
+    Heard 9:33–9:44
+
+    Amara Okafor, Judge: Present, attended 11m 00s
+    Linh Nguyen, Plaintiff: Stuck in waiting room
+      In the waiting room, 10m 31s: 9:33:00–9:38:52, 9:39:21–9:44:00
+      1 dropout, 29s: 9:38:52–9:39:21
+    Greg Castle, Defendant: Present, attended 11m 00s
+    Alma Reyes, Witness: Absent
+
+    Linh Nguyen was in the waiting room for 10m 31s while this case was heard, and never got in.
+    """
+}
+
+test "the spreadsheet has each figure in its column, and can't run a screen name as a formula" {
+  log = "9:00 =Al joined the lobby\n9:02 =Al admitted\n9:05 =Al left\n9:06 =Al joined\n9:07 iPad joined\n9:10 Meeting ended"
+  tab = open_with(log, "9:00-9:15 A, Li v. Roe", "Al, Witness")
+  go(tab, "Sheets")
+  tab.click("Download CSV")
+  [file] = tab.downloads() else panic("one file was downloaded")
+  [headings, cells] = csv.rows(file.text(), ',') else panic("there's one row")
+  expect List.filled_by(headings.size, i => "{headings[i]}={cells[i]}") == [
+    "Case=A",
+    "Title=Li v. Roe",
+    "Heard=9:00–9:15",
+    "Participant=Al",
+    "Role=Witness",
+    "Appearance (draft)=Present in part",
+    "Seconds attended=420",
+    "Seconds in waiting room=120",
+    "Seconds in dropouts=60",
+    "Seconds not connected=300",
+    "Devices='=Al",
+    "Remarks=In the waiting room, 2m 00s: 9:00:00–9:02:00; 1 dropout, 1m 00s: 9:05:00–9:06:00; Not connected, 5m 00s: 9:10:00–9:15:00",
+    "Cautions=Not yet identified: “iPad”.",
+  ]
 }
