@@ -17,11 +17,7 @@ view Page() {
   <header id="top" class="masthead screen-only">
     <h1><Icon name={icons.scale}/>"Appearances"</h1>
     <p class="wide-only">"From a video hearing's log to who was present"</p>
-    if state.is_blank {
-      <button on.click={state.load_example()}>"Load the example"</button>
-    } else {
-      <button on.click={start_over()}>"Start over"</button>
-    }
+    if not state.is_blank { <button on.click={start_over()}>"Start over"</button> }
   </header>
   <nav class="stages screen-only">
     <tabs.Tabs

@@ -50,10 +50,19 @@ pub fn spreadsheet(sheets: [Sheet], callers: [Caller]) -> Text {
     for appearance in sheet.appearances {
       (person, tally) = (appearance.person, appearance.tally)
       writer.write_row([
-        case.number, case.title, calls_text(case), person.name, person.role_at(case),
-        appearance.status.label, "{tally.attending}", "{tally.waiting}", "{tally.dropout}",
-        "{tally.away}", devices_of(person, case, callers).join("; "),
-        remarks_on(appearance, callers).join("; "), cautions(sheet).join(" "),
+        case.number,
+        case.title,
+        calls_text(case),
+        person.name,
+        person.role_at(case),
+        appearance.status.label,
+        "{tally.attending}",
+        "{tally.waiting}",
+        "{tally.dropout}",
+        "{tally.away}",
+        devices_of(person, case, callers).join("; "),
+        remarks_on(appearance, callers).join("; "),
+        cautions(sheet).join(" "),
       ])
     }
   }

@@ -15,16 +15,16 @@ import ./session { Session, Source }
 pub table Stage | label: Str {
   paste         | "Paste"
   identify      | "Identify"
-  timeline | "Timeline"
+  timeline      | "Timeline"
   sheets        | "Sheets"
 }
 
 // The longest gap that counts as a short dropout.
 pub table Grace | seconds: Int | label: Str {
-  half_minute | 30 | "30 seconds"
-  one_minute | 60 | "1 minute"
-  two_minutes | 120 | "2 minutes"
-  five_minutes | 300 | "5 minutes"
+  half_minute   | 30           | "30 seconds"
+  one_minute    | 60           | "1 minute"
+  two_minutes   | 120          | "2 minutes"
+  five_minutes  | 300          | "5 minutes"
 }
 
 data Saved {
@@ -54,6 +54,7 @@ live roster_text = @store.value.roster
 live decisions = @store.value.decisions
 live connection_log = read_log(@log_text)
 
+pub live lines_set_aside = lines.count_set_aside(@log_text)
 pub live session = Session(@connection_log, @docket_text, @roster_text)
 pub live matches = @session.matches()
 pub live callers = link(@session.connections, @session.people, @matches, @decisions)

@@ -15,13 +15,7 @@ pub data Lane { label: Text, stretches: List<Stretch> }
 pub type Kind = device | person | unidentified | bystander
 
 // A person, or a device that isn't linked to one.
-pub data Track {
-  key id: Text,
-  name: Text,
-  detail: Text,
-  kind: Kind,
-  connections: List<Connection>,
-}
+pub data Track { key id: Text, name: Text, detail: Text, kind: Kind, connections: List<Connection> }
 
 pub fn tracks_at(step: Step, people: [Person], callers: [Caller]) -> List<Track> {
   if step == :logged { return device_tracks(callers, :device, "") }

@@ -20,7 +20,7 @@
 
 .court { font-size: 0.72rem; letter-spacing: 0.07em; text-transform: uppercase; }
 
-.court, .called, .onlookers, small { color: var(--muted-foreground); }
+.court, .called, .onlookers, .set-aside, small { color: var(--muted-foreground); }
 
 .stamp {
   flex: none;
@@ -68,7 +68,7 @@
 
 .attended { font-variant-numeric: tabular-nums; }
 
-.onlookers { font-size: 0.875rem; }
+.onlookers, .set-aside { font-size: 0.875rem; }
 
 .sheet > footer { display: flex; flex-wrap: wrap; align-items: center; justify-content: space-between; gap: 0.5rem; }
 

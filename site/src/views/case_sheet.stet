@@ -41,9 +41,18 @@ pub view CaseSheet(sheet: Sheet) {
     if not @onlookers.is_empty() {
       <p class="onlookers"><b>"Also in the hearing: "</b>{@onlookers.join(", ")}</p>
     }
+    if state.lines_set_aside > 0 {
+      <p class="set-aside">
+        "Drawn up without {state.lines_set_aside.with_noun("line", "lines")} of the log that the clerk set aside."
+      </p>
+    }
     <footer>
       <Legend/>
-      <button class="small ghost screen-only" aria-label="Copy {sheet.case.number} as text" on.click={copy_sheet(sheet)}>
+      <button
+        class="small ghost screen-only"
+        aria-label="Copy {sheet.case.number} as text"
+        on.click={copy_sheet(sheet)}
+      >
         <Icon name={icons.clipboard}/>"Copy as text"
       </button>
     </footer>

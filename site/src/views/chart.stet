@@ -7,7 +7,13 @@ import ../wording { presence_label }
 import ./strip { Strip, percent }
 
 // The rows are drawn over `window`, and their totals are for the `counted` part of it.
-pub view Chart(step: Step, tracks: List<Track>, window: Span, counted: List<Span>, on.pick_case: Text) {
+pub view Chart(
+  step: Step,
+  tracks: List<Track>,
+  window: Span,
+  counted: List<Span>,
+  on.pick_case: Text,
+) {
   var chosen: Second? = none
   live moment = (@chosen else middle_of(counted[0])).clamp(window.start, window.end - 1)
   live calls = calls_in(window)
@@ -30,14 +36,18 @@ pub view Chart(step: Step, tracks: List<Track>, window: Span, counted: List<Span
               style.width="{call.width}%"
               data-tip={call.tip}
               on.click={on.pick_case(call.case_id)}
-            ><bdi>{call.number}</bdi></button>
+            >
+              <bdi>{call.number}</bdi>
+            </button>
           }
         </div>
       </div>
       <div class="line head">
         <span></span>
         <div class="axis">
-          for tick in ticks_in(window) { <span style.left="{position(tick, window)}%">{minute_text(tick)}</span> }
+          for tick in ticks_in(window) {
+            <span style.left="{position(tick, window)}%">{minute_text(tick)}</span>
+          }
           <input
             type="range"
             aria-label="Moment"
@@ -49,7 +59,9 @@ pub view Chart(step: Step, tracks: List<Track>, window: Span, counted: List<Span
           />
         </div>
         <b class="moment">"At {time_text(@moment)}"</b>
-        <b class="sum">if step.has_reached(:combined) { "Attended" } else { "Adds up to" }</b>
+        <b class="sum">
+          if step.has_reached(:combined) { "Attended" } else { "Adds up to" }
+        </b>
       </div>
       for track in tracks {
         <Row track={track} step={step} window={window} counted={counted} moment={@moment}/>

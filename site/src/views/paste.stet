@@ -8,6 +8,7 @@ import ../reading/lines
 import ../session { Source }
 import ../state
 import ./findings { Findings }
+import ./welcome { Welcome }
 
 table hint_for(source: Source) -> Str {
   :log    => "A line for each event, or a participant report with its heading row."
@@ -22,6 +23,7 @@ table sample_for(source: Source) -> Str {
 }
 
 pub view PasteStage() {
+  if state.is_blank { <Welcome/> }
   <header class="lead">
     <hgroup>
       <h2>"Paste the session"</h2>

@@ -61,11 +61,18 @@ test "a file only replaces what's there after a yes, and one that isn't text is 
 
 test "starting over asks first" {
   tab = open_tab("/")
-  tab.click("Load the example")
+  tab.click("Try an example morning")
   tab.click("Start over")
   tab.click("Cancel")
   expect tab.texts(css(".count")) == ["23 connections", "5 cases", "13 people"]
   tab.click("Start over")
   tab.click("Erase it all")
   expect tab.value("Connection log") == "" and tab.value("Heading for the sheets") == ""
+}
+
+test "the welcome's figure leaves out the wait and the dropout, and it goes once there's work" {
+  tab = open_tab("/")
+  expect tab.texts(css(".outcome p span")) == ["attended 11m 15s of her 15-minute case"]
+  tab.type("Case calls", "9:00-9:30 A")
+  expect not tab.is_visible("Try an example morning")
 }

@@ -52,6 +52,8 @@ test "an unread line holds back an absence until it's set aside" {
   tab.click("Set aside line 2")
   go(tab, "Sheets")
   expect verdicts(tab, 0) == ["Present", "Absent"]
+  expect tab.texts(css(".set-aside"))
+    == ["Drawn up without 1 line of the log that the clerk set aside."]
 }
 
 test "those who sat in, and those whose case wasn't called, are named" {

@@ -3,7 +3,7 @@ import test_tabs { BrowserTab, css, open_tab }
 
 pub fn open_example() -> BrowserTab {
   tab = open_tab("/")
-  tab.click("Load the example")
+  tab.click("Try an example morning")
   tab
 }
 

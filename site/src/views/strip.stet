@@ -42,7 +42,10 @@ pub fn percent(part: Int, whole: Int) -> F64 { 100.0 * F64(part) / F64(whole) }
 pub view Legend() {
   <ul class="legend">
     for presence in Presence.all {
-      <li><span class="mark mark-{presence.name}"></span>{presence_label(presence)} if presence == :dropout { ", up to {state.grace.label}" }</li>
+      <li>
+        <span class="mark mark-{presence.name}"></span>
+        {presence_label(presence)} if presence == :dropout { ", up to {state.grace.label}" }
+      </li>
     }
   </ul>
 }
