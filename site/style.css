@@ -4,7 +4,7 @@
 
 :root {
   --font-heading: "Iowan Old Style", "Palatino Linotype", Palatino, Georgia, "Liberation Serif", serif;
-  --desk: light-dark(#f6f4ef, #131417);
+  --desk: light-dark(#f6f4ef, #12100e);
   --attending: light-dark(#2b7f6c, #47ad95);
   --waiting: light-dark(#efb02e, #e3a92f);
   --dropout: light-dark(#cf3232, #ff6f66);

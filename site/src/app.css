@@ -2,7 +2,8 @@
   display: flex;
   align-items: center;
   gap: 1rem;
-  padding: 0.8rem max(1rem, (100% - 76rem) / 2);
+  min-height: 3.6rem;
+  padding: 0.6rem max(1rem, (100% - 76rem) / 2);
   background: #16293f;
   color: #f3efe4;
 }
@@ -58,6 +59,13 @@ main {
   max-width: 78rem;
   margin-inline: auto;
   padding: 1.5rem 1rem 4rem;
+}
+
+/* On a phone, all four stages have to fit, so what's left to do shrinks to a dot. */
+@media (max-width: 46rem) {
+  .stages :global([role="tablist"]) { justify-content: space-between; gap: 0.5rem; }
+  .step { display: none; }
+  .to-do { width: 0.5rem; height: 0.5rem; min-height: 0; padding: 0; overflow: hidden; border-radius: 50%; background: var(--waiting); font-size: 0; }
 }
 
 @media print {

@@ -24,6 +24,7 @@
 
 .stamp {
   flex: none;
+  margin: 0.3rem;
   padding: 0.1rem 0.6rem;
   border: 2px solid;
   border-radius: 4px;
@@ -57,14 +58,16 @@
 /* Every sheet has the same columns, whatever is in them. */
 @media (min-width: 48rem), print {
   .sheet :global(table) { table-layout: fixed; width: 100%; }
-  .sheet :global(th:nth-child(1)) { width: 29%; }
-  .sheet :global(th:nth-child(2)) { width: 11rem; }
+  .sheet :global(th:nth-child(1)) { width: 27%; }
+  .sheet :global(th:nth-child(2)) { width: 10.5rem; }
   .sheet :global(th:nth-child(3)) { width: 7.5rem; }
 }
 
 .who, .course { display: grid; padding-block: 0.25rem; overflow-wrap: anywhere; }
 
 .course { width: 100%; gap: 0.3rem; }
+
+.who small { font-weight: 400; }
 
 .attended { font-variant-numeric: tabular-nums; }
 

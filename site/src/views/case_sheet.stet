@@ -15,11 +15,10 @@ data Row { id: Text, name: Text, status: Status, attending: Int }
 Row is fields.Fields
 
 table tone_of(status: Status) -> Literal {
-  :present or :present_with_dropouts => "success"
-  :partly_present or :dropped_out    => "hue-1"
-  :stuck                             => "warning"
-  :unresolved                        => "primary"
-  :absent                            => "danger"
+  :present or :present_with_dropouts        => "success"
+  :partly_present or :dropped_out or :stuck => "warning"
+  :unresolved                               => "primary"
+  :absent                                   => "danger"
 }
 
 pub view CaseSheet(sheet: Sheet) {

@@ -1,11 +1,8 @@
-.scroller { overflow-x: auto; }
-
 .chart {
   --track: transparent;
   --before: 11.5rem;
   --after: 14rem;
   position: relative;
-  min-width: 54rem;
 }
 
 .line {
@@ -95,3 +92,15 @@ small { color: var(--muted-foreground); font-size: 0.75rem; }
 .sum, .moment { font-variant-numeric: tabular-nums; }
 
 .sum { text-align: end; }
+
+/* On a narrow screen, each bar gets the whole width, under its words. */
+@media (max-width: 54rem) {
+  .chart { --before: 0px; --after: 0px; }
+  .line { grid-template-columns: minmax(0, 1fr) auto 5rem; }
+  .head > span { display: none; }
+  .calls, .axis, .lanes { grid-column: 1 / -1; }
+  .lanes { grid-row: 2; }
+  .moment { grid-column: 2; }
+  .cursor { z-index: 0; opacity: 0.35; }
+  .axis span:nth-child(even) { display: none; }
+}

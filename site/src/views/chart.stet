@@ -18,55 +18,53 @@ pub view Chart(
   live moment = (@chosen else middle_of(counted[0])).clamp(window.start, window.end - 1)
   live calls = calls_in(window)
 
-  <div class="scroller">
-    <div class="chart">
-      <div class="backdrop" aria-hidden="true">
-        for i, call in @calls key i {
-          <span class="band" style.left="{call.left}%" style.width="{call.width}%"></span>
-        }
-        <span class="cursor" style.left="{position(@moment, window)}%"></span>
-      </div>
-      <div class="line head">
-        <span>"Cases"</span>
-        <div class="calls">
-          for i, call in @calls key i {
-            <button
-              class="plain"
-              style.left="{call.left}%"
-              style.width="{call.width}%"
-              data-tip={call.tip}
-              on.click={on.pick_case(call.case_id)}
-            >
-              <bdi>{call.number}</bdi>
-            </button>
-          }
-        </div>
-      </div>
-      <div class="line head">
-        <span></span>
-        <div class="axis">
-          for tick in ticks_in(window) {
-            <span style.left="{position(tick, window)}%">{minute_text(tick)}</span>
-          }
-          <input
-            type="range"
-            aria-label="Moment"
-            aria-valuetext={time_text(@moment)}
-            min={window.start}
-            max={window.end - 1}
-            value={@moment}
-            on.input={@chosen = value}
-          />
-        </div>
-        <b class="moment">"At {time_text(@moment)}"</b>
-        <b class="sum">
-          if step.has_reached(:combined) { "Attended" } else { "Adds up to" }
-        </b>
-      </div>
-      for track in tracks {
-        <Row track={track} step={step} window={window} counted={counted} moment={@moment}/>
+  <div class="chart">
+    <div class="backdrop" aria-hidden="true">
+      for i, call in @calls key i {
+        <span class="band" style.left="{call.left}%" style.width="{call.width}%"></span>
       }
+      <span class="cursor" style.left="{position(@moment, window)}%"></span>
     </div>
+    <div class="line head">
+      <span>"Cases"</span>
+      <div class="calls">
+        for i, call in @calls key i {
+          <button
+            class="plain"
+            style.left="{call.left}%"
+            style.width="{call.width}%"
+            data-tip={call.tip}
+            on.click={on.pick_case(call.case_id)}
+          >
+            <bdi>{call.number}</bdi>
+          </button>
+        }
+      </div>
+    </div>
+    <div class="line head">
+      <span></span>
+      <div class="axis">
+        for tick in ticks_in(window) {
+          <span style.left="{position(tick, window)}%">{minute_text(tick)}</span>
+        }
+        <input
+          type="range"
+          aria-label="Moment"
+          aria-valuetext={time_text(@moment)}
+          min={window.start}
+          max={window.end - 1}
+          value={@moment}
+          on.input={@chosen = value}
+        />
+      </div>
+      <b class="moment">"At {time_text(@moment)}"</b>
+      <b class="sum">
+        if step.has_reached(:combined) { "Attended" } else { "Adds up to" }
+      </b>
+    </div>
+    for track in tracks {
+      <Row track={track} step={step} window={window} counted={counted} moment={@moment}/>
+    }
   </div>
 }
 

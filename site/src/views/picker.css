@@ -4,6 +4,8 @@
 
 .pick > :global(:first-child) { flex: 1 1 15rem; min-width: 0; }
 
+.pick > button { border: 1px solid var(--border); }
+
 .suggestions { display: flex; flex-wrap: wrap; gap: 0.4rem; }
 
 .suggestions:not(:has(button)) { display: none; }
