@@ -1,7 +1,7 @@
 // Gathers the callers by what the log calls them, so that the clerk decides once for each device.
 import ./rules/court { Person }
 import ./rules/linking { Caller, Identity }
-import ./rules/matching { clues_for }
+import ./rules/matching { Profile, clues_for }
 import ./rules/sheet { Sheet, is_near }
 
 pub data Device { key label: Text, callers: List<Caller> }
@@ -34,7 +34,7 @@ pub fn held_back_by(callers: [Caller], sheets: [Sheet]) -> List<Person> {
 }
 
 // Those whose name or number is like the device's, or else those who were missing at the time.
-pub fn suggestions_for(callers: [Caller], people: [Person], sheets: [Sheet]) -> List<Suggestion> {
+pub fn suggestions_for(callers: [Caller], people: [Profile], sheets: [Sheet]) -> List<Suggestion> {
   missing = held_back_by(callers, sheets)
   clues = clues_for(callers[0].connection, people)
     .sorted_by(clue => (Int(clue.reason), not missing.any(it => it.id == clue.person_id)))

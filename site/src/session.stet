@@ -7,7 +7,7 @@ import ./rules/clock { Second, Span, hull }
 import ./rules/connection { Connection }
 import ./rules/court { Case, Person }
 import ./rules/linking { Caller }
-import ./rules/matching { sure_clue }
+import ./rules/matching { Profile, sure_clue }
 import ./rules/sheet { Doubt, Sheet, draw_up }
 
 pub table Source | label: Str {
@@ -19,6 +19,7 @@ pub table Source | label: Str {
 pub data Session {
   connections: List<Connection>,
   people: List<Person>,
+  profiles: List<Profile>,
   cases: List<Case>,
   log_span: Span?,
   findings: List<(Source, Finding)>,
@@ -31,6 +32,7 @@ pub fn Session.new(log: ConnectionLog, docket_text: Str, roster_text: Str) -> Se
   Session {
     connections: held_until(log.connections, last_call_end),
     people: roster.people,
+    profiles: roster.people.map(person => Profile(person)),
     cases: docket.cases,
     log_span: log.span,
     findings: log.findings.map(it => (Source.log, it))
@@ -55,7 +57,7 @@ pub fn Session.span(self) -> Span? {
 pub fn Session.matches(self) -> Map<Text, Text> {
   var matches = Map<Text, Text>()
   for label, connections in @connections.group_by(it => it.label()) {
-    if sure_clue(connections[0], @people) is some(clue) { matches[label] = clue.person_id }
+    if sure_clue(connections[0], @profiles) is some(clue) { matches[label] = clue.person_id }
   }
 
   matches

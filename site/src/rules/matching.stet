@@ -34,8 +34,38 @@ const nicknames = [
   "susan sue", "jennifer jenny", "francisco paco pancho", "jose pepe", "guadalupe lupe",
 ]
 
+// A person's names, taken apart once, since they're compared with every device's.
+pub type Profile {
+  id: Text,
+  name: Text,
+  words: List<Text>,
+  first: Text,
+  last: Text,
+  nicknames: List<Text>,
+  role_words: List<Text>,
+  aliases: List<Shown>,
+}
+
+pub fn Profile.new(person: Person) -> Profile {
+  // "Ortiz, Maria" has the last name first, and "Sam Li, Jr." doesn't.
+  (before_comma, after_comma) = person.name.cut(',')
+  names =
+    words_of("{after_comma else ""} {before_comma}").filter(it => not is_among(it, generations))
+  first = names.first() else ""
+  Profile {
+    id: person.id,
+    name: person.name,
+    words: words_of(person.name),
+    first,
+    last: names.last() else "",
+    nicknames: nicknames.filter(group => is_among(first, group)).flat_map(group => words_of(group)),
+    role_words: person.roles.flat_map(role => words_of(role.title)),
+    aliases: person.aliases.map(alias => Shown(alias)),
+  }
+}
+
 // Returns the best clue for each person whom the connection might be, with the best first.
-pub fn clues_for(connection: Connection, people: [Person]) -> List<Clue> {
+pub fn clues_for(connection: Connection, people: [Profile]) -> List<Clue> {
   shown = (connection.names + [connection.email]).map(name => Shown(name))
   clues = people.filter_map(person => {
     reason = try shown.filter_map(it => it.reason_for(person)).min_by(reason => Int(reason))
@@ -47,11 +77,12 @@ pub fn clues_for(connection: Connection, people: [Person]) -> List<Clue> {
 
 // Returns the clue that settles who this is, if there's one and nobody else comes close. A name
 // that the device has since given up doesn't settle it.
-pub fn sure_clue(connection: Connection, people: [Person]) -> Clue? {
+pub fn sure_clue(connection: Connection, people: [Profile]) -> Clue? {
   close = clues_for(connection, people).filter(it => it.reason.is_sure or it.reason == :both_names)
   [clue] = close else return none
   latest = Connection { ..connection, names: connection.names.last_items(1) }
-  if clues_for(latest, people).any(it => it == clue) and clue.reason.is_sure { clue } else { none }
+  them = people.filter(it => it.id == clue.person_id)
+  if clue.reason.is_sure and clues_for(latest, them).has(clue) { clue } else { none }
 }
 
 // A screen name, as the words and the digits that it has.
@@ -59,8 +90,8 @@ data Shown { words: List<Text>, digits: List<u8> }
 
 fn Shown.new(name: Str) -> Shown { Shown { words: words_of(name), digits: digits_of(name) } }
 
-fn Shown.reason_for(self, person: Person) -> Reason? {
-  by_alias = person.aliases.filter_map(alias => @reason_by_alias(Shown(alias)))
+fn Shown.reason_for(self, person: Profile) -> Reason? {
+  by_alias = person.aliases.filter_map(alias => @reason_by_alias(alias))
   (by_alias + [@reason_by_name(person)].filter_map(it => it)).min_by(reason => Int(reason))
 }
 
@@ -72,10 +103,10 @@ fn Shown.reason_by_alias(self, alias: Shown) -> Reason? {
   if agreeing >= 3 { :phone_digits } else { none }
 }
 
-fn Shown.reason_by_name(self, person: Person) -> Reason? {
-  name = words_of(person.name)
-  role = person.roles.flat_map(it => words_of(it.title))
-  (first, last) = try first_and_last(person.name)
+fn Shown.reason_by_name(self, person: Profile) -> Reason? {
+  (name, role, first, last) =
+    (person.words[..], person.role_words[..], person.first[..], person.last[..])
+  if first.is_empty() { return none }
 
   // "Maria Ortiz (defendant)" is Maria, but "Maria Ortiz's lawyer" isn't.
   if name.all(word => @words.has(word)) and @words.all(word => name.has(word) or role.has(word)) {
@@ -87,22 +118,14 @@ fn Shown.reason_by_name(self, person: Person) -> Reason? {
   if @has(initial) and @has(last) or @has(initial + last) { return :initial }
   if @has(last) { return :last_name }
   if @has(first) { return :first_name }
-  if @words.any(word => is_nickname(word, first)) { return :nickname }
+  if @words.any(word => person.is_called(word)) { return :nickname }
   if not @words.is_empty() and @words.all(word => role.has(word)) { :role } else { none }
 }
 
 fn Shown.has(self, word: Str) -> Bool { @words.any(it => it == word) }
 
-fn first_and_last(name: Str) -> (Text, Text)? {
-  (before_comma, after_comma) = name.cut(',')
-  words =
-    words_of("{after_comma else ""} {before_comma}").filter(it => not is_among(it, generations))
-  (copy try words.first(), copy try words.last())
-}
-
-fn is_nickname(word: Str, first_name: Str) -> Bool {
-  word.size >= 3 and first_name.starts_with(word)
-    or nicknames.any(group => is_among(word, group) and is_among(first_name, group))
+fn Profile.is_called(self, word: Text) -> Bool {
+  word.size >= 3 and @first.starts_with(word) or @nicknames.has(word)
 }
 
 fn words_of(name: Str) -> List<Text> {

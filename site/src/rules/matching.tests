@@ -1,10 +1,10 @@
 import ./court { Role, id_of }
 
-fn person(name: Str, title: Str, aliases: List<Text> = []) -> Person {
-  Person { id: id_of(name), name, roles: [Role { case_id: none, title }], aliases }
+fn person(name: Str, title: Str, aliases: List<Text> = []) -> Profile {
+  Profile(Person { id: id_of(name), name, roles: [Role { case_id: none, title }], aliases })
 }
 
-fn people() -> List<Person> {
+fn people() -> List<Profile> {
   [
     person("María Ortiz", "Defendant", aliases: ["(555) 010-4477", "Mari O", "iPhone"]),
     person("Robert O'Neil", "Judge", aliases: ["bench@example.com"]),

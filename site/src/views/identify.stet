@@ -61,7 +61,7 @@ view DeviceList(title: Str, devices: List<Device>) {
 view DeviceRow(device: Device) {
   var wants_split = false
   live held_back = held_back_by(device.callers, state.sheets).map(it => it.name)
-  live reason = sure_clue(device.callers[0].connection, state.session.people)
+  live reason = sure_clue(device.callers[0].connection, state.session.profiles)
 
   <li class="device" class.unknown={device.is_unresolved()}>
     <div class="facts">

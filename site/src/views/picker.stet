@@ -38,7 +38,7 @@ pub view Picker(label: Str, callers: List<Caller>, identity: Identity, on.decide
     </div>
     if identity == :unidentified {
       <div class="suggestions">
-        for suggestion in suggestions_for(callers, state.session.people, state.sheets) {
+        for suggestion in suggestions_for(callers, state.session.profiles, state.sheets) {
           <button
             class="small suggestion"
             aria-label="{label} is {suggestion.name}"
