@@ -16,8 +16,7 @@ const padding = ascii_set(",|\t -:\"")
 pub fn read_docket(text: Str, log_end: Second?) -> Docket {
   var calls = List<Call>(), findings = List<Finding>()
   for index, line in lines_of(text) {
-    is_heading = index == 0 and not line.text.bytes.any(byte => byte.is_digit())
-    if is_heading { continue }
+    if index == 0 and is_heading(line) { continue }
     calls.push(read_call(line)) catch e { findings.push(line.unread(e.reason)) }
   }
 
@@ -42,6 +41,10 @@ pub fn read_docket(text: Str, log_end: Second?) -> Docket {
   }
 
   Docket { cases: cases.values(), findings: findings.sorted_by(finding => finding.line) }
+}
+
+fn is_heading(line: Line) -> Bool {
+  id_of(line.text).cut(' ').0 is "time" | "start" | "called" and not line.text.has(':')
 }
 
 fn read_call(line: Line) -> Call {

@@ -48,3 +48,5 @@ test "each mistake is reported on its own line" {
     "7 unread: This call needs an end time, since the log stops before it.",
   ]
 }
+
+expect findings("Li v. Roe") == ["1 unread: Begin with the time, as in “9:05-9:20, 26-CV-0113”."]

@@ -96,11 +96,15 @@ fn Reader.read_row(self, line: Line) -> (Stamp, Row) {
   (stamp, :event(sentence))
 }
 
-// Events in the same second keep their order, so a log that has the newest first is turned round.
+// Events in the same second keep their order, so a log that mostly runs backward is turned round.
 fn in_order(events: [Event]) -> List<Event> {
-  is_newest_first =
-    events.is_sorted_by(event => -event.time) and not events.is_sorted_by(event => event.time)
-  if is_newest_first { events.reversed() } else { events.sorted_by(event => event.time) }
+  var direction = 0
+  for i in 1..events.size {
+    direction += (events[i].time - events[i - 1].time).clamp(-1, 1)
+  }
+
+  forward = if direction < 0 { events.reversed() } else { events.list() }
+  forward.sorted_by(event => event.time)
 }
 
 // Joins a spell in the waiting room to the admission that ended it. The moment between the two

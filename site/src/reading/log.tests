@@ -23,6 +23,11 @@ test "one visit reads the same in every form of log" {
   expect findings(text).is_empty()
 }
 
+test "a log with the newest first still reads once a line is added at its foot" {
+  text = "9:20 Bo left\n9:05 Bo moved to the lobby\n9:05 Bo joined\n9:00 Meeting started\n9:30 Meeting ended"
+  expect outline(text) == ["Bo: hear 9:05:00–9:05:00, wait 9:05:00–9:20:00"]
+}
+
 test "a row with no leave time stays until the log ends" {
   text = "Name,Email,Joined,Left,Lobby\nBo,bo@example.com,9:00,,no\nAl,,9:10,9:30,no"
   expect outline(text) == ["Bo <bo@example.com>: hear 9:00:00–9:30:00", "Al: hear 9:10:00–9:30:00"]

@@ -47,15 +47,17 @@ pub type Profile {
 }
 
 pub fn Profile.new(person: Person) -> Profile {
+  name = person.name.trim_prefix("Hon. ").trim_prefix("Dr. ").trim_suffix(", Esq.")
+
   // "Ortiz, Maria" has the last name first, and "Sam Li, Jr." doesn't.
-  (before_comma, after_comma) = person.name.cut(',')
+  (before_comma, after_comma) = name.cut(',')
   names =
     words_of("{after_comma else ""} {before_comma}").filter(it => not is_among(it, generations))
   first = names.first() else ""
   Profile {
     id: person.id,
     name: person.name,
-    words: words_of(person.name),
+    words: words_of(name),
     first,
     last: names.last() else "",
     nicknames: nicknames.filter(group => is_among(first, group)).flat_map(group => words_of(group)),
@@ -85,10 +87,17 @@ pub fn sure_clue(connection: Connection, people: [Profile]) -> Clue? {
   if clue.reason.is_sure and clues_for(latest, them).has(clue) { clue } else { none }
 }
 
-// A screen name, as the words and the digits that it has.
-data Shown { words: List<Text>, digits: List<u8> }
+// A screen name, as the words and the digits that it has. The `telling` words aren't fillers.
+data Shown { words: List<Text>, telling: List<Text>, digits: List<u8> }
 
-fn Shown.new(name: Str) -> Shown { Shown { words: words_of(name), digits: digits_of(name) } }
+fn Shown.new(name: Str) -> Shown {
+  words = words_of(name)
+  Shown {
+    words,
+    telling: words.filter(word => not is_among(word, fillers)),
+    digits: digits_of(name),
+  }
+}
 
 fn Shown.reason_for(self, person: Profile) -> Reason? {
   by_alias = person.aliases.filter_map(alias => @reason_by_alias(alias))
@@ -98,8 +107,8 @@ fn Shown.reason_for(self, person: Profile) -> Reason? {
 fn Shown.reason_by_alias(self, alias: Shown) -> Reason? {
   agreeing = agreeing_digits(@digits, alias.digits)
   if agreeing == full_number { return :phone }
-  is_number = alias.words.all(word => word.bytes.all(byte => byte.is_digit()))
-  if not is_number and @words == alias.words { return :alias }
+  says_no_name = alias.telling.all(word => word.bytes.all(byte => byte.is_digit()))
+  if not says_no_name and @telling == alias.telling { return :alias }
   if agreeing >= 3 { :phone_digits } else { none }
 }
 
@@ -109,7 +118,7 @@ fn Shown.reason_by_name(self, person: Profile) -> Reason? {
   if first.is_empty() { return none }
 
   // "Maria Ortiz (defendant)" is Maria, but "Maria Ortiz's lawyer" isn't.
-  if name.all(word => @words.has(word)) and @words.all(word => name.has(word) or role.has(word)) {
+  if name.all(word => @words.has(word)) and @telling.all(word => name.has(word) or role.has(word)) {
     return :full_name
   }
 
@@ -119,7 +128,7 @@ fn Shown.reason_by_name(self, person: Profile) -> Reason? {
   if @has(last) { return :last_name }
   if @has(first) { return :first_name }
   if @words.any(word => person.is_called(word)) { return :nickname }
-  if not @words.is_empty() and @words.all(word => role.has(word)) { :role } else { none }
+  if not @telling.is_empty() and @telling.all(word => role.has(word)) { :role } else { none }
 }
 
 fn Shown.has(self, word: Str) -> Bool { @words.any(it => it == word) }
@@ -131,11 +140,7 @@ fn Profile.is_called(self, word: Text) -> Bool {
 fn words_of(name: Str) -> List<Text> {
   plain = "{text_search.fold(name).replace("’", "'")} ".replace("'s ", " ").replace("'", "")
   words = unicode.split_where(plain, c => not unicode.is_word_char(c) or c == '_')
-  words.filter_map(word => if word.is_empty() or is_among(word, fillers) {
-    none
-  } else {
-    Text(word)
-  })
+  words.filter_map(word => if word.is_empty() { none } else { Text(word) })
 }
 
 fn is_among(word: Str, words: Str) -> Bool { words.words().any(it => it == word) }

@@ -58,3 +58,9 @@ test "a name or a number that fits two people links neither" {
 test "a device's own name, or someone else's number, suggests nobody" {
   expect suggested(each("iPhone", "Call-in User_7", "(556) 010-4477", "**********", "")).is_empty()
 }
+
+test "a title isn't part of a name, but a name that looks like one is" {
+  names = [person("Hon. Ann Roe, Esq.", "Judge"), person("Amy Hon", "Witness")]
+  expect ["Ann Roe", "Amy Hon", "Amy's iPhone"].map(name => sure_clue(named(name), names)?.name)
+    == [some("Hon. Ann Roe, Esq."), some("Amy Hon"), none]
+}
