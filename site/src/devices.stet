@@ -24,6 +24,15 @@ pub fn Device.identity(self) -> Identity? {
 
 pub fn Device.is_unresolved(self) -> Bool { @callers.any(it => it.identity == :unidentified) }
 
+// Whether two connections had this name at once. The callers are in the order that they joined.
+pub fn Device.has_overlaps(self) -> Bool {
+  for i in 1..@callers.size {
+    if @callers[i].connection.span().start < @callers[i - 1].connection.span().end { return true }
+  }
+
+  false
+}
+
 // The people who can't be marked absent while these callers are unidentified.
 pub fn held_back_by(callers: [Caller], sheets: [Sheet]) -> List<Person> {
   stays = callers.filter(it => it.identity == :unidentified).flat_map(it => it.connection.stays)

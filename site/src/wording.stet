@@ -63,7 +63,7 @@ pub fn remarks_on(appearance: Appearance, callers: [Caller]) -> List<Text> {
 
 pub fn waiting_warnings(sheet: Sheet) -> List<Text> {
   sheet.appearances.filter(it => it.was_kept_waiting()).map(appearance => {
-    ending = if appearance.status == :stuck { ", and never got in" } else { "" }
+    ending = if appearance.status == :stuck { ", and attended none of it" } else { "" }
     "{appearance.person.name} was in the waiting room for {length_text(appearance.tally.waiting)} while this case was heard{ending}."
   })
 }

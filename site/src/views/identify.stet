@@ -74,6 +74,11 @@ view DeviceRow(device: Device) {
         {device.label}
       </h4>
       <Sighting callers={device.callers}/>
+      if device.has_overlaps() {
+        <small class="twins">
+          "Two devices had this name at once, and the log may not say which left first."
+        </small>
+      }
       if not @held_back.is_empty() {
         <small class="held-back">"Leaves {and_list(@held_back)} unresolved"</small>
       }

@@ -67,6 +67,7 @@ test "two callers with the same screen name can be told apart" {
   log = "9:00 iPad joined\n9:10 iPad left\n9:15 iPad joined\n9:30 iPad left"
   tab = open_with(log, "9:00-9:30 A", "Al\nBo\nCy")
   go(tab, "Identify")
+  expect tab.count(css(".twins")) == 0
   tab.click("Decide its 2 connections separately")
   choose(tab, "iPad, connection 1", "al", "Al")
   go(tab, "Sheets")
@@ -98,4 +99,10 @@ test "two tabs that decide on different devices keep both decisions" {
   second.click("1555****162 is Patrick Doyle")
   expect first.texts(css(".unknown h4")) == ["Call-in User_3"]
   expect second.texts(css(".unknown h4")) == ["Call-in User_3"]
+}
+
+test "the clerk is told when two devices had one name at once" {
+  tab = open_with("9:00 iPad joined\n9:05 iPad joined\n9:10 iPad left\n9:30 iPad left", "", "")
+  go(tab, "Identify")
+  expect tab.count(css(".twins")) == 1
 }

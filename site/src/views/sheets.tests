@@ -22,7 +22,7 @@ test "someone who was stuck in the waiting room is highlighted, and attended not
   tab = open_example()
   go(tab, "Sheets")
   expect tab.texts(css(".kept-waiting")) == [
-    "Linh Nguyen was in the waiting room for 10m 31s while this case was heard, and never got in.",
+    "Linh Nguyen was in the waiting room for 10m 31s while this case was heard, and attended none of it.",
   ]
   expect tab.texts(css("tr:has(.waited) .who b")) == ["Linh Nguyen"]
   expect verdicts(tab, 2) == ["Present", "Stuck in waiting room", "Present", "Absent"]
@@ -65,7 +65,8 @@ test "those who sat in, and those whose case wasn't called, are named" {
 
 test "a long sheet leaves nobody off" {
   set_time_limit(120s)
-  tab = open_with("", "9:00-9:30 A", List.filled_by(137, i => "Juror {i}").join("\n"))
+  tab = open_with("", "9:00-9:30 A", "")
+  tab.paste("Expected participants", List.filled_by(137, i => "Juror {i}").join("\n"))
   go(tab, "Sheets")
   expect verdicts(tab, 0).size == 137
 }
@@ -94,7 +95,7 @@ test "a sheet is copied as text for the minutes" {
     Greg Castle, Defendant: Present, attended 11m 00s
     Alma Reyes, Witness: Absent
 
-    Linh Nguyen was in the waiting room for 10m 31s while this case was heard, and never got in.
+    Linh Nguyen was in the waiting room for 10m 31s while this case was heard, and attended none of it.
     """
 }
 
