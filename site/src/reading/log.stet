@@ -10,7 +10,8 @@ import ./stamp { Stamp, read_stamp }
 // `span` runs from the first time in the log to the last.
 pub data ConnectionLog { connections: List<Connection>, span: Span?, findings: List<Finding> }
 
-// A report has one row for the waiting room and the next for the hearing, up to this far apart.
+// A log may show an admission as leaving the waiting room and then entering the hearing, up to this
+// much later. The moment between the two counts as waiting, since nobody dropped out.
 const handover_seconds = 2
 
 data Reader {
@@ -30,9 +31,10 @@ pub fn read_log(text: Str) -> ConnectionLog {
   moments = reader.events.map(event => Span { start: event.time, end: event.time })
   span = hull(moments + reader.rows.map(row => row.span()))
   end = span?.end else 0
-  replayed = replay(in_order(reader.events), end)
+  replayed = replay(without_handovers(in_order(reader.events)), end)
+  connections = replayed.connections + stitched(held_until(reader.rows, end))
   ConnectionLog {
-    connections: with_ids(stitched(replayed.connections + held_until(reader.rows, end))),
+    connections: with_ids(in_order_of_joining(connections)),
     span,
     findings: (reader.findings + replayed.findings).sorted_by(finding => finding.line),
   }
@@ -107,11 +109,33 @@ fn in_order(events: [Event]) -> List<Event> {
   forward.sorted_by(event => event.time)
 }
 
-// Joins a spell in the waiting room to the admission that ended it. The moment between the two
-// counts as waiting, so that it doesn't show as a dropout.
+// Drops each "left the waiting room" that's only the first half of an admission.
+fn without_handovers(events: [Event]) -> List<Event> {
+  var kept = List<Event>()
+  for i, event in events {
+    next = if event.action == :leaves_waiting_room {
+      events[i + 1..].first_where(it => it.name == event.name)
+    } else {
+      none
+    }
+
+    is_handover = next is some(it)
+      and it.action is :joins | :is_admitted
+      and it.time - event.time <= handover_seconds
+    if not is_handover { kept.push(event) }
+  }
+
+  kept
+}
+
+fn in_order_of_joining(connections: [Connection]) -> List<Connection> {
+  connections.sorted_by(it => (it.span().start, it.span().end))
+}
+
+// Joins a report's row for the waiting room to the row for the admission that ended it.
 fn stitched(connections: [Connection]) -> List<Connection> {
   var whole = List<Connection>()
-  for next in connections.sorted_by(it => (it.span().start, it.span().end)) {
+  for next in in_order_of_joining(connections) {
     if whole.find_last_where(earlier => hands_over(earlier, next)) is some(at) {
       edit earlier = whole[at]
       earlier.stays[earlier.stays.size - 1].span.end = next.span().start

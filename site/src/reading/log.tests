@@ -28,6 +28,14 @@ test "a log with the newest first still reads once a line is added at its foot" 
   expect outline(text) == ["Bo: hear 9:05:00–9:05:00, wait 9:05:00–9:20:00"]
 }
 
+test "a moment's gap is only bridged if the log says that it was the waiting room that was left" {
+  (start, end) = ("9:00 Bo joined the lobby", "9:05:01 Bo joined\n9:20 Bo left")
+  expect outline("{start}\n9:05 Bo left the lobby\n{end}")
+    == ["Bo: wait 9:00:00–9:05:01, hear 9:05:01–9:20:00"]
+  expect outline("{start}\n9:05 Bo left\n{end}")
+    == ["Bo: wait 9:00:00–9:05:00", "Bo: hear 9:05:01–9:20:00"]
+}
+
 test "a row with no leave time stays until the log ends" {
   text = "Name,Email,Joined,Left,Lobby\nBo,bo@example.com,9:00,,no\nAl,,9:10,9:30,no"
   expect outline(text) == ["Bo <bo@example.com>: hear 9:00:00–9:30:00", "Al: hear 9:10:00–9:30:00"]

@@ -87,7 +87,8 @@ pub fn draw_up(
   dropout_limit: Int,
   doubt: Doubt?,
 ) -> Sheet {
-  claim result.case == case
+  claim result.case == case and result.doubt == doubt
+  claim result.unidentified.is_empty() == not has_unidentified_caller(case, callers)
   claim result.appearances.map(it => it.person) == people.filter(it => it.is_expected_at(case))
   claim every appearance in result.appearances {
     is_counted_fairly(appearance, case, callers) and fits_its_figures(appearance)
