@@ -11,7 +11,8 @@ pub type Presence = attending | waiting | dropout | away
 
 pub data Stretch { span: Span, presence: Presence }
 
-// The next four functions are the rules, as they apply to a single second.
+// The spec functions below are the rules, said as plainly as they can be. Most are about one
+// second.
 
 pub spec fn is_in(stays: [Stay], room: Room, second: Int) -> Bool {
   any stay in stays {
@@ -180,6 +181,7 @@ proof fn counts_its_length(stretch: Stretch, stays: [Stay], limit: Int, periods:
         + if presence == stretch.presence { stretch.span.length() } else { 0 }
   }
 
+  // The seconds up to its end are those before it, and then its own.
   range_list_join(0, stretch.span.start, stretch.span.end)
 }
 
@@ -190,5 +192,6 @@ proof fn counts_nothing(from: Second, to: Second, stays: [Stay], limit: Int, per
       == seconds_by_rule(stays, limit, periods, presence, from)
   }
 
+  // The count splits at `from`, and no second after that is counted.
   range_list_join(0, from, to)
 }
