@@ -2,7 +2,7 @@
 import ./rules/court { Person }
 import ./rules/linking { Caller, Identity }
 import ./rules/matching { Profile, clues_for }
-import ./rules/sheet { Sheet, is_near }
+import ./rules/sheet { Sheet }
 
 pub data Device { key label: Text, callers: List<Caller> }
 
@@ -35,9 +35,9 @@ pub fn Device.has_overlaps(self) -> Bool {
 
 // The people who can't be marked absent while these callers are unidentified.
 pub fn held_back_by(callers: [Caller], sheets: [Sheet]) -> List<Person> {
-  stays = callers.filter(it => it.identity == :unidentified).flat_map(it => it.connection.stays)
+  ids = Set.of(callers.map(it => it.connection.id))
   unresolved = sheets
-    .filter(sheet => is_near(stays, sheet.case))
+    .filter(sheet => sheet.unidentified.any(it => ids.has(it.id)))
     .flat_map(sheet => sheet.appearances.filter(it => it.status == :unresolved))
   Map.of(unresolved, it => (it.person.id, it.person)).values()
 }

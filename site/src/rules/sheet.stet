@@ -51,10 +51,15 @@ spec fn is_counted_fairly(appearance: Appearance, case: Case, callers: [Caller])
     })
 }
 
-spec fn has_unidentified_caller(case: Case, callers: [Caller]) -> Bool {
+// A caller is from a case's period if they were on during a call, or so close to a brief one that a
+// short dropout of theirs could have covered it.
+spec fn has_unidentified_caller(case: Case, callers: [Caller], limit: Int) -> Bool {
   any caller in callers {
     caller.identity == :unidentified and any stay in caller.connection.stays {
-      any call in case.calls { stay.span.start <= call.end and call.start <= stay.span.end }
+      any call in case.calls {
+        (stay.span.start <= call.end or stay.span.start - call.start <= limit)
+          and (call.start <= stay.span.end or call.end - stay.span.end <= limit)
+      }
     }
   }
 }
@@ -88,7 +93,7 @@ pub fn draw_up(
   doubt: Doubt?,
 ) -> Sheet {
   claim result.case == case and result.doubt == doubt
-  claim result.unidentified.is_empty() == not has_unidentified_caller(case, callers)
+  claim result.unidentified.is_empty() == not has_unidentified_caller(case, callers, dropout_limit)
   claim result.appearances.map(it => it.person) == people.filter(it => it.is_expected_at(case))
   claim every appearance in result.appearances {
     is_counted_fairly(appearance, case, callers) and fits_its_figures(appearance)
@@ -99,7 +104,9 @@ pub fn draw_up(
   }
 
   claim every appearance in result.appearances {
-    if appearance.status == :absent { doubt is none and not has_unidentified_caller(case, callers) }
+    if appearance.status == :absent {
+      doubt is none and not has_unidentified_caller(case, callers, dropout_limit)
+    }
   }
 
   // A sheet only holds back an absence for a reason that it gives.
@@ -110,7 +117,9 @@ pub fn draw_up(
   }
 
   unidentified = callers
-    .filter(caller => caller.identity == :unidentified and is_near(caller.connection.stays, case))
+    .filter(
+      caller => caller.identity == :unidentified and could_appear(caller, case, dropout_limit)
+    )
     .map(caller => caller.connection)
   is_settled = unidentified.is_empty() and doubt is none
   appearances = people
@@ -119,7 +128,14 @@ pub fn draw_up(
   Sheet { case, appearances, unidentified, doubt }
 }
 
-// Even a connection that only meets a call's edge, or lasts no time at all, is from that period.
+fn could_appear(caller: Caller, case: Case, dropout_limit: Int) -> Bool {
+  caller.connection.stays.any(stay => case.calls.any(call => {
+    distance = max(stay.span.start - call.end, call.start - stay.span.end)
+    distance <= max(0, dropout_limit - call.length())
+  }))
+}
+
+// Even a connection that only meets a call's edge, or lasts no time at all, is near it.
 pub fn is_near(stays: [Stay], case: Case) -> Bool {
   stays.any(stay => case.calls.any(call => call.touches(stay.span)))
 }
@@ -144,7 +160,7 @@ fn appearance_of(
   Appearance { person, status: status_for(tally, was_seen, is_settled), tally, stretches }
 }
 
-pub fn tally_of(stretches: [Stretch]) -> Tally {
+fn tally_of(stretches: [Stretch]) -> Tally {
   Tally {
     attending: seconds_spent(stretches, :attending),
     waiting: seconds_spent(stretches, :waiting),

@@ -46,10 +46,16 @@ test "an unidentified caller in either room holds back an absence, however brief
     == :unresolved
 }
 
+// Were the caller to prove to be Bo, the gap of 120 seconds would be a dropout and not an absence.
+test "so does one whose short dropout could have covered a brief case" {
+  expect outcome([bo(:hearing, 0, 100), caller(:unidentified, :hearing, 220, 300)]).0 == :unresolved
+  expect outcome([caller(:unidentified, :hearing, 0, 80), bo(:hearing, 200, 300)]).0 == :unresolved
+}
+
 test "a caller from another time, a bystander and someone else don't hold it back" {
   callers = [
-    caller(:unidentified, :hearing, 0, 99),
-    caller(:unidentified, :hearing, 201, 300),
+    caller(:unidentified, :hearing, 0, 79),
+    caller(:unidentified, :hearing, 221, 300),
     caller(:bystander, :hearing, 0, 300),
     caller(:people(["al"]), :hearing, 0, 300),
   ]
