@@ -108,7 +108,8 @@ fn Shown.reason_by_alias(self, alias: Shown) -> Reason? {
   agreeing = agreeing_digits(@digits, alias.digits)
   if agreeing == full_number { return :phone }
   says_no_name = alias.telling.all(word => word.bytes.all(byte => byte.is_digit()))
-  if not says_no_name and @telling == alias.telling { return :alias }
+  is_alias = @telling == alias.telling and alias.words.all(word => @words.has(word))
+  if is_alias and not says_no_name { return :alias }
   if agreeing >= 3 { :phone_digits } else { none }
 }
 

@@ -64,3 +64,9 @@ test "a title isn't part of a name, but a name that looks like one is" {
   expect ["Ann Roe", "Amy Hon", "Amy's iPhone"].map(name => sure_clue(named(name), names)?.name)
     == [some("Hon. Ann Roe, Esq."), some("Amy Hon"), none]
 }
+
+test "a listed screen name doesn't claim every device with the same first name" {
+  names = [person("Amy Roe", "Witness", aliases: ["Amy's iPhone"])]
+  expect ["Amy’s iPhone", "Amy's iPad", "Amy"].map(name => sure_clue(named(name), names)?.name)
+    == [some("Amy Roe"), none, none]
+}
