@@ -65,7 +65,17 @@ main {
 @media (max-width: 46rem) {
   .stages :global([role="tablist"]) { justify-content: space-between; gap: 0.5rem; }
   .step { display: none; }
-  .to-do { width: 0.5rem; height: 0.5rem; min-height: 0; padding: 0; overflow: hidden; border-radius: 50%; background: var(--waiting); font-size: 0; }
+
+  .to-do {
+    width: 0.5rem;
+    height: 0.5rem;
+    min-height: 0;
+    padding: 0;
+    overflow: hidden;
+    border-radius: 50%;
+    background: var(--waiting);
+    font-size: 0;
+  }
 }
 
 @media print {
