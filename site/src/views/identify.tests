@@ -106,3 +106,21 @@ test "the clerk is told when two devices had one name at once" {
   go(tab, "Identify")
   expect tab.count(css(".twins")) == 1
 }
+
+test "a device's bar shows its waiting, its attendance and its dropout" {
+  tab = open_example()
+  go(tab, "Identify")
+  tips = List.filled_by(4, i => {
+    tab.attribute(
+      css("[aria-label='For you to decide'] li:first-child .mark:nth-child({i + 1})"),
+      "data-tip",
+    ) else ""
+  })
+
+  expect tips == [
+    "In the waiting room 9:16:55–9:26:10 (9m 15s)",
+    "In the hearing 9:26:10–9:28:03 (1m 53s)",
+    "Short dropout 9:28:03–9:28:29 (26s)",
+    "In the hearing 9:28:29–9:31:20 (2m 51s)",
+  ]
+}

@@ -122,3 +122,12 @@ test "the spreadsheet has each figure in its column, and can't run a screen name
     "Cautions=Not yet identified: “iPad”.",
   ]
 }
+
+test "each sheet has the session's heading, and the role that a person has in that case" {
+  tab = open_with("", "9:00-9:10 A, Li v. Roe\n9:10-9:20 B", "Al, Plaintiff, A\nAl, Witness, B")
+  tab.type("Heading for the sheets", "Department 2")
+  go(tab, "Sheets")
+  expect tab.texts(css(".court")) == ["Department 2", "Department 2"]
+  expect tab.texts(css(".sheet h3")) == ["Li v. Roe", "B"]
+  expect tab.texts(css(".who small")) == ["Plaintiff", "Witness"]
+}

@@ -52,13 +52,15 @@ test "one case shows the totals on its sheet, and where everyone was at any seco
   expect tab.count(css(".track")) == 16
 }
 
-test "a case's band, a connection's bar and the axis line up" {
+test "a case's band, a connection's bar, the axis and the cursor line up" {
   tab = open_with("9:10 Al joined\n9:20 Al left", "9:10-9:20 A", "Al")
   go(tab, "Timeline")
   (band, bar) = (tab.bounding_box(css(".band")), tab.bounding_box(css(".strip .mark")))
   tick = tab.bounding_box(css(".axis span", text: "9:10"))
   expect (band.x - bar.x).abs() < 1.0 and (band.width - bar.width).abs() < 1.0
   expect (tick.x + tick.width / 2.0 - bar.x).abs() < 1.0
+  tab.type("Moment", "{9 * 3600 + 20 * 60}")
+  expect (tab.bounding_box(css(".cursor")).x - bar.x - bar.width).abs() < 1.0
 }
 
 test "a shorter limit changes what a gap is called, and not the time attended" {
