@@ -6,6 +6,8 @@
 
 .pick > button { border: 1px solid var(--border); }
 
+.pick > button[aria-pressed="true"] { background: var(--primary); color: var(--primary-foreground); }
+
 .suggestions { display: flex; flex-wrap: wrap; gap: 0.4rem; }
 
 .suggestions:not(:has(button)) { display: none; }
