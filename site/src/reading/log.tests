@@ -36,6 +36,27 @@ test "a moment's gap is only bridged if the log says that it was the waiting roo
     == ["Bo: wait 9:00:00–9:05:00", "Bo: hear 9:05:01–9:20:00"]
 }
 
+// Returns ways to say that someone has yet to get in.
+fn not_in_yet() -> List<Text> {
+  pending = ["is waiting to", "is still waiting to", "asked to", "is trying to", "failed to"]
+  refused = ["could not", "couldn't", "cannot", "did not", "didn’t", "was unable to"]
+  denied = ["was not", "wasn't", "was never", "has not been", "has not yet been", "not", "never"]
+  (pending.list() + refused.list()).flat_map(it => ["{it} join", "{it} be admitted"])
+    + denied.flat_map(it => ["{it} admitted", "{it} connected", "{it} moved"])
+    + ["is waiting", "is", "is not", "has not joined", "is being admitted", "will be admitted"]
+}
+
+test "a line that doesn't say someone got in leaves them waiting, and makes no other device" {
+  places = ["", " the meeting", " to the hearing", " in the lobby", " from the waiting room"]
+  for words in not_in_yet() {
+    for place in places {
+      line = "9:05 Bo Li {words}{place}"
+      expect (line, outline("9:00 Bo Li joined the lobby\n{line}\n9:30 Meeting ended"))
+        == (line, ["Bo Li: wait 9:00:00–9:30:00"])
+    }
+  }
+}
+
 test "a row with no leave time stays until the log ends" {
   text = "Name,Email,Joined,Left,Lobby\nBo,bo@example.com,9:00,,no\nAl,,9:10,9:30,no"
   expect outline(text) == ["Bo <bo@example.com>: hear 9:00:00–9:30:00", "Al: hear 9:10:00–9:30:00"]
