@@ -24,7 +24,7 @@ Press **Try an example morning**, or go through the four stages with your own.
 
 | Text | A line looks like |
 |-|-|
-| Log | `09:01:12 Maria's iPhone joined the waiting room`, and likewise `was admitted`, `joined`, `was moved to the waiting room`, `renamed to …`, `left` and `Meeting ended` |
+| Log | `09:01:12 Maria's iPhone joined the waiting room`, and likewise `was admitted`, `joined`, `was moved to the waiting room`, `is waiting to be admitted`, `renamed to …`, `left` and `Meeting ended` |
 | Log, as a table | Rows under a heading such as `Name, Join Time, Leave Time, In Waiting Room` or `Time, Name, Event`, with commas or tabs |
 | Case calls | `9:05-9:21, 26-CV-0113, Hale v. Ortiz`. With no end time, a call runs until the next. A case can be called more than once |
 | Participants | `Maria Ortiz, Defendant, 26-CV-0113; 26-CV-0127, (555) 010-4477`. The cases can be `all`, and any phone numbers, emails or screen names go last |
@@ -54,6 +54,12 @@ pairing joins with leaves, which person a name or a number is linked to, who is 
 case, noticing that the log doesn't cover a case, and all that's drawn, worded or exported. One test
 acts out random sessions and compares the sheet with what really happened. The page tests read back
 figures that were worked out by hand.
+
+## Telling waiting from attending
+
+- "Is waiting to be admitted", "is waiting to join", "is waiting in the lobby" and "is in the waiting
+  room" put that name in the waiting room, or leave it there. A line that says something hasn't
+  happened, such as "was not admitted" or "asked to join", is pointed out as unread.
 
 ## Where the brief was silent
 

@@ -7,6 +7,7 @@ pub type Action =
   | joins_waiting_room
   | is_admitted
   | is_sent_to_wait
+  | is_waiting
   | leaves
   | leaves_waiting_room
   | is_renamed(to: Text)
@@ -15,13 +16,17 @@ pub type Action =
 
 pub data Happening { name: Text, action: Action }
 
-type Verb = arrive | admit | move | leave | other
+// The verbs are tried in this order, so "waiting to join" is found before "join".
+type Verb = wait | arrive | admit | move | leave | be | other
 
 // `waiting_room` is that room with no "to" or "from" before it.
 type Place = unsaid | waiting_room | to_waiting_room | from_waiting_room | to_hearing | from_hearing
 
 table action_for(verb: Verb, place: Place) -> Action? {
   :other            | _                                   => :changes_nothing
+  :wait             | _                                   => :is_waiting
+  :be               | :to_waiting_room                    => :is_waiting
+  :be               | _                                   => none
   :arrive or :admit | :waiting_room or :to_waiting_room   => :joins_waiting_room
   :leave            | :waiting_room or :from_waiting_room => :leaves_waiting_room
   :leave or :move   | :waiting_room or :to_waiting_room   => :is_sent_to_wait
@@ -33,10 +38,12 @@ table action_for(verb: Verb, place: Place) -> Action? {
 }
 
 table phrases_for(verb: Verb) -> Str {
+  :wait   => "waiting to be admitted,waiting to join"
   :arrive => "joined,join,rejoined,entered,connected,reconnected,dialed in,called in"
   :admit  => "admitted,admit"
   :move   => "moved,sent,put,placed,returned"
   :leave  => "left,leave,disconnected,dropped,removed,hung up,lost connection,timed out"
+  :be     => "is waiting,is"
   :other  => "muted,unmuted,raised hand,lowered hand,started video,stopped video"
 }
 
@@ -86,7 +93,7 @@ fn read_movement(sentence: Str) -> Happening? {
   for verb in Verb.all {
     if not take_phrase(edit rest, phrases_for(verb)) { continue }
     name = name_in(rest)
-    return if name.is_empty() {
+    return if name.is_empty() or denies_verb(rest) {
       none
     } else {
       Happening { name, action: try action_for(verb, place) }
@@ -94,6 +101,19 @@ fn read_movement(sentence: Str) -> Happening? {
   }
 
   none
+}
+
+const not_yet =
+  "is being,will be,to be,asked to,failed to,requested to,tried to,trying to,unable to"
+
+// Whether the words before a verb say that it hasn't happened, as in "was not admitted". They would
+// otherwise pass for the end of a name.
+fn denies_verb(before: Str) -> Bool {
+  var rest = before
+  if take_phrase(edit rest, not_yet) { return true }
+  _ = take_phrase(edit rest, "yet been,yet,been,be")
+  take_phrase(edit rest, "not,never,cannot")
+    or ["n't", "n’t"].any(ending => rest.trim_end().lower_ascii().ends_with(ending))
 }
 
 fn take_place(edit rest: Str) -> Place {
@@ -127,7 +147,7 @@ const phrase_edges = ascii_set(" \t,;:|\"()")
 
 fn name_in(text: Str) -> Text {
   var rest = text
-  _ = take_phrase(edit rest, "has been,has,was,is")
+  _ = take_phrase(edit rest, "has been,has,was,is still,is")
   name = unicode.words(rest.trim_chars(name_edges)).map(word => Text(word)).join(" ")
   name.trim_suffix(" -").trim_suffix(" –").trim_suffix(" —")
 }

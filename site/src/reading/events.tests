@@ -18,6 +18,20 @@ expect action_of(each("was moved to the waiting room", "put in lobby", "removed 
 expect action_of(each("left", "left the call (network error)", "was removed from the meeting"))
   == :leaves
 
+test "each way to say that someone is waiting" {
+  words = each(
+    "is waiting to be admitted",
+    "is waiting to join",
+    "is waiting in the lobby",
+    "is in the waiting room",
+    "is waiting to join the meeting",
+  )
+
+  expect action_of(words) == :is_waiting
+}
+
+expect action_of(each("was not admitted", "is not in the lobby", "is in the meeting")) is none
+
 expect action_of(each("left the waiting room", "removed from lobby")) == :leaves_waiting_room
 expect action_of("was renamed to Robert Li") == :is_renamed("Robert Li")
 expect action_of("was muted") == :changes_nothing
@@ -28,8 +42,16 @@ test "what can't be placed isn't guessed at" {
 }
 
 test "a screen name keeps its own punctuation and words" {
-  name =
-    each("(555) 010-4477", "***-***-4477", "Left Bank, LLC", "Zoë’s iPad (2)", "Joined", "Al B.")
+  name = each(
+    "(555) 010-4477",
+    "***-***-4477",
+    "Left Bank, LLC",
+    "Zoë’s iPad (2)",
+    "Joined",
+    "Al B.",
+    "Linh To",
+    "Will",
+  )
   expect read_happening("- {name} joined") == Happening { name, action: :joins }
   expect read_happening(",\"{name}\",left") == Happening { name, action: :leaves }
 }

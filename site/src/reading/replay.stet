@@ -70,6 +70,7 @@ fn Replay.play(edit self, event: Event) {
     :joins => @join(event)
     :is_admitted => @admit(event)
     :is_sent_to_wait => @send_to_wait(event)
+    :is_waiting => if @find_in(:waiting_room, event) is none { @send_to_wait(event) }
     :leaves => @leave(event)
     :leaves_waiting_room => @leave_waiting_room(event)
     :is_renamed(name) => @rename(event, name)

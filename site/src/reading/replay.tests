@@ -67,6 +67,13 @@ test "the time between a plain join and an admission is waiting" {
   expect findings(script) == ["2 note"]
 }
 
+test "a line that says someone is waiting puts them there, or leaves them there" {
+  expect outline("0 Bo is waiting to join; 9 Bo is in the lobby; 20 Bo left") == ["Bo: wait 0-20"]
+  expect outline("0 Bo joined; 9 Bo is in the lobby; 20 Bo left") == ["Bo: hear 0-9, wait 9-20"]
+  expect outline("0 Bo joined; 5 Bo entered lobby; 9 Bo is in the lobby; 20 Bo left; 30 Bo left")
+    == ["Bo: hear 0-20", "Bo: wait 5-30"]
+}
+
 test "the end of the meeting closes every connection" {
   replayed =
     played("0 Al joined; 5 Bo joined the lobby; 60 Meeting ended; 61 Al left; 70 Cy joined")
