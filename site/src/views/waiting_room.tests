@@ -61,3 +61,30 @@ test "a line that says someone was not admitted is unread" {
   expect_maria_stuck(tab)
   expect line_for(tab, "Alma Reyes") == "Unresolved, 0s"
 }
+
+test "a stay is in the waiting room if its row says so under any heading" {
+  log = """
+    Name,Join Time,Leave Time,Status
+    Amara Okafor,8:55,10:00,In meeting
+    Maria Ortiz,9:00,9:12,In waiting room
+    Maria Ortiz,9:12,9:30,In meeting
+    """
+  tab = open_with(log, call, people)
+  notes = tab.texts(css(".finding"))
+  expect line_for(tab, "Maria Ortiz") == "Present in part, 8m 00s"
+  expect tab.texts(css(".remark")) == ["In the waiting room, 7m 00s: 9:05:00–9:12:00"]
+  expect notes.is_empty() and tab.count(css(".notice:not(.kept-waiting)")) == 0
+}
+
+test "so is an event" {
+  log = """
+    Time,Name,Event,Details
+    8:55,Amara Okafor,Joined,Meeting
+    9:00,Maria Ortiz,Joined,Waiting room
+    9:30,Maria Ortiz,Left,Waiting room
+    10:00,Amara Okafor,Left,Meeting
+    """
+  tab = open_with(log, call, people)
+  expect_maria_stuck(tab)
+  expect line_for(tab, "Alma Reyes") == "Absent, 0s"
+}
