@@ -57,6 +57,56 @@ test "a line that doesn't say someone got in leaves them waiting, and makes no o
   }
 }
 
+// A column that a table has beside those that it needs.
+table Extra | title: Str        | otherwise: Str {
+  details   | "Details"         | ""
+  status    | "Status"          | "In meeting"
+  location  | "Location"        | "In meeting"
+  flag      | "In Waiting Room" | "No"
+  untitled  | ""                | "Guest"
+}
+
+table Marking | cell: Str {
+  plain       | "Waiting room"
+  phrase      | "In Waiting Room"
+  lobby       | "LOBBY"
+}
+
+// Whoever is in the hearing is called Lobby, since a name says nothing about a room.
+test "a row's own cell decides its room, wherever that is and whatever it's headed" (
+  lists_stays: Bool,
+  others: List<Extra>,
+  marked: Extra,
+  marking: Marking,
+  position: u8,
+) {
+  var rows: List<List<Text>> = if lists_stays {
+    [["Name", "Joined", "Left"], ["Lobby", "9:00", "9:30"], ["Bo", "9:01", "9:20"]]
+  } else {
+    [
+      ["Time", "Name", "Event"],
+      ["9:00", "Lobby", "Joined"],
+      ["9:30", "Lobby", "Left"],
+      ["9:01", "Bo", "Joined"],
+      ["9:20", "Bo", "Left (network error)"],
+    ]
+  }
+
+  for edit row in rows {
+    (is_heading, is_bo) = (row.has("Name"), row.has("Bo"))
+    for extra in others.first_items(3) {
+      row.push(if is_heading { extra.title } else { extra.otherwise })
+    }
+
+    cell = if is_heading { marked.title } else if is_bo { marking.cell } else { marked.otherwise }
+    row.insert(Int(position) % (row.size + 1), cell)
+  }
+
+  text = rows.map(row => row.join(",")).join("\n")
+  expect outline(text) == ["Lobby: hear 9:00:00–9:30:00", "Bo: wait 9:01:00–9:20:00"]
+  expect findings(text).is_empty()
+}
+
 test "a row with no leave time stays until the log ends" {
   text = "Name,Email,Joined,Left,Lobby\nBo,bo@example.com,9:00,,no\nAl,,9:10,9:30,no"
   expect outline(text) == ["Bo <bo@example.com>: hear 9:00:00–9:30:00", "Al: hear 9:10:00–9:30:00"]
