@@ -57,6 +57,8 @@ figures that were worked out by hand.
 
 ## Telling waiting from attending
 
+- A table's row is in the waiting room if any cell but its name says just "Waiting room", "In waiting
+  room" or "Lobby", in any capitals, whatever the heading or the other cells say.
 - "Is waiting to be admitted", "is waiting to join", "is waiting in the lobby" and "is in the waiting
   room" put that name in the waiting room, or leave it there. A line that says something hasn't
   happened, such as "was not admitted" or "asked to join", is pointed out as unread.
@@ -79,7 +81,7 @@ figures that were worked out by hand.
   room is taken from the hearing.
 - A log may show an admission as leaving the waiting room and then entering the hearing. Up to two
   seconds between those count as waiting, and not as a dropout.
-- A plain "joined" means the hearing, unless an admission follows. A table with no column for the
+- A plain "joined" means the hearing, unless an admission follows. A table that never shows the
   waiting room counts every row as attending, and the page says so.
 - Someone with no leave is counted until the log or the last case ends. If the log stops before a
   case does with people still connected, or doesn't reach the case, nobody is marked absent from it.

@@ -1,6 +1,7 @@
 // Reads what a line of the log says happened, as in "Maria's iPhone was moved to the waiting room".
 // The words are read from the end, since a screen name can be anything.
 import unicode
+import ../rules/presence { Room }
 
 pub type Action =
   | joins
@@ -37,6 +38,12 @@ table action_for(verb: Verb, place: Place) -> Action? {
   _                 | _                                   => none
 }
 
+// A row that's in the waiting room happens there, unless its words say which way someone went.
+table place_in(room: Room?, said: Place) -> Place {
+  some(:waiting_room) | :unsaid or :to_hearing or :from_hearing => :waiting_room
+  _                   | _                                       => said
+}
+
 table phrases_for(verb: Verb) -> Str {
   :wait   => "waiting to be admitted,waiting to join"
   :arrive => "joined,join,rejoined,entered,connected,reconnected,dialed in,called in"
@@ -52,16 +59,17 @@ const hearings = "main room,main session,meeting,hearing,courtroom,call"
 const renamings = [" renamed to ", " changed name to ", " changed their name to "]
 const punctuation = ascii_set(" \t,;:|-\".")
 
-pub fn read_happening(text: Str) -> Happening? {
+// `room` is the one that the rest of a table's row names.
+pub fn read_happening(text: Str, room: Room? = none) -> Happening? {
   sentence = text.trim_chars(punctuation).trim_prefix("–").trim_prefix("—")
   if about_the_meeting(sentence) is some(action) { return Happening { name: "", action } }
   if read_renaming(sentence) is some(renaming) { return renaming }
-  if read_movement(sentence) is some(movement) { return movement }
+  if read_movement(sentence, room) is some(movement) { return movement }
 
   // A reason may follow a leave, as in "left (network error)". After any other verb, what's in the
   // brackets might be a room that isn't known here, so it can't be passed over.
   (before_reason, some(_)) = sentence.cut_last('(') else return none
-  movement = try read_movement(before_reason)
+  movement = try read_movement(before_reason, room)
   if movement.action is :leaves | :leaves_waiting_room { movement } else { none }
 }
 
@@ -87,9 +95,9 @@ fn read_renaming(sentence: Str) -> Happening? {
   none
 }
 
-fn read_movement(sentence: Str) -> Happening? {
+fn read_movement(sentence: Str, room: Room?) -> Happening? {
   var rest = sentence
-  place = take_place(edit rest)
+  place = place_in(room, take_place(edit rest))
   for verb in Verb.all {
     if not take_phrase(edit rest, phrases_for(verb)) { continue }
     name = name_in(rest)

@@ -16,6 +16,8 @@ const handover_seconds = 2
 
 data Reader {
   heading: Heading? = none,
+  // The tables that haven't yet shown the waiting room, each with its heading's line.
+  blind_tables: List<(Heading, Line)> = [],
   date: Text = "",
   events: List<Event> = [],
   rows: List<Connection> = [],
@@ -33,10 +35,13 @@ pub fn read_log(text: Str) -> ConnectionLog {
   end = span?.end else 0
   replayed = replay(without_handovers(in_order(reader.events)), end)
   connections = replayed.connections + stitched(held_until(reader.rows, end))
+  notes = reader.blind_tables
+    .filter(it => it.0.lists_stays())
+    .map(it => it.1.note("No column shows the waiting room, so every row counts as attending."))
   ConnectionLog {
     connections: with_ids(in_order_of_joining(connections)),
     span,
-    findings: (reader.findings + replayed.findings).sorted_by(finding => finding.line),
+    findings: (reader.findings + notes + replayed.findings).sorted_by(finding => finding.line),
   }
 }
 
@@ -54,12 +59,7 @@ pub fn held_until(connections: [Connection], end: Second) -> List<Connection> {
 
 fn Reader.read_line(edit self, line: Line) {
   if read_heading(line) is some(heading) {
-    if heading.hides_waiting() {
-      @findings.push(
-        line.note("No column shows the waiting room, so every row counts as attending.")
-      )
-    }
-
+    if heading != @heading and not heading.has_room_column() { @blind_tables.push((heading, line)) }
     @heading = heading
     return
   }
@@ -73,9 +73,12 @@ fn Reader.read_line(edit self, line: Line) {
   }
 
   match row {
-    :stay(connection) => @rows.push(connection)
-    :event(sentence) => {
-      happening = read_happening(sentence) else fail Unreadable {
+    :stay(connection) => {
+      if connection.stays[0].room == :waiting_room { @blind_tables.retain(it => it.0 != @heading) }
+      @rows.push(connection)
+    }
+    :event(sentence, room) => {
+      happening = read_happening(sentence, room: room) else fail Unreadable {
         reason: "This doesn't say that someone joined, was admitted, was moved or left.",
       }
 
@@ -95,7 +98,7 @@ fn Reader.read_row(self, line: Line) -> (Stamp, Row) {
   if @heading is some(heading) and heading.could_have(line) { return heading.read_row(line) }
   (stamp, sentence) = read_stamp(line.text)
     else fail Unreadable { reason: "This doesn't begin with a time." }
-  (stamp, :event(sentence))
+  (stamp, :event(sentence, none))
 }
 
 // Events in the same second keep their order, so a log that mostly runs backward is turned round.

@@ -107,6 +107,12 @@ test "a row's own cell decides its room, wherever that is and whatever it's head
   expect findings(text).is_empty()
 }
 
+test "a row in the waiting room is read whatever its words add" {
+  start = "Time,Name,Event,Details\n9:00,Bo,{each("Joined meeting,Lobby", "Joined lobby,Lobby", "Lobby,")}"
+  text = "{start}\n9:01,Bo,Renamed to Al,Lobby\n9:05,Al,Admitted from lobby,Lobby\n9:20,Al,Left,"
+  expect outline(text) == ["Bo → Al: wait 9:00:00–9:05:00, hear 9:05:00–9:20:00"]
+}
+
 test "a row with no leave time stays until the log ends" {
   text = "Name,Email,Joined,Left,Lobby\nBo,bo@example.com,9:00,,no\nAl,,9:10,9:30,no"
   expect outline(text) == ["Bo <bo@example.com>: hear 9:00:00–9:30:00", "Al: hear 9:10:00–9:30:00"]

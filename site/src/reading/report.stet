@@ -28,7 +28,7 @@ fn column_headed(title: Str) -> Column? {
 
 pub type Heading { separator: csv.Separator, columns: List<Column?> }
 
-pub type Row = stay(Connection) | event(sentence: Text)
+pub type Row = stay(Connection) | event(sentence: Text, room: Room?)
 
 pub fn read_heading(line: Line) -> Heading? {
   if line.text.bytes.any(byte => byte.is_digit()) { return none }
@@ -41,10 +41,9 @@ pub fn read_heading(line: Line) -> Heading? {
 
 fn Heading.has(self, column: Column) -> Bool { @columns.has(column) }
 
-fn Heading.lists_stays(self) -> Bool { @has(:joined) and @has(:left) }
+pub fn Heading.lists_stays(self) -> Bool { @has(:joined) and @has(:left) }
 
-// Such a table can't tell waiting from attending, which the clerk needs to know.
-pub fn Heading.hides_waiting(self) -> Bool { @lists_stays() and not @has(:room) }
+pub fn Heading.has_room_column(self) -> Bool { @has(:room) }
 
 pub fn Heading.could_have(self, line: Line) -> Bool { line.text.has(@separator) }
 
@@ -57,10 +56,11 @@ pub fn Heading.read_row(self, line: Line) -> (Stamp, Row) {
 
   name = @cell(cells, :name)
   if name.is_empty() { fail Unreadable { reason: "This row has no name." } }
-  room = if @has(:room) { room_in(@cell(cells, :room)) } else { Room.hearing }
+  room = @room_of(cells)
   if not @lists_stays() {
-    place = if room == :waiting_room { " (waiting room)" } else { "" }
-    return (stamp_in(@cell(cells, :time)), :event("{name} {@cell(cells, :action)}{place}"))
+    action = @cell(cells, :action)
+    words = if room_named(action) == :waiting_room { "is in the waiting room" } else { action }
+    return (stamp_in(@cell(cells, :time)), :event("{name} {words}", room))
   }
 
   joined = stamp_in(@cell(cells, :joined))
@@ -70,8 +70,21 @@ pub fn Heading.read_row(self, line: Line) -> (Stamp, Row) {
     fail Unreadable { reason: "This row has to end after it starts, and on the same day." }
   }
 
-  stays: List<Stay> = [Stay { span: Span { start: joined.time, end: left.time }, room }]
+  span = Span { start: joined.time, end: left.time }
+  stays: List<Stay> = [Stay { span, room: room else :hearing }]
   (joined, :stay(Connection { names: [name], email: @cell(cells, :email), stays, is_left_open }))
+}
+
+// Any cell but the name can name the row's room, and the waiting room outranks the hearing.
+fn Heading.room_of(self, cells: [Text]) -> Room? {
+  var room: Room? = none
+  for at, cell in cells {
+    if at == @columns.find(:name) { continue }
+    room = room_named(cell) else continue
+    if room == :waiting_room { return room }
+  }
+
+  if @has(:room) { room_in(@cell(cells, :room)) } else { room }
 }
 
 fn Heading.cell(self, cells: [Text], column: Column) -> Text {
@@ -83,10 +96,20 @@ fn stamp_in(cell: Str) -> Stamp {
   fail Unreadable { reason: "“{cell}” isn't a time." }
 }
 
+fn room_named(cell: Str) -> Room? {
+  match id_of(cell).trim_prefix("in ").trim_prefix("the ") {
+    "waiting room" | "lobby" => :waiting_room
+    "meeting" | "hearing" | "main room" | "main session" | "courtroom" => :hearing
+    else => none
+  }
+}
+
+// Reads a cell of the column that's headed as the room's.
 fn room_in(cell: Str) -> Room {
   match id_of(cell) {
-    "yes" | "y" | "true" | "waiting" | "waiting room" | "lobby" => :waiting_room
-    "no" | "n" | "false" | "meeting" | "hearing" | "main room" | "courtroom" => :hearing
-    else => fail Unreadable { reason: "This row doesn't say whether it was in the waiting room." }
+    "yes" | "y" | "true" | "waiting" => :waiting_room
+    "no" | "n" | "false" => :hearing
+    else => room_named(cell)
+      else fail Unreadable { reason: "This row doesn't say whether it was in the waiting room." }
   }
 }
