@@ -76,7 +76,7 @@ test "a stay is in the waiting room if its row says so under any heading" {
   expect notes.is_empty() and tab.count(css(".notice:not(.kept-waiting)")) == 0
 }
 
-test "so is an event" {
+test "an event is in the waiting room if its row says so under any heading" {
   log = """
     Time,Name,Event,Details
     8:55,Amara Okafor,Joined,Meeting
@@ -87,4 +87,86 @@ test "so is an event" {
   tab = open_with(log, call, people)
   expect_maria_stuck(tab)
   expect line_for(tab, "Alma Reyes") == "Absent, 0s"
+}
+
+fn questions(tab: BrowserTab) -> List<Text> { open_lines(tab).map(it => Text(it.cut(':').0)) }
+
+fn answer(tab: BrowserTab, room: Str) {
+  go(tab, "Paste")
+  tab.click(room)
+}
+
+test "the clerk is asked about someone who reconnects from the waiting room" {
+  (room, maria) =
+    each(("Waiting room", "Stuck in waiting room, 0s"), ("Hearing", "Present, 15m 00s"))
+  tab = open_morning([
+    "8:58:00 Maria Ortiz joined the waiting room",
+    "9:03:00 Maria Ortiz disconnected",
+    "9:03:30 Maria Ortiz reconnected",
+  ])
+
+  expect_maria_stuck(tab)
+  expect line_for(tab, "Alma Reyes") == "Unresolved, 0s"
+  expect questions(tab) == ["Line 4"]
+  expect tab.texts(css(".to-do")) == ["1 to check", "1 kept waiting"]
+  answer(tab, room)
+  for _ in 0..2 {
+    expect questions(tab).is_empty()
+    expect (line_for(tab, "Maria Ortiz"), line_for(tab, "Alma Reyes")) == (maria, "Absent, 0s")
+    tab.reload()
+  }
+}
+
+test "an admission only answers for its own connection" {
+  tab = open_morning([
+    "8:58:00 Maria Ortiz joined the waiting room",
+    "9:06:00 Maria Ortiz left",
+    "9:06:30 Maria Ortiz rejoined",
+    "9:10:00 Maria Ortiz left",
+    "9:10:30 Maria Ortiz rejoined",
+    "9:15:00 Maria Ortiz was admitted",
+  ])
+
+  dropouts = "2 dropouts, 1m 00s: 9:06:00–9:06:30, 9:10:00–9:10:30"
+  expect line_for(tab, "Maria Ortiz") == "Present in part, 5m 00s"
+  expect tab.texts(css(".remark"))
+    == ["In the waiting room, 9m 00s: 9:05:00–9:06:00, 9:06:30–9:10:00, 9:10:30–9:15:00", dropouts]
+  expect questions(tab) == ["Line 4"]
+  answer(tab, "Hearing")
+  expect line_for(tab, "Maria Ortiz") == "Present in part, 8m 30s"
+  expect tab.texts(css(".remark"))
+    == ["In the waiting room, 5m 30s: 9:05:00–9:06:00, 9:10:30–9:15:00", dropouts]
+}
+
+test "if one person's plain join meant waiting, the clerk is asked about another's" {
+  tab = open_morning([
+    "9:00:00 Dana Whitfield joined",
+    "9:01:00 Maria Ortiz joined",
+    "9:04:00 Dana Whitfield was admitted",
+    "9:25:00 Maria Ortiz left",
+  ])
+
+  expect_maria_stuck(tab)
+  expect line_for(tab, "Dana Whitfield") == "Present, 15m 00s"
+  expect line_for(tab, "Amara Okafor") == "Present, 15m 00s"
+  expect questions(tab) == ["Line 3"]
+}
+
+test "with nothing to suggest otherwise, a plain join is in the hearing" {
+  tab = open_morning(["9:01:00 Maria Ortiz joined", "9:25:00 Maria Ortiz left"])
+  expect questions(tab).is_empty()
+  expect line_for(tab, "Maria Ortiz") == "Present, 15m 00s"
+}
+
+test "a plain join from the waiting room is an admission, and a rejoin after it is in the hearing" {
+  tab = open_morning([
+    "8:58:00 Maria Ortiz joined the waiting room",
+    "9:04:00 Maria Ortiz joined",
+    "9:08:00 Maria Ortiz left (network error)",
+    "9:08:30 Maria Ortiz rejoined",
+  ])
+
+  expect questions(tab).is_empty()
+  expect line_for(tab, "Maria Ortiz") == "Present, with dropouts, 14m 30s"
+  expect tab.texts(css(".remark")) == ["1 dropout, 30s: 9:08:00–9:08:30"]
 }
