@@ -62,6 +62,18 @@ figures that were worked out by hand.
 - "Is waiting to be admitted", "is waiting to join", "is waiting in the lobby" and "is in the waiting
   room" put that name in the waiting room, or leave it there. A line that says something hasn't
   happened, such as "was not admitted" or "asked to join", is pointed out as unread.
+- An arrival is **bare** if neither its words nor its row name a room. "The meeting", "the hearing"
+  and the like name one. A bare arrival that an admission follows on that connection was waiting.
+- Otherwise it's **doubtful** if that screen name was last in the waiting room, or if it's the name's
+  first arrival and another name's first was bare and was followed by an admission. It counts as
+  waiting, and its line stays open until you press **Waiting room** or **Hearing**. Your answer is
+  written at the end of that line, so delete it to be asked again. Later arrivals are judged with it
+  in place.
+- The plain word "joined" is an admission if the name is still waiting, or left the waiting room up
+  to two seconds before. "Rejoined", "reconnected", "entered" and "dialed in" never are.
+- **Any other bare arrival is in the hearing, with no question.** So if a log writes "joined" for the
+  waiting room, and shows nobody admitted after a first "joined", someone who was never let in is
+  counted as attending.
 
 ## Where the brief was silent
 
@@ -81,8 +93,7 @@ figures that were worked out by hand.
   room is taken from the hearing.
 - A log may show an admission as leaving the waiting room and then entering the hearing. Up to two
   seconds between those count as waiting, and not as a dropout.
-- A plain "joined" means the hearing, unless an admission follows. A table that never shows the
-  waiting room counts every row as attending, and the page says so.
+- A table that never shows the waiting room counts every row as attending, and the page says so.
 - Someone with no leave is counted until the log or the last case ends. If the log stops before a
   case does with people still connected, or doesn't reach the case, nobody is marked absent from it.
 - A session lies within one day, and time zones are ignored. `1:30` with no AM or PM is in the

@@ -1,5 +1,7 @@
 import ./example/example
+import ./reading/lines { add_to_line }
 import ./reading/log { read_log }
+import ./reading/replay { room_tag }
 import ./rules/clock { time_text }
 import ./rules/linking { link }
 import ./rules/presence { Room }
@@ -114,6 +116,14 @@ test "the sheet from a log agrees with what really happened" (moves: List<(Gadge
   }
 
   log_text.add("{time_text(32_400 + now)} Meeting ended")
+
+  // This log's bare arrivals are all in the hearing, so that's what the clerk answers.
+  for question in read_log(log_text).findings {
+    if question.severity == :doubtful {
+      log_text = add_to_line(log_text, question.line, room_tag(:hearing))
+    }
+  }
+
   sheet = sheets_for(log_text, "9:00:10-9:01:10 A", "Al Roe,,A,555-010-4477\nBo Li,,A")[0]
   heard = List.filled_by(60, i => i + 10)
   for appearance in sheet.appearances {

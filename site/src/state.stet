@@ -6,10 +6,11 @@ import ./devices { devices_in }
 import ./example/example
 import ./reading/lines
 import ./reading/log { read_log }
-import ./reading/replay { Answer }
+import ./reading/replay { Answer, room_tag }
 import ./rules/clock { Second, time_text }
 import ./rules/connection { Connection }
 import ./rules/linking { Decision, Identity, link }
+import ./rules/presence { Room }
 import ./session { Session, Source }
 
 pub table Stage | label: Str {
@@ -92,6 +93,10 @@ pub fn set_aside(source: Source, numbers: [Size]) {
 
 pub fn answer(line: Size, given: Answer) {
   set_text(:log, lines.add_to_line(@log_text, line, given.tag))
+}
+
+pub fn answer_room(line: Size, room: Room) {
+  set_text(:log, lines.add_to_line(@log_text, line, room_tag(room)))
 }
 
 pub fn end_meeting(time: Second) {

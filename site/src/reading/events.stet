@@ -3,8 +3,12 @@
 import unicode
 import ../rules/presence { Room }
 
+// An arrival is bare unless its words or its row name a room. Of the bare ones, only the plain word
+// "joined" can be an admission, and not "rejoined" or "dialed in".
+pub type Wording = names_hearing | plain_join | other_bare
+
 pub type Action =
-  | joins
+  | joins(Wording)
   | joins_waiting_room
   | is_admitted
   | is_sent_to_wait
@@ -18,40 +22,44 @@ pub type Action =
 pub data Happening { name: Text, action: Action }
 
 // The verbs are tried in this order, so "waiting to join" is found before "join".
-type Verb = wait | arrive | admit | move | leave | be | other
+type Verb = wait | join | connect | admit | move | leave | be | other
 
 // `waiting_room` is that room with no "to" or "from" before it.
 type Place = unsaid | waiting_room | to_waiting_room | from_waiting_room | to_hearing | from_hearing
 
 table action_for(verb: Verb, place: Place) -> Action? {
-  :other            | _                                   => :changes_nothing
-  :wait             | _                                   => :is_waiting
-  :be               | :to_waiting_room                    => :is_waiting
-  :be               | _                                   => none
-  :arrive or :admit | :waiting_room or :to_waiting_room   => :joins_waiting_room
-  :leave            | :waiting_room or :from_waiting_room => :leaves_waiting_room
-  :leave or :move   | :waiting_room or :to_waiting_room   => :is_sent_to_wait
-  :leave            | _                                   => :leaves
-  :arrive           | :unsaid or :to_hearing              => :joins
-  :admit            | :unsaid                             => :is_admitted
-  _                 | :to_hearing or :from_waiting_room   => :is_admitted
-  _                 | _                                   => none
+  :other                      | _                                   => :changes_nothing
+  :wait                       | _                                   => :is_waiting
+  :be                         | :to_waiting_room                    => :is_waiting
+  :be                         | _                                   => none
+  :join or :connect or :admit | :waiting_room or :to_waiting_room   => :joins_waiting_room
+  :leave                      | :waiting_room or :from_waiting_room => :leaves_waiting_room
+  :leave or :move             | :waiting_room or :to_waiting_room   => :is_sent_to_wait
+  :leave                      | _                                   => :leaves
+  :join                       | :unsaid                             => :joins(:plain_join)
+  :connect                    | :unsaid                             => :joins(:other_bare)
+  :join or :connect           | :to_hearing                         => :joins(:names_hearing)
+  :admit                      | :unsaid                             => :is_admitted
+  _                           | :to_hearing or :from_waiting_room   => :is_admitted
+  _                           | _                                   => none
 }
 
 // A row that's in the waiting room happens there, unless its words say which way someone went.
-table place_in(room: Room?, said: Place) -> Place {
-  some(:waiting_room) | :unsaid or :to_hearing or :from_hearing => :waiting_room
-  _                   | _                                       => said
+table place_in(room: Room?, verb: Verb, said: Place) -> Place {
+  some(:waiting_room) | _                 | :unsaid or :to_hearing or :from_hearing => :waiting_room
+  some(:hearing)      | :join or :connect | :unsaid                                 => :to_hearing
+  _                   | _                 | _                                       => said
 }
 
 table phrases_for(verb: Verb) -> Str {
-  :wait   => "waiting to be admitted,waiting to join"
-  :arrive => "joined,join,rejoined,entered,connected,reconnected,dialed in,called in"
-  :admit  => "admitted,admit"
-  :move   => "moved,sent,put,placed,returned"
-  :leave  => "left,leave,disconnected,dropped,removed,hung up,lost connection,timed out"
-  :be     => "is waiting,is"
-  :other  => "muted,unmuted,raised hand,lowered hand,started video,stopped video"
+  :wait    => "waiting to be admitted,waiting to join"
+  :join    => "joined,join"
+  :connect => "rejoined,entered,connected,reconnected,dialed in,called in"
+  :admit   => "admitted,admit"
+  :move    => "moved,sent,put,placed,returned"
+  :leave   => "left,leave,disconnected,dropped,removed,hung up,lost connection,timed out"
+  :be      => "is waiting,is"
+  :other   => "muted,unmuted,raised hand,lowered hand,started video,stopped video"
 }
 
 const waiting_rooms = "waiting room,waiting-room,lobby"
@@ -97,14 +105,14 @@ fn read_renaming(sentence: Str) -> Happening? {
 
 fn read_movement(sentence: Str, room: Room?) -> Happening? {
   var rest = sentence
-  place = place_in(room, take_place(edit rest))
+  said = take_place(edit rest)
   for verb in Verb.all {
     if not take_phrase(edit rest, phrases_for(verb)) { continue }
     name = name_in(rest)
     return if name.is_empty() or denies_verb(rest) {
       none
     } else {
-      Happening { name, action: try action_for(verb, place) }
+      Happening { name, action: try action_for(verb, place_in(room, verb, said)) }
     }
   }
 

@@ -4,7 +4,9 @@ fn action_of(words: Str) -> Action? {
   happening.action
 }
 
-expect action_of(each("joined", "has joined the meeting.", "- JOIN", "dialed in")) == :joins
+expect action_of(each("joined", "has joined", "- JOIN")) == :joins(:plain_join)
+expect action_of(each("rejoined", "reconnected", "dialed in")) == :joins(:other_bare)
+expect action_of(each("has joined the meeting.", "rejoined the hearing")) == :joins(:names_hearing)
 
 expect action_of(each("joined the waiting room", "joined (waiting room)", "admitted to the lobby"))
   == :joins_waiting_room
@@ -52,7 +54,7 @@ test "a screen name keeps its own punctuation and words" {
     "Linh To",
     "Will",
   )
-  expect read_happening("- {name} joined") == Happening { name, action: :joins }
+  expect read_happening("- {name} joined") == Happening { name, action: :joins(:plain_join) }
   expect read_happening(",\"{name}\",left") == Happening { name, action: :leaves }
 }
 

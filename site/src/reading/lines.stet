@@ -6,9 +6,9 @@ import unicode
 pub data Line { number: Size, text: Text }
 
 // A line that's `unread` plays no part in the record, so it has to be mended or set aside. One
-// that's `ambiguous` needs the clerk to say whether it's about a second device. A `note` only says
-// how a line was taken.
-pub type Severity = unread | ambiguous | note
+// that's `ambiguous` needs the clerk to say whether it's about a second device, and one that's
+// `doubtful` which room it's about. A `note` only says how a line was taken.
+pub type Severity = unread | ambiguous | doubtful | note
 
 pub data Finding { line: Size, severity: Severity, message: Text }
 
@@ -25,6 +25,10 @@ pub fn Line.note(self, message: Str) -> Finding {
 
 pub fn Line.ambiguous(self, message: Str) -> Finding {
   Finding { line: @number, severity: :ambiguous, message }
+}
+
+pub fn Line.doubtful(self, message: Str) -> Finding {
+  Finding { line: @number, severity: :doubtful, message }
 }
 
 const aside_mark = "# "

@@ -1,18 +1,15 @@
 // Reads a whole log, whose lines are sentences or the rows of a table, into connections.
 import ../rules/clock { Second, Span, hull }
 import ../rules/connection { Connection }
+import ../rules/presence { Room }
 import ./events { read_happening }
 import ./lines { Finding, Line, Unreadable, lines_of }
-import ./replay { Answer, Event, replay }
+import ./replay { Answer, Event, handover_seconds, replay, room_tag }
 import ./report { Heading, Row, read_heading }
 import ./stamp { Stamp, read_stamp }
 
 // `span` runs from the first time in the log to the last.
 pub data ConnectionLog { connections: List<Connection>, span: Span?, findings: List<Finding> }
-
-// A log may show an admission as leaving the waiting room and then entering the hearing, up to this
-// much later. The moment between the two counts as waiting, since nobody dropped out.
-const handover_seconds = 2
 
 data Reader {
   heading: Heading? = none,
@@ -64,9 +61,8 @@ fn Reader.read_line(edit self, line: Line) {
     return
   }
 
-  answer = Answer.all.first_where(it => line.text.trim_end().ends_with(it.tag))
-  bare = Line { ..line, text: line.text.trim_end().trim_suffix(answer?.tag else "") }
-  (stamp, row) = @read_row(bare)
+  (untagged, answer, answered_room) = read_tags(line.text)
+  (stamp, row) = @read_row(Line { ..line, text: untagged })
   if @date.is_empty() { @date = stamp.date }
   if not stamp.date.is_empty() and stamp.date != @date {
     fail Unreadable { reason: "This is from another day than the lines above it." }
@@ -88,7 +84,24 @@ fn Reader.read_line(edit self, line: Line) {
         name: happening.name,
         action: happening.action,
         answer,
+        answered_room,
       })
+    }
+  }
+}
+
+// Takes the clerk's answers off the end of a line. It can have both kinds, in either order.
+fn read_tags(text: Str) -> (Str, Answer?, Room?) {
+  var rest = text.trim_end(), answer: Answer? = none, room: Room? = none
+  loop {
+    if Answer.all.first_where(it => rest.ends_with(it.tag)) is some(given) {
+      answer = given
+      rest = rest.trim_suffix(given.tag).trim_end()
+    } else if Room.all.first_where(it => rest.ends_with(room_tag(it))) is some(given) {
+      room = given
+      rest = rest.trim_suffix(room_tag(given)).trim_end()
+    } else {
+      return (rest, answer, room)
     }
   }
 }
@@ -112,9 +125,10 @@ fn in_order(events: [Event]) -> List<Event> {
   forward.sorted_by(event => event.time)
 }
 
-// Drops each "left the waiting room" that's only the first half of an admission.
+// Drops each "left the waiting room" that's only the first half of an admission, and marks the
+// second half. The moment between the two counts as waiting, since nobody dropped out.
 fn without_handovers(events: [Event]) -> List<Event> {
-  var kept = List<Event>()
+  var kept = List<Event>(), second_halves = Set<Size>()
   for i, event in events {
     next = if event.action == :leaves_waiting_room {
       events[i + 1..].first_where(it => it.name == event.name)
@@ -122,10 +136,13 @@ fn without_handovers(events: [Event]) -> List<Event> {
       none
     }
 
-    is_handover = next is some(it)
-      and it.action is :joins | :is_admitted
-      and it.time - event.time <= handover_seconds
-    if not is_handover { kept.push(event) }
+    if next is some(it)
+        and it.action is :joins(:plain_join | :names_hearing) | :is_admitted
+        and it.time - event.time <= handover_seconds {
+      second_halves.add(it.line.number)
+    } else {
+      kept.push(Event { ..event, is_handover: second_halves.has(event.line.number) })
+    }
   }
 
   kept

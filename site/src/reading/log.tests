@@ -130,6 +130,33 @@ test "the clerk's answer settles a second arrival" {
   expect findings("{start} {each(Answer.all).tag}{end}").is_empty()
 }
 
+test "one line can hold an answer about its device and another about its room" {
+  start = "9:00 Bo joined the hearing\n9:01 Bo entered the lobby\n9:02 Bo left the lobby\n9:10 Bo rejoined"
+  tags = [Answer.another_device.tag, room_tag(:hearing)]
+  text = "{start} {each(tags.join(" "), tags.reversed().join(" "))}\n9:20 Bo left\n9:30 Bo left"
+  expect findings(text).is_empty()
+  expect outline(text).last() == "Bo: hear 9:10:00–9:30:00"
+}
+
+test "only a plain join, or one that names the hearing, completes a handover" {
+  start = "9:00 Bo {each("joined the lobby", "joined")}\n9:05 Bo left the lobby"
+  text = "{start}\n9:05:02 Bo {each("joined", "entered the hearing")}\n9:20 Bo left"
+  expect outline(text) == ["Bo: wait 9:00:00–9:05:02, hear 9:05:02–9:20:00"]
+  expect read_log(text).findings.all(it => it.severity == :note)
+  expect outline(
+    "9:00 Bo joined the lobby\n9:05 Bo left the lobby\n9:05:02 Bo rejoined\n9:20 Bo left"
+  ) == ["Bo: wait 9:00:00–9:05:00", "Bo: wait 9:05:02–9:20:00"]
+}
+
+test "an event isn't bare if its row names a room" {
+  start = "Time,Name,Event,Details\n9:00,Bo,Joined,Lobby\n9:03,Bo,Left,Lobby\n9:04,Bo,Rejoined,"
+  (cell, room, questions) =
+    each(("In meeting", "hear", 0), ("Guest", "wait", 1), (" [clerk: hearing]", "hear", 0))
+  text = "{start}{cell}\n9:20,Bo,Left,"
+  expect outline(text)[1] == "Bo: {room} 9:04:00–9:20:00"
+  expect findings(text).size == questions
+}
+
 test "no line is dropped without a word" {
   expect findings("Report\n1/8/27 9:00 Bo joined\n9:01 Bo waved\n1/9/27 9:02 Bo left") == [
     "1 unread: This doesn't begin with a time.",

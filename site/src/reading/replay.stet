@@ -5,7 +5,7 @@
 import ../rules/clock { Second, Span, time_text }
 import ../rules/connection { Connection }
 import ../rules/presence { Room, Stay }
-import ./events { Action }
+import ./events { Action, Wording }
 import ./lines { Finding, Line }
 
 // The clerk answers for an arrival under a name that's already connected by ending its line with a
@@ -15,7 +15,22 @@ pub table Answer | tag: Str {
   another_device | "[another device]"
 }
 
-pub data Event { line: Line, time: Second, name: Text, action: Action, answer: Answer? = none }
+// Likewise for the room of a doubtful arrival.
+pub table room_tag(room: Room) -> Str {
+  :waiting_room => "[clerk: waiting room]"
+  :hearing      => "[clerk: hearing]"
+}
+
+pub data Event {
+  line: Line,
+  time: Second,
+  name: Text,
+  action: Action,
+  answer: Answer? = none,
+  answered_room: Room? = none,
+  // Whether the log has only just said that this name left the waiting room.
+  is_handover: Bool = false,
+}
 
 pub data Replayed { connections: List<Connection>, findings: List<Finding> }
 
@@ -23,29 +38,53 @@ pub data Replayed { connections: List<Connection>, findings: List<Finding> }
 // comes within this many seconds is taken for such an echo.
 const echo_seconds = 10
 
-// A connection that hasn't left yet. `came_by` is what put it in its room, until that has echoed.
-data Open { names: List<Text>, stays: List<Stay>, room: Room, since: Second, came_by: Action? }
+// A log may show an admission as leaving the waiting room and then entering the hearing, up to this
+// much later.
+pub const handover_seconds = 2
+
+// A connection that hasn't left yet.
+data Open {
+  names: List<Text>,
+  stays: List<Stay>,
+  room: Room,
+  since: Second,
+  // What put it in its room, until that has echoed.
+  came_by: Action?,
+  // Whether it began with its name's first arrival, which was bare, and it hasn't been moved.
+  is_newcomer: Bool,
+  // The lines of its doubtful arrivals since it was last moved, which an admission would settle.
+  doubts: List<Size> = [],
+}
 
 data Replay {
+  // The names whose first arrival was bare and was followed by an admission. That may come late in
+  // the log, so one playing finds them, and the next is told.
+  admitted_newcomers: Set<Text>,
   open: List<Open> = [],
   closed: List<Connection> = [],
   findings: List<Finding> = [],
+  // The doubtful arrivals, by their lines.
+  questions: Map<Size, Finding> = Map(),
   last_left: Map<Text, Second> = Map(),
+  last_room: Map<Text, Room> = Map(),
   // The arrivals that were taken for second devices, until enough leaves have borne that out.
   unconfirmed: List<Event> = [],
 }
 
 // The events are in order of time. Whatever is still connected after the last is closed at `end`.
 pub fn replay(events: [Event], end: Second) -> Replayed {
+  newcomers = play_all(events, Set()).admitted_newcomers
+
   // A second arrival with no second leave may really be a move or a rejoin. Taking it for another
   // device could count waiting as attendance, so it's the same device until the clerk answers.
-  doubtful = play_all(events).unconfirmed
-  var state = play_all(events.map(event => {
-    is_doubtful = doubtful.any(it => it.line.number == event.line.number)
-    Event { ..event, answer: if is_doubtful { :same_device } else { event.answer } }
-  }))
+  ambiguous = play_all(events, newcomers).unconfirmed
+  assumed = events.map(event => {
+    is_ambiguous = ambiguous.any(it => it.line.number == event.line.number)
+    Event { ..event, answer: if is_ambiguous { :same_device } else { event.answer } }
+  })
 
-  for event in doubtful {
+  var state = play_all(assumed, newcomers)
+  for event in ambiguous {
     state.findings.push(
       event.line.ambiguous(
         "“{event.name}” arrives while already connected, and no later line shows both leaving."
@@ -54,11 +93,14 @@ pub fn replay(events: [Event], end: Second) -> Replayed {
   }
 
   left_open = state.open.map(open => Connection { ..open.closed_at(end), is_left_open: true })
-  Replayed { connections: state.closed + left_open, findings: state.findings }
+  Replayed {
+    connections: state.closed + left_open,
+    findings: state.findings + state.questions.values(),
+  }
 }
 
-fn play_all(events: [Event]) -> Replay {
-  var state = Replay {}
+fn play_all(events: [Event], admitted_newcomers: Set<Text>) -> Replay {
+  var state = Replay { admitted_newcomers }
   for event in events { state.play(event) }
 
   state
@@ -67,10 +109,10 @@ fn play_all(events: [Event]) -> Replay {
 fn Replay.play(edit self, event: Event) {
   match event.action {
     :joins_waiting_room => @connect(event, :waiting_room)
-    :joins => @join(event)
+    :joins(wording) => @join(event, wording)
     :is_admitted => @admit(event)
     :is_sent_to_wait => @send_to_wait(event)
-    :is_waiting => if @find_in(:waiting_room, event) is none { @send_to_wait(event) }
+    :is_waiting => @keep_waiting(event)
     :leaves => @leave(event)
     :leaves_waiting_room => @leave_waiting_room(event)
     :is_renamed(name) => @rename(event, name)
@@ -79,42 +121,96 @@ fn Replay.play(edit self, event: Event) {
   }
 }
 
-fn Replay.join(edit self, event: Event) {
-  if @find_echoed(event, :is_admitted) is some(at) {
+fn Replay.join(edit self, event: Event, wording: Wording) {
+  if @find_echoed(event) is some(at) {
     @open[at].came_by = none
-  } else if @find_in(:waiting_room, event) is some(at) {
-    @open[at].move_to(:hearing, event)
+  } else if @find_awaiting(event) is some(at) {
+    match event.answered_room {
+      some(:waiting_room) => {}
+      some(:hearing) => @move(at, :hearing, event)
+      none if wording == :other_bare => @ask(at, event, last_seen_waiting)
+      none => @let_in(at, event)
+    }
+  } else if event.is_handover {
+    @admit(event)
+  } else if event.answered_room is some(room) {
+    @connect(event, room)
+  } else if @reason_to_doubt(event, wording) is some(reason) {
+    @connect(event, :waiting_room)
+    @ask(@open.size - 1, event, reason)
   } else {
     @connect(event, :hearing)
   }
 }
 
+pub const last_seen_waiting = "they were last in the waiting room"
+
+fn Replay.reason_to_doubt(self, event: Event, wording: Wording) -> Text? {
+  if wording == :names_hearing { return none }
+  match @last_room.get(event.name) {
+    some(:hearing) => none
+    some(:waiting_room) if wording == :plain_join and @left_within(handover_seconds, event) => none
+    some(:waiting_room) => last_seen_waiting
+    none if @admitted_newcomers.any(name => name != event.name) =>
+      "someone else who arrived that way had to be admitted"
+    none => none
+  }
+}
+
+fn Replay.ask(edit self, at: Int, event: Event, reason: Str) {
+  @open[at].doubts.push(event.line.number)
+  @questions[event.line.number] = room_question(event.line, event.name, reason)
+}
+
+pub fn room_question(line: Line, name: Str, reason: Str) -> Finding {
+  line.doubtful(
+    "Which room is “{name}” in? This doesn't say, and {reason}. It counts as waiting until you answer."
+  )
+}
+
 fn Replay.admit(edit self, event: Event) {
-  if @find_echoed(event, :joins) is some(at) and not @open[at].only_joined() {
+  if @find_echoed(event) is some(at) and not @open[at].only_joined() {
     @open[at].came_by = none
-  } else if @find_in(:waiting_room, event) is some(at) {
-    @open[at].move_to(:hearing, event)
-  } else if @open.find_where(open => open.is_named(event.name) and open.only_joined()) is some(at) {
-    // Nobody is admitted from the hearing, so in this log "joined" meant the waiting room.
-    since = time_text(@open[at].since)
+    return
+  }
+
+  at = @find_in(:waiting_room, event)
+    else @open.find_where(open => open.is_named(event.name) and open.only_joined())
+    else return @connect(event, :hearing)
+  edit open = @open[at]
+  if open.is_newcomer { @admitted_newcomers.add(open.names[0]) }
+
+  // Nobody is admitted from the hearing, so in this log "joined" meant the waiting room.
+  if open.only_joined() or open.is_newcomer {
+    since = time_text(open.stays.first()?.span.start else open.since)
     @findings.push(
       event.line.note(
         "“{event.name}” joined at {since} and is only admitted here, so that time counts as waiting."
       )
     )
-    @open[at].room = :waiting_room
-    @open[at].move_to(:hearing, event)
-  } else {
-    @connect(event, :hearing)
+    for edit stay in open.stays { stay.room = :waiting_room }
+    open.room = :waiting_room
   }
+
+  @let_in(at, event)
+}
+
+fn Replay.let_in(edit self, at: Int, event: Event) {
+  for line in @open[at].doubts { _ = @questions.swap_remove(line) }
+  @move(at, :hearing, event)
 }
 
 fn Replay.send_to_wait(edit self, event: Event) {
-  if @find_in(:hearing, event) is some(at) {
-    @open[at].move_to(:waiting_room, event)
-  } else if @find_in(:waiting_room, event) is none {
-    @connect(event, :waiting_room)
-  }
+  if @find_in(:hearing, event) is some(at) { return @move(at, :waiting_room, event) }
+  at = @find_in(:waiting_room, event) else return @connect(event, :waiting_room)
+
+  // A later admission would end this wait, and say nothing of where a bare arrival had been.
+  if @open[at].is_newcomer or not @open[at].doubts.is_empty() { @move(at, :waiting_room, event) }
+}
+
+fn Replay.keep_waiting(edit self, event: Event) {
+  at = @find_in(:waiting_room, event) else return @send_to_wait(event)
+  @open[at].came_by = event.action
 }
 
 fn Replay.leave(edit self, event: Event) {
@@ -136,6 +232,7 @@ fn Replay.rename(edit self, event: Event, name: Text) {
   at = @open.find_last_where(open => open.is_named(event.name))
     else return @report_stray(event, "connected")
   @open[at].names.push(name)
+  @last_room[name] = @open[at].room
   @confirm_if_gone(event)
 }
 
@@ -148,13 +245,22 @@ fn Replay.connect(edit self, event: Event, room: Room) {
     }
   }
 
+  is_bare = event.action is :joins(:plain_join | :other_bare)
   @open.push(Open {
     names: [event.name],
     stays: [],
     room,
     since: event.time,
     came_by: event.action,
+    is_newcomer: is_bare and not @last_room.has(event.name),
   })
+
+  @last_room[event.name] = room
+}
+
+fn Replay.move(edit self, at: Int, room: Room, event: Event) {
+  @open[at].move_to(room, event)
+  @last_room[event.name] = room
 }
 
 fn Replay.see_off(edit self, at: Int, event: Event) {
@@ -169,6 +275,7 @@ fn Replay.confirm_if_gone(edit self, event: Event) {
 fn Replay.disconnect(edit self, at: Int, time: Second) {
   open = @open.remove(at)
   @last_left[open.name()] = time
+  @last_room[open.name()] = open.room
   @closed.push(open.closed_at(time))
 }
 
@@ -184,21 +291,35 @@ fn Replay.find_in(self, room: Room, event: Event) -> Int? {
   @open.find_where(open => open.room == room and open.is_named(event.name))
 }
 
-fn Replay.find_echoed(self, event: Event, first: Action) -> Int? {
+fn Replay.find_echoed(self, event: Event) -> Int? {
   @open.find_where(open => {
-    open.is_named(event.name) and open.came_by == first and open.has_just_moved(event)
+    open.is_named(event.name)
+      and (open.came_by, event.action) is (some(:is_admitted), :joins(_))
+        | (some(:joins(_)), :is_admitted)
+      and open.has_just_moved(event)
   })
 }
 
-fn Replay.has_just_left(self, event: Event) -> Bool {
-  @last_left.get(event.name) is some(time) and event.time - time <= echo_seconds
+// The wording that left a connection in doubt can't also let it in, so that's another arrival.
+fn Replay.find_awaiting(self, event: Event) -> Int? {
+  @open.find_where(open => {
+    open.room == :waiting_room
+      and open.is_named(event.name)
+      and (open.doubts.is_empty() or open.came_by != event.action)
+  })
+}
+
+fn Replay.has_just_left(self, event: Event) -> Bool { @left_within(echo_seconds, event) }
+
+fn Replay.left_within(self, seconds: Int, event: Event) -> Bool {
+  @last_left.get(event.name) is some(time) and event.time - time <= seconds
 }
 
 fn Open.name(self) -> Str { @names[@names.size - 1] }
 
 fn Open.is_named(self, name: Str) -> Bool { @name() == name }
 
-fn Open.only_joined(self) -> Bool { @came_by == :joins and @stays.is_empty() }
+fn Open.only_joined(self) -> Bool { @came_by is some(:joins(_)) and @stays.is_empty() }
 
 fn Open.has_just_moved(self, event: Event) -> Bool { event.time - @since <= echo_seconds }
 
@@ -209,6 +330,10 @@ fn Open.current_stay(self, end: Second) -> Stay {
 fn Open.move_to(edit self, room: Room, event: Event) {
   @stays.push(@current_stay(event.time))
   (@room, @since, @came_by) = (room, event.time, event.action)
+  @doubts.clear()
+
+  // To say that someone is waiting isn't to say that they were ever anywhere else.
+  if event.action != :is_waiting { @is_newcomer = false }
 }
 
 fn Open.closed_at(self, end: Second) -> Connection {

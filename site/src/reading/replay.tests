@@ -74,6 +74,41 @@ test "a line that says someone is waiting puts them there, or leaves them there"
     == ["Bo: hear 0-20", "Bo: wait 5-30"]
 }
 
+test "to reconnect while still waiting isn't to be admitted" {
+  start = "0 Bo joined the lobby; 50 Bo reconnected"
+  expect outline("{start}; 90 Bo left") == ["Bo: wait 0-90"]
+  expect findings("{start}; 90 Bo left") == ["2 doubtful"]
+  admitted = "{start}; 70 Bo {each("admitted", "joined", "entered the hearing")}; 90 Bo left"
+  expect outline(admitted) == ["Bo: wait 0-70, hear 70-90"]
+  expect findings(admitted).is_empty()
+}
+
+test "a name was last in the waiting room if it was given or taken there" {
+  name = each("iPad", "Bo")
+  script = "0 iPad joined the lobby; 5 iPad renamed to Bo; 9 Bo left; 50 {name} rejoined"
+  expect findings(script) == ["4 doubtful"]
+}
+
+test "someone who took their name in the hearing isn't a newcomer when they rejoin" {
+  script = "0 Al joined; 20 Al admitted; 30 Al renamed to Bo; 40 Bo left; 50 Bo rejoined"
+  expect findings(script) == ["2 note"]
+}
+
+test "a first arrival is doubtful however late the log shows that such a one was waiting" {
+  between = each("", "110 Al is waiting to be admitted; ", "110 Al renamed to Al; ")
+  script = "0 Bo joined; 50 Bo left; 100 Al joined; {between}200 Al admitted; 300 Al left"
+  expect outline(script)[0] == "Bo: wait 0-50"
+  expect findings(script).filter(it => not it.ends_with("note")) == ["1 doubtful"]
+  expect played(script).connections[1].stays
+    .all(it => it.room == :waiting_room or it.span.start == 200)
+}
+
+test "a plain join doesn't admit someone whom a plain join left in doubt" {
+  script = "0 Al joined; 20 Al admitted; 30 Bo joined; 60 Bo joined; 80 Al left; 90 Bo left"
+  expect outline(script) == ["Bo: wait 30-60", "Al: wait 0-20, hear 20-80", "Bo: wait 60-90"]
+  expect findings(script).sorted() == ["2 note", "3 doubtful", "4 ambiguous", "4 doubtful"]
+}
+
 test "the end of the meeting closes every connection" {
   replayed =
     played("0 Al joined; 5 Bo joined the lobby; 60 Meeting ended; 61 Al left; 70 Cy joined")
@@ -98,6 +133,6 @@ test "only a join or an admission starts time in the hearing" (steps: List<(u8, 
 
   stays = replay(events, time).connections.flat_map(connection => connection.stays)
   for stay in stays.filter(stay => stay.room == :hearing) {
-    expect events.any(it => it.time == stay.span.start and it.action is :joins | :is_admitted)
+    expect events.any(it => it.time == stay.span.start and it.action is :joins(_) | :is_admitted)
   }
 }

@@ -67,6 +67,12 @@ view FindingRow(source: Source, finding: Finding) {
           "Another device"
         </button>
       </div>
+      :doubtful => <div class="row">
+        <button class="small" on.click={state.answer_room(finding.line, :waiting_room)}>
+          "Waiting room"
+        </button>
+        <button class="small" on.click={state.answer_room(finding.line, :hearing)}>"Hearing"</button>
+      </div>
       :note => {}
     }
   </li>

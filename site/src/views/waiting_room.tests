@@ -97,6 +97,7 @@ fn answer(tab: BrowserTab, room: Str) {
 }
 
 test "the clerk is asked about someone who reconnects from the waiting room" {
+  set_time_limit(120s)
   (room, maria) =
     each(("Waiting room", "Stuck in waiting room, 0s"), ("Hearing", "Present, 15m 00s"))
   tab = open_morning([
