@@ -1,15 +1,20 @@
 // Reads a whole log, whose lines are sentences or the rows of a table, into connections.
 import ../rules/clock { Second, Span, hull }
 import ../rules/connection { Connection }
-import ../rules/presence { Room }
+import ../rules/presence { Room, Stay }
 import ./events { read_happening }
 import ./lines { Finding, Line, Unreadable, lines_of }
-import ./replay { Answer, Event, handover_seconds, replay, room_tag }
+import ./replay {
+  Answer, Event, handover_seconds, last_seen_waiting, replay, room_question, room_tag,
+}
 import ./report { Heading, Row, read_heading }
 import ./stamp { Stamp, read_stamp }
 
 // `span` runs from the first time in the log to the last.
 pub data ConnectionLog { connections: List<Connection>, span: Span?, findings: List<Finding> }
+
+// A table's row for one stay. `room` is the one that it names.
+data StayRow { line: Line, connection: Connection, room: Room?, answered_room: Room? }
 
 data Reader {
   heading: Heading? = none,
@@ -17,7 +22,7 @@ data Reader {
   blind_tables: List<(Heading, Line)> = [],
   date: Text = "",
   events: List<Event> = [],
-  rows: List<Connection> = [],
+  rows: List<StayRow> = [],
   findings: List<Finding> = [],
 }
 
@@ -28,17 +33,20 @@ pub fn read_log(text: Str) -> ConnectionLog {
   }
 
   moments = reader.events.map(event => Span { start: event.time, end: event.time })
-  span = hull(moments + reader.rows.map(row => row.span()))
+  span = hull(moments + reader.rows.map(row => row.connection.span()))
   end = span?.end else 0
   replayed = replay(without_handovers(in_order(reader.events)), end)
-  connections = replayed.connections + stitched(held_until(reader.rows, end))
+  (placed, questions) = in_their_rooms(reader.rows, end)
+  connections = replayed.connections + stitched(placed)
   notes = reader.blind_tables
     .filter(it => it.0.lists_stays())
     .map(it => it.1.note("No column shows the waiting room, so every row counts as attending."))
   ConnectionLog {
     connections: with_ids(in_order_of_joining(connections)),
     span,
-    findings: (reader.findings + notes + replayed.findings).sorted_by(finding => finding.line),
+    findings: (reader.findings + notes + questions + replayed.findings).sorted_by(
+      finding => finding.line
+    ),
   }
 }
 
@@ -69,9 +77,9 @@ fn Reader.read_line(edit self, line: Line) {
   }
 
   match row {
-    :stay(connection) => {
-      if connection.stays[0].room == :waiting_room { @blind_tables.retain(it => it.0 != @heading) }
-      @rows.push(connection)
+    :stay(connection, room) => {
+      if room == :waiting_room { @blind_tables.retain(it => it.0 != @heading) }
+      @rows.push(StayRow { line, connection, room, answered_room })
     }
     :event(sentence, room) => {
       happening = read_happening(sentence, room: room) else fail Unreadable {
@@ -146,6 +154,38 @@ fn without_handovers(events: [Event]) -> List<Event> {
   }
 
   kept
+}
+
+// A row that names no room is a bare arrival. It's doubtful if that name's last stay was in the
+// waiting room, and ended too long before for this to be the admission.
+fn in_their_rooms(rows: [StayRow], end: Second) -> (List<Connection>, List<Finding>) {
+  var placed = List<Connection>(), questions = Map<Size, Finding>()
+  var latest = Map<Text, (Stay, Size)>()
+  for row in rows.sorted_by(it => (it.connection.span().start, it.connection.span().end)) {
+    var connection = held_until([row.connection], end)[0]
+    name = row.connection.names[0]
+    edit stay = connection.stays[0]
+    if row.room is none and row.answered_room is some(room) {
+      stay.room = room
+    } else if latest.get(name) is some((last, last_line)) and last.room == :waiting_room {
+      gap = stay.span.start - last.span.end
+      if row.room is none and gap > handover_seconds {
+        stay.room = :waiting_room
+        questions[row.line.number] = room_question(row.line, name, last_seen_waiting)
+      } else if row.room == :hearing and 0 <= gap <= handover_seconds {
+        // This is an admission, which settles any doubt about the stay before it.
+        _ = questions.swap_remove(last_line)
+      }
+    }
+
+    if stay.span.end >= (latest.get(name)?.0.span.end else 0) {
+      latest[name] = (stay, row.line.number)
+    }
+
+    placed.push(connection)
+  }
+
+  (placed, questions.values())
 }
 
 fn in_order_of_joining(connections: [Connection]) -> List<Connection> {

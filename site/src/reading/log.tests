@@ -1,3 +1,5 @@
+import ./lines { Severity }
+
 fn outline(text: Str) -> List<Text> {
   read_log(text).connections.map(connection => {
     stays = connection.stays.map(it => "{it.room.name.first_chars(4)} {it.span.text()}")
@@ -155,6 +157,35 @@ test "an event isn't bare if its row names a room" {
   text = "{start}{cell}\n9:20,Bo,Left,"
   expect outline(text)[1] == "Bo: {room} 9:04:00–9:20:00"
   expect findings(text).size == questions
+}
+
+const waited = "Name,Joined,Left,Status\nBo,9:00,9:03,Lobby"
+
+test "a stay that names no room is doubtful after one in the waiting room" {
+  (ending, room, questions) = each(
+    ("", "wait", 1),
+    ("In meeting", "hear", 0),
+    (" [clerk: hearing]", "hear", 0),
+    (" [clerk: waiting room]", "wait", 0),
+  )
+
+  text = "{waited}\nAl,9:00,9:30,\nBo,9:03:03,9:20,{ending}"
+  expect outline(text)
+    == ["Bo: wait 9:00:00–9:03:00", "Al: hear 9:00:00–9:30:00", "Bo: {room} 9:03:03–9:20:00"]
+  expect read_log(text).findings.map(it => (it.line, it.severity))
+    == List.filled(questions, (4, Severity.doubtful))
+}
+
+test "a stay is judged with the answer about the one before it in place" {
+  (tag, questions) = each(("", 2), (room_tag(:waiting_room), 1), (room_tag(:hearing), 0))
+  expect findings("{waited}\nBo,9:11,9:20,\nBo,9:04,9:10, {tag}").size == questions
+}
+
+test "a stay isn't doubtful if it's the admission, or the admission follows it" {
+  rows =
+    each("Bo,9:03:02,9:20,", "Bo,9:02,9:20,\nBo,9:21,9:30,", "Bo,9:04,9:10,\nBo,9:10,9:20,Meeting")
+  expect findings("{waited}\n{rows}").is_empty()
+  expect outline("{waited}\n{rows}").last()?.contains("hear") == true
 }
 
 test "no line is dropped without a word" {

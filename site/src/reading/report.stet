@@ -28,7 +28,8 @@ fn column_headed(title: Str) -> Column? {
 
 pub type Heading { separator: csv.Separator, columns: List<Column?> }
 
-pub type Row = stay(Connection) | event(sentence: Text, room: Room?)
+// `room` is the one that the row names. A stay that names none is given the hearing.
+pub type Row = stay(Connection, room: Room?) | event(sentence: Text, room: Room?)
 
 pub fn read_heading(line: Line) -> Heading? {
   if line.text.bytes.any(byte => byte.is_digit()) { return none }
@@ -72,7 +73,8 @@ pub fn Heading.read_row(self, line: Line) -> (Stamp, Row) {
 
   span = Span { start: joined.time, end: left.time }
   stays: List<Stay> = [Stay { span, room: room else :hearing }]
-  (joined, :stay(Connection { names: [name], email: @cell(cells, :email), stays, is_left_open }))
+  connection = Connection { names: [name], email: @cell(cells, :email), stays, is_left_open }
+  (joined, :stay(connection, room))
 }
 
 // Any cell but the name can name the row's room, and the waiting room outranks the hearing.
