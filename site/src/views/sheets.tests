@@ -1,5 +1,5 @@
 import csv
-import test_tabs { css, open_tab }
+import test_tabs { BrowserTab, css, open_tab }
 import ./steps { go, open_example, open_with, verdicts }
 
 with test_tabs
@@ -121,6 +121,26 @@ test "the spreadsheet has each figure in its column, and can't run a screen name
     "Remarks=In the waiting room, 2m 00s: 9:00:00–9:02:00; 1 dropout, 1m 00s: 9:05:00–9:06:00; Not connected, 5m 00s: 9:10:00–9:15:00",
     "Cautions=Not yet identified: “iPad”.",
   ]
+}
+
+fn copied_text(tab: BrowserTab) -> Text {
+  tab.click("Copy A as text")
+  tab.copied() else panic("the sheet was copied")
+}
+
+// Returns the last cell of each row below the headings.
+fn csv_cautions(tab: BrowserTab) -> List<Text> {
+  tab.click("Download CSV")
+  [file] = tab.downloads() else panic("one file was downloaded")
+  csv.rows(file.text(), ',')[1..].map(cells => cells[cells.size - 1])
+}
+
+test "the copied text and the spreadsheet say that lines were set aside" {
+  tab = open_with("9:00 Al joined\n# 9:05 Bo showed up\n9:30 Al left", "9:00-9:30 A", "Al\nBo")
+  go(tab, "Sheets")
+  caution = "Drawn up without 1 line of the log that the clerk set aside."
+  expect copied_text(tab).ends_with("Bo: Absent\n\n{caution}")
+  expect csv_cautions(tab) == [caution, caution]
 }
 
 test "each sheet has the session's heading, and the role that a person has in that case" {
