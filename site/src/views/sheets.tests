@@ -143,6 +143,26 @@ test "the copied text and the spreadsheet say that lines were set aside" {
   expect csv_cautions(tab) == [caution, caution]
 }
 
+// Whatever the printout says in a paragraph of its own, around the table, is a caution.
+test "a sheet has the same cautions in print, as text and in the spreadsheet" {
+  set_time_limit(120s)
+  (log, people) = each(
+    ("9:00 Al joined the lobby\n9:01 iPad joined the lobby\nwhat\n# one\n# two", "Al\nBo"),
+    ("Name,Joined,Left\nAl,9:00,", "Al\nBo"),
+    ("14:00 Al joined\n14:30 Al left", "Al"),
+    ("9:00 iPad joined the lobby\n9:30 iPad left", ""),
+  )
+
+  tab = open_with(log, "9:00-9:30 A", people)
+  go(tab, "Sheets")
+  (text, cells) = (copied_text(tab), csv_cautions(tab))
+  tab.set_printing(true)
+  printed = tab.texts(css(".sheet > .notice p, .sheet > p:not(.signature, .onlookers)"))
+  expect not printed.is_empty()
+  expect text.split_text("\n\n").list().last() == printed.join("\n")
+  expect cells == List.filled(max(1, people.lines().size), printed.join(" "))
+}
+
 test "each sheet has the session's heading, and the role that a person has in that case" {
   tab = open_with("", "9:00-9:10 A, Li v. Roe\n9:10-9:20 B", "Al, Plaintiff, A\nAl, Witness, B")
   tab.type("Heading for the sheets", "Department 2")
