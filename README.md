@@ -20,7 +20,9 @@ Press **Try an example morning**, or go through the four stages with your own.
 2. **Identify** the devices that the page couldn't be sure of. A device can be shared by several
    people, and two callers with the same screen name can be decided separately.
 3. **Timeline** shows the log becoming the record a step at a time, and who was where at any second.
-4. **Sheets** can be printed, copied as text for the minutes, or downloaded as CSV.
+4. **Sheets** can be printed, copied as text for the minutes, or downloaded as CSV. Each form
+   has the same cautions, such as who was kept waiting and that lines were set aside. The CSV has
+   them on each of the case's rows, or on a row of their own if nobody was expected.
 
 | Text | A line looks like |
 |-|-|

@@ -3,7 +3,7 @@ import csv
 import ./rules/clock { length_text }
 import ./rules/linking { Caller }
 import ./rules/sheet { Appearance, Sheet }
-import ./wording { calls_text, devices_of, remarks_on }
+import ./wording { calls_text, cautions, devices_of, remarks_on }
 
 pub fn minute_entry(sheet: Sheet, title: Str, callers: [Caller]) -> Text {
   heading: List<Text> = [
@@ -16,7 +16,7 @@ pub fn minute_entry(sheet: Sheet, title: Str, callers: [Caller]) -> Text {
   paragraphs: List<List<Text>> = [
     heading.filter(line => not line.is_empty()),
     sheet.appearances.flat_map(appearance => lines_for(appearance, sheet, callers)),
-    wording.waiting_warnings(sheet) + cautions(sheet),
+    cautions(sheet).map(it => it.text),
   ]
 
   paragraphs.filter(it => not it.is_empty()).map(it => it.join("\n")).join("\n\n")
@@ -31,11 +31,6 @@ fn lines_for(appearance: Appearance, sheet: Sheet, callers: [Caller]) -> List<Te
     + remarks_on(appearance, callers).map(remark => "  {remark}")
 }
 
-fn cautions(sheet: Sheet) -> List<Text> {
-  doubt = sheet.doubt.map(it => Text(wording.doubt_warning(it)))
-  [wording.unidentified_warning(sheet), doubt].filter_map(it => it)
-}
-
 const headings: List<Text> = [
   "Case", "Title", "Heard", "Participant", "Role", "Appearance (draft)", "Seconds attended",
   "Seconds in waiting room", "Seconds in dropouts", "Seconds not connected", "Devices", "Remarks",
@@ -47,12 +42,18 @@ pub fn spreadsheet(sheets: [Sheet], callers: [Caller]) -> Text {
   writer.write_row(headings)
   for sheet in sheets {
     case = sheet.case
+    about_case: List<Text> = [case.number, case.title, calls_text(case)]
+    caution_text = cautions(sheet).map(it => it.text).join(" ")
+
+    // A case with nobody on the list has no other row for its cautions.
+    if sheet.appearances.is_empty() and not caution_text.is_empty() {
+      blanks = List.filled(headings.size - about_case.size - 1, Text(""))
+      writer.write_row(about_case + blanks + [caution_text])
+    }
+
     for appearance in sheet.appearances {
       (person, tally) = (appearance.person, appearance.tally)
-      writer.write_row([
-        case.number,
-        case.title,
-        calls_text(case),
+      writer.write_row(about_case + [
         person.name,
         person.role_at(case),
         appearance.status.label,
@@ -62,7 +63,7 @@ pub fn spreadsheet(sheets: [Sheet], callers: [Caller]) -> Text {
         "{tally.away}",
         devices_of(person, case, callers).join("; "),
         remarks_on(appearance, callers).join("; "),
-        cautions(sheet).join(" "),
+        caution_text,
       ])
     }
   }

@@ -8,7 +8,7 @@ import ./rules/connection { Connection }
 import ./rules/court { Case, Person }
 import ./rules/linking { Caller }
 import ./rules/matching { Profile, sure_clue }
-import ./rules/sheet { Doubt, Sheet, draw_up }
+import ./rules/sheet { Caveats, Doubt, Sheet, draw_up }
 
 pub table Source | label: Str {
   log            | "Connection log"
@@ -22,6 +22,7 @@ pub data Session {
   profiles: List<Profile>,
   cases: List<Case>,
   log_span: Span?,
+  caveats: Caveats,
   findings: List<(Source, Finding)>,
 }
 
@@ -35,6 +36,7 @@ pub fn Session.new(log: ConnectionLog, docket_text: Str, roster_text: Str) -> Se
     profiles: roster.people.map(person => Profile(person)),
     cases: docket.cases,
     log_span: log.span,
+    caveats: log.caveats,
     findings: log.findings.map(it => (Source.log, it))
       + docket.findings.map(it => (Source.docket, it))
       + roster.findings.map(it => (Source.roster, it)),
@@ -80,13 +82,15 @@ fn Session.doubt_about(self, case: Case) -> Doubt? {
 
 pub fn Session.sheets(self, callers: [Caller], dropout_limit: Int) -> List<Sheet> {
   claim result.map(sheet => sheet.case) == @cases
+  claim every sheet in result { sheet.caveats == @caveats }
 
-  // A line that couldn't be read might be the very one that shows someone arriving.
+  // A line that couldn't be read might be the very one that shows someone arriving, and one
+  // with a question about it might put them in either room.
   claim if any finding in @findings { finding.1.severity != :note } {
     every sheet in result {
       every appearance in sheet.appearances { appearance.status != :absent }
     }
   }
 
-  @cases.map(case => draw_up(case, @people, callers, dropout_limit, @doubt_about(case)))
+  @cases.map(case => draw_up(case, @people, callers, dropout_limit, @doubt_about(case), @caveats))
 }

@@ -55,7 +55,6 @@ live roster_text = @store.value.roster
 live decisions = @store.value.decisions
 live connection_log = read_log(@log_text)
 
-pub live lines_set_aside = lines.count_set_aside(@log_text)
 pub live session = Session(@connection_log, @docket_text, @roster_text)
 pub live matches = @session.matches()
 pub live callers = link(@session.connections, @session.people, @matches, @decisions)

@@ -61,14 +61,38 @@ pub fn remarks_on(appearance: Appearance, callers: [Caller]) -> List<Text> {
   })
 }
 
-pub fn waiting_warnings(sheet: Sheet) -> List<Text> {
+pub type Concern = kept_waiting | unidentified | doubt | set_aside
+
+pub data Caution { concern: Concern, text: Text }
+
+// Every form of a sheet takes its cautions from here, so that all of its readers see the same ones.
+pub fn cautions(sheet: Sheet) -> List<Caution> {
+  var all = waiting_warnings(sheet).map(text => Caution { concern: :kept_waiting, text })
+  if unidentified_warning(sheet) is some(text) {
+    all.push(Caution { concern: :unidentified, text })
+  }
+
+  if sheet.doubt is some(doubt) {
+    all.push(Caution { concern: :doubt, text: doubt_warning(doubt) })
+  }
+
+  if sheet.caveats.lines_set_aside > 0 {
+    lines = sheet.caveats.lines_set_aside.with_noun("line", "lines")
+    text = "Drawn up without {lines} of the log that the clerk set aside."
+    all.push(Caution { concern: :set_aside, text })
+  }
+
+  all
+}
+
+fn waiting_warnings(sheet: Sheet) -> List<Text> {
   sheet.appearances.filter(it => it.was_kept_waiting()).map(appearance => {
     ending = if appearance.status == :stuck { ", and attended none of it" } else { "" }
     "{appearance.person.name} was in the waiting room for {length_text(appearance.tally.waiting)} while this case was heard{ending}."
   })
 }
 
-pub fn unidentified_warning(sheet: Sheet) -> Text? {
+fn unidentified_warning(sheet: Sheet) -> Text? {
   if sheet.unidentified.is_empty() { return none }
   callers = labels_of(sheet.unidentified).map(label => {
     stays = sheet.unidentified.filter(it => it.label() == label).flat_map(it => it.stays)
@@ -81,7 +105,7 @@ pub fn unidentified_warning(sheet: Sheet) -> Text? {
   "Not yet identified: {and_list(callers)}.{ending}"
 }
 
-pub table doubt_warning(doubt: Doubt) -> Str {
+table doubt_warning(doubt: Doubt) -> Str {
   :open_lines      => "Nobody is marked absent while some of the pasted lines are unsettled."
   :outside_log     => "Nobody is marked absent, since the log doesn't cover a time when this case was called."
   :log_stops_early => "Nobody is marked absent, since the log stops before this case ends. Anyone still connected is counted as staying."

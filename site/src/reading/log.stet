@@ -2,8 +2,9 @@
 import ../rules/clock { Second, Span, hull }
 import ../rules/connection { Connection }
 import ../rules/presence { Room, Stay }
+import ../rules/sheet { Caveats }
 import ./events { read_happening }
-import ./lines { Finding, Line, Unreadable, lines_of }
+import ./lines { Finding, Line, Unreadable, count_set_aside, lines_of }
 import ./replay {
   Answer, Event, handover_seconds, last_seen_waiting, replay, room_question, room_tag,
 }
@@ -11,7 +12,7 @@ import ./report { Heading, Row, read_heading }
 import ./stamp { Stamp, read_stamp }
 
 // `span` runs from the first time in the log to the last.
-pub data ConnectionLog { connections: List<Connection>, span: Span?, findings: List<Finding> }
+pub data ConnectionLog { connections: List<Connection>, span: Span?, findings: List<Finding>, caveats: Caveats }
 
 // A table's row for one stay. `room` is the one that it names.
 data StayRow { line: Line, connection: Connection, room: Room?, answered_room: Room? }
@@ -44,9 +45,8 @@ pub fn read_log(text: Str) -> ConnectionLog {
   ConnectionLog {
     connections: with_ids(in_order_of_joining(connections)),
     span,
-    findings: (reader.findings + notes + questions + replayed.findings).sorted_by(
-      finding => finding.line
-    ),
+    findings: (reader.findings + notes + questions + replayed.findings).sorted_by(it => it.line),
+    caveats: Caveats { lines_set_aside: count_set_aside(text) },
   }
 }
 

@@ -25,12 +25,16 @@ pub data Appearance { person: Person, status: Status, tally: Tally, stretches: L
 // Why the log can't yet be trusted to show everyone who came.
 pub type Doubt = open_lines | outside_log | log_stops_early
 
+// What a sheet's reader should know about the log. Unlike a Doubt, it doesn't hold back an absence.
+pub data Caveats { lines_set_aside: Int = 0 }
+
 pub data Sheet {
   case: Case,
   appearances: List<Appearance>,
   // The callers from the time of the case, in either room, who might be anyone.
   unidentified: List<Connection>,
   doubt: Doubt?,
+  caveats: Caveats,
 }
 
 pub fn Appearance.was_kept_waiting(self) -> Bool { @tally.waiting > 0 }
@@ -91,8 +95,9 @@ pub fn draw_up(
   callers: [Caller],
   dropout_limit: Int,
   doubt: Doubt?,
+  caveats: Caveats,
 ) -> Sheet {
-  claim result.case == case and result.doubt == doubt
+  claim result.case == case and result.doubt == doubt and result.caveats == caveats
   claim result.unidentified.is_empty() == not has_unidentified_caller(case, callers, dropout_limit)
   claim result.appearances.map(it => it.person) == people.filter(it => it.is_expected_at(case))
   claim every appearance in result.appearances {
@@ -125,7 +130,7 @@ pub fn draw_up(
   appearances = people
     .filter(person => person.is_expected_at(case))
     .map(person => appearance_of(person, case, callers, dropout_limit, is_settled))
-  Sheet { case, appearances, unidentified, doubt }
+  Sheet { case, appearances, unidentified, doubt, caveats }
 }
 
 fn could_appear(caller: Caller, case: Case, dropout_limit: Int) -> Bool {

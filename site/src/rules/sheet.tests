@@ -19,7 +19,7 @@ fn sheet_with(callers: [Caller], doubt: Doubt? = none) -> Sheet {
     Person { id, name: id, roles: [Role { case_id, title: "" }], aliases: [] }
   })
 
-  draw_up(case, people, callers, 120, doubt)
+  draw_up(case, people, callers, 120, doubt, Caveats {})
 }
 
 fn outcome(callers: [Caller]) -> (Status, Int, Int, Int) {

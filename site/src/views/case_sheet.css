@@ -20,7 +20,7 @@
 
 .court { font-size: 0.72rem; letter-spacing: 0.07em; text-transform: uppercase; }
 
-.court, .called, .onlookers, .set-aside, small { color: var(--muted-foreground); }
+.court, .called, .onlookers, small { color: var(--muted-foreground); }
 
 .stamp {
   flex: none;

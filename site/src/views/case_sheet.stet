@@ -7,7 +7,7 @@ import ../exports { minute_entry }
 import ../rules/clock { length_text }
 import ../rules/sheet { Appearance, Sheet, Status }
 import ../state
-import ../wording
+import ../wording { Caution }
 import ./strip { Legend, Strip }
 
 // What the table can sort by.
@@ -35,15 +35,10 @@ pub view CaseSheet(sheet: Sheet) {
       </hgroup>
       <span class="stamp">"Draft"</span>
     </header>
-    <Warnings sheet={sheet}/>
+    for i, caution in wording.cautions(sheet) key i { <Notice caution={caution}/> }
     <Appearances sheet={sheet}/>
     if not @onlookers.is_empty() {
       <p class="onlookers"><b>"Also in the hearing: "</b>{@onlookers.join(", ")}</p>
-    }
-    if state.lines_set_aside > 0 {
-      <p class="set-aside">
-        "Drawn up without {state.lines_set_aside.with_noun("line", "lines")} of the log that the clerk set aside."
-      </p>
     }
     <footer>
       <Legend/>
@@ -69,24 +64,28 @@ action copy_sheet(sheet: Sheet) {
   }
 }
 
-view Warnings(sheet: Sheet) {
-  for i, warning in wording.waiting_warnings(sheet) key i {
-    <div class="notice kept-waiting"><Icon name={icons.door_closed}/><p>{warning}</p></div>
-  }
-  if wording.unidentified_warning(sheet) is some(warning) {
-    <div class="notice">
-      <Icon name={icons.phone}/>
-      <p>{warning}</p>
+view Notice(caution: Caution) {
+  <div
+    class="notice"
+    class.kept-waiting={caution.concern == :kept_waiting}
+    class.set-aside={caution.concern == :set_aside}
+  >
+    <Icon
+      name={
+        match caution.concern {
+          :kept_waiting => icons.door_closed
+          :unidentified => icons.phone
+          else => icons.file_text
+        }
+      }
+    />
+    <p>{caution.text}</p>
+    if caution.concern == :unidentified {
       <button class="small screen-only" on.click={state.go_to(:identify)}>"Identify"</button>
-    </div>
-  }
-  if sheet.doubt is some(doubt) {
-    <div class="notice">
-      <Icon name={icons.file_text}/>
-      <p>{wording.doubt_warning(doubt)}</p>
+    } else if caution.concern == :doubt {
       <button class="small screen-only" on.click={state.go_to(:paste)}>"Check the text"</button>
-    </div>
-  }
+    }
+  </div>
 }
 
 view Appearances(sheet: Sheet) {
