@@ -61,6 +61,8 @@ figures that were worked out by hand.
 
 - A table's row is in the waiting room if any cell but its name says just "Waiting room", "In waiting
   room" or "Lobby", in any capitals, whatever the heading or the other cells say.
+- If a table shows the waiting room nowhere, in its heading or its rows, every sheet says that the
+  log can't tell waiting from attending. That doesn't hold back an absence.
 - "Is waiting to be admitted", "is waiting to join", "is waiting in the lobby" and "is in the waiting
   room" put that name in the waiting room, or leave it there. A line that says something hasn't
   happened, such as "was not admitted" or "asked to join", is pointed out as unread.
@@ -95,7 +97,6 @@ figures that were worked out by hand.
   room is taken from the hearing.
 - A log may show an admission as leaving the waiting room and then entering the hearing. Up to two
   seconds between those count as waiting, and not as a dropout.
-- A table that never shows the waiting room counts every row as attending, and the page says so.
 - Someone with no leave is counted until the log or the last case ends. If the log stops before a
   case does with people still connected, or doesn't reach the case, nobody is marked absent from it.
 - A session lies within one day, and time zones are ignored. `1:30` with no AM or PM is in the

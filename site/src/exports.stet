@@ -42,18 +42,21 @@ pub fn spreadsheet(sheets: [Sheet], callers: [Caller]) -> Text {
   writer.write_row(headings)
   for sheet in sheets {
     case = sheet.case
-    about_case: List<Text> = [case.number, case.title, calls_text(case)]
     caution_text = cautions(sheet).map(it => it.text).join(" ")
 
     // A case with nobody on the list has no other row for its cautions.
     if sheet.appearances.is_empty() and not caution_text.is_empty() {
+      about_case: List<Text> = [case.number, case.title, calls_text(case)]
       blanks = List.filled(headings.size - about_case.size - 1, Text(""))
       writer.write_row(about_case + blanks + [caution_text])
     }
 
     for appearance in sheet.appearances {
       (person, tally) = (appearance.person, appearance.tally)
-      writer.write_row(about_case + [
+      writer.write_row([
+        case.number,
+        case.title,
+        calls_text(case),
         person.name,
         person.role_at(case),
         appearance.status.label,

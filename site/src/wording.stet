@@ -61,7 +61,7 @@ pub fn remarks_on(appearance: Appearance, callers: [Caller]) -> List<Text> {
   })
 }
 
-pub type Concern = kept_waiting | unidentified | doubt | set_aside
+pub type Concern = kept_waiting | unidentified | doubt | hidden_waiting | set_aside
 
 pub data Caution { concern: Concern, text: Text }
 
@@ -74,6 +74,11 @@ pub fn cautions(sheet: Sheet) -> List<Caution> {
 
   if sheet.doubt is some(doubt) {
     all.push(Caution { concern: :doubt, text: doubt_warning(doubt) })
+  }
+
+  if sheet.caveats.hides_waiting {
+    text = "This log can't tell waiting from attending, since a table in it never shows the waiting room."
+    all.push(Caution { concern: :hidden_waiting, text })
   }
 
   if sheet.caveats.lines_set_aside > 0 {

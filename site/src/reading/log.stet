@@ -9,10 +9,15 @@ import ./replay {
   Answer, Event, handover_seconds, last_seen_waiting, replay, room_question, room_tag,
 }
 import ./report { Heading, Row, read_heading }
-import ./stamp { Stamp, read_stamp }
+import ./stamp { read_stamp }
 
 // `span` runs from the first time in the log to the last.
-pub data ConnectionLog { connections: List<Connection>, span: Span?, findings: List<Finding>, caveats: Caveats }
+pub data ConnectionLog {
+  connections: List<Connection>,
+  span: Span?,
+  findings: List<Finding>,
+  caveats: Caveats,
+}
 
 // A table's row for one stay. `room` is the one that it names.
 data StayRow { line: Line, connection: Connection, room: Room?, answered_room: Room? }
@@ -46,7 +51,10 @@ pub fn read_log(text: Str) -> ConnectionLog {
     connections: with_ids(in_order_of_joining(connections)),
     span,
     findings: (reader.findings + notes + questions + replayed.findings).sorted_by(it => it.line),
-    caveats: Caveats { lines_set_aside: count_set_aside(text) },
+    caveats: Caveats {
+      hides_waiting: not reader.blind_tables.is_empty(),
+      lines_set_aside: count_set_aside(text),
+    },
   }
 }
 
@@ -64,24 +72,21 @@ pub fn held_until(connections: [Connection], end: Second) -> List<Connection> {
 
 fn Reader.read_line(edit self, line: Line) {
   if read_heading(line) is some(heading) {
-    if heading != @heading and not heading.has_room_column() { @blind_tables.push((heading, line)) }
+    if heading != @heading and not heading.shows_waiting { @blind_tables.push((heading, line)) }
     @heading = heading
     return
   }
 
   (untagged, answer, answered_room) = read_tags(line.text)
-  (stamp, row) = @read_row(Line { ..line, text: untagged })
+  Row { stamp, entry, room, shows_waiting } = @read_row(Line { ..line, text: untagged })
   if @date.is_empty() { @date = stamp.date }
   if not stamp.date.is_empty() and stamp.date != @date {
     fail Unreadable { reason: "This is from another day than the lines above it." }
   }
 
-  match row {
-    :stay(connection, room) => {
-      if room == :waiting_room { @blind_tables.retain(it => it.0 != @heading) }
-      @rows.push(StayRow { line, connection, room, answered_room })
-    }
-    :event(sentence, room) => {
+  match entry {
+    :stay(connection) => @rows.push(StayRow { line, connection, room, answered_room })
+    :event(sentence) => {
       happening = read_happening(sentence, room: room) else fail Unreadable {
         reason: "This doesn't say that someone joined, was admitted, was moved or left.",
       }
@@ -96,6 +101,8 @@ fn Reader.read_line(edit self, line: Line) {
       })
     }
   }
+
+  if shows_waiting { @blind_tables.retain(it => it.0 != @heading) }
 }
 
 // Takes the clerk's answers off the end of a line. It can have both kinds, in either order.
@@ -115,11 +122,11 @@ fn read_tags(text: Str) -> (Str, Answer?, Room?) {
 }
 
 // A sentence such as "10:45 Meeting ended" may follow a table.
-fn Reader.read_row(self, line: Line) -> (Stamp, Row) {
+fn Reader.read_row(self, line: Line) -> Row {
   if @heading is some(heading) and heading.could_have(line) { return heading.read_row(line) }
   (stamp, sentence) = read_stamp(line.text)
     else fail Unreadable { reason: "This doesn't begin with a time." }
-  (stamp, :event(sentence, none))
+  Row { stamp, entry: :event(sentence) }
 }
 
 // Events in the same second keep their order, so a log that mostly runs backward is turned round.

@@ -218,3 +218,18 @@ test "twins get different ids, which later lines don't change" {
 test "no text makes the reader panic" (text: Text) {
   _ = read_log("{text}\n9:00 {text} joined\nName,Joined,Left\n{text},{text},9:00")
 }
+
+fn hides_waiting(text: Str) -> Bool { read_log(text).caveats.hides_waiting }
+
+test hides_waiting {
+  "9:00 Bo joined"                                        => false
+  "Name,Joined,Left\nLobby,9:00,9:10\n9:30 Meeting ended" => true
+  "Name,Joined,Left,Room\nBo,9:00,9:10,Meeting"           => true
+  "Name,Joined,Left,In Waiting Room\nBo,9:00,9:10,No"     => false
+  "Name,Joined,Left,Status\nBo,9:00,9:10,\nAl,9:00,9:10,Lobby" => false
+  "Name,Joined,Left,Status\nAl,9:00,9:10,Lobby\nName,Joined,Left,Status\nBo,9:00,9:10," => false
+  "Name,Joined,Left\nBo,9:00,9:10\nName,Joined,Left,Status\nAl,9:00,9:10,Lobby" => true
+  "Time,Name,Event\n9:00,Lobby,Joined"                    => true
+  "Time,Name,Event\n9:00,Bo,Joined the waiting room"      => false
+  "Time,Name,Event,Details\n9:00,Bo,Joined,Lobby"         => false
+}

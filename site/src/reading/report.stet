@@ -11,7 +11,7 @@ import ./stamp { Stamp, read_stamp }
 type Column = name | email | joined | left | time | action | room
 
 fn column_headed(title: Str) -> Column? {
-  if title.contains("waiting") or title.contains("lobby") { return :room }
+  if mentions_waiting(title) { return :room }
   if title.contains("email") { return :email }
   match title {
     "name" | "full name" | "display name" | "screen name" | "user name" | "name original name" =>
@@ -26,16 +26,28 @@ fn column_headed(title: Str) -> Column? {
   }
 }
 
-pub type Heading { separator: csv.Separator, columns: List<Column?> }
+fn mentions_waiting(cell: Str) -> Bool {
+  lower = cell.lower_ascii()
+  lower.contains("waiting") or lower.contains("lobby")
+}
 
-// `room` is the one that the row names. A stay that names none is given the hearing.
-pub type Row = stay(Connection, room: Room?) | event(sentence: Text, room: Room?)
+pub type Heading {
+  separator: csv.Separator,
+  columns: List<Column?>,
+  pub readonly shows_waiting: Bool,
+}
+
+pub type Entry = stay(Connection) | event(sentence: Text)
+
+// `stamp` is when it begins, and `room` the one that it names. A stay in none is given the hearing.
+pub data Row { stamp: Stamp, entry: Entry, room: Room? = none, shows_waiting: Bool = false }
 
 pub fn read_heading(line: Line) -> Heading? {
   if line.text.bytes.any(byte => byte.is_digit()) { return none }
   separator = separator_of(line.text)
   cells = cells_of(line.text, separator) catch _ { return none }
-  heading = Heading { separator, columns: cells.map(cell => column_headed(id_of(cell))) }
+  columns = cells.map(cell => column_headed(id_of(cell)))
+  heading = Heading { separator, columns, shows_waiting: cells.any(cell => mentions_waiting(cell)) }
   lists_events = heading.has(:time) and heading.has(:action)
   if heading.has(:name) and (heading.lists_stays() or lists_events) { heading } else { none }
 }
@@ -44,12 +56,9 @@ fn Heading.has(self, column: Column) -> Bool { @columns.has(column) }
 
 pub fn Heading.lists_stays(self) -> Bool { @has(:joined) and @has(:left) }
 
-pub fn Heading.has_room_column(self) -> Bool { @has(:room) }
-
 pub fn Heading.could_have(self, line: Line) -> Bool { line.text.has(@separator) }
 
-// Returns the row and when it begins.
-pub fn Heading.read_row(self, line: Line) -> (Stamp, Row) {
+pub fn Heading.read_row(self, line: Line) -> Row {
   cells = cells_of(line.text, @separator)
   if cells.size > @columns.size and cells[@columns.size..].any(cell => not cell.is_empty()) {
     fail Unreadable { reason: "This row has more cells than the heading." }
@@ -61,7 +70,12 @@ pub fn Heading.read_row(self, line: Line) -> (Stamp, Row) {
   if not @lists_stays() {
     action = @cell(cells, :action)
     words = if room_named(action) == :waiting_room { "is in the waiting room" } else { action }
-    return (stamp_in(@cell(cells, :time)), :event("{name} {words}", room))
+    return Row {
+      stamp: stamp_in(@cell(cells, :time)),
+      entry: :event("{name} {words}"),
+      room,
+      shows_waiting: room == :waiting_room or mentions_waiting(action),
+    }
   }
 
   joined = stamp_in(@cell(cells, :joined))
@@ -74,7 +88,7 @@ pub fn Heading.read_row(self, line: Line) -> (Stamp, Row) {
   span = Span { start: joined.time, end: left.time }
   stays: List<Stay> = [Stay { span, room: room else :hearing }]
   connection = Connection { names: [name], email: @cell(cells, :email), stays, is_left_open }
-  (joined, :stay(connection, room))
+  Row { stamp: joined, entry: :stay(connection), room, shows_waiting: room == :waiting_room }
 }
 
 // Any cell but the name can name the row's room, and the waiting room outranks the hearing.

@@ -26,7 +26,7 @@ pub data Appearance { person: Person, status: Status, tally: Tally, stretches: L
 pub type Doubt = open_lines | outside_log | log_stops_early
 
 // What a sheet's reader should know about the log. Unlike a Doubt, it doesn't hold back an absence.
-pub data Caveats { lines_set_aside: Int = 0 }
+pub data Caveats { hides_waiting: Bool = false, lines_set_aside: Int = 0 }
 
 pub data Sheet {
   case: Case,

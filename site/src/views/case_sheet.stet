@@ -71,13 +71,11 @@ view Notice(caution: Caution) {
     class.set-aside={caution.concern == :set_aside}
   >
     <Icon
-      name={
-        match caution.concern {
-          :kept_waiting => icons.door_closed
-          :unidentified => icons.phone
-          else => icons.file_text
-        }
-      }
+      name={match caution.concern {
+        :kept_waiting => icons.door_closed
+        :unidentified => icons.phone
+        else => icons.file_text
+      }}
     />
     <p>{caution.text}</p>
     if caution.concern == :unidentified {

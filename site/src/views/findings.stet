@@ -71,7 +71,9 @@ view FindingRow(source: Source, finding: Finding) {
         <button class="small" on.click={state.answer_room(finding.line, :waiting_room)}>
           "Waiting room"
         </button>
-        <button class="small" on.click={state.answer_room(finding.line, :hearing)}>"Hearing"</button>
+        <button class="small" on.click={state.answer_room(finding.line, :hearing)}>
+          "Hearing"
+        </button>
       </div>
       :note => {}
     }

@@ -1,4 +1,5 @@
 // From the pasted log to the sheet, for the ways in which a log shows someone who wasn't let in.
+import csv
 import test_tabs { BrowserTab, css }
 import ./steps { go, open_with, verdicts }
 
@@ -87,6 +88,32 @@ test "an event is in the waiting room if its row says so under any heading" {
   tab = open_with(log, call, people)
   expect_maria_stuck(tab)
   expect line_for(tab, "Alma Reyes") == "Absent, 0s"
+}
+
+test "a table that never shows the waiting room is cautioned in every form, and allows an absence" {
+  log = """
+    Exported by the clerk
+    Time,Name,Event
+    8:55,Amara Okafor,Joined
+    9:00,Maria Ortiz,Joined
+    9:30,Maria Ortiz,Left
+    10:00,Amara Okafor,Left
+    """
+  tab = open_with(log, call, people)
+  tab.click("Set aside line 1")
+  expect line_for(tab, "Maria Ortiz") == "Present, 15m 00s"
+  expect line_for(tab, "Alma Reyes") == "Absent, 0s"
+  cautions: List<Text> = [
+    "This log can't tell waiting from attending, since a table in it never shows the waiting room.",
+    "Drawn up without 1 line of the log that the clerk set aside.",
+  ]
+
+  expect tab.texts(css(".notice p")) == cautions
+  tab.click("Copy 26-CV-0113 as text")
+  expect tab.copied()?.ends_with(cautions.join("\n")) == true
+  tab.click("Download CSV")
+  expect csv.rows(tab.downloads()[0].text(), ',')[1..].map(cells => cells[cells.size - 1])
+    == List.filled(4, cautions.join(" "))
 }
 
 fn questions(tab: BrowserTab) -> List<Text> { open_lines(tab).map(it => Text(it.cut(':').0)) }
