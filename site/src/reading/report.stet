@@ -113,7 +113,9 @@ fn stamp_in(cell: Str) -> Stamp {
 }
 
 fn room_named(cell: Str) -> Room? {
-  match id_of(cell).trim_prefix("in ").trim_prefix("the ") {
+  // Nearly every cell of a table comes here, and `id_of` is slow.
+  words = if mentions_waiting(cell) { id_of(cell) } else { cell.lower_ascii() }
+  match words.trim_prefix("in ").trim_prefix("the ") {
     "waiting room" | "lobby" => :waiting_room
     "meeting" | "hearing" | "main room" | "main session" | "courtroom" => :hearing
     else => none
@@ -122,10 +124,11 @@ fn room_named(cell: Str) -> Room? {
 
 // Reads a cell of the column that's headed as the room's.
 fn room_in(cell: Str) -> Room {
-  match id_of(cell) {
+  words = id_of(cell)
+  match words {
     "yes" | "y" | "true" | "waiting" => :waiting_room
     "no" | "n" | "false" => :hearing
-    else => room_named(cell)
+    else => room_named(words)
       else fail Unreadable { reason: "This row doesn't say whether it was in the waiting room." }
   }
 }
