@@ -49,13 +49,16 @@ These are proved for every set of connections, however they overlap, in `site/sr
 - **Nobody is marked absent while an unidentified caller from that period is unresolved,** whichever
   room the caller was in. Someone is only "Unresolved" if there's such a caller, or a doubt about
   the log.
-- **Nobody is marked absent while a line that was reported as unread or ambiguous is still open.**
+- **Nobody is marked absent while a line that was pointed out is still open,** whether it's unread,
+  or has a question about its device or its room.
 
 The proofs begin once the text has been read. So these are only tested: reading the three texts,
-pairing joins with leaves, which person a name or a number is linked to, who is expected at which
-case, noticing that the log doesn't cover a case, and all that's drawn, worded or exported. One test
-acts out random sessions and compares the sheet with what really happened. The page tests read back
-figures that were worked out by hand.
+pairing joins with leaves, which room an arrival or a row is in and when that's doubtful, which
+person a name or a number is linked to, who is expected at which case, noticing that the log doesn't
+cover a case, and all that's drawn, worded or exported. One test acts out random sessions and compares
+the sheet with what really happened, and another compares the arrivals' rooms and questions with a
+slow model. The page tests read back figures that were worked out by hand, and compare the cautions
+in print, as text and in the CSV.
 
 ## Telling waiting from attending
 
@@ -78,6 +81,21 @@ figures that were worked out by hand.
 - **Any other bare arrival is in the hearing, with no question.** So if a log writes "joined" for the
   waiting room, and shows nobody admitted after a first "joined", someone who was never let in is
   counted as attending.
+
+These readings were chosen here, and are for the owner to confirm.
+
+- An admission doesn't "follow" an arrival if the device was moved to the waiting room in between,
+  since it ends that later wait. So it neither settles a doubtful arrival, nor casts doubt on other
+  names. An "is waiting" line in between isn't a move.
+- A second plain "joined" doesn't admit someone who only counts as waiting because their first is
+  doubtful. It's asked about too.
+- Someone who "left" or "disconnected" while waiting has left the waiting room, so a plain "joined"
+  within two seconds is in the hearing. That gap is a dropout.
+- A row with a join time and a leave time is an arrival too. If it names no room, and comes more than
+  two seconds after that name's stay in the waiting room, it's doubtful. Such rows are only judged
+  against each other, and not against a log's other lines.
+- A row marked "Waiting room" is there even if its event is just "Admitted". "Admitted from the
+  waiting room" is an admission.
 
 ## Where the brief was silent
 
