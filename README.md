@@ -77,7 +77,7 @@ in print, as text and in the CSV.
   written at the end of that line, so delete it to be asked again. Later arrivals are judged with it
   in place.
 - The plain word "joined" is an admission if the name is still waiting, or left the waiting room up
-  to two seconds before. "Rejoined", "reconnected", "entered" and "dialed in" never are.
+  to two seconds before. A bare "rejoined", "reconnected", "entered" or "dialed in" isn't.
 - **Any other bare arrival is in the hearing, with no question.** So if a log writes "joined" for the
   waiting room, and shows nobody admitted after a first "joined", someone who was never let in is
   counted as attending.
