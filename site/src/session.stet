@@ -6,6 +6,7 @@ import ./reading/roster { read_roster }
 import ./rules/clock { Second, Span, hull }
 import ./rules/connection { Connection }
 import ./rules/court { Case, Person }
+import ./rules/coverage { LogTimes }
 import ./rules/linking { Caller }
 import ./rules/matching { Profile, sure_clue }
 import ./rules/sheet { Caveats, Doubt, Sheet, draw_up }
@@ -21,13 +22,13 @@ pub data Session {
   people: List<Person>,
   profiles: List<Profile>,
   cases: List<Case>,
-  log_span: Span?,
+  log_times: LogTimes,
   caveats: Caveats,
   findings: List<(Source, Finding)>,
 }
 
 pub fn Session.new(log: ConnectionLog, docket_text: Str, roster_text: Str) -> Session {
-  docket = read_docket(docket_text, log.span?.end)
+  docket = read_docket(docket_text, log.times.span?.end)
   roster = read_roster(roster_text, docket.cases)
   last_call_end = hull(docket.cases.flat_map(case => case.calls))?.end else 0
   Session {
@@ -35,7 +36,7 @@ pub fn Session.new(log: ConnectionLog, docket_text: Str, roster_text: Str) -> Se
     people: roster.people,
     profiles: roster.people.map(person => Profile(person)),
     cases: docket.cases,
-    log_span: log.span,
+    log_times: log.times,
     caveats: log.caveats,
     findings: log.findings.map(it => (Source.log, it))
       + docket.findings.map(it => (Source.docket, it))
@@ -67,17 +68,17 @@ pub fn Session.matches(self) -> Map<Text, Text> {
 
 // If the log stops during a call with people still connected, this is when the last call ends.
 pub fn Session.assumed_end(self) -> Second? {
-  log_end = try @log_span?.end
+  log_end = try @log_times.span?.end
   end = try hull(@cases.flat_map(case => case.calls))?.end
   if end > log_end and @connections.any(it => it.is_left_open) { end } else { none }
 }
 
 fn Session.doubt_about(self, case: Case) -> Doubt? {
   if @open_lines() > 0 { return :open_lines }
-  logged = @log_span else return :outside_log
+  logged = @log_times.span else return :outside_log
   runs_on = case.calls.any(call => call.end > logged.end)
   if runs_on and @connections.any(it => it.is_left_open) { return :log_stops_early }
-  if case.calls.all(call => call.touches(logged)) { none } else { :outside_log }
+  if case.calls.all(call => @log_times.covers(call, @connections)) { none } else { :outside_log }
 }
 
 pub fn Session.sheets(self, callers: [Caller], dropout_limit: Int) -> List<Sheet> {

@@ -79,6 +79,65 @@ test "a log that ends when everyone has left is complete" {
     == ["Al: partly_present 540/0/0", "Bo: absent 0/0/0"]
 }
 
+// Returns the doubt about a case that's heard from 9:05 to 9:20. Al is the judge, and Bo never
+// connects, so Bo has to be absent just if there's no doubt.
+fn doubt_after(lines: Str) -> Doubt? {
+  sheet = sheets_for(lines.replace("; ", "\n"), "9:05-9:20 A", "Al\nBo")[0]
+  expect sheet.appearances[1].status == if sheet.doubt is none { :absent } else { :unresolved }
+  sheet.doubt
+}
+
+test "a log that only meets a call's edge doesn't cover it" {
+  expect doubt_after("9:20:00 Al joined; 9:40 Al left") == :outside_log
+  expect doubt_after("8:50 Al joined; 9:05:00 Al left") == :outside_log
+  expect doubt_after("Name,Joined,Left; Al,{each("9:20:00,9:40", "8:50,9:05:00")}") == :outside_log
+  expect doubt_after("9:10 Meeting started") == :outside_log
+}
+
+test "a log doesn't cover a call between two of its meetings" {
+  between = each(
+    "9:00 Meeting ended; 9:30 Meeting started",
+    "9:05:00 Meeting ended; 9:20:00 Meeting started",
+    "9:00 Meeting ended",
+    "9:00 Al left; 9:30 Meeting started",
+    "9:00 Meeting ended; 9:00:01 Al left; 9:00:02 Recording stopped",
+    "9:00 Meeting ended; 9:01 Al joined the lobby; 9:25 Al left; 9:30 Meeting started",
+  )
+
+  expect doubt_after("8:00 Al joined; {between}; 9:30 Al joined the hearing; 10:00 Al left")
+    == :outside_log
+}
+
+test "nor one from before its meeting started, though someone was already waiting" {
+  expect doubt_after("9:00 Al joined the lobby; 9:30 Meeting started; 9:40 Al left") == :outside_log
+}
+
+test "a meeting that was running covers a call, even if nobody came" {
+  lines = each(
+    "9:05:00 Al joined; 9:05:01 Al left",
+    "9:00 Meeting started; 9:30 Meeting ended",
+    "8:00 Al joined; 8:30 Al left; 9:30 Al joined; 9:40 Al left",
+    "8:00 Meeting ended; 9:00 Meeting started; 9:30 Meeting ended; 9:40 Meeting started",
+    "8:00 Meeting ended; 8:30 Al joined; 8:40 Al left; 9:30 Meeting ended",
+    "9:00 Al joined; 9:10 Meeting ended; 9:12 Meeting started; 9:12 Al joined; 9:30 Al left",
+    "8:00 Al joined; 9:05 Meeting ended; 9:05 Meeting started; 9:05 Al joined; 9:30 Al left",
+    "9:00 Al joined; 9:25 Meeting started; 9:30 Al left",
+  )
+
+  expect doubt_after(lines) is none
+}
+
+test "a log stops early if it stops a second before the call does, with someone connected" {
+  expect doubt_after("9:00 Al joined; 9:19:59 Al was muted") == :log_stops_early
+  expect doubt_after("9:00 Al joined; 9:20:00 Al was muted") is none
+}
+
+test "the log has to cover every call of a case, and each case is judged alone" {
+  docket_text = "9:05-9:20 A\n9:25-9:30 B\n10:00-10:10 A"
+  expect sheets_for("9:00 Al joined\n9:40 Al left", docket_text, "Al").map(it => it.doubt)
+    == [some(Doubt.outside_log), none]
+}
+
 table Gadget | shown: Str        | owner: Str {
   laptop     | "Al Roe"          | "Al Roe"
   phone      | "+1 555 010 4477" | "Al Roe"

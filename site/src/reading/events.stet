@@ -16,6 +16,7 @@ pub type Action =
   | leaves
   | leaves_waiting_room
   | is_renamed(to: Text)
+  | meeting_starts
   | meeting_ends
   | changes_nothing
 
@@ -87,7 +88,8 @@ fn about_the_meeting(sentence: Str) -> Action? {
     return :meeting_ends
   }
 
-  is_aside = take_phrase(edit rest, "meeting started,recording started,recording stopped")
+  if take_phrase(edit rest, "meeting started") { return :meeting_starts }
+  is_aside = take_phrase(edit rest, "recording started,recording stopped")
   if is_aside { :changes_nothing } else { none }
 }
 

@@ -58,6 +58,8 @@ test "a screen name keeps its own punctuation and words" {
   expect read_happening(",\"{name}\",left") == Happening { name, action: :leaves }
 }
 
+expect read_happening("Meeting started")?.action == :meeting_starts
+expect read_happening("Recording started")?.action == :changes_nothing
 expect read_happening("Meeting ended")?.action == :meeting_ends
 
 test "no text makes the reader panic" (text: Text) {

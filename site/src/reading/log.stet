@@ -1,9 +1,10 @@
 // Reads a whole log, whose lines are sentences or the rows of a table, into connections.
 import ../rules/clock { Second, Span, hull }
 import ../rules/connection { Connection }
+import ../rules/coverage { LogTimes }
 import ../rules/presence { Room, Stay }
 import ../rules/sheet { Caveats }
-import ./events { read_happening }
+import ./events { Action, read_happening }
 import ./lines { Finding, Line, Unreadable, count_set_aside, lines_of }
 import ./replay {
   Answer, Event, handover_seconds, last_seen_waiting, replay, room_question, room_tag,
@@ -11,10 +12,9 @@ import ./replay {
 import ./report { Heading, Row, read_heading }
 import ./stamp { read_stamp }
 
-// `span` runs from the first time in the log to the last.
 pub data ConnectionLog {
   connections: List<Connection>,
-  span: Span?,
+  times: LogTimes,
   findings: List<Finding>,
   caveats: Caveats,
 }
@@ -40,6 +40,12 @@ pub fn read_log(text: Str) -> ConnectionLog {
 
   moments = reader.events.map(event => Span { start: event.time, end: event.time })
   span = hull(moments + reader.rows.map(row => row.connection.span()))
+  times = LogTimes {
+    span,
+    starts: reader.times_of(:meeting_starts),
+    ends: reader.times_of(:meeting_ends),
+  }
+
   end = span?.end else 0
   replayed = replay(without_handovers(in_order(reader.events)), end)
   (placed, questions) = in_their_rooms(reader.rows, end)
@@ -49,7 +55,7 @@ pub fn read_log(text: Str) -> ConnectionLog {
     .map(it => it.1.note("No column shows the waiting room, so every row counts as attending."))
   ConnectionLog {
     connections: with_ids(in_order_of_joining(connections)),
-    span,
+    times,
     findings: (reader.findings + notes + questions + replayed.findings).sorted_by(it => it.line),
     caveats: Caveats {
       hides_waiting: not reader.blind_tables.is_empty(),
@@ -103,6 +109,10 @@ fn Reader.read_line(edit self, line: Line) {
   }
 
   if shows_waiting { @blind_tables.retain(it => it.0 != @heading) }
+}
+
+fn Reader.times_of(self, action: Action) -> List<Second> {
+  @events.filter(event => event.action == action).map(event => event.time)
 }
 
 // Takes the clerk's answers off the end of a line. It can have both kinds, in either order.

@@ -117,7 +117,7 @@ fn Replay.play(edit self, event: Event) {
     :leaves_waiting_room => @leave_waiting_room(event)
     :is_renamed(name) => @rename(event, name)
     :meeting_ends => while not @open.is_empty() { @disconnect(0, event.time) }
-    :changes_nothing => {}
+    :meeting_starts | :changes_nothing => {}
   }
 }
 
