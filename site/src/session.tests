@@ -94,6 +94,17 @@ test "a log that only meets a call's edge doesn't cover it" {
   expect doubt_after("9:10 Meeting started") == :outside_log
 }
 
+test "a log that begins two minutes or more into a call doesn't cover it" {
+  before = each("", "8:00 Al joined; 9:00 Meeting ended; ")
+  expect doubt_after("{before}9:06:59 Al joined; 9:40 Al left") is none
+  expect doubt_after("{before}{each("9:07:00", "9:19:59")} Al joined; 9:40 Al left") == :outside_log
+}
+
+test "a brief call isn't covered by a log that begins as it ends" {
+  (start, doubt) = each(("9:05:59", none), ("9:06:00", some(Doubt.outside_log)))
+  expect sheets_for("{start} Al joined\n9:40 Al left", "9:05-9:06 A", "Al")[0].doubt == doubt
+}
+
 test "a log doesn't cover a call between two of its meetings" {
   between = each(
     "9:00 Meeting ended; 9:30 Meeting started",

@@ -33,14 +33,21 @@ pub spec fn is_running_by_rule(times: LogTimes, connections: [Connection], secon
   times.span is some(span) and span.start <= second < span.end and not (is_over or is_yet_to_start)
 }
 
+// A log covers a call if its meeting was running at some time in the call's first two minutes.
 pub spec fn is_covered_by_rule(times: LogTimes, connections: [Connection], call: Span) -> Bool {
-  any second in call.start..call.end { is_running_by_rule(times, connections, second) }
+  any second in call.start..call.end {
+    second < call.start + 120 and is_running_by_rule(times, connections, second)
+  }
 }
+
+// Clerks round their times, so a log may begin a little after a call does. If it begins any later,
+// someone may have come and gone in a part that's missing.
+const opening_seconds = 120
 
 pub fn LogTimes.covers(self, call: Span, connections: [Connection]) -> Bool {
   claim result == is_covered_by_rule(self, connections, call)
 
-  for second in call.start..call.end {
+  for second in call.start..min(call.end, call.start + opening_seconds) {
     if @is_running_at(second, connections) { return true }
   }
 
