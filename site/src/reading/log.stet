@@ -48,7 +48,7 @@ pub fn read_log(text: Str) -> ConnectionLog {
 
   end = span?.end else 0
   replayed = replay(without_handovers(in_order(reader.events)), end)
-  (placed, questions) = in_their_rooms(reader.rows, end)
+  (placed, questions) = in_their_rooms(reader.rows, times.ends, end)
   connections = replayed.connections + stitched(placed)
   notes = reader.blind_tables
     .filter(it => it.0.lists_stays())
@@ -175,11 +175,15 @@ fn without_handovers(events: [Event]) -> List<Event> {
 
 // A row that names no room is a bare arrival. It's doubtful if that name's last stay was in the
 // waiting room, and ended too long before for this to be the admission.
-fn in_their_rooms(rows: [StayRow], end: Second) -> (List<Connection>, List<Finding>) {
+fn in_their_rooms(
+  rows: [StayRow],
+  meeting_ends: [Second],
+  log_end: Second,
+) -> (List<Connection>, List<Finding>) {
   var placed = List<Connection>(), questions = Map<Size, Finding>()
   var latest = Map<Text, (Stay, Size)>()
   for row in rows.sorted_by(it => (it.connection.span().start, it.connection.span().end)) {
-    var connection = held_until([row.connection], end)[0]
+    var connection = with_an_end(row.connection, meeting_ends, log_end)
     name = row.connection.names[0]
     edit stay = connection.stays[0]
     if row.room is none and row.answered_room is some(room) {
@@ -203,6 +207,13 @@ fn in_their_rooms(rows: [StayRow], end: Second) -> (List<Connection>, List<Findi
   }
 
   (placed, questions.values())
+}
+
+// A row with no leave time lasts until its meeting ends, or is still open when the log does.
+fn with_an_end(row: Connection, meeting_ends: [Second], log_end: Second) -> Connection {
+  end = meeting_ends.filter(it => it >= row.span().start).min()
+  held = held_until([row], end else log_end)[0]
+  Connection { ..held, is_left_open: row.is_left_open and end is none }
 }
 
 fn in_order_of_joining(connections: [Connection]) -> List<Connection> {

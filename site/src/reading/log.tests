@@ -121,6 +121,14 @@ test "a row with no leave time stays until the log ends" {
   expect read_log(text).connections.map(it => it.is_left_open) == [true, false]
 }
 
+test "a row with no leave time ends with its own meeting" {
+  rows = "Name,Joined,Left,Lobby\nBo,9:00,,no\nAl,9:30,,no\nCy,9:50,,no"
+  text = "{rows}\n9:10 Meeting ended\n9:30 Meeting started\n9:40 Meeting ended"
+  expect outline(text)
+    == ["Bo: hear 9:00:00–9:10:00", "Al: hear 9:30:00–9:40:00", "Cy: hear 9:50:00–9:50:00"]
+  expect read_log(text).connections.map(it => it.is_left_open) == [false, false, true]
+}
+
 test "the clerk's answer settles a second arrival" {
   start = "9:00 Bo joined\n9:10 Bo entered the lobby"
   end = "\n9:30 Meeting ended"
