@@ -1,10 +1,6 @@
 import ./example/example
-import ./reading/lines { add_to_line }
 import ./reading/log { read_log }
-import ./reading/replay { room_tag }
-import ./rules/clock { time_text }
 import ./rules/linking { link }
-import ./rules/presence { Room }
 
 fn sheets_for(log_text: Str, docket_text: Str, roster_text: Str) -> List<Sheet> {
   session = Session(read_log(log_text), docket_text, roster_text)
@@ -147,63 +143,4 @@ test "the log has to cover every call of a case, and each case is judged alone" 
   docket_text = "9:05-9:20 A\n9:25-9:30 B\n10:00-10:10 A"
   expect sheets_for("9:00 Al joined\n9:40 Al left", docket_text, "Al").map(it => it.doubt)
     == [some(Doubt.outside_log), none]
-}
-
-table Gadget | shown: Str        | owner: Str {
-  laptop     | "Al Roe"          | "Al Roe"
-  phone      | "+1 555 010 4477" | "Al Roe"
-  tablet     | "Bo Li's iPad"    | "Bo Li"
-  stranger   | "Guest"           | ""
-}
-
-table words_for(from: Room?, to: Room?) -> Str {
-  _    | none                => "left"
-  none | some(:hearing)      => "joined"
-  _    | some(:hearing)      => "was admitted"
-  none | some(:waiting_room) => "joined the waiting room"
-  _    | some(:waiting_room) => "was moved to the waiting room"
-}
-
-type Pause = Int where 0 <= it <= 20
-
-// This acts out a session, writing its log and noting each second who is where. The case is heard
-// for the minute from 9:00:10.
-test "the sheet from a log agrees with what really happened" (moves: List<(Gadget, Room?, Pause)>) {
-  var rooms = Map<Gadget, Room>(), log_text = "9:00 Meeting started\n", now = 0
-  var seen = Set<(Text, Room, Int)>()
-  for (gadget, to, pause) in moves.first_items(40) {
-    from = rooms.get(gadget)
-    if from != to {
-      log_text.add("{time_text(32_400 + now)} {gadget.shown} {words_for(from, to)}\n")
-    }
-
-    if to is some(room) { rooms[gadget] = room } else { _ = rooms.swap_remove(gadget) }
-    for second in now..now + pause {
-      for each_gadget, room in rooms { seen.add((Text(each_gadget.owner), room, second)) }
-    }
-
-    now += pause
-  }
-
-  log_text.add("{time_text(32_400 + now)} Meeting ended")
-
-  // This log's bare arrivals are all in the hearing, so that's what the clerk answers.
-  for question in read_log(log_text).findings {
-    if question.severity == :doubtful {
-      log_text = add_to_line(log_text, question.line, room_tag(:hearing))
-    }
-  }
-
-  sheet = sheets_for(log_text, "9:00:10-9:01:10 A", "Al Roe,,A,555-010-4477\nBo Li,,A")[0]
-  heard = List.filled_by(60, i => i + 10)
-  for appearance in sheet.appearances {
-    name = appearance.person.name
-    attended = heard.filter(second => seen.has((name, :hearing, second)))
-    waited =
-      heard.filter(second => seen.has((name, :waiting_room, second)) and not attended.has(second))
-    expect (appearance.tally.attending, appearance.tally.waiting) == (attended.size, waited.size)
-    if heard.any(second => Room.all.any(room => seen.has(("", room, second)))) {
-      expect appearance.status != :absent
-    }
-  }
 }

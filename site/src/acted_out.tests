@@ -1,0 +1,133 @@
+// Compares the sheet from an acted-out session's log with what really happened in it.
+import ./acting { Acted, Form, Move, Pause, Spell, act, busy_moves, clock }
+import ./reading/lines { add_to_line }
+import ./reading/log { read_log }
+import ./reading/replay { room_tag }
+import ./rules/linking { Decision, link }
+import ./rules/presence { Presence }
+import ./rules/sheet { Sheet, Status }
+import ./session { Session }
+
+const roster = "Al Roe,,A,555-010-4477\nBo Li,,A"
+
+// Whom the page can tell that a device belongs to, by the name that it ends up with.
+table owner_of(name: Str) -> Str {
+  "Al Roe" or "+1 555 010 4477" => "Al Roe"
+  "Bo Li's iPad"                => "Bo Li"
+  else                          => ""
+}
+
+type Start = Int where 0 <= it <= 100
+type Length = Int where 1 <= it <= 150
+data Call { start: Start, length: Length }
+
+data Setting { call: Call, second_call: Call?, limit: Pause, rules_out_strangers: Bool }
+
+fn Call.end(self) -> Int { @start + @length }
+
+fn Call.has(self, second: Int) -> Bool { @start <= second < @end() }
+
+fn Setting.calls(self) -> List<Call> { [some(@call), @second_call].filter_map(it => it) }
+
+fn Setting.seconds(self) -> List<Int> {
+  calls = @calls()
+  List.filled_by(250, i => i).filter(second => calls.any(call => call.has(second)))
+}
+
+// This log's bare arrivals are all in the hearing, so that's what the clerk answers.
+fn answered_log(acted: Acted) -> Text {
+  var text = acted.lines.join("\n")
+  for question in read_log(text).findings {
+    if question.severity == :doubtful {
+      text = add_to_line(text, question.line, room_tag(:hearing))
+    }
+  }
+
+  text
+}
+
+fn sheet_for(log_text: Str, setting: Setting) -> Sheet {
+  docket = setting.calls().map(call => "{clock(call.start)}-{clock(call.end())} A").join("\n")
+  session = Session(read_log(log_text), docket, roster)
+  var decisions = Map<Text, Decision>()
+  for connection in session.connections {
+    if setting.rules_out_strangers { decisions[connection.id] = Decision { identity: :bystander } }
+  }
+
+  callers = link(session.connections, session.people, session.matches(), decisions)
+  session.sheets(callers, setting.limit)[0]
+}
+
+// The rest of these functions are a slow model of the rules in README.md.
+
+fn spells_of(acted: Acted, owner: Str) -> List<Spell> {
+  acted.visits.filter(visit => owner_of(visit.name) == owner).flat_map(visit => visit.spells)
+}
+
+fn whereabouts(spells: [Spell], second: Int, limit: Int) -> Presence {
+  rooms = spells.filter(it => it.from <= second < it.to).map(it => it.room)
+  if not rooms.is_empty() {
+    return if rooms.has(:hearing) { :attending } else { :waiting }
+  }
+
+  is_short_gap = spells.any(before => {
+    spells.any(after => before.to <= second < after.from <= before.to + limit)
+  })
+
+  if is_short_gap { :dropout } else { :away }
+}
+
+fn allows_absence(acted: Acted, setting: Setting) -> Bool {
+  strangers = if setting.rules_out_strangers { [] } else { spells_of(acted, "") }
+  setting.calls().all(call => {
+    slack = max(0, setting.limit - call.length)
+    opening_end = min(call.end(), call.start + 120)
+    acted.meetings.any(((from, to)) => max(from, call.start) < min(to, opening_end))
+      and strangers.all(it => it.to < call.start - slack or call.end() + slack < it.from)
+  })
+}
+
+fn status_of(course: [Presence], spells: [Spell], acted: Acted, setting: Setting) -> Status {
+  if course.all(it => it == :attending) { return :present }
+  if course.has(:attending) {
+    missed_more = course.has(:waiting) or course.has(:away)
+    return if missed_more { :partly_present } else { :present_with_dropouts }
+  }
+
+  if course.has(:waiting) { return :stuck }
+  if course.has(:dropout) or spells.any(it => setting.seconds().has(it.from)) {
+    return :dropped_out
+  }
+
+  if allows_absence(acted, setting) { :absent } else { :unresolved }
+}
+
+fn expect_true_to(sheet: Sheet, acted: Acted, setting: Setting) {
+  expect sheet.appearances.map(it => it.person.name) == ["Al Roe", "Bo Li"]
+  for appearance in sheet.appearances {
+    spells = spells_of(acted, appearance.person.name)
+    course = setting.seconds().map(second => whereabouts(spells, second, setting.limit))
+    tally = appearance.tally
+    expect [tally.attending, tally.waiting, tally.dropout, tally.away]
+      == Presence.all.map(presence => course.count(it => it == presence))
+    expect appearance.stretches.flat_map(it => List.filled(it.span.length(), it.presence)) == course
+    expect appearance.status == status_of(course, spells, acted, setting)
+    expect appearance.was_kept_waiting() == course.has(:waiting)
+  }
+}
+
+test "the sheet from any form of log agrees with what really happened" (
+  moves: List<(Move, Pause)>,
+  form: Form,
+  setting: Setting,
+) {
+  acted = act(moves, form)
+  expect_true_to(sheet_for(answered_log(acted), setting), acted, setting)
+}
+
+test "so does the sheet from a long, busy session" (seed: u32, setting: Setting) {
+  for form in Form.all {
+    acted = act(busy_moves(seed), form)
+    expect_true_to(sheet_for(answered_log(acted), setting), acted, setting)
+  }
+}
