@@ -84,7 +84,7 @@ pub fn sure_clue(connection: Connection, people: [Profile]) -> Clue? {
   [clue] = close else return none
   latest = Connection { ..connection, names: connection.names.last_items(1) }
   them = people.filter(it => it.id == clue.person_id)
-  if clue.reason.is_sure and clues_for(latest, them).has(clue) { clue } else { none }
+  clues_for(latest, them).first_where(it => it.reason.is_sure)
 }
 
 // A screen name, as the words and the digits that it has. The `telling` words aren't fillers.

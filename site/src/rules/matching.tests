@@ -32,12 +32,17 @@ test "a full name, a listed name or a whole phone number links a device" {
     == "Robert O'Neil"
 }
 
+test "a phone stays linked when it's given its owner's full name" {
+  expect sure_clue(named("+15550104477 → Maria Ortiz"), people())?.reason == :full_name
+}
+
 test "a likeness is only a suggestion" {
   (name, suggestion) = each(
     ("Maria Ortiz's lawyer", "María Ortiz: both_names"),
     ("1555****477", "María Ortiz: phone_digits"),
     ("010-4477", "María Ortiz: phone_digits"),
     ("mortiz-laptop", "María Ortiz: initial"),
+    ("M. Ortiz", "María Ortiz: initial"),
     ("Mr. Ortiz", "María Ortiz: last_name"),
     ("Maria's iPhone", "María Ortiz: first_name"),
     ("Bobby", "Robert O'Neil: nickname"),
