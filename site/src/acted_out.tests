@@ -2,7 +2,7 @@
 import ./acting { Acted, Form, Move, Pause, Spell, act, busy_moves, clock }
 import ./reading/lines { add_to_line }
 import ./reading/log { read_log }
-import ./reading/replay { room_tag }
+import ./reading/replay { Answer, room_tag }
 import ./rules/linking { Decision, link }
 import ./rules/presence { Presence }
 import ./rules/sheet { Sheet, Status }
@@ -12,9 +12,10 @@ const roster = "Al Roe,,A,555-010-4477\nBo Li,,A"
 
 // Whom the page can tell that a device belongs to, by the name that it ends up with.
 table owner_of(name: Str) -> Str {
-  "Al Roe" or "+1 555 010 4477" => "Al Roe"
-  "Bo Li's iPad"                => "Bo Li"
-  else                          => ""
+  "Al Roe" or "Al Roe's iPhone"               => "Al Roe"
+  "+1 555 010 4477" or "Al Roe (phone)"       => "Al Roe"
+  "Bo Li" or "Bo Li's iPad" or "Bo Li (iPad)" => "Bo Li"
+  else                                        => ""
 }
 
 type Start = Int where 0 <= it <= 100
@@ -34,16 +35,17 @@ fn Setting.seconds(self) -> List<Int> {
   List.filled_by(250, i => i).filter(second => calls.any(call => call.has(second)))
 }
 
-// This log's bare arrivals are all in the hearing, so that's what the clerk answers.
+// The clerk answers truthfully. This log's bare arrivals are all in the hearing, and it shows every
+// leave, so a second arrival is another device.
 fn answered_log(acted: Acted) -> Text {
   var text = acted.lines.join("\n")
-  for question in read_log(text).findings {
-    if question.severity == :doubtful {
-      text = add_to_line(text, question.line, room_tag(:hearing))
-    }
+  loop {
+    question = read_log(text).findings.first_where(it => it.severity is :ambiguous | :doubtful)
+      else return text
+    room = acted.renamings.first_where(it => it.line == question.line)?.room else :hearing
+    tag = if question.severity == :doubtful { room_tag(room) } else { Answer.another_device.tag }
+    text = add_to_line(text, question.line, tag)
   }
-
-  text
 }
 
 fn sheet_for(log_text: Str, setting: Setting) -> Sheet {
@@ -116,18 +118,24 @@ fn expect_true_to(sheet: Sheet, acted: Acted, setting: Setting) {
   }
 }
 
+// If the log can't say whose past a renamed device has, the clerk has to be told of the guess.
+fn expect_true_or_pointed_out(acted: Acted, setting: Setting) {
+  log_text = answered_log(acted)
+  guess = acted.renamings.first_where(it => it.has_met_twin)
+    else return expect_true_to(sheet_for(log_text, setting), acted, setting)
+  expect read_log(log_text).findings.any(it => it.line == guess.line)
+}
+
 test "the sheet from any form of log agrees with what really happened" (
   moves: List<(Move, Pause)>,
   form: Form,
   setting: Setting,
 ) {
-  acted = act(moves, form)
-  expect_true_to(sheet_for(answered_log(acted), setting), acted, setting)
+  expect_true_or_pointed_out(act(moves, form), setting)
 }
 
 test "so does the sheet from a long, busy session" (seed: u32, setting: Setting) {
   for form in Form.all {
-    acted = act(busy_moves(seed), form)
-    expect_true_to(sheet_for(answered_log(acted), setting), acted, setting)
+    expect_true_or_pointed_out(act(busy_moves(seed), form), setting)
   }
 }

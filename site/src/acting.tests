@@ -6,23 +6,34 @@ import ./rules/presence { Room }
 
 pub type Form = sentences | event_rows | stay_rows
 
-pub table Gadget | first_name: Str {
-  laptop         | "Al Roe"
-  phone          | "+1 555 010 4477"
-  tablet         | "Bo Li's iPad"
-  guest          | "Guest"
+// Each device joins under its first name. Those that have the same one are twins.
+pub table Gadget | first_name: Str | later_name: Str {
+  laptop | "Al Roe" | "Witness 2"
+  spare | "Al Roe" | "Al Roe's iPhone"
+  phone          | "+1 555 010 4477" | "Al Roe (phone)"
+  own_tablet         | "Bo Li's iPad" | "Bo Li (iPad)"
+  tablet | "iPad" | "Bo Li"
+  guest          | "iPad" | "Guest"
 }
 
 // A move to none leaves the call.
-pub type Move = go(Gadget, Room?) | recess
+pub type Move = go(Gadget, Room?) | rename(Gadget) | recess
 pub type Pause = Int where 0 <= it <= 20
 
 pub data Spell { room: Room, from: Int, to: Int }
 
-// One device's time on the call.
-pub data Visit { gadget: Gadget, name: Text, spells: List<Spell> }
+// One device's time on the call. Once it has been in a room with its twin, no line can say which of
+// the two it's about.
+pub data Visit { gadget: Gadget, name: Text, spells: List<Spell>, has_met_twin: Bool = false }
 
-pub data Acted { lines: List<Text>, visits: List<Visit>, meetings: List<(Int, Int)> }
+pub data Renaming { line: Int, room: Room, has_met_twin: Bool }
+
+pub data Acted {
+  lines: List<Text> = [],
+  visits: List<Visit> = [],
+  meetings: List<(Int, Int)> = [],
+  renamings: List<Renaming> = [],
+}
 
 data Stage {
   form: Form,
@@ -31,7 +42,7 @@ data Stage {
   present: Map<Gadget, Visit> = Map(),
   // When each device may next do something.
   free_at: Map<Gadget, Int> = Map(),
-  acted: Acted = Acted { lines: [], visits: [], meetings: [] },
+  acted: Acted = Acted {},
 }
 
 pub fn clock(seconds: Int) -> Text { time_text(32_400 + seconds) }
@@ -48,6 +59,7 @@ pub fn act(moves: [(Move, Pause)], form: Form) -> Acted {
   for (move, pause) in moves.first_items(40) {
     match move {
       :go(gadget, to) => stage.go(gadget, to)
+      :rename(gadget) => stage.rename(gadget)
       :recess => stage.recess(pause + 1)
     }
 
@@ -63,7 +75,12 @@ pub fn busy_moves(seed: u32) -> List<(Move, Pause)> {
   var rng = random.new(seed), moves = List<(Move, Pause)>()
   for _ in 0..40 {
     gadget = Gadget.all[rng.below(Gadget.all.size)]
-    move: Move = if rng.below(40) == 0 { :recess } else { :go(gadget, Room.all.get(rng.below(3))) }
+    move: Move = match rng.below(40) {
+      0 => :recess
+      1..=5 => :rename(gadget)
+      else => :go(gadget, Room.all.get(rng.below(3)))
+    }
+
     moves.push((move, Pause(if rng.below(2) == 0 { rng.below(4) } else { rng.below(21) })))
   }
 
@@ -92,11 +109,44 @@ fn Visit.room(self) -> Room { @spells[@spells.size - 1].room }
 fn Stage.go(edit self, gadget: Gadget, to: Room?) {
   from = @present.get(gadget)?.room()
   if from == to { return }
+  name = @present.get(gadget)?.name else Text(gadget.first_name)
+  has_twin = @present.any((other, visit) => other != gadget and visit.name == name)
+
+  // A join straight into the hearing would be read as the admission of a twin who is waiting.
+  if has_twin and from is none and to == :hearing { @go(gadget, :waiting_room) }
+  @step(gadget, to, has_twin)
+}
+
+// Lines within ten seconds of each other can be two lines for one move, so twins keep further apart.
+fn Stage.take_turn(edit self, gadget: Gadget) {
   @now = max(@now, @free_at.get(gadget) else 0)
+  for other in Gadget.all {
+    if other != gadget and other.first_name == gadget.first_name { @free_at[other] = @now + 11 }
+  }
+}
+
+fn Stage.rename(edit self, gadget: Gadget) {
+  if @present.get(gadget)?.name != gadget.first_name { return }
+  @take_turn(gadget)
+  edit visit = @present[gadget]
+  visit.name = gadget.later_name
+  if @form == :stay_rows { return }
+  between = if @form == :sentences { " " } else { "," }
+  @acted.lines.push([clock(@now), gadget.first_name, "renamed to {visit.name}"].join(between))
+  @acted.renamings.push(
+    Renaming { line: @acted.lines.size, room: visit.room(), has_met_twin: visit.has_met_twin }
+  )
+}
+
+fn Stage.step(edit self, gadget: Gadget, to: Room?, has_twin: Bool) {
+  @take_turn(gadget)
+  from = @present.get(gadget)?.room()
   var visit = @present.swap_remove(gadget)
     else Visit { gadget, name: gadget.first_name, spells: [] }
+  gives_up = from == :waiting_room and to is none and (has_twin or @form != :sentences)
+  words = if gives_up { "left the waiting room" } else { words_for(from, to) }
   match @form {
-    :sentences => @acted.lines.push("{clock(@now)} {visit.name} {words_for(from, to)}")
+    :sentences => @acted.lines.push("{clock(@now)} {visit.name} {words}")
     :event_rows => @acted.lines.push("{clock(@now)},{visit.name},{cells_for(from, to)}")
     :stay_rows => {}
   }
@@ -104,12 +154,18 @@ fn Stage.go(edit self, gadget: Gadget, to: Room?) {
   if edit visit.spells.last() is some(spell) { spell.to = @now }
   if to is some(room) {
     visit.spells.push(Spell { room, from: @now, to: @now })
+    for _, edit other in @present {
+      if other.name == visit.name and other.room() == room {
+        (other.has_met_twin, visit.has_met_twin) = (true, true)
+      }
+    }
+
     @present[gadget] = visit
     return
   }
 
-  // To leave the waiting room and be back within two seconds is how a table shows an admission.
-  if from == :waiting_room and @form != :sentences { @free_at[gadget] = @now + 3 }
+  // To leave the waiting room and be back within two seconds is how a log shows an admission.
+  if gives_up { @free_at[gadget] = @now + 3 }
   @record(visit, is_cut_off: false)
 }
 

@@ -97,13 +97,15 @@ fn Reader.read_line(edit self, line: Line) {
         reason: "This doesn't say that someone joined, was admitted, was moved or left.",
       }
 
+      // A row that names its room has already said which of two devices is renamed.
+      needs_no_answer = happening.action is :is_renamed(_) and room is not none
       @events.push(Event {
         line,
         time: stamp.time,
         name: happening.name,
         action: happening.action,
         answer,
-        answered_room,
+        answered_room: if needs_no_answer { room } else { answered_room },
       })
     }
   }

@@ -148,6 +148,21 @@ test "one line can hold an answer about its device and another about its room" {
   expect outline(text).last() == "Bo: hear 9:10:00–9:30:00"
 }
 
+test "the clerk's answer, or the row's room, says which twin took a new name" {
+  (ending, stay, questions) = each(
+    ("", "wait 9:05:00", 1),
+    (" [clerk: waiting room]", "wait 9:05:00", 0),
+    ("Lobby", "wait 9:05:00", 0),
+    (" [clerk: hearing]", "hear 9:00:00", 0),
+    ("In meeting", "hear 9:00:00", 0),
+  )
+
+  twins = "Time,Name,Event,Details\n9:00,iPad,Joined,Meeting\n9:05,iPad,Joined,Lobby"
+  text = "{twins}\n9:10,iPad,Renamed to Bo,{ending}\n9:20,Bo,Left,\n9:30,iPad,Left,"
+  expect outline(text).has("iPad → Bo: {stay}–9:20:00")
+  expect findings(text).size == questions
+}
+
 test "only a plain join, or one that names the hearing, completes a handover" {
   start = "9:00 Bo {each("joined the lobby", "joined")}\n9:05 Bo left the lobby"
   text = "{start}\n9:05:02 Bo {each("joined", "entered the hearing")}\n9:20 Bo left"

@@ -54,6 +54,8 @@ data Open {
   is_newcomer: Bool,
   // The lines of its doubtful arrivals since it was last moved, which an admission would settle.
   doubts: List<Size> = [],
+  // Whether it has shared a room with another of its name, after which lines can't tell them apart.
+  has_met_twin: Bool = false,
 }
 
 data Replay {
@@ -195,8 +197,12 @@ fn Replay.admit(edit self, event: Event) {
   @let_in(at, event)
 }
 
+// An admission settles no doubt if it might be a twin's.
 fn Replay.let_in(edit self, at: Int, event: Event) {
-  for line in @open[at].doubts { _ = @questions.swap_remove(line) }
+  if not @open[at].has_met_twin {
+    for line in @open[at].doubts { _ = @questions.swap_remove(line) }
+  }
+
   @move(at, :hearing, event)
 }
 
@@ -227,11 +233,28 @@ fn Replay.leave_waiting_room(edit self, event: Event) {
   }
 }
 
-// People rename themselves as they arrive, so of two with one name, this takes the later.
+// A new name takes the connection's past with it, so the clerk hears of any guess. People rename
+// themselves as they arrive, so of two with one name in one room, this takes the later.
 fn Replay.rename(edit self, event: Event, name: Text) {
-  at = @open.find_last_where(open => open.is_named(event.name))
-    else return @report_stray(event, "connected")
+  is_in_both = Room.all.all(room => @find_in(room, event) is not none)
+  room = event.answered_room else :waiting_room
+  at = @open.find_last_where(
+    open => open.is_named(event.name) and (not is_in_both or open.room == room)
+  ) else return @report_stray(event, "connected")
+  if is_in_both and event.answered_room is none {
+    @ask(at, Event { ..event, name }, "there's a device called “{event.name}” in each")
+  }
+
+  if @open[at].has_met_twin {
+    @findings.push(
+      event.line.note(
+        "Two devices were called “{event.name}” at once, so the times before this may be the other's."
+      )
+    )
+  }
+
   @open[at].names.push(name)
+  @note_twins(at)
   @last_room[name] = @open[at].room
   @confirm_if_gone(event)
 }
@@ -255,12 +278,25 @@ fn Replay.connect(edit self, event: Event, room: Room) {
     is_newcomer: is_bare and not @last_room.has(event.name),
   })
 
+  @note_twins(@open.size - 1)
   @last_room[event.name] = room
 }
 
 fn Replay.move(edit self, at: Int, room: Room, event: Event) {
   @open[at].move_to(room, event)
+  @note_twins(at)
   @last_room[event.name] = room
+}
+
+fn Replay.note_twins(edit self, at: Int) {
+  for other in 0..@open.size {
+    if other != at
+        and @open[other].room == @open[at].room
+        and @open[other].is_named(@open[at].name()) {
+      @open[other].has_met_twin = true
+      @open[at].has_met_twin = true
+    }
+  }
 }
 
 fn Replay.see_off(edit self, at: Int, event: Event) {

@@ -43,6 +43,25 @@ test "a leave that could be from either room is taken from the hearing" {
     == ["Bo: hear 0-60", "Bo: wait 50-70"]
 }
 
+test "a new name that could be from either room counts as waiting, and is asked about" {
+  start = "0 iPad joined; 20 iPad joined the lobby; 40 iPad renamed to Bo"
+  expect outline("{start}; 50 Bo left; 60 iPad left")[0] == "iPad → Bo: wait 20-50"
+  expect findings("{start}; 50 Bo left; 60 iPad left") == ["3 doubtful"]
+  expect findings("{start}; 50 Bo admitted; 60 iPad left").is_empty()
+}
+
+test "someone who is waiting doesn't get their twin's attendance by taking a new name" {
+  script =
+    "0 iPad joined; 20 iPad joined; 30 iPad moved to lobby; 40 iPad renamed to Bo; 50 Bo left"
+  expect outline("{script}; 60 iPad left")[0] == "iPad → Bo: hear 0-30, wait 30-50"
+}
+
+test "a new name is only pointed out if its device has been in a room with its twin" {
+  (second, notes) = each(("joined", 1), ("joined the lobby", 0))
+  script = "0 iPad joined; 20 iPad {second}; 30 iPad left; 40 iPad renamed to Bo; 50 Bo left"
+  expect findings(script) == List.filled(notes, "4 note")
+}
+
 test "a second arrival with no second leave is the same device, until the clerk answers" {
   script = "0 Bo joined; 50 Bo entered the lobby; 80 Bo admitted; 90 Bo left"
   expect outline(script) == ["Bo: hear 0-50", "Bo: wait 50-80, hear 80-90"]
@@ -81,6 +100,12 @@ test "to reconnect while still waiting isn't to be admitted" {
   admitted = "{start}; 70 Bo {each("admitted", "joined", "entered the hearing")}; 90 Bo left"
   expect outline(admitted) == ["Bo: wait 0-70, hear 70-90"]
   expect findings(admitted).is_empty()
+}
+
+test "a twin's admission doesn't settle a doubtful arrival" {
+  start = "0 Bo joined the lobby; 9 Bo left; 50 Bo rejoined"
+  rest = each("80 Bo admitted; 90 Bo left", "75 Bo renamed to Al; 80 Bo admitted; 90 Al left")
+  expect findings("{start}; 70 Bo joined the lobby; {rest}; 99 Bo left").has("3 doubtful")
 }
 
 test "a name was last in the waiting room if it was given or taken there" {
