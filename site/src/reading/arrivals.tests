@@ -123,3 +123,35 @@ test "someone who is never let in from the waiting room attends nothing" (
   stays = read_log("{text}11:00 Meeting ended").connections.flat_map(it => it.stays)
   expect stays.all(stay => stay.room == :waiting_room)
 }
+
+type Twin = first | second | third
+
+// No line says which room was left.
+table words_for(from: Room?, to: Room?) -> Str {
+  _    | none                => "left"
+  none | some(:hearing)      => "joined"
+  _    | some(:hearing)      => "was admitted"
+  none | some(:waiting_room) => "joined the waiting room"
+  _    | some(:waiting_room) => "was moved to the waiting room"
+}
+
+// These lines come too close together to be told apart, so the reader can't be exact.
+test "a shared name only attends while one of its devices really does" (
+  steps: List<(Twin, Room?, Gap?)>,
+) {
+  var text = "", now = 32_400, rooms = Map<Twin, Room>(), attended = Set<Int>()
+  for (twin, to, gap) in steps.first_items(60) {
+    from = rooms.get(twin)
+    if from != to { text.add("{time_text(now)} Bo {words_for(from, to)}\n") }
+    if to is some(room) { rooms[twin] = room } else { _ = rooms.swap_remove(twin) }
+    for _ in 0..(gap?.seconds else 0) {
+      if rooms.values().has(:hearing) { attended.add(now) }
+      now += 1
+    }
+  }
+
+  log = read_log("{text}{time_text(now)} Meeting ended")
+  for stay in log.connections.flat_map(it => it.stays).filter(it => it.room == :hearing) {
+    for second in stay.span.start..stay.span.end { expect attended.has(second) }
+  }
+}
