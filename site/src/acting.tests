@@ -7,13 +7,13 @@ import ./rules/presence { Room }
 pub type Form = sentences | event_rows | stay_rows
 
 // Each device joins under its first name. Those that have the same one are twins.
-pub table Gadget | first_name: Str | later_name: Str {
-  laptop | "Al Roe" | "Witness 2"
-  spare | "Al Roe" | "Al Roe's iPhone"
+pub table Gadget | first_name: Str   | later_name: Str {
+  laptop         | "Al Roe"          | "Witness 2"
+  spare          | "Al Roe"          | "Al Roe's iPhone"
   phone          | "+1 555 010 4477" | "Al Roe (phone)"
-  own_tablet         | "Bo Li's iPad" | "Bo Li (iPad)"
-  tablet | "iPad" | "Bo Li"
-  guest          | "iPad" | "Guest"
+  own_tablet     | "Bo Li's iPad"    | "Bo Li (iPad)"
+  tablet         | "iPad"            | "Bo Li"
+  guest          | "iPad"            | "Guest"
 }
 
 // A move to none leaves the call.
@@ -117,7 +117,8 @@ fn Stage.go(edit self, gadget: Gadget, to: Room?) {
   @step(gadget, to, has_twin)
 }
 
-// Lines within ten seconds of each other can be two lines for one move, so twins keep further apart.
+// Lines within ten seconds of each other can be two lines for one move, so twins keep further
+// apart.
 fn Stage.take_turn(edit self, gadget: Gadget) {
   @now = max(@now, @free_at.get(gadget) else 0)
   for other in Gadget.all {
@@ -133,9 +134,11 @@ fn Stage.rename(edit self, gadget: Gadget) {
   if @form == :stay_rows { return }
   between = if @form == :sentences { " " } else { "," }
   @acted.lines.push([clock(@now), gadget.first_name, "renamed to {visit.name}"].join(between))
-  @acted.renamings.push(
-    Renaming { line: @acted.lines.size, room: visit.room(), has_met_twin: visit.has_met_twin }
-  )
+  @acted.renamings.push(Renaming {
+    line: @acted.lines.size,
+    room: visit.room(),
+    has_met_twin: visit.has_met_twin,
+  })
 }
 
 fn Stage.step(edit self, gadget: Gadget, to: Room?, has_twin: Bool) {

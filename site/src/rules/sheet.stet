@@ -68,16 +68,51 @@ spec fn has_unidentified_caller(case: Case, callers: [Caller], limit: Int) -> Bo
   }
 }
 
-// What each status promises about the figures beside it.
-spec fn fits_its_figures(appearance: Appearance) -> Bool {
+// Whether one of their devices came into a room during the case, if only for no time at all.
+spec fn has_arrived(person_id: Text, case: Case, callers: [Caller]) -> Bool {
+  any caller in callers {
+    caller.is_used_by(person_id)
+      and any stay in caller.connection.stays { is_during(case.calls, stay.span.start) }
+  }
+}
+
+// What each status promises about the figures beside it. No two rows can both hold, and which of
+// the last two statuses it is depends on the rest of the sheet.
+spec fn fits_its_figures(appearance: Appearance, case: Case, callers: [Caller]) -> Bool {
   Tally { attending, waiting, dropout, away } = appearance.tally
+  has_left_a_trace = dropout > 0 or has_arrived(appearance.person.id, case, callers)
   match appearance.status {
     :present => attending > 0 and waiting == 0 and dropout == 0 and away == 0
     :present_with_dropouts => attending > 0 and waiting == 0 and dropout > 0 and away == 0
     :partly_present => attending > 0 and (waiting > 0 or away > 0)
     :stuck => attending == 0 and waiting > 0
-    :dropped_out => attending == 0 and waiting == 0
-    :unresolved | :absent => attending == 0 and waiting == 0 and dropout == 0
+    :dropped_out => attending == 0 and waiting == 0 and has_left_a_trace
+    :unresolved | :absent => attending == 0 and waiting == 0 and not has_left_a_trace
+  }
+}
+
+// The harms, said without the figures. Nobody who came is called absent, and nobody who never
+// connected is called anything else, unless it's unresolved.
+spec fn wrongs_nobody(appearance: Appearance, case: Case, callers: [Caller]) -> Bool {
+  id = appearance.person.id
+  if appearance.status is :absent | :unresolved {
+    every second in 0..day_length {
+      not is_during(case.calls, second)
+        or not (has_device_in(callers, id, :hearing, second)
+          or has_device_in(callers, id, :waiting_room, second))
+    }
+  } else {
+    any caller in callers { caller.is_used_by(id) }
+  }
+}
+
+// One second of the case in the waiting room is enough, unless they were also in the hearing then.
+spec fn is_highlighted_fairly(appearance: Appearance, case: Case, callers: [Caller]) -> Bool {
+  id = appearance.person.id
+  appearance.was_kept_waiting() == any second in 0..day_length {
+    is_during(case.calls, second)
+      and has_device_in(callers, id, :waiting_room, second)
+      and not has_device_in(callers, id, :hearing, second)
   }
 }
 
@@ -101,7 +136,11 @@ pub fn draw_up(
   claim result.unidentified.is_empty() == not has_unidentified_caller(case, callers, dropout_limit)
   claim result.appearances.map(it => it.person) == people.filter(it => it.is_expected_at(case))
   claim every appearance in result.appearances {
-    is_counted_fairly(appearance, case, callers) and fits_its_figures(appearance)
+    is_counted_fairly(appearance, case, callers) and fits_its_figures(appearance, case, callers)
+  }
+
+  claim every appearance in result.appearances {
+    wrongs_nobody(appearance, case, callers) and is_highlighted_fairly(appearance, case, callers)
   }
 
   claim every appearance in result.appearances {
@@ -153,7 +192,8 @@ fn appearance_of(
   is_settled: Bool,
 ) -> Appearance {
   claim result.person == person
-  claim is_counted_fairly(result, case, callers) and fits_its_figures(result)
+  claim is_counted_fairly(result, case, callers) and fits_its_figures(result, case, callers)
+  claim wrongs_nobody(result, case, callers) and is_highlighted_fairly(result, case, callers)
   claim hides_nothing(result, stays_of(callers, person.id), dropout_limit, case)
   claim if result.status == :absent { is_settled }
   claim if result.status == :unresolved { not is_settled }
