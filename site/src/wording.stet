@@ -67,6 +67,21 @@ pub data Caution { concern: Concern, text: Text }
 
 // Every form of a sheet takes its cautions from here, so that all of its readers see the same ones.
 pub fn cautions(sheet: Sheet) -> List<Caution> {
+  // Each person who was kept waiting is named in a caution, and there's no other caution like it.
+  claim result.count(it => it.concern == :kept_waiting)
+    == sheet.appearances.count(it => it.was_kept_waiting())
+  claim every appearance in sheet.appearances {
+    if appearance.was_kept_waiting() {
+      any it in result {
+        it.concern == :kept_waiting and it.text.starts_with(appearance.person.name)
+      }
+    }
+  }
+
+  // Whatever holds back an absence is given as a caution.
+  claim result.any(it => it.concern == :unidentified) == not sheet.unidentified.is_empty()
+  claim result.any(it => it.concern == :doubt) == (sheet.doubt is not none)
+
   var all = waiting_warnings(sheet).map(text => Caution { concern: :kept_waiting, text })
   if unidentified_warning(sheet) is some(text) {
     all.push(Caution { concern: :unidentified, text })
