@@ -15,7 +15,43 @@ pub Decision is Json
 pub data Caller { connection: Connection, identity: Identity }
 
 pub fn Caller.is_used_by(self, person_id: Text) -> Bool {
+  claim result == match @identity {
+    :people(ids) => any id in ids { id == person_id }
+    :unidentified | :bystander => false
+  }
+
   @identity is :people(ids) and ids.has(person_id)
+}
+
+// Who was on a connection. A decision stands unless someone new has been matched since, and failing
+// that a match does. Either only counts if all whom it names are on the list.
+pub spec fn is_linked_fairly(
+  caller: Caller,
+  people: [Person],
+  matches: Map<Text, Text>,
+  decisions: Map<Text, Decision>,
+) -> Bool {
+  matched = matches.get(caller.connection.label())
+  if decisions.get(caller.connection.id) is some(made)
+      and (matched is none or matched == made.matched) {
+    return caller.identity
+      == if is_listed(made.identity, people) { made.identity } else { :unidentified }
+  }
+
+  if matched is some(id) and any person in people { person.id == id } {
+    caller.identity is :people(ids) and ids.size == 1 and ids[0] == id
+  } else {
+    caller.identity == :unidentified
+  }
+}
+
+spec fn is_listed(identity: Identity, people: [Person]) -> Bool {
+  match identity {
+    :people(ids) => ids.size > 0 and every id in ids {
+      any person in people { person.id == id }
+    }
+    :unidentified | :bystander => true
+  }
 }
 
 // `matches` has a person's id for each label that's sure, and `decisions` goes by connection ids.
@@ -27,9 +63,24 @@ pub fn link(
 ) -> List<Caller> {
   claim result.size == connections.size
   claim every i, caller in result { caller.connection == connections[i] }
+  claim every caller in result { is_linked_fairly(caller, people, matches, decisions) }
+
+  // The rule about absence rests on this: nothing but a match or a decision settles a caller.
+  claim every caller in result {
+    if not matches.has(caller.connection.label()) and not decisions.has(caller.connection.id) {
+      caller.identity == :unidentified
+    }
+  }
+
+  // Only the clerk can rule a caller out.
+  claim every caller in result {
+    if caller.identity == :bystander {
+      decisions.get(caller.connection.id) is some(made) and made.identity == :bystander
+    }
+  }
 
   // A caller is never settled on someone who isn't on the list, and so on nobody's sheet.
-  claim every caller in result { names_only(caller.identity, people) }
+  claim every caller in result { is_listed(caller.identity, people) }
 
   connections.map(connection => {
     identity = identify(matches.get(connection.label()), decisions.get(connection.id))
