@@ -9,7 +9,7 @@ import ./rules/court { Case, Person }
 import ./rules/coverage { LogTimes }
 import ./rules/linking { Caller }
 import ./rules/matching { Profile, sure_clue }
-import ./rules/sheet { Caveats, Doubt, Sheet, draw_up }
+import ./rules/sheet { Caveats, Doubt, Sheet, draw_up, keeps_the_rules }
 
 pub table Source | label: Str {
   log            | "Connection log"
@@ -84,6 +84,7 @@ fn Session.doubt_about(self, case: Case) -> Doubt? {
 pub fn Session.sheets(self, callers: [Caller], dropout_limit: Int) -> List<Sheet> {
   claim result.map(sheet => sheet.case) == @cases
   claim every sheet in result { sheet.caveats == @caveats }
+  claim every sheet in result { keeps_the_rules(sheet, @people, callers, dropout_limit) }
 
   // A line that couldn't be read might be the very one that shows someone arriving, and one
   // with a question about it might put them in either room.

@@ -13,7 +13,11 @@ pub data Person { key id: Text, name: Text, roles: List<Role>, aliases: List<Tex
 
 pub fn Role.applies_to(self, case: Case) -> Bool { @case_id is none or @case_id == case.id }
 
-pub fn Person.is_expected_at(self, case: Case) -> Bool { @roles.any(role => role.applies_to(case)) }
+pub fn Person.is_expected_at(self, case: Case) -> Bool {
+  claim result == any role in @roles { role.case_id is none or role.case_id == case.id }
+
+  @roles.any(role => role.applies_to(case))
+}
 
 pub fn Person.role_at(self, case: Case) -> Text {
   role_text(@roles.filter(role => role.applies_to(case)))

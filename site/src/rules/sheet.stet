@@ -124,6 +124,32 @@ spec fn hides_nothing(appearance: Appearance, stays: [Stay], limit: Int, case: C
     and every stretch in appearance.stretches { is_faithful(stretch, stays, limit, case.calls) }
 }
 
+// An absence is held back just if the sheet gives a reason, and an unidentified caller is one.
+spec fn holds_back_absences(sheet: Sheet, callers: [Caller], limit: Int) -> Bool {
+  has_stranger = has_unidentified_caller(sheet.case, callers, limit)
+  sheet.unidentified.is_empty() == not has_stranger and every appearance in sheet.appearances {
+    match appearance.status {
+      :absent => sheet.doubt is none and not has_stranger
+      :unresolved => sheet.doubt is not none or has_stranger
+      else => true
+    }
+  }
+}
+
+// All of the rules, for everyone who is expected at the sheet's case.
+pub spec fn keeps_the_rules(sheet: Sheet, people: [Person], callers: [Caller], limit: Int) -> Bool {
+  case = sheet.case
+  sheet.appearances.map(it => it.person) == people.filter(it => it.is_expected_at(case))
+    and holds_back_absences(sheet, callers, limit)
+    and every appearance in sheet.appearances {
+      is_counted_fairly(appearance, case, callers)
+        and hides_nothing(appearance, stays_of(callers, appearance.person.id), limit, case)
+        and fits_its_figures(appearance, case, callers)
+        and wrongs_nobody(appearance, case, callers)
+        and is_highlighted_fairly(appearance, case, callers)
+    }
+}
+
 pub fn draw_up(
   case: Case,
   people: [Person],
@@ -133,32 +159,7 @@ pub fn draw_up(
   caveats: Caveats,
 ) -> Sheet {
   claim result.case == case and result.doubt == doubt and result.caveats == caveats
-  claim result.unidentified.is_empty() == not has_unidentified_caller(case, callers, dropout_limit)
-  claim result.appearances.map(it => it.person) == people.filter(it => it.is_expected_at(case))
-  claim every appearance in result.appearances {
-    is_counted_fairly(appearance, case, callers) and fits_its_figures(appearance, case, callers)
-  }
-
-  claim every appearance in result.appearances {
-    wrongs_nobody(appearance, case, callers) and is_highlighted_fairly(appearance, case, callers)
-  }
-
-  claim every appearance in result.appearances {
-    hides_nothing(appearance, stays_of(callers, appearance.person.id), dropout_limit, case)
-  }
-
-  claim every appearance in result.appearances {
-    if appearance.status == :absent {
-      doubt is none and not has_unidentified_caller(case, callers, dropout_limit)
-    }
-  }
-
-  // A sheet only holds back an absence for a reason that it gives.
-  claim every appearance in result.appearances {
-    if appearance.status == :unresolved {
-      result.doubt is not none or not result.unidentified.is_empty()
-    }
-  }
+  claim keeps_the_rules(result, people, callers, dropout_limit)
 
   unidentified = callers
     .filter(
