@@ -1,13 +1,13 @@
 // Puts the three pasted texts together into one session of the court.
 import ./reading/docket { read_docket }
 import ./reading/lines { Finding }
-import ./reading/log { ConnectionLog, held_until }
+import ./reading/log { ConnectionLog, held_until, is_held_over }
 import ./reading/roster { read_roster }
 import ./rules/clock { Second, Span, hull }
 import ./rules/connection { Connection }
 import ./rules/court { Case, Person }
-import ./rules/coverage { LogTimes }
-import ./rules/linking { Caller }
+import ./rules/coverage { LogTimes, is_covered_by_rule }
+import ./rules/linking { Caller, Decision, link }
 import ./rules/matching { Profile, sure_clue }
 import ./rules/sheet { Caveats, Doubt, Sheet, draw_up, keeps_the_rules }
 
@@ -28,6 +28,15 @@ pub data Session {
 }
 
 pub fn Session.new(log: ConnectionLog, docket_text: Str, roster_text: Str) -> Session {
+  // Nothing that the log's reader found is lost on the way to the sheets.
+  claim result.log_times == log.times and result.caveats == log.caveats
+  claim every finding in log.findings {
+    any it in result.findings { it.1 == finding }
+  }
+
+  claim result.connections.size == log.connections.size
+  claim every i, held in result.connections { is_held_over(log.connections[i], held) }
+
   docket = read_docket(docket_text, log.times.span?.end)
   roster = read_roster(roster_text, docket.cases)
   last_call_end = hull(docket.cases.flat_map(case => case.calls))?.end else 0
@@ -73,6 +82,17 @@ pub fn Session.assumed_end(self) -> Second? {
   if end > log_end and @connections.any(it => it.is_left_open) { end } else { none }
 }
 
+// The log can be trusted about a case if no line is open, it covers each of the case's calls, and
+// it doesn't stop before one ends with people still connected.
+spec fn is_beyond_doubt(session: Session, case: Case) -> Bool {
+  has_open_line = any finding in session.findings { finding.1.severity != :note }
+  is_anyone_left = any connection in session.connections { connection.is_left_open }
+  not has_open_line and session.log_times.span is some(span) and every call in case.calls {
+    is_covered_by_rule(session.log_times, session.connections, call)
+      and not (is_anyone_left and span.end < call.end)
+  }
+}
+
 fn Session.doubt_about(self, case: Case) -> Doubt? {
   if @open_lines() > 0 { return :open_lines }
   logged = @log_times.span else return :outside_log
@@ -85,6 +105,7 @@ pub fn Session.sheets(self, callers: [Caller], dropout_limit: Int) -> List<Sheet
   claim result.map(sheet => sheet.case) == @cases
   claim every sheet in result { sheet.caveats == @caveats }
   claim every sheet in result { keeps_the_rules(sheet, @people, callers, dropout_limit) }
+  claim every sheet in result { (sheet.doubt is none) == is_beyond_doubt(self, sheet.case) }
 
   // A line that couldn't be read might be the very one that shows someone arriving, and one
   // with a question about it might put them in either room.
@@ -95,4 +116,27 @@ pub fn Session.sheets(self, callers: [Caller], dropout_limit: Int) -> List<Sheet
   }
 
   @cases.map(case => draw_up(case, @people, callers, dropout_limit, @doubt_about(case), @caveats))
+}
+
+// The rule about absence, from the session's connections to its sheets. Nobody is marked absent if
+// one that's neither matched nor decided was on during the case, in either room.
+pub proof fn strangers_hold_back_absences(
+  session: Session,
+  matches: Map<Text, Text>,
+  decisions: Map<Text, Decision>,
+  dropout_limit: Second,
+  at: Int,
+) {
+  require 0 <= at < session.connections.size
+
+  spec stranger = session.connections[at]
+
+  require not matches.has(stranger.label()) and not decisions.has(stranger.id)
+
+  spec callers = link(session.connections, session.people, matches, decisions)
+  claim every sheet in session.sheets(callers, dropout_limit) {
+    if stranger.stays.any(stay => sheet.case.calls.any(call => call.touches(stay.span))) {
+      every appearance in sheet.appearances { appearance.status != :absent }
+    }
+  }
 }

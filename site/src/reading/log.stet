@@ -64,8 +64,25 @@ pub fn read_log(text: Str) -> ConnectionLog {
   }
 }
 
+// Whether a connection is as the log has it, except that one with no leave may stay on in its last
+// room.
+pub spec fn is_held_over(logged: Connection, held: Connection) -> Bool {
+  held == Connection { ..logged, stays: held.stays }
+    and held.stays.size == logged.stays.size
+    and every i, stay in logged.stays {
+      kept = held.stays[i]
+      may_run_on = logged.is_left_open and i == logged.stays.size - 1
+      kept.room == stay.room
+        and kept.span.start == stay.span.start
+        and (kept.span.end == stay.span.end or may_run_on and kept.span.end > stay.span.end)
+    }
+}
+
 // Keeps each connection that has no leave until `end`.
 pub fn held_until(connections: [Connection], end: Second) -> List<Connection> {
+  claim result.size == connections.size
+  claim every i, held in result { is_held_over(connections[i], held) }
+
   var held = connections.list()
   for edit connection in held {
     if connection.is_left_open and edit connection.stays.last() is some(stay) {

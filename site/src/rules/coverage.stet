@@ -47,6 +47,24 @@ const opening_seconds = 120
 pub fn LogTimes.covers(self, call: Span, connections: [Connection]) -> Bool {
   claim result == is_covered_by_rule(self, connections, call)
 
+  // It never covers a call that's over when it begins, or that only starts as it stops.
+  claim if result {
+    @span is some(span) and span.start < call.end and call.start < span.end
+  }
+
+  // Nor one that comes after a meeting's end, with no sign of another until the call is over.
+  claim every end in @ends {
+    if result and end <= call.start {
+      (any start in @starts { end < start < call.end })
+        or has_anyone_heard(connections, end, call.end)
+    }
+  }
+
+  // It always covers one that's called within it, with someone in the hearing.
+  claim if @span is some(span) and span.has(call.start) and call.start < call.end {
+    result or not has_anyone_heard(connections, call.start, call.start + 1)
+  }
+
   for second in call.start..min(call.end, call.start + opening_seconds) {
     if @is_running_at(second, connections) { return true }
   }
