@@ -65,10 +65,21 @@ pub fn Session.span(self) -> Span? {
   hull(@connections.map(it => it.span()) + @cases.flat_map(case => case.calls))
 }
 
+spec fn is_sure_match(session: Session, label: Text, person_id: Text) -> Bool {
+  any it in session.connections {
+    it.label() == label and sure_clue(it, session.profiles)?.person_id == person_id
+  }
+}
+
 // Returns the id of the person who surely goes with each label that has one.
 pub fn Session.matches(self) -> Map<Text, Text> {
+  claim every label, id in result { is_sure_match(self, label, id) }
+
   var matches = Map<Text, Text>()
   for label, connections in @connections.group_by(it => it.label()) {
+    invariant every known, id in matches { is_sure_match(self, known, id) }
+
+    prove connections[0].label() == label and @connections.has(connections[0])
     if sure_clue(connections[0], @profiles) is some(clue) { matches[label] = clue.person_id }
   }
 

@@ -80,6 +80,16 @@ pub fn clues_for(connection: Connection, people: [Profile]) -> List<Clue> {
 // Returns the clue that settles who this is, if there's one and nobody else comes close. A name
 // that the device has since given up doesn't settle it.
 pub fn sure_clue(connection: Connection, people: [Profile]) -> Clue? {
+  claim if result is some(clue) { clue.reason is :phone | :alias | :full_name }
+
+  // Nobody else has a clue as good as both of their names.
+  claim if result is some(clue) {
+    every other in clues_for(connection, people) {
+      other.person_id == clue.person_id
+        or other.reason is not :phone | :alias | :full_name | :both_names
+    }
+  }
+
   close = clues_for(connection, people).filter(it => it.reason.is_sure or it.reason == :both_names)
   [clue] = close else return none
   latest = Connection { ..connection, names: connection.names.last_items(1) }
