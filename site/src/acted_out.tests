@@ -1,5 +1,6 @@
 // Compares the sheet from an acted-out session's log with what really happened in it.
 import ./acting { Acted, Form, Move, Pause, Spell, act, busy_moves, clock }
+import ./exports { minute_entry }
 import ./reading/lines { add_to_line }
 import ./reading/log { read_log }
 import ./reading/replay { Answer, room_tag }
@@ -106,6 +107,7 @@ fn status_of(course: [Presence], spells: [Spell], acted: Acted, setting: Setting
 
 fn expect_true_to(sheet: Sheet, acted: Acted, setting: Setting) {
   expect sheet.appearances.map(it => it.person.name) == ["Al Roe", "Bo Li"]
+  minutes = minute_entry(sheet, "", [])
   for appearance in sheet.appearances {
     spells = spells_of(acted, appearance.person.name)
     course = setting.seconds().map(second => whereabouts(spells, second, setting.limit))
@@ -115,6 +117,13 @@ fn expect_true_to(sheet: Sheet, acted: Acted, setting: Setting) {
     expect appearance.stretches.flat_map(it => List.filled(it.span.length(), it.presence)) == course
     expect appearance.status == status_of(course, spells, acted, setting)
     expect appearance.was_kept_waiting() == course.has(:waiting)
+
+    // The minutes warn of each wait, and give the times of each wait and dropout.
+    expect minutes.contains("{appearance.person.name} was in the waiting room")
+      == course.has(:waiting)
+    for stretch in appearance.stretches.filter(it => it.presence is :waiting | :dropout) {
+      expect minutes.contains(stretch.span.text())
+    }
   }
 }
 

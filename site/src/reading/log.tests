@@ -163,6 +163,17 @@ test "the clerk's answer, or the row's room, says which twin took a new name" {
   expect findings(text).size == questions
 }
 
+test "the clerk's answer settles a reconnection by someone who is still waiting" {
+  (room, stays) = each(
+    (Room.waiting_room, "wait 9:00:00–9:20:00"),
+    (Room.hearing, "wait 9:00:00–9:05:00, hear 9:05:00–9:20:00"),
+  )
+
+  text = "9:00 Bo joined the lobby\n9:05 Bo reconnected {room_tag(room)}\n9:20 Bo left"
+  expect outline(text) == ["Bo: {stays}"]
+  expect findings(text).is_empty()
+}
+
 test "only a plain join, or one that names the hearing, completes a handover" {
   start = "9:00 Bo {each("joined the lobby", "joined")}\n9:05 Bo left the lobby"
   text = "{start}\n9:05:02 Bo {each("joined", "entered the hearing")}\n9:20 Bo left"
@@ -227,6 +238,9 @@ test "no line is dropped without a word" {
     "6 unread: This row has more cells than the heading.",
   ]
 }
+
+expect findings("Name,Joined,Left,Waiting\nBo,1/8/27 9:00,1/9/27 9:10,no")
+  == ["2 unread: This row has to end after it starts, and on the same day."]
 
 expect findings("Name,Joined,Left")
   == ["1 note: No column shows the waiting room, so every row counts as attending."]

@@ -56,6 +56,20 @@ test "an unread line holds back an absence until it's set aside" {
     == ["Drawn up without 1 line of the log that the clerk set aside."]
 }
 
+test "nobody is absent from a case that the log doesn't cover, and the sheet says why" {
+  log = each(
+    "9:20:00 Al joined\n9:40 Al left",
+    "8:30 Al joined\n9:00 Meeting ended\n9:30 Meeting started\n9:30 Al joined\n9:40 Al left",
+  )
+
+  tab = open_with(log, "9:05-9:20 A\n9:30-9:40 B", "Al, Judge, all\nBo, Witness, all")
+  go(tab, "Sheets")
+  expect verdicts(tab, 0) == ["Unresolved", "Unresolved"]
+  expect verdicts(tab, 1) == ["Present", "Absent"]
+  expect tab.texts(css(".notice p"))
+    == ["Nobody is marked absent, since the log doesn't cover a time when this case was called."]
+}
+
 test "those who sat in, and those whose case wasn't called, are named" {
   tab = open_with("9:00 Bo joined\n9:30 Bo left", "9:00-9:30 A", "Al,,A\nBo,,B")
   go(tab, "Sheets")

@@ -76,6 +76,24 @@ test "a shorter limit changes what a gap is called, and not the time attended" {
   ]
 }
 
+test "each limit reaches the sheets, to the second" {
+  set_time_limit(120s)
+  gaps = [
+    ("30 seconds", "9:10:30", "9:10:31"),
+    ("1 minute", "9:11:00", "9:11:01"),
+    ("2 minutes", "9:12:00", "9:12:01"),
+    ("5 minutes", "9:15:00", "9:15:01"),
+  ]
+
+  (limit, in_time, too_late) = each(gaps)
+  log = "9:00 Al joined\n9:00 Bo joined\n9:10 Al left\n9:10 Bo left\n{in_time} Al joined\n{too_late} Bo joined"
+  tab = open_with("{log}\n9:30 Meeting ended", "9:00-9:30 A", "Al\nBo")
+  go(tab, "Timeline")
+  tab.type("Longest short dropout", limit)
+  go(tab, "Sheets")
+  expect verdicts(tab, 0) == ["Present, with dropouts", "Present in part"]
+}
+
 test "a log of one line can be drawn" {
   tab = open_with("00:00 Al joined", "", "")
   go(tab, "Timeline")

@@ -198,3 +198,21 @@ test "a plain join from the waiting room is an admission, and a rejoin after it 
   expect line_for(tab, "Maria Ortiz") == "Present, with dropouts, 14m 30s"
   expect tab.texts(css(".remark")) == ["1 dropout, 30s: 9:08:00–9:08:30"]
 }
+
+test "the clerk is asked which of two devices with one name took a new one" {
+  tab = open_morning([
+    "9:00:00 iPad joined the meeting",
+    "9:01:00 iPad joined the waiting room",
+    "9:06:00 iPad renamed to Maria Ortiz",
+    "9:25:00 iPad left",
+    "9:25:00 Maria Ortiz left",
+  ])
+
+  expect open_lines(tab) == [
+    "Line 4: Which room is “Maria Ortiz” in? This doesn't say, and there's a device called “iPad” in each. It counts as waiting until you answer.",
+  ]
+  expect_maria_stuck(tab)
+  answer(tab, "Hearing")
+  expect questions(tab).is_empty()
+  expect line_for(tab, "Maria Ortiz") == "Present, 15m 00s"
+}
