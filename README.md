@@ -26,7 +26,7 @@ Press **Try an example morning**, or go through the four stages with your own.
 
 | Text | A line looks like |
 |-|-|
-| Log | `09:01:12 Maria's iPhone joined the waiting room`, and likewise `was admitted`, `joined`, `was moved to the waiting room`, `is waiting to be admitted`, `renamed to …`, `left` and `Meeting ended` |
+| Log | `09:01:12 Maria's iPhone joined the waiting room`, and likewise `was admitted`, `joined`, `was moved to the waiting room`, `is waiting to be admitted`, `renamed to …`, `left`, `Meeting started` and `Meeting ended` |
 | Log, as a table | Rows under a heading such as `Name, Join Time, Leave Time, In Waiting Room` or `Time, Name, Event`, with commas or tabs |
 | Case calls | `9:05-9:21, 26-CV-0113, Hale v. Ortiz`. With no end time, a call runs until the next. A case can be called more than once |
 | Participants | `Maria Ortiz, Defendant, 26-CV-0113; 26-CV-0127, (555) 010-4477`. The cases can be `all`, and any phone numbers, emails or screen names go last |
@@ -36,29 +36,72 @@ they can't read is pointed out, for you to mend or set aside.
 
 ## The rules, and what's proved
 
-These are proved for every set of connections, however they overlap, in `site/src/rules/` and
+These are proved of `Session.sheets`, which is what the page calls, for every set of callers however
+they overlap, and for every dropout limit. The claims are in `site/src/rules/` and
 `site/src/session.stet`.
 
 - **A person on two devices is counted once for each second.** Their time attended is exactly the
   number of seconds of the case in which at least one of their devices was in the hearing.
 - **Waiting room time never counts as attendance.** Their time waiting is exactly the other seconds
-  in which one of their devices was in the waiting room. Nobody who has any is plain "Present", and
-  someone who has nothing else but time off the call is "Stuck in waiting room".
+  in which one of their devices was in the waiting room. They're flagged as kept waiting just if
+  they have any. Then they aren't plain "Present", and if they attended nothing they're "Stuck in
+  waiting room".
 - **Dropouts remain visible.** Every second of a short gap is tallied as a dropout, and lies in a
-  stretch that's marked as one. Nobody who has a dropout is plain "Present", or "Absent".
+  stretch that's marked as one. Nobody who has a dropout is plain "Present", or "Absent". Someone is
+  "Dropped out" just if they spent no time in either room, but had a dropout or came and went within
+  a second. So someone who never connected can only be "Absent" or "Unresolved".
 - **Nobody is marked absent while an unidentified caller from that period is unresolved,** whichever
   room the caller was in. Someone is only "Unresolved" if there's such a caller, or a doubt about
-  the log.
-- **Nobody is marked absent while a line that was pointed out is still open,** whether it's unread,
-  or has a question about its device or its room.
+  the log. Nobody is either if one of their devices was on during the case.
+- **Nobody is marked absent while there's a doubt about the log.** There's one just if a line is
+  still open, whether it's unread or has a question, or if the log doesn't cover one of the case's
+  calls, or stops before one ends with people still connected. See "When a log covers a case".
 
-The proofs begin once the text has been read. So these are only tested: reading the three texts,
-pairing joins with leaves, which room an arrival or a row is in and when that's doubtful, which
-person a name or a number is linked to, who is expected at which case, noticing that the log doesn't
-cover a case, and all that's drawn, worded or exported. One test acts out random sessions and compares
-the sheet with what really happened, and another compares the arrivals' rooms and questions with a
-slow model. The page tests read back figures that were worked out by hand, and compare the cautions
-in print, as text and in the CSV.
+These are proved of the steps before and after it.
+
+- A caller with no match and no decision is unidentified, and so holds back every absence from a
+  case that they were on during. Only a decision can rule a caller out, and a caller is only ever
+  linked to people on the list.
+- A device is only matched by a clue of a sure kind, when nobody else has one as good as both of
+  their names. Finding the clues in a name or a number is only tested.
+- Everyone who is flagged as kept waiting is named in one of the sheet's cautions, and whatever
+  holds back an absence has a caution too. The rest of their wording is only tested.
+- The page erases your work only after a yes.
+
+The proofs begin once the text has been read, and end before anything is drawn. They don't say that
+a call never panics. So these are only tested:
+
+- Reading the three texts, which includes pairing joins with leaves, the room that an arrival or a
+  row is in and when that's doubtful, the times when a meeting starts and ends, and each person's
+  cases.
+- That `state.stet` hands these functions the right texts, decisions and dropout limit.
+- All that's drawn, worded or exported.
+
+The main test acts out random sessions with renames, shared screen names and recesses. It writes
+each log as sentences or as either kind of table, answers the questions truthfully, and compares
+every second and every status on the sheet with what really happened. It's exact only where the log
+can be. Lines about two devices with one name are over ten seconds apart, and if one is renamed after
+they've shared a room, it only checks that the line is pointed out. Another test lets such lines run
+together, and checks that the name never attends when none of its devices did. A third compares the
+arrivals' rooms and questions with a slow model. The page tests read back figures that were worked
+out by hand, and compare the cautions in print, as text and in the CSV.
+
+## When a log covers a case
+
+A log covers a call if its meeting was running at some time in the call's first two minutes. If it
+doesn't, whoever wasn't seen is "Unresolved". Paste the missing part, correct the call's time, or add
+a line such as `9:00 Meeting started`.
+
+- A meeting runs from the log's first time up to its last.
+- It doesn't run after `Meeting ended`, until a later `Meeting started` or someone is in the hearing.
+- Nor does it run before `Meeting started`, as far back as the last end or anyone in the hearing.
+
+These readings were chosen here, and are for the owner to confirm.
+
+- The two minutes allow for a clerk's rounding. A log that begins any later may have missed someone.
+- A meeting that ends during a call, or a log that stops then with everyone gone, still covers it. So
+  if the hearing went on in a second meeting, paste that one's log too.
+- A log with neither line is taken for one meeting, even through a time when nobody was connected.
 
 ## Telling waiting from attending
 
@@ -102,7 +145,7 @@ These readings were chosen here, and are for the owner to confirm.
 - A **short dropout** is a gap of up to 2 minutes between two of a person's connections, which you
   can change on the timeline. It isn't time attended, but someone who missed nothing else is
   "Present, with dropouts". A longer gap is listed too, and makes them "Present in part". Someone
-  whose dropout covered the whole case is "Dropped out".
+  who has nothing but a dropout, or who came and went within a second, is "Dropped out".
 - Even one second in the waiting room during a person's case is highlighted, unless another of their
   devices was in the hearing then.
 - A caller is **from a case's period** if they were on during one of its calls, or so close to a
@@ -112,11 +155,15 @@ These readings were chosen here, and are for the owner to confirm.
   the connections that you saw, and not a later caller with the same screen name.
 - If a name arrives while it's already connected, and the log never shows both leaving, you're asked
   whether it's another device. Until you answer it's the same one. A leave that could be from either
-  room is taken from the hearing.
+  room is taken from the hearing. "Admitted" and "joined" within ten seconds are one move.
+- If one of two devices with the same name is renamed while there's one in each room, you're asked
+  which room it's in, and it counts as waiting until you answer. Once the two have shared a room,
+  the log can't say whose earlier times are whose. A rename then gets a note, which doesn't hold back
+  an absence, and an admission no longer settles a doubtful arrival.
 - A log may show an admission as leaving the waiting room and then entering the hearing. Up to two
   seconds between those count as waiting, and not as a dropout.
-- Someone with no leave is counted until the log or the last case ends. If the log stops before a
-  case does with people still connected, or doesn't reach the case, nobody is marked absent from it.
+- Someone with no leave is counted until their meeting ends, or else until the log or the last case
+  does.
 - A session lies within one day, and time zones are ignored. `1:30` with no AM or PM is in the
   afternoon, as are the hours up to 6, unless it's written `01:30`.
 
