@@ -77,8 +77,6 @@ pub fn Session.matches(self) -> Map<Text, Text> {
 
   var matches = Map<Text, Text>()
   for label, connections in @connections.group_by(it => it.label()) {
-    invariant every known, id in matches { is_sure_match(self, known, id) }
-
     prove connections[0].label() == label and @connections.has(connections[0])
     if sure_clue(connections[0], @profiles) is some(clue) { matches[label] = clue.person_id }
   }

@@ -203,7 +203,37 @@ fn appearance_of(
   stretches = combine(stays, dropout_limit, case.calls)
   tally = tally_of(stretches)
   was_seen = stays.any(stay => case.calls.any(call => call.has(stay.span.start)))
-  Appearance { person, status: status_for(tally, was_seen, is_settled), tally, stretches }
+  appearance = Appearance {
+    person,
+    status: status_for(tally, was_seen, is_settled),
+    tally,
+    stretches,
+  }
+
+  proof counts_by_device(appearance, case, callers, dropout_limit)
+  proof figures_wrong_nobody(appearance, case, callers, dropout_limit)
+  appearance
+}
+
+// To count a person's seconds in all of their stays together is to count them device by device.
+proof fn counts_by_device(appearance: Appearance, case: Case, callers: [Caller], limit: Int) {
+  spec stays = stays_of(callers, appearance.person.id)
+
+  require appearance.tally.attending
+    == seconds_by_rule(stays, limit, case.calls, :attending, day_length)
+  require appearance.tally.waiting
+    == seconds_by_rule(stays, limit, case.calls, :waiting, day_length)
+
+  claim is_counted_fairly(appearance, case, callers)
+}
+
+// A count is zero just if no second is counted, so true figures rule out the harms.
+proof fn figures_wrong_nobody(appearance: Appearance, case: Case, callers: [Caller], limit: Int) {
+  require is_counted_fairly(appearance, case, callers)
+    and fits_its_figures(appearance, case, callers)
+  require hides_nothing(appearance, stays_of(callers, appearance.person.id), limit, case)
+  claim is_highlighted_fairly(appearance, case, callers)
+  claim wrongs_nobody(appearance, case, callers)
 }
 
 fn tally_of(stretches: [Stretch]) -> Tally {
