@@ -144,3 +144,13 @@ test "the log has to cover every call of a case, and each case is judged alone" 
   expect sheets_for("9:00 Al joined\n9:40 Al left", docket_text, "Al").map(it => it.doubt)
     == [some(Doubt.outside_log), none]
 }
+
+// Either of the two could be the one who was there from 9:00.
+test "nobody is absent on a guess at which of two devices took their name" {
+  twins = "9:00 iPad joined\n9:25 iPad joined [another device]"
+  log_text = "{twins}\n9:30 iPad renamed to Bo\n9:31 iPad renamed to Al\n10:00 Meeting ended"
+  expect sheets_for(log_text, "9:05-9:20 A\n9:40-9:50 B", "Al\nBo").map(outline) == [
+    ["Al: unresolved 0/0/0", "Bo: unresolved 0/0/0"],
+    ["Al: present 600/0/0", "Bo: present 600/0/0"],
+  ]
+}
