@@ -127,12 +127,32 @@ fn expect_true_to(sheet: Sheet, acted: Acted, setting: Setting) {
   }
 }
 
-// If the log can't say whose past a renamed device has, the clerk has to be told of the guess.
+// Until `known_from` the log can't say who was who. Nobody is given a second that wasn't theirs, or
+// is called absent unless they were, and from then on each room is exact.
+fn expect_no_guess(sheet: Sheet, acted: Acted, setting: Setting, known_from: Int) {
+  for appearance in sheet.appearances {
+    spells = spells_of(acted, appearance.person.name)
+    course = setting.seconds().map(second => whereabouts(spells, second, setting.limit))
+    shown = appearance.stretches.flat_map(it => List.filled(it.span.length(), it.presence))
+    for i, second in setting.seconds() {
+      if shown[i] == :attending { expect course[i] == :attending }
+      if second >= known_from and course[i] is :attending | :waiting {
+        expect shown[i] == course[i]
+      }
+    }
+
+    if appearance.status == :absent { expect status_of(course, spells, acted, setting) == :absent }
+  }
+}
+
+// If the log can't say whose past a renamed device has, the clerk has to be told.
 fn expect_true_or_pointed_out(acted: Acted, setting: Setting) {
   log_text = answered_log(acted)
-  guess = acted.renamings.first_where(it => it.has_met_twin)
-    else return expect_true_to(sheet_for(log_text, setting), acted, setting)
-  expect read_log(log_text).findings.any(it => it.line == guess.line)
+  sheet = sheet_for(log_text, setting)
+  unclear = acted.renamings.filter(it => it.has_met_twin)
+  last = unclear.last() else return expect_true_to(sheet, acted, setting)
+  expect read_log(log_text).findings.any(it => it.line == unclear[0].line)
+  expect_no_guess(sheet, acted, setting, last.time)
 }
 
 test "the sheet from any form of log agrees with what really happened" (

@@ -26,7 +26,7 @@ pub data Spell { room: Room, from: Int, to: Int }
 // the two it's about.
 pub data Visit { gadget: Gadget, name: Text, spells: List<Spell>, has_met_twin: Bool = false }
 
-pub data Renaming { line: Int, room: Room, has_met_twin: Bool }
+pub data Renaming { line: Int, time: Int, room: Room, has_met_twin: Bool }
 
 pub data Acted {
   lines: List<Text> = [],
@@ -136,6 +136,7 @@ fn Stage.rename(edit self, gadget: Gadget) {
   @acted.lines.push([clock(@now), gadget.first_name, "renamed to {visit.name}"].join(between))
   @acted.renamings.push(Renaming {
     line: @acted.lines.size,
+    time: @now,
     room: visit.room(),
     has_met_twin: visit.has_met_twin,
   })
