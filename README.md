@@ -81,7 +81,7 @@ The main test acts out random sessions with renames, shared screen names and rec
 each log as sentences or as either kind of table, answers the questions truthfully, and compares
 every second and every status on the sheet with what really happened. It's exact only where the log
 can be. Lines about two devices with one name are over ten seconds apart, and if one is renamed after
-they've shared a room, it only checks that the line is pointed out. Another test lets such lines run
+they've shared a room, it checks of the time before that nobody gains attendance or an absence. Another test lets such lines run
 together, and checks that the name never attends when none of its devices did. A third compares the
 arrivals' rooms and questions with a slow model. The page tests read back figures that were worked
 out by hand, and compare the cautions in print, as text and in the CSV.
@@ -158,8 +158,9 @@ These readings were chosen here, and are for the owner to confirm.
   room is taken from the hearing. "Admitted" and "joined" within ten seconds are one move.
 - If one of two devices with the same name is renamed while there's one in each room, you're asked
   which room it's in, and it counts as waiting until you answer. Once the two have shared a room,
-  the log can't say whose earlier times are whose. A rename then gets a note, which doesn't hold back
-  an absence, and an admission no longer settles a doubtful arrival.
+  the log can't say whose earlier times are whose. So a rename sets those times apart, as "iPad
+  (before a rename)", which is never linked for you. And an admission no longer settles a doubtful
+  arrival.
 - A log may show an admission as leaving the waiting room and then entering the hearing. Up to two
   seconds between those count as waiting, and not as a dropout.
 - Someone with no leave is counted until their meeting ends, or else until the log or the last case

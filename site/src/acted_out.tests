@@ -54,6 +54,8 @@ fn sheet_for(log_text: Str, setting: Setting) -> Sheet {
   session = Session(read_log(log_text), docket, roster)
   var decisions = Map<Text, Decision>()
   for connection in session.connections {
+    // A clerk who can't say whose a connection was doesn't rule it out.
+    if connection.is_mixed_up { continue }
     if setting.rules_out_strangers { decisions[connection.id] = Decision { identity: :bystander } }
   }
 

@@ -56,6 +56,8 @@ data Open {
   doubts: List<Size> = [],
   // Whether it has shared a room with another of its name, after which lines can't tell them apart.
   has_met_twin: Bool = false,
+  // The last time when it or a twin was renamed, and the names that it had then.
+  mixed_up: (Second, List<Text>)? = none,
 }
 
 data Replay {
@@ -63,7 +65,8 @@ data Replay {
   // the log, so one playing finds them, and the next is told.
   admitted_newcomers: Set<Text>,
   open: List<Open> = [],
-  closed: List<Connection> = [],
+  // Those that have left, each with the time when it did.
+  closed: List<(Open, Second)> = [],
   findings: List<Finding> = [],
   // The doubtful arrivals, by their lines.
   questions: Map<Size, Finding> = Map(),
@@ -94,9 +97,9 @@ pub fn replay(events: [Event], end: Second) -> Replayed {
     )
   }
 
-  left_open = state.open.map(open => Connection { ..open.closed_at(end), is_left_open: true })
   Replayed {
-    connections: state.closed + left_open,
+    connections: state.closed.flat_map(((gone, left)) => gone.parts(left, is_left_open: false))
+      + state.open.flat_map(open => open.parts(end, is_left_open: true)),
     findings: state.findings + state.questions.values(),
   }
 }
@@ -233,8 +236,8 @@ fn Replay.leave_waiting_room(edit self, event: Event) {
   }
 }
 
-// A new name takes the connection's past with it, so the clerk hears of any guess. People rename
-// themselves as they arrive, so of two with one name in one room, this takes the later.
+// A new name takes the connection's past with it, unless that might be a twin's. Of two with one
+// name in one room, this takes the later.
 fn Replay.rename(edit self, event: Event, name: Text) {
   is_in_both = Room.all.all(room => @find_in(room, event) is not none)
   room = event.answered_room else :waiting_room
@@ -248,9 +251,11 @@ fn Replay.rename(edit self, event: Event, name: Text) {
   if @open[at].has_met_twin {
     @findings.push(
       event.line.note(
-        "Two devices were called “{event.name}” at once, so the times before this may be the other's."
+        "Two devices were called “{event.name}” at once, so say under Identify whose the times before this are."
       )
     )
+    for edit open in @open { open.mix_up(event) }
+    for edit it in @closed { it.0.mix_up(event) }
   }
 
   @open[at].names.push(name)
@@ -312,7 +317,7 @@ fn Replay.disconnect(edit self, at: Int, time: Second) {
   open = @open.remove(at)
   @last_left[open.name()] = time
   @last_room[open.name()] = open.room
-  @closed.push(open.closed_at(time))
+  @closed.push((open, time))
 }
 
 fn Replay.report_stray(edit self, event: Event, place: Str) {
@@ -372,6 +377,21 @@ fn Open.move_to(edit self, room: Room, event: Event) {
   if event.action != :is_waiting { @is_newcomer = false }
 }
 
-fn Open.closed_at(self, end: Second) -> Connection {
-  Connection { names: @names, stays: @stays + [@current_stay(end)] }
+fn Open.mix_up(edit self, renaming: Event) {
+  if @has_met_twin and @is_named(renaming.name) { @mixed_up = (renaming.time, @names) }
+}
+
+// Any time that may be a twin's is a connection of its own, for the clerk to decide on.
+fn Open.parts(self, end: Second, is_left_open: Bool) -> List<Connection> {
+  stays = @stays + [@current_stay(end)]
+  (cut, names) = @mixed_up else return [Connection { names: @names, stays, is_left_open }]
+  before = Connection { names, stays: within(stays, 0, cut), is_mixed_up: true }
+  if end <= cut and not is_left_open { return [before] }
+  [before, Connection { names: @names, stays: within(stays, cut, end), is_left_open }]
+}
+
+fn within(stays: [Stay], from: Second, to: Second) -> List<Stay> {
+  stays.filter(it => it.span.start <= to and from <= it.span.end).map(stay => {
+    Stay { ..stay, span: Span { start: max(from, stay.span.start), end: min(to, stay.span.end) } }
+  })
 }

@@ -53,7 +53,12 @@ test "a new name that could be from either room counts as waiting, and is asked 
 test "someone who is waiting doesn't get their twin's attendance by taking a new name" {
   script =
     "0 iPad joined; 20 iPad joined; 30 iPad moved to lobby; 40 iPad renamed to Bo; 50 Bo left"
-  expect outline("{script}; 60 iPad left")[0] == "iPad → Bo: hear 0-30, wait 30-50"
+  expect outline("{script}; 60 iPad left") == [
+    "iPad (before a rename): hear 0-30, wait 30-40",
+    "iPad → Bo: wait 40-50",
+    "iPad (before a rename): hear 20-40",
+    "iPad: hear 40-60",
+  ]
 }
 
 test "a new name is only pointed out if its device has been in a room with its twin" {
@@ -156,8 +161,14 @@ test "only a join or an admission starts time in the hearing" (steps: List<(u8, 
     events.push(Event { line: Line { number: 1, text: "" }, time, name: name.name, action })
   }
 
-  stays = replay(events, time).connections.flat_map(connection => connection.stays)
-  for stay in stays.filter(stay => stay.room == :hearing) {
+  connections = replay(events, time).connections
+  set_apart = connections.filter(it => it.is_mixed_up).flat_map(it => it.stays)
+  for stay in connections.flat_map(it => it.stays).filter(stay => stay.room == :hearing) {
+    // A stay that a twin's rename cut in two began with its first half.
+    if set_apart.any(it => it.room == :hearing and it.span.start < it.span.end == stay.span.start) {
+      continue
+    }
+
     expect events.any(it => it.time == stay.span.start and it.action is :joins(_) | :is_admitted)
   }
 }

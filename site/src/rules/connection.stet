@@ -11,10 +11,12 @@ pub data Connection {
   stays: List<Stay>,
   // Whether the log stops before it says that this connection left.
   is_left_open: Bool = false,
+  // Whether this might be either of two devices that had one name, until one of them took another.
+  is_mixed_up: Bool = false,
 }
 
 pub fn Connection.label(self) -> Text {
-  names = @names.join(" → ")
+  names = @names.join(" → ") + if @is_mixed_up { " (before a rename)" } else { "" }
   if @email.is_empty() { names } else { "{names} <{@email}>" }
 }
 

@@ -81,6 +81,7 @@ pub fn clues_for(connection: Connection, people: [Profile]) -> List<Clue> {
 // that the device has since given up doesn't settle it.
 pub fn sure_clue(connection: Connection, people: [Profile]) -> Clue? {
   claim if result is some(clue) { clue.reason is :phone | :alias | :full_name }
+  claim if connection.is_mixed_up { result is none }
 
   // Nobody else has a clue as good as both of their names.
   claim if result is some(clue) {
@@ -90,6 +91,7 @@ pub fn sure_clue(connection: Connection, people: [Profile]) -> Clue? {
     }
   }
 
+  if connection.is_mixed_up { return none }
   close = clues_for(connection, people).filter(it => it.reason.is_sure or it.reason == :both_names)
   [clue] = close else return none
   latest = Connection { ..connection, names: connection.names.last_items(1) }

@@ -74,7 +74,11 @@ view DeviceRow(device: Device) {
         {device.label}
       </h4>
       <Sighting callers={device.callers}/>
-      if device.has_overlaps() {
+      if device.callers[0].connection.is_mixed_up {
+        <small class="twins">
+          "Two devices had this name until one was renamed, and the log doesn't say which."
+        </small>
+      } else if device.has_overlaps() {
         <small class="twins">
           "Two devices had this name at once, and the log may not say which left first."
         </small>

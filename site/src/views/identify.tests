@@ -124,3 +124,18 @@ test "a device's bar shows its waiting, its attendance and its dropout" {
     "In the hearing 9:28:29–9:31:20 (2m 51s)",
   ]
 }
+
+test "the clerk says whose the times are from before one of two devices was renamed" {
+  twins = "9:00 Al joined\n9:25 Al joined [another device]"
+  tab = open_with("{twins}\n9:30 Al renamed to Bo\n10:00 Meeting ended", "9:05-9:20 A", "Al\nBo")
+  go(tab, "Sheets")
+  expect verdicts(tab, 0) == ["Unresolved", "Unresolved"]
+  go(tab, "Identify")
+  expect tab.texts(css(".unknown h4")) == ["Al (before a rename)", "Al → Bo"]
+  expect tab.texts(css(".twins"))
+    == ["Two devices had this name until one was renamed, and the log doesn't say which."]
+  tab.click("Decide its 2 connections separately")
+  choose(tab, "Al (before a rename), connection 1", "bo", "Bo")
+  go(tab, "Sheets")
+  expect verdicts(tab, 0) == ["Absent", "Present"]
+}
