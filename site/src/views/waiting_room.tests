@@ -216,3 +216,20 @@ test "the clerk is asked which of two devices with one name took a new one" {
   expect questions(tab).is_empty()
   expect line_for(tab, "Maria Ortiz") == "Present, 15m 00s"
 }
+
+test "the clerk is asked which of two devices with one name left" {
+  tab = open_morning([
+    "9:00:00 Maria Ortiz joined the meeting",
+    "9:01:00 Maria Ortiz joined the waiting room",
+    "9:02:00 Maria Ortiz left",
+    "9:25:00 Maria Ortiz left",
+  ])
+
+  expect open_lines(tab) == [
+    "Line 4: Which room did “Maria Ortiz” leave? This doesn't say, and there's a device with that name in each. It counts as the hearing until you answer.",
+  ]
+  expect_maria_stuck(tab)
+  answer(tab, "Waiting room")
+  expect questions(tab).is_empty()
+  expect line_for(tab, "Maria Ortiz") == "Present, 15m 00s"
+}
