@@ -43,7 +43,7 @@ fn answered_log(acted: Acted) -> Text {
   loop {
     question = read_log(text).findings.first_where(it => it.severity is :ambiguous | :doubtful)
       else return text
-    room = acted.renamings.first_where(it => it.line == question.line)?.room else :hearing
+    room = acted.rooms.get(question.line) else :hearing
     tag = if question.severity == :doubtful { room_tag(room) } else { Answer.another_device.tag }
     text = add_to_line(text, question.line, tag)
   }

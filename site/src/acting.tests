@@ -26,13 +26,15 @@ pub data Spell { room: Room, from: Int, to: Int }
 // the two it's about.
 pub data Visit { gadget: Gadget, name: Text, spells: List<Spell>, has_met_twin: Bool = false }
 
-pub data Renaming { line: Int, time: Int, room: Room, has_met_twin: Bool }
+pub data Renaming { line: Int, time: Int, has_met_twin: Bool }
 
 pub data Acted {
   lines: List<Text> = [],
   visits: List<Visit> = [],
   meetings: List<(Int, Int)> = [],
   renamings: List<Renaming> = [],
+  // The room that each rename or leave happened in, by its line.
+  rooms: Map<Int, Room> = Map(),
 }
 
 data Stage {
@@ -134,10 +136,10 @@ fn Stage.rename(edit self, gadget: Gadget) {
   if @form == :stay_rows { return }
   between = if @form == :sentences { " " } else { "," }
   @acted.lines.push([clock(@now), gadget.first_name, "renamed to {visit.name}"].join(between))
+  @acted.rooms[@acted.lines.size] = visit.room()
   @acted.renamings.push(Renaming {
     line: @acted.lines.size,
     time: @now,
-    room: visit.room(),
     has_met_twin: visit.has_met_twin,
   })
 }
@@ -147,7 +149,8 @@ fn Stage.step(edit self, gadget: Gadget, to: Room?, has_twin: Bool) {
   from = @present.get(gadget)?.room()
   var visit = @present.swap_remove(gadget)
     else Visit { gadget, name: gadget.first_name, spells: [] }
-  gives_up = from == :waiting_room and to is none and (has_twin or @form != :sentences)
+  names_the_room = @form != :sentences or (has_twin and @now % 2 == 0)
+  gives_up = from == :waiting_room and to is none and names_the_room
   words = if gives_up { "left the waiting room" } else { words_for(from, to) }
   match @form {
     :sentences => @acted.lines.push("{clock(@now)} {visit.name} {words}")
@@ -155,6 +158,7 @@ fn Stage.step(edit self, gadget: Gadget, to: Room?, has_twin: Bool) {
     :stay_rows => {}
   }
 
+  if @form != :stay_rows and to is none { @acted.rooms[@acted.lines.size] = visit.room() }
   if edit visit.spells.last() is some(spell) { spell.to = @now }
   if to is some(room) {
     visit.spells.push(Spell { room, from: @now, to: @now })
