@@ -154,8 +154,8 @@ These readings were chosen here, and are for the owner to confirm.
   from your list, and only if nobody else fits. Anything less is a suggestion. Your decision covers
   the connections that you saw, and not a later caller with the same screen name.
 - If a name arrives while it's already connected, and the log never shows both leaving, you're asked
-  whether it's another device. Until you answer it's the same one. A leave that could be from either
-  room is taken from the hearing. "Admitted" and "joined" within ten seconds are one move.
+  whether it's another device. Until you answer it's the same one. If a leave could be from either
+  room you're asked which, and until then it's from the hearing. "Admitted" and "joined" within ten seconds are one move.
 - If one of two devices with the same name is renamed while there's one in each room, you're asked
   which room it's in, and it counts as waiting until you answer. Once the two have shared a room,
   the log can't say whose earlier times are whose. So a rename sets those times apart, as "iPad

@@ -114,8 +114,8 @@ fn Reader.read_line(edit self, line: Line) {
         reason: "This doesn't say that someone joined, was admitted, was moved or left.",
       }
 
-      // A row that names its room has already said which of two devices is renamed.
-      needs_no_answer = happening.action is :is_renamed(_) and room is not none
+      // A row that names its room has already said which of two devices is renamed, or leaves.
+      needs_no_answer = happening.action is :is_renamed(_) | :leaves and room is not none
       @events.push(Event {
         line,
         time: stamp.time,

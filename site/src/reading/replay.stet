@@ -223,8 +223,15 @@ fn Replay.keep_waiting(edit self, event: Event) {
 }
 
 fn Replay.leave(edit self, event: Event) {
-  if @find_in(:hearing, event) is some(at) { return @see_off(at, event) }
-  if @find_in(:waiting_room, event) is some(at) { return @see_off(at, event) }
+  if @is_in_both_rooms(event) and event.answered_room is none {
+    @questions[event.line.number] = event.line.doubtful(
+      "Which room did “{event.name}” leave? This doesn't say, and there's a device with that name in each. It counts as the hearing until you answer."
+    )
+  }
+
+  room = event.answered_room else :hearing
+  if @find_in(room, event) is some(at) { return @see_off(at, event) }
+  if @find_named(event) is some(at) { return @see_off(at, event) }
   if not @has_just_left(event) { @report_stray(event, "connected") }
 }
 
@@ -239,7 +246,7 @@ fn Replay.leave_waiting_room(edit self, event: Event) {
 // A new name takes the connection's past with it, unless that might be a twin's. Of two with one
 // name in one room, this takes the later.
 fn Replay.rename(edit self, event: Event, name: Text) {
-  is_in_both = Room.all.all(room => @find_in(room, event) is not none)
+  is_in_both = @is_in_both_rooms(event)
   room = event.answered_room else :waiting_room
   at = @open.find_last_where(
     open => open.is_named(event.name) and (not is_in_both or open.room == room)
@@ -330,6 +337,10 @@ fn Replay.find_named(self, event: Event) -> Int? {
 
 fn Replay.find_in(self, room: Room, event: Event) -> Int? {
   @open.find_where(open => open.room == room and open.is_named(event.name))
+}
+
+fn Replay.is_in_both_rooms(self, event: Event) -> Bool {
+  Room.all.all(room => @find_in(room, event) is not none)
 }
 
 fn Replay.find_echoed(self, event: Event) -> Int? {

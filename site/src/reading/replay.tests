@@ -38,7 +38,7 @@ test "when one of two devices with the same name leaves, the other stays" {
   expect findings(script).is_empty()
 }
 
-test "a leave that could be from either room is taken from the hearing" {
+test "a leave that could be from either room is taken from the hearing until the clerk answers" {
   expect outline("0 Bo joined; 50 Bo joined the lobby; 60 Bo left; 70 Bo left")
     == ["Bo: hear 0-60", "Bo: wait 50-70"]
 }
@@ -62,9 +62,9 @@ test "someone who is waiting doesn't get their twin's attendance by taking a new
 }
 
 test "a new name is only pointed out if its device has been in a room with its twin" {
-  (second, notes) = each(("joined", 1), ("joined the lobby", 0))
+  (second, finding) = each(("joined", "4 note"), ("joined the lobby", "3 doubtful"))
   script = "0 iPad joined; 20 iPad {second}; 30 iPad left; 40 iPad renamed to Bo; 50 Bo left"
-  expect findings(script) == List.filled(notes, "4 note")
+  expect findings(script) == [finding]
 }
 
 test "a second arrival with no second leave is the same device, until the clerk answers" {
