@@ -233,3 +233,19 @@ test "the clerk is asked which of two devices with one name left" {
   expect questions(tab).is_empty()
   expect line_for(tab, "Maria Ortiz") == "Present, 15m 00s"
 }
+
+test "a row's “In Waiting Room” counts, though another column names its room" {
+  rows = ["Name,Joined,Left,Room,In Waiting Room", "Maria Ortiz,9:00,9:30,Courtroom,Yes"]
+  expect_maria_stuck(open_with(rows.join("\n"), call, people))
+}
+
+test "the clerk is asked about a row that speaks of waiting in other words" {
+  rows = ["Name,Joined,Left,Status", "Alma Reyes,8:00,8:01,Lobby", "Maria Ortiz,9:00,9:30,Waiting"]
+  tab = open_with(rows.join("\n"), call, people)
+  expect open_lines(tab) == [
+    "Line 3: Which room is “Maria Ortiz” in? This doesn't say, and a cell has “Waiting”. It counts as waiting until you answer.",
+  ]
+  expect_maria_stuck(tab)
+  answer(tab, "Hearing")
+  expect line_for(tab, "Maria Ortiz") == "Present, 15m 00s"
+}
