@@ -74,15 +74,12 @@ table Marking | cell: Str {
   lobby       | "LOBBY"
 }
 
+// A table with one column that marks Bo's rows, at some position among others.
+data Layout { lists_stays: Bool, others: List<Extra>, marked: Extra, position: u8 }
+
 // Whoever is in the hearing is called Lobby, since a name says nothing about a room.
-test "a row's own cell decides its room, wherever that is and whatever it's headed" (
-  lists_stays: Bool,
-  others: List<Extra>,
-  marked: Extra,
-  marking: Marking,
-  position: u8,
-) {
-  var rows: List<List<Text>> = if lists_stays {
+fn Layout.text(self, marking: Str) -> Text {
+  var rows: List<List<Text>> = if @lists_stays {
     [["Name", "Joined", "Left"], ["Lobby", "9:00", "9:30"], ["Bo", "9:01", "9:20"]]
   } else {
     [
@@ -96,17 +93,31 @@ test "a row's own cell decides its room, wherever that is and whatever it's head
 
   for edit row in rows {
     (is_heading, is_bo) = (row.has("Name"), row.has("Bo"))
-    for extra in others.first_items(3) {
+    for extra in @others.first_items(3) {
       row.push(if is_heading { extra.title } else { extra.otherwise })
     }
 
-    cell = if is_heading { marked.title } else if is_bo { marking.cell } else { marked.otherwise }
-    row.insert(Int(position) % (row.size + 1), cell)
+    cell = if is_heading { @marked.title } else if is_bo { marking } else { @marked.otherwise }
+    row.insert(Int(@position) % (row.size + 1), cell)
   }
 
-  text = rows.map(row => row.join(",")).join("\n")
+  rows.map(row => row.join(",")).join("\n")
+}
+
+test "a row's own cell decides its room, wherever that is and whatever it's headed" (
+  layout: Layout,
+  marking: Marking,
+) {
+  text = layout.text(if layout.marked == :flag { each(marking.cell, "Yes") } else { marking.cell })
   expect outline(text) == ["Lobby: hear 9:00:00–9:30:00", "Bo: wait 9:01:00–9:20:00"]
   expect findings(text).is_empty()
+}
+
+test "a row that speaks of waiting in any other way is never attendance" (layout: Layout) {
+  text = layout.text(each("Waiting", "Waiting for host", "Left from the lobby", "WAITING_ROOM"))
+  expect outline(text).filter(it => it.contains("hear")) == ["Lobby: hear 9:00:00–9:30:00"]
+  expect outline(text).has("Bo: wait 9:01:00–9:20:00")
+    or read_log(text).findings.any(it => it.severity == :unread)
 }
 
 test "a row in the waiting room is read whatever its words add" {
