@@ -106,7 +106,9 @@ These readings were chosen here, and are for the owner to confirm.
 ## Telling waiting from attending
 
 - A table's row is in the waiting room if any cell but its name says just "Waiting room", "In waiting
-  room" or "Lobby", in any capitals, whatever the heading or the other cells say.
+  room" or "Lobby", in any capitals, whatever the heading or the other cells say. So is one with a
+  "Yes" under any heading about the waiting room. If a cell speaks of waiting or a lobby in other
+  words, you're asked, and the row counts as waiting until you answer.
 - If a table shows the waiting room nowhere, in its heading or its rows, every sheet says that the
   log can't tell waiting from attending. That doesn't hold back an absence.
 - "Is waiting to be admitted", "is waiting to join", "is waiting in the lobby" and "is in the waiting

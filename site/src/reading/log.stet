@@ -101,14 +101,18 @@ fn Reader.read_line(edit self, line: Line) {
   }
 
   (untagged, answer, answered_room) = read_tags(line.text)
-  Row { stamp, entry, room, shows_waiting } = @read_row(Line { ..line, text: untagged })
+  Row { stamp, entry, room, shows_waiting, unclear_cell } =
+    @read_row(Line { ..line, text: untagged }, answered_room)
   if @date.is_empty() { @date = stamp.date }
   if not stamp.date.is_empty() and stamp.date != @date {
     fail Unreadable { reason: "This is from another day than the lines above it." }
   }
 
-  match entry {
-    :stay(connection) => @rows.push(StayRow { line, connection, room, answered_room })
+  name = match entry {
+    :stay(connection) => {
+      @rows.push(StayRow { line, connection, room, answered_room })
+      connection.names[0]
+    }
     :event(sentence) => {
       happening = read_happening(sentence, room: room) else fail Unreadable {
         reason: "This doesn't say that someone joined, was admitted, was moved or left.",
@@ -124,7 +128,13 @@ fn Reader.read_line(edit self, line: Line) {
         answer,
         answered_room: if needs_no_answer { room } else { answered_room },
       })
+
+      happening.name
     }
+  }
+
+  if unclear_cell is some(cell) {
+    @findings.push(room_question(line, name, "a cell has “{cell}”"))
   }
 
   if shows_waiting { @blind_tables.retain(it => it.0 != @heading) }
@@ -151,8 +161,11 @@ fn read_tags(text: Str) -> (Str, Answer?, Room?) {
 }
 
 // A sentence such as "10:45 Meeting ended" may follow a table.
-fn Reader.read_row(self, line: Line) -> Row {
-  if @heading is some(heading) and heading.could_have(line) { return heading.read_row(line) }
+fn Reader.read_row(self, line: Line, answered_room: Room?) -> Row {
+  if @heading is some(heading) and heading.could_have(line) {
+    return heading.read_row(line, answered_room)
+  }
+
   (stamp, sentence) = read_stamp(line.text)
     else fail Unreadable { reason: "This doesn't begin with a time." }
   Row { stamp, entry: :event(sentence) }

@@ -8,10 +8,10 @@ import ../rules/presence { Room, Stay }
 import ./lines { Line, Unreadable, cells_of, separator_of }
 import ./stamp { Stamp, read_stamp }
 
-type Column = name | email | joined | left | time | action | room
+type Column = name | email | joined | left | time | action | room | waiting
 
 fn column_headed(title: Str) -> Column? {
-  if mentions_waiting(title) { return :room }
+  if mentions_waiting(title) { return :waiting }
   if title.contains("email") { return :email }
   match title {
     "name" | "full name" | "display name" | "screen name" | "user name" | "name original name" =>
@@ -40,14 +40,21 @@ pub type Heading {
 pub type Entry = stay(Connection) | event(sentence: Text)
 
 // `stamp` is when it begins, and `room` the one that it names. A stay in none is given the hearing.
-pub data Row { stamp: Stamp, entry: Entry, room: Room? = none, shows_waiting: Bool = false }
+pub data Row {
+  stamp: Stamp,
+  entry: Entry,
+  room: Room? = none,
+  shows_waiting: Bool = false,
+  // A cell that speaks of waiting in words that aren't known here, if the clerk has yet to answer.
+  unclear_cell: Text? = none,
+}
 
 pub fn read_heading(line: Line) -> Heading? {
   if line.text.bytes.any(byte => byte.is_digit()) { return none }
   separator = separator_of(line.text)
   cells = cells_of(line.text, separator) catch _ { return none }
   columns = cells.map(cell => column_headed(id_of(cell)))
-  heading = Heading { separator, columns, shows_waiting: cells.any(cell => mentions_waiting(cell)) }
+  heading = Heading { separator, columns, shows_waiting: columns.has(:waiting) }
   lists_events = heading.has(:time) and heading.has(:action)
   if heading.has(:name) and (heading.lists_stays() or lists_events) { heading } else { none }
 }
@@ -58,7 +65,7 @@ pub fn Heading.lists_stays(self) -> Bool { @has(:joined) and @has(:left) }
 
 pub fn Heading.could_have(self, line: Line) -> Bool { line.text.has(@separator) }
 
-pub fn Heading.read_row(self, line: Line) -> Row {
+pub fn Heading.read_row(self, line: Line, answered_room: Room?) -> Row {
   cells = cells_of(line.text, @separator)
   if cells.size > @columns.size and cells[@columns.size..].any(cell => not cell.is_empty()) {
     fail Unreadable { reason: "This row has more cells than the heading." }
@@ -66,7 +73,10 @@ pub fn Heading.read_row(self, line: Line) -> Row {
 
   name = @cell(cells, :name)
   if name.is_empty() { fail Unreadable { reason: "This row has no name." } }
-  room = @room_of(cells)
+  var room = @room_of(cells)
+  unclear = if room == :waiting_room { none } else { @cell_about_waiting(cells) }
+  if unclear is not none { room = answered_room else :waiting_room }
+  unclear_cell = if answered_room is none { unclear } else { none }
   if not @lists_stays() {
     action = @cell(cells, :action)
     words = if room_named(action) == :waiting_room { "is in the waiting room" } else { action }
@@ -75,6 +85,7 @@ pub fn Heading.read_row(self, line: Line) -> Row {
       entry: :event("{name} {words}"),
       room,
       shows_waiting: room == :waiting_room or mentions_waiting(action),
+      unclear_cell,
     }
   }
 
@@ -88,7 +99,7 @@ pub fn Heading.read_row(self, line: Line) -> Row {
   span = Span { start: joined.time, end: left.time }
   stays: List<Stay> = [Stay { span, room: room else :hearing }]
   connection = Connection { names: [name], email: @cell(cells, :email), stays, is_left_open }
-  Row { stamp: joined, entry: :stay(connection), room, shows_waiting: room == :waiting_room }
+  Row { stamp: joined, entry: :stay(connection), room, shows_waiting: room == :waiting_room, unclear_cell }
 }
 
 // Any cell but the name can name the row's room, and the waiting room outranks the hearing.
@@ -96,11 +107,25 @@ fn Heading.room_of(self, cells: [Text]) -> Room? {
   var room: Room? = none
   for at, cell in cells {
     if at == @columns.find(:name) { continue }
-    room = room_named(cell) else continue
+    is_about_room = @columns.get(at) is some(some(:room | :waiting))
+    room = (if is_about_room { room_in(cell) } else { room_named(cell) }) else continue
     if room == :waiting_room { return room }
   }
 
-  if @has(:room) { room_in(@cell(cells, :room)) } else { room }
+  column = [Column.waiting, :room].first_where(it => @has(it)) else return room
+  room_in(@cell(cells, column))
+    else fail Unreadable { reason: "This row doesn't say whether it was in the waiting room." }
+}
+
+// An event whose own words speak of waiting is read by those.
+fn Heading.cell_about_waiting(self, cells: [Text]) -> Text? {
+  if not @lists_stays() and mentions_waiting(@cell(cells, :action)) { return none }
+  for at, cell in cells {
+    is_about_who = at == @columns.find(:name) or at == @columns.find(:email)
+    if mentions_waiting(cell) and not is_about_who { return cell }
+  }
+
+  none
 }
 
 fn Heading.cell(self, cells: [Text], column: Column) -> Text {
@@ -122,13 +147,12 @@ fn room_named(cell: Str) -> Room? {
   }
 }
 
-// Reads a cell of the column that's headed as the room's.
-fn room_in(cell: Str) -> Room {
+// Reads a cell of a column that's headed as the room's, or the waiting room's.
+fn room_in(cell: Str) -> Room? {
   words = id_of(cell)
   match words {
     "yes" | "y" | "true" | "waiting" => :waiting_room
     "no" | "n" | "false" => :hearing
     else => room_named(words)
-      else fail Unreadable { reason: "This row doesn't say whether it was in the waiting room." }
   }
 }
