@@ -172,3 +172,10 @@ test "only a join or an admission starts time in the hearing" (steps: List<(u8, 
     expect events.any(it => it.time == stay.span.start and it.action is :joins(_) | :is_admitted)
   }
 }
+
+test "the time between a plain join and leaving the waiting room is waiting" {
+  left = each(8, 300)
+  script = "0 Bo joined; {left} Bo left the waiting room"
+  expect outline(script) == ["Bo: wait 0-{left}"]
+  expect findings(script) == ["2 note"]
+}
