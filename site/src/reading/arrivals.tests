@@ -112,9 +112,15 @@ table Mishap  | words: Str {
 }
 
 test "someone who is never let in from the waiting room attends nothing" (
+  arrival: Arrival,
+  first_wait: Gap,
   steps: List<(Mishap, Gap)>,
 ) {
-  var text = "9:00 Bo joined the waiting room\n", now = 32_400
+  if arrival.room == :hearing { return }
+  var text = "9:00 Bo {arrival.words}\n", now = 32_400 + first_wait.seconds
+
+  // After a bare arrival, it's only the leave that shows where they were.
+  if arrival.room is none { text.add("{time_text(now)} Bo left the waiting room\n") }
   for (mishap, gap) in steps.first_items(60) {
     now += gap.seconds
     text.add("{time_text(now)} Bo {mishap.words}\n")
