@@ -132,6 +132,7 @@ These readings were chosen here, and are for the owner to confirm.
 - An admission doesn't "follow" an arrival if the device was moved to the waiting room in between,
   since it ends that later wait. So it neither settles a doubtful arrival, nor casts doubt on other
   names. An "is waiting" line in between isn't a move.
+- A bare arrival was waiting, too, if its next move is "left the waiting room".
 - A second plain "joined" doesn't admit someone who only counts as waiting because their first is
   doubtful. It's asked about too.
 - Someone who "left" or "disconnected" while waiting has left the waiting room, so a plain "joined"

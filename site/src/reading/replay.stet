@@ -182,22 +182,25 @@ fn Replay.admit(edit self, event: Event) {
   at = @find_in(:waiting_room, event)
     else @open.find_where(open => open.is_named(event.name) and open.only_joined())
     else return @connect(event, :hearing)
-  edit open = @open[at]
-  if open.is_newcomer { @admitted_newcomers.add(open.names[0]) }
+  if @open[at].is_newcomer { @admitted_newcomers.add(@open[at].names[0]) }
 
   // Nobody is admitted from the hearing, so in this log "joined" meant the waiting room.
-  if open.only_joined() or open.is_newcomer {
-    since = time_text(open.stays.first()?.span.start else open.since)
-    @findings.push(
-      event.line.note(
-        "“{event.name}” joined at {since} and is only admitted here, so that time counts as waiting."
-      )
-    )
-    for edit stay in open.stays { stay.room = :waiting_room }
-    open.room = :waiting_room
+  if @open[at].only_joined() or @open[at].is_newcomer {
+    @count_as_waiting(at, event, "is only admitted here")
   }
 
   @let_in(at, event)
+}
+
+// Puts all of a connection's time so far in the waiting room.
+fn Replay.count_as_waiting(edit self, at: Int, event: Event, reason: Str) {
+  edit open = @open[at]
+  since = time_text(open.stays.first()?.span.start else open.since)
+  @findings.push(
+    event.line.note("“{event.name}” joined at {since} and {reason}, so that time counts as waiting.")
+  )
+  for edit stay in open.stays { stay.room = :waiting_room }
+  open.room = :waiting_room
 }
 
 // An admission settles no doubt if it might be a twin's.
@@ -237,10 +240,14 @@ fn Replay.leave(edit self, event: Event) {
 
 fn Replay.leave_waiting_room(edit self, event: Event) {
   if @find_in(:waiting_room, event) is some(at) { return @see_off(at, event) }
-  was_just_let_in = @open.any(open => open.is_named(event.name) and open.has_just_moved(event))
-  if not was_just_let_in and not @has_just_left(event) {
-    @report_stray(event, "in the waiting room")
+  if @has_just_left(event) { return }
+  if @open.find_last_where(open => open.is_named(event.name) and open.is_bare()) is some(at) {
+    @count_as_waiting(at, event, "leaves the waiting room here")
+    return @see_off(at, event)
   }
+
+  was_just_let_in = @open.any(open => open.is_named(event.name) and open.has_just_moved(event))
+  if not was_just_let_in { @report_stray(event, "in the waiting room") }
 }
 
 // A new name takes the connection's past with it, unless that might be a twin's. Of two with one
@@ -372,6 +379,8 @@ fn Open.name(self) -> Str { @names[@names.size - 1] }
 fn Open.is_named(self, name: Str) -> Bool { @name() == name }
 
 fn Open.only_joined(self) -> Bool { @came_by is some(:joins(_)) and @stays.is_empty() }
+
+fn Open.is_bare(self) -> Bool { @only_joined() and @came_by != Action.joins(:names_hearing) }
 
 fn Open.has_just_moved(self, event: Event) -> Bool { event.time - @since <= echo_seconds }
 

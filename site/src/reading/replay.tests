@@ -148,7 +148,7 @@ test "the end of the meeting closes every connection" {
 }
 
 test "a line about a device that isn't there has to be looked at" {
-  expect findings("0 Al left; 1 Bo renamed to Cy; 2 Di joined; 99 Di left the lobby")
+  expect findings("0 Al left; 1 Bo renamed to Cy; 2 Di joined the meeting; 99 Di left the lobby")
     == ["1 unread", "2 unread", "4 unread"]
 }
 
