@@ -34,6 +34,9 @@ test "each way to say that someone is waiting" {
 
 expect action_of(each("was not admitted", "is not in the lobby", "is in the meeting")) is none
 
+expect read_happening("Bo Li {each("attempted to join", "is waiting for the host to join")}")
+  is none
+
 expect action_of(each("left the waiting room", "removed from lobby")) == :leaves_waiting_room
 expect action_of("was renamed to Robert Li") == :is_renamed("Robert Li")
 expect action_of("was muted") == :changes_nothing
