@@ -59,6 +59,23 @@ test "a line that doesn't say someone got in leaves them waiting, and makes no o
   }
 }
 
+// Whatever leads up to these, nothing has happened yet.
+table Prospect | words: Str {
+  to_join      | "to join"
+  to_leave     | "to leave"
+  may_join     | "may join"
+  will_join    | "will join"
+  be_admitted  | "be admitted"
+  being_moved  | "being moved"
+}
+
+test "a line about what might happen changes nothing" (letters: List<u8>, prospect: Prospect) {
+  lead = letters.first_items(12).map(it => "{Char('a' + it % 26)}").join("")
+  line = "9:05 Bo Li {lead} {prospect.words}{each("", " the meeting", " to the hearing")}"
+  expect outline("9:00 Bo Li joined the lobby\n{line}\n9:30 Meeting ended")
+    == ["Bo Li: wait 9:00:00–9:30:00"]
+}
+
 // A column that a table has beside those that it needs.
 table Extra | title: Str        | otherwise: Str {
   details   | "Details"         | ""
