@@ -113,7 +113,7 @@ These readings were chosen here, and are for the owner to confirm.
   log can't tell waiting from attending. That doesn't hold back an absence.
 - "Is waiting to be admitted", "is waiting to join", "is waiting in the lobby" and "is in the waiting
   room" put that name in the waiting room, or leave it there. A line that says something hasn't
-  happened, such as "was not admitted" or "asked to join", is pointed out as unread.
+  happened, such as "was not admitted", "wants to join" or "may be admitted", is pointed out as unread.
 - An arrival is **bare** if neither its words nor its row name a room. "The meeting", "the hearing"
   and the like name one. A bare arrival that an admission follows on that connection was waiting.
 - Otherwise it's **doubtful** if that screen name was last in the waiting room, or if it's the name's

@@ -109,9 +109,11 @@ fn read_movement(sentence: Str, room: Room?) -> Happening? {
   var rest = sentence
   said = take_place(edit rest)
   for verb in Verb.all {
+    with_verb = rest
     if not take_phrase(edit rest, phrases_for(verb)) { continue }
     name = name_in(rest)
-    return if name.is_empty() or denies_verb(rest) {
+    is_to_come = verb != :wait and looks_ahead(rest, with_verb[rest.size..])
+    return if name.is_empty() or denies_verb(rest) or is_to_come {
       none
     } else {
       Happening { name, action: try action_for(verb, place_in(room, verb, said)) }
@@ -132,6 +134,16 @@ fn denies_verb(before: Str) -> Bool {
   _ = take_phrase(edit rest, "yet been,yet,been,be")
   take_phrase(edit rest, "not,never,cannot")
     or ["n't", "n’t"].any(ending => rest.trim_end().lower_ascii().ends_with(ending))
+}
+
+// Whether the verb is only in prospect, as in "wants to join" or "may be admitted". Capitals tell
+// these words from names, such as Linh To and Will.
+fn looks_ahead(before: Str, verb: Str) -> Bool {
+  word = before.words().list().last() else return false
+  if word is "be" | "being" { return true }
+  var rest = verb
+  take_phrase(edit rest, "join,leave,admit")
+    and word is "to" | "will" | "may" | "can" | "might" | "could" | "would" | "should" | "must"
 }
 
 fn take_place(edit rest: Str) -> Place {

@@ -58,6 +58,7 @@ test "a screen name keeps its own punctuation and words" {
     "Will",
   )
   expect read_happening("- {name} joined") == Happening { name, action: :joins(:plain_join) }
+  expect read_happening("{name} Join") == Happening { name, action: :joins(:plain_join) }
   expect read_happening(",\"{name}\",left") == Happening { name, action: :leaves }
 }
 
