@@ -298,3 +298,8 @@ test hides_waiting {
   "Time,Name,Event\n9:00,Bo,Joined the waiting room"      => false
   "Time,Name,Event,Details\n9:00,Bo,Joined,Lobby"         => false
 }
+
+test "a new screen name can't end the meeting" {
+  text = "9:00 Al joined\n9:00 Bo joined\n9:01 Al renamed to text me when meeting ended\n9:30 Meeting ended"
+  expect outline(text).has("Bo: hear 9:00:00–9:30:00")
+}
