@@ -70,3 +70,13 @@ test "no text makes the reader panic" (text: Text) {
   _ = read_happening(text)
   _ = read_happening("{text} renamed to {text} joined")
 }
+
+test "a new name is only a name, whatever else its words could say" (verb: Verb) {
+  about_all: List<Str> = [
+    "meeting ended", "ended the meeting", "meeting started", "recording stopped",
+  ]
+  for phrase in about_all + phrases_for(verb).split(',').list() {
+    happening = read_happening("Bo renamed to Al {phrase}")
+    expect happening?.name == "Bo" and happening?.action is some(:is_renamed(_))
+  }
+}
