@@ -71,8 +71,10 @@ const punctuation = ascii_set(" \t,;:|-\".")
 // `room` is the one that the rest of a table's row names.
 pub fn read_happening(text: Str, room: Room? = none) -> Happening? {
   sentence = text.trim_chars(punctuation).trim_prefix("–").trim_prefix("—")
-  if about_the_meeting(sentence) is some(action) { return Happening { name: "", action } }
+
+  // This comes first, since a new name can end in any words.
   if read_renaming(sentence) is some(renaming) { return renaming }
+  if about_the_meeting(sentence) is some(action) { return Happening { name: "", action } }
   if read_movement(sentence, room) is some(movement) { return movement }
 
   // A reason may follow a leave, as in "left (network error)". After any other verb, what's in the
