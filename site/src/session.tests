@@ -154,3 +154,9 @@ test "nobody is absent on a guess at which of two devices took their name" {
     ["Al: present 600/0/0", "Bo: present 600/0/0"],
   ]
 }
+
+test "a call with no end isn't over just because the log stops with people connected" {
+  session = Session(read_log("9:00 Al joined\n9:06 Al was muted"), "9:05 A", "Al\nBo")
+  expect session.findings_in(:docket).map(it => it.message)
+    == ["This call needs an end time, since the log stops before it ends."]
+}
