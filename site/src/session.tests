@@ -1,5 +1,6 @@
 import ./example/example
 import ./reading/log { read_log }
+import ./rules/clock { time_text }
 import ./rules/linking { link }
 
 fn sheets_for(log_text: Str, docket_text: Str, roster_text: Str) -> List<Sheet> {
@@ -159,4 +160,33 @@ test "a call with no end isn't over just because the log stops with people conne
   session = Session(read_log("9:00 Al joined\n9:06 Al was muted"), "9:05 A", "Al\nBo")
   expect session.findings_in(:docket).map(it => it.message)
     == ["This call needs an end time, since the log stops before it ends."]
+}
+
+type Minute = Int where 0 <= it < 60
+
+fn past_nine(minute: Int) -> Text { time_text(32_400 + 60 * minute) }
+
+// Al is the judge, and is connected throughout.
+test "someone who came is never absent because the end of the log is missing" (
+  calls: List<(Minute, Minute?)>,
+  arrival: Minute,
+  cut: Minute,
+) {
+  var docket_text = ""
+  for i, (start, length) in calls.first_items(4) {
+    end = if length is some(minutes) { "-{past_nine(start + minutes + 1)}" } else { "" }
+    docket_text.add("{past_nine(start)}{end} C-{i}\n")
+  }
+
+  (start, bo_joins) =
+    ("9:00 Al joined\n{past_nine(cut)} Al was muted", "\n{past_nine(arrival)} Bo joined")
+  whole = sheets_for("{start}{bo_joins}\n11:00 Meeting ended", docket_text, "Al\nBo")
+  for sheet in sheets_for(
+    start + if arrival <= cut { bo_joins } else { "" },
+    docket_text,
+    "Al\nBo",
+  ) {
+    if sheet.appearances[1].status != :absent { continue }
+    expect whole.any(it => it.case.id == sheet.case.id and it.appearances[1].status == :absent)
+  }
 }
