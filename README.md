@@ -28,7 +28,7 @@ Press **Try an example morning**, or go through the four stages with your own.
 |-|-|
 | Log | `09:01:12 Maria's iPhone joined the waiting room`, and likewise `was admitted`, `joined`, `was moved to the waiting room`, `is waiting to be admitted`, `renamed to …`, `left`, `Meeting started` and `Meeting ended` |
 | Log, as a table | Rows under a heading such as `Name, Join Time, Leave Time, In Waiting Room` or `Time, Name, Event`, with commas or tabs |
-| Case calls | `9:05-9:21, 26-CV-0113, Hale v. Ortiz`. With no end time, a call runs until the next. A case can be called more than once |
+| Case calls | `9:05-9:21, 26-CV-0113, Hale v. Ortiz`. With no end time, a call runs until the next, and the last until a log with everyone gone ends. A case can be called more than once |
 | Participants | `Maria Ortiz, Defendant, 26-CV-0113; 26-CV-0127, (555) 010-4477`. The cases can be `all`, and any phone numbers, emails or screen names go last |
 
 The readers were tested on made-up logs, and not on any video service's real exports. A line that

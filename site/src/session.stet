@@ -37,7 +37,9 @@ pub fn Session.new(log: ConnectionLog, docket_text: Str, roster_text: Str) -> Se
   claim result.connections.size == log.connections.size
   claim every i, held in result.connections { is_held_over(log.connections[i], held) }
 
-  docket = read_docket(docket_text, log.times.span?.end)
+  // A log that stops with people still connected doesn't show when the last call ended.
+  is_cut_short = log.connections.any(it => it.is_left_open)
+  docket = read_docket(docket_text, if is_cut_short { none } else { log.times.span?.end })
   roster = read_roster(roster_text, docket.cases)
   last_call_end = hull(docket.cases.flat_map(case => case.calls))?.end else 0
   Session {

@@ -26,7 +26,9 @@ pub fn read_docket(text: Str, log_end: Second?) -> Docket {
     next_start = calls.first_where(other => other.start > call.start)?.start
     end = call.end else (next_start else (log_end else call.start))
     if end <= call.start {
-      findings.push(call.line.unread("This call needs an end time, since the log stops before it."))
+      findings.push(
+        call.line.unread("This call needs an end time, since the log stops before it ends.")
+      )
       continue
     }
 

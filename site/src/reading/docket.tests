@@ -45,7 +45,7 @@ test "each mistake is reported on its own line" {
     "4 unread: This call has to end after it starts.",
     "5 unread: Put the case number after the time.",
     "6 unread: “9:5” isn't a time or a case number.",
-    "7 unread: This call needs an end time, since the log stops before it.",
+    "7 unread: This call needs an end time, since the log stops before it ends.",
   ]
 }
 
