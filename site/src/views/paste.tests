@@ -76,3 +76,13 @@ test "the welcome's figure leaves out the wait and the dropout, and it goes once
   tab.type("Case calls", "9:00-9:30 A")
   expect not tab.is_visible("Try an example morning")
 }
+
+test "no button stretches a log over a case that was called after it stops" {
+  tab = open_tab("/")
+  tab.type("Case calls", "9:05-9:20 A\n11:00-11:30 B")
+  tab.type("Connection log", "9:00 Al joined\n9:10 Bo joined")
+  expect tab.count(css(".finding button")) == 0
+  expect tab.texts(css(".finding p")) == [
+    "The log stops while people are still connected. They're counted until the last case ends. Paste the rest of it, or end it with a line such as “11:30:00 Meeting ended” if nobody else came or left.",
+  ]
+}
