@@ -197,7 +197,9 @@ fn Replay.count_as_waiting(edit self, at: Int, event: Event, reason: Str) {
   edit open = @open[at]
   since = time_text(open.stays.first()?.span.start else open.since)
   @findings.push(
-    event.line.note("“{event.name}” joined at {since} and {reason}, so that time counts as waiting.")
+    event.line.note(
+      "“{event.name}” joined at {since} and {reason}, so that time counts as waiting."
+    )
   )
   for edit stay in open.stays { stay.room = :waiting_room }
   open.room = :waiting_room

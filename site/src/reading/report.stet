@@ -99,7 +99,13 @@ pub fn Heading.read_row(self, line: Line, answered_room: Room?) -> Row {
   span = Span { start: joined.time, end: left.time }
   stays: List<Stay> = [Stay { span, room: room else :hearing }]
   connection = Connection { names: [name], email: @cell(cells, :email), stays, is_left_open }
-  Row { stamp: joined, entry: :stay(connection), room, shows_waiting: room == :waiting_room, unclear_cell }
+  Row {
+    stamp: joined,
+    entry: :stay(connection),
+    room,
+    shows_waiting: room == :waiting_room,
+    unclear_cell,
+  }
 }
 
 // Any cell but the name can name the row's room, and the waiting room outranks the hearing.
