@@ -88,6 +88,13 @@ pub fn Session.matches(self) -> Map<Text, Text> {
 
 // If the log stops during a call with people still connected, this is when the last call ends.
 pub fn Session.assumed_end(self) -> Second? {
+  // One press ends the meeting then, and mustn't vouch for a call that the log has nothing of.
+  claim if result is not none {
+    @log_times.span is some(span) and every case in @cases {
+      every call in case.calls { call.start < span.end }
+    }
+  }
+
   log_end = try @log_times.span?.end
   end = try hull(@cases.flat_map(case => case.calls))?.end
   if end > log_end and @connections.any(it => it.is_left_open) { end } else { none }
