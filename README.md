@@ -66,6 +66,7 @@ These are proved of the steps before and after it.
   their names. Finding the clues in a name or a number is only tested.
 - Everyone who is flagged as kept waiting is named in one of the sheet's cautions, and whatever
   holds back an absence has a caution too. The rest of their wording is only tested.
+- If the log stops early, the button that ends its meeting is only offered once every call has begun.
 - **Start over** only erases your work after a yes.
 
 The proofs begin once the text has been read, and end before anything is drawn. They don't say that

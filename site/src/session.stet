@@ -88,7 +88,14 @@ pub fn Session.matches(self) -> Map<Text, Text> {
 
 // If the log stops during a call with people still connected, this is when the last call ends.
 pub fn Session.assumed_end(self) -> Second? {
-  // One press ends the meeting then, and mustn't vouch for a call that the log has nothing of.
+  log_end = try @log_times.span?.end
+  end = try hull(@cases.flat_map(case => case.calls))?.end
+  if end > log_end and @connections.any(it => it.is_left_open) { end } else { none }
+}
+
+// Returns the assumed end, if the clerk may confirm it with one press.
+pub fn Session.end_to_confirm(self) -> Second? {
+  // That press mustn't vouch for a call that the log has nothing of.
   claim if result is not none {
     @log_times.span is some(span) and every case in @cases {
       every call in case.calls { call.start < span.end }
@@ -96,8 +103,8 @@ pub fn Session.assumed_end(self) -> Second? {
   }
 
   log_end = try @log_times.span?.end
-  end = try hull(@cases.flat_map(case => case.calls))?.end
-  if end > log_end and @connections.any(it => it.is_left_open) { end } else { none }
+  has_every_start = @cases.all(case => case.calls.all(call => call.start < log_end))
+  if has_every_start { @assumed_end() } else { none }
 }
 
 // The log can be trusted about a case if no line is open, it covers each of the case's calls, and

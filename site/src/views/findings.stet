@@ -1,7 +1,7 @@
 // What the readers had to say about one text, with a button wherever one click can settle it.
 import icons { Icon }
 import ../reading/lines { Finding }
-import ../rules/clock { time_text }
+import ../rules/clock { Second, time_text }
 import ../session { Source }
 import ../state
 
@@ -17,19 +17,7 @@ pub view Findings(source: Source) {
     for i, finding in @findings key i {
       if i < most_shown or @shows_all { <FindingRow source={source} finding={finding}/> }
     }
-    if source == :log and state.session.assumed_end() is some(end) {
-      <li class="finding open">
-        <Icon name={icons.triangle_alert}/>
-        <p>
-          "The log stops while people are still connected. They're counted until the last case ends."
-        </p>
-        <div class="row">
-          <button class="small" on.click={state.end_meeting(end)}>
-            "They stayed until {time_text(end)}"
-          </button>
-        </div>
-      </li>
-    }
+    if source == :log and state.session.assumed_end() is some(end) { <EarlyStop end={end}/> }
     if @findings.size > most_shown {
       <li class="row">
         <button class="small ghost" on.click={@shows_all = not @shows_all}>
@@ -43,6 +31,27 @@ pub view Findings(source: Source) {
       </li>
     }
   </ul>
+}
+
+view EarlyStop(end: Second) {
+  live can_confirm = state.session.end_to_confirm() == end
+
+  <li class="finding open">
+    <Icon name={icons.triangle_alert}/>
+    <p>
+      "The log stops while people are still connected. They're counted until the last case ends."
+      if not @can_confirm {
+        " Paste the rest of it, or end it with a line such as “{time_text(end)} Meeting ended” if nobody else came or left."
+      }
+    </p>
+    if @can_confirm {
+      <div class="row">
+        <button class="small" on.click={state.end_meeting(end)}>
+          "Nobody else came or left before {time_text(end)}"
+        </button>
+      </div>
+    }
+  </li>
 }
 
 view FindingRow(source: Source, finding: Finding) {

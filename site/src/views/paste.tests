@@ -36,7 +36,7 @@ test "the clerk's answers are written into the log" {
   tab.type("Case calls", "9:00-9:30 A")
   tab.type("Connection log", "9:00 iPad joined\n9:10 iPad joined\n")
   tab.click("Another device")
-  tab.click("They stayed until 9:30:00")
+  tab.click("Nobody else came or left before 9:30:00")
   expect tab.value("Connection log")
     == "9:00 iPad joined\n9:10 iPad joined [another device]\n09:30:00 Meeting ended"
   expect tab.count(css(".finding")) == 0
