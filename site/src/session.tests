@@ -190,3 +190,10 @@ test "someone who came is never absent because the end of the log is missing" (
     expect whole.any(it => it.case.id == sheet.case.id and it.appearances[1].status == :absent)
   }
 }
+
+test "someone who came when their case was called again isn't absent from it" {
+  docket_text = "9:05-9:20, 2026 CV 113, Roe v. Li\n10:10-10:16, 2026 CV 113"
+  log_text = "9:00 Al joined\n10:00 Bo joined\n11:00 Meeting ended"
+  expect sheets_for(log_text, docket_text, "Al,,B\nBo,,2026 CV 113").map(outline)
+    == [["Bo: partly_present 360/0/0"]]
+}
