@@ -23,6 +23,18 @@ test "a call can be written in several ways" {
   expect findings(line).is_empty()
 }
 
+test "a number and a title read back, however they're put together" {
+  number =
+    each("A", "113", "26-CV-0113", "2026 CV 113", "2026 CV 113A", "CR 26-113", "Case No. 115")
+  title = each("", "Hale v. Ortiz", "Li vs 3M", "Li v. Studio 54, LLC", "In re Unit 4")
+  between = each(", ", "\t", " | ", " - ", " ")
+  line = ["9:05-9:20", number, title].filter(it => not it.is_empty()).join(between)
+  expect outline(line) == ["{number}|{title}|9:05:00–9:20:00"]
+}
+
+expect outline("9:05-9:20 26-CV-0113 12 Main LLC v. Li")
+  == ["26-CV-0113|12 Main LLC v. Li|9:05:00–9:20:00"]
+
 expect outline("9:05-9:20, 2026 CV 113, Li") == ["2026 CV 113|Li|9:05:00–9:20:00"]
 expect outline("7:00-7:30 PM A") == ["A||19:00:00–19:30:00"]
 expect outline("11:50-12:10 PM A") == ["A||11:50:00–12:10:00"]
