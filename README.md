@@ -169,6 +169,8 @@ These readings were chosen here, and are for the owner to confirm.
   seconds between those count as waiting, and not as a dropout.
 - Someone with no leave is counted until their meeting ends, or else until the log or the last case
   does.
+- A case's number runs to its last word with a digit, before any comma and any "v." or "re". If
+  that takes too much or too little, put a comma after the number.
 - A session lies within one day, and time zones are ignored. `1:30` with no AM or PM is in the
   afternoon, as are the hours up to 6, unless it's written `01:30`.
 

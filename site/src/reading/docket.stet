@@ -86,17 +86,19 @@ fn start_of_range(first: Stamp, last: Stamp) -> Second {
   }
 }
 
-// A number such as "2026 CV 113" needs a comma after it. Otherwise it's the first word.
-fn split_number(text: Str) -> (Str, Str) {
+// A number such as "2026 CV 113" runs to its last word with a digit, before any comma and any "v."
+// of the title. One such as "26-CV-0113" is whole already, unless a comma shows that there's more.
+fn split_number(text: Str) -> (Text, Str) {
   (cell, after_cell) = text.cut_in(separators)
-  ends_in_digit = cell.trim_chars(padding).bytes.last()?.is_digit() else false
-  (number, title) = if after_cell is not none and ends_in_digit {
-    (cell, after_cell)
-  } else {
-    text.cut_in(word_ends)
-  }
+  words = cell.words().list()
+  first = words.first() else return ("", "")
+  title_at = words.find_where(word => word is "v" | "v." | "vs" | "vs." | "re") else words.size
+  last = words[..title_at].find_last_where(word => word.bytes.any(byte => byte.is_digit())) else 0
+  fills_cell = after_cell is not none and last == words.size - 1
+  is_whole = first.to_int() is none and first[first.size - 1].is_digit()
+  taken = words[..if is_whole and not fills_cell { 1 } else { last + 1 }]
 
-  (number.trim_chars(padding), without_dash(title else "").trim_end_chars(padding))
+  var title = text
+  for word in taken { title = title.trim_start().trim_prefix(word) }
+  (taken.join(" ").trim_chars(padding), without_dash(title).trim_end_chars(padding))
 }
-
-const word_ends = ascii_set(",|\t ")
