@@ -197,3 +197,10 @@ test "someone who came when their case was called again isn't absent from it" {
   expect sheets_for(log_text, docket_text, "Al,,B\nBo,,2026 CV 113").map(outline)
     == [["Bo: partly_present 360/0/0"]]
 }
+
+test "nobody is absent from one day's case on the word of another day's log" {
+  log_text = "1/8/27 9:00 Al joined\n1/8/27 9:30 Al left"
+  session = Session(read_log(log_text), "1/7/27 9:05-9:20 A\n2027-01-08 9:20-9:30 B", "Al\nBo")
+  expect session.cases.map(it => it.number) == ["B"]
+  expect session.findings_in(:docket).map(it => (it.line, it.severity)) == [(1, :unread)]
+}
