@@ -204,3 +204,34 @@ test "nobody is absent from one day's case on the word of another day's log" {
   expect session.cases.map(it => it.number) == ["B"]
   expect session.findings_in(:docket).map(it => (it.line, it.severity)) == [(1, :unread)]
 }
+
+type Month = Int where 1 <= it <= 3
+type DayOfMonth = Int where 1 <= it <= 28
+data Day { month: Month, day: DayOfMonth }
+
+fn Day.spellings(self) -> List<Text> {
+  month = ["January", "Feb", "Mar"][@month - 1]
+  [
+    "{@month}/{@day}/27",
+    "{@day.zero_pad(2)}.{@month.zero_pad(2)}.2027",
+    "2027-{@month.zero_pad(2)}-{@day.zero_pad(2)}",
+    "Mon, {month} {@day}, 2027",
+  ]
+}
+
+test "a call is used just if it's from the session's day, however that's written" (
+  day: Day,
+  other: Day,
+  is_log_dated: Bool,
+) {
+  // Nothing says which of two such numbers is the month.
+  if (other.month, other.day) == (day.day, day.month) { return }
+  for written in day.spellings() {
+    log = read_log("{if is_log_dated { written } else { "" }} 9:00 Al joined\n9:30 Al left")
+    calls = day.spellings().map(it => "{it} 9:05-9:10 A")
+      + other.spellings().map(it => "{it} 9:15-9:20 B")
+    session = Session(log, calls.join("\n"), "")
+    expect session.cases.map(it => it.calls.size).sum() == if other == day { 8 } else { 4 }
+    expect session.open_lines() == if other == day { 0 } else { 4 }
+  }
+}
