@@ -171,8 +171,10 @@ These readings were chosen here, and are for the owner to confirm.
   does.
 - A case's number runs to its last word with a digit, before any comma and any "v." or "re". If
   that takes too much or too little, put a comma after the number.
-- A session lies within one day, and time zones are ignored. `1:30` with no AM or PM is in the
-  afternoon, as are the hours up to 6, unless it's written `01:30`.
+- A session lies within one day, so a line or a call with another date is pointed out as unread. A
+  call's date only needs the same numbers as the log's, so 1/8 passes for 8/1.
+- Time zones are ignored. `1:30` with no AM or PM is in the afternoon, as are the hours up to 6,
+  unless it's written `01:30`.
 
 ## The code
 

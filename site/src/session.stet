@@ -39,7 +39,8 @@ pub fn Session.new(log: ConnectionLog, docket_text: Str, roster_text: Str) -> Se
 
   // A log that stops with people still connected doesn't show when the last call ended.
   is_cut_short = log.connections.any(it => it.is_left_open)
-  docket = read_docket(docket_text, if is_cut_short { none } else { log.times.span?.end })
+  log_end = if is_cut_short { none } else { log.times.span?.end }
+  docket = read_docket(docket_text, log_end, log_date: log.date)
   roster = read_roster(roster_text, docket.cases)
   last_call_end = hull(docket.cases.flat_map(case => case.calls))?.end else 0
   Session {

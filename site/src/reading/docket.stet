@@ -3,21 +3,32 @@
 import ../rules/clock { Second, Span, noon, time_text }
 import ../rules/court { Case, id_of }
 import ./lines { Finding, Line, Unreadable, lines_of }
-import ./stamp { Stamp, read_stamp }
+import ./stamp { Stamp, could_be_same_day, read_stamp }
 
 pub data Docket { cases: List<Case>, findings: List<Finding> }
 
-data Call { line: Line, start: Second, end: Second?, number: Text, title: Text }
+data Call { line: Line, date: Text, start: Second, end: Second?, number: Text, title: Text }
 
 const separators = ascii_set(",|\t")
 const padding = ascii_set(",|\t -:\"")
 
-// A call with no end runs until the next one, and the last of the day until `log_end`.
-pub fn read_docket(text: Str, log_end: Second?) -> Docket {
-  var calls = List<Call>(), findings = List<Finding>()
+// A call with no end runs until the next one, and the last of the day until `log_end`. If the
+// log has no date, the first call that has one gives the session's.
+pub fn read_docket(text: Str, log_end: Second?, log_date: Str = "") -> Docket {
+  var calls = List<Call>(), findings = List<Finding>(), date = Text(log_date)
   for index, line in lines_of(text) {
     if index == 0 and is_heading(line) { continue }
-    calls.push(read_call(line)) catch e { findings.push(line.unread(e.reason)) }
+    call = read_call(line) catch e {
+      findings.push(line.unread(e.reason))
+      continue
+    }
+
+    if date.is_empty() { date = call.date }
+    if could_be_same_day(call.date, date) {
+      calls.push(call)
+    } else {
+      findings.push(line.unread("This is from another day than the log, or the calls above it."))
+    }
   }
 
   calls.sort_by(call => call.start)
@@ -69,7 +80,7 @@ fn read_call(line: Line) -> Call {
     fail Unreadable { reason: "“{number}” isn't a time or a case number." }
   }
 
-  Call { line, start, end, number, title }
+  Call { line, date: first.date, start, end, number, title }
 }
 
 fn without_dash(text: Str) -> Str {

@@ -14,6 +14,8 @@ import ./stamp { read_stamp }
 
 pub data ConnectionLog {
   connections: List<Connection>,
+  // As in a Stamp.
+  date: Text,
   times: LogTimes,
   findings: List<Finding>,
   caveats: Caveats,
@@ -55,6 +57,7 @@ pub fn read_log(text: Str) -> ConnectionLog {
     .map(it => it.1.note("No column shows the waiting room, so every row counts as attending."))
   ConnectionLog {
     connections: with_ids(in_order_of_joining(connections)),
+    date: reader.date,
     times,
     findings: (reader.findings + notes + questions + replayed.findings).sorted_by(it => it.line),
     caveats: Caveats {

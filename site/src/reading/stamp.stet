@@ -2,8 +2,8 @@
 import unicode
 import ../rules/clock { Second, noon }
 
-// `date` is "" if there's none. It's only ever compared with another from the same log, so it
-// doesn't matter whether the day or the month comes first.
+// `date` is "" if there's none. It's only ever compared with another, so its parts stay in the
+// order that they were written.
 pub data Stamp { date: Text, time: Second, says_am_or_pm: Bool }
 
 const digits = ascii_set("0123456789")
@@ -46,6 +46,24 @@ fn date_in(prefix: Str) -> Text? {
   }
 
   if parts.size is 1 | 2 { none } else { parts.join("/") }
+}
+
+// Whether two stamps' dates could be one day. Two texts may each have their own way to write it, so
+// the numbers can come in any order, and one may leave out the year or the whole date.
+pub fn could_be_same_day(one: Str, other: Str) -> Bool {
+  (ones, others) = (numbers_in(one), numbers_in(other))
+  is_among(ones, others) or is_among(others, ones)
+}
+
+fn numbers_in(date: Str) -> List<Int> {
+  months = date_words.words().list().first_items(12)
+  date.split_text("/").filter_map(part => {
+    if part.to_int() is some(number) { number % 100 } else { (try months.find(part)) + 1 }
+  })
+}
+
+fn is_among(some_of: [Int], all: [Int]) -> Bool {
+  some_of.all(number => some_of.count(it => it == number) <= all.count(it => it == number))
 }
 
 // Reads the two digits of a minute or a second.
