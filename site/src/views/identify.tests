@@ -90,6 +90,16 @@ test "a decision doesn't pass to a later caller with the same screen name" {
   expect verdicts(tab, 0) == ["Unresolved"]
 }
 
+test "nor to the next day's caller who joins at the same time" {
+  tab = open_with("1/8/27 9:00 iPad joined\n1/8/27 9:30 iPad left", "9:00-9:30 A", "Al")
+  go(tab, "Identify")
+  tab.click("iPad is not a participant")
+  go(tab, "Paste")
+  tab.type("Connection log", "1/9/27 9:00 iPad joined\n1/9/27 9:45 iPad left")
+  go(tab, "Sheets")
+  expect verdicts(tab, 0) == ["Unresolved"]
+}
+
 test "two tabs that decide on different devices keep both decisions" {
   first = open_example()
   second = open_tab("/")
