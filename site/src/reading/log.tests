@@ -280,6 +280,23 @@ test "twins get different ids, which later lines don't change" {
   expect read_log("{twins}\n9:30 iPad joined").connections.map(it => it.id).starts_with(ids)
 }
 
+// A caller, as far as a log can tell one from another.
+data Sighting { day: Bool, minute: Bool, name: Bool, is_row: Bool }
+
+fn Sighting.id(self) -> Text {
+  (name, time) =
+    ("iPad {@name}", "1/{if @day { 8 } else { 9 }}/27 9:0{if @minute { 0 } else { 1 }}")
+  text = if @is_row { "Name,Joined,Left\n{name},{time}," } else { "{time} {name} joined" }
+  read_log(text).connections[0].id
+}
+
+test "callers in two logs share an id just if they share a day, a time and a name" (
+  one: Sighting,
+  other: Sighting,
+) {
+  expect (one.id() == other.id()) == (one == Sighting { ..other, is_row: one.is_row })
+}
+
 test "no text makes the reader panic" (text: Text) {
   _ = read_log("{text}\n9:00 {text} joined\nName,Joined,Left\n{text},{text},9:00")
 }
