@@ -156,7 +156,7 @@ These readings were chosen here, and are for the owner to confirm.
   brief one that a short dropout could have covered it.
 - A device is **linked for you** only by a full name, a ten-digit phone number, or a name or email
   from your list, and only if nobody else fits. Anything less is a suggestion. Your decision covers
-  the connections that you saw, and not a later caller with the same screen name.
+  the connections that you saw, and not a later caller with the same screen name, or one in a log with another date.
 - If a name arrives while it's already connected, and the log never shows both leaving, you're asked
   whether it's another device. Until you answer it's the same one. If a leave could be from either
   room you're asked which, and until then it's from the hearing. "Admitted" and "joined" within ten seconds are one move.

@@ -56,7 +56,7 @@ pub fn read_log(text: Str) -> ConnectionLog {
     .filter(it => it.0.lists_stays())
     .map(it => it.1.note("No column shows the waiting room, so every row counts as attending."))
   ConnectionLog {
-    connections: with_ids(in_order_of_joining(connections)),
+    connections: with_ids(in_order_of_joining(connections), reader.date),
     date: reader.date,
     times,
     findings: (reader.findings + notes + questions + replayed.findings).sorted_by(it => it.line),
@@ -279,10 +279,11 @@ fn hands_over(earlier: Connection, next: Connection) -> Bool {
     and earlier.label() == next.label()
 }
 
-fn with_ids(connections: [Connection]) -> List<Connection> {
+// The date keeps a decision from passing to a caller in another day's log.
+fn with_ids(connections: [Connection], date: Str) -> List<Connection> {
   var seen = Map<Text, Int>(), named = connections.list()
   for edit connection in named {
-    stem = "{connection.label()}@{connection.span().start}"
+    stem = Text("{date} {connection.label()}@{connection.span().start}".trim_start())
     edit count = seen.get_or_insert(stem, 0)
     count += 1
     connection.id = "{stem}#{count}"
