@@ -157,6 +157,11 @@ test "a row with no leave time ends with its own meeting" {
   expect read_log(text).connections.map(it => it.is_left_open) == [false, false, true]
 }
 
+test "a row that begins as the meeting starts again belongs to the new one" {
+  text = "Name,Joined,Left,Lobby\nBo,9:04,,no\n9:04 Meeting ended\n9:04 Meeting started"
+  expect outline("{text}\n9:30 Meeting ended") == ["Bo: hear 9:04:00–9:30:00"]
+}
+
 test "the clerk's answer settles a second arrival" {
   start = "9:00 Bo joined\n9:10 Bo entered the lobby"
   end = "\n9:30 Meeting ended"
