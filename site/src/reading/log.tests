@@ -162,6 +162,22 @@ test "a row that begins as the meeting starts again belongs to the new one" {
   expect outline("{text}\n9:30 Meeting ended") == ["Bo: hear 9:04:00–9:30:00"]
 }
 
+type Minutes = Int where 0 <= it <= 3
+
+test "a row with no leave time lasts as long as the meeting that it joined" (
+  meetings: List<(Minutes, Minutes, Minutes)>,
+) {
+  var text = "Name,Joined,Left,Lobby", now = 10, expected = List<Text>()
+  for (recess, before, after) in meetings.first_items(4) {
+    (start, joined, end) = (now + recess, now + recess + before, now + recess + before + after + 1)
+    text.add("\n9:{start} Meeting started\nBo,9:{joined},,no\n9:{end} Meeting ended")
+    expected.push("Bo: hear 9:{joined}:00–9:{end}:00")
+    now = end
+  }
+
+  expect outline(text) == expected
+}
+
 test "the clerk's answer settles a second arrival" {
   start = "9:00 Bo joined\n9:10 Bo entered the lobby"
   end = "\n9:30 Meeting ended"
