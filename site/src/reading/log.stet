@@ -49,8 +49,10 @@ pub fn read_log(text: Str) -> ConnectionLog {
   }
 
   end = span?.end else 0
-  replayed = replay(without_handovers(in_order(reader.events)), end)
-  (placed, questions) = in_their_rooms(reader.rows, times.ends, end)
+  events = in_order(reader.events)
+  replayed = replay(without_handovers(events), end)
+  starts_and_ends = events.filter(it => it.action is :meeting_starts | :meeting_ends)
+  (placed, questions) = in_their_rooms(reader.rows, starts_and_ends, end)
   connections = replayed.connections + stitched(placed)
   notes = reader.blind_tables
     .filter(it => it.0.lists_stays())
@@ -212,13 +214,13 @@ fn without_handovers(events: [Event]) -> List<Event> {
 // waiting room, and ended too long before for this to be the admission.
 fn in_their_rooms(
   rows: [StayRow],
-  meeting_ends: [Second],
+  starts_and_ends: [Event],
   log_end: Second,
 ) -> (List<Connection>, List<Finding>) {
   var placed = List<Connection>(), questions = Map<Size, Finding>()
   var latest = Map<Text, (Stay, Size)>()
   for row in rows.sorted_by(it => (it.connection.span().start, it.connection.span().end)) {
-    var connection = with_an_end(row.connection, meeting_ends, log_end)
+    var connection = with_an_end(row.connection, starts_and_ends, log_end)
     name = row.connection.names[0]
     edit stay = connection.stays[0]
     if row.room is none and row.answered_room is some(room) {
@@ -244,9 +246,14 @@ fn in_their_rooms(
   (placed, questions.values())
 }
 
-// A row with no leave time lasts until its meeting ends, or is still open when the log does.
-fn with_an_end(row: Connection, meeting_ends: [Second], log_end: Second) -> Connection {
-  end = meeting_ends.filter(it => it >= row.span().start).min()
+// A row with no leave time lasts until its meeting ends, or is still open when the log does. If
+// one meeting gives way to another just as it begins, it's in the new one.
+fn with_an_end(row: Connection, starts_and_ends: [Event], log_end: Second) -> Connection {
+  joined = row.span().start
+  from = starts_and_ends.find_last_where(it => it.time <= joined) else 0
+  end = starts_and_ends[from..].first_where(
+    it => it.action == :meeting_ends and it.time >= joined
+  )?.time
   held = held_until([row], end else log_end)[0]
   Connection { ..held, is_left_open: row.is_left_open and end is none }
 }
