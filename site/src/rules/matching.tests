@@ -75,3 +75,15 @@ test "a listed screen name doesn't claim every device with the same first name" 
   expect ["Amy’s iPhone", "Amy's iPad", "Amy"].map(name => sure_clue(named(name), names)?.name)
     == [some("Amy Roe"), none, none]
 }
+
+test "one name isn't the full name of someone who has it twice" {
+  names = [person("Mohamed Mohamed", "Plaintiff"), person("Mohamed Hassan", "Defendant")]
+  expect ["Mohamed's iPhone", "Mohamed Mohamed"].map(name => sure_clue(named(name), names)?.name)
+    == [none, some("Mohamed Mohamed")]
+}
+
+// A case that wasn't called is among a person's other names, if the list has commas between cases.
+test "a case number isn't a phone number" {
+  names = [person("Amy Roe", "Counsel", aliases: ["2026-CV-000114"])]
+  expect sure_clue(named("Witness in 2026-CV-000114"), names) is none
+}
