@@ -87,3 +87,28 @@ test "a case number isn't a phone number" {
   names = [person("Amy Roe", "Counsel", aliases: ["2026-CV-000114"])]
   expect sure_clue(named("Witness in 2026-CV-000114"), names) is none
 }
+
+type Word = ali | wei | roe
+
+test "a name links a device just if it has each of the person's names, as often as they do" (
+  own: List<Word>,
+  shown: List<Word>,
+) {
+  (names, words) = (own.first_items(3).map(it => it.name), shown.first_items(3).map(it => it.name))
+  is_linked = sure_clue(named(words.join(" ")), [person(names.join(" "), "")]) is not none
+  if is_linked {
+    var spare = words.map(it => Text(it))
+    for name in names {
+      _ = spare.remove(spare.find(name) else panic("{name} isn't shown"))
+    }
+  } else {
+    expect names.is_empty() or names.sorted() != words.sorted()
+  }
+}
+
+test "ten digits are a phone number just if no letters come between them" {
+  (at, between) = (each(1..10), each(" ", "-", ") ", ".", "-CV-", "x"))
+  number = "{"2026000114"[..at]}{between}{"2026000114"[at..]}"
+  clue = sure_clue(named("Caller {number}"), [person("Amy Roe", "", aliases: ["2026000114"])])
+  expect (clue?.reason == :phone) == (between is not "-CV-" | "x")
+}
