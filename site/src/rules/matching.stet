@@ -131,9 +131,8 @@ fn Shown.reason_by_name(self, person: Profile) -> Reason? {
   if first.is_empty() { return none }
 
   // "Maria Ortiz (defendant)" is Maria, but "Maria Ortiz's lawyer" isn't.
-  if name.all(word => @words.has(word)) and @telling.all(word => name.has(word) or role.has(word)) {
-    return :full_name
-  }
+  has_every_name = name.all(word => @words.count(it => it == word) >= name.count(it => it == word))
+  if has_every_name and @telling.all(word => name.has(word) or role.has(word)) { return :full_name }
 
   initial = first.first_chars(1)
   if @has(first) and @has(last) or @has(first + last) { return :both_names }
@@ -161,9 +160,12 @@ fn is_among(word: Str, words: Str) -> Bool { words.words().any(it => it == word)
 // A number is compared without its country code.
 const full_number = 10
 
-// A star stands for a digit that the log hides.
+// Returns the longest number that no letter interrupts. A star stands for a digit that the log
+// hides.
 fn digits_of(name: Str) -> List<u8> {
-  name.bytes.filter(byte => byte.is_digit() or byte == '*').last_items(full_number)
+  numbers = unicode.split_where(name, unicode.is_letter)
+    .map(part => part.bytes.filter(byte => byte.is_digit() or byte == '*'))
+  (numbers.max_by(it => it.size) else []).last_items(full_number)
 }
 
 // Lines two numbers up from the right. Returns how many digits agree, or 0 if any differ.
