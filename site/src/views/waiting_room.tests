@@ -249,3 +249,15 @@ test "the clerk is asked about a row that speaks of waiting in other words" {
   answer(tab, "Hearing")
   expect line_for(tab, "Maria Ortiz") == "Present, 15m 00s"
 }
+
+test "a double click doesn't let the next person in too" {
+  tab = open_morning([
+    "8:58 Dana Whitfield joined the waiting room\n8:58 Maria Ortiz joined the waiting room",
+    "9:03 Dana Whitfield disconnected\n9:03 Maria Ortiz disconnected",
+    "9:04 Dana Whitfield reconnected\n9:04 Maria Ortiz reconnected",
+  ])
+
+  tab.double_click(css(".finding:first-child button", text: "Hearing"))
+  expect line_for(tab, "Dana Whitfield") == "Present, 15m 00s"
+  expect_maria_stuck(tab)
+}
