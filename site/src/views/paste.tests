@@ -86,3 +86,18 @@ test "no button stretches a log over a case that was called after it stops" {
     "The log stops while people are still connected. They're counted until the last case ends. Paste the rest of it, or end it with a line such as “11:30:00 Meeting ended” if nobody else came or left.",
   ]
 }
+
+test "a double click on any finding's button settles that line alone" {
+  set_time_limit(120s)
+  (lines, button) = each(
+    ("what\nwhat", 1),
+    ("9:00 Al joined\n9:01 Al joined\n9:02 Al joined", each(1, 2)),
+    ("9:00 Al joined the lobby\n9:00 Al rejoined\n9:00 Al rejoined", each(1, 2)),
+  )
+
+  tab = open_tab("/")
+  tab.type("Connection log", lines)
+  expect tab.count(css(".finding.open")) == 2
+  tab.double_click(css(".finding:first-child button:nth-child({button})"))
+  expect tab.value("Connection log").lines().count(it => it.has('#') or it.has('[')) == 1
+}
