@@ -46,9 +46,9 @@ view EarlyStop(end: Second) {
     </p>
     if @can_confirm {
       <div class="row">
-        <button class="small" on.click={state.end_meeting(end)}>
+        <Settle on.press={state.end_meeting(end)}>
           "Nobody else came or left before {time_text(end)}"
-        </button>
+        </Settle>
       </div>
     }
   </li>
@@ -60,31 +60,30 @@ view FindingRow(source: Source, finding: Finding) {
     <p><b>"Line {finding.line}: "</b>{finding.message}</p>
     match finding.severity {
       :unread => <div class="row">
-        <button
-          class="small"
+        <Settle
           aria-label="Set aside line {finding.line}"
-          on.click={state.set_aside(source, [finding.line])}
+          on.press={state.set_aside(source, [finding.line])}
         >
           "Set aside"
-        </button>
+        </Settle>
       </div>
       :ambiguous => <div class="row">
-        <button class="small" on.click={state.answer(finding.line, :same_device)}>
-          "Same device"
-        </button>
-        <button class="small" on.click={state.answer(finding.line, :another_device)}>
-          "Another device"
-        </button>
+        <Settle on.press={state.answer(finding.line, :same_device)}>"Same device"</Settle>
+        <Settle on.press={state.answer(finding.line, :another_device)}>"Another device"</Settle>
       </div>
       :doubtful => <div class="row">
-        <button class="small" on.click={state.answer_room(finding.line, :waiting_room)}>
-          "Waiting room"
-        </button>
-        <button class="small" on.click={state.answer_room(finding.line, :hearing)}>
-          "Hearing"
-        </button>
+        <Settle on.press={state.answer_room(finding.line, :waiting_room)}>"Waiting room"</Settle>
+        <Settle on.press={state.answer_room(finding.line, :hearing)}>"Hearing"</Settle>
       </div>
       :note => {}
     }
   </li>
+}
+
+// Once a finding is settled the next takes its place, where a double click's second half would
+// land.
+view Settle(children: view(), on.press, ...button) {
+  <button class="small" on.click={if event.click_count <= 1 { on.press() }} ...>
+    children()
+  </button>
 }

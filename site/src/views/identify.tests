@@ -45,6 +45,13 @@ test "ruling a caller out allows an absence, and taking that back withdraws it" 
   }
 }
 
+test "a double click rules a caller out, and doesn't take that back" {
+  tab = open_with("9:00 iPad joined\n9:30 iPad left", "9:00-9:30 A", "Al")
+  go(tab, "Identify")
+  tab.double_click("iPad is not a participant")
+  expect tab.texts(css(".progress")) == ["1 of 1 settled"]
+}
+
 test "two people can share a device" {
   tab = open_with("9:00 Al joined\n9:30 Al left", "9:00-9:30 A", "Al\nBo\nCy")
   go(tab, "Identify")

@@ -15,6 +15,11 @@ pub view Picker(label: Str, callers: List<Caller>, identity: Identity, on.decide
     on.decide()
   }
 
+  // A double click would take a decision back, or make one in the row that has moved up.
+  fn press(click: PointerEvent, next: Identity) {
+    if click.click_count <= 1 { decide(next) }
+  }
+
   <div class="picker" tabindex="-1">
     <div class="pick">
       <MultiSelect
@@ -31,7 +36,7 @@ pub view Picker(label: Str, callers: List<Caller>, identity: Identity, on.decide
         class="ghost small"
         aria-label="{label} is not a participant"
         aria-pressed={identity == :bystander}
-        on.click={decide(if identity == :bystander { :unidentified } else { :bystander })}
+        on.click={press(event, if identity == :bystander { :unidentified } else { :bystander })}
       >
         "Not a participant"
       </button>
@@ -42,7 +47,7 @@ pub view Picker(label: Str, callers: List<Caller>, identity: Identity, on.decide
           <button
             class="small suggestion"
             aria-label="{label} is {suggestion.name}"
-            on.click={decide(:people([suggestion.person_id]))}
+            on.click={press(event, :people([suggestion.person_id]))}
           >
             <b>"{suggestion.name}?"</b>
             <span>{suggestion.why}</span>
