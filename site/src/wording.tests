@@ -27,6 +27,9 @@ test "the remarks give the times of everything but attendance" {
   ]
 }
 
+expect remarks("9:00 Al joined\n9:12 Al left\n9:12 Al rejoined")
+  == ["1 dropout too brief for the log to time: 9:12:00"]
+
 test "an unidentified caller who was kept waiting is pointed out" {
   expect unidentified_warning(sheet_for("9:00 iPad joined\n9:18 Pixel joined the lobby").0)
     == "Not yet identified: “iPad” and “Pixel” (2m 00s in the waiting room). Nobody is marked absent until that's settled."
