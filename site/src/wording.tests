@@ -30,6 +30,29 @@ test "the remarks give the times of everything but attendance" {
 expect remarks("9:00 Al joined\n9:12 Al left\n9:12 Al rejoined")
   == ["1 dropout too brief for the log to time: 9:12:00"]
 
+type Minutes = Int where 0 <= it <= 2
+
+test "the remarks give the time of each dropout during the case, unless another device stayed on" (
+  drops: List<(Minutes, Minutes)>,
+  has_phone: Bool,
+) {
+  var log_text = "9:00 Al joined", now = 0, times = List<Text>()
+  if has_phone { log_text.add("\n9:00 Al's iPhone joined") }
+  for (before, gap) in drops.first_items(3) {
+    now += before + 1
+    log_text.add("\n9:{10 + now} Al left\n9:{10 + now + gap} Al rejoined")
+    if now < 10 { times.push("9:{10 + now}:00") }
+    now += gap
+  }
+
+  shown = remarks(log_text).join("\n")
+  expect if has_phone or times.is_empty() {
+    shown.is_empty()
+  } else {
+    times.all(it => shown.contains(it))
+  }
+}
+
 test "an unidentified caller who was kept waiting is pointed out" {
   expect unidentified_warning(sheet_for("9:00 iPad joined\n9:18 Pixel joined the lobby").0)
     == "Not yet identified: “iPad” and “Pixel” (2m 00s in the waiting room). Nobody is marked absent until that's settled."
