@@ -150,6 +150,8 @@ These readings were chosen here, and are for the owner to confirm.
   can change on the timeline. It isn't time attended, but someone who missed nothing else is
   "Present, with dropouts". A longer gap is listed too, and makes them "Present in part". Someone
   who has nothing but a dropout, or who came and went within a second, is "Dropped out".
+- A leave and a rejoin with the same time take nothing from the time attended, and leave someone
+  plain "Present". The remarks list them as too brief for the log to time.
 - Even one second in the waiting room during a person's case is highlighted, unless another of their
   devices was in the hearing then.
 - A caller is **from a case's period** if they were on during one of its calls, or so close to a

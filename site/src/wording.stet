@@ -1,5 +1,5 @@
 // Puts a sheet into words, once for the screen, the printout and the exports alike.
-import ./rules/clock { Span, hull, length_text, minute_text, whole_day }
+import ./rules/clock { Second, Span, hull, length_text, minute_text, time_text, whole_day }
 import ./rules/connection { Connection }
 import ./rules/court { Case, Person, distinct }
 import ./rules/linking { Caller, stays_of }
@@ -48,7 +48,7 @@ pub fn remarks_on(appearance: Appearance, callers: [Caller]) -> List<Text> {
     }
   }
 
-  [Presence.waiting, :dropout, :away].filter_map(presence => {
+  timed = [Presence.waiting, :dropout, :away].filter_map(presence => {
     times = appearance.stretches.filter(it => it.presence == presence).map(it => it.span.text())
     if times.is_empty() { return none }
     what = if presence == :dropout {
@@ -58,6 +58,23 @@ pub fn remarks_on(appearance: Appearance, callers: [Caller]) -> List<Text> {
     }
 
     "{what}, {length_text(seconds_spent(appearance.stretches, presence))}: {times.join(", ")}"
+  })
+
+  brief = distinct(brief_dropouts(appearance, callers).map(time => time_text(time)))
+  if brief.is_empty() { return timed }
+  count = brief.size.with_noun("dropout", "dropouts")
+  timed + ["{count} too brief for the log to time: {brief.join(", ")}"]
+}
+
+// The times when the person left and was back at once, which no stretch shows. In a log with no
+// seconds, that can hide most of a minute.
+fn brief_dropouts(appearance: Appearance, callers: [Caller]) -> List<Second> {
+  theirs = callers.filter(it => it.is_used_by(appearance.person.id)).map(it => it.connection)
+  leaves = theirs.filter(it => not it.is_mixed_up).map(it => it.span().end)
+  connected = appearance.stretches.filter(it => it.presence is :attending | :waiting)
+  leaves.sorted().filter(time => {
+    connected.any(it => it.span.start < time < it.span.end)
+      and not theirs.any(it => it.span().start < time < it.span().end)
   })
 }
 
