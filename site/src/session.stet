@@ -34,6 +34,20 @@ pub fn Session.new(log: ConnectionLog, docket_text: Str, roster_text: Str) -> Se
     any it in result.findings { it.1 == finding }
   }
 
+  // Nor is anything that the other two found, so their open lines hold back an absence too.
+  spec log_stops = if log.connections.any(it => it.is_left_open) {
+    none
+  } else {
+    log.times.span?.end
+  }
+
+  spec called = read_docket(docket_text, log_stops, log_date: log.date)
+  spec listed = read_roster(roster_text, called.cases)
+  claim result.cases == called.cases and result.people == listed.people
+  claim every finding in called.findings + listed.findings {
+    any it in result.findings { it.1 == finding }
+  }
+
   claim result.connections.size == log.connections.size
   claim every i, held in result.connections { is_held_over(log.connections[i], held) }
 

@@ -87,6 +87,11 @@ pub spec fn is_held_over(logged: Connection, held: Connection) -> Bool {
 pub fn held_until(connections: [Connection], end: Second) -> List<Connection> {
   claim result.size == connections.size
   claim every i, held in result { is_held_over(connections[i], held) }
+  claim every i, held in result {
+    if held.is_left_open and connections[i].stays.last() is some(stay) {
+      held.stays.last()?.span.end == max(stay.span.end, end)
+    }
+  }
 
   var held = connections.list()
   for edit connection in held {
