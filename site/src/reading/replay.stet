@@ -242,14 +242,15 @@ fn Replay.leave(edit self, event: Event) {
 
 fn Replay.leave_waiting_room(edit self, event: Event) {
   if @find_in(:waiting_room, event) is some(at) { return @see_off(at, event) }
-  if @has_just_left(event) { return }
-  if @open.find_last_where(open => open.is_named(event.name) and open.is_bare()) is some(at) {
-    @count_as_waiting(at, event, "leaves the waiting room here")
-    return @see_off(at, event)
-  }
+  was_just_let_in = @open.any(open => {
+    open.is_named(event.name) and open.has_just_moved(event) and not open.is_bare()
+  })
 
-  was_just_let_in = @open.any(open => open.is_named(event.name) and open.has_just_moved(event))
-  if not was_just_let_in { @report_stray(event, "in the waiting room") }
+  if was_just_let_in or @has_just_left(event) { return }
+  at = @open.find_last_where(open => open.is_named(event.name) and open.is_bare())
+    else return @report_stray(event, "in the waiting room")
+  @count_as_waiting(at, event, "leaves the waiting room here")
+  @see_off(at, event)
 }
 
 // A new name takes the connection's past with it, unless that might be a twin's. Of two with one

@@ -179,3 +179,9 @@ test "the time between a plain join and leaving the waiting room is waiting" {
   expect outline(script) == ["Bo: wait 0-{left}"]
   expect findings(script) == ["2 note"]
 }
+
+test "a leave from the waiting room that echoes one twin's admission isn't the other's" {
+  script = "0 Bo joined; 50 Bo joined the lobby; 60 Bo admitted; 61 Bo left the lobby"
+  expect outline("{script}; 80 Bo left; 90 Bo left")
+    == ["Bo: hear 0-80", "Bo: wait 50-60, hear 60-90"]
+}
