@@ -12,6 +12,31 @@ It's written in Stet, whose pages are experimental. It has only been tried in Ch
     stet test           # runs the tests
     stet release        # writes the site to site/dist
 
+## Open questions for the owner
+
+In each of these a sheet can be wrong with no caution. Settle them before a court relies on it.
+
+1. **A rejoin that's never admitted.** In a log where "joined" means the waiting room, someone who
+   was admitted, dropped out and "joined" again is Present, though nobody let them back in. So is
+   someone who "joined" and is later "still waiting to be admitted", up to that line. Both follow
+   your rule that any other bare arrival is in the hearing. Should they be asked about instead?
+2. **A meeting that ends early.** One that ends a second into a call covers it, so whoever hadn't
+   come is Absent. Should the log have to run to within two minutes of the call's end?
+3. **Time zones.** A log in UTC is read as local time, so an afternoon case is judged by the morning's
+   lines. Should the page ask for the court's zone, or refuse a log that says UTC?
+4. **Two devices with one name, within ten seconds.** "iPad was admitted" and then "iPad joined" are
+   one move. If that was a second iPad which is never mentioned again, its owner is Absent. To ask
+   would put a question on every admission in a log that writes both lines. Is that worth it?
+5. **A device that changes hands.** "Mr. Roe renamed to Bo Li" gives Bo all of its time, and Roe is
+   Absent from the case before. Should the clerk decide whenever the old name is like someone else's?
+6. **Decisions that outlive their grounds.** "Not a participant" stands if the caller is then put on
+   the list under a name that isn't a sure match. And in logs with no dates, a decision passes to
+   the next day's caller with the same name and join time, unless you press **Start over**. Should a
+   new name on the list, or a replaced log, withdraw decisions?
+7. **Slips in the other two texts.** Two people with one name are merged, and a mistyped case number
+   leaves someone off a sheet, with at most a note under Paste. A call or a person that's set aside
+   gets no caution. Should these hold back an absence, or be on the sheet?
+
 ## Using it
 
 Press **Try an example morning**, or go through the four stages with your own.
@@ -47,9 +72,10 @@ they overlap, and for every dropout limit. The claims are in `site/src/rules/` a
   they have any. Then they aren't plain "Present", and if they attended nothing they're "Stuck in
   waiting room".
 - **Dropouts remain visible.** Every second of a short gap is tallied as a dropout, and lies in a
-  stretch that's marked as one. Nobody who has a dropout is plain "Present", or "Absent". Someone is
-  "Dropped out" just if they spent no time in either room, but had a dropout or came and went within
-  a second. So someone who never connected can only be "Absent" or "Unresolved".
+  stretch that's marked as one. Nobody who has a second of one is plain "Present", or "Absent".
+  Someone is "Dropped out" just if they spent no time in either room, but had a dropout or came and
+  went within a second. So someone who never connected can only be "Absent" or "Unresolved". Listing
+  a dropout that's too brief for the log to time is only tested.
 - **Nobody is marked absent while an unidentified caller from that period is unresolved,** whichever
   room the caller was in. Someone is only "Unresolved" if there's such a caller, or a doubt about
   the log. Nobody is either if one of their devices was on during the case.
@@ -63,18 +89,20 @@ These are proved of the steps before and after it.
   case that they were on during. Only a decision can rule a caller out, and a caller is only ever
   linked to people on the list.
 - A device is only matched by a clue of a sure kind, when nobody else has one as good as both of
-  their names. Finding the clues in a name or a number is only tested.
+  their names. Times that a rename set apart have no sure clue. Finding those times, and the clues
+  in a name or a number, is only tested.
+- Each line that any of the three readers points out reaches the session that draws up the sheets.
 - Everyone who is flagged as kept waiting is named in one of the sheet's cautions, and whatever
   holds back an absence has a caution too. The rest of their wording is only tested.
-- If the log stops early, the button that ends its meeting is only offered once every call has begun.
+- If the log stops early, there's only an end for you to confirm if every call began before it stops.
 - **Start over** only erases your work after a yes.
 
 The proofs begin once the text has been read, and end before anything is drawn. They don't say that
 a call never panics. So these are only tested:
 
 - Reading the three texts, which includes pairing joins with leaves, the room that an arrival or a
-  row is in and when that's doubtful, the times when a meeting starts and ends, and each person's
-  cases.
+  row is in and when that's doubtful, the times when a meeting starts and ends, each call's number,
+  date and end, and each person's cases.
 - That `state.stet` hands these functions the right texts, decisions and dropout limit.
 - All that's drawn, worded or exported.
 
@@ -82,10 +110,11 @@ The main test acts out random sessions with renames, shared screen names and rec
 each log as sentences or as either kind of table, answers the questions truthfully, and compares
 every second and every status on the sheet with what really happened. It's exact only where the log
 can be. Lines about two devices with one name are over ten seconds apart, and if one is renamed after
-they've shared a room, it checks of the time before that nobody gains attendance or an absence. Another test lets such lines run
-together, and checks that the name never attends when none of its devices did. A third compares the
-arrivals' rooms and questions with a slow model. The page tests read back figures that were worked
-out by hand, and compare the cautions in print, as text and in the CSV.
+they've shared a room, it only checks of the earlier times that nobody gains attendance or an
+absence. Another test lets such lines run together, and checks that the name never attends when none
+of its devices did. A third compares the arrivals' rooms and questions with a slow model, and a
+fourth cuts a log off at any minute and checks that this makes nobody absent. The page tests read
+back figures that were worked out by hand, and compare the cautions in print, as text and in the CSV.
 
 ## When a log covers a case
 
@@ -114,7 +143,8 @@ These readings were chosen here, and are for the owner to confirm.
   log can't tell waiting from attending. That doesn't hold back an absence.
 - "Is waiting to be admitted", "is waiting to join", "is waiting in the lobby" and "is in the waiting
   room" put that name in the waiting room, or leave it there. A line that says something hasn't
-  happened, such as "was not admitted", "wants to join" or "may be admitted", is pointed out as unread.
+  happened, such as "was not admitted", "wants to join" or "may be admitted", is pointed out as
+  unread.
 - An arrival is **bare** if neither its words nor its row name a room. "The meeting", "the hearing"
   and the like name one. A bare arrival that an admission follows on that connection was waiting.
 - Otherwise it's **doubtful** if that screen name was last in the waiting room, or if it's the name's
@@ -133,7 +163,8 @@ These readings were chosen here, and are for the owner to confirm.
 - An admission doesn't "follow" an arrival if the device was moved to the waiting room in between,
   since it ends that later wait. So it neither settles a doubtful arrival, nor casts doubt on other
   names. An "is waiting" line in between isn't a move.
-- A bare arrival was waiting, too, if its next move is "left the waiting room".
+- A bare arrival was waiting, too, if its next move is "left the waiting room". So was one that
+  "joined the meeting", if its next move is an admission. Either line gets a note.
 - A second plain "joined" doesn't admit someone who only counts as waiting because their first is
   doubtful. It's asked about too.
 - Someone who "left" or "disconnected" while waiting has left the waiting room, so a plain "joined"
