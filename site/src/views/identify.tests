@@ -1,12 +1,7 @@
-import test_tabs { BrowserTab, css, open_tab }
-import ./steps { go, open_example, open_with, verdicts }
+import test_tabs { css, open_tab }
+import ./steps { choose, go, open_example, open_with, verdicts }
 
 with test_tabs
-
-fn choose(tab: BrowserTab, device: Str, typed: Str, name: Str) {
-  tab.type("Who is {device}?", typed)
-  tab.click(css("[role=option]", text: name))
-}
 
 test "only the devices that aren't sure are left for the clerk, each with what hangs on it" {
   tab = open_example()

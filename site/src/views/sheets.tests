@@ -1,6 +1,6 @@
 import csv
 import test_tabs { BrowserTab, css, open_tab }
-import ./steps { go, open_example, open_with, verdicts }
+import ./steps { csv_cautions, go, open_example, open_with, verdicts }
 
 with test_tabs
 
@@ -140,13 +140,6 @@ test "the spreadsheet has each figure in its column, and can't run a screen name
 fn copied_text(tab: BrowserTab) -> Text {
   tab.click("Copy A as text")
   tab.copied() else panic("the sheet was copied")
-}
-
-// Returns the last cell of each row below the headings.
-fn csv_cautions(tab: BrowserTab) -> List<Text> {
-  tab.click("Download CSV")
-  [file] = tab.downloads() else panic("one file was downloaded")
-  csv.rows(file.text(), ',')[1..].map(cells => cells[cells.size - 1])
 }
 
 test "the copied text and the spreadsheet say that lines were set aside" {

@@ -1,4 +1,5 @@
 // What the page tests of several stages share.
+import csv
 import test_tabs { BrowserTab, css, open_tab }
 
 pub fn open_example() -> BrowserTab {
@@ -20,4 +21,35 @@ pub fn go(tab: BrowserTab, stage: Str) { tab.click(css(".stage-name", text: stag
 // Returns the statuses on one sheet, counting the sheets from 0.
 pub fn verdicts(tab: BrowserTab, sheet: Int) -> List<Text> {
   tab.texts(css("#sheet-{sheet} .verdict"))
+}
+
+pub fn open_lines(tab: BrowserTab) -> List<Text> {
+  go(tab, "Paste")
+  tab.texts(css(".finding.open p"))
+}
+
+// Returns a person's status and their time attended.
+pub fn line_for(tab: BrowserTab, name: Str) -> Text {
+  go(tab, "Sheets")
+  row = tab.texts(css(".who b")).find(name) else panic("they're on the list")
+  "{verdicts(tab, 0)[row]}, {tab.texts(css(".attended"))[row]}"
+}
+
+pub fn questions(tab: BrowserTab) -> List<Text> { open_lines(tab).map(it => Text(it.cut(':').0)) }
+
+pub fn answer(tab: BrowserTab, room: Str) {
+  go(tab, "Paste")
+  tab.click(room)
+}
+
+pub fn choose(tab: BrowserTab, device: Str, typed: Str, name: Str) {
+  tab.type("Who is {device}?", typed)
+  tab.click(css("[role=option]", text: name))
+}
+
+// Returns the last cell of each row below the headings.
+pub fn csv_cautions(tab: BrowserTab) -> List<Text> {
+  tab.click("Download CSV")
+  [file] = tab.downloads() else panic("one file was downloaded")
+  csv.rows(file.text(), ',')[1..].map(cells => cells[cells.size - 1])
 }

@@ -1,7 +1,7 @@
 // From the pasted log to the sheet, for the ways in which a log shows someone who wasn't let in.
 import csv
 import test_tabs { BrowserTab, css }
-import ./steps { go, open_with, verdicts }
+import ./steps { answer, go, line_for, open_lines, open_with, questions }
 
 with test_tabs
 
@@ -19,18 +19,6 @@ const people = """
 fn open_morning(lines: [Str]) -> BrowserTab {
   log = "8:55:00 Amara Okafor joined the meeting\n{lines.join("\n")}\n10:00:00 Meeting ended"
   open_with(log, call, people)
-}
-
-fn open_lines(tab: BrowserTab) -> List<Text> {
-  go(tab, "Paste")
-  tab.texts(css(".finding.open p"))
-}
-
-// Returns a person's status and their time attended.
-fn line_for(tab: BrowserTab, name: Str) -> Text {
-  go(tab, "Sheets")
-  row = tab.texts(css(".who b")).find(name) else panic("they're on the list")
-  "{verdicts(tab, 0)[row]}, {tab.texts(css(".attended"))[row]}"
 }
 
 fn expect_maria_stuck(tab: BrowserTab) {
@@ -114,13 +102,6 @@ test "a table that never shows the waiting room is cautioned in every form, and 
   tab.click("Download CSV")
   expect csv.rows(tab.downloads()[0].text(), ',')[1..].map(cells => cells[cells.size - 1])
     == List.filled(4, cautions.join(" "))
-}
-
-fn questions(tab: BrowserTab) -> List<Text> { open_lines(tab).map(it => Text(it.cut(':').0)) }
-
-fn answer(tab: BrowserTab, room: Str) {
-  go(tab, "Paste")
-  tab.click(room)
 }
 
 test "the clerk is asked about someone who reconnects from the waiting room" {
