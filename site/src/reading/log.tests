@@ -143,6 +143,36 @@ test "a row in the waiting room is read whatever its words add" {
   expect outline(text) == ["Bo → Al: wait 9:00:00–9:05:00, hear 9:05:00–9:20:00"]
 }
 
+// Bo waits from 9:00, and the row for 9:05 is the one in question.
+fn with_row(title: Str, event: Str, cell: Str) -> Text {
+  "Time,Name,Event,{title}\n9:00,Bo,Joined,Lobby\n9:05,Bo,{event},{cell}\n9:20 Meeting ended"
+}
+
+// A log may give the room that someone was admitted from, or the one that they were admitted to.
+test "a row that says someone was admitted lets them in, whichever room it's marked with" (
+  column: Extra,
+  marking: Marking,
+) {
+  event =
+    each("Admitted", "was admitted", "ADMIT", "Admitted to the meeting", "Admitted from lobby")
+  cell = each(marking.cell, column.otherwise, if column == :flag { "Yes" } else { "Meeting" })
+  text = with_row(column.title, event, cell)
+  expect outline(text) == ["Bo: wait 9:00:00–9:05:00, hear 9:05:00–9:20:00"]
+  expect findings(text).is_empty()
+}
+
+test "no other row in the waiting room lets anyone in" (column: Extra, marking: Marking) {
+  event = each("Admitted to lobby", "Not admitted", "Joined meeting", "Moved to the meeting")
+  expect not outline(with_row(column.title, event, marking.cell)).any(it => it.contains("hear"))
+}
+
+test "an admission whose row speaks of waiting in other words is the clerk's to confirm" {
+  (tag, is_let_in) = each(("", false), (room_tag(:waiting_room), false), (room_tag(:hearing), true))
+  text = with_row("Status", "Admitted", "Waiting for host {tag}")
+  expect outline(text).any(it => it.contains("hear")) == is_let_in
+  expect read_log(text).findings.any(it => it.severity == :doubtful) == tag.is_empty()
+}
+
 test "a row with no leave time stays until the log ends" {
   text = "Name,Email,Joined,Left,Lobby\nBo,bo@example.com,9:00,,no\nAl,,9:10,9:30,no"
   expect outline(text) == ["Bo <bo@example.com>: hear 9:00:00–9:30:00", "Al: hear 9:10:00–9:30:00"]
