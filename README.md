@@ -139,6 +139,8 @@ These readings were chosen here, and are for the owner to confirm.
   room" or "Lobby", in any capitals, whatever the heading or the other cells say. So is one with a
   "Yes" under any heading about the waiting room. If a cell speaks of waiting or a lobby in other
   words, you're asked, and the row counts as waiting until you answer.
+- A row whose event is "Admitted" or "Admitted to the meeting" is an admission, even if it's marked
+  as in the waiting room. "Admitted to the waiting room" isn't.
 - If a table shows the waiting room nowhere, in its heading or its rows, every sheet says that the
   log can't tell waiting from attending. That doesn't hold back an absence.
 - "Is waiting to be admitted", "is waiting to join", "is waiting in the lobby" and "is in the waiting
@@ -172,8 +174,6 @@ These readings were chosen here, and are for the owner to confirm.
 - A row with a join time and a leave time is an arrival too. If it names no room, and comes more than
   two seconds after that name's stay in the waiting room, it's doubtful. Such rows are only judged
   against each other, and not against a log's other lines.
-- A row marked "Waiting room" is there even if its event is just "Admitted". "Admitted from the
-  waiting room" is an admission.
 
 ## Where the brief was silent
 

@@ -47,6 +47,7 @@ table action_for(verb: Verb, place: Place) -> Action? {
 
 // A row that's in the waiting room happens there, unless its words say which way someone went.
 table place_in(room: Room?, verb: Verb, said: Place) -> Place {
+  some(:waiting_room) | :admit            | :unsaid or :to_hearing                  => :from_waiting_room
   some(:waiting_room) | _                 | :unsaid or :to_hearing or :from_hearing => :waiting_room
   some(:hearing)      | :join or :connect | :unsaid                                 => :to_hearing
   _                   | _                 | _                                       => said

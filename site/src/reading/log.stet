@@ -130,11 +130,15 @@ fn Reader.read_line(edit self, line: Line) {
 
       // A row that names its room has already said which of two devices is renamed, or leaves.
       needs_no_answer = happening.action is :is_renamed(_) | :leaves and room is not none
+
+      // An unclear cell may say that an admission is yet to come.
+      is_pending =
+        happening.action == :is_admitted and unclear_cell is not none and room != :hearing
       @events.push(Event {
         line,
         time: stamp.time,
         name: happening.name,
-        action: happening.action,
+        action: if is_pending { :joins_waiting_room } else { happening.action },
         answer,
         answered_room: if needs_no_answer { room } else { answered_room },
       })
@@ -143,7 +147,7 @@ fn Reader.read_line(edit self, line: Line) {
     }
   }
 
-  if unclear_cell is some(cell) {
+  if unclear_cell is some(cell) and answered_room is none {
     @findings.push(room_question(line, name, "a cell has “{cell}”"))
   }
 

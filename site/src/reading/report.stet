@@ -45,7 +45,7 @@ pub data Row {
   entry: Entry,
   room: Room? = none,
   shows_waiting: Bool = false,
-  // A cell that speaks of waiting in words that aren't known here, if the clerk has yet to answer.
+  // A cell that speaks of waiting in words that aren't known here, so the clerk gives the room.
   unclear_cell: Text? = none,
 }
 
@@ -74,9 +74,8 @@ pub fn Heading.read_row(self, line: Line, answered_room: Room?) -> Row {
   name = @cell(cells, :name)
   if name.is_empty() { fail Unreadable { reason: "This row has no name." } }
   var room = @room_of(cells)
-  unclear = if room == :waiting_room { none } else { @cell_about_waiting(cells) }
-  if unclear is not none { room = answered_room else :waiting_room }
-  unclear_cell = if answered_room is none { unclear } else { none }
+  unclear_cell = if room == :waiting_room { none } else { @cell_about_waiting(cells) }
+  if unclear_cell is not none { room = answered_room else :waiting_room }
   if not @lists_stays() {
     action = @cell(cells, :action)
     words = if room_named(action) == :waiting_room { "is in the waiting room" } else { action }
