@@ -1,7 +1,7 @@
 // A judge may enter a default from a sheet. These go from the pasted texts to the sheet, for the
 // ways in which one could mislead them.
 import test_tabs { BrowserTab, css }
-import ./steps { line_for, open_with, questions }
+import ./steps { answer, line_for, open_with, questions }
 
 with test_tabs
 
@@ -12,6 +12,12 @@ const people = """
   Maria Ortiz, Defendant, 26-CV-0113
   Alma Reyes, Witness, 26-CV-0113
   """
+
+// The first of `lines` is line 2 of the log.
+fn open_morning(lines: [Str]) -> BrowserTab {
+  log = "8:55:00 Amara Okafor joined the meeting\n{lines.join("\n")}\n10:00:00 Meeting ended"
+  open_with(log, call, people)
+}
 
 // Returns what the sheet says of Maria and of Alma.
 fn parties(tab: BrowserTab) -> List<Text> {
@@ -31,4 +37,40 @@ test "a row whose event is “Admitted” is an admission, though its cell says 
   expect questions(tab).is_empty()
   expect parties(tab) == ["Present in part, 12m 00s", "Absent, 0s"]
   expect tab.texts(css(".remark")) == ["In the waiting room, 3m 00s: 9:05:00–9:08:00"]
+}
+
+const comes_back = """
+  9:01:00 Maria Ortiz was admitted
+  9:08:00 Maria Ortiz left
+  9:09:00 Maria Ortiz joined
+  """
+
+test "where “joined” means waiting, the clerk is asked about a rejoin that's never admitted" {
+  tab = open_morning(["9:00:00 Maria Ortiz joined", comes_back])
+  expect questions(tab) == ["Line 5"]
+  expect parties(tab) == ["Present in part, 3m 00s", "Unresolved, 0s"]
+  expect tab.texts(css("tr:has(.waited) .who b")) == ["Maria Ortiz"]
+  expect tab.texts(css(".remark"))
+    == ["In the waiting room, 11m 00s: 9:09:00–9:20:00", "1 dropout, 1m 00s: 9:08:00–9:09:00"]
+  answer(tab, "Hearing")
+  expect parties(tab) == ["Present, with dropouts, 14m 00s", "Absent, 0s"]
+}
+
+test "where the log names the waiting room, that rejoin is in the hearing" {
+  tab = open_morning(["9:00:00 Maria Ortiz joined the waiting room", comes_back])
+  expect questions(tab).is_empty()
+  expect parties(tab) == ["Present, with dropouts, 14m 00s", "Absent, 0s"]
+}
+
+test "the clerk is asked about someone who “joined” and is then still waiting" {
+  tab = open_morning([
+    "9:00:00 Maria Ortiz joined",
+    "9:30:00 Maria Ortiz is still waiting to be admitted",
+  ])
+
+  expect questions(tab) == ["Line 2"]
+  expect parties(tab) == ["Stuck in waiting room, 0s", "Unresolved, 0s"]
+  expect tab.texts(css(".remark")) == ["In the waiting room, 15m 00s: 9:05:00–9:20:00"]
+  answer(tab, "Hearing")
+  expect parties(tab) == ["Present, 15m 00s", "Absent, 0s"]
 }
