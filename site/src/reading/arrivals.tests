@@ -13,7 +13,16 @@ table Arrival | words: Str                | room: Room? {
   to_wait     | "joined the waiting room" | :waiting_room
 }
 
-type Sequel = nothing | admitted | moved | moved_and_admitted
+// What the log says of a connection after 20 seconds, and whether it admits it after 40.
+table Sequel         | words: Str?                       | admits: Bool {
+  nothing            | none                              | false
+  admitted           | none                              | true
+  moved              | "was moved to the waiting room"   | false
+  moved_and_admitted | "was moved to the waiting room"   | true
+  waits              | "is still waiting to be admitted" | false
+  waits_and_admitted | "is waiting to be admitted"       | true
+  gives_up           | "left the waiting room"           | false
+}
 
 table Gap | seconds: Int {
   two     | 2
@@ -21,7 +30,7 @@ table Gap | seconds: Int {
   long    | 60
 }
 
-// One connection, which lasts a minute. It begins `gap` after the last one with that name.
+// One connection, which has a minute. It begins `gap` after the last one with that name had.
 data Visit { name: Name, gap: Gap, arrival: Arrival, sequel: Sequel, answer: Room? }
 
 table tag_for(answer: Room?) -> Str {
@@ -39,61 +48,106 @@ fn open_lines(log: ConnectionLog) -> List<Int> {
   log.findings.filter(it => it.severity != :note).map(it => Int(it.line))
 }
 
+fn Visit.is_followed_by_admission(self) -> Bool { @sequel is :admitted | :waits_and_admitted }
+
 // A slow model of the rules in README.md. It's told how each visit ends, where the reader has to
-// find that out. Returns the arrival's room, or none if it's doubtful.
-fn room_by_rule(visit: Visit, last_room: Room?, all: [Visit]) -> Room? {
+// find that out. `last` is the room that the name left, and how long ago. Returns the arrival's
+// room, or none if it's doubtful.
+fn room_by_rule(visit: Visit, last: (Room, Int)?, all: [Visit]) -> Room? {
   if visit.sequel == :admitted { return :waiting_room }
   if visit.arrival.room is some(named) { return named }
+  (last_room, gap) = last else (Room.hearing, 0)
+  is_admission = last_room == :waiting_room and visit.arrival == :joined and gap <= 2
+  if visit.sequel == :waits_and_admitted and not is_admission { return :waiting_room }
+  if visit.answer is none and last_room == :waiting_room and not is_admission { return none }
+  if visit.sequel == :gives_up { return :waiting_room }
   if visit.answer is some(answered) { return answered }
-  if last_room == :waiting_room {
-    return if visit.arrival == :joined and visit.gap.seconds <= 2 { :hearing } else { none }
-  }
-
-  is_shown_by_another = Name.all.any(other => {
-    other != visit.name
-      and all.first_where(it => it.name == other) is some(first)
-      and first.arrival.room is none
-      and first.sequel == :admitted
-  })
-
-  if last_room is none and is_shown_by_another { none } else { :hearing }
+  if is_admission { return :hearing }
+  means_waiting = all.any(it => it.arrival.room is none and it.is_followed_by_admission())
+  if means_waiting or visit.sequel == :waits { none } else { :hearing }
 }
 
 test "every arrival's room, and every question, agrees with a slow model" (drawn: List<Visit>) {
-  visits = drawn.first_items(30)
+  // Someone who "joined the meeting" can't leave the waiting room, and an admission needs no
+  // answer.
+  visits = drawn.first_items(30).map(visit => Visit {
+    ..visit,
+    sequel: if visit.sequel == :gives_up and visit.arrival == :to_hearing {
+      :nothing
+    } else {
+      visit.sequel
+    },
+    answer: if visit.arrival.room is none and not visit.is_followed_by_admission() {
+      visit.answer
+    } else {
+      none
+    },
+  })
+
   var lines = List<Text>(), questions = List<Int>(), expected = List<(Name, Int, Room)>()
-  var clocks = Map<Name, Int>(), last_rooms = Map<Name, Room>()
+  var clocks = Map<Name, Int>(), leaves = Map<Name, (Room, Int)>()
   for visit in visits {
     name = visit.name
     start = (clocks.get(name) else 32_400) + visit.gap.seconds
-    is_answered = visit.arrival.room is none and visit.sequel != :admitted
-    tag = if is_answered { tag_for(visit.answer) } else { "" }
-    lines.push("{time_text(start)} {name.name} {visit.arrival.words}{tag}")
-    judged = room_by_rule(visit, last_rooms.get(name), visits)
+    lines.push("{time_text(start)} {name.name} {visit.arrival.words}{tag_for(visit.answer)}")
+    judged = room_by_rule(visit, leaves.get(name).map(it => (it.0, start - it.1)), visits)
     if judged is none { questions.push(lines.size) }
 
     var room = judged else :waiting_room
     expected.push((name, start, room))
-    if visit.sequel is :moved | :moved_and_admitted {
-      lines.push("{time_text(start + 20)} {name.name} was moved to the waiting room")
+    if visit.sequel.words is some(words) {
+      lines.push("{time_text(start + 20)} {name.name} {words}")
       room = :waiting_room
     }
 
+    clocks[name] = start + 60
+    if visit.sequel == :gives_up {
+      leaves[name] = (room, start + 20)
+      continue
+    }
+
     expected.push((name, start + 39, room))
-    if visit.sequel is :admitted | :moved_and_admitted {
+    if visit.sequel.admits {
       lines.push("{time_text(start + 40)} {name.name} was admitted")
       room = :hearing
     }
 
     expected.push((name, start + 59, room))
     lines.push("{time_text(start + 60)} {name.name} left")
-    clocks[name] = start + 60
-    last_rooms[name] = room
+    leaves[name] = (room, start + 60)
   }
 
   log = read_log(lines.join("\n"))
   expect open_lines(log) == questions
   for (name, second, room) in expected { expect room_at(log, name, second) == room }
+}
+
+// The harm, said without the rule. Here every arrival really is in the waiting room, though no line
+// says so, and `host` shows that. Nobody is back within two seconds, which would be an admission.
+test "where every arrival has to be admitted, nobody attends until they are" (
+  visits: List<(Name, Arrival, Bool)>,
+  host: Arrival,
+  is_host_first: Bool,
+) {
+  if host.room is not none { return }
+  hosts = if is_host_first { "8:00" } else { "12:00" }
+  var text = "{hosts}:00 Host joined the meeting\n{hosts}:10 Host left\n"
+  text.add("{hosts}:20 Host {host.words}\n{hosts}:40 Host was admitted\n{hosts}:50 Host left\n")
+  var admissions = List<Int>()
+  for i, (name, arrival, is_admitted) in visits.first_items(30) {
+    if arrival == :to_hearing { continue }
+    start = 32_400 + 100 * i
+    text.add("{time_text(start)} {name.name} {arrival.words}\n")
+    if is_admitted {
+      text.add("{time_text(start + 30)} {name.name} was admitted\n")
+      admissions.push(start + 30)
+    }
+
+    text.add("{time_text(start + 60)} {name.name} left\n")
+  }
+
+  stays = read_log(text).connections.filter(it => it.names != ["Host"]).flat_map(it => it.stays)
+  expect stays.filter(it => it.room == :hearing).map(it => Int(it.span.start)) == admissions
 }
 
 // None of these says that anyone was let in.

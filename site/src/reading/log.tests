@@ -301,6 +301,19 @@ test "a stay isn't doubtful if it's the admission, or the admission follows it" 
   expect outline("{waited}\n{rows}").last()?.contains("hear") == true
 }
 
+test "once a stay that names no room has been admitted, every other such stay is doubtful" {
+  (tag, room, questions) = each(("", "wait", 1), (room_tag(:hearing), "hear", 0))
+  admitted = "Bo,9:04,9:10, {each("", room_tag(:waiting_room))}\nBo,9:10,9:20,Meeting"
+  text = "{waited}\n{admitted}\n{each("Al", "Bo")},9:30,9:40, {tag}"
+  expect outline(text).last()?.ends_with(": {room} 9:30:00–9:40:00") == true
+  expect findings(text).size == questions
+
+  // One that's itself the admission stays so.
+  text_with_cy = "{text}\nCy,9:50,9:51,Lobby\nCy,9:51:02,9:55,"
+  expect outline(text_with_cy).last() == "Cy: wait 9:50:00–9:51:02, hear 9:51:02–9:55:00"
+  expect findings(text_with_cy).size == questions
+}
+
 test "no line is dropped without a word" {
   expect findings("Report\n1/8/27 9:00 Bo joined\n9:01 Bo waved\n1/9/27 9:02 Bo left") == [
     "1 unread: This doesn't begin with a time.",
