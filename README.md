@@ -16,10 +16,6 @@ It's written in Stet, whose pages are experimental. It has only been tried in Ch
 
 In each of these a sheet can be wrong with no caution. Settle them before a court relies on it.
 
-1. **A rejoin that's never admitted.** In a log where "joined" means the waiting room, someone who
-   was admitted, dropped out and "joined" again is Present, though nobody let them back in. So is
-   someone who "joined" and is later "still waiting to be admitted", up to that line. Both follow
-   your rule that any other bare arrival is in the hearing. Should they be asked about instead?
 2. **A meeting that ends early.** One that ends a second into a call covers it, so whoever hadn't
    come is Absent. Should the log have to run to within two minutes of the call's end?
 3. **Time zones.** A log in UTC is read as local time, so an afternoon case is judged by the morning's
@@ -149,22 +145,25 @@ These readings were chosen here, and are for the owner to confirm.
   unread.
 - An arrival is **bare** if neither its words nor its row name a room. "The meeting", "the hearing"
   and the like name one. A bare arrival that an admission follows on that connection was waiting.
-- Otherwise it's **doubtful** if that screen name was last in the waiting room, or if it's the name's
-  first arrival and another name's first was bare and was followed by an admission. It counts as
-  waiting, and its line stays open until you press **Waiting room** or **Hearing**. Your answer is
-  written at the end of that line, so delete it to be asked again. Later arrivals are judged with it
-  in place.
+- Otherwise it's **doubtful** if that screen name was last in the waiting room, or if that device's
+  next line says that it "is waiting", passing over a mute or a rename. And once any bare arrival in
+  a log is followed by an admission, so is every one that would be in the hearing unasked, whether
+  it's a name's first or a later one.
+- A doubtful arrival counts as waiting, and its line stays open until you press **Waiting room** or
+  **Hearing**. Your answer is written at the end of that line, so delete it to be asked again. Later
+  arrivals are judged with it in place.
 - The plain word "joined" is an admission if the name is still waiting, or left the waiting room up
-  to two seconds before. A bare "rejoined", "reconnected", "entered" or "dialed in" isn't.
+  to two seconds before. Then it's never doubtful. A bare "rejoined", "reconnected", "entered" or
+  "dialed in" isn't an admission.
 - **Any other bare arrival is in the hearing, with no question.** So if a log writes "joined" for the
-  waiting room, and shows nobody admitted after a first "joined", someone who was never let in is
-  counted as attending.
+  waiting room, and shows nobody admitted after one, someone who was never let in is counted as
+  attending.
 
 These readings were chosen here, and are for the owner to confirm.
 
 - An admission doesn't "follow" an arrival if the device was moved to the waiting room in between,
   since it ends that later wait. So it neither settles a doubtful arrival, nor casts doubt on other
-  names. An "is waiting" line in between isn't a move.
+  arrivals. An "is waiting" line in between isn't a move.
 - A bare arrival was waiting, too, if its next move is "left the waiting room". So was one that
   "joined the meeting", if its next move is an admission. Either line gets a note.
 - A second plain "joined" doesn't admit someone who only counts as waiting because their first is
@@ -172,8 +171,9 @@ These readings were chosen here, and are for the owner to confirm.
 - Someone who "left" or "disconnected" while waiting has left the waiting room, so a plain "joined"
   within two seconds is in the hearing. That gap is a dropout.
 - A row with a join time and a leave time is an arrival too. If it names no room, and comes more than
-  two seconds after that name's stay in the waiting room, it's doubtful. Such rows are only judged
-  against each other, and not against a log's other lines.
+  two seconds after that name's stay in the waiting room, it's doubtful. Once an admission has
+  followed such a row, so is every row that names no room and isn't itself an admission. Such rows
+  are only judged against each other, and not against a log's other lines.
 
 ## Where the brief was silent
 

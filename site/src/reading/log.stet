@@ -7,7 +7,8 @@ import ../rules/sheet { Caveats }
 import ./events { Action, read_happening }
 import ./lines { Finding, Line, Unreadable, count_set_aside, lines_of }
 import ./replay {
-  Answer, Event, handover_seconds, last_seen_waiting, replay, room_question, room_tag,
+  Answer, Event, another_was_admitted, handover_seconds, last_seen_waiting, replay, room_question,
+  room_tag,
 }
 import ./report { Heading, Row, read_heading }
 import ./stamp { read_stamp }
@@ -220,35 +221,44 @@ fn without_handovers(events: [Event]) -> List<Event> {
 }
 
 // A row that names no room is a bare arrival. It's doubtful if that name's last stay was in the
-// waiting room, and ended too long before for this to be the admission.
+// waiting room, and ended too long before for this to be the admission. Once such a row is followed
+// by an admission, the rows are placed again, and any that isn't itself an admission is doubtful.
 fn in_their_rooms(
   rows: [StayRow],
   starts_and_ends: [Event],
   log_end: Second,
+  admits_bare: Bool = false,
 ) -> (List<Connection>, List<Finding>) {
   var placed = List<Connection>(), questions = Map<Size, Finding>()
-  var latest = Map<Text, (Stay, Size)>()
+  var latest = Map<Text, (Stay, StayRow)>()
   for row in rows.sorted_by(it => (it.connection.span().start, it.connection.span().end)) {
     var connection = with_an_end(row.connection, starts_and_ends, log_end)
     name = row.connection.names[0]
     edit stay = connection.stays[0]
-    if row.room is none and row.answered_room is some(room) {
-      stay.room = room
-    } else if latest.get(name) is some((last, last_line)) and last.room == :waiting_room {
+    var doubt: Str? = if admits_bare { another_was_admitted } else { none }
+    if latest.get(name) is some((last, last_row)) and last.room == :waiting_room {
       gap = stay.span.start - last.span.end
-      if row.room is none and gap > handover_seconds {
-        stay.room = :waiting_room
-        questions[row.line.number] = room_question(row.line, name, last_seen_waiting)
-      } else if row.room == :hearing and 0 <= gap <= handover_seconds {
+      if gap >= 0 {
+        doubt = if gap > handover_seconds { last_seen_waiting } else { none }
+      }
+
+      if row.room == :hearing and 0 <= gap <= handover_seconds {
         // This is an admission, which settles any doubt about the stay before it.
-        _ = questions.swap_remove(last_line)
+        _ = questions.swap_remove(last_row.line.number)
+        if last_row.room is none and not admits_bare {
+          return in_their_rooms(rows, starts_and_ends, log_end, admits_bare: true)
+        }
       }
     }
 
-    if stay.span.end >= (latest.get(name)?.0.span.end else 0) {
-      latest[name] = (stay, row.line.number)
+    if row.room is none and row.answered_room is some(room) {
+      stay.room = room
+    } else if row.room is none and doubt is some(reason) {
+      stay.room = :waiting_room
+      questions[row.line.number] = room_question(row.line, name, reason)
     }
 
+    if stay.span.end >= (latest.get(name)?.0.span.end else 0) { latest[name] = (stay, row) }
     placed.push(connection)
   }
 

@@ -50,8 +50,11 @@ data Open {
   since: Second,
   // What put it in its room, until that has echoed.
   came_by: Action?,
-  // Whether it began with its name's first arrival, which was bare, and it hasn't been moved.
-  is_newcomer: Bool,
+  // Whether it has had a bare arrival since it was last moved.
+  has_arrived_bare: Bool,
+  // The bare arrival that it began with, if no earlier line bears on its room and it hasn't been
+  // moved.
+  unplaced: Event?,
   // The lines of its doubtful arrivals since it was last moved, which an admission would settle.
   doubts: List<Size> = [],
   // Whether it has shared a room with another of its name, after which lines can't tell them apart.
@@ -61,9 +64,9 @@ data Open {
 }
 
 data Replay {
-  // The names whose first arrival was bare and was followed by an admission. That may come late in
-  // the log, so one playing finds them, and the next is told.
-  admitted_newcomers: Set<Text>,
+  // Whether any bare arrival is followed by an admission. That may come late in the log, so one
+  // playing finds it, and the next is told.
+  admits_bare: Bool,
   open: List<Open> = [],
   // Those that have left, each with the time when it did.
   closed: List<(Open, Second)> = [],
@@ -78,17 +81,17 @@ data Replay {
 
 // The events are in order of time. Whatever is still connected after the last is closed at `end`.
 pub fn replay(events: [Event], end: Second) -> Replayed {
-  newcomers = play_all(events, Set()).admitted_newcomers
+  admits_bare = play_all(events, false).admits_bare
 
   // A second arrival with no second leave may really be a move or a rejoin. Taking it for another
   // device could count waiting as attendance, so it's the same device until the clerk answers.
-  ambiguous = play_all(events, newcomers).unconfirmed
+  ambiguous = play_all(events, admits_bare).unconfirmed
   assumed = events.map(event => {
     is_ambiguous = ambiguous.any(it => it.line.number == event.line.number)
     Event { ..event, answer: if is_ambiguous { :same_device } else { event.answer } }
   })
 
-  var state = play_all(assumed, newcomers)
+  var state = play_all(assumed, admits_bare)
   for event in ambiguous {
     state.findings.push(
       event.line.ambiguous(
@@ -104,8 +107,8 @@ pub fn replay(events: [Event], end: Second) -> Replayed {
   }
 }
 
-fn play_all(events: [Event], admitted_newcomers: Set<Text>) -> Replay {
-  var state = Replay { admitted_newcomers }
+fn play_all(events: [Event], admits_bare: Bool) -> Replay {
+  var state = Replay { admits_bare }
   for event in events { state.play(event) }
 
   state
@@ -130,6 +133,7 @@ fn Replay.join(edit self, event: Event, wording: Wording) {
   if @find_echoed(event) is some(at) {
     @open[at].came_by = none
   } else if @find_awaiting(event) is some(at) {
+    if wording == :other_bare { @open[at].has_arrived_bare = true }
     match event.answered_room {
       some(:waiting_room) => {}
       some(:hearing) => @move(at, :hearing, event)
@@ -149,16 +153,14 @@ fn Replay.join(edit self, event: Event, wording: Wording) {
 }
 
 pub const last_seen_waiting = "they were last in the waiting room"
+pub const another_was_admitted = "another arrival that named no room had to be admitted"
 
 fn Replay.reason_to_doubt(self, event: Event, wording: Wording) -> Text? {
   if wording == :names_hearing { return none }
   match @last_room.get(event.name) {
-    some(:hearing) => none
     some(:waiting_room) if wording == :plain_join and @left_within(handover_seconds, event) => none
     some(:waiting_room) => last_seen_waiting
-    none if @admitted_newcomers.any(name => name != event.name) =>
-      "someone else who arrived that way had to be admitted"
-    none => none
+    some(:hearing) | none => if @admits_bare { another_was_admitted } else { none }
   }
 }
 
@@ -182,10 +184,9 @@ fn Replay.admit(edit self, event: Event) {
   at = @find_in(:waiting_room, event)
     else @open.find_where(open => open.is_named(event.name) and open.only_joined())
     else return @connect(event, :hearing)
-  if @open[at].is_newcomer { @admitted_newcomers.add(@open[at].names[0]) }
 
   // Nobody is admitted from the hearing, so in this log "joined" meant the waiting room.
-  if @open[at].only_joined() or @open[at].is_newcomer {
+  if @open[at].only_joined() or @open[at].unplaced is not none {
     @count_as_waiting(at, event, "is only admitted here")
   }
 
@@ -205,13 +206,16 @@ fn Replay.count_as_waiting(edit self, at: Int, event: Event, reason: Str) {
   open.room = :waiting_room
 }
 
-// An admission settles no doubt if it might be a twin's.
 fn Replay.let_in(edit self, at: Int, event: Event) {
-  if not @open[at].has_met_twin {
-    for line in @open[at].doubts { _ = @questions.swap_remove(line) }
-  }
-
+  if @open[at].has_arrived_bare { @admits_bare = true }
+  @settle_doubts(at)
   @move(at, :hearing, event)
+}
+
+// A line settles no doubt if it might be about a twin.
+fn Replay.settle_doubts(edit self, at: Int) {
+  if @open[at].has_met_twin { return }
+  for line in @open[at].doubts { _ = @questions.swap_remove(line) }
 }
 
 fn Replay.send_to_wait(edit self, event: Event) {
@@ -219,12 +223,27 @@ fn Replay.send_to_wait(edit self, event: Event) {
   at = @find_in(:waiting_room, event) else return @connect(event, :waiting_room)
 
   // A later admission would end this wait, and say nothing of where a bare arrival had been.
-  if @open[at].is_newcomer or not @open[at].doubts.is_empty() { @move(at, :waiting_room, event) }
+  if @open[at].has_arrived_bare or not @open[at].doubts.is_empty() {
+    @move(at, :waiting_room, event)
+  }
 }
 
 fn Replay.keep_waiting(edit self, event: Event) {
-  at = @find_in(:waiting_room, event) else return @send_to_wait(event)
+  at = @find_in(:waiting_room, event) else return @start_waiting(event)
   @open[at].came_by = event.action
+}
+
+// If the last that was heard of them was a bare arrival, they may have been waiting ever since.
+fn Replay.start_waiting(edit self, event: Event) {
+  for at in reverse 0..@open.size {
+    arrival = @open[at].unplaced else continue
+    if not @open[at].is_named(event.name) or arrival.answered_room is not none { continue }
+    @open[at].room = :waiting_room
+    @move(at, :waiting_room, event)
+    return @ask(at, arrival, "line {event.line.number} says that they're waiting")
+  }
+
+  @send_to_wait(event)
 }
 
 fn Replay.leave(edit self, event: Event) {
@@ -241,7 +260,16 @@ fn Replay.leave(edit self, event: Event) {
 }
 
 fn Replay.leave_waiting_room(edit self, event: Event) {
-  if @find_in(:waiting_room, event) is some(at) { return @see_off(at, event) }
+  if @find_in(:waiting_room, event) is some(at) {
+    // This arrival was only doubted for another's admission, and now it has a line of its own.
+    if @open[at].is_bare() and @open[at].unplaced is some(it) and it.answered_room is none {
+      @count_as_waiting(at, event, "leaves the waiting room here")
+      @settle_doubts(at)
+    }
+
+    return @see_off(at, event)
+  }
+
   was_just_let_in = @open.any(open => {
     open.is_named(event.name) and open.has_just_moved(event) and not open.is_bare()
   })
@@ -291,13 +319,15 @@ fn Replay.connect(edit self, event: Event, room: Room) {
   }
 
   is_bare = event.action is :joins(:plain_join | :other_bare)
+  was_waiting = event.is_handover or @last_room.get(event.name) == :waiting_room
   @open.push(Open {
     names: [event.name],
     stays: [],
     room,
     since: event.time,
     came_by: event.action,
-    is_newcomer: is_bare and not @last_room.has(event.name),
+    has_arrived_bare: is_bare,
+    unplaced: if is_bare and not was_waiting { event } else { none },
   })
 
   @note_twins(@open.size - 1)
@@ -397,7 +427,7 @@ fn Open.move_to(edit self, room: Room, event: Event) {
   @doubts.clear()
 
   // To say that someone is waiting isn't to say that they were ever anywhere else.
-  if event.action != :is_waiting { @is_newcomer = false }
+  if event.action != :is_waiting { (@has_arrived_bare, @unplaced) = (false, none) }
 }
 
 fn Open.mix_up(edit self, renaming: Event) {

@@ -93,9 +93,30 @@ test "the time between a plain join and an admission is waiting" {
 
 test "a line that says someone is waiting puts them there, or leaves them there" {
   expect outline("0 Bo is waiting to join; 9 Bo is in the lobby; 20 Bo left") == ["Bo: wait 0-20"]
-  expect outline("0 Bo joined; 9 Bo is in the lobby; 20 Bo left") == ["Bo: hear 0-9, wait 9-20"]
+  expect outline("0 Bo joined the meeting; 9 Bo is in the lobby; 20 Bo left")
+    == ["Bo: hear 0-9, wait 9-20"]
   expect outline("0 Bo joined; 5 Bo entered lobby; 9 Bo is in the lobby; 20 Bo left; 30 Bo left")
     == ["Bo: hear 0-20", "Bo: wait 5-30"]
+}
+
+test "a bare arrival that's next said to be waiting is doubtful, whatever lines move nobody" {
+  between = each("", "5 Al joined the meeting; ", "5 Bo was muted; ", "5 Bo renamed to Bo; ")
+  script = "0 Bo joined; {between}9 Bo is in the lobby; 20 Bo left"
+  expect outline(script)[0].ends_with("Bo: wait 0-9, wait 9-20")
+  expect findings(script) == ["1 doubtful"]
+}
+
+test "a plain join that's an admission stays one, whatever else the log shows" {
+  moves = each("50 Bo joined", "49 Bo left; 50 Bo joined", "50 Bo admitted; 52 Bo joined")
+
+  script = "0 Al joined; 5 Al admitted; 10 Bo joined the lobby; {moves}; 70 Bo is in the lobby"
+  expect outline(script).last()?.ends_with("hear 50-70, wait 70-999") == true
+  expect findings(script) == ["2 note"]
+}
+
+test "a reconnection that's then admitted casts doubt on other bare arrivals" {
+  script = "0 Al joined; 10 Bo joined the lobby; 50 Bo reconnected; 70 Bo admitted"
+  expect findings(script) == ["1 doubtful"]
 }
 
 test "to reconnect while still waiting isn't to be admitted" {
@@ -119,9 +140,9 @@ test "a name was last in the waiting room if it was given or taken there" {
   expect findings(script) == ["4 doubtful"]
 }
 
-test "someone who took their name in the hearing isn't a newcomer when they rejoin" {
+test "someone whose own join had to be admitted is asked about when they rejoin, under any name" {
   script = "0 Al joined; 20 Al admitted; 30 Al renamed to Bo; 40 Bo left; 50 Bo rejoined"
-  expect findings(script) == ["2 note"]
+  expect findings(script) == ["2 note", "5 doubtful"]
 }
 
 test "a first arrival is doubtful however late the log shows that such a one was waiting" {
