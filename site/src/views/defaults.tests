@@ -74,3 +74,21 @@ test "the clerk is asked about someone who “joined” and is then still waitin
   answer(tab, "Hearing")
   expect parties(tab) == ["Present, 15m 00s", "Absent, 0s"]
 }
+
+fn open_until(end: Str) -> BrowserTab {
+  open_with("8:55:00 Amara Okafor joined the meeting\n{end} Meeting ended", call, people)
+}
+
+test "nobody is absent if the meeting ended before the call's last two minutes" {
+  tab = open_until(each("9:05:10", "9:18:00"))
+  expect parties(tab) == ["Unresolved, 0s", "Unresolved, 0s"]
+  expect tab.texts(css(".notice p")) == [
+    "Nobody is marked absent, since the log's meeting wasn't running in the last two minutes of a call of this case.",
+  ]
+}
+
+test "a meeting that runs a second into those two minutes allows an absence" {
+  tab = open_until("9:18:01")
+  expect parties(tab) == ["Absent, 0s", "Absent, 0s"]
+  expect tab.count(css(".notice")) == 0
+}
