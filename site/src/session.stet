@@ -6,7 +6,7 @@ import ./reading/roster { read_roster }
 import ./rules/clock { Second, Span, hull }
 import ./rules/connection { Connection }
 import ./rules/court { Case, Person }
-import ./rules/coverage { LogTimes, is_covered_by_rule }
+import ./rules/coverage { LogTimes, has_anyone_heard, is_covered_by_rule }
 import ./rules/linking { Caller, Decision, link }
 import ./rules/matching { Profile, sure_clue }
 import ./rules/sheet { Caveats, Doubt, Sheet, draw_up, keeps_the_rules }
@@ -133,6 +133,18 @@ spec fn is_beyond_doubt(session: Session, case: Case) -> Bool {
   }
 }
 
+// The harm, said without the rule. The log begins two minutes or more into a call, or it stops that
+// long before the call ends, or its meeting does and there's no sign of another in time.
+spec fn misses_an_end(session: Session, call: Span) -> Bool {
+  times = session.log_times
+  span = times.span else return true
+  span.start >= call.start + 120 or span.end <= call.end - 120 or any end in times.ends {
+    end <= call.end - 120
+      and not (any start in times.starts { end < start < call.end })
+      and not has_anyone_heard(session.connections, end, call.end)
+  }
+}
+
 fn Session.doubt_about(self, case: Case) -> Doubt? {
   if @open_lines() > 0 { return :open_lines }
   logged = @log_times.span else return :outside_log
@@ -151,6 +163,13 @@ pub fn Session.sheets(self, callers: [Caller], dropout_limit: Int) -> List<Sheet
   // with a question about it might put them in either room.
   claim if any finding in @findings { finding.1.severity != :note } {
     every sheet in result {
+      every appearance in sheet.appearances { appearance.status != :absent }
+    }
+  }
+
+  // Someone may have come in the part of a call that the log misses.
+  claim every sheet in result {
+    if any call in sheet.case.calls { misses_an_end(self, call) } {
       every appearance in sheet.appearances { appearance.status != :absent }
     }
   }

@@ -33,10 +33,21 @@ pub spec fn is_running_by_rule(times: LogTimes, connections: [Connection], secon
   times.span is some(span) and span.start <= second < span.end and not (is_over or is_yet_to_start)
 }
 
-// A log covers a call if its meeting was running at some time in the call's first two minutes.
+// A log covers a call if its meeting was running at some time in the call's first two minutes, and
+// at some time in its last two.
 pub spec fn is_covered_by_rule(times: LogTimes, connections: [Connection], call: Span) -> Bool {
+  is_start_covered(times, connections, call) and is_end_covered(times, connections, call)
+}
+
+spec fn is_start_covered(times: LogTimes, connections: [Connection], call: Span) -> Bool {
   any second in call.start..call.end {
     second < call.start + 120 and is_running_by_rule(times, connections, second)
+  }
+}
+
+spec fn is_end_covered(times: LogTimes, connections: [Connection], call: Span) -> Bool {
+  any second in call.start..call.end {
+    call.end - 120 <= second and is_running_by_rule(times, connections, second)
   }
 }
 
@@ -45,7 +56,7 @@ pub spec fn is_covered_by_rule(times: LogTimes, connections: [Connection], call:
 const opening_seconds = 120
 
 pub fn LogTimes.covers(self, call: Span, connections: [Connection]) -> Bool {
-  claim result == is_covered_by_rule(self, connections, call)
+  claim result == is_start_covered(self, connections, call)
 
   // It never covers a call that's over when it begins, or that only starts as it stops.
   claim if result {
