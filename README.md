@@ -16,8 +16,6 @@ It's written in Stet, whose pages are experimental. It has only been tried in Ch
 
 In each of these a sheet can be wrong with no caution. Settle them before a court relies on it.
 
-2. **A meeting that ends early.** One that ends a second into a call covers it, so whoever hadn't
-   come is Absent. Should the log have to run to within two minutes of the call's end?
 3. **Time zones.** A log in UTC is read as local time, so an afternoon case is judged by the morning's
    lines. Should the page ask for the court's zone, or refuse a log that says UTC?
 4. **Two devices with one name, within ten seconds.** "iPad was admitted" and then "iPad joined" are
@@ -114,9 +112,9 @@ back figures that were worked out by hand, and compare the cautions in print, as
 
 ## When a log covers a case
 
-A log covers a call if its meeting was running at some time in the call's first two minutes. If it
-doesn't, whoever wasn't seen is "Unresolved". Paste the missing part, correct the call's time, or add
-a line such as `9:00 Meeting started`.
+A log covers a call if its meeting was running at some time in the call's first two minutes, and at
+some time in its last two. If it doesn't, the sheet says so, and whoever wasn't seen is "Unresolved".
+Paste the missing part, correct the call's time, or add a line such as `9:00 Meeting started`.
 
 - A meeting runs from the log's first time up to its last.
 - It doesn't run after `Meeting ended`, until a later `Meeting started` or someone is in the hearing.
@@ -124,9 +122,11 @@ a line such as `9:00 Meeting started`.
 
 These readings were chosen here, and are for the owner to confirm.
 
-- The two minutes allow for a clerk's rounding. A log that begins any later may have missed someone.
-- A meeting that ends during a call, or a log that stops then with everyone gone, still covers it. So
-  if the hearing went on in a second meeting, paste that one's log too.
+- The two minutes allow for a clerk's rounding. A log that misses any more may have missed someone.
+- A meeting that ends during a call still covers it if another is running in its last two minutes.
+  So if the hearing went on in a second meeting, paste that one's log too.
+- The last call, if it has no end time, ends where the log does. So give it one, or a meeting that
+  ended early will pass for a short case.
 - A log with neither line is taken for one meeting, even through a time when nobody was connected.
 
 ## Telling waiting from attending

@@ -87,7 +87,9 @@ fn allows_absence(acted: Acted, setting: Setting) -> Bool {
   setting.calls().all(call => {
     slack = max(0, setting.limit - call.length)
     opening_end = min(call.end(), call.start + 120)
+    closing_start = max(call.start, call.end() - 120)
     acted.meetings.any(((from, to)) => max(from, call.start) < min(to, opening_end))
+      and acted.meetings.any(((from, to)) => max(from, closing_start) < min(to, call.end()))
       and strangers.all(it => it.to < call.start - slack or call.end() + slack < it.from)
   })
 }

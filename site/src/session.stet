@@ -150,7 +150,8 @@ fn Session.doubt_about(self, case: Case) -> Doubt? {
   logged = @log_times.span else return :outside_log
   runs_on = case.calls.any(call => call.end > logged.end)
   if runs_on and @connections.any(it => it.is_left_open) { return :log_stops_early }
-  if case.calls.all(call => @log_times.covers(call, @connections)) { none } else { :outside_log }
+  if not case.calls.all(call => @log_times.covers_start(call, @connections)) { return :outside_log }
+  if case.calls.all(call => @log_times.covers_end(call, @connections)) { none } else { :ends_early }
 }
 
 pub fn Session.sheets(self, callers: [Caller], dropout_limit: Int) -> List<Sheet> {

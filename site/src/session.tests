@@ -97,6 +97,17 @@ test "a log that begins two minutes or more into a call doesn't cover it" {
   expect doubt_after("{before}{each("9:07:00", "9:19:59")} Al joined; 9:40 Al left") == :outside_log
 }
 
+test "nor does one whose meeting is over for all of the call's last two minutes" {
+  lines = each(
+    "9:05:00 Al joined; 9:05:01 Al left",
+    "9:00 Al joined; 9:18:00 Al left",
+    "9:00 Al joined; 9:18:00 Meeting ended; 9:20:00 Meeting started; 9:40 Meeting ended",
+    "9:00 Al joined; 9:10 Meeting ended; 9:11 Al joined the lobby; 9:40 Al left",
+  )
+
+  expect doubt_after(lines) == :ends_early
+}
+
 test "a brief call isn't covered by a log that begins as it ends" {
   (start, doubt) = each(("9:05:59", none), ("9:06:00", some(Doubt.outside_log)))
   expect sheets_for("{start} Al joined\n9:40 Al left", "9:05-9:06 A", "Al")[0].doubt == doubt
@@ -122,7 +133,7 @@ test "nor one from before its meeting started, though someone was already waitin
 
 test "a meeting that was running covers a call, even if nobody came" {
   lines = each(
-    "9:05:00 Al joined; 9:05:01 Al left",
+    "9:05:00 Al joined; 9:18:01 Al left",
     "9:00 Meeting started; 9:30 Meeting ended",
     "8:00 Al joined; 8:30 Al left; 9:30 Al joined; 9:40 Al left",
     "8:00 Meeting ended; 9:00 Meeting started; 9:30 Meeting ended; 9:40 Meeting started",

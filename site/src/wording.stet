@@ -145,6 +145,7 @@ fn unidentified_warning(sheet: Sheet) -> Text? {
 table doubt_warning(doubt: Doubt) -> Str {
   :open_lines      => "Nobody is marked absent while some of the pasted lines are unsettled."
   :outside_log     => "Nobody is marked absent, since the log doesn't cover a time when this case was called."
+  :ends_early      => "Nobody is marked absent, since the log's meeting wasn't running in the last two minutes of a call of this case."
   :log_stops_early => "Nobody is marked absent, since the log stops before this case ends. Anyone still connected is counted as staying."
 }
 

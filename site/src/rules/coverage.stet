@@ -51,11 +51,11 @@ spec fn is_end_covered(times: LogTimes, connections: [Connection], call: Span) -
   }
 }
 
-// Clerks round their times, so a log may begin a little after a call does. If it begins any later,
-// someone may have come and gone in a part that's missing.
-const opening_seconds = 120
+// Clerks round their times, so a log may begin a little after a call does, or stop a little before
+// it ends. If it misses any more, someone may have come and gone in the part that's missing.
+const rounding_seconds = 120
 
-pub fn LogTimes.covers(self, call: Span, connections: [Connection]) -> Bool {
+pub fn LogTimes.covers_start(self, call: Span, connections: [Connection]) -> Bool {
   claim result == is_start_covered(self, connections, call)
 
   // It never covers a call that's over when it begins, or that only starts as it stops.
@@ -76,7 +76,17 @@ pub fn LogTimes.covers(self, call: Span, connections: [Connection]) -> Bool {
     result or not has_anyone_heard(connections, call.start, call.start + 1)
   }
 
-  for second in call.start..min(call.end, call.start + opening_seconds) {
+  for second in call.start..min(call.end, call.start + rounding_seconds) {
+    if @is_running_at(second, connections) { return true }
+  }
+
+  false
+}
+
+pub fn LogTimes.covers_end(self, call: Span, connections: [Connection]) -> Bool {
+  claim result == is_end_covered(self, connections, call)
+
+  for second in max(call.start, call.end - rounding_seconds)..call.end {
     if @is_running_at(second, connections) { return true }
   }
 

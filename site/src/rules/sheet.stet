@@ -23,7 +23,7 @@ pub data Tally { attending: Int, waiting: Int, dropout: Int, away: Int }
 pub data Appearance { person: Person, status: Status, tally: Tally, stretches: List<Stretch> }
 
 // Why the log can't yet be trusted to show everyone who came.
-pub type Doubt = open_lines | outside_log | log_stops_early
+pub type Doubt = open_lines | outside_log | ends_early | log_stops_early
 
 // What a sheet's reader should know about the log. Unlike a Doubt, it doesn't hold back an absence.
 pub data Caveats { hides_waiting: Bool = false, lines_set_aside: Int = 0 }
