@@ -1,7 +1,7 @@
 // A judge may enter a default from a sheet. These go from the pasted texts to the sheet, for the
 // ways in which one could mislead them.
 import test_tabs { BrowserTab, css }
-import ./steps { answer, line_for, open_with, questions }
+import ./steps { answer, choose, go, line_for, open_with, questions }
 
 with test_tabs
 
@@ -14,9 +14,9 @@ const people = """
   """
 
 // The first of `lines` is line 2 of the log.
-fn open_morning(lines: [Str]) -> BrowserTab {
+fn open_morning(lines: [Str], list: Str = people) -> BrowserTab {
   log = "8:55:00 Amara Okafor joined the meeting\n{lines.join("\n")}\n10:00:00 Meeting ended"
-  open_with(log, call, people)
+  open_with(log, call, list)
 }
 
 // Returns what the sheet says of Maria and of Alma.
@@ -91,4 +91,27 @@ test "a meeting that runs a second into those two minutes allows an absence" {
   tab = open_until("9:18:01")
   expect parties(tab) == ["Absent, 0s", "Absent, 0s"]
   expect tab.count(css(".notice")) == 0
+}
+
+fn open_renamed(first_name: Str, list: Str) -> BrowserTab {
+  open_morning(
+    ["9:00:00 {first_name} joined the meeting", "9:22:00 {first_name} renamed to Maria Ortiz"],
+    list: list,
+  )
+}
+
+test "a device that may have changed hands is left to the clerk, who can share it" {
+  tab = open_renamed("Ms. Reyes", people)
+  expect parties(tab) == ["Unresolved, 0s", "Unresolved, 0s"]
+  go(tab, "Identify")
+  expect tab.texts(css("[aria-label='For you to decide'] h4")) == ["Ms. Reyes → Maria Ortiz"]
+  expect tab.texts(css(".suggestion b")) == ["Maria Ortiz?", "Alma Reyes?"]
+  tab.click("Ms. Reyes → Maria Ortiz is Maria Ortiz")
+  choose(tab, "Ms. Reyes → Maria Ortiz", "alma", "Alma Reyes")
+  expect parties(tab) == ["Present, 15m 00s", "Present, 15m 00s"]
+}
+
+test "a device whose earlier name fits its owner is linked, though it fits someone else too" {
+  tab = open_renamed("Maria's iPhone", "{people}\nMaria Lopez, Witness, 26-CV-0113")
+  expect parties(tab) == ["Present, 15m 00s", "Absent, 0s"]
 }
