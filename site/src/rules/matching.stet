@@ -77,6 +77,11 @@ pub fn clues_for(connection: Connection, people: [Profile]) -> List<Clue> {
   clues.sorted_by(clue => Int(clue.reason))
 }
 
+// The clues in one screen name, taken alone.
+fn clues_in(name: Text, people: [Profile]) -> List<Clue> {
+  clues_for(Connection { names: [name], stays: [] }, people)
+}
+
 // Returns the clue that settles who this is, if there's one and nobody else comes close. A name
 // that the device has since given up doesn't settle it.
 pub fn sure_clue(connection: Connection, people: [Profile]) -> Clue? {
@@ -88,6 +93,14 @@ pub fn sure_clue(connection: Connection, people: [Profile]) -> Clue? {
     every other in clues_for(connection, people) {
       other.person_id == clue.person_id
         or other.reason is not :phone | :alias | :full_name | :both_names
+    }
+  }
+
+  // It hasn't changed hands, since each earlier name that points to anybody points to them.
+  claim if result is some(clue) {
+    every i in 0..connection.names.size - 1 {
+      earlier = clues_in(connection.names[i], people)
+      earlier.is_empty() or any other in earlier { other.person_id == clue.person_id }
     }
   }
 
