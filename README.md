@@ -21,8 +21,6 @@ In each of these a sheet can be wrong with no caution. Settle them before a cour
 4. **Two devices with one name, within ten seconds.** "iPad was admitted" and then "iPad joined" are
    one move. If that was a second iPad which is never mentioned again, its owner is Absent. To ask
    would put a question on every admission in a log that writes both lines. Is that worth it?
-5. **A device that changes hands.** "Mr. Roe renamed to Bo Li" gives Bo all of its time, and Roe is
-   Absent from the case before. Should the clerk decide whenever the old name is like someone else's?
 6. **Decisions that outlive their grounds.** "Not a participant" stands if the caller is then put on
    the list under a name that isn't a sure match. And in logs with no dates, a decision passes to
    the next day's caller with the same name and join time, unless you press **Start over**. Should a
@@ -83,8 +81,9 @@ These are proved of the steps before and after it.
   case that they were on during. Only a decision can rule a caller out, and a caller is only ever
   linked to people on the list.
 - A device is only matched by a clue of a sure kind, when nobody else has one as good as both of
-  their names. Times that a rename set apart have no sure clue. Finding those times, and the clues
-  in a name or a number, is only tested.
+  their names, and each of its earlier names points to that person or to nobody. Times that a rename
+  set apart have no sure clue. Finding those times, and the clues in a name or a number, is only
+  tested.
 - Each line that any of the three readers points out reaches the session that draws up the sheets.
 - Everyone who is flagged as kept waiting is named in one of the sheet's cautions, and whatever
   holds back an absence has a caution too. The rest of their wording is only tested.
@@ -189,7 +188,12 @@ These readings were chosen here, and are for the owner to confirm.
   brief one that a short dropout could have covered it.
 - A device is **linked for you** only by a full name, a ten-digit phone number, or a name or email
   from your list, and only if nobody else fits. Anything less is a suggestion. Your decision covers
-  the connections that you saw, and not a later caller with the same screen name, or one in a log with another date.
+  the connections that you saw, and not a later caller with the same screen name, or one in a log
+  with another date.
+- A name or a number **points to** whoever it would suggest, by a first or last name, a nickname, a
+  role or some digits. A device isn't linked for you if one of its earlier names, taken alone, points
+  to somebody on the list and not to the person whom it would be linked to. Both are suggested, and
+  you can give it to both.
 - If a name arrives while it's already connected, and the log never shows both leaving, you're asked
   whether it's another device. Until you answer it's the same one. If a leave could be from either
   room you're asked which, and until then it's from the hearing. "Admitted" and "joined" within ten seconds are one move.

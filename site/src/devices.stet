@@ -1,7 +1,7 @@
 // Gathers the callers by what the log calls them, so that the clerk decides once for each device.
 import ./rules/court { Person }
 import ./rules/linking { Caller, Identity }
-import ./rules/matching { Profile, clues_for }
+import ./rules/matching { Profile, clues_for, earlier_users }
 import ./rules/sheet { Sheet }
 
 pub data Device { key label: Text, callers: List<Caller> }
@@ -47,15 +47,15 @@ pub fn suggestions_for(callers: [Caller], people: [Profile], sheets: [Sheet]) ->
   missing = held_back_by(callers, sheets)
   clues = clues_for(callers[0].connection, people)
     .sorted_by(clue => (Int(clue.reason), not missing.any(it => it.id == clue.person_id)))
-  suggestions = if clues.is_empty() {
-    missing.map(it => Suggestion {
-      person_id: it.id,
-      name: it.name,
-      why: "expected then, and not seen",
-    })
-  } else {
-    clues.map(it => Suggestion { person_id: it.person_id, name: it.name, why: it.reason.label })
+  if clues.is_empty() {
+    return missing.first_items(most_suggestions)
+      .map(it => Suggestion { person_id: it.id, name: it.name, why: "expected then, and not seen" })
   }
 
-  suggestions.first_items(most_suggestions)
+  // If the device changed hands, those who share the new name mustn't crowd out its earlier user.
+  earlier = earlier_users(callers[0].connection, people, clues[0].person_id)
+  of_earlier = clues.filter(it => earlier.has(it.person_id)).first_items(most_suggestions)
+  clues
+    .filter(it => clues.first_items(most_suggestions).has(it) or of_earlier.has(it))
+    .map(it => Suggestion { person_id: it.person_id, name: it.name, why: it.reason.label })
 }

@@ -82,6 +82,33 @@ fn clues_in(name: Text, people: [Profile]) -> List<Clue> {
   clues_for(Connection { names: [name], stays: [] }, people)
 }
 
+// Whether a screen name points to the person, or else to nobody.
+spec fn allows(name: Text, people: [Profile], person_id: Text) -> Bool {
+  clues = clues_in(name, people)
+  clues.is_empty() or any clue in clues { clue.person_id == person_id }
+}
+
+// Returns the ids of those who may have had the device before this person did. An earlier name
+// points to them, and not to this person.
+pub fn earlier_users(connection: Connection, people: [Profile], person_id: Text) -> List<Text> {
+  claim if result.is_empty() {
+    every i in 0..connection.names.size - 1 { allows(connection.names[i], people, person_id) }
+  }
+
+  var users = List<Text>()
+  for at in 0..connection.names.size - 1 {
+    invariant not users.is_empty()
+      or every i in 0..at { allows(connection.names[i], people, person_id) }
+
+    clues = clues_in(connection.names[at], people)
+    if not clues.any(it => it.person_id == person_id) {
+      users.extend(clues.map(it => it.person_id))
+    }
+  }
+
+  users
+}
+
 // Returns the clue that settles who this is, if there's one and nobody else comes close. A name
 // that the device has since given up doesn't settle it.
 pub fn sure_clue(connection: Connection, people: [Profile]) -> Clue? {
@@ -98,15 +125,13 @@ pub fn sure_clue(connection: Connection, people: [Profile]) -> Clue? {
 
   // It hasn't changed hands, since each earlier name that points to anybody points to them.
   claim if result is some(clue) {
-    every i in 0..connection.names.size - 1 {
-      earlier = clues_in(connection.names[i], people)
-      earlier.is_empty() or any other in earlier { other.person_id == clue.person_id }
-    }
+    every i in 0..connection.names.size - 1 { allows(connection.names[i], people, clue.person_id) }
   }
 
   if connection.is_mixed_up { return none }
   close = clues_for(connection, people).filter(it => it.reason.is_sure or it.reason == :both_names)
   [clue] = close else return none
+  if not earlier_users(connection, people, clue.person_id).is_empty() { return none }
   latest = Connection { ..connection, names: connection.names.last_items(1) }
   them = people.filter(it => it.id == clue.person_id)
   clues_for(latest, them).first_where(it => it.reason.is_sure)
