@@ -1,7 +1,7 @@
 // A judge may enter a default from a sheet. These go from the pasted texts to the sheet, for the
 // ways in which one could mislead them.
 import test_tabs { BrowserTab, css }
-import ./steps { answer, choose, go, line_for, open_with, questions }
+import ./steps { answer, choose, go, line_for, open_with, questions, verdicts }
 
 with test_tabs
 
@@ -114,4 +114,40 @@ test "a device that may have changed hands is left to the clerk, who can share i
 test "a device whose earlier name fits its owner is linked, though it fits someone else too" {
   tab = open_renamed("Maria's iPhone", "{people}\nMaria Lopez, Witness, 26-CV-0113")
   expect parties(tab) == ["Present, 15m 00s", "Absent, 0s"]
+}
+
+// Returns the statuses of everyone but the judge.
+fn statuses(tab: BrowserTab) -> List<Text> {
+  go(tab, "Sheets")
+  verdicts(tab, 0)[1..]
+}
+
+fn add_witness(tab: BrowserTab, name: Str) {
+  go(tab, "Paste")
+  tab.type(
+    "Expected participants",
+    "{tab.value("Expected participants")}\n{name}, Witness, 26-CV-0113",
+  )
+}
+
+fn rule_out(tab: BrowserTab, device: Str) {
+  go(tab, "Identify")
+  tab.click("{device} is not a participant")
+}
+
+test "“Not a participant” lapses when the caller points to someone new, and can be said again" {
+  set_time_limit(120s)
+  tab = open_morning(["9:00:00 Bobby's Galaxy joined the meeting"])
+  rule_out(tab, "Bobby's Galaxy")
+  expect statuses(tab) == ["Absent", "Absent"]
+  add_witness(tab, "Linh Nguyen")
+  expect statuses(tab) == List.filled(3, "Absent")
+  add_witness(tab, "Robert Baptiste")
+  expect statuses(tab) == List.filled(4, "Unresolved")
+  go(tab, "Identify")
+  expect tab.texts(css(".unknown h4")) == ["Bobby's Galaxy"]
+  rule_out(tab, "Bobby's Galaxy")
+  expect statuses(tab) == List.filled(4, "Absent")
+  tab.reload()
+  expect statuses(tab) == List.filled(4, "Absent")
 }
