@@ -52,14 +52,17 @@ fn answered_log(acted: Acted) -> Text {
 fn sheet_for(log_text: Str, setting: Setting) -> Sheet {
   docket = setting.calls().map(call => "{clock(call.start)}-{clock(call.end())} A").join("\n")
   session = Session(read_log(log_text), docket, roster)
+  matches = session.matches()
   var decisions = Map<Text, Decision>()
   for connection in session.connections {
     // A clerk who can't say whose a connection was doesn't rule it out.
-    if connection.is_mixed_up { continue }
-    if setting.rules_out_strangers { decisions[connection.id] = Decision { identity: :bystander } }
+    if connection.is_mixed_up or matches.has(connection.label()) { continue }
+    if setting.rules_out_strangers {
+      decisions[connection.id] = Decision(:bystander, connection, none, session.profiles)
+    }
   }
 
-  callers = link(session.connections, session.people, session.matches(), decisions)
+  callers = link(session.connections, session.people, session.profiles, matches, decisions)
   session.sheets(callers, setting.limit)[0]
 }
 

@@ -29,7 +29,7 @@ test "a device that was someone else's is never linked, and both people are sugg
     9:02 {last_name} renamed to Maria Ortiz
     """)
   session = Session(log, "", list)
-  callers = link(session.connections, session.people, session.matches(), Map())
+  callers = link(session.connections, session.people, session.profiles, session.matches(), Map())
   expect callers.map(it => it.identity) == [:unidentified]
   suggested = suggestions_for(callers, session.profiles, []).map(it => it.person_id)
   expect suggested.has("maria ortiz") and suggested.has("alma reyes")

@@ -193,7 +193,7 @@ pub proof fn strangers_hold_back_absences(
 
   require not matches.has(stranger.label()) and not decisions.has(stranger.id)
 
-  spec callers = link(session.connections, session.people, matches, decisions)
+  spec callers = link(session.connections, session.people, session.profiles, matches, decisions)
   claim every sheet in session.sheets(callers, dropout_limit) {
     if stranger.stays.any(stay => sheet.case.calls.any(call => call.touches(stay.span))) {
       every appearance in sheet.appearances { appearance.status != :absent }

@@ -5,7 +5,10 @@ import ./rules/linking { link }
 
 fn sheets_for(log_text: Str, docket_text: Str, roster_text: Str) -> List<Sheet> {
   session = Session(read_log(log_text), docket_text, roster_text)
-  session.sheets(link(session.connections, session.people, session.matches(), Map()), 120)
+  session.sheets(
+    link(session.connections, session.people, session.profiles, session.matches(), Map()),
+    120,
+  )
 }
 
 fn outline(sheet: Sheet) -> List<Text> {

@@ -57,7 +57,10 @@ live connection_log = read_log(@log_text)
 
 pub live session = Session(@connection_log, @docket_text, @roster_text)
 pub live matches = @session.matches()
-pub live callers = link(@session.connections, @session.people, @matches, @decisions)
+
+pub live callers =
+  link(@session.connections, @session.people, @session.profiles, @matches, @decisions)
+
 pub live devices = devices_in(@callers)
 pub live sheets = @session.sheets(@callers, @dropout_limit)
 
@@ -104,7 +107,9 @@ pub fn end_meeting(time: Second) {
 
 // A decision is kept for each connection, so it never passes to a later caller with the same name.
 pub fn decide(connections: [Connection], identity: Identity) {
-  made = connections.map(it => (it.id, Decision { identity, matched: @matches.get(it.label()) }))
+  made = connections.map(
+    it => (it.id, Decision(identity, it, @matches.get(it.label()), @session.profiles))
+  )
   @store.change(saved => for (id, decision) in made { saved.decisions[id] = decision })
 }
 

@@ -20,7 +20,7 @@ fn tracks(step: Step) -> List<Track> {
   tracks_at(
     step,
     session.people,
-    link(session.connections, session.people, session.matches(), Map()),
+    link(session.connections, session.people, session.profiles, session.matches(), Map()),
   )
 }
 

@@ -5,7 +5,7 @@ import ./session { Session }
 // Al's case is heard from 9:10 to 9:20. Bo has another.
 fn sheet_for(log_text: Str) -> (Sheet, List<Caller>, List<Person>) {
   session = Session(read_log("{log_text}\n10:00 Meeting ended"), "9:10-9:20 A", "Al,,A\nBo,,B")
-  callers = link(session.connections, session.people, session.matches(), Map())
+  callers = link(session.connections, session.people, session.profiles, session.matches(), Map())
   (session.sheets(callers, 120)[0], callers, session.people)
 }
 

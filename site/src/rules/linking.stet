@@ -2,15 +2,50 @@
 import json { Json }
 import ./connection { Connection }
 import ./court { Person }
+import ./matching { Profile, clues_for }
 import ./presence { Room, Stay, is_in }
 
 // Several people may share one device. A `bystander` is known not to be anyone on the list.
 pub type Identity = unidentified | bystander | people(ids: List<Text>)
 
-// `matched` is whom the page had matched when the clerk decided. If a change to the list later
-// matches someone else, the decision was made without knowing that, and lapses.
-pub data Decision { identity: Identity, matched: Text? = none }
+// `matched` is whom the page had matched when the clerk decided, and `pointed_to` is everyone whom
+// the caller's names and number pointed to then. A change to the list can show that the decision
+// was made without knowing of someone, and then it lapses.
+pub data Decision { identity: Identity, matched: Text? = none, pointed_to: List<Text> = [] }
 pub Decision is Json
+
+pub fn Decision.new(
+  identity: Identity,
+  connection: Connection,
+  matched: Text?,
+  profiles: [Profile],
+) -> Decision {
+  // The clerk can always rule a caller out again.
+  claim result.identity == identity and knew_of_everyone(result, connection, matched, profiles)
+
+  // It holds nobody else, whose arrival on the list would then go unnoticed.
+  claim result.matched == matched and every id in result.pointed_to {
+    any clue in clues_for(connection, profiles) { clue.person_id == id }
+  }
+
+  pointed_to = clues_for(connection, profiles).map(clue => clue.person_id)
+  Decision { identity, matched, pointed_to }
+}
+
+spec fn knew_of(made: Decision, person_id: Text) -> Bool {
+  made.matched == person_id or any id in made.pointed_to { id == person_id }
+}
+
+// Whether the caller points to nobody new since the decision was made.
+spec fn knew_of_everyone(
+  made: Decision,
+  connection: Connection,
+  matched: Text?,
+  profiles: [Profile],
+) -> Bool {
+  if matched is some(id) and not knew_of(made, id) { return false }
+  every clue in clues_for(connection, profiles) { knew_of(made, clue.person_id) }
+}
 
 pub data Caller { connection: Connection, identity: Identity }
 
@@ -58,6 +93,7 @@ spec fn is_listed(identity: Identity, people: [Person]) -> Bool {
 pub fn link(
   connections: [Connection],
   people: [Person],
+  profiles: [Profile],
   matches: Map<Text, Text>,
   decisions: Map<Text, Decision>,
 ) -> List<Caller> {
@@ -76,6 +112,13 @@ pub fn link(
   claim every caller in result {
     if caller.identity == :bystander {
       decisions.get(caller.connection.id) is some(made) and made.identity == :bystander
+    }
+  }
+
+  // A caller only stays ruled out while they point to nobody whom the clerk didn't have in view.
+  claim every caller in result {
+    if caller.identity == :bystander and decisions.get(caller.connection.id) is some(made) {
+      every clue in clues_for(caller.connection, profiles) { knew_of(made, clue.person_id) }
     }
   }
 

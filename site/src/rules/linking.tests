@@ -6,6 +6,7 @@ fn linked(matched: Text?, decision: Decision?) -> Identity {
   link(
     [Connection { id: "iPad@9", names: ["iPad"], stays: [] }],
     people,
+    people.map(person => Profile(person)),
     matches,
     decisions,
   )[0].identity
