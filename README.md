@@ -21,10 +21,8 @@ In each of these a sheet can be wrong with no caution. Settle them before a cour
 4. **Two devices with one name, within ten seconds.** "iPad was admitted" and then "iPad joined" are
    one move. If that was a second iPad which is never mentioned again, its owner is Absent. To ask
    would put a question on every admission in a log that writes both lines. Is that worth it?
-6. **Decisions that outlive their grounds.** "Not a participant" stands if the caller is then put on
-   the list under a name that isn't a sure match. And in logs with no dates, a decision passes to
-   the next day's caller with the same name and join time, unless you press **Start over**. Should a
-   new name on the list, or a replaced log, withdraw decisions?
+6. **Decisions that outlive their grounds.** In logs with no dates, a decision passes to the next
+   day's caller with the same name and join time, unless you press **Start over**.
 7. **Slips in the other two texts.** Two people with one name are merged, and a mistyped case number
    leaves someone off a sheet, with at most a note under Paste. A call or a person that's set aside
    gets no caution. Should these hold back an absence, or be on the sheet?
@@ -80,6 +78,8 @@ These are proved of the steps before and after it.
 - A caller with no match and no decision is unidentified, and so holds back every absence from a
   case that they were on during. Only a decision can rule a caller out, and a caller is only ever
   linked to people on the list.
+- A caller stays ruled out just while they point to nobody whom they didn't when you decided, and can
+  always be ruled out again.
 - A device is only matched by a clue of a sure kind, when nobody else has one as good as both of
   their names, and each of its earlier names points to that person or to nobody. Times that a rename
   set apart have no sure clue. Finding those times, and the clues in a name or a number, is only
@@ -194,6 +194,11 @@ These readings were chosen here, and are for the owner to confirm.
   role or some digits. A device isn't linked for you if one of its earlier names, taken alone, points
   to somebody on the list and not to the person whom it would be linked to. Both are suggested, and
   you can give it to both.
+- **Not a participant** lapses while the caller points to somebody whom they didn't when you decided.
+  They're unidentified again, or linked if that's a sure match, and you can rule them out again.
+  Other changes to the list leave it standing, even one that makes a sure match of someone whom they
+  already pointed to. A decision that was saved before the page kept track of this lapses if the
+  caller points to anybody but the match that you overruled.
 - If a name arrives while it's already connected, and the log never shows both leaving, you're asked
   whether it's another device. Until you answer it's the same one. If a leave could be from either
   room you're asked which, and until then it's from the hearing. "Admitted" and "joined" within ten seconds are one move.

@@ -1,7 +1,7 @@
 import ./example/example
 import ./reading/log { read_log }
 import ./rules/clock { time_text }
-import ./rules/linking { link }
+import ./rules/linking { Decision, Identity, link }
 
 fn sheets_for(log_text: Str, docket_text: Str, roster_text: Str) -> List<Sheet> {
   session = Session(read_log(log_text), docket_text, roster_text)
@@ -248,4 +248,31 @@ test "a call is used just if it's from the session's day, however that's written
     expect session.cases.map(it => it.calls.size).sum() == if other == day { 8 } else { 4 }
     expect session.open_lines() == if other == day { 0 } else { 4 }
   }
+}
+
+// Rules out the one caller with one list, and returns who they are with another.
+fn ruled_out(name: Str, before: Str, after: Str) -> Identity {
+  log = read_log("9:00 {name} joined")
+  (then, now) = (Session(log, "", before), Session(log, "", after))
+  caller = then.connections[0]
+  made = Decision(:bystander, caller, then.matches().get(caller.label()), then.profiles)
+  link(
+    now.connections,
+    now.people,
+    now.profiles,
+    now.matches(),
+    Map.of([made], it => (caller.id, it)),
+  )[0].identity
+}
+
+test ruled_out {
+  "Bobby", "Al Roe", "Al Roe\nRobert Li"                         => :unidentified
+  "Bobby", "Robert Li", "Robert Li\nRobert Roe"                  => :unidentified
+  "Clerk", "Al Roe", "Al Roe, Clerk"                             => :unidentified
+  "1555****162", "Al Roe", "Al Roe,,,555-010-8162"               => :unidentified
+  "Al Roe", "Al Roe", "Al Roe\nBo Roe"                           => :unidentified
+  "Al Roe", "Bo Li", "Bo Li\nAl Roe"                             => :people(["al roe"])
+  "Al Roe", "Al Roe", "Al Roe\nBo Li"                            => :bystander
+  "Bobby", "Robert Li\nRobert Roe", "Al Roe\nRobert Li, Witness" => :bystander
+  "Bobby", "Robert Li", "Robert Li,,,Bobby"                      => :bystander
 }

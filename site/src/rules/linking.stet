@@ -58,19 +58,28 @@ pub fn Caller.is_used_by(self, person_id: Text) -> Bool {
   @identity is :people(ids) and ids.has(person_id)
 }
 
-// Who was on a connection. A decision stands unless someone new has been matched since, and failing
-// that a match does. Either only counts if all whom it names are on the list.
+// Who was on a connection. "Not a participant" stands unless the caller points to someone new, any
+// other decision unless someone new has been matched, and failing that a match does. Either only
+// counts if all whom it names are on the list. A match that the clerk ruled out doesn't come back.
 pub spec fn is_linked_fairly(
   caller: Caller,
   people: [Person],
+  profiles: [Profile],
   matches: Map<Text, Text>,
   decisions: Map<Text, Decision>,
 ) -> Bool {
   matched = matches.get(caller.connection.label())
-  if decisions.get(caller.connection.id) is some(made)
-      and (matched is none or matched == made.matched) {
-    return caller.identity
-      == if is_listed(made.identity, people) { made.identity } else { :unidentified }
+  if decisions.get(caller.connection.id) is some(made) {
+    if made.identity == :bystander {
+      if knew_of_everyone(made, caller.connection, matched, profiles) {
+        return caller.identity == :bystander
+      }
+
+      if matched is some(id) and knew_of(made, id) { return caller.identity == :unidentified }
+    } else if matched is none or matched == made.matched {
+      return caller.identity
+        == if is_listed(made.identity, people) { made.identity } else { :unidentified }
+    }
   }
 
   if matched is some(id) and any person in people { person.id == id } {
@@ -99,7 +108,9 @@ pub fn link(
 ) -> List<Caller> {
   claim result.size == connections.size
   claim every i, caller in result { caller.connection == connections[i] }
-  claim every caller in result { is_linked_fairly(caller, people, matches, decisions) }
+  claim every caller in result {
+    is_linked_fairly(caller, people, profiles, matches, decisions)
+  }
 
   // The rule about absence rests on this: nothing but a match or a decision settles a caller.
   claim every caller in result {
@@ -126,7 +137,8 @@ pub fn link(
   claim every caller in result { is_listed(caller.identity, people) }
 
   connections.map(connection => {
-    identity = identify(matches.get(connection.label()), decisions.get(connection.id))
+    matched = matches.get(connection.label())
+    identity = identify(connection, profiles, matched, decisions.get(connection.id))
     Caller {
       connection,
       identity: if names_only(identity, people) { identity } else { :unidentified },
@@ -134,12 +146,26 @@ pub fn link(
   })
 }
 
-fn identify(matched: Text?, decision: read Decision?) -> Identity {
-  if decision is some(made) and (matched is none or matched == made.matched) {
-    return made.identity
+fn identify(
+  connection: Connection,
+  profiles: [Profile],
+  matched: Text?,
+  decision: read Decision?,
+) -> Identity {
+  by_match: Identity = if matched is some(id) { :people([id]) } else { :unidentified }
+  made = decision else return by_match
+  if made.identity != :bystander {
+    return if matched is none or matched == made.matched { made.identity } else { by_match }
   }
 
-  if matched is some(id) { :people([id]) } else { :unidentified }
+  if matched is some(id) and not made.had_in_view(id) { return by_match }
+  stands = clues_for(connection, profiles).all(clue => made.had_in_view(clue.person_id))
+  if stands { :bystander } else { :unidentified }
+}
+
+// A decision that was saved before there was `pointed_to` only has its match.
+fn Decision.had_in_view(self, person_id: Text) -> Bool {
+  @matched == person_id or @pointed_to.has(person_id)
 }
 
 pub fn names_only(identity: Identity, people: [Person]) -> Bool {

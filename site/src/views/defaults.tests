@@ -1,6 +1,7 @@
 // A judge may enter a default from a sheet. These go from the pasted texts to the sheet, for the
 // ways in which one could mislead them.
-import test_tabs { BrowserTab, css }
+import json
+import test_tabs { BrowserTab, css, open_blank_tab }
 import ./steps { answer, choose, go, line_for, open_with, questions, verdicts }
 
 with test_tabs
@@ -150,4 +151,20 @@ test "“Not a participant” lapses when the caller points to someone new, and 
   expect statuses(tab) == List.filled(4, "Absent")
   tab.reload()
   expect statuses(tab) == List.filled(4, "Absent")
+}
+
+// Such a decision doesn't say whom the caller pointed to.
+test "an older page's “Not a participant” stands if the caller points to nobody" {
+  (device, alma) = each(("iPad", "Absent"), ("Ms. Reyes", "Unresolved"))
+  log = "9:00 {device} joined\n10:00 Meeting ended"
+  texts = [log, call, people].map(text => json.encode(text))
+  decisions = `{"DEVICE@32400#1":{"identity":"bystander"}}`.replace("DEVICE", device)
+  tab = open_blank_tab()
+  tab.store(
+    :local,
+    "appearances",
+    "\{\"log\":{texts[0]},\"docket\":{texts[1]},\"roster\":{texts[2]},\"decisions\":{decisions}}",
+  )
+  tab.visit("/")
+  expect statuses(tab) == [alma, alma]
 }
