@@ -2,7 +2,7 @@
 // ways in which one could mislead them.
 import json
 import test_tabs { BrowserTab, css, open_blank_tab }
-import ./steps { answer, choose, go, line_for, open_with, questions, verdicts }
+import ./steps { answer, choose, csv_cautions, go, line_for, open_with, questions, verdicts }
 
 with test_tabs
 
@@ -167,4 +167,32 @@ test "an older page's “Not a participant” stands if the caller points to nob
   )
   tab.visit("/")
   expect statuses(tab) == [alma, alma]
+}
+
+// Expects these cautions and no others on the screen, in print, as text and on each row of the CSV.
+fn expect_cautions(tab: BrowserTab, cautions: [Text]) {
+  go(tab, "Sheets")
+  expect tab.texts(css(".notice p")) == cautions
+  tab.click("Copy 26-CV-0113 as text")
+  expect tab.copied()?.ends_with("\n\n{cautions.join("\n")}") == true
+  expect csv_cautions(tab) == List.filled(verdicts(tab, 0).size, cautions.join(" "))
+  tab.set_printing(true)
+  expect tab.texts(css(".notice p")) == cautions
+  tab.set_printing(false)
+}
+
+test "slips in the calls and the list are on the sheet, and allow an absence" {
+  list = people.replace("Defendant, 26-CV-0113", "Defendant, 26-CV-0131")
+  tab = open_morning(
+    ["9:00:00 Maria Ortiz joined the waiting room"],
+    list: "{list}\n, Clerk\n# Bo Li",
+  )
+  tab.click("Set aside line 4")
+  tab.type("Case calls", "{call}\nRecess")
+  tab.click("Set aside line 2")
+  expect line_for(tab, "Alma Reyes") == "Absent, 0s"
+  expect_cautions(tab, [
+    "26-CV-0131 is on the list but wasn't called.",
+    "1 line of the calls and 2 of the list were set aside.",
+  ])
 }
