@@ -65,3 +65,51 @@ test "someone who waits for their own case isn't an onlooker at this one" {
   (sheet, callers, people) = sheet_for("9:00 Al joined\n9:00 Bo {how}")
   expect onlookers(sheet.case, people, callers) == List.filled(expected, "Bo")
 }
+
+// The first two are called, and the rest are slips for them.
+table Number      | text: Str {
+  first           | "26-CV-0113"
+  second          | "26-SC-0348"
+  swapped_digits  | "26-CV-0131"
+  swapped_letters | "26-CS-0348"
+  short           | "26-CV-113"
+}
+
+// Everything after a person's first case is set off by a semicolon, or by a comma like their phone.
+data Listing { first: Number, others: List<Number>, has_commas: Bool }
+
+type Few = Int where 0 <= it <= 3
+
+test "every sheet tells of each listed case that has none, and of each line that was set aside" (
+  listings: List<Listing>,
+  calls_aside: Few,
+  list_aside: Few,
+) {
+  var list = "# Cy\n".repeat(list_aside)
+  for i, listing in listings.first_items(4) {
+    numbers = ([listing.first] + listing.others.first_items(2)).map(it => it.text)
+    list.add(
+      "Al {i}, Witness, {numbers.join(if listing.has_commas { ", " } else { "; " })}, 555-010-4477, iPad 2\n"
+    )
+  }
+
+  calls = "9:10-9:20 26-CV-0113\n9:20-9:30 26-SC-0348" + "\n# Recess".repeat(calls_aside)
+  session = Session(read_log("9:00 Meeting started\n10:00 Meeting ended"), calls, list)
+  sheets = session.sheets([], 120)
+  expect sheets.size == 2
+  for sheet in sheets {
+    words = cautions(sheet).map(it => it.text).join(" ")
+    for number in Number.all {
+      is_uncalled = list.contains(number.text) and not calls.contains(number.text)
+      expect words.split_text(number.text).list().size - 1 == if is_uncalled { 1 } else { 0 }
+    }
+
+    counts = words.replace(" lines", "").replace(" line", "")
+    for (count, text) in [(calls_aside, "of the calls"), (list_aside, "of the list")] {
+      expect if count == 0 { not words.contains(text) } else { counts.contains("{count} {text}") }
+    }
+
+    expect not words.contains("555") and not words.contains("iPad")
+    expect sheet.appearances.all(it => it.status == :absent)
+  }
+}
