@@ -23,9 +23,6 @@ In each of these a sheet can be wrong with no caution. Settle them before a cour
    would put a question on every admission in a log that writes both lines. Is that worth it?
 6. **Decisions that outlive their grounds.** In logs with no dates, a decision passes to the next
    day's caller with the same name and join time, unless you press **Start over**.
-7. **Slips in the other two texts.** Two people with one name are merged, and a mistyped case number
-   leaves someone off a sheet, with at most a note under Paste. A call or a person that's set aside
-   gets no caution. Should these hold back an absence, or be on the sheet?
 
 ## Using it
 
@@ -86,7 +83,9 @@ These are proved of the steps before and after it.
   tested.
 - Each line that any of the three readers points out reaches the session that draws up the sheets.
 - Everyone who is flagged as kept waiting is named in one of the sheet's cautions, and whatever
-  holds back an absence has a caution too. The rest of their wording is only tested.
+  holds back an absence has a caution too. So do lines that were set aside in any of the texts, and
+  any case numbers that the list's reader found uncalled. Finding those, and the rest of the
+  cautions' wording, is only tested.
 - If the log stops early, there's only an end for you to confirm if every call began before it stops.
 - **Start over** only erases your work after a yes.
 
@@ -213,6 +212,10 @@ These readings were chosen here, and are for the owner to confirm.
   does.
 - A case's number runs to its last word with a digit, before any comma and any "v." or "re". If
   that takes too much or too little, put a comma after the number.
+- Every sheet names the case numbers that are on the list but weren't called, and says how many
+  lines of each text were set aside. These cautions don't hold back an absence. Something among a
+  person's phone numbers and screen names is named too if it has its letters and numbers in the same
+  places as a case that was called, since it may be a slip that followed a comma.
 - A session lies within one day, so a line or a call with another date is pointed out as unread. A
   call's date only needs the same numbers as the log's, so 1/8 passes for 8/1.
 - Time zones are ignored. `1:30` with no AM or PM is in the afternoon, as are the hours up to 6,

@@ -1,6 +1,6 @@
 // Puts the three pasted texts together into one session of the court.
 import ./reading/docket { read_docket }
-import ./reading/lines { Finding }
+import ./reading/lines { Finding, count_set_aside }
 import ./reading/log { ConnectionLog, held_until, is_held_over }
 import ./reading/roster { read_roster }
 import ./rules/clock { Second, Span, hull }
@@ -29,7 +29,7 @@ pub data Session {
 
 pub fn Session.new(log: ConnectionLog, docket_text: Str, roster_text: Str) -> Session {
   // Nothing that the log's reader found is lost on the way to the sheets.
-  claim result.log_times == log.times and result.caveats == log.caveats
+  claim result.log_times == log.times
   claim every finding in log.findings {
     any it in result.findings { it.1 == finding }
   }
@@ -48,6 +48,14 @@ pub fn Session.new(log: ConnectionLog, docket_text: Str, roster_text: Str) -> Se
     any it in result.findings { it.1 == finding }
   }
 
+  // The log's caveats are kept, and the slips in the other two texts are added.
+  claim result.caveats == Caveats {
+    ..log.caveats,
+    uncalled: listed.uncalled,
+    calls_set_aside: count_set_aside(docket_text),
+    list_set_aside: count_set_aside(roster_text),
+  }
+
   claim result.connections.size == log.connections.size
   claim every i, held in result.connections { is_held_over(log.connections[i], held) }
 
@@ -63,7 +71,12 @@ pub fn Session.new(log: ConnectionLog, docket_text: Str, roster_text: Str) -> Se
     profiles: roster.people.map(person => Profile(person)),
     cases: docket.cases,
     log_times: log.times,
-    caveats: log.caveats,
+    caveats: Caveats {
+      ..log.caveats,
+      uncalled: roster.uncalled,
+      calls_set_aside: count_set_aside(docket_text),
+      list_set_aside: count_set_aside(roster_text),
+    },
     findings: log.findings.map(it => (Source.log, it))
       + docket.findings.map(it => (Source.docket, it))
       + roster.findings.map(it => (Source.roster, it)),

@@ -4,7 +4,7 @@ import ./rules/connection { Connection }
 import ./rules/court { Case, Person, distinct }
 import ./rules/linking { Caller, stays_of }
 import ./rules/presence { Presence, combine, seconds_spent }
-import ./rules/sheet { Appearance, Doubt, Sheet, is_near }
+import ./rules/sheet { Appearance, Caveats, Doubt, Sheet, is_near }
 
 pub table presence_label(presence: Presence) -> Str {
   :attending => "In the hearing"
@@ -78,7 +78,7 @@ fn brief_dropouts(appearance: Appearance, callers: [Caller]) -> List<Second> {
   })
 }
 
-pub type Concern = kept_waiting | unidentified | doubt | hidden_waiting | set_aside
+pub type Concern = kept_waiting | unidentified | doubt | hidden_waiting | uncalled | set_aside
 
 pub data Caution { concern: Concern, text: Text }
 
@@ -99,6 +99,13 @@ pub fn cautions(sheet: Sheet) -> List<Caution> {
   claim result.any(it => it.concern == :unidentified) == not sheet.unidentified.is_empty()
   claim result.any(it => it.concern == :doubt) == (sheet.doubt is not none)
 
+  // So are the slips that don't.
+  claim result.any(it => it.concern == :uncalled) == not sheet.caveats.uncalled.is_empty()
+  claim result.any(it => it.concern == :set_aside)
+    == (sheet.caveats.log_set_aside > 0
+      or sheet.caveats.calls_set_aside > 0
+      or sheet.caveats.list_set_aside > 0)
+
   var all = waiting_warnings(sheet).map(text => Caution { concern: :kept_waiting, text })
   if unidentified_warning(sheet) is some(text) {
     all.push(Caution { concern: :unidentified, text })
@@ -108,18 +115,47 @@ pub fn cautions(sheet: Sheet) -> List<Caution> {
     all.push(Caution { concern: :doubt, text: doubt_warning(doubt) })
   }
 
-  if sheet.caveats.hides_waiting {
+  all + cautions_for(sheet.caveats)
+}
+
+fn cautions_for(caveats: Caveats) -> List<Caution> {
+  claim every it in result { it.concern is not :kept_waiting | :unidentified | :doubt }
+
+  var all = List<Caution>()
+  if caveats.hides_waiting {
     text = "This log can't tell waiting from attending, since a table in it never shows the waiting room."
     all.push(Caution { concern: :hidden_waiting, text })
   }
 
-  if sheet.caveats.lines_set_aside > 0 {
-    lines = sheet.caveats.lines_set_aside.with_noun("line", "lines")
+  if not caveats.uncalled.is_empty() {
+    all.push(Caution { concern: :uncalled, text: uncalled_warning(caveats.uncalled) })
+  }
+
+  if caveats.log_set_aside > 0 {
+    lines = caveats.log_set_aside.with_noun("line", "lines")
     text = "Drawn up without {lines} of the log that the clerk set aside."
     all.push(Caution { concern: :set_aside, text })
   }
 
+  if set_aside_warning(caveats) is some(text) { all.push(Caution { concern: :set_aside, text }) }
+
   all
+}
+
+fn uncalled_warning(numbers: [Text]) -> Text {
+  if numbers.size == 1 { return "{numbers[0]} is on the list but wasn't called." }
+  "{and_list(numbers)} are on the list but weren't called."
+}
+
+fn set_aside_warning(caveats: Caveats) -> Text? {
+  (calls, list) = (caveats.calls_set_aside, caveats.list_set_aside)
+  if calls > 0 and list > 0 {
+    return "{calls.with_noun("line", "lines")} of the calls and {list} of the list were set aside."
+  }
+
+  (count, text) = if calls > 0 { (calls, "the calls") } else { (list, "the list") }
+  if count <= 0 { return none }
+  "{count.with_noun("line", "lines")} of {text} {if count == 1 { "was" } else { "were" }} set aside."
 }
 
 fn waiting_warnings(sheet: Sheet) -> List<Text> {

@@ -65,7 +65,7 @@ pub fn read_log(text: Str) -> ConnectionLog {
     findings: (reader.findings + notes + questions + replayed.findings).sorted_by(it => it.line),
     caveats: Caveats {
       hides_waiting: not reader.blind_tables.is_empty(),
-      lines_set_aside: count_set_aside(text),
+      log_set_aside: count_set_aside(text),
     },
   }
 }

@@ -3,15 +3,22 @@
 import ../rules/court { Case, Person, Role, id_of }
 import ./lines { Finding, Line, Unreadable, cells_of, lines_of, separator_of }
 
-pub data Roster { people: List<Person>, findings: List<Finding> }
+// `uncalled` has the case numbers on the list that aren't among the cases, as they're first
+// written.
+pub data Roster { people: List<Person>, uncalled: List<Text>, findings: List<Finding> }
 
 pub fn read_roster(text: Str, cases: [Case]) -> Roster {
-  var people = Map<Text, Person>(), findings = List<Finding>()
+  var people = Map<Text, Person>(), uncalled = Map<Text, Text>(), findings = List<Finding>()
   for index, line in lines_of(text) {
     if index == 0 and is_heading(line) { continue }
-    person = read_person(line, cases, edit findings) catch e {
+    (person, unknown) = read_person(line, cases, edit findings) catch e {
       findings.push(line.unread(e.reason))
       continue
+    }
+
+    for number in unknown {
+      findings.push(line.note("“{number}” isn't among the cases that were called."))
+      _ = uncalled.get_or_insert(id_of(number), number)
     }
 
     if edit people.get(person.id) is some(known) {
@@ -27,14 +34,15 @@ pub fn read_roster(text: Str, cases: [Case]) -> Roster {
     }
   }
 
-  Roster { people: people.values(), findings }
+  Roster { people: people.values(), uncalled: uncalled.values(), findings }
 }
 
 fn is_heading(line: Line) -> Bool {
   id_of(line.text.cut(separator_of(line.text)).0) is "name" | "full name" | "participant"
 }
 
-fn read_person(line: Line, cases: [Case], edit findings: List<Finding>) -> Person {
+// Also returns the line's case numbers that weren't called.
+fn read_person(line: Line, cases: [Case], edit findings: List<Finding>) -> (Person, List<Text>) {
   cells = cells_of(line.text, separator_of(line.text))
   name = cells.first() else ""
   if id_of(name).is_empty() { fail Unreadable { reason: "Begin with the person's name." } }
@@ -53,18 +61,40 @@ fn read_person(line: Line, cases: [Case], edit findings: List<Finding>) -> Perso
     }
   }
 
-  var roles = List<Role>()
+  var roles = List<Role>(), unknown = List<Text>()
   for number in numbers {
     id = id_of(number)
     is_all = id is "all" | "all cases"
     if not is_all and not cases.is_empty() and not cases.any(case => case.id == id) {
-      findings.push(line.note("“{number}” isn't among the cases that were called."))
+      unknown.push(number)
     }
 
     roles.push(Role { case_id: if is_all { none } else { id }, title })
   }
 
-  Person { id: id_of(name), name, roles, aliases }
+  // A slip in a number that follows a comma leaves it among the aliases.
+  for alias in aliases {
+    shape = shape_of(id_of(alias))
+    if shape.has('9') and cases.any(case => shape_of(case.id) == shape) { unknown.push(alias) }
+  }
+
+  (Person { id: id_of(name), name, roles, aliases }, unknown)
+}
+
+// "26 cv 0113" has the shape "9 aa 9". With no letter to tell it from a phone number, each of an
+// id's digits counts.
+fn shape_of(id: Str) -> Text {
+  has_letter = id.bytes.any(byte => not byte.is_digit() and byte != ' ')
+  var shape = "", follows_digit = false
+  for byte in id.bytes {
+    if not (has_letter and follows_digit and byte.is_digit()) {
+      shape.add(if byte.is_digit() { "9" } else if byte == ' ' { " " } else { "a" })
+    }
+
+    follows_digit = byte.is_digit()
+  }
+
+  shape
 }
 
 fn items_of(cell: Str) -> List<Text> {

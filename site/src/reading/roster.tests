@@ -42,3 +42,9 @@ test "a missing name, a missing case and an unknown case are reported" {
     "3 note: “C-3” isn't among the cases that were called.",
   ]
 }
+
+test "an alias is only taken for a case number that wasn't called if it's shaped like one that was" {
+  cases = read_docket("9:00 26-0113\n9:10 CV-2\n9:20 Other", 36_000).cases
+  roster = read_roster("Bo,,CV-2, 26-0131, SC-14, 555-0100, Room 4, Bobby\nAl,,sc 14", cases)
+  expect roster.uncalled == ["26-0131", "SC-14"]
+}

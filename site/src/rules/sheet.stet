@@ -25,8 +25,16 @@ pub data Appearance { person: Person, status: Status, tally: Tally, stretches: L
 // Why the log can't yet be trusted to show everyone who came.
 pub type Doubt = open_lines | outside_log | ends_early | log_stops_early
 
-// What a sheet's reader should know about the log. Unlike a Doubt, it doesn't hold back an absence.
-pub data Caveats { hides_waiting: Bool = false, lines_set_aside: Int = 0 }
+// What a sheet's reader should know about the three texts. Unlike a Doubt, it doesn't hold back an
+// absence.
+pub data Caveats {
+  hides_waiting: Bool = false,
+  // The case numbers that are on the list, but weren't called.
+  uncalled: List<Text> = [],
+  log_set_aside: Int = 0,
+  calls_set_aside: Int = 0,
+  list_set_aside: Int = 0,
+}
 
 pub data Sheet {
   case: Case,
