@@ -196,3 +196,26 @@ test "slips in the calls and the list are on the sheet, and allow an absence" {
     "1 line of the calls and 2 of the list were set aside.",
   ])
 }
+
+const afternoon_call = "3:55-4:10, 26-CV-0113"
+
+test "a log in UTC doesn't make someone absent from the afternoon case that they attended" {
+  log = """
+    14:00:00 UTC Amara Okafor joined the meeting
+    20:50:00 UTC Maria Ortiz joined the meeting
+    22:00:00 UTC Meeting ended
+    """
+  expect parties(open_with(log, afternoon_call, people)) == ["Unresolved, 0s", "Unresolved, 0s"]
+}
+
+test "a log with any other zone is on the court's clock" {
+  log = """
+    2027-01-08T15:00:00Z Amara Okafor joined the meeting
+    2027-01-08T15:50:00Z Maria Ortiz joined the meeting
+    2027-01-08T16:30:00Z Meeting ended
+    """
+  tab = open_with(log.replace("Z", each("-05:00", " EST")), afternoon_call, people)
+  expect tab.count(css(".finding")) == 0
+  expect parties(tab) == ["Present, 15m 00s", "Absent, 0s"]
+  expect tab.count(css(".notice")) == 0
+}
