@@ -159,6 +159,7 @@ spec fn misses_an_end(session: Session, call: Span) -> Bool {
 }
 
 fn Session.doubt_about(self, case: Case) -> Doubt? {
+  if @findings.any(it => it.1.severity == :in_utc) { return :clock_unknown }
   if @open_lines() > 0 { return :open_lines }
   logged = @log_times.span else return :outside_log
   runs_on = case.calls.any(call => call.end > logged.end)

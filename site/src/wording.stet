@@ -1,5 +1,5 @@
 // Puts a sheet into words, once for the screen, the printout and the exports alike.
-import ./rules/clock { Second, Span, hull, length_text, minute_text, time_text, whole_day }
+import ./rules/clock { Offset, Second, Span, hull, length_text, minute_text, time_text, whole_day }
 import ./rules/connection { Connection }
 import ./rules/court { Case, Person, distinct }
 import ./rules/linking { Caller, stays_of }
@@ -78,7 +78,14 @@ fn brief_dropouts(appearance: Appearance, callers: [Caller]) -> List<Second> {
   })
 }
 
-pub type Concern = kept_waiting | unidentified | doubt | hidden_waiting | uncalled | set_aside
+pub type Concern =
+  | kept_waiting
+  | unidentified
+  | doubt
+  | hidden_waiting
+  | moved
+  | uncalled
+  | set_aside
 
 pub data Caution { concern: Concern, text: Text }
 
@@ -99,7 +106,8 @@ pub fn cautions(sheet: Sheet) -> List<Caution> {
   claim result.any(it => it.concern == :unidentified) == not sheet.unidentified.is_empty()
   claim result.any(it => it.concern == :doubt) == (sheet.doubt is not none)
 
-  // So are the slips that don't.
+  // So are a move of the log's times, and the slips that hold back nothing.
+  claim result.any(it => it.concern == :moved) == (sheet.caveats.moved_by is not none)
   claim result.any(it => it.concern == :uncalled) == not sheet.caveats.uncalled.is_empty()
   claim result.any(it => it.concern == :set_aside)
     == (sheet.caveats.log_set_aside > 0
@@ -127,6 +135,10 @@ fn cautions_for(caveats: Caveats) -> List<Caution> {
     all.push(Caution { concern: :hidden_waiting, text })
   }
 
+  if caveats.moved_by is some(minutes) {
+    all.push(Caution { concern: :moved, text: move_text(minutes) })
+  }
+
   if not caveats.uncalled.is_empty() {
     all.push(Caution { concern: :uncalled, text: uncalled_warning(caveats.uncalled) })
   }
@@ -140,6 +152,18 @@ fn cautions_for(caveats: Caveats) -> List<Caution> {
   if set_aside_warning(caveats) is some(text) { all.push(Caution { concern: :set_aside, text }) }
 
   all
+}
+
+pub fn move_text(minutes_ahead: Offset) -> Text {
+  if minutes_ahead == 0 {
+    return "The log's times weren't moved, since the court's clock is 0 hours from UTC."
+  }
+
+  (hours, minutes) = (minutes_ahead.abs() / 60, minutes_ahead.abs() % 60)
+  var words: List<Text> = [if minutes_ahead < 0 { "back" } else { "forward" }]
+  if hours > 0 { words.push(hours.with_noun("hour", "hours")) }
+  if minutes > 0 { words.push(minutes.with_noun("minute", "minutes")) }
+  "The log's times were moved {words.join(" ")}, wherever they were marked as UTC."
 }
 
 fn uncalled_warning(numbers: [Text]) -> Text {
@@ -179,6 +203,7 @@ fn unidentified_warning(sheet: Sheet) -> Text? {
 }
 
 table doubt_warning(doubt: Doubt) -> Str {
+  :clock_unknown   => "Nobody is marked absent until the clerk says how far the court's clock is from the log's, which is in UTC."
   :open_lines      => "Nobody is marked absent while some of the pasted lines are unsettled."
   :outside_log     => "Nobody is marked absent, since the log doesn't cover a time when this case was called."
   :ends_early      => "Nobody is marked absent, since the log's meeting wasn't running in the last two minutes of a call of this case."

@@ -113,3 +113,10 @@ test "every sheet tells of each listed case that has none, and of each line that
     expect sheet.appearances.all(it => it.status == :absent)
   }
 }
+
+test move_text {
+  -480 => "The log's times were moved back 8 hours, wherever they were marked as UTC."
+  61   => "The log's times were moved forward 1 hour 1 minute, wherever they were marked as UTC."
+  -30  => "The log's times were moved back 30 minutes, wherever they were marked as UTC."
+  0    => "The log's times weren't moved, since the court's clock is 0 hours from UTC."
+}

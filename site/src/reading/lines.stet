@@ -7,8 +7,9 @@ pub data Line { number: Size, text: Text }
 
 // A line that's `unread` plays no part in the record, so it has to be mended or set aside. One
 // that's `ambiguous` needs the clerk to say whether it's about a second device, and one that's
-// `doubtful` which room it's about. A `note` only says how a line was taken.
-pub type Severity = unread | ambiguous | doubtful | note
+// `doubtful` which room it's about. One that's `in_utc` needs to know how far off the court's clock
+// is. A `note` only says how a line was taken.
+pub type Severity = unread | ambiguous | doubtful | in_utc | note
 
 pub data Finding { line: Size, severity: Severity, message: Text }
 

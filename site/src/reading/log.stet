@@ -1,9 +1,10 @@
 // Reads a whole log, whose lines are sentences or the rows of a table, into connections.
-import ../rules/clock { Second, Span, hull }
+import ../rules/clock { Offset, Second, Span, hull }
 import ../rules/connection { Connection }
 import ../rules/coverage { LogTimes }
 import ../rules/presence { Room, Stay }
 import ../rules/sheet { Caveats }
+import ./court_clock { CourtClock }
 import ./events { Action, read_happening }
 import ./lines { Finding, Line, Unreadable, count_set_aside, lines_of }
 import ./replay {
@@ -15,7 +16,7 @@ import ./stamp { read_stamp }
 
 pub data ConnectionLog {
   connections: List<Connection>,
-  // As in a Stamp.
+  // As in a Stamp, but on the court's clock.
   date: Text,
   times: LogTimes,
   findings: List<Finding>,
@@ -26,21 +27,26 @@ pub data ConnectionLog {
 data StayRow { line: Line, connection: Connection, room: Room?, answered_room: Room? }
 
 data Reader {
+  clock: CourtClock,
   heading: Heading? = none,
   // The tables that haven't yet shown the waiting room, each with its heading's line.
   blind_tables: List<(Heading, Line)> = [],
-  date: Text = "",
+  // The days that the lines so far could all be from, as in a CourtTime.
+  dates: List<Text> = [],
   events: List<Event> = [],
   rows: List<StayRow> = [],
   findings: List<Finding> = [],
 }
 
-pub fn read_log(text: Str) -> ConnectionLog {
-  var reader = Reader {}
+// `minutes_ahead` is the clerk's answer about the court's clock, if there is one.
+pub fn read_log(text: Str, minutes_ahead: Offset? = none) -> ConnectionLog {
+  var reader = Reader { clock: CourtClock(minutes_ahead else 0) }
   for line in lines_of(text) {
     reader.read_line(line) catch e { reader.findings.push(line.unread(e.reason)) }
+    if minutes_ahead is none and reader.clock.has_seen_utc() { return awaiting_clock(text, line) }
   }
 
+  date = reader.dates.first() else ""
   moments = reader.events.map(event => Span { start: event.time, end: event.time })
   span = hull(moments + reader.rows.map(row => row.connection.span()))
   times = LogTimes {
@@ -59,14 +65,27 @@ pub fn read_log(text: Str) -> ConnectionLog {
     .filter(it => it.0.lists_stays())
     .map(it => it.1.note("No column shows the waiting room, so every row counts as attending."))
   ConnectionLog {
-    connections: with_ids(in_order_of_joining(connections), reader.date),
-    date: reader.date,
+    connections: with_ids(in_order_of_joining(connections), date, reader.clock),
+    date,
     times,
     findings: (reader.findings + notes + questions + replayed.findings).sorted_by(it => it.line),
     caveats: Caveats {
       hides_waiting: not reader.blind_tables.is_empty(),
+      moved_by: if reader.clock.has_seen_utc() { minutes_ahead } else { none },
       log_set_aside: count_set_aside(text),
     },
+  }
+}
+
+// Until its times have moved, a log can't say when anyone came, or which of its lines are amiss.
+fn awaiting_clock(text: Str, first_in_utc: Line) -> ConnectionLog {
+  message = "This log has times in UTC. How far is the court's clock ahead or behind? Nothing in the log counts until you answer."
+  ConnectionLog {
+    connections: [],
+    date: "",
+    times: LogTimes { span: none, starts: [], ends: [] },
+    findings: [Finding { line: first_in_utc.number, severity: :in_utc, message }],
+    caveats: Caveats { log_set_aside: count_set_aside(text) },
   }
 }
 
@@ -112,11 +131,15 @@ fn Reader.read_line(edit self, line: Line) {
   }
 
   (untagged, answer, answered_room) = read_tags(line.text)
-  Row { stamp, entry, room, shows_waiting, unclear_cell } =
+  Row { begins, entry, room, shows_waiting, unclear_cell } =
     @read_row(Line { ..line, text: untagged }, answered_room)
-  if @date.is_empty() { @date = stamp.date }
-  if not stamp.date.is_empty() and stamp.date != @date {
-    fail Unreadable { reason: "This is from another day than the lines above it." }
+  if not begins.dates.is_empty() {
+    shared = begins.dates.filter(date => @dates.is_empty() or @dates.has(date))
+    if shared.is_empty() {
+      fail Unreadable { reason: "This is from another day than the lines above it." }
+    }
+
+    @dates = shared
   }
 
   name = match entry {
@@ -137,7 +160,7 @@ fn Reader.read_line(edit self, line: Line) {
         happening.action == :is_admitted and unclear_cell is not none and room != :hearing
       @events.push(Event {
         line,
-        time: stamp.time,
+        time: begins.time,
         name: happening.name,
         action: if is_pending { :joins_waiting_room } else { happening.action },
         answer,
@@ -176,14 +199,14 @@ fn read_tags(text: Str) -> (Str, Answer?, Room?) {
 }
 
 // A sentence such as "10:45 Meeting ended" may follow a table.
-fn Reader.read_row(self, line: Line, answered_room: Room?) -> Row {
+fn Reader.read_row(edit self, line: Line, answered_room: Room?) -> Row {
   if @heading is some(heading) and heading.could_have(line) {
-    return heading.read_row(line, answered_room)
+    return heading.read_row(line, answered_room, edit @clock)
   }
 
   (stamp, sentence) = read_stamp(line.text)
     else fail Unreadable { reason: "This doesn't begin with a time." }
-  Row { stamp, entry: :event(sentence) }
+  Row { begins: @clock.convert(stamp), entry: :event(sentence) }
 }
 
 // Events in the same second keep their order, so a log that mostly runs backward is turned round.
@@ -305,11 +328,13 @@ fn hands_over(earlier: Connection, next: Connection) -> Bool {
     and earlier.label() == next.label()
 }
 
-// The date keeps a decision from passing to a caller in another day's log.
-fn with_ids(connections: [Connection], date: Str) -> List<Connection> {
+// The date keeps a decision from passing to a caller in another day's log. The time is the
+// log's own, so that a new answer about the court's clock neither loses one nor passes it on.
+fn with_ids(connections: [Connection], date: Str, clock: CourtClock) -> List<Connection> {
   var seen = Map<Text, Int>(), named = connections.list()
   for edit connection in named {
-    stem = Text("{date} {connection.label()}@{connection.span().start}".trim_start())
+    joined = clock.as_logged(connection.span().start)
+    stem = Text("{date} {connection.label()}@{joined}".trim_start())
     edit count = seen.get_or_insert(stem, 0)
     count += 1
     connection.id = "{stem}#{count}"

@@ -5,6 +5,7 @@ import ../rules/clock { Span }
 import ../rules/connection { Connection }
 import ../rules/court { id_of }
 import ../rules/presence { Room, Stay }
+import ./court_clock { CourtClock, CourtTime }
 import ./lines { Line, Unreadable, cells_of, separator_of }
 import ./stamp { Stamp, read_stamp }
 
@@ -39,9 +40,9 @@ pub type Heading {
 
 pub type Entry = stay(Connection) | event(sentence: Text)
 
-// `stamp` is when it begins, and `room` the one that it names. A stay in none is given the hearing.
+// `room` is the one that it names. A stay in none is given the hearing.
 pub data Row {
-  stamp: Stamp,
+  begins: CourtTime,
   entry: Entry,
   room: Room? = none,
   shows_waiting: Bool = false,
@@ -65,7 +66,7 @@ pub fn Heading.lists_stays(self) -> Bool { @has(:joined) and @has(:left) }
 
 pub fn Heading.could_have(self, line: Line) -> Bool { line.text.has(@separator) }
 
-pub fn Heading.read_row(self, line: Line, answered_room: Room?) -> Row {
+pub fn Heading.read_row(self, line: Line, answered_room: Room?, edit clock: CourtClock) -> Row {
   cells = cells_of(line.text, @separator)
   if cells.size > @columns.size and cells[@columns.size..].any(cell => not cell.is_empty()) {
     fail Unreadable { reason: "This row has more cells than the heading." }
@@ -80,7 +81,7 @@ pub fn Heading.read_row(self, line: Line, answered_room: Room?) -> Row {
     action = @cell(cells, :action)
     words = if room_named(action) == :waiting_room { "is in the waiting room" } else { action }
     return Row {
-      stamp: stamp_in(@cell(cells, :time)),
+      begins: clock.convert(stamp_in(@cell(cells, :time))),
       entry: :event("{name} {words}"),
       room,
       shows_waiting: room == :waiting_room or mentions_waiting(action),
@@ -88,10 +89,11 @@ pub fn Heading.read_row(self, line: Line, answered_room: Room?) -> Row {
     }
   }
 
-  joined = stamp_in(@cell(cells, :joined))
+  joined = clock.convert(stamp_in(@cell(cells, :joined)))
   is_left_open = @cell(cells, :left).is_empty()
-  left = if is_left_open { joined } else { stamp_in(@cell(cells, :left)) }
-  if left.time < joined.time or (not left.date.is_empty() and left.date != joined.date) {
+  left = if is_left_open { joined } else { clock.convert(stamp_in(@cell(cells, :left))) }
+  is_same_day = left.dates.is_empty() or left.dates.any(date => joined.dates.has(date))
+  if left.time < joined.time or not is_same_day {
     fail Unreadable { reason: "This row has to end after it starts, and on the same day." }
   }
 
@@ -99,7 +101,7 @@ pub fn Heading.read_row(self, line: Line, answered_room: Room?) -> Row {
   stays: List<Stay> = [Stay { span, room: room else :hearing }]
   connection = Connection { names: [name], email: @cell(cells, :email), stays, is_left_open }
   Row {
-    stamp: joined,
+    begins: joined,
     entry: :stay(connection),
     room,
     shows_waiting: room == :waiting_room,

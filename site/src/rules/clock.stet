@@ -6,6 +6,9 @@ pub const noon = 43_200
 // The seconds since midnight.
 pub type Second = Int where 0 <= it <= day_length
 
+// How many minutes the court's clock is ahead of UTC. It's negative if that's behind.
+pub type Offset = Int where -24 * 60 < it < 24 * 60
+
 // A span has the second at its start, and not the one at its end. It may be empty.
 pub data Span { start: Second, end: Second } where start <= end
 

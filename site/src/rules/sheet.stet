@@ -1,5 +1,5 @@
 // Draws up the appearance sheet for one case.
-import ./clock { Span, day_length }
+import ./clock { Offset, Span, day_length }
 import ./connection { Connection }
 import ./court { Case, Person }
 import ./linking { Caller, has_device_in, stays_of }
@@ -23,12 +23,14 @@ pub data Tally { attending: Int, waiting: Int, dropout: Int, away: Int }
 pub data Appearance { person: Person, status: Status, tally: Tally, stretches: List<Stretch> }
 
 // Why the log can't yet be trusted to show everyone who came.
-pub type Doubt = open_lines | outside_log | ends_early | log_stops_early
+pub type Doubt = clock_unknown | open_lines | outside_log | ends_early | log_stops_early
 
 // What a sheet's reader should know about the three texts. Unlike a Doubt, it doesn't hold back an
 // absence.
 pub data Caveats {
   hides_waiting: Bool = false,
+  // How far the log's times in UTC were moved, if it has any.
+  moved_by: Offset? = none,
   // The case numbers that are on the list, but weren't called.
   uncalled: List<Text> = [],
   log_set_aside: Int = 0,

@@ -75,7 +75,7 @@ view FindingRow(source: Source, finding: Finding) {
         <Settle on.press={state.answer_room(finding.line, :waiting_room)}>"Waiting room"</Settle>
         <Settle on.press={state.answer_room(finding.line, :hearing)}>"Hearing"</Settle>
       </div>
-      :note => {}
+      :in_utc | :note => {}
     }
   </li>
 }
