@@ -16,8 +16,6 @@ It's written in Stet, whose pages are experimental. It has only been tried in Ch
 
 In each of these a sheet can be wrong with no caution. Settle them before a court relies on it.
 
-3. **Time zones.** A log in UTC is read as local time, so an afternoon case is judged by the morning's
-   lines. Should the page ask for the court's zone, or refuse a log that says UTC?
 4. **Two devices with one name, within ten seconds.** "iPad was admitted" and then "iPad joined" are
    one move. If that was a second iPad which is never mentioned again, its owner is Absent. To ask
    would put a question on every admission in a log that writes both lines. Is that worth it?
@@ -127,6 +125,25 @@ These readings were chosen here, and are for the owner to confirm.
   ended early will pass for a short case.
 - A log with neither line is taken for one meeting, even through a time when nobody was connected.
 
+## Times in UTC
+
+If a log has times marked `UTC`, `GMT`, `Z` or `+00:00`, you're asked once, under the log, how far
+the court's clock is ahead or behind. Zero is an answer. Until then nothing in the log counts, and
+everyone is "Unresolved". Those times and their dates then move before anything else is judged, so a
+session may pass midnight in UTC, and every sheet says how far they moved.
+
+- Any other time is the court's own. That includes one marked `EST`, `-05:00` or `GMT-5`, and every
+  time in the case calls.
+- The mark has to follow the time, in the same cell. A `Z` with a space on each side is taken for the
+  start of a name.
+- Your answer is kept until you press **Start over**, and applies to the next log too, so check it
+  when the clocks change. Changing it keeps your decisions about callers, unless the session's date
+  changes.
+- A date that has to move needs its year. If either of its numbers could be the month, and no other
+  line shows which, it's the first.
+- `1:30 UTC` with no AM or PM is in the morning, unless that would put it between 1:00 and 6:59 at
+  the court.
+
 ## Telling waiting from attending
 
 - A table's row is in the waiting room if any cell but its name says just "Waiting room", "In waiting
@@ -218,8 +235,7 @@ These readings were chosen here, and are for the owner to confirm.
   places as a case that was called, since it may be a slip that followed a comma.
 - A session lies within one day, so a line or a call with another date is pointed out as unread. A
   call's date only needs the same numbers as the log's, so 1/8 passes for 8/1.
-- Time zones are ignored. `1:30` with no AM or PM is in the afternoon, as are the hours up to 6,
-  unless it's written `01:30`.
+- `1:30` with no AM or PM is in the afternoon, as are the hours up to 6, unless it's written `01:30`.
 
 ## The code
 

@@ -7,7 +7,7 @@ import ./example/example
 import ./reading/lines
 import ./reading/log { read_log }
 import ./reading/replay { Answer, room_tag }
-import ./rules/clock { Second, time_text }
+import ./rules/clock { Offset, Second, time_text }
 import ./rules/connection { Connection }
 import ./rules/linking { Decision, Identity, link }
 import ./rules/presence { Room }
@@ -35,6 +35,8 @@ data Saved {
   roster: Text = "",
   decisions: Map<Text, Decision> = Map(),
   grace: Grace = :two_minutes,
+  // How far the court's clock is from UTC, once the clerk has said.
+  minutes_ahead: Offset? = none,
 }
 
 Saved is Json
@@ -45,6 +47,7 @@ pub var stage = Stage.paste
 
 pub live grace = @store.value.grace
 pub live dropout_limit = @grace.seconds
+pub live minutes_ahead = @store.value.minutes_ahead
 pub live title = @store.value.title
 pub live is_blank = @store.value == Saved {}
 
@@ -53,7 +56,7 @@ live log_text = @store.value.log
 live docket_text = @store.value.docket
 live roster_text = @store.value.roster
 live decisions = @store.value.decisions
-live connection_log = read_log(@log_text)
+live connection_log = read_log(@log_text, minutes_ahead: @minutes_ahead)
 
 pub live session = Session(@connection_log, @docket_text, @roster_text)
 pub live matches = @session.matches()
@@ -88,6 +91,8 @@ pub fn set_text(source: Source, text: Text) {
 pub fn set_title(text: Text) { @store.change(saved => saved.title = text) }
 
 pub fn set_grace(chosen: Grace) { @store.change(saved => saved.grace = chosen) }
+
+pub fn set_clock(ahead: Offset) { @store.change(saved => saved.minutes_ahead = ahead) }
 
 pub fn set_aside(source: Source, numbers: [Size]) {
   set_text(source, lines.set_aside(text_of(source), numbers))

@@ -4,16 +4,21 @@ import ../reading/lines { Finding }
 import ../rules/clock { Second, time_text }
 import ../session { Source }
 import ../state
+import ../wording { move_text }
+import ./clock_form { ClockForm }
 
 // The wrong file can have thousands of unread lines, and the first few are enough to show that.
 const most_shown = 6
 
 pub view Findings(source: Source) {
-  live findings = state.session.findings_in(source).sorted_by(it => it.severity == :note)
+  live findings = state.session.findings_in(source)
+    .filter(it => it.severity != :in_utc)
+    .sorted_by(it => it.severity == :note)
   live unread = @findings.filter(it => it.severity == :unread).map(it => it.line)
   var shows_all = false
 
   <ul class="findings" tabindex="-1">
+    if source == :log { <CourtClock/> }
     for i, finding in @findings key i {
       if i < most_shown or @shows_all { <FindingRow source={source} finding={finding}/> }
     }
@@ -31,6 +36,23 @@ pub view Findings(source: Source) {
       </li>
     }
   </ul>
+}
+
+// This stays once it's answered, so that the answer can be changed.
+view CourtClock() {
+  live question = state.session.findings_in(:log).first_where(it => it.severity == :in_utc)?.message
+
+  text = @question else (state.session.caveats.moved_by.map(it => move_text(it)) else return)
+
+  <li class="finding" class.open={@question is not none}>
+    <Icon name={if @question is none { icons.info } else { icons.triangle_alert }}/>
+    <p>{text}</p>
+    <ClockForm
+      key={state.minutes_ahead}
+      answer={state.minutes_ahead}
+      on.answer={state.set_clock(value)}
+    />
+  </li>
 }
 
 view EarlyStop(end: Second) {
