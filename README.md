@@ -182,7 +182,8 @@ These readings were chosen here, and are for the owner to confirm.
 - A bare arrival was waiting, too, if its next move is "left the waiting room". So was one that
   "joined the meeting", if its next move is an admission. Either line gets a note.
 - A second plain "joined" doesn't admit someone who only counts as waiting because their first is
-  doubtful. It's asked about too.
+  doubtful. It's asked about too. The same goes if the first was a bare "rejoined" or the like, and
+  is only doubtful because another bare arrival was admitted.
 - Someone who "left" or "disconnected" while waiting has left the waiting room, so a plain "joined"
   within two seconds is in the hearing. That gap is a dropout.
 - A row with a join time and a leave time is an arrival too. If it names no room, and comes more than

@@ -261,8 +261,7 @@ fn Replay.leave(edit self, event: Event) {
 
 fn Replay.leave_waiting_room(edit self, event: Event) {
   if @find_in(:waiting_room, event) is some(at) {
-    // This arrival was only doubted for another's admission, and now it has a line of its own.
-    if @open[at].is_bare() and @open[at].unplaced is some(it) and it.answered_room is none {
+    if @open[at].is_only_doubted() {
       @count_as_waiting(at, event, "leaves the waiting room here")
       @settle_doubts(at)
     }
@@ -392,12 +391,14 @@ fn Replay.find_echoed(self, event: Event) -> Int? {
   })
 }
 
-// The wording that left a connection in doubt can't also let it in, so that's another arrival.
+// The wording that left a connection in doubt can't also let it in, so that's another arrival. Nor
+// can a plain "joined" let in one that no line has shown waiting.
 fn Replay.find_awaiting(self, event: Event) -> Int? {
   @open.find_where(open => {
+    needs_more = event.action == :joins(:plain_join) and open.is_only_doubted()
     open.room == :waiting_room
       and open.is_named(event.name)
-      and (open.doubts.is_empty() or open.came_by != event.action)
+      and (open.doubts.is_empty() or open.came_by != event.action and not needs_more)
   })
 }
 
@@ -414,6 +415,11 @@ fn Open.is_named(self, name: Str) -> Bool { @name() == name }
 fn Open.only_joined(self) -> Bool { @came_by is some(:joins(_)) and @stays.is_empty() }
 
 fn Open.is_bare(self) -> Bool { @only_joined() and @came_by != Action.joins(:names_hearing) }
+
+// Whether it counts as waiting for no reason but that another bare arrival was admitted.
+fn Open.is_only_doubted(self) -> Bool {
+  @room == :waiting_room and @is_bare() and @unplaced is some(it) and it.answered_room is none
+}
 
 fn Open.has_just_moved(self, event: Event) -> Bool { event.time - @since <= echo_seconds }
 

@@ -160,6 +160,12 @@ test "a plain join doesn't admit someone whom a plain join left in doubt" {
   expect findings(script).sorted() == ["2 note", "3 doubtful", "4 ambiguous", "4 doubtful"]
 }
 
+test "nor someone whom any other bare arrival left in doubt, for no reason but another's admission" {
+  script = "0 Bo joined; 20 Bo admitted; 30 Bo left; 40 Bo reconnected; 60 Bo joined; 90 Bo left"
+  expect outline(script) == ["Bo: wait 0-20, hear 20-30", "Bo: wait 40-60", "Bo: wait 60-90"]
+  expect findings(script).sorted() == ["2 note", "4 doubtful", "5 ambiguous", "5 doubtful"]
+}
+
 test "the end of the meeting closes every connection" {
   replayed =
     played("0 Al joined; 5 Bo joined the lobby; 60 Meeting ended; 61 Al left; 70 Cy joined")
