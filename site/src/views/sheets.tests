@@ -157,6 +157,8 @@ test "a sheet has the same cautions in print, as text and in the spreadsheet" {
     ("9:00 Al joined the lobby\n9:01 iPad joined the lobby\nwhat\n# one\n# two", "Al\nBo"),
     ("Name,Joined,Left\nAl,9:00,", "Al\nBo"),
     ("14:00 Al joined\n14:30 Al left", "Al"),
+    ("9:00 Al joined\n9:10 Al left", "Al"),
+    ("9:00 UTC Al joined\n9:30 UTC Al left", "Al"),
     ("9:00 iPad joined the lobby\n9:30 iPad left", ""),
   )
 
