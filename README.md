@@ -12,15 +12,15 @@ It's written in Stet, whose pages are experimental. It has only been tried in Ch
     stet test           # runs the tests
     stet release        # writes the site to site/dist
 
-## Open questions for the owner
+## Limits
 
-In each of these a sheet can be wrong with no caution. Settle them before a court relies on it.
+In each of these a sheet can be wrong with no caution.
 
-4. **Two devices with one name, within ten seconds.** "iPad was admitted" and then "iPad joined" are
-   one move. If that was a second iPad which is never mentioned again, its owner is Absent. To ask
-   would put a question on every admission in a log that writes both lines. Is that worth it?
-6. **Decisions that outlive their grounds.** In logs with no dates, a decision passes to the next
-   day's caller with the same name and join time, unless you press **Start over**.
+- **One name's two lines within ten seconds are one move.** So if "iPad was admitted" and then "iPad
+  joined" were two iPads, and the second is never mentioned again, its owner is Absent.
+- **Decisions can pass between logs with no dates.** One passes to the next day's caller with the same
+  name and join time, unless you press **Start over**.
+- **Namesakes on the list are one person,** with only a note under Paste. Give them different names.
 
 ## Using it
 
@@ -65,8 +65,9 @@ they overlap, and for every dropout limit. The claims are in `site/src/rules/` a
   room the caller was in. Someone is only "Unresolved" if there's such a caller, or a doubt about
   the log. Nobody is either if one of their devices was on during the case.
 - **Nobody is marked absent while there's a doubt about the log.** There's one just if a line is
-  still open, whether it's unread or has a question, or if the log doesn't cover one of the case's
-  calls, or stops before one ends with people still connected. See "When a log covers a case".
+  still open, whether it's unread or has a question, or if the log misses either end of one of the
+  case's calls, or stops before one ends with people still connected. The question about the court's
+  clock is an open line. See "When a log covers a case".
 
 These are proved of the steps before and after it.
 
@@ -81,9 +82,9 @@ These are proved of the steps before and after it.
   tested.
 - Each line that any of the three readers points out reaches the session that draws up the sheets.
 - Everyone who is flagged as kept waiting is named in one of the sheet's cautions, and whatever
-  holds back an absence has a caution too. So do lines that were set aside in any of the texts, and
-  any case numbers that the list's reader found uncalled. Finding those, and the rest of the
-  cautions' wording, is only tested.
+  holds back an absence has a caution too. There's also one if the readers moved the log's times, or
+  found lines that were set aside or case numbers that weren't called. Finding those, and the rest of
+  the cautions' wording, is only tested.
 - If the log stops early, there's only an end for you to confirm if every call began before it stops.
 - **Start over** only erases your work after a yes.
 
@@ -91,9 +92,9 @@ The proofs begin once the text has been read, and end before anything is drawn. 
 a call never panics. So these are only tested:
 
 - Reading the three texts, which includes pairing joins with leaves, the room that an arrival or a
-  row is in and when that's doubtful, the times when a meeting starts and ends, each call's number,
-  date and end, and each person's cases.
-- That `state.stet` hands these functions the right texts, decisions and dropout limit.
+  row is in and when that's doubtful, the times when a meeting starts and ends, noticing times in UTC
+  and moving them, each call's number, date and end, and each person's cases.
+- That `state.stet` hands these functions the right texts, decisions, clock and dropout limit.
 - All that's drawn, worded or exported.
 
 The main test acts out random sessions with renames, shared screen names and recesses. It writes
@@ -102,9 +103,10 @@ every second and every status on the sheet with what really happened. It's exact
 can be. Lines about two devices with one name are over ten seconds apart, and if one is renamed after
 they've shared a room, it only checks of the earlier times that nobody gains attendance or an
 absence. Another test lets such lines run together, and checks that the name never attends when none
-of its devices did. A third compares the arrivals' rooms and questions with a slow model, and a
-fourth cuts a log off at any minute and checks that this makes nobody absent. The page tests read
-back figures that were worked out by hand, and compare the cautions in print, as text and in the CSV.
+of its devices did. A third compares the arrivals' rooms and questions with a slow model, a fourth
+cuts a log off at any minute and checks that this makes nobody absent, and a fifth writes a log in UTC
+and compares it with the same one on the court's clock. The page tests read back figures that were
+worked out by hand, and compare the cautions in print, as text and in the CSV.
 
 ## When a log covers a case
 
@@ -115,15 +117,13 @@ Paste the missing part, correct the call's time, or add a line such as `9:00 Mee
 - A meeting runs from the log's first time up to its last.
 - It doesn't run after `Meeting ended`, until a later `Meeting started` or someone is in the hearing.
 - Nor does it run before `Meeting started`, as far back as the last end or anyone in the hearing.
-
-These readings were chosen here, and are for the owner to confirm.
-
 - The two minutes allow for a clerk's rounding. A log that misses any more may have missed someone.
 - A meeting that ends during a call still covers it if another is running in its last two minutes.
   So if the hearing went on in a second meeting, paste that one's log too.
 - The last call, if it has no end time, ends where the log does. So give it one, or a meeting that
   ended early will pass for a short case.
-- A log with neither line is taken for one meeting, even through a time when nobody was connected.
+- A log with neither `Meeting started` nor `Meeting ended` is taken for one meeting, even through a
+  time when nobody was connected.
 
 ## Times in UTC
 
@@ -173,9 +173,6 @@ session may pass midnight in UTC, and every sheet says how far they moved.
 - **Any other bare arrival is in the hearing, with no question.** So if a log writes "joined" for the
   waiting room, and shows nobody admitted after one, someone who was never let in is counted as
   attending.
-
-These readings were chosen here, and are for the owner to confirm.
-
 - An admission doesn't "follow" an arrival if the device was moved to the waiting room in between,
   since it ends that later wait. So it neither settles a doubtful arrival, nor casts doubt on other
   arrivals. An "is waiting" line in between isn't a move.
@@ -234,8 +231,8 @@ These readings were chosen here, and are for the owner to confirm.
   lines of each text were set aside. These cautions don't hold back an absence. Something among a
   person's phone numbers and screen names is named too if it has its letters and numbers in the same
   places as a case that was called, since it may be a slip that followed a comma.
-- A session lies within one day, so a line or a call with another date is pointed out as unread. A
-  call's date only needs the same numbers as the log's, so 1/8 passes for 8/1.
+- A session lies within one of the court's days, so a line or a call with another date is pointed out
+  as unread. A call's date only needs the same numbers as the log's, so 1/8 passes for 8/1.
 - `1:30` with no AM or PM is in the afternoon, as are the hours up to 6, unless it's written `01:30`.
 
 ## The code
