@@ -21,6 +21,8 @@ In each of these a sheet can be wrong with no caution.
 - **Decisions can pass between logs with no dates.** One passes to the next day's caller with the same
   name and join time, unless you press **Start over**.
 - **Namesakes on the list are one person,** with only a note under Paste. Give them different names.
+- **A last call with no end time ends where the log does.** So give it one, or a meeting that ended
+  early will pass for a short case, and whoever hadn't yet come is Absent.
 
 ## Using it
 
@@ -108,6 +110,52 @@ cuts a log off at any minute and checks that this makes nobody absent, and a fif
 and compares it with the same one on the court's clock. The page tests read back figures that were
 worked out by hand, and compare the cautions in print, as text and in the CSV.
 
+## Finishing a sheet
+
+**The courtroom.** You can record that someone was there for that whole case, for all of their cases,
+or between two times. A person may have several entries, and you can remove each.
+
+- The first two kinds follow the calls and the list. Times are written as in the calls, and the end
+  has to be after the start.
+- An entry says where the person was, so its seconds count in any of their cases. That goes for a
+  whole case too, where its call overlaps another's. Times outside all of their cases count nowhere.
+- A second in the courtroom is attended, whatever their devices were doing. Every other second stays
+  as the log has it, so an entry never creates a dropout.
+- The remarks give the part of these times that's within the case, and say that the clerk entered it.
+- Waiting or a dropout that an entry covers isn't tallied or highlighted, but a caution gives the
+  person's name and how long of each. A dropout that's too brief for the log to time has no length to
+  give, so it stays in the remarks.
+- An entry settles no caller, and no doubt about the log. "Also in the hearing" and "Only seen outside
+  this case" go by the log alone.
+- On the timeline, the courtroom comes in at **Combine overlaps**.
+
+**Someone who wasn't expected** can be added from a sheet, or from an unidentified caller, who is then
+given to them. They get a line at the end of the list. A blank name, or no case, is refused. If the
+name is already on the list, the form says so, and that person gains the role and the cases.
+
+**A note** is one line on one row of one sheet. It changes no status. Clear it to remove it.
+
+**Signing off.** A sheet that you sign says "Checked by" your name, isn't marked as a draft, and keeps
+its cautions. Signing is refused while anyone on it is Unresolved or any line is open, or with no name.
+
+- If anything that it says changes, in any of its forms, it's a draft with a caution that it has
+  changed since it was signed. That includes its heading, who else was in the hearing, and the dropout
+  limit in its legend. If it comes to read as before, the signature is back.
+- A sheet has one signature, so signing again replaces it. You can also withdraw it.
+- A signature goes with the case's number, so under a new number the sheet is a plain draft.
+
+**Keeping them.** Entries, notes and signatures last through a reload, until **Start over**.
+
+- Like your decisions, they belong to the log's date as it's written. A log with another date has its
+  own, and they're back if the first log is. Those that you make before there's a log, or before you
+  answer about its clock, go to the next log that's read.
+- A note, or an entry for a whole case, needs that person's row on that case's sheet. Any other entry
+  needs a row of theirs on some sheet. One that has none counts on no sheet, is pointed out under
+  Paste, and is an open line until its row is back or you remove it.
+
+The CSV ends with "Seconds in courtroom", which are among those attended, "Note" and "Checked by". Its
+heading "Appearance (draft)" stays as it was, so it's "Checked by" that tells a signed row.
+
 ## When a log covers a case
 
 A log covers a call if its meeting was running at some time in the call's first two minutes, and at
@@ -120,8 +168,6 @@ Paste the missing part, correct the call's time, or add a line such as `9:00 Mee
 - The two minutes allow for a clerk's rounding. A log that misses any more may have missed someone.
 - A meeting that ends during a call still covers it if another is running in its last two minutes.
   So if the hearing went on in a second meeting, paste that one's log too.
-- The last call, if it has no end time, ends where the log does. So give it one, or a meeting that
-  ended early will pass for a short case.
 - A log with neither `Meeting started` nor `Meeting ended` is taken for one meeting, even through a
   time when nobody was connected.
 
@@ -208,11 +254,11 @@ session may pass midnight in UTC, and every sheet says how far they moved.
   role or some digits. A device isn't linked for you if one of its earlier names, taken alone, points
   to somebody on the list and not to the person whom it would be linked to. Both are suggested, and
   you can give it to both.
-- **Not a participant** lapses while the caller points to somebody whom they didn't when you decided.
-  They're unidentified again, or linked if that's a sure match, and you can rule them out again.
-  Other changes to the list leave it standing, even one that makes a sure match of someone whom they
-  already pointed to. A decision that was saved before the page kept track of this lapses if the
-  caller points to anybody but the match that you overruled.
+- **Not a participant** lapses while the caller has a sure match that they didn't when you decided,
+  even someone who was already suggested, and they're linked. It also lapses while they point to
+  somebody whom they didn't then, and they're unidentified again. Either way you can rule them out
+  again. Other changes to the list leave it standing. A decision that was saved before the page kept
+  track of this lapses if the caller points to anybody but the match that you overruled.
 - If a name arrives while it's already connected, and the log never shows both leaving, you're asked
   whether it's another device. Until you answer it's the same one. If a leave could be from either
   room you're asked which, and until then it's from the hearing. "Admitted" and "joined" within ten seconds are one move.
