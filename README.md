@@ -76,8 +76,8 @@ These are proved of the steps before and after it.
 - A caller with no match and no decision is unidentified, and so holds back every absence from a
   case that they were on during. Only a decision can rule a caller out, and a caller is only ever
   linked to people on the list.
-- A caller stays ruled out just while they point to nobody whom they didn't when you decided, and can
-  always be ruled out again.
+- A caller stays ruled out just while they have no sure match, and point to nobody, that they didn't
+  when you decided. They can always be ruled out again.
 - A device is only matched by a clue of a sure kind, when nobody else has one as good as both of
   their names, and each of its earlier names points to that person or to nobody. Times that a rename
   set apart have no sure clue. Finding those times, and the clues in a name or a number, is only

@@ -274,5 +274,7 @@ test ruled_out {
   "Al Roe", "Bo Li", "Bo Li\nAl Roe"                             => :people(["al roe"])
   "Al Roe", "Al Roe", "Al Roe\nBo Li"                            => :bystander
   "Bobby", "Robert Li\nRobert Roe", "Al Roe\nRobert Li, Witness" => :bystander
-  "Bobby", "Robert Li", "Robert Li,,,Bobby"                      => :bystander
+  "Bobby", "Robert Li", "Robert Li,,,Bobby"                      => :people(["robert li"])
+  "Bobby", "Robert Li,,,Bobby", "Robert Li"                      => :bystander
+  "Al Roe", "Al Roe\nAl Bo Roe", "Al Roe"                        => :people(["al roe"])
 }

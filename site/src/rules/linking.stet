@@ -36,14 +36,14 @@ spec fn knew_of(made: Decision, person_id: Text) -> Bool {
   made.matched == person_id or any id in made.pointed_to { id == person_id }
 }
 
-// Whether the caller points to nobody new since the decision was made.
+// Whether the caller has no new match, and points to nobody new, since the decision was made.
 spec fn knew_of_everyone(
   made: Decision,
   connection: Connection,
   matched: Text?,
   profiles: [Profile],
 ) -> Bool {
-  if matched is some(id) and not knew_of(made, id) { return false }
+  if matched is not none and matched != made.matched { return false }
   every clue in clues_for(connection, profiles) { knew_of(made, clue.person_id) }
 }
 
@@ -58,9 +58,9 @@ pub fn Caller.is_used_by(self, person_id: Text) -> Bool {
   @identity is :people(ids) and ids.has(person_id)
 }
 
-// Who was on a connection. "Not a participant" stands unless the caller points to someone new, any
-// other decision unless someone new has been matched, and failing that a match does. Either only
-// counts if all whom it names are on the list. A match that the clerk ruled out doesn't come back.
+// Who was on a connection. A decision stands unless someone new has been matched, and failing that
+// a match does. Either only counts if all whom it names are on the list. "Not a participant" also
+// lapses if the caller points to someone new, but then a match that was ruled out doesn't return.
 pub spec fn is_linked_fairly(
   caller: Caller,
   people: [Person],
@@ -75,7 +75,7 @@ pub spec fn is_linked_fairly(
         return caller.identity == :bystander
       }
 
-      if matched is some(id) and knew_of(made, id) { return caller.identity == :unidentified }
+      if matched == made.matched { return caller.identity == :unidentified }
     } else if matched is none or matched == made.matched {
       return caller.identity
         == if is_listed(made.identity, people) { made.identity } else { :unidentified }
@@ -133,6 +133,13 @@ pub fn link(
     }
   }
 
+  // Nor once they have a sure match that the clerk didn't overrule, even one that was suggested.
+  claim every caller in result {
+    if caller.identity == :bystander and matches.get(caller.connection.label()) is some(id) {
+      decisions.get(caller.connection.id) is some(made) and made.matched == id
+    }
+  }
+
   // A caller is never settled on someone who isn't on the list, and so on nobody's sheet.
   claim every caller in result { is_listed(caller.identity, people) }
 
@@ -154,11 +161,8 @@ fn identify(
 ) -> Identity {
   by_match: Identity = if matched is some(id) { :people([id]) } else { :unidentified }
   made = decision else return by_match
-  if made.identity != :bystander {
-    return if matched is none or matched == made.matched { made.identity } else { by_match }
-  }
-
-  if matched is some(id) and not made.had_in_view(id) { return by_match }
+  if matched is not none and matched != made.matched { return by_match }
+  if made.identity != :bystander { return made.identity }
   stands = clues_for(connection, profiles).all(clue => made.had_in_view(clue.person_id))
   if stands { :bystander } else { :unidentified }
 }

@@ -3,7 +3,8 @@
 import json
 import test_tabs { BrowserTab, css, open_blank_tab, open_tab }
 import ./steps {
-  answer, choose, csv_cautions, go, line_for, open_lines, open_with, questions, verdicts,
+  answer, choose, csv_cautions, figures, five_people, go, line_for, open_lines, open_two_cases,
+  open_with, questions, retype, verdicts,
 }
 
 with test_tabs
@@ -153,6 +154,21 @@ test "“Not a participant” lapses when the caller points to someone new, and 
   expect statuses(tab) == List.filled(4, "Absent")
   tab.reload()
   expect statuses(tab) == List.filled(4, "Absent")
+}
+
+test "it also lapses when someone who was only suggested becomes a sure match" {
+  set_time_limit(120s)
+  tab = open_two_cases(["9:00:00 Bobby's Galaxy joined the meeting"])
+  go(tab, "Identify")
+  expect tab.texts(css(".suggestion b")) == ["Robert Baptiste?"]
+  rule_out(tab, "Bobby's Galaxy")
+  go(tab, "Sheets")
+  expect figures(tab, 1)[1] == "Absent, 0s"
+  retype(tab, "Expected participants", "{five_people}, Bobby's Galaxy")
+  expect figures(tab, 1)[1] == "Present, 15m 00s"
+  rule_out(tab, "Bobby's Galaxy")
+  go(tab, "Sheets")
+  expect figures(tab, 1)[1] == "Absent, 0s"
 }
 
 // Such a decision doesn't say whom the caller pointed to.

@@ -16,6 +16,41 @@ pub fn open_with(log: Str, calls: Str, people: Str) -> BrowserTab {
   tab
 }
 
+pub const two_calls = "9:05-9:20, 26-CV-0113\n9:25-9:40, 26-CV-0127"
+
+pub const five_people = """
+  Amara Okafor, Judge, all
+  Dana Whitfield, Counsel, 26-CV-0113; 26-CV-0127
+  Maria Ortiz, Defendant, 26-CV-0113
+  Alma Reyes, Witness, 26-CV-0113
+  Robert Baptiste, Defendant, 26-CV-0127
+  """
+
+// The judge is in the hearing from 8:55 until it ends at 10:00.
+pub fn morning_log(lines: [Str]) -> Text {
+  between = lines.map(line => "{line}\n").join("")
+  "8:55:00 Amara Okafor joined the meeting\n{between}10:00:00 Meeting ended"
+}
+
+pub fn open_two_cases(lines: [Str]) -> BrowserTab {
+  tab = open_with(morning_log(lines), two_calls, five_people)
+  go(tab, "Sheets")
+  tab
+}
+
+// Replaces one of the three texts, and goes back to the sheets.
+pub fn retype(tab: BrowserTab, field: Str, text: Str) {
+  go(tab, "Paste")
+  tab.type(field, text)
+  go(tab, "Sheets")
+}
+
+// Returns the status and the time attended of everyone on a sheet but the judge.
+pub fn figures(tab: BrowserTab, sheet: Int) -> List<Text> {
+  (statuses, times) = (verdicts(tab, sheet), tab.texts(css("#sheet-{sheet} .attended")))
+  List.filled_by(statuses.size - 1, i => "{statuses[i + 1]}, {times[i + 1]}")
+}
+
 pub fn go(tab: BrowserTab, stage: Str) { tab.click(css(".stage-name", text: stage)) }
 
 // Returns the statuses on one sheet, counting the sheets from 0.
