@@ -119,7 +119,7 @@ fn expect_true_to(sheet: Sheet, acted: Acted, setting: Setting) {
     spells = spells_of(acted, appearance.person.name)
     course = setting.seconds().map(second => whereabouts(spells, second, setting.limit))
     tally = appearance.tally
-    expect [tally.attending, tally.waiting, tally.dropout, tally.away]
+    expect [tally.attending, tally.courtroom, tally.waiting, tally.dropout, tally.away]
       == Presence.all.map(presence => course.count(it => it == presence))
     expect appearance.stretches.flat_map(it => List.filled(it.span.length(), it.presence)) == course
     expect appearance.status == status_of(course, spells, acted, setting)

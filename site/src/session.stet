@@ -6,6 +6,7 @@ import ./reading/roster { read_roster }
 import ./rules/clock { Second, Span, hull }
 import ./rules/connection { Connection }
 import ./rules/court { Case, Person }
+import ./rules/courtroom { Entry, visits_for }
 import ./rules/coverage { LogTimes, has_anyone_heard, is_covered_by_rule }
 import ./rules/linking { Caller, Decision, link }
 import ./rules/matching { Profile, sure_clue }
@@ -168,10 +169,10 @@ fn Session.doubt_about(self, case: Case) -> Doubt? {
   if case.calls.all(call => @log_times.covers_end(call, @connections)) { none } else { :ends_early }
 }
 
-pub fn Session.sheets(self, callers: [Caller], dropout_limit: Int) -> List<Sheet> {
+pub fn Session.sheets(self, callers: [Caller], dropout_limit: Int, entries: [Entry] = []) -> List<Sheet> {
   claim result.map(sheet => sheet.case) == @cases
   claim every sheet in result { sheet.caveats == @caveats }
-  claim every sheet in result { keeps_the_rules(sheet, @people, callers, dropout_limit) }
+  claim every sheet in result { keeps_the_rules(sheet, @people, callers, visits_for(entries, @people, @cases), dropout_limit) }
   claim every sheet in result { (sheet.doubt is none) == is_beyond_doubt(self, sheet.case) }
 
   // A line that couldn't be read might be the very one that shows someone arriving, and one
@@ -189,7 +190,8 @@ pub fn Session.sheets(self, callers: [Caller], dropout_limit: Int) -> List<Sheet
     }
   }
 
-  @cases.map(case => draw_up(case, @people, callers, dropout_limit, @doubt_about(case), @caveats))
+  visits = visits_for(entries, @people, @cases)
+  @cases.map(case => draw_up(case, @people, callers, visits, dropout_limit, @doubt_about(case), @caveats))
 }
 
 // The rule about absence, from the session's connections to its sheets. Nobody is marked absent if

@@ -8,6 +8,7 @@ import ./rules/sheet { Appearance, Caveats, Doubt, Sheet, is_near }
 
 pub table presence_label(presence: Presence) -> Str {
   :attending => "In the hearing"
+  :courtroom => "In the courtroom"
   :waiting   => "In the waiting room"
   :dropout   => "Short dropout"
   :away      => "Not connected"

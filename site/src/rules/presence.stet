@@ -1,4 +1,5 @@
-// Combines all of one person's connections into one account of where they were, second by second.
+// Combines all of one person's connections, and the times that the clerk `entered` for them in the
+// courtroom, into one account of where they were, second by second.
 import ./clock { Second, Span, day_length }
 
 pub type Room = waiting_room | hearing
@@ -6,8 +7,9 @@ pub type Room = waiting_room | hearing
 // A stretch of time that one connection spent in one room.
 pub data Stay { span: Span, room: Room }
 
-// A `dropout` is a short gap between two connections, and any other time off the call is `away`.
-pub type Presence = attending | waiting | dropout | away
+// Only the clerk can put someone in the `courtroom`. A `dropout` is a short gap between two
+// connections, and any other time off the call is `away`.
+pub type Presence = attending | courtroom | waiting | dropout | away
 
 pub data Stretch { span: Span, presence: Presence }
 
@@ -29,7 +31,14 @@ pub spec fn is_in_short_gap(stays: [Stay], dropout_limit: Int, second: Int) -> B
   }
 }
 
-pub spec fn presence_by_rule(stays: [Stay], dropout_limit: Int, second: Int) -> Presence {
+// A gap is only ever measured between two connections, so an entry can't make a dropout.
+pub spec fn presence_by_rule(
+  stays: [Stay],
+  entered: [Span],
+  dropout_limit: Int,
+  second: Int,
+) -> Presence {
+  if is_during(entered, second) { return :courtroom }
   if is_in(stays, :hearing, second) { return :attending }
   if is_in(stays, :waiting_room, second) { return :waiting }
   if is_in_short_gap(stays, dropout_limit, second) { :dropout } else { :away }
@@ -43,19 +52,27 @@ pub spec fn is_during(periods: [Span], second: Int) -> Bool {
 // once, however many connections or periods hold it.
 pub spec fn seconds_by_rule(
   stays: [Stay],
+  entered: [Span],
   dropout_limit: Int,
   periods: [Span],
   presence: Presence,
   until: Int,
 ) -> Int {
   range_list(0, until).count(second => {
-    is_during(periods, second) and presence_by_rule(stays, dropout_limit, second) == presence
+    is_during(periods, second)
+      and presence_by_rule(stays, entered, dropout_limit, second) == presence
   })
 }
 
-pub fn presence_at(stays: [Stay], dropout_limit: Int, second: Second) -> Presence {
-  claim result == presence_by_rule(stays, dropout_limit, second)
+pub fn presence_at(
+  stays: [Stay],
+  dropout_limit: Int,
+  second: Second,
+  entered: [Span] = [],
+) -> Presence {
+  claim result == presence_by_rule(stays, entered, dropout_limit, second)
 
+  if entered.any(span => span.has(second)) { return :courtroom }
   if stays.any(stay => stay.room == :hearing and stay.span.has(second)) { return :attending }
   if stays.any(stay => stay.span.has(second)) { return :waiting }
 
@@ -80,9 +97,16 @@ pub fn seconds_spent(stretches: [Stretch], presence: Presence) -> Int {
 }
 
 // Whether a stretch lies within the periods, and is true of every second in it.
-pub spec fn is_faithful(stretch: Stretch, stays: [Stay], limit: Int, periods: [Span]) -> Bool {
+pub spec fn is_faithful(
+  stretch: Stretch,
+  stays: [Stay],
+  entered: [Span],
+  limit: Int,
+  periods: [Span],
+) -> Bool {
   every second in stretch.span.start..stretch.span.end {
-    is_during(periods, second) and presence_by_rule(stays, limit, second) == stretch.presence
+    is_during(periods, second)
+      and presence_by_rule(stays, entered, limit, second) == stretch.presence
   }
 }
 
@@ -92,15 +116,20 @@ pub spec fn is_in_order(stretches: [Stretch]) -> Bool {
 
 // Returns where the person was throughout the periods. Both the stays and the periods may overlap,
 // and may come in any order.
-pub fn combine(stays: [Stay], dropout_limit: Int, periods: [Span]) -> List<Stretch> {
+pub fn combine(
+  stays: [Stay],
+  dropout_limit: Int,
+  periods: [Span],
+  entered: [Span] = [],
+) -> List<Stretch> {
   // The totals count each second once.
   claim every presence: Presence {
     total_length(result, presence)
-      == seconds_by_rule(stays, dropout_limit, periods, presence, day_length)
+      == seconds_by_rule(stays, entered, dropout_limit, periods, presence, day_length)
   }
 
   // No stretch papers over a dropout, or over a spell in the waiting room.
-  claim every stretch in result { is_faithful(stretch, stays, dropout_limit, periods) }
+  claim every stretch in result { is_faithful(stretch, stays, entered, dropout_limit, periods) }
   claim is_in_order(result)
 
   var stretches = List<Stretch>()
@@ -108,20 +137,23 @@ pub fn combine(stays: [Stay], dropout_limit: Int, periods: [Span]) -> List<Stret
   while now < day_length {
     invariant every presence: Presence {
       total_length(stretches, presence)
-        == seconds_by_rule(stays, dropout_limit, periods, presence, now)
+        == seconds_by_rule(stays, entered, dropout_limit, periods, presence, now)
     }
 
-    invariant every stretch in stretches { is_faithful(stretch, stays, dropout_limit, periods) }
+    invariant every stretch in stretches {
+      is_faithful(stretch, stays, entered, dropout_limit, periods)
+    }
+
     invariant is_in_order(stretches) and every stretch in stretches { stretch.span.end <= now }
 
     if periods.any(period => period.has(now)) {
-      stretch = stretch_from(now, stays, dropout_limit, periods)
-      proof counts_its_length(stretch, stays, dropout_limit, periods)
+      stretch = stretch_from(now, stays, entered, dropout_limit, periods)
+      proof counts_its_length(stretch, stays, entered, dropout_limit, periods)
       extend(edit stretches, stretch)
       now = stretch.span.end
     } else {
       next = next_edge(periods, now)
-      proof counts_nothing(now, next, stays, dropout_limit, periods)
+      proof counts_nothing(now, next, stays, entered, dropout_limit, periods)
       now = next
     }
   }
@@ -129,14 +161,21 @@ pub fn combine(stays: [Stay], dropout_limit: Int, periods: [Span]) -> List<Stret
   stretches
 }
 
-// Nothing changes until a stay or a period next starts or ends, so one look settles the stretch.
-fn stretch_from(now: Second, stays: [Stay], dropout_limit: Int, periods: [Span]) -> Stretch {
+// Nothing changes until a stay, an entry or a period next starts or ends, so one look is enough.
+fn stretch_from(
+  now: Second,
+  stays: [Stay],
+  entered: [Span],
+  dropout_limit: Int,
+  periods: [Span],
+) -> Stretch {
   proved require is_during(periods, now)
   claim result.span.start == now < result.span.end
-  claim is_faithful(result, stays, dropout_limit, periods)
+  claim is_faithful(result, stays, entered, dropout_limit, periods)
 
-  end = min(next_edge(periods, now), next_edge(stays.map(stay => stay.span), now))
-  Stretch { span: Span { start: now, end }, presence: presence_at(stays, dropout_limit, now) }
+  next_move = min(next_edge(stays.map(stay => stay.span), now), next_edge(entered, now))
+  span = Span { start: now, end: min(next_edge(periods, now), next_move) }
+  Stretch { span, presence: presence_at(stays, dropout_limit, now, entered: entered) }
 }
 
 // Returns the first time after `now` at which a span starts or ends, or else the end of the day.
@@ -173,11 +212,17 @@ fn extend(edit stretches: List<Stretch>, next: Stretch) {
   }
 }
 
-proof fn counts_its_length(stretch: Stretch, stays: [Stay], limit: Int, periods: [Span]) {
-  require is_faithful(stretch, stays, limit, periods)
+proof fn counts_its_length(
+  stretch: Stretch,
+  stays: [Stay],
+  entered: [Span],
+  limit: Int,
+  periods: [Span],
+) {
+  require is_faithful(stretch, stays, entered, limit, periods)
   claim every presence: Presence {
-    seconds_by_rule(stays, limit, periods, presence, stretch.span.end)
-      == seconds_by_rule(stays, limit, periods, presence, stretch.span.start)
+    seconds_by_rule(stays, entered, limit, periods, presence, stretch.span.end)
+      == seconds_by_rule(stays, entered, limit, periods, presence, stretch.span.start)
         + if presence == stretch.presence { stretch.span.length() } else { 0 }
   }
 
@@ -185,11 +230,18 @@ proof fn counts_its_length(stretch: Stretch, stays: [Stay], limit: Int, periods:
   range_list_join(0, stretch.span.start, stretch.span.end)
 }
 
-proof fn counts_nothing(from: Second, to: Second, stays: [Stay], limit: Int, periods: [Span]) {
+proof fn counts_nothing(
+  from: Second,
+  to: Second,
+  stays: [Stay],
+  entered: [Span],
+  limit: Int,
+  periods: [Span],
+) {
   require from <= to, every second in from..to { not is_during(periods, second) }
   claim every presence: Presence {
-    seconds_by_rule(stays, limit, periods, presence, to)
-      == seconds_by_rule(stays, limit, periods, presence, from)
+    seconds_by_rule(stays, entered, limit, periods, presence, to)
+      == seconds_by_rule(stays, entered, limit, periods, presence, from)
   }
 
   // The count splits at `from`, and no second after that is counted.

@@ -2,9 +2,11 @@
 import ./clock { Offset, Span, day_length }
 import ./connection { Connection }
 import ./court { Case, Person }
+import ./courtroom { Visit, is_in_courtroom, times_in_courtroom }
 import ./linking { Caller, has_device_in, stays_of }
 import ./presence {
-  Stay, Stretch, combine, is_during, is_faithful, seconds_by_rule, seconds_spent, total_length,
+  Presence, Stay, Stretch, combine, is_during, is_faithful, presence_by_rule, seconds_by_rule,
+  seconds_spent, total_length,
 }
 
 pub table Status        | label: Str {
@@ -17,10 +19,20 @@ pub table Status        | label: Str {
   absent                | "Absent"
 }
 
-// How many seconds of a case a person spent in each way.
-pub data Tally { attending: Int, waiting: Int, dropout: Int, away: Int }
+// How many seconds of a case a person spent in each way. Those in the `courtroom` are among those
+// `attending`.
+pub data Tally { attending: Int, courtroom: Int, waiting: Int, dropout: Int, away: Int }
 
-pub data Appearance { person: Person, status: Status, tally: Tally, stretches: List<Stretch> }
+// How many of a person's seconds in the courtroom the log has as waiting, or as dropouts.
+pub data Covered { waiting: Int, dropout: Int }
+
+pub data Appearance {
+  person: Person,
+  status: Status,
+  tally: Tally,
+  covered: Covered,
+  stretches: List<Stretch>,
+}
 
 // Why the log can't yet be trusted to show everyone who came.
 pub type Doubt = clock_unknown | open_lines | outside_log | ends_early | log_stops_early
@@ -51,17 +63,29 @@ pub fn Appearance.was_kept_waiting(self) -> Bool { @tally.waiting > 0 }
 
 // The next functions are the rules for a line of the sheet, in the brief's own terms.
 
-// A second counts once if any of their devices was in the hearing. It counts as waiting if none was
-// and one was in the waiting room.
-spec fn is_counted_fairly(appearance: Appearance, case: Case, callers: [Caller]) -> Bool {
+spec fn attends(callers: [Caller], visits: [Visit], person_id: Text, second: Int) -> Bool {
+  is_in_courtroom(visits, person_id, second) or has_device_in(callers, person_id, :hearing, second)
+}
+
+// A second counts once if they were in the courtroom, or any of their devices was in the hearing.
+// Otherwise it counts as waiting if one was in the waiting room.
+spec fn is_counted_fairly(
+  appearance: Appearance,
+  case: Case,
+  callers: [Caller],
+  visits: [Visit],
+) -> Bool {
   id = appearance.person.id
   appearance.tally.attending == range_list(0, day_length).count(second => {
-    is_during(case.calls, second) and has_device_in(callers, id, :hearing, second)
+    is_during(case.calls, second) and attends(callers, visits, id, second)
   })
+    and appearance.tally.courtroom == range_list(0, day_length).count(second => {
+      is_during(case.calls, second) and is_in_courtroom(visits, id, second)
+    })
     and appearance.tally.waiting == range_list(0, day_length).count(second => {
       is_during(case.calls, second)
         and has_device_in(callers, id, :waiting_room, second)
-        and not has_device_in(callers, id, :hearing, second)
+        and not attends(callers, visits, id, second)
     })
 }
 
@@ -89,7 +113,7 @@ spec fn has_arrived(person_id: Text, case: Case, callers: [Caller]) -> Bool {
 // What each status promises about the figures beside it. No two rows can both hold, and which of
 // the last two statuses it is depends on the rest of the sheet.
 spec fn fits_its_figures(appearance: Appearance, case: Case, callers: [Caller]) -> Bool {
-  Tally { attending, waiting, dropout, away } = appearance.tally
+  Tally { attending, waiting, dropout, away, .. } = appearance.tally
   has_left_a_trace = dropout > 0 or has_arrived(appearance.person.id, case, callers)
   match appearance.status {
     :present => attending > 0 and waiting == 0 and dropout == 0 and away == 0
@@ -101,37 +125,79 @@ spec fn fits_its_figures(appearance: Appearance, case: Case, callers: [Caller]) 
   }
 }
 
-// The harms, said without the figures. Nobody who came is called absent, and nobody who never
-// connected is called anything else, unless it's unresolved.
-spec fn wrongs_nobody(appearance: Appearance, case: Case, callers: [Caller]) -> Bool {
+// The harms, said without the figures. Nobody who came is called absent, and nobody who neither
+// connected nor was recorded in the courtroom is called anything else, unless it's unresolved.
+spec fn wrongs_nobody(
+  appearance: Appearance,
+  case: Case,
+  callers: [Caller],
+  visits: [Visit],
+) -> Bool {
   id = appearance.person.id
   if appearance.status is :absent | :unresolved {
     every second in 0..day_length {
       not is_during(case.calls, second)
-        or not (has_device_in(callers, id, :hearing, second)
+        or not (attends(callers, visits, id, second)
           or has_device_in(callers, id, :waiting_room, second))
     }
   } else {
-    any caller in callers { caller.is_used_by(id) }
+    (any caller in callers { caller.is_used_by(id) })
+      or any visit in visits { visit.person_id == id }
   }
 }
 
-// One second of the case in the waiting room is enough, unless they were also in the hearing then.
-spec fn is_highlighted_fairly(appearance: Appearance, case: Case, callers: [Caller]) -> Bool {
+// One second of the case in the waiting room is enough, unless they were also attending then.
+spec fn is_highlighted_fairly(
+  appearance: Appearance,
+  case: Case,
+  callers: [Caller],
+  visits: [Visit],
+) -> Bool {
   id = appearance.person.id
   appearance.was_kept_waiting() == any second in 0..day_length {
     is_during(case.calls, second)
       and has_device_in(callers, id, :waiting_room, second)
-      and not has_device_in(callers, id, :hearing, second)
+      and not attends(callers, visits, id, second)
   }
 }
 
-// Every second of a dropout is tallied, and lies in a stretch that's shown as one.
-spec fn hides_nothing(appearance: Appearance, stays: [Stay], limit: Int, case: Case) -> Bool {
-  appearance.tally.dropout == seconds_by_rule(stays, limit, case.calls, :dropout, day_length)
+// Every second of a dropout, or in the courtroom, is tallied and lies in a stretch that's shown as
+// one. Whatever waiting or dropout the log has and the tally doesn't is given as covered.
+spec fn hides_nothing(
+  appearance: Appearance,
+  case: Case,
+  callers: [Caller],
+  visits: [Visit],
+  limit: Int,
+) -> Bool {
+  stays = stays_of(callers, appearance.person.id)
+  entered = times_in_courtroom(visits, appearance.person.id)
+  appearance.tally.dropout
+      == seconds_by_rule(stays, entered, limit, case.calls, :dropout, day_length)
     and appearance.tally.dropout == total_length(appearance.stretches, :dropout)
-    and appearance.tally.away == seconds_by_rule(stays, limit, case.calls, :away, day_length)
-    and every stretch in appearance.stretches { is_faithful(stretch, stays, limit, case.calls) }
+    and appearance.tally.courtroom == total_length(appearance.stretches, :courtroom)
+    and appearance.tally.away
+      == seconds_by_rule(stays, entered, limit, case.calls, :away, day_length)
+    and appearance.covered.waiting == seconds_covered(stays, entered, limit, case, :waiting)
+    and appearance.covered.dropout == seconds_covered(stays, entered, limit, case, :dropout)
+    and every stretch in appearance.stretches {
+      is_faithful(stretch, stays, entered, limit, case.calls)
+    }
+}
+
+// How many seconds of the case the clerk entered, and the log alone has in one way.
+spec fn seconds_covered(
+  stays: [Stay],
+  entered: [Span],
+  limit: Int,
+  case: Case,
+  logged: Presence,
+) -> Int {
+  range_list(0, day_length).count(second => {
+    is_during(case.calls, second)
+      and is_during(entered, second)
+      and presence_by_rule(stays, [], limit, second) == logged
+  })
 }
 
 // An absence is held back just if the sheet gives a reason, and an unidentified caller is one.
@@ -147,16 +213,22 @@ spec fn holds_back_absences(sheet: Sheet, callers: [Caller], limit: Int) -> Bool
 }
 
 // All of the rules, for everyone who is expected at the sheet's case.
-pub spec fn keeps_the_rules(sheet: Sheet, people: [Person], callers: [Caller], limit: Int) -> Bool {
+pub spec fn keeps_the_rules(
+  sheet: Sheet,
+  people: [Person],
+  callers: [Caller],
+  visits: [Visit],
+  limit: Int,
+) -> Bool {
   case = sheet.case
   sheet.appearances.map(it => it.person) == people.filter(it => it.is_expected_at(case))
     and holds_back_absences(sheet, callers, limit)
     and every appearance in sheet.appearances {
-      is_counted_fairly(appearance, case, callers)
-        and hides_nothing(appearance, stays_of(callers, appearance.person.id), limit, case)
+      is_counted_fairly(appearance, case, callers, visits)
+        and hides_nothing(appearance, case, callers, visits, limit)
         and fits_its_figures(appearance, case, callers)
-        and wrongs_nobody(appearance, case, callers)
-        and is_highlighted_fairly(appearance, case, callers)
+        and wrongs_nobody(appearance, case, callers, visits)
+        and is_highlighted_fairly(appearance, case, callers, visits)
     }
 }
 
@@ -164,12 +236,13 @@ pub fn draw_up(
   case: Case,
   people: [Person],
   callers: [Caller],
+  visits: [Visit],
   dropout_limit: Int,
   doubt: Doubt?,
   caveats: Caveats,
 ) -> Sheet {
   claim result.case == case and result.doubt == doubt and result.caveats == caveats
-  claim keeps_the_rules(result, people, callers, dropout_limit)
+  claim keeps_the_rules(result, people, callers, visits, dropout_limit)
 
   unidentified = callers
     .filter(
@@ -179,7 +252,7 @@ pub fn draw_up(
   is_settled = unidentified.is_empty() and doubt is none
   appearances = people
     .filter(person => person.is_expected_at(case))
-    .map(person => appearance_of(person, case, callers, dropout_limit, is_settled))
+    .map(person => appearance_of(person, case, callers, visits, dropout_limit, is_settled))
   Sheet { case, appearances, unidentified, doubt, caveats }
 }
 
@@ -199,56 +272,86 @@ fn appearance_of(
   person: Person,
   case: Case,
   callers: [Caller],
+  visits: [Visit],
   dropout_limit: Int,
   is_settled: Bool,
 ) -> Appearance {
   claim result.person == person
-  claim is_counted_fairly(result, case, callers) and fits_its_figures(result, case, callers)
-  claim wrongs_nobody(result, case, callers) and is_highlighted_fairly(result, case, callers)
-  claim hides_nothing(result, stays_of(callers, person.id), dropout_limit, case)
+  claim is_counted_fairly(result, case, callers, visits) and fits_its_figures(result, case, callers)
+  claim wrongs_nobody(result, case, callers, visits)
+  claim is_highlighted_fairly(result, case, callers, visits)
+  claim hides_nothing(result, case, callers, visits, dropout_limit)
   claim if result.status == :absent { is_settled }
   claim if result.status == :unresolved { not is_settled }
 
   stays = stays_of(callers, person.id)
-  stretches = combine(stays, dropout_limit, case.calls)
+  entered = times_in_courtroom(visits, person.id)
+  stretches = combine(stays, dropout_limit, case.calls, entered: entered)
   tally = tally_of(stretches)
+  logged = if entered.is_empty() {
+    tally
+  } else {
+    tally_of(combine(stays, dropout_limit, case.calls))
+  }
+
   was_seen = stays.any(stay => case.calls.any(call => call.has(stay.span.start)))
   appearance = Appearance {
     person,
     status: status_for(tally, was_seen, is_settled),
     tally,
+    covered: Covered {
+      waiting: logged.waiting - tally.waiting,
+      dropout: logged.dropout - tally.dropout,
+    },
     stretches,
   }
 
-  proof counts_by_device(appearance, case, callers, dropout_limit)
-  proof figures_wrong_nobody(appearance, case, callers, dropout_limit)
+  proof counts_by_device(appearance, case, callers, visits, dropout_limit)
+  proof figures_wrong_nobody(appearance, case, callers, visits, dropout_limit)
   appearance
 }
 
 // To count a person's seconds in all of their stays together is to count them device by device.
-proof fn counts_by_device(appearance: Appearance, case: Case, callers: [Caller], limit: Int) {
+proof fn counts_by_device(
+  appearance: Appearance,
+  case: Case,
+  callers: [Caller],
+  visits: [Visit],
+  limit: Int,
+) {
   spec stays = stays_of(callers, appearance.person.id)
+  spec entered = times_in_courtroom(visits, appearance.person.id)
 
-  require appearance.tally.attending
-    == seconds_by_rule(stays, limit, case.calls, :attending, day_length)
+  require appearance.tally.courtroom
+    == seconds_by_rule(stays, entered, limit, case.calls, :courtroom, day_length)
+  require appearance.tally.attending - appearance.tally.courtroom
+    == seconds_by_rule(stays, entered, limit, case.calls, :attending, day_length)
   require appearance.tally.waiting
-    == seconds_by_rule(stays, limit, case.calls, :waiting, day_length)
+    == seconds_by_rule(stays, entered, limit, case.calls, :waiting, day_length)
 
-  claim is_counted_fairly(appearance, case, callers)
+  claim is_counted_fairly(appearance, case, callers, visits)
 }
 
 // A count is zero just if no second is counted, so true figures rule out the harms.
-proof fn figures_wrong_nobody(appearance: Appearance, case: Case, callers: [Caller], limit: Int) {
-  require is_counted_fairly(appearance, case, callers)
+proof fn figures_wrong_nobody(
+  appearance: Appearance,
+  case: Case,
+  callers: [Caller],
+  visits: [Visit],
+  limit: Int,
+) {
+  require is_counted_fairly(appearance, case, callers, visits)
     and fits_its_figures(appearance, case, callers)
-  require hides_nothing(appearance, stays_of(callers, appearance.person.id), limit, case)
-  claim is_highlighted_fairly(appearance, case, callers)
-  claim wrongs_nobody(appearance, case, callers)
+  require hides_nothing(appearance, case, callers, visits, limit)
+  claim is_highlighted_fairly(appearance, case, callers, visits)
+  claim wrongs_nobody(appearance, case, callers, visits)
 }
 
 fn tally_of(stretches: [Stretch]) -> Tally {
+  courtroom = seconds_spent(stretches, :courtroom)
   Tally {
-    attending: seconds_spent(stretches, :attending),
+    attending: seconds_spent(stretches, :attending) + courtroom,
+    courtroom,
     waiting: seconds_spent(stretches, :waiting),
     dropout: seconds_spent(stretches, :dropout),
     away: seconds_spent(stretches, :away),

@@ -13,13 +13,13 @@ fn bo(room: Room, start: Second, end: Second) -> Caller {
 }
 
 // Bo's case is heard from 100 to 200, and a dropout lasts up to 120 seconds. Al has another case.
-fn sheet_with(callers: [Caller], doubt: Doubt? = none) -> Sheet {
+fn sheet_with(callers: [Caller], doubt: Doubt? = none, visits: [Visit] = []) -> Sheet {
   case = Case { id: "a", number: "A", title: "", calls: [Span { start: 100, end: 200 }] }
   people = [("al", "b"), ("bo", "a")].map(((id, case_id)) => {
     Person { id, name: id, roles: [Role { case_id, title: "" }], aliases: [] }
   })
 
-  draw_up(case, people, callers, 120, doubt, Caveats {})
+  draw_up(case, people, callers, visits, 120, doubt, Caveats {})
 }
 
 fn outcome(callers: [Caller]) -> (Status, Int, Int, Int) {
@@ -64,3 +64,27 @@ test "a caller from another time, a bystander and someone else don't hold it bac
 }
 
 expect sheet_with([], doubt: each(Doubt.all)).appearances[0].status == :unresolved
+
+fn in_courtroom(start: Second, end: Second, callers: [Caller]) -> (Status, Tally, Covered) {
+  visit = Visit { person_id: "bo", span: Span { start, end } }
+  [only] = sheet_with(callers, visits: [visit]).appearances else panic("only Bo is expected")
+  (only.status, only.tally, only.covered)
+}
+
+test "a second in the courtroom and in the hearing counts once" {
+  (status, tally, _) = in_courtroom(50, 160, [bo(:hearing, 140, 300)])
+  expect (status, tally.attending, tally.courtroom) == (:present, 100, 60)
+}
+
+test "the time between an entry and a connection isn't a dropout" {
+  (status, tally, _) = in_courtroom(100, 140, [bo(:hearing, 150, 300)])
+  expect (status, tally.dropout, tally.away) == (:partly_present, 0, 10)
+}
+
+test "the waiting and the dropout that an entry covers are given apart from the tally" {
+  (_, tally, covered) = in_courtroom(110, 140, [bo(:waiting_room, 0, 130), bo(:hearing, 160, 300)])
+  expect tally == Tally { attending: 70, courtroom: 30, waiting: 10, dropout: 20, away: 0 }
+  expect covered == Covered { waiting: 20, dropout: 10 }
+}
+
+expect in_courtroom(0, 100, []).0 == :absent

@@ -41,7 +41,7 @@ pub fn percent(part: Int, whole: Int) -> F64 { 100.0 * F64(part) / F64(whole) }
 
 pub view Legend() {
   <ul class="legend">
-    for presence in Presence.all {
+    for presence in Presence.all.filter(it => it != :courtroom) {
       <li>
         <span class="mark mark-{presence.name}"></span>
         {presence_label(presence)} if presence == :dropout { ", up to {state.grace.label}" }
