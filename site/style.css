@@ -6,6 +6,7 @@
   --font-heading: "Iowan Old Style", "Palatino Linotype", Palatino, Georgia, "Liberation Serif", serif;
   --desk: light-dark(#f6f4ef, #12100e);
   --attending: light-dark(#2b7f6c, #47ad95);
+  --courtroom: light-dark(#6a4bb5, #8f73dc);
   --waiting: light-dark(#efb02e, #e3a92f);
   --dropout: light-dark(#cf3232, #ff6f66);
 }

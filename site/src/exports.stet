@@ -34,7 +34,7 @@ fn lines_for(appearance: Appearance, sheet: Sheet, callers: [Caller]) -> List<Te
 const headings: List<Text> = [
   "Case", "Title", "Heard", "Participant", "Role", "Appearance (draft)", "Seconds attended",
   "Seconds in waiting room", "Seconds in dropouts", "Seconds not connected", "Devices", "Remarks",
-  "Cautions",
+  "Cautions", "Seconds in courtroom",
 ]
 
 pub fn spreadsheet(sheets: [Sheet], callers: [Caller]) -> Text {
@@ -46,9 +46,13 @@ pub fn spreadsheet(sheets: [Sheet], callers: [Caller]) -> Text {
 
     // A case with nobody on the list has no other row for its cautions.
     if sheet.appearances.is_empty() and not caution_text.is_empty() {
-      about_case: List<Text> = [case.number, case.title, calls_text(case)]
-      blanks = List.filled(headings.size - about_case.size - 1, Text(""))
-      writer.write_row(about_case + blanks + [caution_text])
+      writer.write_row(headings.map(heading => match heading {
+        "Case" => case.number
+        "Title" => case.title
+        "Heard" => calls_text(case)
+        "Cautions" => caution_text
+        else => ""
+      }))
     }
 
     for appearance in sheet.appearances {
@@ -67,6 +71,7 @@ pub fn spreadsheet(sheets: [Sheet], callers: [Caller]) -> Text {
         devices_of(person, case, callers).join("; "),
         remarks_on(appearance, callers).join("; "),
         caution_text,
+        "{tally.courtroom}",
       ])
     }
   }

@@ -169,10 +169,18 @@ fn Session.doubt_about(self, case: Case) -> Doubt? {
   if case.calls.all(call => @log_times.covers_end(call, @connections)) { none } else { :ends_early }
 }
 
-pub fn Session.sheets(self, callers: [Caller], dropout_limit: Int, entries: [Entry] = []) -> List<Sheet> {
+pub fn Session.sheets(
+  self,
+  callers: [Caller],
+  dropout_limit: Int,
+  entries: [Entry] = [],
+) -> List<Sheet> {
   claim result.map(sheet => sheet.case) == @cases
   claim every sheet in result { sheet.caveats == @caveats }
-  claim every sheet in result { keeps_the_rules(sheet, @people, callers, visits_for(entries, @people, @cases), dropout_limit) }
+  claim every sheet in result {
+    keeps_the_rules(sheet, @people, callers, visits_for(entries, @people, @cases), dropout_limit)
+  }
+
   claim every sheet in result { (sheet.doubt is none) == is_beyond_doubt(self, sheet.case) }
 
   // A line that couldn't be read might be the very one that shows someone arriving, and one
@@ -191,7 +199,9 @@ pub fn Session.sheets(self, callers: [Caller], dropout_limit: Int, entries: [Ent
   }
 
   visits = visits_for(entries, @people, @cases)
-  @cases.map(case => draw_up(case, @people, callers, visits, dropout_limit, @doubt_about(case), @caveats))
+  @cases.map(
+    case => draw_up(case, @people, callers, visits, dropout_limit, @doubt_about(case), @caveats)
+  )
 }
 
 // The rule about absence, from the session's connections to its sheets. Nobody is marked absent if

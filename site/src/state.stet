@@ -4,11 +4,13 @@ import json { Json }
 import storage
 import ./devices { devices_in }
 import ./example/example
+import ./paperwork { Paperwork }
 import ./reading/lines
 import ./reading/log { read_log }
 import ./reading/replay { Answer, room_tag }
 import ./rules/clock { Offset, Second, time_text }
 import ./rules/connection { Connection }
+import ./rules/courtroom { Entry }
 import ./rules/linking { Decision, Identity, link }
 import ./rules/presence { Room }
 import ./session { Session, Source }
@@ -37,6 +39,8 @@ data Saved {
   grace: Grace = :two_minutes,
   // How far the court's clock is from UTC, once the clerk has said.
   minutes_ahead: Offset? = none,
+  // This goes by the log's date, as a decision does, so that it never passes to another day.
+  paperwork_by_date: Map<Text, Paperwork> = Map(),
 }
 
 Saved is Json
@@ -58,6 +62,9 @@ live roster_text = @store.value.roster
 live decisions = @store.value.decisions
 live connection_log = read_log(@log_text, minutes_ahead: @minutes_ahead)
 
+pub live log_date = @connection_log.date
+pub live paperwork = @store.value.paperwork_by_date.get(@log_date) else Paperwork {}
+
 pub live session = Session(@connection_log, @docket_text, @roster_text)
 pub live matches = @session.matches()
 
@@ -65,7 +72,7 @@ pub live callers =
   link(@session.connections, @session.people, @session.profiles, @matches, @decisions)
 
 pub live devices = devices_in(@callers)
-pub live sheets = @session.sheets(@callers, @dropout_limit)
+pub live sheets = @session.sheets(@callers, @dropout_limit, entries: @paperwork.entries)
 
 pub fn go_to(next: Stage) {
   @stage = next
@@ -116,6 +123,15 @@ pub fn decide(connections: [Connection], identity: Identity) {
     it => (it.id, Decision(identity, it, @matches.get(it.label()), @session.profiles))
   )
   @store.change(saved => for (id, decision) in made { saved.decisions[id] = decision })
+}
+
+pub fn record(entry: Entry) { change_paperwork(it => it.record(entry)) }
+
+pub fn remove_entry(entry: Entry) { change_paperwork(it => it.remove_entry(entry)) }
+
+fn change_paperwork(change: pure fn(edit Paperwork)) {
+  date = @log_date
+  @store.change(saved => change(edit saved.paperwork_by_date.get_or_insert(date, Paperwork {})))
 }
 
 pub fn load_example() {

@@ -2,9 +2,10 @@
 import ./rules/clock { Offset, Second, Span, hull, length_text, minute_text, time_text, whole_day }
 import ./rules/connection { Connection }
 import ./rules/court { Case, Person, distinct }
+import ./rules/courtroom { Extent }
 import ./rules/linking { Caller, stays_of }
 import ./rules/presence { Presence, combine, seconds_spent }
-import ./rules/sheet { Appearance, Caveats, Doubt, Sheet, is_near }
+import ./rules/sheet { Appearance, Caveats, Covered, Doubt, Sheet, is_near }
 
 pub table presence_label(presence: Presence) -> Str {
   :attending => "In the hearing"
@@ -22,6 +23,15 @@ fn short_text(span: Span) -> Text {
   "{minute_text(span.start)}–{minute_text(span.end)}"
 }
 
+// As in "for 9:00–9:08".
+pub fn extent_text(extent: Extent) -> Text {
+  match extent {
+    :whole_case(_, number) => "for the whole of {number}"
+    :all_cases => "for all of their cases"
+    :between(span) => "for {short_text(span)}"
+  }
+}
+
 pub fn and_list(items: [Text]) -> Text {
   last = items.last() else return ""
   if items.size == 1 { last } else { "{items[..items.size - 1].join(", ")} and {last}" }
@@ -37,7 +47,7 @@ pub fn devices_of(person: Person, case: Case, callers: [Caller]) -> List<Text> {
   labels_of(theirs.map(it => it.connection))
 }
 
-// Accounts for every second of the case that the person didn't attend.
+// Accounts for every second of the case that the person didn't attend by video.
 pub fn remarks_on(appearance: Appearance, callers: [Caller]) -> List<Text> {
   if appearance.status is :absent | :unresolved {
     all_day = combine(stays_of(callers, appearance.person.id), 0, [whole_day])
@@ -49,13 +59,13 @@ pub fn remarks_on(appearance: Appearance, callers: [Caller]) -> List<Text> {
     }
   }
 
-  timed = [Presence.waiting, :dropout, :away].filter_map(presence => {
+  timed = [Presence.courtroom, :waiting, :dropout, :away].filter_map(presence => {
     times = appearance.stretches.filter(it => it.presence == presence).map(it => it.span.text())
     if times.is_empty() { return none }
-    what = if presence == :dropout {
-      times.size.with_noun("dropout", "dropouts")
-    } else {
-      presence_label(presence)
+    what: Text = match presence {
+      :courtroom => "{presence_label(presence)}, as entered by the clerk"
+      :dropout => times.size.with_noun("dropout", "dropouts")
+      else => presence_label(presence)
     }
 
     "{what}, {length_text(seconds_spent(appearance.stretches, presence))}: {times.join(", ")}"
@@ -72,7 +82,15 @@ pub fn remarks_on(appearance: Appearance, callers: [Caller]) -> List<Text> {
 fn brief_dropouts(appearance: Appearance, callers: [Caller]) -> List<Second> {
   theirs = callers.filter(it => it.is_used_by(appearance.person.id)).map(it => it.connection)
   leaves = theirs.filter(it => not it.is_mixed_up).map(it => it.span().end)
-  connected = appearance.stretches.filter(it => it.presence is :attending | :waiting)
+
+  // An entry hides whether they were connected, so the log is asked again.
+  logged = if appearance.tally.courtroom == 0 {
+    appearance.stretches
+  } else {
+    combine(theirs.flat_map(it => it.stays), 0, appearance.stretches.map(it => it.span))
+  }
+
+  connected = logged.filter(it => it.presence is :attending | :waiting)
   leaves.sorted().filter(time => {
     connected.any(it => it.span.start < time < it.span.end)
       and not theirs.any(it => it.span().start < time < it.span().end)
@@ -81,6 +99,7 @@ fn brief_dropouts(appearance: Appearance, callers: [Caller]) -> List<Second> {
 
 pub type Concern =
   | kept_waiting
+  | covered
   | unidentified
   | doubt
   | hidden_waiting
@@ -103,6 +122,17 @@ pub fn cautions(sheet: Sheet) -> List<Caution> {
     }
   }
 
+  // The same goes for each person whose entries cover waiting or a dropout.
+  claim result.count(it => it.concern == :covered)
+    == sheet.appearances.count(it => it.has_covered_time())
+  claim every appearance in sheet.appearances {
+    if appearance.covered.waiting > 0 or appearance.covered.dropout > 0 {
+      any it in result {
+        it.concern == :covered and it.text.starts_with(appearance.person.name)
+      }
+    }
+  }
+
   // Whatever holds back an absence is given as a caution.
   claim result.any(it => it.concern == :unidentified) == not sheet.unidentified.is_empty()
   claim result.any(it => it.concern == :doubt) == (sheet.doubt is not none)
@@ -116,6 +146,7 @@ pub fn cautions(sheet: Sheet) -> List<Caution> {
       or sheet.caveats.list_set_aside > 0)
 
   var all = waiting_warnings(sheet).map(text => Caution { concern: :kept_waiting, text })
+  all.append(covered_warnings(sheet).map(text => Caution { concern: :covered, text }))
   if unidentified_warning(sheet) is some(text) {
     all.push(Caution { concern: :unidentified, text })
   }
@@ -128,7 +159,9 @@ pub fn cautions(sheet: Sheet) -> List<Caution> {
 }
 
 fn cautions_for(caveats: Caveats) -> List<Caution> {
-  claim every it in result { it.concern is not :kept_waiting | :unidentified | :doubt }
+  claim every it in result {
+    it.concern is not :kept_waiting | :covered | :unidentified | :doubt
+  }
 
   var all = List<Caution>()
   if caveats.hides_waiting {
@@ -188,6 +221,22 @@ fn waiting_warnings(sheet: Sheet) -> List<Text> {
     ending = if appearance.status == :stuck { ", and attended none of it" } else { "" }
     "{appearance.person.name} was in the waiting room for {length_text(appearance.tally.waiting)} while this case was heard{ending}."
   })
+}
+
+fn covered_warnings(sheet: Sheet) -> List<Text> {
+  sheet.appearances.filter(it => it.has_covered_time()).map(appearance => {
+    "{appearance.person.name} is recorded in the courtroom {covered_text(appearance.covered)}."
+  })
+}
+
+fn covered_text(covered: Covered) -> Text {
+  var parts = List<Text>()
+  if covered.waiting > 0 {
+    parts.push("for {length_text(covered.waiting)} that the log has in the waiting room")
+  }
+
+  if covered.dropout > 0 { parts.push("for {length_text(covered.dropout)} of dropout") }
+  parts.join(", and ")
 }
 
 fn unidentified_warning(sheet: Sheet) -> Text? {

@@ -1,4 +1,5 @@
 import ./reading/log { read_log }
+import ./rules/courtroom { Entry }
 import ./rules/linking { link }
 import ./session { Session }
 
@@ -120,3 +121,19 @@ test move_text {
   -30  => "The log's times were moved back 30 minutes, wherever they were marked as UTC."
   0    => "The log's times weren't moved, since the court's clock is 0 hours from UTC."
 }
+
+test "a dropout too brief to time stays in the remarks beside an entry, and a leave isn't one" {
+  log = read_log(
+    "9:00 Al joined\n9:12 Al left\n9:12 Al rejoined\n9:15 Al left\n10:00 Meeting ended"
+  )
+  session = Session(log, "9:10-9:20 A", "Al")
+  callers = link(session.connections, session.people, session.profiles, session.matches(), Map())
+  entry = Entry { person_id: "al", name: "Al", extent: :all_cases }
+  expect remarks_on(session.sheets(callers, 120, entries: [entry])[0].appearances[0], callers) == [
+    "In the courtroom, as entered by the clerk, 10m 00s: 9:10:00–9:20:00",
+    "1 dropout too brief for the log to time: 9:12:00",
+  ]
+}
+
+expect covered_text(Covered { waiting: 61, dropout: 5 })
+  == "for 1m 01s that the log has in the waiting room, and for 5s of dropout"

@@ -1,5 +1,6 @@
 // Reads the times when cases were called, from lines such as "9:05-9:20, 26-CV-0113, Hale v.
 // Ortiz".
+import unicode
 import ../rules/clock { Second, Span, noon, time_text }
 import ../rules/court { Case, id_of }
 import ./lines { Finding, Line, Unreadable, lines_of }
@@ -81,6 +82,29 @@ fn read_call(line: Line) -> Call {
   }
 
   Call { line, date: first.date, start, end, number, title }
+}
+
+// Reads a start and an end that are each written as a call's are.
+pub fn read_span(from: Str, until: Str, log_date: Str) -> Span {
+  claim if succeeds { result.start < result.end }
+
+  (first, last) = (read_lone_time(from, log_date), read_lone_time(until, log_date))
+  start = start_of_range(first, last)
+  if last.time <= start {
+    fail Unreadable { reason: "The end has to be after the start." }
+  }
+
+  Span { start, end: last.time }
+}
+
+fn read_lone_time(text: Str, log_date: Str) -> Stamp {
+  plain = unicode.words(text).join(" ")
+  if read_stamp(plain) is some((stamp, rest)) and rest.is_blank() {
+    if could_be_same_day(stamp.date, log_date) { return stamp }
+    fail Unreadable { reason: "“{text}” is from another day than the log." }
+  }
+
+  fail Unreadable { reason: "Write each time as in the calls, such as 9:05 or 1:30 PM." }
 }
 
 fn without_dash(text: Str) -> Str {

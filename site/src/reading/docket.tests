@@ -62,3 +62,20 @@ test "each mistake is reported on its own line" {
 }
 
 expect findings("Li v. Roe") == ["1 unread: Begin with the time, as in “9:05-9:20, 26-CV-0113”."]
+
+fn span_between(from: Str, until: Str) -> Text {
+  span = read_span(from, until, "2027/1/8") catch e { return e.reason }
+  span.text()
+}
+
+test span_between {
+  " 9:05", "9:20:30 "      => "9:05:00–9:20:30"
+  "11:50", "1:30"          => "11:50:00–13:30:00"
+  "7:00", "7:30\u{202f}PM" => "19:00:00–19:30:00"
+  "1/8/27 9:05", "9:20"    => "9:05:00–9:20:00"
+  "1/9/27 9:05", "9:20"    => "“1/9/27 9:05” is from another day than the log."
+  "9:12", "9:12"           => "The end has to be after the start."
+  "9:12", "9:11"           => "The end has to be after the start."
+  "9:05", ""               => "Write each time as in the calls, such as 9:05 or 1:30 PM."
+  "9:05-9:10", "9:20"      => "Write each time as in the calls, such as 9:05 or 1:30 PM."
+}

@@ -61,6 +61,8 @@ pub data Sheet {
 
 pub fn Appearance.was_kept_waiting(self) -> Bool { @tally.waiting > 0 }
 
+pub fn Appearance.has_covered_time(self) -> Bool { @covered.waiting > 0 or @covered.dropout > 0 }
+
 // The next functions are the rules for a line of the sheet, in the brief's own terms.
 
 spec fn attends(callers: [Caller], visits: [Visit], person_id: Text, second: Int) -> Bool {

@@ -65,7 +65,13 @@
 
 .who, .course { display: grid; padding-block: 0.25rem; overflow-wrap: anywhere; }
 
-.course { width: 100%; gap: 0.3rem; }
+.course { flex: 1; min-width: 0; gap: 0.3rem; }
+
+.course-cell { display: flex; align-items: center; gap: 0.6rem; width: 100%; }
+
+.row-controls { display: flex; }
+
+.row-controls button { color: var(--muted-foreground); }
 
 .who small { font-weight: 400; }
 

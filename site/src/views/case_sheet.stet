@@ -5,9 +5,11 @@ import extra/data_table { column }
 import widgets/toasts
 import ../exports { minute_entry }
 import ../rules/clock { length_text }
+import ../rules/court { Person }
 import ../rules/sheet { Appearance, Sheet, Status }
 import ../state
 import ../wording { Caution }
+import ./courtroom_form { CourtroomForm }
 import ./strip { Legend, Strip }
 
 // What the table can sort by.
@@ -23,6 +25,7 @@ table tone_of(status: Status) -> Literal {
 
 pub view CaseSheet(sheet: Sheet) {
   live onlookers = wording.onlookers(sheet.case, state.session.people, state.callers)
+  var recording_for: Person? = none
 
   <article class="sheet card" aria-label="Sheet for {sheet.case.number}">
     <header>
@@ -36,12 +39,12 @@ pub view CaseSheet(sheet: Sheet) {
       <span class="stamp">"Draft"</span>
     </header>
     for i, caution in wording.cautions(sheet) key i { <Notice caution={caution}/> }
-    <Appearances sheet={sheet}/>
+    <Appearances sheet={sheet} on.record={@recording_for = value}/>
     if not @onlookers.is_empty() {
       <p class="onlookers"><b>"Also in the hearing: "</b>{@onlookers.join(", ")}</p>
     }
     <footer>
-      <Legend/>
+      <Legend has_courtroom={sheet.appearances.any(it => it.tally.courtroom > 0)}/>
       <button
         class="small ghost screen-only"
         aria-label="Copy {sheet.case.number} as text"
@@ -52,6 +55,9 @@ pub view CaseSheet(sheet: Sheet) {
     </footer>
     <p class="signature">"Checked by"</p>
   </article>
+  if @recording_for is some(person) {
+    <CourtroomForm person={person} case={sheet.case} on.close={@recording_for = none}/>
+  }
 }
 
 action copy_sheet(sheet: Sheet) {
@@ -73,6 +79,7 @@ view Notice(caution: Caution) {
     <Icon
       name={match caution.concern {
         :kept_waiting => icons.door_closed
+        :covered => icons.landmark
         :unidentified => icons.phone
         else => icons.file_text
       }}
@@ -86,7 +93,7 @@ view Notice(caution: Caution) {
   </div>
 }
 
-view Appearances(sheet: Sheet) {
+view Appearances(sheet: Sheet, on.record: Person) {
   live rows = sheet.appearances.map(it => {
     Row { id: it.person.id, name: it.person.name, status: it.status, attending: it.tally.attending }
   })
@@ -117,7 +124,19 @@ view Appearances(sheet: Sheet) {
           {row.status.label}
         </span>
         "attending" => <span class="attended">{length_text(row.attending)}</span>
-        else => <Course appearance={appearance}/>
+        else => <div class="course-cell">
+          <Course appearance={appearance}/>
+          <div class="row-controls screen-only">
+            <button
+              class="small ghost icon"
+              aria-label="{row.name} in the courtroom, {sheet.case.number}"
+              data-tip="In the courtroom"
+              on.click={on.record(appearance.person)}
+            >
+              <Icon name={icons.landmark}/>
+            </button>
+          </div>
+        </div>
       }
     }
   </data_table.Table>

@@ -1,6 +1,6 @@
 import csv
-import test_tabs { BrowserTab, css, open_tab }
-import ./steps { csv_cautions, go, open_example, open_with, verdicts }
+import test_tabs { css, open_tab }
+import ./steps { copied_sheet, csv_cautions, go, open_example, open_with, verdicts }
 
 with test_tabs
 
@@ -134,19 +134,15 @@ test "the spreadsheet has each figure in its column, and can't run a screen name
     "Devices='=Al",
     "Remarks=In the waiting room, 2m 00s: 9:00:00–9:02:00; 1 dropout, 1m 00s: 9:05:00–9:06:00; Not connected, 5m 00s: 9:10:00–9:15:00",
     "Cautions=Al was in the waiting room for 2m 00s while this case was heard. Not yet identified: “iPad”. Nobody is marked absent, since the log's meeting wasn't running in the last two minutes of a call of this case.",
+    "Seconds in courtroom=0",
   ]
-}
-
-fn copied_text(tab: BrowserTab) -> Text {
-  tab.click("Copy A as text")
-  tab.copied() else panic("the sheet was copied")
 }
 
 test "the copied text and the spreadsheet say that lines were set aside" {
   tab = open_with("9:00 Al joined\n# 9:05 Bo showed up\n9:30 Al left", "9:00-9:30 A", "Al\nBo")
   go(tab, "Sheets")
   caution = "Drawn up without 1 line of the log that the clerk set aside."
-  expect copied_text(tab).ends_with("Bo: Absent\n\n{caution}")
+  expect copied_sheet(tab, "A").ends_with("Bo: Absent\n\n{caution}")
   expect csv_cautions(tab) == [caution, caution]
 }
 
@@ -164,7 +160,7 @@ test "a sheet has the same cautions in print, as text and in the spreadsheet" {
 
   tab = open_with(log, "9:00-9:30 A", people)
   go(tab, "Sheets")
-  (text, cells) = (copied_text(tab), csv_cautions(tab))
+  (text, cells) = (copied_sheet(tab, "A"), csv_cautions(tab))
   tab.set_printing(true)
   printed = tab.texts(css(".sheet > .notice p, .sheet > p:not(.signature, .onlookers)"))
   expect not printed.is_empty()

@@ -82,9 +82,43 @@ pub fn choose(tab: BrowserTab, device: Str, typed: Str, name: Str) {
   tab.click(css("[role=option]", text: name))
 }
 
-// Returns the last cell of each row below the headings.
-pub fn csv_cautions(tab: BrowserTab) -> List<Text> {
+// Downloads the CSV, and returns the cells under some of its headings, with a | between them.
+pub fn csv_columns(tab: BrowserTab, headings: [Text]) -> List<Text> {
+  before = tab.downloads().size
   tab.click("Download CSV")
-  [file] = tab.downloads() else panic("one file was downloaded")
-  csv.rows(file.text(), ',')[1..].map(cells => cells[cells.size - 1])
+  downloads = tab.downloads()
+  [file] = downloads[before..] else panic("one file was downloaded")
+  rows = csv.rows(file.text(), ',')
+  expect rows.all(cells => cells.size == rows[0].size)
+  places = headings.map(heading => rows[0].find(heading) else panic("there's such a column"))
+  rows[1..].map(cells => places.map(at => cells[at]).join("|"))
+}
+
+pub fn csv_cautions(tab: BrowserTab) -> List<Text> { csv_columns(tab, ["Cautions"]) }
+
+pub fn copied_sheet(tab: BrowserTab, number: Str) -> Text {
+  tab.click("Copy {number} as text")
+  tab.copied() else panic("the sheet was copied")
+}
+
+// These three use a person's row on the first of the two cases' sheets.
+
+pub fn record(tab: BrowserTab, name: Str, choice: Str = "For this whole case") {
+  tab.click("{name} in the courtroom, 26-CV-0113")
+  tab.click(choice)
+  tab.click("Record")
+}
+
+pub fn record_times(tab: BrowserTab, name: Str, from: Str, until: Str) {
+  tab.click("{name} in the courtroom, 26-CV-0113")
+  tab.click("Between two times")
+  tab.type("From", from)
+  tab.type("Until", until)
+  tab.click("Record")
+}
+
+pub fn remove_entry(tab: BrowserTab, name: Str, when: Str) {
+  tab.click("{name} in the courtroom, 26-CV-0113")
+  tab.click("Remove the entry {when}")
+  tab.click("Close")
 }

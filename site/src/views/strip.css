@@ -12,6 +12,10 @@
 /* The marks differ in shape as well as color, so that they survive a black and white printer. */
 .mark-attending { background: var(--attending); }
 
+.mark-courtroom {
+  background: radial-gradient(circle, white 1px, transparent 1.5px) center / 6px 6px, var(--courtroom);
+}
+
 .mark-waiting {
   background: repeating-linear-gradient(135deg, var(--waiting) 0 4px, color-mix(in srgb, var(--waiting) 35%, white) 4px 7px);
 }

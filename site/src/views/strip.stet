@@ -39,9 +39,9 @@ fn pieces_of(stretches: [Stretch]) -> List<Piece> {
 
 pub fn percent(part: Int, whole: Int) -> F64 { 100.0 * F64(part) / F64(whole) }
 
-pub view Legend() {
+pub view Legend(has_courtroom: Bool = false) {
   <ul class="legend">
-    for presence in Presence.all.filter(it => it != :courtroom) {
+    for presence in Presence.all.filter(it => has_courtroom or it != :courtroom) {
       <li>
         <span class="mark mark-{presence.name}"></span>
         {presence_label(presence)} if presence == :dropout { ", up to {state.grace.label}" }

@@ -1,0 +1,1 @@
+h2 { font-size: 1.3rem; overflow-wrap: anywhere; }
