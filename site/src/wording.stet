@@ -225,18 +225,15 @@ fn waiting_warnings(sheet: Sheet) -> List<Text> {
 
 fn covered_warnings(sheet: Sheet) -> List<Text> {
   sheet.appearances.filter(it => it.has_covered_time()).map(appearance => {
-    "{appearance.person.name} is recorded in the courtroom {covered_text(appearance.covered)}."
+    "{appearance.person.name} is recorded in the courtroom{covered_text(appearance.covered)}"
   })
 }
 
 fn covered_text(covered: Covered) -> Text {
-  var parts = List<Text>()
-  if covered.waiting > 0 {
-    parts.push("for {length_text(covered.waiting)} that the log has in the waiting room")
-  }
-
-  if covered.dropout > 0 { parts.push("for {length_text(covered.dropout)} of dropout") }
-  parts.join(", and ")
+  dropout = "covers {length_text(covered.dropout)} of dropout."
+  if covered.waiting <= 0 { return ", and the entry {dropout}" }
+  waiting = " for {length_text(covered.waiting)} that the log has in the waiting room."
+  if covered.dropout > 0 { "{waiting} The entry also {dropout}" } else { waiting }
 }
 
 fn unidentified_warning(sheet: Sheet) -> Text? {

@@ -136,4 +136,4 @@ test "a dropout too brief to time stays in the remarks beside an entry, and a le
 }
 
 expect covered_text(Covered { waiting: 61, dropout: 5 })
-  == "for 1m 01s that the log has in the waiting room, and for 5s of dropout"
+  == " for 1m 01s that the log has in the waiting room. The entry also covers 5s of dropout."

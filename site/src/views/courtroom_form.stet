@@ -60,8 +60,8 @@ pub view CourtroomForm(person: Person, case: Case, on.close) {
     </fieldset>
     if @choice == :between {
       <div class="times">
-        <label>"From" <input placeholder="9:05" value={edit @from}/></label>
-        <label>"Until" <input placeholder="9:20" value={edit @until}/></label>
+        <label>"From" <input value={edit @from}/></label>
+        <label>"Until" <input value={edit @until}/></label>
       </div>
     }
   </FormDialog>

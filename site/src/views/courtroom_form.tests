@@ -50,7 +50,7 @@ test "entries combine with the log second by second, and make no dropout" {
   record(tab, "Maria Ortiz")
   expect figures(tab, 0)[1] == "Present, 15m 00s"
   expect tab.texts(css(".notice p"))
-    == ["Maria Ortiz is recorded in the courtroom for 1m 00s of dropout."]
+    == ["Maria Ortiz is recorded in the courtroom, and the entry covers 1m 00s of dropout."]
   record_times(tab, "Dana Whitfield", "9:15", "9:30")
   expect [figures(tab, 0)[0], figures(tab, 1)[0]] == List.filled(2, "Present in part, 5m 00s")
 }
