@@ -10,7 +10,7 @@ import ./reading/log { read_log }
 import ./reading/replay { Answer, room_tag }
 import ./rules/clock { Offset, Second, time_text }
 import ./rules/connection { Connection }
-import ./rules/courtroom { Entry }
+import ./rules/courtroom { Entry, visits_for }
 import ./rules/linking { Decision, Identity, link }
 import ./rules/presence { Room }
 import ./session { Session, Source }
@@ -72,6 +72,7 @@ pub live callers =
   link(@session.connections, @session.people, @session.profiles, @matches, @decisions)
 
 pub live devices = devices_in(@callers)
+pub live visits = visits_for(@paperwork.entries, @session.people, @session.cases)
 pub live sheets = @session.sheets(@callers, @dropout_limit, entries: @paperwork.entries)
 
 pub fn go_to(next: Stage) {

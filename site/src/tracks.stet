@@ -3,6 +3,7 @@ import ./devices { devices_in }
 import ./rules/clock { Second, Span, day_length }
 import ./rules/connection { Connection }
 import ./rules/court { Person, role_text }
+import ./rules/courtroom { Visit, times_in_courtroom }
 import ./rules/linking { Caller }
 import ./rules/presence { Stay, Stretch, combine, seconds_spent }
 
@@ -14,22 +15,38 @@ pub data Lane { label: Text, stretches: List<Stretch> }
 
 pub type Kind = device | person | unidentified | bystander
 
-// A person, or a device that isn't linked to one.
-pub data Track { key id: Text, name: Text, detail: Text, kind: Kind, connections: List<Connection> }
+// A person, or a device that isn't linked to one. `entered` has a person's times in the courtroom,
+// from the step that combines them with the log's.
+pub data Track {
+  key id: Text,
+  name: Text,
+  detail: Text,
+  kind: Kind,
+  connections: List<Connection>,
+  entered: List<Span> = [],
+}
 
-pub fn tracks_at(step: Step, people: [Person], callers: [Caller]) -> List<Track> {
+pub fn tracks_at(
+  step: Step,
+  people: [Person],
+  callers: [Caller],
+  visits: [Visit] = [],
+) -> List<Track> {
   if step == :logged { return device_tracks(callers, :device, "") }
   unidentified = callers.filter(it => it.identity == :unidentified)
   bystanders = callers.filter(it => it.identity == :bystander)
-  people.map(person => person_track(person, callers))
+  people.map(
+    person => person_track(person, callers, if step.has_reached(:combined) { visits } else { [] })
+  )
     + device_tracks(unidentified, :unidentified, "Unidentified")
     + device_tracks(bystanders, :bystander, "Not a participant")
 }
 
-fn person_track(person: Person, callers: [Caller]) -> Track {
+fn person_track(person: Person, callers: [Caller], visits: [Visit]) -> Track {
   connections = callers.filter(it => it.is_used_by(person.id)).map(it => it.connection)
   detail = role_text(person.roles)
-  Track { id: "person {person.id}", name: person.name, detail, kind: :person, connections }
+  entered = times_in_courtroom(visits, person.id)
+  Track { id: "person {person.id}", name: person.name, detail, kind: :person, connections, entered }
 }
 
 fn device_tracks(callers: [Caller], kind: Kind, detail: Str) -> List<Track> {
@@ -44,7 +61,7 @@ pub fn Track.stays(self) -> List<Stay> { @connections.flat_map(it => it.stays) }
 pub fn Track.lanes(self, step: Step, dropout_limit: Int, window: Span) -> List<Lane> {
   if step.has_reached(:combined) or @connections.is_empty() {
     limit = if step == :marked { dropout_limit } else { 0 }
-    return [Lane { label: "", stretches: combine(@stays(), limit, [window]) }]
+    return [Lane { label: "", stretches: combine(@stays(), limit, [window], entered: @entered) }]
   }
 
   packed(@connections).map(lane => {
@@ -70,7 +87,8 @@ fn packed(connections: [Connection]) -> List<List<Connection>> {
 // combined that's too much, which is what the timeline is there to show.
 pub fn Track.seconds(self, step: Step, periods: [Span]) -> Int {
   if step.has_reached(:combined) {
-    return seconds_spent(combine(@stays(), 0, periods), :attending)
+    stretches = combine(@stays(), 0, periods, entered: @entered)
+    return seconds_spent(stretches, :attending) + seconds_spent(stretches, :courtroom)
   }
 
   @connections.sum(connection => {

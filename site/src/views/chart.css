@@ -83,6 +83,8 @@ small { color: var(--muted-foreground); font-size: 0.75rem; }
 
 .now-attending { color: var(--success); font-weight: 600; }
 
+.now-courtroom { color: var(--courtroom); font-weight: 600; }
+
 .now-waiting { color: var(--warning); font-weight: 600; }
 
 .now-dropout { color: var(--destructive); font-weight: 600; }

@@ -72,7 +72,12 @@ view Row(track: Track, step: Step, window: Span, counted: List<Span>, moment: Se
   live lanes = track.lanes(step, state.dropout_limit, window)
   live seconds = track.seconds(step, counted)
   live stays = track.stays()
-  live presence = presence_at(@stays, if step == :marked { state.dropout_limit } else { 0 }, moment)
+  live presence = presence_at(
+    @stays,
+    if step == :marked { state.dropout_limit } else { 0 },
+    moment,
+    entered: track.entered,
+  )
   live is_plain = not step.has_reached(:separated)
 
   <div class="line track" data-kind={track.kind}>

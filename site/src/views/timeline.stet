@@ -20,7 +20,7 @@ table explanation_of(step: Step) -> Str {
   :logged    => "Each name and number has its own row, just as the log gives it."
   :linked    => "Devices are gathered under their people. Adding them up still counts too much."
   :separated => "Time in the waiting room is taken out. It never counts as attendance."
-  :combined  => "Someone on two devices is counted once for each second."
+  :combined  => "Someone on two devices, or in the courtroom as well, is counted once for each second."
   :marked    => "A short gap isn't counted as time attended, but it doesn't stop someone from being present."
 }
 
@@ -30,7 +30,7 @@ pub view TimelineStage() {
   live case = state.session.cases.first_where(it => it.id == @case_id)
   live span = if @case is some(shown) { hull(shown.calls) } else { state.session.span() }
 
-  if state.session.connections.is_empty() {
+  if state.session.connections.is_empty() and state.visits.is_empty() {
     <NothingYet title="No timeline yet" button="Paste the log">
       "Once you've pasted a log, you'll see here where everyone was."
     </NothingYet>
@@ -81,19 +81,22 @@ pub view TimelineStage() {
         on.pick_case={@case_id = if value == @case_id { "" } else { value }}
       />
     }
-    if @step.has_reached(:separated) { <Legend/> }
+    if @step.has_reached(:separated) {
+      <Legend has_courtroom={@step.has_reached(:combined) and not state.visits.is_empty()}/>
+    }
   </section>
 }
 
 // For one case, that's those who were expected at it, and anyone else who was on the call.
 fn tracks_for(step: Step, case: Case?) -> List<Track> {
-  shown = case else return tracks_at(step, state.session.people, state.callers)
+  shown =
+    case else return tracks_at(step, state.session.people, state.callers, visits: state.visits)
   near = state.callers.filter(it => is_near(it.connection.stays, shown))
   people = state.session.people.filter(person => {
     person.is_expected_at(shown) or near.any(it => it.is_used_by(person.id))
   })
 
   // A person keeps all of their connections, since a gap is measured between two of them.
-  tracks_at(step, people, state.callers)
+  tracks_at(step, people, state.callers, visits: state.visits)
     .filter(it => it.kind == :person or is_near(it.stays(), shown))
 }

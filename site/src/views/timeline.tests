@@ -1,5 +1,5 @@
 import test_tabs { BrowserTab, css }
-import ./steps { go, open_example, open_with, verdicts }
+import ./steps { go, open_example, open_two_cases, open_with, record, record_times, verdicts }
 
 with test_tabs
 
@@ -98,4 +98,28 @@ test "a log of one line can be drawn" {
   tab = open_with("00:00 Al joined", "", "")
   go(tab, "Timeline")
   expect column(tab, ".total") == ["Al: 0s"]
+}
+
+test "time in the courtroom has its own color, and is counted once beside the log's" {
+  set_time_limit(120s)
+  tab = open_two_cases(["9:10:00 Maria Ortiz joined the meeting"])
+  record_times(tab, "Maria Ortiz", "9:07", "9:14")
+  go(tab, "Timeline")
+  tab.type("Show", "26-CV-0113")
+  expect (column(tab, ".total")[2], column(tab, ".now")[2])
+    == ("Maria Ortiz: 13m 00s", "Maria Ortiz: In the courtroom")
+  expect tab.attribute(css(".strip .mark-courtroom"), "data-tip")
+    == "In the courtroom 9:07:00–9:14:00 (7m 00s)"
+  expect tab.count(css(".legend .mark-courtroom")) == 1
+  tab.click("Separate waiting")
+  expect column(tab, ".total")[2] == "Maria Ortiz: 10m 00s"
+    and tab.count(css(".mark-courtroom")) == 0
+}
+
+test "there's a timeline of the courtroom even if nobody called in" {
+  tab = open_with("9:00 Meeting started\n10:00 Meeting ended", "9:05-9:20, 26-CV-0113", "Al")
+  go(tab, "Sheets")
+  record(tab, "Al")
+  go(tab, "Timeline")
+  expect column(tab, ".total") == ["Al: 15m 00s"]
 }
