@@ -1,6 +1,7 @@
 // Compares the sheet from an acted-out session's log with what really happened in it.
 import ./acting { Acted, Form, Move, Pause, Spell, act, busy_moves, clock }
 import ./exports { minute_entry }
+import ./paper { write_up }
 import ./reading/lines { add_to_line }
 import ./reading/log { read_log }
 import ./reading/replay { Answer, room_tag }
@@ -114,7 +115,7 @@ fn status_of(course: [Presence], spells: [Spell], acted: Acted, setting: Setting
 
 fn expect_true_to(sheet: Sheet, acted: Acted, setting: Setting) {
   expect sheet.appearances.map(it => it.person.name) == ["Al Roe", "Bo Li"]
-  minutes = minute_entry(sheet, "", [])
+  minutes = minute_entry(write_up(sheet, "", "", [], []))
   for appearance in sheet.appearances {
     spells = spells_of(acted, appearance.person.name)
     course = setting.seconds().map(second => whereabouts(spells, second, setting.limit))

@@ -4,6 +4,7 @@ import json { Json }
 import storage
 import ./devices { devices_in }
 import ./example/example
+import ./paper { write_up }
 import ./paperwork { Paperwork }
 import ./reading/lines
 import ./reading/log { read_log }
@@ -74,6 +75,9 @@ pub live callers =
 pub live devices = devices_in(@callers)
 pub live visits = visits_for(@paperwork.entries, @session.people, @session.cases)
 pub live sheets = @session.sheets(@callers, @dropout_limit, entries: @paperwork.entries)
+
+pub live papers =
+  @sheets.map(sheet => write_up(sheet, @title, @grace.label, @session.people, @callers))
 
 pub fn go_to(next: Stage) {
   @stage = next

@@ -4,17 +4,17 @@ import icons { Icon }
 import extra/data_table { column }
 import widgets/toasts
 import ../exports { minute_entry }
+import ../paper { Paper, Row }
 import ../rules/clock { length_text }
-import ../rules/court { Person }
-import ../rules/sheet { Appearance, Sheet, Status }
+import ../rules/sheet { Status }
 import ../state
 import ../wording { Caution }
 import ./courtroom_form { CourtroomForm }
 import ./strip { Legend, Strip }
 
 // What the table can sort by.
-data Row { id: Text, name: Text, status: Status, attending: Int }
-Row is fields.Fields
+data Sortable { id: Text, name: Text, status: Status, attending: Int }
+Sortable is fields.Fields
 
 table tone_of(status: Status) -> Literal {
   :present or :present_with_dropouts        => "success"
@@ -23,48 +23,48 @@ table tone_of(status: Status) -> Literal {
   :absent                                   => "danger"
 }
 
-pub view CaseSheet(sheet: Sheet) {
-  live onlookers = wording.onlookers(sheet.case, state.session.people, state.callers)
-  var recording_for: Person? = none
+pub view CaseSheet(paper: Paper) {
+  var recording_for: Row? = none
 
-  <article class="sheet card" aria-label="Sheet for {sheet.case.number}">
+  <article class="sheet card" aria-label="Sheet for {paper.number}">
     <header>
       <hgroup>
-        if not state.title.is_blank() { <p class="court">{state.title}</p> }
-        <h3>
-          {if sheet.case.title.is_empty() { sheet.case.number } else { sheet.case.title }}
-        </h3>
-        <p class="called">"Case {sheet.case.number} · Heard {wording.calls_text(sheet.case)}"</p>
+        if not paper.heading.is_empty() { <p class="court">{paper.heading}</p> }
+        <h3>{paper.title_or_number()}</h3>
+        <p class="called">"Case {paper.number} · Heard {paper.heard}"</p>
       </hgroup>
       <span class="stamp">"Draft"</span>
     </header>
-    for i, caution in wording.cautions(sheet) key i { <Notice caution={caution}/> }
-    <Appearances sheet={sheet} on.record={@recording_for = value}/>
-    if not @onlookers.is_empty() {
-      <p class="onlookers"><b>"Also in the hearing: "</b>{@onlookers.join(", ")}</p>
+    for i, caution in paper.cautions key i { <Notice caution={caution}/> }
+    <Appearances paper={paper} on.record={@recording_for = value}/>
+    if not paper.onlookers.is_empty() {
+      <p class="onlookers"><b>"Also in the hearing: "</b>{paper.onlookers.join(", ")}</p>
     }
     <footer>
-      <Legend has_courtroom={sheet.appearances.any(it => it.tally.courtroom > 0)}/>
+      <Legend
+        dropout_limit={paper.dropout_limit}
+        has_courtroom={paper.rows.any(it => it.tally.courtroom > 0)}
+      />
       <button
         class="small ghost screen-only"
-        aria-label="Copy {sheet.case.number} as text"
-        on.click={copy_sheet(sheet)}
+        aria-label="Copy {paper.number} as text"
+        on.click={copy_sheet(paper)}
       >
         <Icon name={icons.clipboard}/>"Copy as text"
       </button>
     </footer>
     <p class="signature">"Checked by"</p>
   </article>
-  if @recording_for is some(person) {
-    <CourtroomForm person={person} case={sheet.case} on.close={@recording_for = none}/>
+  if @recording_for is some(row) {
+    <CourtroomForm paper={paper} row={row} on.close={@recording_for = none}/>
   }
 }
 
-action copy_sheet(sheet: Sheet) {
+action copy_sheet(paper: Paper) {
   queue if running
 
-  if await Clipboard.write(minute_entry(sheet, state.title, state.callers)) {
-    toasts.show("The sheet for {sheet.case.number} was copied.", kind: :success)
+  if await Clipboard.write(minute_entry(paper)) {
+    toasts.show("The sheet for {paper.number} was copied.", kind: :success)
   } else {
     toasts.show("This browser wouldn't copy it. Print it or download it instead.", kind: :error)
   }
@@ -93,9 +93,9 @@ view Notice(caution: Caution) {
   </div>
 }
 
-view Appearances(sheet: Sheet, on.record: Person) {
-  live rows = sheet.appearances.map(it => {
-    Row { id: it.person.id, name: it.person.name, status: it.status, attending: it.tally.attending }
+view Appearances(paper: Paper, on.record: Row) {
+  live rows = paper.rows.map(it => {
+    Sortable { id: it.person_id, name: it.name, status: it.status, attending: it.tally.attending }
   })
 
   live columns = [
@@ -110,28 +110,28 @@ view Appearances(sheet: Sheet, on.record: Person) {
 
   <data_table.Table
     table={@table}
-    label="Appearances in {sheet.case.number}"
+    label="Appearances in {paper.number}"
     empty="Nobody on your list is expected at this case."
   >
-    view cell(row, field) {
-      appearance = sheet.appearances.first_where(it => it.person.id == row.id) else return
+    view cell(sortable, field) {
+      row = paper.rows.first_where(it => it.person_id == sortable.id) else return
       match field {
-        "name" => <Participant appearance={appearance} sheet={sheet}/>
+        "name" => <Participant row={row}/>
         "status" => <span
           class="badge verdict {tone_of(row.status)}"
-          class.waited={appearance.was_kept_waiting()}
+          class.waited={row.was_kept_waiting}
         >
           {row.status.label}
         </span>
-        "attending" => <span class="attended">{length_text(row.attending)}</span>
+        "attending" => <span class="attended">{length_text(row.tally.attending)}</span>
         else => <div class="course-cell">
-          <Course appearance={appearance}/>
+          <Course row={row}/>
           <div class="row-controls screen-only">
             <button
               class="small ghost icon"
-              aria-label="{row.name} in the courtroom, {sheet.case.number}"
+              aria-label="{row.name} in the courtroom, {paper.number}"
               data-tip="In the courtroom"
-              on.click={on.record(appearance.person)}
+              on.click={on.record(row)}
             >
               <Icon name={icons.landmark}/>
             </button>
@@ -142,22 +142,20 @@ view Appearances(sheet: Sheet, on.record: Person) {
   </data_table.Table>
 }
 
-view Participant(appearance: Appearance, sheet: Sheet) {
-  live devices = wording.devices_of(appearance.person, sheet.case, state.callers)
-
+view Participant(row: Row) {
   <div class="who">
-    <b>{appearance.person.name}</b>
-    <small>{appearance.person.role_at(sheet.case)}</small>
-    if not @devices.is_empty() and @devices != [appearance.person.name] {
-      <small class="devices">"As {wording.and_list(@devices.map(label => "“{label}”"))}"</small>
+    <b>{row.name}</b>
+    <small>{row.role}</small>
+    if not row.devices.is_empty() and row.devices != [row.name] {
+      <small class="devices">"As {wording.and_list(row.devices.map(label => "“{label}”"))}"</small>
     }
   </div>
 }
 
-view Course(appearance: Appearance) {
+view Course(row: Row) {
   <div class="course">
-    <Strip stretches={appearance.stretches}/>
-    for i, remark in wording.remarks_on(appearance, state.callers) key i {
+    <Strip stretches={row.stretches}/>
+    for i, remark in row.remarks key i {
       <small class="remark">{remark}</small>
     }
   </div>

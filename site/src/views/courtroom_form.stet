@@ -1,6 +1,6 @@
 // Lets the clerk record that someone was in the courtroom, and remove what's been recorded.
+import ../paper { Paper, Row }
 import ../reading/docket { read_span }
-import ../rules/court { Case, Person }
 import ../rules/courtroom { Entry, Extent }
 import ../state
 import ../wording { extent_text }
@@ -12,16 +12,16 @@ table Choice | label: Str {
   between    | "Between two times"
 }
 
-pub view CourtroomForm(person: Person, case: Case, on.close) {
+pub view CourtroomForm(paper: Paper, row: Row, on.close) {
   var choice = Choice.whole_case
   var from = ""
   var until = ""
   var refusal: Text? = none
-  live entries = state.paperwork.entries.filter(it => it.person_id == person.id)
+  live entries = state.paperwork.entries.filter(it => it.person_id == row.person_id)
 
   fn record() {
     extent: Extent = match @choice {
-      :whole_case => :whole_case(case.id, case.number)
+      :whole_case => :whole_case(paper.case_id, paper.number)
       :all_cases => :all_cases
       :between => :between(read_span(@from, @until, state.log_date) catch e {
         @refusal = e.reason
@@ -29,19 +29,19 @@ pub view CourtroomForm(person: Person, case: Case, on.close) {
       })
     }
 
-    state.record(Entry { person_id: person.id, name: person.name, extent })
+    state.record(Entry { person_id: row.person_id, name: row.name, extent })
     on.close()
   }
 
   <FormDialog
-    title="{person.name} in the courtroom"
+    title="{row.name} in the courtroom"
     accept="Record"
     refusal={@refusal}
     on.accept={record()}
     on.close={on.close()}
   >
     <ul class="entries" aria-label="Recorded so far" tabindex="-1">
-      for i, entry in @entries key i { <EntryRow entry={entry} person={person}/> }
+      for i, entry in @entries key i { <EntryRow entry={entry}/> }
     </ul>
     <fieldset>
       <legend>"When were they there?"</legend>
@@ -67,10 +67,10 @@ pub view CourtroomForm(person: Person, case: Case, on.close) {
   </FormDialog>
 }
 
-view EntryRow(entry: Entry, person: Person) {
+view EntryRow(entry: Entry) {
   live when = extent_text(entry.extent)
   live is_idle = entry.extent is :between(span) and not state.session.cases.any(case => {
-    person.is_expected_at(case) and case.calls.any(call => call.overlaps(span))
+    entry.has_row_at(case, state.session.people) and case.calls.any(call => call.overlaps(span))
   })
 
   <li>

@@ -44,7 +44,7 @@ pub view IdentifyStage() {
   </header>
   <DeviceList title="For you to decide" devices={@unmatched}/>
   <DeviceList title="Matched for you" devices={@matched}/>
-  <Legend/>
+  <Legend dropout_limit={state.grace.label}/>
 }
 
 view DeviceList(title: Str, devices: List<Device>) {

@@ -2,9 +2,9 @@
 import browser
 import icons { Icon }
 import ../exports { spreadsheet }
-import ../rules/sheet { Sheet }
+import ../paper { Paper }
 import ../state
-import ../wording { and_list, calls_text }
+import ../wording { and_list }
 import ./case_sheet { CaseSheet }
 import ./nothing_yet { NothingYet }
 
@@ -37,32 +37,30 @@ pub view SheetsStage() {
   }
   <div class="desk">
     <nav class="index screen-only" aria-label="Cases">
-      for i, sheet in state.sheets key sheet.case.id {
+      for i, paper in state.papers {
         <button class="plain" on.click={Window.scroll_to("sheet-{i}")}>
-          <b>
-            {if sheet.case.title.is_empty() { sheet.case.number } else { sheet.case.title }}
-          </b>
-          <small>{calls_text(sheet.case)}</small>
-          <Flags sheet={sheet}/>
+          <b>{paper.title_or_number()}</b>
+          <small>{paper.heard}</small>
+          <Flags paper={paper}/>
         </button>
       }
     </nav>
     <div class="papers">
-      for i, sheet in state.sheets key sheet.case.id {
-        <div id="sheet-{i}" class="paper"><CaseSheet sheet={sheet}/></div>
+      for i, paper in state.papers {
+        <div id="sheet-{i}" class="paper"><CaseSheet paper={paper}/></div>
       }
     </div>
   </div>
 }
 
 fn download() {
-  Files.download(File([spreadsheet(state.sheets, state.callers)], "appearances.csv"))
+  Files.download(File([spreadsheet(state.papers)], "appearances.csv"))
 }
 
-view Flags(sheet: Sheet) {
-  live waiting = sheet.appearances.count(it => it.was_kept_waiting())
-  live unresolved = sheet.appearances.count(it => it.status == :unresolved)
-  live absent = sheet.appearances.count(it => it.status == :absent)
+view Flags(paper: Paper) {
+  live waiting = paper.rows.count(it => it.was_kept_waiting)
+  live unresolved = paper.rows.count(it => it.status == :unresolved)
+  live absent = paper.rows.count(it => it.status == :absent)
 
   <span class="flags">
     if @waiting > 0 { <span class="badge warning">"{@waiting} kept waiting"</span> }

@@ -1,7 +1,6 @@
 // Draws stretches of time as a bar, and says what its colors mean.
 import ../rules/clock { length_text }
 import ../rules/presence { Presence, Stretch }
-import ../state
 import ../wording { presence_label }
 
 data Piece { stretch: Stretch, left: F64, width: F64 }
@@ -39,12 +38,12 @@ fn pieces_of(stretches: [Stretch]) -> List<Piece> {
 
 pub fn percent(part: Int, whole: Int) -> F64 { 100.0 * F64(part) / F64(whole) }
 
-pub view Legend(has_courtroom: Bool = false) {
+pub view Legend(dropout_limit: Str, has_courtroom: Bool = false) {
   <ul class="legend">
     for presence in Presence.all.filter(it => has_courtroom or it != :courtroom) {
       <li>
         <span class="mark mark-{presence.name}"></span>
-        {presence_label(presence)} if presence == :dropout { ", up to {state.grace.label}" }
+        {presence_label(presence)} if presence == :dropout { ", up to {dropout_limit}" }
       </li>
     }
   </ul>

@@ -82,7 +82,10 @@ pub view TimelineStage() {
       />
     }
     if @step.has_reached(:separated) {
-      <Legend has_courtroom={@step.has_reached(:combined) and not state.visits.is_empty()}/>
+      <Legend
+        dropout_limit={state.grace.label}
+        has_courtroom={@step.has_reached(:combined) and not state.visits.is_empty()}
+      />
     }
   </section>
 }

@@ -45,7 +45,7 @@ pub view Welcome() {
           </span>
         </p>
         <Strip stretches={@stretches}/>
-        <Legend/>
+        <Legend dropout_limit={state.grace.label}/>
       </div>
     </figure>
   </section>
