@@ -115,7 +115,7 @@ fn status_of(course: [Presence], spells: [Spell], acted: Acted, setting: Setting
 
 fn expect_true_to(sheet: Sheet, acted: Acted, setting: Setting) {
   expect sheet.appearances.map(it => it.person.name) == ["Al Roe", "Bo Li"]
-  minutes = minute_entry(write_up(sheet, "", "", [], []))
+  minutes = minute_entry(write_up(sheet, "", "", [], [], []))
   for appearance in sheet.appearances {
     spells = spells_of(acted, appearance.person.name)
     course = setting.seconds().map(second => whereabouts(spells, second, setting.limit))

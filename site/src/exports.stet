@@ -24,17 +24,25 @@ fn lines_for(row: Row) -> List<Text> {
   who = if row.role.is_empty() { row.name } else { "{row.name}, {row.role}" }
   seconds = row.tally.attending
   attended = if seconds > 0 { ", attended {length_text(seconds)}" } else { "" }
-  ["{who}: {row.status.label}{attended}"] + row.remarks.map(remark => "  {remark}")
+  var lines = ["{who}: {row.status.label}{attended}"] + row.remarks.map(remark => "  {remark}")
+  if not row.note.is_empty() { lines.push("  Note: {row.note}") }
+  lines
 }
 
 const headings: List<Text> = [
   "Case", "Title", "Heard", "Participant", "Role", "Appearance (draft)", "Seconds attended",
   "Seconds in waiting room", "Seconds in dropouts", "Seconds not connected", "Devices", "Remarks",
-  "Cautions", "Seconds in courtroom",
+  "Cautions", "Seconds in courtroom", "Note",
 ]
 
+// A spreadsheet mustn't take these for numbers or dates.
+table format_for(heading: Str) -> csv.ColumnFormat {
+  "Case" or "Title" or "Heard" or "Note" => :words
+  else                                   => :general
+}
+
 pub fn spreadsheet(papers: [Paper]) -> Text {
-  var writer = csv.Writer.for_people(',', [:words, :words, :words])
+  var writer = csv.Writer.for_people(',', headings.map(heading => format_for(heading)))
   writer.write_row(headings)
   for paper in papers {
     caution_text = paper.cautions.map(it => it.text).join(" ")
@@ -67,6 +75,7 @@ pub fn spreadsheet(papers: [Paper]) -> Text {
         row.remarks.join("; "),
         caution_text,
         "{tally.courtroom}",
+        row.note,
       ])
     }
   }

@@ -1,5 +1,6 @@
 // All that a sheet says. The screen, the printout, the copied text and the CSV are each drawn from
 // this and from nothing else, so two papers that are equal read the same in every form.
+import ./paperwork { Note }
 import ./rules/court { Person }
 import ./rules/linking { Caller }
 import ./rules/presence { Stretch }
@@ -16,6 +17,7 @@ pub data Row {
   tally: Tally,
   stretches: List<Stretch>,
   remarks: List<Text>,
+  note: Text,
 }
 
 pub data Paper {
@@ -37,6 +39,7 @@ pub fn write_up(
   dropout_limit: Str,
   people: [Person],
   callers: [Caller],
+  notes: [Note],
 ) -> Paper {
   // No row, figure or caution is lost or changed on the way.
   claim result.case_id == sheet.case.id and result.cautions == cautions(sheet)
@@ -56,13 +59,13 @@ pub fn write_up(
     title: sheet.case.title,
     heard: calls_text(sheet.case),
     cautions: cautions(sheet),
-    rows: sheet.appearances.map(it => row_for(it, sheet, callers)),
+    rows: sheet.appearances.map(it => row_for(it, sheet, callers, notes)),
     onlookers: onlookers(sheet.case, people, callers),
     dropout_limit,
   }
 }
 
-fn row_for(appearance: Appearance, sheet: Sheet, callers: [Caller]) -> Row {
+fn row_for(appearance: Appearance, sheet: Sheet, callers: [Caller], notes: [Note]) -> Row {
   person = appearance.person
   Row {
     person_id: person.id,
@@ -74,6 +77,7 @@ fn row_for(appearance: Appearance, sheet: Sheet, callers: [Caller]) -> Row {
     tally: appearance.tally,
     stretches: appearance.stretches,
     remarks: remarks_on(appearance, callers),
+    note: notes.first_where(it => it.is_on(person.id, sheet.case.id))?.text else "",
   }
 }
 

@@ -5,7 +5,7 @@ import storage
 import ./devices { devices_in }
 import ./example/example
 import ./paper { write_up }
-import ./paperwork { Paperwork }
+import ./paperwork { Note, Paperwork }
 import ./reading/lines
 import ./reading/log { read_log }
 import ./reading/replay { Answer, room_tag }
@@ -76,8 +76,9 @@ pub live devices = devices_in(@callers)
 pub live visits = visits_for(@paperwork.entries, @session.people, @session.cases)
 pub live sheets = @session.sheets(@callers, @dropout_limit, entries: @paperwork.entries)
 
-pub live papers =
-  @sheets.map(sheet => write_up(sheet, @title, @grace.label, @session.people, @callers))
+pub live papers = @sheets.map(
+  sheet => write_up(sheet, @title, @grace.label, @session.people, @callers, @paperwork.notes)
+)
 
 pub fn go_to(next: Stage) {
   @stage = next
@@ -133,6 +134,8 @@ pub fn decide(connections: [Connection], identity: Identity) {
 pub fn record(entry: Entry) { change_paperwork(it => it.record(entry)) }
 
 pub fn remove_entry(entry: Entry) { change_paperwork(it => it.remove_entry(entry)) }
+
+pub fn set_note(note: Note) { change_paperwork(it => it.set_note(note)) }
 
 fn change_paperwork(change: pure fn(edit Paperwork)) {
   date = @log_date

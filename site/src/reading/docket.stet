@@ -1,9 +1,8 @@
 // Reads the times when cases were called, from lines such as "9:05-9:20, 26-CV-0113, Hale v.
 // Ortiz".
-import unicode
 import ../rules/clock { Second, Span, noon, time_text }
 import ../rules/court { Case, id_of }
-import ./lines { Finding, Line, Unreadable, lines_of }
+import ./lines { Finding, Line, Unreadable, lines_of, on_one_line }
 import ./stamp { Stamp, could_be_same_day, read_stamp }
 
 pub data Docket { cases: List<Case>, findings: List<Finding> }
@@ -98,7 +97,7 @@ pub fn read_span(from: Str, until: Str, log_date: Str) -> Span {
 }
 
 fn read_lone_time(text: Str, log_date: Str) -> Stamp {
-  plain = unicode.words(text).join(" ")
+  plain = on_one_line(text)
   if read_stamp(plain) is some((stamp, rest)) and rest.is_blank() {
     if could_be_same_day(stamp.date, log_date) { return stamp }
     fail Unreadable { reason: "“{text}” is from another day than the log." }

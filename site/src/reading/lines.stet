@@ -47,6 +47,10 @@ pub fn lines_of(text: Str) -> List<Line> {
   lines
 }
 
+// Returns what was typed in a field, with single plain spaces between its words and none around
+// them.
+pub fn on_one_line(typed: Str) -> Text { unicode.words(typed).join(" ") }
+
 // Marks lines so that they're no longer read. They stay in the text, where the clerk can see them.
 pub fn set_aside(text: Str, numbers: [Size]) -> Text {
   var marked = ""

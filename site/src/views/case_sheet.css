@@ -75,6 +75,8 @@
 
 .who small { font-weight: 400; }
 
+.note { font-size: 0.875rem; }
+
 .attended { font-variant-numeric: tabular-nums; }
 
 .onlookers, .set-aside { font-size: 0.875rem; }

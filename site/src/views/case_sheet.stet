@@ -10,6 +10,7 @@ import ../rules/sheet { Status }
 import ../state
 import ../wording { Caution }
 import ./courtroom_form { CourtroomForm }
+import ./note_form { NoteForm }
 import ./strip { Legend, Strip }
 
 // What the table can sort by.
@@ -23,8 +24,10 @@ table tone_of(status: Status) -> Literal {
   :absent                                   => "danger"
 }
 
+type Form = courtroom(Row) | note(Row)
+
 pub view CaseSheet(paper: Paper) {
-  var recording_for: Row? = none
+  var form: Form? = none
 
   <article class="sheet card" aria-label="Sheet for {paper.number}">
     <header>
@@ -36,7 +39,7 @@ pub view CaseSheet(paper: Paper) {
       <span class="stamp">"Draft"</span>
     </header>
     for i, caution in paper.cautions key i { <Notice caution={caution}/> }
-    <Appearances paper={paper} on.record={@recording_for = value}/>
+    <Appearances paper={paper} on.open={@form = value}/>
     if not paper.onlookers.is_empty() {
       <p class="onlookers"><b>"Also in the hearing: "</b>{paper.onlookers.join(", ")}</p>
     }
@@ -55,8 +58,10 @@ pub view CaseSheet(paper: Paper) {
     </footer>
     <p class="signature">"Checked by"</p>
   </article>
-  if @recording_for is some(row) {
-    <CourtroomForm paper={paper} row={row} on.close={@recording_for = none}/>
+  match @form {
+    some(:courtroom(row)) => <CourtroomForm paper={paper} row={row} on.close={@form = none}/>
+    some(:note(row)) => <NoteForm paper={paper} row={row} on.close={@form = none}/>
+    none => {}
   }
 }
 
@@ -93,7 +98,7 @@ view Notice(caution: Caution) {
   </div>
 }
 
-view Appearances(paper: Paper, on.record: Row) {
+view Appearances(paper: Paper, on.open: Form) {
   live rows = paper.rows.map(it => {
     Sortable { id: it.person_id, name: it.name, status: it.status, attending: it.tally.attending }
   })
@@ -126,20 +131,32 @@ view Appearances(paper: Paper, on.record: Row) {
         "attending" => <span class="attended">{length_text(row.tally.attending)}</span>
         else => <div class="course-cell">
           <Course row={row}/>
-          <div class="row-controls screen-only">
-            <button
-              class="small ghost icon"
-              aria-label="{row.name} in the courtroom, {paper.number}"
-              data-tip="In the courtroom"
-              on.click={on.record(row)}
-            >
-              <Icon name={icons.landmark}/>
-            </button>
-          </div>
+          <RowControls row={row} number={paper.number} on.open={on.open(value)}/>
         </div>
       }
     }
   </data_table.Table>
+}
+
+view RowControls(row: Row, number: Str, on.open: Form) {
+  <div class="row-controls screen-only">
+    <button
+      class="small ghost icon"
+      aria-label="{row.name} in the courtroom, {number}"
+      data-tip="In the courtroom"
+      on.click={on.open(:courtroom(row))}
+    >
+      <Icon name={icons.landmark}/>
+    </button>
+    <button
+      class="small ghost icon"
+      aria-label="Note on {row.name}, {number}"
+      data-tip={if row.note.is_empty() { "Add a note" } else { "Edit the note" }}
+      on.click={on.open(:note(row))}
+    >
+      <Icon name={icons.pencil}/>
+    </button>
+  </div>
 }
 
 view Participant(row: Row) {
@@ -158,5 +175,6 @@ view Course(row: Row) {
     for i, remark in row.remarks key i {
       <small class="remark">{remark}</small>
     }
+    if not row.note.is_empty() { <p class="note"><b>"Note: "</b>{row.note}</p> }
   </div>
 }

@@ -135,6 +135,7 @@ test "the spreadsheet has each figure in its column, and can't run a screen name
     "Remarks=In the waiting room, 2m 00s: 9:00:00–9:02:00; 1 dropout, 1m 00s: 9:05:00–9:06:00; Not connected, 5m 00s: 9:10:00–9:15:00",
     "Cautions=Al was in the waiting room for 2m 00s while this case was heard. Not yet identified: “iPad”. Nobody is marked absent, since the log's meeting wasn't running in the last two minutes of a call of this case.",
     "Seconds in courtroom=0",
+    "Note=",
   ]
 }
 

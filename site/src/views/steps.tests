@@ -101,7 +101,7 @@ pub fn copied_sheet(tab: BrowserTab, number: Str) -> Text {
   tab.copied() else panic("the sheet was copied")
 }
 
-// These three use a person's row on the first of the two cases' sheets.
+// These use a person's row on the first of the two cases' sheets.
 
 pub fn record(tab: BrowserTab, name: Str, choice: Str = "For this whole case") {
   tab.click("{name} in the courtroom, 26-CV-0113")
@@ -121,4 +121,10 @@ pub fn remove_entry(tab: BrowserTab, name: Str, when: Str) {
   tab.click("{name} in the courtroom, 26-CV-0113")
   tab.click("Remove the entry {when}")
   tab.click("Close")
+}
+
+pub fn set_note(tab: BrowserTab, name: Str, text: Str) {
+  tab.click("Note on {name}, 26-CV-0113")
+  tab.type("Note", text)
+  tab.click("Save")
 }

@@ -1,0 +1,31 @@
+import test_tabs { css }
+import ./steps { copied_sheet, csv_columns, figures, open_two_cases, set_note }
+
+with test_tabs
+
+test "a note is on one row of one sheet, in every form, and changes no status" {
+  set_time_limit(120s)
+  tab = open_two_cases([])
+  note = `Excused, said "ill"`
+  set_note(tab, "Dana Whitfield", " {note} ")
+  set_note(tab, "Alma Reyes", "=1+1")
+  expect figures(tab, 0) == List.filled(3, "Absent, 0s")
+  expect copied_sheet(tab, "26-CV-0113").contains("Counsel: Absent\n  Note: {note}\nMaria")
+  expect csv_columns(tab, ["Note"]) == ["", note, "", "'=1+1", "", "", ""]
+  tab.set_printing(true)
+  expect tab.texts(css(".note")) == ["Note: {note}", "Note: =1+1"]
+}
+
+test "a note can be edited, left as it was, or cleared" {
+  set_time_limit(120s)
+  tab = open_two_cases([])
+  set_note(tab, "Alma Reyes", "Late")
+  set_note(tab, "Alma Reyes", "Excused")
+  tab.click("Note on Alma Reyes, 26-CV-0113")
+  expect tab.value("Note") == "Excused"
+  tab.type("Note", "Ill")
+  tab.click("Close")
+  expect tab.texts(css(".note")) == ["Note: Excused"]
+  set_note(tab, "Alma Reyes", " ")
+  expect tab.count(css(".note")) == 0
+}
