@@ -60,7 +60,7 @@ view StageLabel(stage: Stage) {
 
 fn to_do_at(stage: Stage) -> Text? {
   (count, what) = match stage {
-    :paste => (state.session.open_lines(), "to check")
+    :paste => (state.open_lines, "to check")
     :identify => (state.devices.count(it => it.is_unresolved()), "unknown")
     :timeline => return none
     :sheets =>

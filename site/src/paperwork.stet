@@ -1,6 +1,7 @@
 // What the clerk has added by hand to one session's sheets.
 import ./reading/lines { on_one_line }
-import ./rules/courtroom { Entry }
+import ./rules/court { Case, Person }
+import ./rules/courtroom { Entry, is_on_sheet }
 
 // As in an Entry, the name and the number are kept to say what a note was, should it lose its row.
 pub data Note { person_id: Text, name: Text, case_id: Text, number: Text, text: Text }
@@ -22,4 +23,42 @@ pub fn Paperwork.set_note(edit self, note: Note) {
   @notes.retain(it => not it.is_on(note.person_id, note.case_id))
   text = on_one_line(note.text)
   if not text.is_empty() { @notes.push(Note { ..note, text }) }
+}
+
+// Something that an edit to the calls or the list has left without its row.
+pub type Stray = entry(Entry) | note(Note)
+
+// A note, or an entry for a whole case, needs that case's row. Any other entry needs any of theirs.
+pub spec fn has_all_its_rows(paperwork: Paperwork, people: [Person], cases: [Case]) -> Bool {
+  (every entry in paperwork.entries {
+    any case in cases {
+      is_on_sheet(entry.person_id, case, people) and match entry.extent {
+        :whole_case(id, _) => id == case.id
+        :all_cases | :between(_) => true
+      }
+    }
+  })
+    and every note in paperwork.notes {
+      any case in cases {
+        case.id == note.case_id and is_on_sheet(note.person_id, case, people)
+      }
+    }
+}
+
+pub fn Paperwork.strays(self, people: [Person], cases: [Case]) -> List<Stray> {
+  claim result.is_empty() == has_all_its_rows(self, people, cases)
+
+  entries = @entries.filter(entry => not cases.any(case => entry.has_row_at(case, people)))
+  notes = @notes.filter(note => {
+    not cases.any(case => case.id == note.case_id and is_on_sheet(note.person_id, case, people))
+  })
+
+  entries.map(it => Stray.entry(it)) + notes.map(it => Stray.note(it))
+}
+
+pub fn Paperwork.remove_stray(edit self, stray: Stray) {
+  match stray {
+    :entry(entry) => @remove_entry(entry)
+    :note(note) => @notes.retain(it => it != note)
+  }
 }

@@ -1,4 +1,5 @@
 // Puts the three pasted texts together into one session of the court.
+import ./paperwork { Paperwork, has_all_its_rows }
 import ./reading/docket { read_docket }
 import ./reading/lines { Finding, count_set_aside }
 import ./reading/log { ConnectionLog, held_until, is_held_over }
@@ -6,7 +7,7 @@ import ./reading/roster { read_roster }
 import ./rules/clock { Second, Span, hull }
 import ./rules/connection { Connection }
 import ./rules/court { Case, Person }
-import ./rules/courtroom { Entry, visits_for }
+import ./rules/courtroom { visits_for }
 import ./rules/coverage { LogTimes, has_anyone_heard, is_covered_by_rule }
 import ./rules/linking { Caller, Decision, link }
 import ./rules/matching { Profile, sure_clue }
@@ -88,8 +89,18 @@ pub fn Session.findings_in(self, source: Source) -> List<Finding> {
   @findings.filter(it => it.0 == source).map(it => it.1)
 }
 
-// How many lines the clerk still has to mend, answer for or set aside.
-pub fn Session.open_lines(self) -> Int { @findings.count(it => it.1.severity != :note) }
+// How many lines the clerk still has to mend, answer for or set aside. An entry or a note that has
+// lost its row counts as one.
+pub fn Session.open_lines(self, paperwork: Paperwork) -> Int {
+  claim result >= 0 and (result > 0) == has_open_line(self, paperwork)
+
+  @findings.count(it => it.1.severity != :note) + paperwork.strays(@people, @cases).size
+}
+
+spec fn has_open_line(session: Session, paperwork: Paperwork) -> Bool {
+  (any finding in session.findings { finding.1.severity != :note })
+    or not has_all_its_rows(paperwork, session.people, session.cases)
+}
 
 // From the first thing that happened to the last.
 pub fn Session.span(self) -> Span? {
@@ -138,13 +149,14 @@ pub fn Session.end_to_confirm(self) -> Second? {
 
 // The log can be trusted about a case if no line is open, it covers each of the case's calls, and
 // it doesn't stop before one ends with people still connected.
-spec fn is_beyond_doubt(session: Session, case: Case) -> Bool {
-  has_open_line = any finding in session.findings { finding.1.severity != :note }
+spec fn is_beyond_doubt(session: Session, case: Case, paperwork: Paperwork) -> Bool {
   is_anyone_left = any connection in session.connections { connection.is_left_open }
-  not has_open_line and session.log_times.span is some(span) and every call in case.calls {
-    is_covered_by_rule(session.log_times, session.connections, call)
-      and not (is_anyone_left and span.end < call.end)
-  }
+  not has_open_line(session, paperwork)
+    and session.log_times.span is some(span)
+    and every call in case.calls {
+      is_covered_by_rule(session.log_times, session.connections, call)
+        and not (is_anyone_left and span.end < call.end)
+    }
 }
 
 // The harm, said without the rule. The log begins two minutes or more into a call, or it stops that
@@ -159,9 +171,9 @@ spec fn misses_an_end(session: Session, call: Span) -> Bool {
   }
 }
 
-fn Session.doubt_about(self, case: Case) -> Doubt? {
+fn Session.doubt_about(self, case: Case, has_open_lines: Bool) -> Doubt? {
   if @findings.any(it => it.1.severity == :in_utc) { return :clock_unknown }
-  if @open_lines() > 0 { return :open_lines }
+  if has_open_lines { return :open_lines }
   logged = @log_times.span else return :outside_log
   runs_on = case.calls.any(call => call.end > logged.end)
   if runs_on and @connections.any(it => it.is_left_open) { return :log_stops_early }
@@ -173,19 +185,27 @@ pub fn Session.sheets(
   self,
   callers: [Caller],
   dropout_limit: Int,
-  entries: [Entry] = [],
+  paperwork: Paperwork = Paperwork {},
 ) -> List<Sheet> {
   claim result.map(sheet => sheet.case) == @cases
   claim every sheet in result { sheet.caveats == @caveats }
   claim every sheet in result {
-    keeps_the_rules(sheet, @people, callers, visits_for(entries, @people, @cases), dropout_limit)
+    keeps_the_rules(
+      sheet,
+      @people,
+      callers,
+      visits_for(paperwork.entries, @people, @cases),
+      dropout_limit,
+    )
   }
 
-  claim every sheet in result { (sheet.doubt is none) == is_beyond_doubt(self, sheet.case) }
+  claim every sheet in result {
+    (sheet.doubt is none) == is_beyond_doubt(self, sheet.case, paperwork)
+  }
 
   // A line that couldn't be read might be the very one that shows someone arriving, and one
-  // with a question about it might put them in either room.
-  claim if any finding in @findings { finding.1.severity != :note } {
+  // with a question about it might put them in either room. An entry with no row might be theirs.
+  claim if has_open_line(self, paperwork) {
     every sheet in result {
       every appearance in sheet.appearances { appearance.status != :absent }
     }
@@ -198,19 +218,30 @@ pub fn Session.sheets(
     }
   }
 
-  visits = visits_for(entries, @people, @cases)
+  has_open_lines = @open_lines(paperwork) > 0
+  visits = visits_for(paperwork.entries, @people, @cases)
   @cases.map(
-    case => draw_up(case, @people, callers, visits, dropout_limit, @doubt_about(case), @caveats)
+    case => draw_up(
+      case,
+      @people,
+      callers,
+      visits,
+      dropout_limit,
+      @doubt_about(case, has_open_lines),
+      @caveats,
+    )
   )
 }
 
 // The rule about absence, from the session's connections to its sheets. Nobody is marked absent if
-// one that's neither matched nor decided was on during the case, in either room.
+// one that's neither matched nor decided was on during the case, in either room, whoever has been
+// recorded in the courtroom.
 pub proof fn strangers_hold_back_absences(
   session: Session,
   matches: Map<Text, Text>,
   decisions: Map<Text, Decision>,
   dropout_limit: Second,
+  paperwork: Paperwork,
   at: Int,
 ) {
   require 0 <= at < session.connections.size
@@ -220,7 +251,7 @@ pub proof fn strangers_hold_back_absences(
   require not matches.has(stranger.label()) and not decisions.has(stranger.id)
 
   spec callers = link(session.connections, session.people, session.profiles, matches, decisions)
-  claim every sheet in session.sheets(callers, dropout_limit) {
+  claim every sheet in session.sheets(callers, dropout_limit, paperwork: paperwork) {
     if stranger.stays.any(stay => sheet.case.calls.any(call => call.touches(stay.span))) {
       every appearance in sheet.appearances { appearance.status != :absent }
     }

@@ -5,7 +5,7 @@ import storage
 import ./devices { devices_in }
 import ./example/example
 import ./paper { write_up }
-import ./paperwork { Note, Paperwork }
+import ./paperwork { Note, Paperwork, Stray }
 import ./reading/lines
 import ./reading/log { read_log }
 import ./reading/replay { Answer, room_tag }
@@ -67,6 +67,7 @@ pub live log_date = @connection_log.date
 pub live paperwork = @store.value.paperwork_by_date.get(@log_date) else Paperwork {}
 
 pub live session = Session(@connection_log, @docket_text, @roster_text)
+pub live open_lines = @session.open_lines(@paperwork)
 pub live matches = @session.matches()
 
 pub live callers =
@@ -74,7 +75,7 @@ pub live callers =
 
 pub live devices = devices_in(@callers)
 pub live visits = visits_for(@paperwork.entries, @session.people, @session.cases)
-pub live sheets = @session.sheets(@callers, @dropout_limit, entries: @paperwork.entries)
+pub live sheets = @session.sheets(@callers, @dropout_limit, paperwork: @paperwork)
 
 pub live papers = @sheets.map(
   sheet => write_up(sheet, @title, @grace.label, @session.people, @callers, @paperwork.notes)
@@ -136,6 +137,8 @@ pub fn record(entry: Entry) { change_paperwork(it => it.record(entry)) }
 pub fn remove_entry(entry: Entry) { change_paperwork(it => it.remove_entry(entry)) }
 
 pub fn set_note(note: Note) { change_paperwork(it => it.set_note(note)) }
+
+pub fn remove_stray(stray: Stray) { change_paperwork(it => it.remove_stray(stray)) }
 
 fn change_paperwork(change: pure fn(edit Paperwork)) {
   date = @log_date

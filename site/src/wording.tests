@@ -1,3 +1,4 @@
+import ./paperwork { Paperwork }
 import ./reading/log { read_log }
 import ./rules/courtroom { Entry }
 import ./rules/linking { link }
@@ -129,10 +130,14 @@ test "a dropout too brief to time stays in the remarks beside an entry, and a le
   session = Session(log, "9:10-9:20 A", "Al")
   callers = link(session.connections, session.people, session.profiles, session.matches(), Map())
   entry = Entry { person_id: "al", name: "Al", extent: :all_cases }
-  expect remarks_on(session.sheets(callers, 120, entries: [entry])[0].appearances[0], callers) == [
-    "In the courtroom, as entered by the clerk, 10m 00s: 9:10:00–9:20:00",
-    "1 dropout too brief for the log to time: 9:12:00",
-  ]
+  expect remarks_on(
+    session.sheets(callers, 120, paperwork: Paperwork { entries: [entry] })[0].appearances[0],
+    callers,
+  )
+    == [
+      "In the courtroom, as entered by the clerk, 10m 00s: 9:10:00–9:20:00",
+      "1 dropout too brief for the log to time: 9:12:00",
+    ]
 }
 
 expect covered_text(Covered { waiting: 61, dropout: 5 })

@@ -1,10 +1,11 @@
 // What the readers had to say about one text, with a button wherever one click can settle it.
 import icons { Icon }
+import ../paperwork { Stray }
 import ../reading/lines { Finding }
 import ../rules/clock { Second, time_text }
 import ../session { Source }
 import ../state
-import ../wording { move_text }
+import ../wording { extent_text, move_text }
 import ./clock_form { ClockForm }
 
 // The wrong file can have thousands of unread lines, and the first few are enough to show that.
@@ -23,6 +24,11 @@ pub view Findings(source: Source) {
       if i < most_shown or @shows_all { <FindingRow source={source} finding={finding}/> }
     }
     if source == :log and state.session.assumed_end() is some(end) { <EarlyStop end={end}/> }
+    if source == :roster {
+      for i, stray in state.paperwork.strays(state.session.people, state.session.cases) key i {
+        <StrayRow stray={stray}/>
+      }
+    }
     if @findings.size > most_shown {
       <li class="row">
         <button class="small ghost" on.click={@shows_all = not @shows_all}>
@@ -73,6 +79,21 @@ view EarlyStop(end: Second) {
         </Settle>
       </div>
     }
+  </li>
+}
+
+view StrayRow(stray: Stray) {
+  live what = match stray {
+    :entry(entry) => "entry that puts {entry.name} in the courtroom {extent_text(entry.extent)}"
+    :note(note) => "note “{note.text}” on {note.name} in {note.number}"
+  }
+
+  <li class="finding open">
+    <Icon name={icons.triangle_alert}/>
+    <p>"Your {@what} has lost its row. Mend the list or the calls, or remove it."</p>
+    <div class="row">
+      <Settle aria-label="Remove the {@what}" on.press={state.remove_stray(stray)}>"Remove"</Settle>
+    </div>
   </li>
 }
 
