@@ -9,8 +9,10 @@ import ./paperwork { Note, Paperwork, Stray }
 import ./reading/lines
 import ./reading/log { read_log }
 import ./reading/replay { Answer, room_tag }
+import ./reading/roster { Newcomer, with_newcomer }
 import ./rules/clock { Offset, Second, time_text }
 import ./rules/connection { Connection }
+import ./rules/court { id_of }
 import ./rules/courtroom { Entry, visits_for }
 import ./rules/linking { Decision, Identity, link }
 import ./rules/presence { Room }
@@ -130,6 +132,12 @@ pub fn decide(connections: [Connection], identity: Identity) {
     it => (it.id, Decision(identity, it, @matches.get(it.label()), @session.profiles))
   )
   @store.change(saved => for (id, decision) in made { saved.decisions[id] = decision })
+}
+
+// The list changes first, so that a match which the new line makes can't undo the decision.
+pub fn add_person(newcomer: Newcomer, connections: [Connection]) {
+  set_text(:roster, with_newcomer(@roster_text, newcomer, @session.cases))
+  decide(connections, :people([id_of(newcomer.name)]))
 }
 
 pub fn record(entry: Entry) { change_paperwork(it => it.record(entry)) }

@@ -72,14 +72,30 @@ pub fn separator_of(line: Str) -> csv.Separator {
 }
 
 pub fn cells_of(line: Str, separator: csv.Separator) -> List<Text> {
-  // A quote only opens a cell if it comes straight after the separator.
-  tight = line.trim_chars(spaces).replace(", \"", ",\"")
+  tight = tightened(line.trim_chars(spaces))
   repaired = csv.repair(tight, separator, csv.Leniency { quotes: :allow_bare })
   rows = csv.rows(repaired, separator) catch _ {
     fail Unreadable { reason: "The quotation marks on this line don't pair up." }
   }
 
   rows.flatten().map(cell => Text(cell.trim()))
+}
+
+// A quote only opens a cell if it comes straight after the separator. A doubled one inside a cell
+// opens nothing, so the space before that stays.
+fn tightened(line: Str) -> Text {
+  var tight = "", quotes = 0
+  for i, piece in line.split_text(", \"").list() {
+    if i > 0 {
+      tight.add(if quotes % 2 == 1 and piece.starts_with("\"") { ", \"" } else { ",\"" })
+      quotes += 1
+    }
+
+    tight.add(piece)
+    quotes += piece.bytes.count(byte => byte == '"')
+  }
+
+  tight
 }
 
 const spaces = ascii_set(" ")

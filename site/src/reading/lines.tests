@@ -19,3 +19,5 @@ expect add_to_line("a\r\nb\r\nc", 2, "[x]") == "a\r\nb [x]\r\nc"
 expect decode([0xff, 0xfe, 'Z', 0, 0xeb, 0]) == "Zë"
 expect decode("\u{feff}Zë") == "Zë"
 expect decode([0x50, 0x4b, 3, 4, 0]) is none
+
+expect cells_of(`"Li, ""Bo""", "", "a, b"`, ',') == [`Li, "Bo"`, "", "a, b"]

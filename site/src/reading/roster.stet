@@ -1,7 +1,7 @@
-// Reads the expected participants, from lines such as
+// Reads and adds to the expected participants, in lines such as
 // "Maria Ortiz, Defendant, 26-CV-0113; 26-CV-0127, (555) 010-4477".
 import ../rules/court { Case, Person, Role, id_of }
-import ./lines { Finding, Line, Unreadable, cells_of, lines_of, separator_of }
+import ./lines { Finding, Line, Unreadable, cells_of, lines_of, on_one_line, separator_of }
 
 // `uncalled` has the case numbers on the list that aren't among the cases, as they're first
 // written.
@@ -102,3 +102,40 @@ fn items_of(cell: Str) -> List<Text> {
 }
 
 const item_separators = ascii_set(";,")
+
+// Someone who wasn't expected, as the clerk typed them.
+pub data Newcomer { name: Text, role: Text, case_ids: List<Text> }
+
+// Returns the list with a line for the newcomer at its end.
+pub fn with_newcomer(text: Str, newcomer: Newcomer, cases: [Case]) -> Text {
+  name = on_one_line(newcomer.name)
+  theirs = cases.filter(case => newcomer.case_ids.has(case.id))
+  if id_of(name).is_empty() { fail Unreadable { reason: "Give the person's name." } }
+  if theirs.is_empty() { fail Unreadable { reason: "Choose at least one case." } }
+
+  // A semicolon would split a number in two, and a space in its place leaves the id as it is.
+  numbers = theirs.map(case => case.number.replace(";", " ")).join("; ")
+  cells = [name, on_one_line(newcomer.role), numbers].map(cell => quoted(cell))
+  line = cells.join(if cells.any(cell => cell.has('|')) { "\t" } else { ", " })
+  longer = if text.is_empty() or text.ends_with("\n") { "{text}{line}" } else { "{text}\n{line}" }
+
+  // Someone called "Name" would pass for a heading, at the top of a list.
+  is_read_back = read_roster(longer, cases).people.any(person => {
+    person.id == id_of(newcomer.name) and theirs.all(case => person.is_expected_at(case))
+  })
+
+  if not is_read_back {
+    fail Unreadable { reason: "The list can't take this name as it's written." }
+  }
+
+  longer
+}
+
+// A line that began with a # would be set aside.
+fn quoted(cell: Str) -> Text {
+  if cell.has(',') or cell.has('"') or cell.starts_with("#") {
+    "\"{cell.replace("\"", "\"\"")}\""
+  } else {
+    cell
+  }
+}

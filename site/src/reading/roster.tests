@@ -48,3 +48,41 @@ test "an alias is only taken for a case number that wasn't called if it's shaped
   roster = read_roster("Bo,,CV-2, 26-0131, SC-14, 555-0100, Room 4, Bobby\nAl,,sc 14", cases)
   expect roster.uncalled == ["26-0131", "SC-14"]
 }
+
+table Piece  | text: Str {
+  word       | "Li"
+  space      | " "
+  comma      | ","
+  quote      | "\""
+  bar        | "|"
+  tab        | "\t"
+  semicolon  | ";"
+  hash       | "#"
+  line_break | "\n"
+  number     | "A-1"
+}
+
+test "a newcomer is read back as typed, and the rest of the list as it was" (
+  name_pieces: List<Piece>,
+  role_pieces: List<Piece>,
+  has_both: Bool,
+) {
+  cases = read_docket("9:00 A-1\n9:10 B;2", 36_000).cases
+  text = each("", "Al Roe, Judge, all", "Name\tRole\nAl Roe\tJudge\tall\r\n")
+  (name, role) = (name_pieces.map(it => it.text).join(""), role_pieces.map(it => it.text).join(""))
+  case_ids: List<Text> = if has_both { ["a 1", "b 2"] } else { ["b 2"] }
+  longer = with_newcomer(text, Newcomer { name, role, case_ids }, cases) catch e {
+    expect id_of(name).is_empty() and e.reason == "Give the person's name."
+    return
+  }
+
+  roles = case_ids.map(case_id => Role { case_id, title: on_one_line(role) })
+  added = Person { id: id_of(name), name: on_one_line(name), roles, aliases: [] }
+  expect read_roster(longer, cases)
+    == Roster { people: read_roster(text, cases).people + [added], uncalled: [], findings: [] }
+}
+
+test "a newcomer who would pass for a heading is refused" {
+  newcomer = Newcomer { name: "Participant", role: "", case_ids: ["a"] }
+  expect with_newcomer("", newcomer, read_docket("9:00 A", 36_000).cases) fails Unreadable { .. }
+}

@@ -11,6 +11,7 @@ import ../state
 import ../wording { Caution }
 import ./courtroom_form { CourtroomForm }
 import ./note_form { NoteForm }
+import ./person_form { PersonForm }
 import ./strip { Legend, Strip }
 
 // What the table can sort by.
@@ -24,7 +25,7 @@ table tone_of(status: Status) -> Literal {
   :absent                                   => "danger"
 }
 
-type Form = courtroom(Row) | note(Row)
+type Form = courtroom(Row) | note(Row) | person
 
 pub view CaseSheet(paper: Paper) {
   var form: Form? = none
@@ -48,19 +49,33 @@ pub view CaseSheet(paper: Paper) {
         dropout_limit={paper.dropout_limit}
         has_courtroom={paper.rows.any(it => it.tally.courtroom > 0)}
       />
-      <button
-        class="small ghost screen-only"
-        aria-label="Copy {paper.number} as text"
-        on.click={copy_sheet(paper)}
-      >
-        <Icon name={icons.clipboard}/>"Copy as text"
-      </button>
+      <div class="row screen-only">
+        <button
+          class="small ghost"
+          aria-label="Add a person to {paper.number}"
+          on.click={@form = :person}
+        >
+          <Icon name={icons.user_plus}/>"Add a person"
+        </button>
+        <button
+          class="small ghost"
+          aria-label="Copy {paper.number} as text"
+          on.click={copy_sheet(paper)}
+        >
+          <Icon name={icons.clipboard}/>"Copy as text"
+        </button>
+      </div>
     </footer>
     <p class="signature">"Checked by"</p>
   </article>
   match @form {
     some(:courtroom(row)) => <CourtroomForm paper={paper} row={row} on.close={@form = none}/>
     some(:note(row)) => <NoteForm paper={paper} row={row} on.close={@form = none}/>
+    some(:person) => <PersonForm
+      title="Add a person"
+      case_ids={[paper.case_id]}
+      on.close={@form = none}
+    />
     none => {}
   }
 }

@@ -10,8 +10,6 @@
 
 .suggestions { display: flex; flex-wrap: wrap; gap: 0.4rem; }
 
-.suggestions:not(:has(button)) { display: none; }
-
 .suggestion { flex-wrap: wrap; height: auto; background: var(--selected); color: var(--primary-text); }
 
 .suggestion span { font-weight: 400; }

@@ -1,12 +1,15 @@
 // Lets the clerk say who was on some connections: one person, several who shared, or none of them.
+import icons { Icon }
 import text_search
 import widgets/combobox { MultiSelect, Option }
 import ../devices { suggestions_for }
 import ../rules/linking { Caller, Identity }
 import ../state
+import ./person_form { PersonForm }
 
 pub view Picker(label: Str, callers: List<Caller>, identity: Identity, on.decide) {
   var search = ""
+  var is_adding = false
   live everyone = state.session.people.map(it => Option { value: it.id, label: it.name })
   live chosen = @everyone.filter(it => callers[0].is_used_by(it.value))
 
@@ -53,7 +56,21 @@ pub view Picker(label: Str, callers: List<Caller>, identity: Identity, on.decide
             <span>{suggestion.why}</span>
           </button>
         }
+        <button
+          class="small ghost"
+          aria-label="{label} is someone new"
+          on.click={@is_adding = true}
+        >
+          <Icon name={icons.user_plus}/>"Someone new"
+        </button>
       </div>
+    }
+    if @is_adding {
+      <PersonForm
+        title="Add the person on “{label}”"
+        connections={callers.map(it => it.connection)}
+        on.close={@is_adding = false}
+      />
     }
   </div>
 }

@@ -128,3 +128,15 @@ pub fn set_note(tab: BrowserTab, name: Str, text: Str) {
   tab.type("Note", text)
   tab.click("Save")
 }
+
+// Fills in the open form for someone who wasn't expected.
+pub fn add_person(tab: BrowserTab, name: Str, role: Str, case: Str? = none) {
+  if case is some(number) {
+    tab.type("Their cases", number)
+    tab.click(css("[role=option]", text: number))
+  }
+
+  tab.type("Name", name)
+  tab.type("Role", role)
+  tab.click("Add")
+}

@@ -1,0 +1,62 @@
+import test_tabs { BrowserTab, css }
+import ./steps { add_person, figures, five_people, go, open_two_cases, record }
+
+with test_tabs
+
+fn list(tab: BrowserTab) -> Text {
+  go(tab, "Paste")
+  tab.value("Expected participants")
+}
+
+test "someone who is added from a caller is on the list under their whole name, and has that caller" {
+  set_time_limit(120s)
+  tab = open_two_cases(["9:00:00 iPad joined the meeting"])
+  record(tab, "Maria Ortiz")
+  expect figures(tab, 0)[1..] == ["Present, 15m 00s", "Unresolved, 0s"]
+  go(tab, "Identify")
+  tab.click("iPad is someone new")
+  add_person(tab, "Owen Pike, Jr.", "Counsel", case: "26-CV-0113")
+  expect list(tab) == "{five_people}\n\"Owen Pike, Jr.\", Counsel, 26-CV-0113"
+  go(tab, "Sheets")
+  expect tab.texts(css("#sheet-0 .who b"))[4] == "Owen Pike, Jr."
+  expect tab.texts(css(".devices")) == ["As “iPad”"]
+  expect figures(tab, 0)[2..] == ["Absent, 0s", "Present, 15m 00s"]
+  expect figures(tab, 1).size == 2
+}
+
+test "someone who is added from a sheet is in that case, and absent until they're recorded" {
+  set_time_limit(120s)
+  tab = open_two_cases([])
+  tab.click("Add a person to 26-CV-0127")
+  add_person(tab, "Linh Nguyen", "Witness")
+  expect figures(tab, 0).size == 3 and figures(tab, 1)[2] == "Absent, 0s"
+  tab.click("Linh Nguyen in the courtroom, 26-CV-0127")
+  tab.click("Record")
+  expect figures(tab, 1)[2] == "Present, 15m 00s"
+  expect list(tab) == "{five_people}\nLinh Nguyen, Witness, 26-CV-0127"
+}
+
+test "a blank name or no case is refused, and a name that's on the list is pointed out" {
+  set_time_limit(120s)
+  tab = open_two_cases(["9:00:00 iPad joined the meeting"])
+  go(tab, "Identify")
+  tab.click("iPad is someone new")
+  add_person(tab, "alma reyes", "Witness")
+  expect tab.texts(css(".refusal")) == ["Choose at least one case."]
+  expect tab.has_text(css(".namesake"), "Alma Reyes is already on the list")
+  add_person(tab, " ", "Witness", case: "26-CV-0113")
+  expect tab.texts(css(".refusal")) == ["Give the person's name."]
+  tab.click("Close")
+  expect tab.texts(css(".unknown h4")) == ["iPad"] and list(tab) == five_people
+}
+
+test "someone who is added from one of a device's connections is only given that one" {
+  set_time_limit(120s)
+  tab = open_two_cases(["9:00 iPad joined", "9:10 iPad left", "9:15 iPad joined"])
+  go(tab, "Identify")
+  tab.click("Decide its 2 connections separately")
+  tab.click("iPad, connection 2 is someone new")
+  add_person(tab, "Owen Pike", "", case: "26-CV-0113")
+  go(tab, "Sheets")
+  expect figures(tab, 0)[2..] == ["Unresolved, 0s", "Present in part, 5m 00s"]
+}
