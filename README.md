@@ -12,6 +12,15 @@ It's written in Stet, whose pages are experimental. It has only been tried in Ch
     stet test           # runs the tests
     stet release        # writes the site to site/dist
 
+## Open question
+
+**Should a sheet stay signed when a name drops off "Also in the hearing"?** In the ticket's fifth case,
+Maria turns out to have left at 9:18, and the second sheet is "still signed". But that sheet said "Also
+in the hearing: Maria Ortiz", and a signed sheet has to say exactly what it said. To keep both, it stays
+signed and keeps the line, and a notice on the screen says that it's out of date. **Its printout then
+names someone whom the log no longer has there, with no caution,** until you sign again. The other ways
+are to make it a draft, or to take that line off the sheets. The copied text and the CSV never had it.
+
 ## Limits
 
 In each of these a sheet can be wrong with no caution.
@@ -139,8 +148,10 @@ name is already on the list, the form says so, and that person gains the role an
 its cautions. Signing is refused while anyone on it is Unresolved or any line is open, or with no name.
 
 - If anything that it says changes, in any of its forms, it's a draft with a caution that it has
-  changed since it was signed. That includes its heading, who else was in the hearing, and the dropout
-  limit in its legend. If it comes to read as before, the signature is back.
+  changed since it was signed. That includes its heading, someone new under "Also in the hearing",
+  and the dropout limit in its legend. If it comes to read as before, the signature is back.
+- If a name only drops off "Also in the hearing", the sheet stays signed and keeps that line as you
+  signed it. A notice under it on the screen says so. See the open question.
 - A sheet has one signature, so signing again replaces it. You can also withdraw it.
 - A signature goes with the case's number, so under a new number the sheet is a plain draft.
 

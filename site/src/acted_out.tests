@@ -9,6 +9,7 @@ import ./rules/linking { Decision, link }
 import ./rules/presence { Presence }
 import ./rules/sheet { Sheet, Status }
 import ./session { Session }
+import ./signing { Signatures }
 
 const roster = "Al Roe,,A,555-010-4477\nBo Li,,A"
 
@@ -115,7 +116,7 @@ fn status_of(course: [Presence], spells: [Spell], acted: Acted, setting: Setting
 
 fn expect_true_to(sheet: Sheet, acted: Acted, setting: Setting) {
   expect sheet.appearances.map(it => it.person.name) == ["Al Roe", "Bo Li"]
-  minutes = minute_entry(write_up(sheet, "", "", [], [], []))
+  minutes = minute_entry(write_up(sheet, "", "", [], [], []), Signatures())
   for appearance in sheet.appearances {
     spells = spells_of(acted, appearance.person.name)
     course = setting.seconds().map(second => whereabouts(spells, second, setting.limit))

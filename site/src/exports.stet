@@ -2,10 +2,12 @@
 import csv
 import ./paper { Paper, Row }
 import ./rules/clock { length_text }
+import ./signing { Signatures, cautions_on }
 
-pub fn minute_entry(paper: Paper) -> Text {
+pub fn minute_entry(paper: Paper, signatures: Signatures) -> Text {
+  standing = signatures.standing_of(paper)
   heading: List<Text> = [
-    "DRAFT APPEARANCES",
+    if standing is :signed(_) { "APPEARANCES" } else { "DRAFT APPEARANCES" },
     paper.heading,
     "Case {paper.number} {paper.title}".trim(),
     "Heard {paper.heard}",
@@ -14,7 +16,8 @@ pub fn minute_entry(paper: Paper) -> Text {
   paragraphs: List<List<Text>> = [
     heading.filter(line => not line.is_empty()),
     paper.rows.flat_map(row => lines_for(row)),
-    paper.cautions.map(it => it.text),
+    cautions_on(paper, standing).map(it => it.text),
+    if standing is :signed(by) { ["Checked by {by}"] } else { [] },
   ]
 
   paragraphs.filter(it => not it.is_empty()).map(it => it.join("\n")).join("\n\n")
@@ -32,28 +35,31 @@ fn lines_for(row: Row) -> List<Text> {
 const headings: List<Text> = [
   "Case", "Title", "Heard", "Participant", "Role", "Appearance (draft)", "Seconds attended",
   "Seconds in waiting room", "Seconds in dropouts", "Seconds not connected", "Devices", "Remarks",
-  "Cautions", "Seconds in courtroom", "Note",
+  "Cautions", "Seconds in courtroom", "Note", "Checked by",
 ]
 
 // A spreadsheet mustn't take these for numbers or dates.
 table format_for(heading: Str) -> csv.ColumnFormat {
-  "Case" or "Title" or "Heard" or "Note" => :words
-  else                                   => :general
+  "Case" or "Title" or "Heard" or "Note" or "Checked by" => :words
+  else => :general
 }
 
-pub fn spreadsheet(papers: [Paper]) -> Text {
+pub fn spreadsheet(papers: [Paper], signatures: Signatures) -> Text {
   var writer = csv.Writer.for_people(',', headings.map(heading => format_for(heading)))
   writer.write_row(headings)
   for paper in papers {
-    caution_text = paper.cautions.map(it => it.text).join(" ")
+    standing = signatures.standing_of(paper)
+    checked_by = standing.signer() else ""
+    caution_text = cautions_on(paper, standing).map(it => it.text).join(" ")
 
-    // A case with nobody on the list has no other row for its cautions.
-    if paper.rows.is_empty() and not caution_text.is_empty() {
+    // A case with nobody on the list has no other row for its cautions, or its signature.
+    if paper.rows.is_empty() and not (caution_text.is_empty() and checked_by.is_empty()) {
       writer.write_row(headings.map(heading => match heading {
         "Case" => paper.number
         "Title" => paper.title
         "Heard" => paper.heard
         "Cautions" => caution_text
+        "Checked by" => checked_by
         else => ""
       }))
     }
@@ -76,6 +82,7 @@ pub fn spreadsheet(papers: [Paper]) -> Text {
         caution_text,
         "{tally.courtroom}",
         row.note,
+        checked_by,
       ])
     }
   }

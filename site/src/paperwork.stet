@@ -2,11 +2,16 @@
 import ./reading/lines { on_one_line }
 import ./rules/court { Case, Person }
 import ./rules/courtroom { Entry, is_on_sheet }
+import ./signing { Signatures }
 
 // As in an Entry, the name and the number are kept to say what a note was, should it lose its row.
 pub data Note { person_id: Text, name: Text, case_id: Text, number: Text, text: Text }
 
-pub data Paperwork { entries: List<Entry> = [], notes: List<Note> = [] }
+pub data Paperwork {
+  entries: List<Entry> = [],
+  notes: List<Note> = [],
+  signatures: Signatures = Signatures(),
+}
 
 pub fn Paperwork.record(edit self, entry: Entry) {
   if not @entries.has(entry) { @entries.push(entry) }

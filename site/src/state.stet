@@ -4,7 +4,7 @@ import json { Json }
 import storage
 import ./devices { devices_in }
 import ./example/example
-import ./paper { write_up }
+import ./paper { Paper, write_up }
 import ./paperwork { Note, Paperwork, Stray }
 import ./reading/lines
 import ./reading/log { read_log }
@@ -147,6 +147,13 @@ pub fn remove_entry(entry: Entry) { change_paperwork(it => it.remove_entry(entry
 pub fn set_note(note: Note) { change_paperwork(it => it.set_note(note)) }
 
 pub fn remove_stray(stray: Stray) { change_paperwork(it => it.remove_stray(stray)) }
+
+pub fn sign(paper: Paper, name: Str) {
+  still_open = @open_lines
+  change_paperwork(it => it.signatures.sign(paper, name, still_open))
+}
+
+pub fn withdraw_signature(case_id: Text) { change_paperwork(it => it.signatures.withdraw(case_id)) }
 
 fn change_paperwork(change: pure fn(edit Paperwork)) {
   date = @log_date

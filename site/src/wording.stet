@@ -106,6 +106,7 @@ pub type Concern =
   | moved
   | uncalled
   | set_aside
+  | changed
 
 pub data Caution { concern: Concern, text: Text }
 

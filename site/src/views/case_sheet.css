@@ -81,11 +81,10 @@
 
 .onlookers, .set-aside { font-size: 0.875rem; }
 
-.sheet > footer { display: flex; flex-wrap: wrap; align-items: center; justify-content: space-between; gap: 0.5rem; }
+.outdated { margin-top: 0.5rem; }
 
-.signature { display: none; }
+.sheet > footer { display: flex; flex-wrap: wrap; align-items: center; justify-content: space-between; gap: 0.5rem; }
 
 @media print {
   .sheet { padding: 0; border: 0; box-shadow: none; }
-  .signature { display: block; width: 20rem; margin-top: 3rem; border-top: 1px solid; font-size: 0.8rem; }
 }

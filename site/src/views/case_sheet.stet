@@ -1,4 +1,4 @@
-// One case's draft appearance sheet.
+// One case's appearance sheet, and the controls that finish it.
 import fields
 import icons { Icon }
 import extra/data_table { column }
@@ -7,11 +7,13 @@ import ../exports { minute_entry }
 import ../paper { Paper, Row }
 import ../rules/clock { length_text }
 import ../rules/sheet { Status }
+import ../signing { cautions_on }
 import ../state
 import ../wording { Caution }
 import ./courtroom_form { CourtroomForm }
 import ./note_form { NoteForm }
 import ./person_form { PersonForm }
+import ./sign_off { SignOff }
 import ./strip { Legend, Strip }
 
 // What the table can sort by.
@@ -27,8 +29,13 @@ table tone_of(status: Status) -> Literal {
 
 type Form = courtroom(Row) | note(Row) | person
 
-pub view CaseSheet(paper: Paper) {
+// `latest` is the sheet as the texts now have it.
+pub view CaseSheet(latest: Paper) {
   var form: Form? = none
+  live standing = state.paperwork.signatures.standing_of(latest)
+
+  paper = state.paperwork.signatures.to_show(latest)
+  gone = paper.onlookers.filter(name => not latest.onlookers.has(name))
 
   <article class="sheet card" aria-label="Sheet for {paper.number}">
     <header>
@@ -37,9 +44,9 @@ pub view CaseSheet(paper: Paper) {
         <h3>{paper.title_or_number()}</h3>
         <p class="called">"Case {paper.number} · Heard {paper.heard}"</p>
       </hgroup>
-      <span class="stamp">"Draft"</span>
+      if @standing is not :signed(_) { <span class="stamp">"Draft"</span> }
     </header>
-    for i, caution in paper.cautions key i { <Notice caution={caution}/> }
+    for i, caution in cautions_on(paper, @standing) key i { <Notice caution={caution}/> }
     <Appearances paper={paper} on.open={@form = value}/>
     if not paper.onlookers.is_empty() {
       <p class="onlookers"><b>"Also in the hearing: "</b>{paper.onlookers.join(", ")}</p>
@@ -66,8 +73,14 @@ pub view CaseSheet(paper: Paper) {
         </button>
       </div>
     </footer>
-    <p class="signature">"Checked by"</p>
+    <SignOff paper={paper} standing={@standing}/>
   </article>
+  if not gone.is_empty() {
+    <p class="alert warning outdated screen-only">
+      "The sheet above reads as you signed it, but “Also in the hearing” would now leave out {wording.and_list(gone)}. "
+      "To bring it up to date, withdraw the signature and sign again."
+    </p>
+  }
   match @form {
     some(:courtroom(row)) => <CourtroomForm paper={paper} row={row} on.close={@form = none}/>
     some(:note(row)) => <NoteForm paper={paper} row={row} on.close={@form = none}/>
@@ -83,7 +96,7 @@ pub view CaseSheet(paper: Paper) {
 action copy_sheet(paper: Paper) {
   queue if running
 
-  if await Clipboard.write(minute_entry(paper)) {
+  if await Clipboard.write(minute_entry(paper, state.paperwork.signatures)) {
     toasts.show("The sheet for {paper.number} was copied.", kind: :success)
   } else {
     toasts.show("This browser wouldn't copy it. Print it or download it instead.", kind: :error)
@@ -101,6 +114,7 @@ view Notice(caution: Caution) {
         :kept_waiting => icons.door_closed
         :covered => icons.landmark
         :unidentified => icons.phone
+        :changed => icons.pen_off
         else => icons.file_text
       }}
     />

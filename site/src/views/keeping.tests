@@ -1,7 +1,8 @@
 // How long the clerk's entries, notes and signatures last, and what an edit does to them.
 import test_tabs { css }
 import ./steps {
-  figures, five_people, go, open_lines, open_two_cases, record, retype, set_note, two_calls,
+  figures, five_people, go, open_lines, open_two_cases, record, retype, set_note, sign, standings,
+  two_calls,
 }
 
 with test_tabs
@@ -15,6 +16,9 @@ test "an entry that loses its row is an open line, until the row is back or it's
   record(tab, "Maria Ortiz")
   retype(tab, "Expected participants", renamed)
   expect figures(tab, 0) + figures(tab, 1) == List.filled(5, "Unresolved, 0s")
+  sign(tab, "26-CV-0113")
+  sign(tab, "26-CV-0127")
+  expect standings(tab) == ["Draft", "Draft"] and tab.count(css(".refusal")) == 2
   expect open_lines(tab)
     == ["Your {marias_entry} has lost its row. Mend the list or the calls, or remove it."]
   expect tab.texts(css(".to-do")) == ["1 to check"]

@@ -1,5 +1,5 @@
 import test_tabs { BrowserTab, css }
-import ./steps { add_person, figures, five_people, go, open_two_cases, record }
+import ./steps { add_person, figures, five_people, go, open_two_cases, record, sign, standings }
 
 with test_tabs
 
@@ -22,6 +22,8 @@ test "someone who is added from a caller is on the list under their whole name, 
   expect tab.texts(css(".devices")) == ["As “iPad”"]
   expect figures(tab, 0)[2..] == ["Absent, 0s", "Present, 15m 00s"]
   expect figures(tab, 1).size == 2
+  sign(tab, "26-CV-0113")
+  expect standings(tab) == ["Checked by T. Brooks", "Draft"]
 }
 
 test "someone who is added from a sheet is in that case, and absent until they're recorded" {

@@ -23,7 +23,10 @@ pub view SheetsStage() {
   <header class="lead screen-only">
     <hgroup>
       <h2>"Appearance sheets"</h2>
-      <p>"These are drafts for you to check. Each case prints on its own page."</p>
+      <p>
+        "Use a row's buttons to record someone in the courtroom, or to add a note. "
+        "A sheet is a draft until you sign it, and each prints on its own page."
+      </p>
     </hgroup>
     <div class="row">
       <button on.click={download()}><Icon name={icons.download}/>"Download CSV"</button>
@@ -47,14 +50,14 @@ pub view SheetsStage() {
     </nav>
     <div class="papers">
       for i, paper in state.papers {
-        <div id="sheet-{i}" class="paper"><CaseSheet paper={paper}/></div>
+        <div id="sheet-{i}" class="paper"><CaseSheet latest={paper}/></div>
       }
     </div>
   </div>
 }
 
 fn download() {
-  Files.download(File([spreadsheet(state.papers)], "appearances.csv"))
+  Files.download(File([spreadsheet(state.papers, state.paperwork.signatures)], "appearances.csv"))
 }
 
 view Flags(paper: Paper) {
@@ -63,6 +66,11 @@ view Flags(paper: Paper) {
   live absent = paper.rows.count(it => it.status == :absent)
 
   <span class="flags">
+    match state.paperwork.signatures.standing_of(paper) {
+      :signed(_) => <span class="badge success signed"><Icon name={icons.check}/>"Signed"</span>
+      :changed => <span class="badge warning changed">"Changed since signed"</span>
+      :draft => {}
+    }
     if @waiting > 0 { <span class="badge warning">"{@waiting} kept waiting"</span> }
     if @unresolved > 0 {
       <span class="badge primary">"{@unresolved} unresolved"</span>

@@ -136,6 +136,7 @@ test "the spreadsheet has each figure in its column, and can't run a screen name
     "Cautions=Al was in the waiting room for 2m 00s while this case was heard. Not yet identified: “iPad”. Nobody is marked absent, since the log's meeting wasn't running in the last two minutes of a call of this case.",
     "Seconds in courtroom=0",
     "Note=",
+    "Checked by=",
   ]
 }
 

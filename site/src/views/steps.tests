@@ -140,3 +140,11 @@ pub fn add_person(tab: BrowserTab, name: Str, role: Str, case: Str? = none) {
   tab.type("Role", role)
   tab.click("Add")
 }
+
+pub fn sign(tab: BrowserTab, number: Str, name: Str = "T. Brooks") {
+  tab.type("Your name, to sign {number}", name)
+  tab.click("Sign {number}")
+}
+
+// Returns each sheet's mark as a draft, or else the line that says who checked it.
+pub fn standings(tab: BrowserTab) -> List<Text> { tab.texts(css(".stamp, .checked")) }
