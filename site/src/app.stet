@@ -73,7 +73,7 @@ fn to_do_at(stage: Stage) -> Text? {
 action start_over() {
   skip if running
 
-  detail = "The log, the lists and your decisions will be erased from this browser."
+  detail = "The log, the lists, and your decisions, entries, notes and signatures will be erased from this browser."
   if await dialog.confirm(
     "Start over?",
     detail: detail,

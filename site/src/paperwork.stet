@@ -30,6 +30,13 @@ pub fn Paperwork.set_note(edit self, note: Note) {
   if not text.is_empty() { @notes.push(Note { ..note, text }) }
 }
 
+// Where both have a note on a row, or a signature on a sheet, the newer one's is kept.
+pub fn Paperwork.take_in(edit self, newer: Paperwork) {
+  for entry in newer.entries { @record(entry) }
+  for note in newer.notes { @set_note(note) }
+  @signatures.take_in(newer.signatures)
+}
+
 // Something that an edit to the calls or the list has left without its row.
 pub type Stray = entry(Entry) | note(Note)
 

@@ -114,6 +114,10 @@ pub fn Signatures.withdraw(edit self, case_id: Text) {
   _ = @by_case.swap_remove(case_id)
 }
 
+pub fn Signatures.take_in(edit self, newer: Signatures) {
+  for case_id, made in newer.by_case { @by_case[case_id] = made }
+}
+
 pub fn Standing.signer(self) -> Text? {
   if self is :signed(name) { name } else { none }
 }

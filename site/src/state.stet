@@ -44,6 +44,8 @@ data Saved {
   minutes_ahead: Offset? = none,
   // This goes by the log's date, as a decision does, so that it never passes to another day.
   paperwork_by_date: Map<Text, Paperwork> = Map(),
+  // What was done with no log to go by. It's for the next one that's read.
+  early_paperwork: Paperwork = Paperwork {},
 }
 
 Saved is Json
@@ -66,7 +68,13 @@ live decisions = @store.value.decisions
 live connection_log = read_log(@log_text, minutes_ahead: @minutes_ahead)
 
 pub live log_date = @connection_log.date
-pub live paperwork = @store.value.paperwork_by_date.get(@log_date) else Paperwork {}
+live has_log = @connection_log.times.span is not none
+
+pub live paperwork = if @has_log {
+  @store.value.paperwork_by_date.get(@log_date) else Paperwork {}
+} else {
+  @store.value.early_paperwork
+}
 
 pub live session = Session(@connection_log, @docket_text, @roster_text)
 pub live open_lines = @session.open_lines(@paperwork)
@@ -102,13 +110,18 @@ pub fn set_text(source: Source, text: Text) {
     :docket => saved.docket = text
     :roster => saved.roster = text
   })
+
+  date_early_paperwork()
 }
 
 pub fn set_title(text: Text) { @store.change(saved => saved.title = text) }
 
 pub fn set_grace(chosen: Grace) { @store.change(saved => saved.grace = chosen) }
 
-pub fn set_clock(ahead: Offset) { @store.change(saved => saved.minutes_ahead = ahead) }
+pub fn set_clock(ahead: Offset) {
+  @store.change(saved => saved.minutes_ahead = ahead)
+  date_early_paperwork()
+}
 
 pub fn set_aside(source: Source, numbers: [Size]) {
   set_text(source, lines.set_aside(text_of(source), numbers))
@@ -156,8 +169,22 @@ pub fn sign(paper: Paper, name: Str) {
 pub fn withdraw_signature(case_id: Text) { change_paperwork(it => it.signatures.withdraw(case_id)) }
 
 fn change_paperwork(change: pure fn(edit Paperwork)) {
+  (date, is_early) = (@log_date, not @has_log)
+  @store.change(saved => if is_early {
+    change(edit saved.early_paperwork)
+  } else {
+    change(edit saved.paperwork_by_date.get_or_insert(date, Paperwork {}))
+  })
+}
+
+// The clerk may fill in the courtroom during the hearing, and only paste the log afterward.
+fn date_early_paperwork() {
+  if @store.value.early_paperwork == Paperwork {} or not @has_log { return }
   date = @log_date
-  @store.change(saved => change(edit saved.paperwork_by_date.get_or_insert(date, Paperwork {})))
+  @store.change(saved => {
+    early = replace(edit saved.early_paperwork, Paperwork {})
+    saved.paperwork_by_date.get_or_insert(date, Paperwork {}).take_in(early)
+  })
 }
 
 pub fn load_example() {

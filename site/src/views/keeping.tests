@@ -1,8 +1,8 @@
 // How long the clerk's entries, notes and signatures last, and what an edit does to them.
-import test_tabs { css }
+import test_tabs { BrowserTab, css }
 import ./steps {
-  figures, five_people, go, open_lines, open_two_cases, record, retype, set_note, sign, standings,
-  two_calls,
+  figures, five_people, go, morning_log, open_lines, open_two_cases, open_with, record, retype,
+  set_note, sign, standings, two_calls,
 }
 
 with test_tabs
@@ -41,4 +41,70 @@ test "so is a note, though its person is still on another sheet" {
   tab.click("Remove the note “Excused” on Dana Whitfield in 26-CV-0113")
   retype(tab, "Case calls", two_calls)
   expect figures(tab, 1) == List.filled(2, "Absent, 0s") and tab.count(css(".note")) == 0
+}
+
+fn dated(date: Str) -> Text {
+  morning_log([]).lines().map(line => "{date} {line}").join("\n")
+}
+
+// Returns Maria's figures, the notes, the first sheet's standing and its cautions.
+fn paperwork(tab: BrowserTab) -> List<Text> {
+  [figures(tab, 0)[1]]
+    + tab.texts(css(".note"))
+    + [standings(tab)[0]]
+    + tab.texts(css("#sheet-0 .notice p"))
+}
+
+const finished: List<Text> = ["Present, 15m 00s", "Note: Excused", "Checked by T. Brooks"]
+const untouched: List<Text> = ["Absent, 0s", "Draft"]
+
+fn open_finished(log: Str) -> BrowserTab {
+  tab = open_with(log, two_calls, five_people)
+  go(tab, "Sheets")
+  record(tab, "Maria Ortiz")
+  set_note(tab, "Alma Reyes", "Excused")
+  sign(tab, "26-CV-0113")
+  tab
+}
+
+test "entries, notes and signatures aren't for a log with another date" {
+  set_time_limit(120s)
+  tab = open_finished(dated("2027-01-08"))
+  retype(tab, "Connection log", dated("2027-01-09"))
+  expect paperwork(tab) == untouched and open_lines(tab).is_empty()
+  tab.reload()
+  retype(tab, "Connection log", dated("2027-01-08"))
+  expect paperwork(tab) == finished
+}
+
+test "Start over erases them" {
+  set_time_limit(120s)
+  tab = open_finished(morning_log([]))
+  expect paperwork(tab) == finished
+  tab.click("Start over")
+  tab.click("Erase it all")
+  tab.type("Case calls", two_calls)
+  tab.type("Expected participants", five_people)
+  retype(tab, "Connection log", morning_log([]))
+  expect paperwork(tab) == untouched
+}
+
+test "those that are made before there's a log go to the next one, and to no other" {
+  set_time_limit(120s)
+  tab = open_finished("")
+  retype(tab, "Connection log", dated("2027-01-08"))
+  expect paperwork(tab) == ["Present, 15m 00s", "Note: Excused", "Draft"]
+  retype(tab, "Connection log", "")
+  retype(tab, "Connection log", dated("2027-01-09"))
+  expect paperwork(tab) == untouched
+}
+
+test "so do those that are made before the clerk answers about the clock" {
+  set_time_limit(120s)
+  tab = open_finished(dated("2027-01-08").replace(":00 ", ":00 UTC "))
+  go(tab, "Paste")
+  tab.type("Hours", "0")
+  tab.click("Move the times")
+  go(tab, "Sheets")
+  expect paperwork(tab)[..2] == finished[..2]
 }
