@@ -13,7 +13,13 @@ pub data Paperwork {
   signatures: Signatures = Signatures(),
 }
 
+pub spec fn adds_entries(before: Paperwork, after: Paperwork) -> Bool {
+  after.notes == before.notes and every entry in before.entries { after.entries.has(entry) }
+}
+
 pub fn Paperwork.record(edit self, entry: Entry) {
+  claim @entries.has(entry) and adds_entries(old self, self)
+
   if not @entries.has(entry) { @entries.push(entry) }
 }
 

@@ -1,5 +1,5 @@
 // Puts the three pasted texts together into one session of the court.
-import ./paperwork { Paperwork, has_all_its_rows }
+import ./paperwork { Paperwork, adds_entries, has_all_its_rows }
 import ./reading/docket { read_docket }
 import ./reading/lines { Finding, count_set_aside }
 import ./reading/log { ConnectionLog, held_until, is_held_over }
@@ -11,7 +11,7 @@ import ./rules/courtroom { visits_for }
 import ./rules/coverage { LogTimes, has_anyone_heard, is_covered_by_rule }
 import ./rules/linking { Caller, Decision, link }
 import ./rules/matching { Profile, sure_clue }
-import ./rules/sheet { Caveats, Doubt, Sheet, draw_up, keeps_the_rules }
+import ./rules/sheet { Caveats, Doubt, Sheet, draw_up, keeps_the_rules, was_already_absent }
 
 pub table Source | label: Str {
   log            | "Connection log"
@@ -256,4 +256,30 @@ pub proof fn strangers_hold_back_absences(
       every appearance in sheet.appearances { appearance.status != :absent }
     }
   }
+}
+
+// Recording someone in the courtroom never makes anyone absent, on any row of any sheet.
+pub proof fn entries_make_nobody_absent(
+  session: Session,
+  callers: [Caller],
+  dropout_limit: Second,
+  earlier: Paperwork,
+  later: Paperwork,
+  at: Int,
+  row: Int,
+) {
+  require adds_entries(earlier, later) and 0 <= at < session.cases.size
+
+  spec before = session.sheets(callers, dropout_limit, paperwork: earlier)[at]
+  spec after = session.sheets(callers, dropout_limit, paperwork: later)[at]
+
+  require 0 <= row < after.appearances.size and after.appearances[row].status == :absent
+
+  claim row < before.appearances.size and before.appearances[row].status == :absent
+
+  spec fewer = visits_for(earlier.entries, session.people, session.cases)
+  spec more = visits_for(later.entries, session.people, session.cases)
+  prove before.case == session.cases[at] and after.case == session.cases[at]
+  prove has_all_its_rows(earlier, session.people, session.cases)
+  was_already_absent(before, after, session.people, callers, fewer, more, dropout_limit, row)
 }

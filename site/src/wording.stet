@@ -146,8 +146,26 @@ pub fn cautions(sheet: Sheet) -> List<Caution> {
       or sheet.caveats.calls_set_aside > 0
       or sheet.caveats.list_set_aside > 0)
 
-  var all = waiting_warnings(sheet).map(text => Caution { concern: :kept_waiting, text })
-  all.append(covered_warnings(sheet).map(text => Caution { concern: :covered, text }))
+  waiting = waiting_warnings(sheet).map(text => Caution { concern: :kept_waiting, text })
+  covered = covered_cautions(sheet)
+  doubts = doubt_cautions(sheet)
+  caveats = cautions_for(sheet.caveats)
+  prove waiting.count(it => it.concern == :covered) == 0
+  prove covered.count(it => it.concern == :covered) == covered.size
+  prove doubts.count(it => it.concern == :covered) == 0
+  prove caveats.count(it => it.concern == :covered) == 0
+  prove covered.count(it => it.concern == :kept_waiting) == 0
+  prove doubts.count(it => it.concern == :kept_waiting) == 0
+  prove caveats.count(it => it.concern == :kept_waiting) == 0
+  waiting + covered + doubts + caveats
+}
+
+fn doubt_cautions(sheet: Sheet) -> List<Caution> {
+  claim every it in result { it.concern is :unidentified | :doubt }
+  claim result.any(it => it.concern == :unidentified) == not sheet.unidentified.is_empty()
+  claim result.any(it => it.concern == :doubt) == (sheet.doubt is not none)
+
+  var all = List<Caution>()
   if unidentified_warning(sheet) is some(text) {
     all.push(Caution { concern: :unidentified, text })
   }
@@ -156,13 +174,18 @@ pub fn cautions(sheet: Sheet) -> List<Caution> {
     all.push(Caution { concern: :doubt, text: doubt_warning(doubt) })
   }
 
-  all + cautions_for(sheet.caveats)
+  all
 }
 
 fn cautions_for(caveats: Caveats) -> List<Caution> {
   claim every it in result {
-    it.concern is not :kept_waiting | :covered | :unidentified | :doubt
+    it.concern is :hidden_waiting | :moved | :uncalled | :set_aside
   }
+
+  claim result.any(it => it.concern == :moved) == (caveats.moved_by is not none)
+  claim result.any(it => it.concern == :uncalled) == not caveats.uncalled.is_empty()
+  claim result.any(it => it.concern == :set_aside)
+    == (caveats.log_set_aside > 0 or caveats.calls_set_aside > 0 or caveats.list_set_aside > 0)
 
   var all = List<Caution>()
   if caveats.hides_waiting {
@@ -224,9 +247,18 @@ fn waiting_warnings(sheet: Sheet) -> List<Text> {
   })
 }
 
-fn covered_warnings(sheet: Sheet) -> List<Text> {
+fn covered_cautions(sheet: Sheet) -> List<Caution> {
+  claim result.size == sheet.appearances.count(it => it.has_covered_time())
+  claim every it in result { it.concern == :covered }
+  claim every appearance in sheet.appearances {
+    if appearance.has_covered_time() {
+      any it in result { it.text.starts_with(appearance.person.name) }
+    }
+  }
+
   sheet.appearances.filter(it => it.has_covered_time()).map(appearance => {
-    "{appearance.person.name} is recorded in the courtroom{covered_text(appearance.covered)}"
+    text = "{appearance.person.name} is recorded in the courtroom{covered_text(appearance.covered)}"
+    Caution { concern: :covered, text }
   })
 }
 

@@ -25,8 +25,18 @@ pub fn Entry.has_row_at(self, case: Case, people: [Person]) -> Bool {
   is_on_sheet(@person_id, case, people)
 }
 
-// Whether the clerk has put the person in the courtroom at this second. An entry only counts while
-// it has a row.
+// Whether an entry is about this second. It only counts while it has a row.
+spec fn holds(entry: Entry, people: [Person], cases: [Case], second: Int) -> Bool {
+  any case in cases {
+    is_on_sheet(entry.person_id, case, people) and match entry.extent {
+      :whole_case(id, _) => id == case.id and is_during(case.calls, second)
+      :all_cases => is_during(case.calls, second)
+      :between(span) => span.start <= second < span.end
+    }
+  }
+}
+
+// Whether the clerk has put the person in the courtroom at this second.
 pub spec fn is_recorded(
   entries: [Entry],
   people: [Person],
@@ -35,13 +45,7 @@ pub spec fn is_recorded(
   second: Int,
 ) -> Bool {
   any entry in entries {
-    entry.person_id == person_id and any case in cases {
-      is_on_sheet(person_id, case, people) and match entry.extent {
-        :whole_case(id, _) => id == case.id and is_during(case.calls, second)
-        :all_cases => is_during(case.calls, second)
-        :between(span) => span.start <= second < span.end
-      }
-    }
+    entry.person_id == person_id and holds(entry, people, cases, second)
   }
 }
 
@@ -59,19 +63,40 @@ pub fn visits_for(entries: [Entry], people: [Person], cases: [Case]) -> List<Vis
     }
   }
 
-  entries.flat_map(entry => {
-    entry.spans(people, cases).map(span => Visit { person_id: entry.person_id, span })
-  })
+  var visits = List<Visit>()
+  for i, entry in entries {
+    invariant every person_id: Text {
+      every second: Int {
+        is_in_courtroom(visits, person_id, second)
+          == is_recorded(entries[..i], people, cases, person_id, second)
+      }
+    }
+
+    added = entry.spans(people, cases).map(span => Visit { person_id: entry.person_id, span })
+    prove every person_id: Text {
+      every second: Int {
+        is_in_courtroom(added, person_id, second)
+          == (entry.person_id == person_id and holds(entry, people, cases, second))
+      }
+    }
+
+    visits.append(added)
+  }
+
+  visits
 }
 
 fn Entry.spans(self, people: [Person], cases: [Case]) -> List<Span> {
+  claim every second: Int {
+    is_during(result, second) == holds(self, people, cases, second)
+  }
+
   theirs = cases.filter(case => @has_row_at(case, people))
   if @extent is :between(span) and not theirs.is_empty() { return [span] }
   theirs.flat_map(case => case.calls)
 }
 
 pub fn times_in_courtroom(visits: [Visit], person_id: Text) -> List<Span> {
-  claim result == visits.filter(it => it.person_id == person_id).map(it => it.span)
   claim every second: Int {
     is_during(result, second) == is_in_courtroom(visits, person_id, second)
   }

@@ -290,27 +290,52 @@ fn appearance_of(
   entered = times_in_courtroom(visits, person.id)
   stretches = combine(stays, dropout_limit, case.calls, entered: entered)
   tally = tally_of(stretches)
-  logged = if entered.is_empty() {
-    tally
-  } else {
-    tally_of(combine(stays, dropout_limit, case.calls))
-  }
-
   was_seen = stays.any(stay => case.calls.any(call => call.has(stay.span.start)))
   appearance = Appearance {
     person,
     status: status_for(tally, was_seen, is_settled),
     tally,
-    covered: Covered {
-      waiting: logged.waiting - tally.waiting,
-      dropout: logged.dropout - tally.dropout,
-    },
+    covered: covered_by(entered, stays, dropout_limit, case),
     stretches,
   }
 
   proof counts_by_device(appearance, case, callers, visits, dropout_limit)
   proof figures_wrong_nobody(appearance, case, callers, visits, dropout_limit)
   appearance
+}
+
+fn covered_by(entered: [Span], stays: [Stay], limit: Int, case: Case) -> Covered {
+  claim result.waiting == seconds_covered(stays, entered, limit, case, :waiting)
+  claim result.dropout == seconds_covered(stays, entered, limit, case, :dropout)
+
+  logged = combine(stays, limit, in_common(entered, case.calls))
+  Covered { waiting: seconds_spent(logged, :waiting), dropout: seconds_spent(logged, :dropout) }
+}
+
+fn in_common(ones: [Span], others: [Span]) -> List<Span> {
+  claim every second: Int {
+    is_during(result, second) == (is_during(ones, second) and is_during(others, second))
+  }
+
+  var shared = List<Span>()
+  for i, one in ones {
+    invariant every second: Int {
+      is_during(shared, second) == (is_during(ones[..i], second) and is_during(others, second))
+    }
+
+    for j, other in others {
+      invariant every second: Int {
+        is_during(shared, second)
+          == ((is_during(ones[..i], second) and is_during(others, second))
+            or (one.has(second) and is_during(others[..j], second)))
+      }
+
+      (start, end) = (max(one.start, other.start), min(one.end, other.end))
+      if start < end { shared.push(Span { start, end }) }
+    }
+  }
+
+  shared
 }
 
 // To count a person's seconds in all of their stays together is to count them device by device.
@@ -347,6 +372,70 @@ proof fn figures_wrong_nobody(
   require hides_nothing(appearance, case, callers, visits, limit)
   claim is_highlighted_fairly(appearance, case, callers, visits)
   claim wrongs_nobody(appearance, case, callers, visits)
+}
+
+// Someone who is absent from a sheet was absent from one with no more visits and no more doubt.
+pub proof fn was_already_absent(
+  before: Sheet,
+  after: Sheet,
+  people: [Person],
+  callers: [Caller],
+  fewer: [Visit],
+  more: [Visit],
+  limit: Int,
+  row: Int,
+) {
+  require keeps_the_rules(before, people, callers, fewer, limit)
+    and keeps_the_rules(after, people, callers, more, limit)
+  require before.case == after.case and (before.doubt is none or after.doubt is not none)
+  require every id: Text {
+    every second: Int {
+      if is_in_courtroom(fewer, id, second) { is_in_courtroom(more, id, second) }
+    }
+  }
+
+  require 0 <= row < after.appearances.size and after.appearances[row].status == :absent
+  claim row < before.appearances.size
+    and before.appearances[row].person == after.appearances[row].person
+  claim before.appearances[row].status == :absent
+
+  prove before.appearances.map(it => it.person)[row] == after.appearances.map(it => it.person)[row]
+
+  is_untouched(
+    before.appearances[row],
+    after.appearances[row],
+    after.case,
+    callers,
+    fewer,
+    more,
+    limit,
+  )
+}
+
+// They have no second in the courtroom either way, so both rows have the log's own figures.
+proof fn is_untouched(
+  before: Appearance,
+  after: Appearance,
+  case: Case,
+  callers: [Caller],
+  fewer: [Visit],
+  more: [Visit],
+  limit: Int,
+) {
+  spec id = after.person.id
+
+  require before.person == after.person and after.status == :absent
+  require every second: Int {
+    if is_in_courtroom(fewer, id, second) { is_in_courtroom(more, id, second) }
+  }
+
+  require wrongs_nobody(after, case, callers, more)
+    and hides_nothing(after, case, callers, more, limit)
+  require is_counted_fairly(before, case, callers, fewer)
+    and hides_nothing(before, case, callers, fewer, limit)
+
+  claim before.tally.attending == 0 and before.tally.waiting == 0
+  claim before.tally.dropout == after.tally.dropout
 }
 
 fn tally_of(stretches: [Stretch]) -> Tally {
