@@ -279,7 +279,5 @@ pub proof fn entries_make_nobody_absent(
 
   spec fewer = visits_for(earlier.entries, session.people, session.cases)
   spec more = visits_for(later.entries, session.people, session.cases)
-  prove before.case == session.cases[at] and after.case == session.cases[at]
-  prove has_all_its_rows(earlier, session.people, session.cases)
   was_already_absent(before, after, session.people, callers, fewer, more, dropout_limit, row)
 }

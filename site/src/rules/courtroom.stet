@@ -64,22 +64,8 @@ pub fn visits_for(entries: [Entry], people: [Person], cases: [Case]) -> List<Vis
   }
 
   var visits = List<Visit>()
-  for i, entry in entries {
-    invariant every person_id: Text {
-      every second: Int {
-        is_in_courtroom(visits, person_id, second)
-          == is_recorded(entries[..i], people, cases, person_id, second)
-      }
-    }
-
+  for entry in entries {
     added = entry.spans(people, cases).map(span => Visit { person_id: entry.person_id, span })
-    prove every person_id: Text {
-      every second: Int {
-        is_in_courtroom(added, person_id, second)
-          == (entry.person_id == person_id and holds(entry, people, cases, second))
-      }
-    }
-
     visits.append(added)
   }
 

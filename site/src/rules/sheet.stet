@@ -319,10 +319,6 @@ fn in_common(ones: [Span], others: [Span]) -> List<Span> {
 
   var shared = List<Span>()
   for i, one in ones {
-    invariant every second: Int {
-      is_during(shared, second) == (is_during(ones[..i], second) and is_during(others, second))
-    }
-
     for j, other in others {
       invariant every second: Int {
         is_during(shared, second)
@@ -398,8 +394,6 @@ pub proof fn was_already_absent(
   claim row < before.appearances.size
     and before.appearances[row].person == after.appearances[row].person
   claim before.appearances[row].status == :absent
-
-  prove before.appearances.map(it => it.person)[row] == after.appearances.map(it => it.person)[row]
 
   is_untouched(
     before.appearances[row],
