@@ -1,10 +1,13 @@
 // Compares the sheet from an acted-out session's log with what really happened in it.
 import ./acting { Acted, Form, Move, Pause, Spell, act, busy_moves, clock }
-import ./exports { minute_entry }
-import ./paper { write_up }
+import ./exports { minute_entry, spreadsheet }
+import ./paper { Paper, write_up }
+import ./paperwork { Paperwork }
 import ./reading/lines { add_to_line }
 import ./reading/log { read_log }
 import ./reading/replay { Answer, room_tag }
+import ./rules/clock as time_rules { Span, length_text }
+import ./rules/courtroom { Entry, Extent }
 import ./rules/linking { Decision, link }
 import ./rules/presence { Presence }
 import ./rules/sheet { Sheet, Status }
@@ -26,6 +29,22 @@ type Length = Int where 1 <= it <= 150
 data Call { start: Start, length: Length }
 
 data Setting { call: Call, second_call: Call?, limit: Pause, rules_out_strangers: Bool }
+
+// An entry for the courtroom. One with no times is for the whole case, or for all of their cases.
+data Recorded { is_al: Bool, times: Call?, is_for_all: Bool }
+
+fn Recorded.name(self) -> Str {
+  if @is_al { "Al Roe" } else { "Bo Li" }
+}
+
+fn Recorded.entry(self) -> Entry {
+  extent: Extent = match @times {
+    some(it) => :between(Span { start: 32_400 + it.start, end: 32_400 + it.end() })
+    none => if @is_for_all { :all_cases } else { :whole_case("a", "A") }
+  }
+
+  Entry { person_id: @name().lower_ascii(), name: @name(), extent }
+}
 
 fn Call.end(self) -> Int { @start + @length }
 
@@ -51,7 +70,7 @@ fn answered_log(acted: Acted) -> Text {
   }
 }
 
-fn sheet_for(log_text: Str, setting: Setting) -> Sheet {
+fn sheet_for(log_text: Str, setting: Setting, recorded: [Recorded]) -> Sheet {
   docket = setting.calls().map(call => "{clock(call.start)}-{clock(call.end())} A").join("\n")
   session = Session(read_log(log_text), docket, roster)
   matches = session.matches()
@@ -65,7 +84,9 @@ fn sheet_for(log_text: Str, setting: Setting) -> Sheet {
   }
 
   callers = link(session.connections, session.people, session.profiles, matches, decisions)
-  session.sheets(callers, setting.limit)[0]
+  session.sheets(callers, setting.limit, paperwork: Paperwork {
+    entries: recorded.map(it => it.entry()),
+  })[0]
 }
 
 // The rest of these functions are a slow model of the rules in README.md.
@@ -87,6 +108,15 @@ fn whereabouts(spells: [Spell], second: Int, limit: Int) -> Presence {
   if is_short_gap { :dropout } else { :away }
 }
 
+// Where the person was in each second of the case.
+fn course_of(name: Str, acted: Acted, setting: Setting, recorded: [Recorded]) -> List<Presence> {
+  spells = spells_of(acted, name)
+  setting.seconds().map(second => {
+    is_recorded = recorded.any(it => it.name() == name and it.times?.has(second) != false)
+    if is_recorded { :courtroom } else { whereabouts(spells, second, setting.limit) }
+  })
+}
+
 fn allows_absence(acted: Acted, setting: Setting) -> Bool {
   strangers = if setting.rules_out_strangers { [] } else { spells_of(acted, "") }
   setting.calls().all(call => {
@@ -100,8 +130,8 @@ fn allows_absence(acted: Acted, setting: Setting) -> Bool {
 }
 
 fn status_of(course: [Presence], spells: [Spell], acted: Acted, setting: Setting) -> Status {
-  if course.all(it => it == :attending) { return :present }
-  if course.has(:attending) {
+  if course.all(it => it is :attending | :courtroom) { return :present }
+  if course.has(:attending) or course.has(:courtroom) {
     missed_more = course.has(:waiting) or course.has(:away)
     return if missed_more { :partly_present } else { :present_with_dropouts }
   }
@@ -114,15 +144,21 @@ fn status_of(course: [Presence], spells: [Spell], acted: Acted, setting: Setting
   if allows_absence(acted, setting) { :absent } else { :unresolved }
 }
 
-fn expect_true_to(sheet: Sheet, acted: Acted, setting: Setting) {
+fn expect_true_to(sheet: Sheet, acted: Acted, setting: Setting, recorded: [Recorded]) {
   expect sheet.appearances.map(it => it.person.name) == ["Al Roe", "Bo Li"]
-  minutes = minute_entry(write_up(sheet, "", "", [], [], []), Signatures())
-  for appearance in sheet.appearances {
+  paper = write_up(sheet, "", "", [], [], [])
+  minutes = minute_entry(paper, Signatures())
+  for row, appearance in sheet.appearances {
     spells = spells_of(acted, appearance.person.name)
-    course = setting.seconds().map(second => whereabouts(spells, second, setting.limit))
+    course = course_of(appearance.person.name, acted, setting, recorded)
     tally = appearance.tally
-    expect [tally.attending, tally.courtroom, tally.waiting, tally.dropout, tally.away]
-      == Presence.all.map(presence => course.count(it => it == presence))
+    expect [
+      tally.attending - tally.courtroom,
+      tally.courtroom,
+      tally.waiting,
+      tally.dropout,
+      tally.away,
+    ] == Presence.all.map(presence => course.count(it => it == presence))
     expect appearance.stretches.flat_map(it => List.filled(it.span.length(), it.presence)) == course
     expect appearance.status == status_of(course, spells, acted, setting)
     expect appearance.was_kept_waiting() == course.has(:waiting)
@@ -133,17 +169,55 @@ fn expect_true_to(sheet: Sheet, acted: Acted, setting: Setting) {
     for stretch in appearance.stretches.filter(it => it.presence is :waiting | :dropout) {
       expect minutes.contains(stretch.span.text())
     }
+
+    logged = course_of(appearance.person.name, acted, setting, [])
+    expect_entries_shown(paper, row, course, logged)
+  }
+}
+
+// The minutes and the spreadsheet give just the times that the clerk entered, and what they cover.
+fn expect_entries_shown(paper: Paper, at: Int, course: [Presence], logged: [Presence]) {
+  row = paper.rows[at]
+  entered = List.filled_by(course.size, i => i).filter(i => course[i] == :courtroom)
+  times = row.stretches.filter(it => it.presence == :courtroom).map(it => it.span.text())
+  remark =
+    "In the courtroom, as entered by the clerk, {length_text(entered.size)}: {times.join(", ")}"
+  expect row.remarks.filter(it => it.contains("courtroom"))
+    == if entered.is_empty() { [] } else { [remark] }
+  expect minute_entry(paper, Signatures()).contains(remark) == not entered.is_empty()
+  expect spreadsheet([paper], Signatures()).lines()[at + 1].contains(remark)
+    == not entered.is_empty()
+
+  caution =
+    paper.cautions.first_where(it => it.text.starts_with("{row.name} is recorded"))?.text else ""
+  for (presence, words) in [
+    (Presence.waiting, "that the log has in the waiting"),
+    (:dropout, "of dropout"),
+  ] {
+    seconds = entered.count(i => logged[i] == presence)
+    expect if seconds == 0 {
+      not caution.contains(words)
+    } else {
+      caution.contains(" {length_text(seconds)} {words}")
+    }
   }
 }
 
 // Until `known_from` the log can't say who was who. Nobody is given a second that wasn't theirs, or
 // is called absent unless they were, and from then on each room is exact.
-fn expect_no_guess(sheet: Sheet, acted: Acted, setting: Setting, known_from: Int) {
+fn expect_no_guess(
+  sheet: Sheet,
+  acted: Acted,
+  setting: Setting,
+  recorded: [Recorded],
+  known_from: Int,
+) {
   for appearance in sheet.appearances {
     spells = spells_of(acted, appearance.person.name)
-    course = setting.seconds().map(second => whereabouts(spells, second, setting.limit))
+    course = course_of(appearance.person.name, acted, setting, recorded)
     shown = appearance.stretches.flat_map(it => List.filled(it.span.length(), it.presence))
     for i, second in setting.seconds() {
+      expect (shown[i] == :courtroom) == (course[i] == :courtroom)
       if shown[i] == :attending { expect course[i] == :attending }
       if second >= known_from and course[i] is :attending | :waiting {
         expect shown[i] == course[i]
@@ -155,13 +229,13 @@ fn expect_no_guess(sheet: Sheet, acted: Acted, setting: Setting, known_from: Int
 }
 
 // If the log can't say whose past a renamed device has, the clerk has to be told.
-fn expect_true_or_pointed_out(acted: Acted, setting: Setting) {
+fn expect_true_or_pointed_out(acted: Acted, setting: Setting, recorded: [Recorded] = []) {
   log_text = answered_log(acted)
-  sheet = sheet_for(log_text, setting)
+  sheet = sheet_for(log_text, setting, recorded)
   unclear = acted.renamings.filter(it => it.has_met_twin)
-  last = unclear.last() else return expect_true_to(sheet, acted, setting)
+  last = unclear.last() else return expect_true_to(sheet, acted, setting, recorded)
   expect read_log(log_text).findings.any(it => it.line == unclear[0].line)
-  expect_no_guess(sheet, acted, setting, last.time)
+  expect_no_guess(sheet, acted, setting, recorded, last.time)
 }
 
 test "the sheet from any form of log agrees with what really happened" (
@@ -176,4 +250,12 @@ test "so does the sheet from a long, busy session" (seed: u32, setting: Setting)
   for form in Form.all {
     expect_true_or_pointed_out(act(busy_moves(seed), form), setting)
   }
+}
+
+test "and so does one with entries for the courtroom" (
+  moves: List<(Move, Pause)>,
+  setting: Setting,
+  recorded: List<Recorded>,
+) {
+  expect_true_or_pointed_out(act(moves, :sentences), setting, recorded: recorded.first_items(4))
 }
