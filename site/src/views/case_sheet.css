@@ -71,6 +71,12 @@
 
 .row-controls { display: flex; }
 
+/* On a phone, the remarks need the whole width. */
+@media screen and (max-width: 48rem) {
+  .course-cell { flex-wrap: wrap; justify-content: end; gap: 0; }
+  .course { flex-basis: 100%; }
+}
+
 .row-controls button { color: var(--muted-foreground); }
 
 .who small { font-weight: 400; }

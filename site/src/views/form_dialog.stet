@@ -9,7 +9,13 @@ pub view FormDialog(
   on.accept,
   on.close,
 ) {
-  <dialog.Dialog class="form-dialog" aria-label={title} on.close={on.close()}>
+  // The look prints an open dialog in place of the page, and it's the sheets that are wanted.
+  task close_to_print {
+    await Window.wait_for(["beforeprint"])
+    await on.close()
+  }
+
+  <dialog.Dialog aria-label={title} on.close={on.close()}>
     <form on.submit={on.accept()}>
       <h2>{title}</h2>
       children()

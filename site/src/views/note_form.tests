@@ -29,3 +29,11 @@ test "a note can be edited, left as it was, or cleared" {
   set_note(tab, "Alma Reyes", " ")
   expect tab.count(css(".note")) == 0
 }
+
+test "printing with a form open prints the sheets" {
+  tab = open_two_cases([])
+  tab.click("Note on Alma Reyes, 26-CV-0113")
+  expect tab.is_visible("Save")
+  tab.set_printing(true)
+  expect not tab.is_visible("Save") and tab.is_visible(css("#sheet-0 .signature"))
+}
