@@ -2,8 +2,8 @@
 
 A web page for a court clerk. It turns a video hearing's join and leave log into a draft appearance
 sheet for each case, allowing for dropouts and second devices, and highlights anyone who was in the
-waiting room while their case was heard. It has no server: what you paste is kept in your browser
-until you press **Start over**.
+waiting room while their case was heard. You can add who was in the courtroom, and sign each sheet off.
+It has no server: your work is kept in your browser until you press **Start over**.
 
 It's written in Stet, whose pages are experimental. It has only been tried in Chromium.
 
@@ -28,7 +28,8 @@ In each of these a sheet can be wrong with no caution.
 - **One name's two lines within ten seconds are one move.** So if "iPad was admitted" and then "iPad
   joined" were two iPads, and the second is never mentioned again, its owner is Absent.
 - **Decisions can pass between logs with no dates.** One passes to the next day's caller with the same
-  name and join time, unless you press **Start over**.
+  name and join time, unless you press **Start over**. So do entries for the courtroom and notes, and a
+  signature if the sheet reads the same.
 - **Namesakes on the list are one person,** with only a note under Paste. Give them different names.
 - **A last call with no end time ends where the log does.** So give it one, or a meeting that ended
   early will pass for a short case, and whoever hadn't yet come is Absent.
@@ -41,9 +42,10 @@ Press **Try an example morning**, or go through the four stages with your own.
 2. **Identify** the devices that the page couldn't be sure of. A device can be shared by several
    people, and two callers with the same screen name can be decided separately.
 3. **Timeline** shows the log becoming the record a step at a time, and who was where at any second.
-4. **Sheets** can be printed, copied as text for the minutes, or downloaded as CSV. Each form
-   has the same cautions, such as who was kept waiting and that lines were set aside. The CSV has
-   them on each of the case's rows, or on a row of their own if nobody was expected.
+4. **Sheets** are where you record who was in the courtroom, add people and notes, and sign. They can
+   be printed, copied as text for the minutes, or downloaded as CSV. Each form has the same cautions,
+   such as who was kept waiting and that lines were set aside. The CSV has them
+   on each of the case's rows, or on a row of their own if nobody was expected.
 
 | Text | A line looks like |
 |-|-|
@@ -58,27 +60,34 @@ they can't read is pointed out, for you to mend or set aside.
 ## The rules, and what's proved
 
 These are proved of `Session.sheets`, which is what the page calls, for every set of callers however
-they overlap, and for every dropout limit. The claims are in `site/src/rules/` and
+they overlap, for any entries, and for every dropout limit. The claims are in `site/src/rules/` and
 `site/src/session.stet`.
 
 - **A person on two devices is counted once for each second.** Their time attended is exactly the
-  number of seconds of the case in which at least one of their devices was in the hearing.
+  number of seconds of the case in which at least one of their devices was in the hearing, or one of
+  your entries puts them in the courtroom. Their time in the courtroom is exactly the second kind, and
+  lies in stretches that are marked as such. An entry with no row counts for nothing.
 - **Waiting room time never counts as attendance.** Their time waiting is exactly the other seconds
   in which one of their devices was in the waiting room. They're flagged as kept waiting just if
   they have any. Then they aren't plain "Present", and if they attended nothing they're "Stuck in
   waiting room".
-- **Dropouts remain visible.** Every second of a short gap is tallied as a dropout, and lies in a
-  stretch that's marked as one. Nobody who has a second of one is plain "Present", or "Absent".
-  Someone is "Dropped out" just if they spent no time in either room, but had a dropout or came and
-  went within a second. So someone who never connected can only be "Absent" or "Unresolved". Listing
-  a dropout that's too brief for the log to time is only tested.
+- **Dropouts remain visible.** Every second of a short gap between two connections is tallied as a
+  dropout, and lies in a stretch that's marked as one, unless an entry covers it. No other second is.
+  The waiting and the dropouts that entries cover are each counted exactly, apart from the tally.
+  Nobody with a second of dropout in their tally is plain "Present", or "Absent". Someone is "Dropped
+  out" just if they neither attended nor waited, but had a dropout or came and went within a second.
+  So someone with no connection and no entry can only be "Absent" or "Unresolved". Listing a dropout
+  that's too brief for the log to time is only tested.
 - **Nobody is marked absent while an unidentified caller from that period is unresolved,** whichever
   room the caller was in. Someone is only "Unresolved" if there's such a caller, or a doubt about
-  the log. Nobody is either if one of their devices was on during the case.
+  the log. Nobody is either if one of their devices was on during the case, or they were recorded in
+  the courtroom for any of it.
 - **Nobody is marked absent while there's a doubt about the log.** There's one just if a line is
   still open, whether it's unread or has a question, or if the log misses either end of one of the
   case's calls, or stops before one ends with people still connected. The question about the court's
-  clock is an open line. See "When a log covers a case".
+  clock is an open line, and so is an entry or a note with no row. See "When a log covers a case".
+- **Recording someone in the courtroom never makes anyone Absent.** Whoever is Absent after you add an
+  entry was Absent before.
 
 These are proved of the steps before and after it.
 
@@ -92,10 +101,18 @@ These are proved of the steps before and after it.
   set apart have no sure clue. Finding those times, and the clues in a name or a number, is only
   tested.
 - Each line that any of the three readers points out reaches the session that draws up the sheets.
-- Everyone who is flagged as kept waiting is named in one of the sheet's cautions, and whatever
-  holds back an absence has a caution too. There's also one if the readers moved the log's times, or
-  found lines that were set aside or case numbers that weren't called. Finding those, and the rest of
-  the cautions' wording, is only tested.
+- Everyone who is flagged as kept waiting is named in one of the sheet's cautions, and so is everyone
+  whose entries cover waiting or a dropout. Whatever holds back an absence has a caution too. There's
+  also one if the readers moved the log's times, or found lines that were set aside or case numbers
+  that weren't called. Finding those, and the rest of the cautions' wording, is only tested.
+- Each row's name, status and figures, and each caution, reach the sheet's `Paper` unchanged. That's
+  the one value from which every form of the sheet is drawn.
+- **A sheet that shows as signed has exactly the `Paper` that was signed.** It's signed just while the
+  latest one is the same, but for names that have dropped off "Also in the hearing". Otherwise it's
+  marked as changed. Signing or withdrawing leaves the other sheets as they were. That each form draws
+  on nothing else is only tested.
+- Signing is refused just if a row is "Unresolved", a line is open or the name is blank.
+- An entry's times are only accepted if the end is after the start. Reading them is only tested.
 - If the log stops early, there's only an end for you to confirm if every call began before it stops.
 - **Start over** only erases your work after a yes.
 
@@ -105,12 +122,16 @@ a call never panics. So these are only tested:
 - Reading the three texts, which includes pairing joins with leaves, the room that an arrival or a
   row is in and when that's doubtful, the times when a meeting starts and ends, noticing times in UTC
   and moving them, each call's number, date and end, and each person's cases.
-- That `state.stet` hands these functions the right texts, decisions, clock and dropout limit.
-- All that's drawn, worded or exported.
+- That `state.stet` hands these functions the right texts, decisions, clock, dropout limit and count
+  of open lines, and the entries, notes and signatures for the log's date.
+- Writing a new person into the list. That they're read back, in their cases, is checked on every call.
+- All that's drawn, worded or exported, which includes the notes and the remark that gives the times
+  you entered.
 
 The main test acts out random sessions with renames, shared screen names and recesses. It writes
 each log as sentences or as either kind of table, answers the questions truthfully, and compares
-every second and every status on the sheet with what really happened. It's exact only where the log
+every second and every status on the sheet with what really happened. It runs with random entries for
+the courtroom too, and then looks for their times in the text and the CSV. It's exact only where the log
 can be. Lines about two devices with one name are over ten seconds apart, and if one is renamed after
 they've shared a room, it only checks of the earlier times that nobody gains attendance or an
 absence. Another test lets such lines run together, and checks that the name never attends when none
@@ -127,7 +148,7 @@ or between two times. A person may have several entries, and you can remove each
 - The first two kinds follow the calls and the list. Times are written as in the calls, and the end
   has to be after the start.
 - An entry says where the person was, so its seconds count in any of their cases. That goes for a
-  whole case too, where its call overlaps another's. Times outside all of their cases count nowhere.
+  whole case too, where its call overlaps another's. Times outside all of their cases are on no sheet.
 - A second in the courtroom is attended, whatever their devices were doing. Every other second stays
   as the log has it, so an entry never creates a dropout.
 - The remarks give the part of these times that's within the case, and say that the clerk entered it.
@@ -272,7 +293,8 @@ session may pass midnight in UTC, and every sheet says how far they moved.
   track of this lapses if the caller points to anybody but the match that you overruled.
 - If a name arrives while it's already connected, and the log never shows both leaving, you're asked
   whether it's another device. Until you answer it's the same one. If a leave could be from either
-  room you're asked which, and until then it's from the hearing. "Admitted" and "joined" within ten seconds are one move.
+  room you're asked which, and until then it's from the hearing. "Admitted" and "joined" within ten
+  seconds are one move.
 - If one of two devices with the same name is renamed while there's one in each room, you're asked
   which room it's in, and it counts as waiting until you answer. Once the two have shared a room,
   the log can't say whose earlier times are whose. So a rename sets those times apart, as "iPad
@@ -295,7 +317,9 @@ session may pass midnight in UTC, and every sheet says how far they moved.
 ## The code
 
 In `site/src/`, `reading/` turns text into connections, cases and people, and `rules/` turns those
-into sheets. Neither has any state. `state.stet` has what's saved, and `views/` draws the stages.
+into sheets. Neither has any state. `paper.stet` puts a sheet into its final words, `paperwork.stet`
+has the entries and notes, and `signing.stet` the signatures. `state.stet` has what's saved, and
+`views/` draws the stages.
 
 It uses Stet's look, data table, code field, uploads, icons, tabs, dialog, toasts, tooltips and
 MultiSelect. These parts were left:
@@ -303,6 +327,8 @@ MultiSelect. These parts were left:
 - extra/zoomable scales a whole picture, where the timeline has to stretch only its time. Choosing a
   case does that.
 - The timeline's rows aren't an extra/data_table, since they share one axis, its bands and a cursor.
-- extra/undo isn't needed, since a decision is taken back with the control that made it, and erasing
-  asks first.
+- extra/data_table's grid edits cells in place, but a row's entries and note need a form, so they use a
+  dialog.
+- extra/undo isn't needed, since a decision, an entry or a signature is taken back where it was made,
+  and erasing asks first.
 - extra/panes, menus and shortcuts had no job, with one stage on the screen and few commands.
