@@ -1,7 +1,6 @@
 // From the pasted log to the sheet, for the ways in which a log shows someone who wasn't let in.
-import csv
 import test_tabs { BrowserTab, css }
-import ./steps { answer, go, line_for, open_lines, open_with, questions }
+import ./steps { answer, csv_cautions, go, line_for, open_lines, open_with, questions }
 
 with test_tabs
 
@@ -99,9 +98,7 @@ test "a table that never shows the waiting room is cautioned in every form, and 
   expect tab.texts(css(".notice p")) == cautions
   tab.click("Copy 26-CV-0113 as text")
   expect tab.copied()?.ends_with(cautions.join("\n")) == true
-  tab.click("Download CSV")
-  expect csv.rows(tab.downloads()[0].text(), ',')[1..].map(cells => cells[cells.size - 1])
-    == List.filled(4, cautions.join(" "))
+  expect csv_cautions(tab) == List.filled(4, cautions.join(" "))
 }
 
 test "the clerk is asked about someone who reconnects from the waiting room" {
