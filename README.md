@@ -12,15 +12,6 @@ It's written in Stet, whose pages are experimental. It has only been tried in Ch
     stet test           # runs the tests
     stet release        # writes the site to site/dist
 
-## Open question
-
-**Should a sheet stay signed when a name drops off "Also in the hearing"?** In the ticket's fifth case,
-Maria turns out to have left at 9:18, and the second sheet is "still signed". But that sheet said "Also
-in the hearing: Maria Ortiz", and a signed sheet has to say exactly what it said. To keep both, it stays
-signed and keeps the line, and a notice on the screen says that it's out of date. **Its printout then
-names someone whom the log no longer has there, with no caution,** until you sign again. The other ways
-are to make it a draft, or to take that line off the sheets. The copied text and the CSV never had it.
-
 ## Limits
 
 In each of these a sheet can be wrong with no caution.
@@ -140,6 +131,22 @@ cuts a log off at any minute and checks that this makes nobody absent, and a fif
 and compares it with the same one on the court's clock. The page tests read back figures that were
 worked out by hand, and compare the cautions in print, as text and in the CSV.
 
+## Let in as the case is called
+
+Someone is **on time** for a call if they first attend it, by video or in the courtroom, less than 60
+seconds after it starts. Each call has its own first minute, but one that's shorter than two minutes
+has none. The seconds of the call before they came in aren't held against them.
+
+- Their status, their highlight and the caution about their waiting go by the rest of the case.
+- One remark, such as "On time, from 9:05:35 and from 9:45:20", takes the place of those about these
+  seconds. Someone who was there from the start has none.
+- The time attended, the CSV's columns of seconds and the colored bars still go by every second.
+- A dropout in those seconds isn't held against them either. Since dropouts have to remain visible,
+  the remark is then "On time, from 9:05:20 (after a dropout)".
+- Where two calls of one case overlap, a second is only excused if both of them excuse it.
+- An unidentified caller isn't on time, since the page can't tell whose device it is. So the caution
+  that names them gives all of their waiting.
+
 ## Finishing a sheet
 
 **The courtroom.** You can record that someone was there for that whole case, for all of their cases,
@@ -169,10 +176,8 @@ name is already on the list, the form says so, and that person gains the role an
 its cautions. Signing is refused while anyone on it is Unresolved or any line is open, or with no name.
 
 - If anything that it says changes, in any of its forms, it's a draft with a caution that it has
-  changed since it was signed. That includes its heading, someone new under "Also in the hearing",
-  and the dropout limit in its legend. If it comes to read as before, the signature is back.
-- If a name only drops off "Also in the hearing", the sheet stays signed and keeps that line as you
-  signed it. A notice under it on the screen says so. See the open question.
+  changed since it was signed. That includes its heading, a name that joins or drops off "Also in the
+  hearing", and the dropout limit in its legend. If it comes to read as before, the signature is back.
 - A sheet has one signature, so signing again replaces it. You can also withdraw it.
 - A signature goes with the case's number, so under a new number the sheet is a plain draft.
 
@@ -274,8 +279,8 @@ session may pass midnight in UTC, and every sheet says how far they moved.
   who has nothing but a dropout, or who came and went within a second, is "Dropped out".
 - A leave and a rejoin with the same time take nothing from the time attended, and leave someone
   plain "Present". The remarks list them as too brief for the log to time.
-- Even one second in the waiting room during a person's case is highlighted, unless another of their
-  devices was in the hearing then.
+- Even one second in the waiting room during a person's case is highlighted, unless they were also
+  attending then, or it was before they came in on time.
 - A caller is **from a case's period** if they were on during one of its calls, or so close to a
   brief one that a short dropout could have covered it.
 - A device is **linked for you** only by a full name, a ten-digit phone number, or a name or email
