@@ -99,9 +99,8 @@ These are proved of the steps before and after it.
 - Each row's name, status and figures, and each caution, reach the sheet's `Paper` unchanged. That's
   the one value from which every form of the sheet is drawn.
 - **A sheet that shows as signed has exactly the `Paper` that was signed.** It's signed just while the
-  latest one is the same, but for names that have dropped off "Also in the hearing". Otherwise it's
-  marked as changed. Signing or withdrawing leaves the other sheets as they were. That each form draws
-  on nothing else is only tested.
+  latest one is the same, and otherwise it's marked as changed. Signing or withdrawing leaves the other
+  sheets as they were. That each form draws on nothing else is only tested.
 - Signing is refused just if a row is "Unresolved", a line is open or the name is blank.
 - An entry's times are only accepted if the end is after the start. Reading them is only tested.
 - If the log stops early, there's only an end for you to confirm if every call began before it stops.

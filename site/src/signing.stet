@@ -15,47 +15,16 @@ pub Signatures is Json
 
 pub fn Signatures.new() -> Signatures { Signatures {} }
 
-// A signature stands while the sheet reads as it did. The one exception is that a name may drop off
-// "Also in the hearing", as when another case's party turns out to have left after their own.
-spec fn stands_for(made: Signature, paper: Paper) -> Bool {
-  made.paper == Paper { ..paper, onlookers: made.paper.onlookers }
-    and every name in paper.onlookers { made.paper.onlookers.has(name) }
-}
-
+// A signature stands just while the sheet reads as it did.
 pub fn Signatures.standing_of(self, paper: Paper) -> Standing {
   claim match result {
     :draft => not @by_case.has(paper.case_id)
-    :changed => @by_case.get(paper.case_id) is some(made) and not stands_for(made, paper)
-    :signed(name) =>
-      @by_case.get(paper.case_id) is some(made) and made.name == name and stands_for(made, paper)
+    :changed => @by_case.get(paper.case_id) is some(made) and made.paper != paper
+    :signed(name) => @by_case.get(paper.case_id) == Signature { name, paper }
   }
 
   made = @by_case.get(paper.case_id) else return :draft
-  signed = made.paper
-  has_nobody_new = paper.onlookers.all(name => signed.onlookers.has(name))
-  if has_nobody_new and signed == Paper { ..paper, onlookers: signed.onlookers } {
-    :signed(made.name)
-  } else {
-    :changed
-  }
-}
-
-// Returns the paper to draw, which for a signed sheet is the very one that was signed.
-pub fn Signatures.to_show(self, paper: Paper) -> Paper {
-  claim if @standing_of(paper) is :signed(name) {
-    @by_case.get(paper.case_id) == Signature { name, paper: result }
-  } else {
-    result == paper
-  }
-
-  // No signature keeps an old status, figure, remark, note or caution on show.
-  claim result == Paper { ..paper, onlookers: result.onlookers }
-
-  if @standing_of(paper) is :signed(_) and @by_case.get(paper.case_id) is some(made) {
-    made.paper
-  } else {
-    paper
-  }
+  if made.paper == paper { :signed(made.name) } else { :changed }
 }
 
 // Returns the reason why the sheet can't be signed, if there is one.
@@ -91,7 +60,7 @@ pub fn Signatures.sign(edit self, paper: Paper, name: Str, open_lines: Int) {
   claim if refusal_to_sign(paper, name, open_lines) is none {
     every later: Paper {
       if later.case_id == paper.case_id and @standing_of(later) is :signed(_) {
-        @to_show(later) == paper
+        later == paper
       }
     }
   }

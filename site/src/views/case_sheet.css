@@ -87,8 +87,6 @@
 
 .onlookers, .set-aside { font-size: 0.875rem; }
 
-.outdated { margin-top: 0.5rem; }
-
 .sheet > footer { display: flex; flex-wrap: wrap; align-items: center; justify-content: space-between; gap: 0.5rem; }
 
 @media print {

@@ -29,13 +29,9 @@ table tone_of(status: Status) -> Literal {
 
 type Form = courtroom(Row) | note(Row) | person
 
-// `latest` is the sheet as the texts now have it.
-pub view CaseSheet(latest: Paper) {
+pub view CaseSheet(paper: Paper) {
   var form: Form? = none
-  live standing = state.paperwork.signatures.standing_of(latest)
-
-  paper = state.paperwork.signatures.to_show(latest)
-  gone = paper.onlookers.filter(name => not latest.onlookers.has(name))
+  live standing = state.paperwork.signatures.standing_of(paper)
 
   <article class="sheet card" aria-label="Sheet for {paper.number}">
     <header>
@@ -75,12 +71,6 @@ pub view CaseSheet(latest: Paper) {
     </footer>
     <SignOff paper={paper} standing={@standing}/>
   </article>
-  if not gone.is_empty() {
-    <p class="alert warning outdated screen-only">
-      "The sheet above reads as you signed it, but “Also in the hearing” would now leave out {wording.and_list(gone)}. "
-      "To bring it up to date, withdraw the signature and sign again."
-    </p>
-  }
   match @form {
     some(:courtroom(row)) => <CourtroomForm paper={paper} row={row} on.close={@form = none}/>
     some(:note(row)) => <NoteForm paper={paper} row={row} on.close={@form = none}/>

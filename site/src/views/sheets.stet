@@ -50,7 +50,7 @@ pub view SheetsStage() {
     </nav>
     <div class="papers">
       for i, paper in state.papers {
-        <div id="sheet-{i}" class="paper"><CaseSheet latest={paper}/></div>
+        <div id="sheet-{i}" class="paper"><CaseSheet paper={paper}/></div>
       }
     </div>
   </div>

@@ -51,7 +51,8 @@ test "a sheet that changes is a draft that says so, until it reads as before" {
   set_note(tab, "Alma Reyes", "Excused")
   sign(tab, "26-CV-0113")
   sign(tab, "26-CV-0127")
-  retype(tab, "Connection log", morning_log([maria_joins, "9:18:00 Maria Ortiz left"]))
+  steps_out = [maria_joins, "9:18:00 Maria Ortiz left", "9:24:00 Maria Ortiz joined the meeting"]
+  retype(tab, "Connection log", morning_log(steps_out))
   tab.set_printing(true)
   expect standings(tab) == ["Draft", "Checked by T. Brooks"] and tab.is_visible(changed)
   expect not tab.is_visible("Sign 26-CV-0113")
@@ -67,19 +68,23 @@ test "a sheet that changes is a draft that says so, until it reads as before" {
   expect standings(tab) == ["Draft", "Checked by T. Brooks"] and tab.is_visible(changed)
 }
 
-test "a signed sheet keeps a name that has dropped off “Also in the hearing”, and the page says so" {
+test "a name that drops off “Also in the hearing” makes a draft, until it's back" {
   set_time_limit(120s)
   tab = open_two_cases([maria_joins])
   sign(tab, "26-CV-0127")
-  as_signed = tab.texts(css("#sheet-1 .sheet"))
   expect tab.texts(css(".onlookers")) == ["Also in the hearing: Maria Ortiz"]
   retype(tab, "Connection log", morning_log([maria_joins, "9:18:00 Maria Ortiz left"]))
-  expect tab.texts(css("#sheet-1 .sheet")) == as_signed
-  expect tab.has_text(css(".outdated"), "would now leave out Maria Ortiz.")
-  tab.click("Withdraw the signature from 26-CV-0127")
-  sign(tab, "26-CV-0127")
-  expect standings(tab)[1] == "Checked by T. Brooks"
-    and tab.count(css(".onlookers, .outdated")) == 0
+  for is_printing in [true, false] {
+    tab.set_printing(is_printing)
+    expect standings(tab)[1] == "Draft" and tab.texts(css("#sheet-1 .notice p")) == [changed]
+    expect not tab.has_text(css("#sheet-1"), "Maria")
+  }
+
+  expect copied_sheet(tab, "26-CV-0127").ends_with(changed)
+  expect csv_columns(tab, ["Cautions", "Checked by"])[4..] == List.filled(3, "{changed}|")
+  retype(tab, "Connection log", morning_log([maria_joins]))
+  expect standings(tab)[1] == "Checked by T. Brooks" and not tab.is_visible(changed)
+  expect tab.texts(css(".onlookers")) == ["Also in the hearing: Maria Ortiz"]
 }
 
 test "a changed sheet can be signed again, and a signature withdrawn" {
