@@ -117,6 +117,25 @@ fn course_of(name: Str, acted: Acted, setting: Setting, recorded: [Recorded]) ->
   })
 }
 
+// The second at which someone first attends a call, if that's on time.
+fn on_time_from(call: Call, course: [Presence], seconds: [Int]) -> Int? {
+  first = try List.filled_by(course.size, i => i).first_where(i => {
+    call.has(seconds[i]) and course[i] is :attending | :courtroom
+  })
+
+  if call.length >= 120 and seconds[first] < call.start + 60 { seconds[first] } else { none }
+}
+
+// Their course, without the seconds that come before they were on time for each call that has them.
+fn judged_course(course: [Presence], setting: Setting) -> List<Presence> {
+  seconds = setting.seconds()
+  calls = setting.calls().map(call => (call, on_time_from(call, course, seconds) else call.start))
+  List
+    .filled_by(course.size, i => i)
+    .filter(i => calls.any(((call, from)) => from <= seconds[i] < call.end()))
+    .map(i => course[i])
+}
+
 fn allows_absence(acted: Acted, setting: Setting) -> Bool {
   strangers = if setting.rules_out_strangers { [] } else { spells_of(acted, "") }
   setting.calls().all(call => {
@@ -129,7 +148,8 @@ fn allows_absence(acted: Acted, setting: Setting) -> Bool {
   })
 }
 
-fn status_of(course: [Presence], spells: [Spell], acted: Acted, setting: Setting) -> Status {
+fn status_of(whole: [Presence], spells: [Spell], acted: Acted, setting: Setting) -> Status {
+  course = judged_course(whole, setting)
   if course.all(it => it is :attending | :courtroom) { return :present }
   if course.has(:attending) or course.has(:courtroom) {
     missed_more = course.has(:waiting) or course.has(:away)
@@ -161,18 +181,36 @@ fn expect_true_to(sheet: Sheet, acted: Acted, setting: Setting, recorded: [Recor
     ] == Presence.all.map(presence => course.count(it => it == presence))
     expect appearance.stretches.flat_map(it => List.filled(it.span.length(), it.presence)) == course
     expect appearance.status == status_of(course, spells, acted, setting)
-    expect appearance.was_kept_waiting() == course.has(:waiting)
+    judged = judged_course(course, setting)
+    expect appearance.judged.flat_map(it => List.filled(it.span.length(), it.presence)) == judged
+    expect appearance.was_kept_waiting() == judged.has(:waiting)
 
-    // The minutes warn of each wait, and give the times of each wait and dropout.
-    expect minutes.contains("{appearance.person.name} was in the waiting room")
-      == course.has(:waiting)
-    for stretch in appearance.stretches.filter(it => it.presence is :waiting | :dropout) {
+    // The minutes warn of each wait, and give the times of each wait and dropout, unless it's
+    // excused.
+    warning = "{appearance.person.name} was in the waiting room"
+    waited = judged.count(it => it == :waiting)
+    expect minutes.contains(warning) == (waited > 0)
+    expect waited == 0 or minutes.contains("{warning} for {length_text(waited)} while")
+    for stretch in appearance.judged.filter(it => it.presence is :waiting | :dropout) {
       expect minutes.contains(stretch.span.text())
     }
 
+    expect_on_time_shown(paper.rows[row].remarks, course, setting)
     logged = course_of(appearance.person.name, acted, setting, [])
     expect_entries_shown(paper, row, course, logged)
   }
+}
+
+// One remark stands for the excused seconds, and no dropout is lost among them.
+fn expect_on_time_shown(remarks: [Text], course: [Presence], setting: Setting) {
+  judged = judged_course(course, setting)
+  on_time = remarks.filter(it => it.starts_with("On time"))
+  expect on_time.size == if judged.size < course.size { 1 } else { 0 }
+  remark = on_time.first() else return
+  arrivals = setting.calls().filter_map(call => on_time_from(call, course, setting.seconds()))
+  expect arrivals.any(it => remark.starts_with("On time, from {clock(it)}"))
+  expect remark.contains("dropout")
+    == (judged.count(it => it == :dropout) < course.count(it => it == :dropout))
 }
 
 // The minutes and the spreadsheet give just the times that the clerk entered, and what they cover.
@@ -250,6 +288,18 @@ test "so does the sheet from a long, busy session" (seed: u32, setting: Setting)
   for form in Form.all {
     expect_true_or_pointed_out(act(busy_moves(seed), form), setting)
   }
+}
+
+// Few generated calls are long enough to be on time for, so these last about two minutes or more.
+test "and one whose calls can be joined on time" (seed: u32, start: Start, later: Start?) {
+  setting = Setting {
+    call: Call { start, length: Length(118 + seed % 5) },
+    second_call: later.map(it => Call { start: it, length: if seed % 2 == 0 { 150 } else { 10 } }),
+    limit: 20,
+    rules_out_strangers: true,
+  }
+
+  expect_true_or_pointed_out(act(busy_moves(seed), :sentences), setting)
 }
 
 test "and so does one with entries for the courtroom" (

@@ -59,9 +59,7 @@ pub fn Signatures.sign(edit self, paper: Paper, name: Str, open_lines: Int) {
   // signed with the words that it has now.
   claim if refusal_to_sign(paper, name, open_lines) is none {
     every later: Paper {
-      if later.case_id == paper.case_id and @standing_of(later) is :signed(_) {
-        later == paper
-      }
+      if later.case_id == paper.case_id and @standing_of(later) is :signed(_) { later == paper }
     }
   }
 

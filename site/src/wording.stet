@@ -60,7 +60,7 @@ pub fn remarks_on(appearance: Appearance, callers: [Caller]) -> List<Text> {
   }
 
   timed = [Presence.courtroom, :waiting, :dropout, :away].filter_map(presence => {
-    times = appearance.stretches.filter(it => it.presence == presence).map(it => it.span.text())
+    times = appearance.judged.filter(it => it.presence == presence).map(it => it.span.text())
     if times.is_empty() { return none }
     what: Text = match presence {
       :courtroom => "{presence_label(presence)}, as entered by the clerk"
@@ -68,13 +68,35 @@ pub fn remarks_on(appearance: Appearance, callers: [Caller]) -> List<Text> {
       else => presence_label(presence)
     }
 
-    "{what}, {length_text(seconds_spent(appearance.stretches, presence))}: {times.join(", ")}"
+    "{what}, {length_text(seconds_spent(appearance.judged, presence))}: {times.join(", ")}"
   })
 
-  brief = distinct(brief_dropouts(appearance, callers).map(time => time_text(time)))
-  if brief.is_empty() { return timed }
+  drops = brief_dropouts(appearance, callers)
+  remarks = on_time_remark(appearance, drops) + timed
+  brief = distinct(drops.filter(time => not appearance.is_excused(time)).map(it => time_text(it)))
+  if brief.is_empty() { return remarks }
   count = brief.size.with_noun("dropout", "dropouts")
-  timed + ["{count} too brief for the log to time: {brief.join(", ")}"]
+  remarks + ["{count} too brief for the log to time: {brief.join(", ")}"]
+}
+
+// Gives at most one remark, for all of the excused seconds. It owns up to a dropout among them,
+// since the copied text has no bar or column in which that would remain visible.
+fn on_time_remark(appearance: Appearance, brief_drops: [Second]) -> List<Text> {
+  dropouts = appearance.stretches.filter(it => it.presence == :dropout)
+  var has_dropout_by_arrival = Map<Second, Bool>()
+  for lead_in in appearance.lead_ins {
+    for second in lead_in.start..lead_in.end {
+      if not appearance.is_excused(second) { continue }
+      edit has_dropout = has_dropout_by_arrival.get_or_insert(lead_in.end, false)
+      if brief_drops.has(second) or dropouts.any(it => it.span.has(second)) { has_dropout = true }
+    }
+  }
+
+  times = has_dropout_by_arrival.map((arrival, has_dropout) => {
+    "from {time_text(arrival)}{if has_dropout { " (after a dropout)" } else { "" }}"
+  })
+
+  if times.is_empty() { [] } else { ["On time, {and_list(times)}"] }
 }
 
 // The times when the person left and was back at once, which no stretch shows. In a log with no
@@ -243,7 +265,7 @@ fn set_aside_warning(caveats: Caveats) -> Text? {
 fn waiting_warnings(sheet: Sheet) -> List<Text> {
   sheet.appearances.filter(it => it.was_kept_waiting()).map(appearance => {
     ending = if appearance.status == :stuck { ", and attended none of it" } else { "" }
-    "{appearance.person.name} was in the waiting room for {length_text(appearance.tally.waiting)} while this case was heard{ending}."
+    "{appearance.person.name} was in the waiting room for {length_text(appearance.seconds_kept_waiting())} while this case was heard{ending}."
   })
 }
 

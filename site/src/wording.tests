@@ -32,6 +32,16 @@ test "the remarks give the times of everything but attendance" {
 expect remarks("9:00 Al joined\n9:12 Al left\n9:12 Al rejoined")
   == ["1 dropout too brief for the log to time: 9:12:00"]
 
+test "a dropout before someone is on time is told of in that one remark" {
+  expect remarks("9:00 Al joined\n9:09:50 Al left\n9:10:20 Al rejoined")
+    == ["On time, from 9:10:20 (after a dropout)"]
+  brief =
+    "9:00 Al joined the lobby\n9:10:10 Al left\n9:10:10 Al joined the lobby\n9:10:35 Al admitted"
+  expect remarks(brief) == ["On time, from 9:10:35 (after a dropout)"]
+  expect remarks("9:10:20 Al joined\n9:10:30 Al left\n9:10:40 Al rejoined")
+    == ["On time, from 9:10:20", "1 dropout, 10s: 9:10:30–9:10:40"]
+}
+
 type Minutes = Int where 0 <= it <= 2
 
 test "the remarks give the time of each dropout during the case, unless another device stayed on" (

@@ -4,6 +4,7 @@ import ./connection { Connection }
 import ./court { Case, Person }
 import ./courtroom { Visit, is_in_courtroom, times_in_courtroom }
 import ./linking { Caller, has_device_in, stays_of }
+import ./on_time { judged_parts, lead_ins_of }
 import ./presence {
   Presence, Stay, Stretch, combine, is_during, is_faithful, presence_by_rule, seconds_by_rule,
   seconds_spent, total_length,
@@ -32,6 +33,10 @@ pub data Appearance {
   tally: Tally,
   covered: Covered,
   stretches: List<Stretch>,
+  // The times from the start of a call until they came in on time.
+  lead_ins: List<Span>,
+  // The stretches without the seconds that being on time excuses.
+  judged: List<Stretch>,
 }
 
 // Why the log can't yet be trusted to show everyone who came.
@@ -59,7 +64,13 @@ pub data Sheet {
   caveats: Caveats,
 }
 
-pub fn Appearance.was_kept_waiting(self) -> Bool { @tally.waiting > 0 }
+pub fn Appearance.seconds_kept_waiting(self) -> Int { seconds_spent(@judged, :waiting) }
+
+pub fn Appearance.was_kept_waiting(self) -> Bool { @seconds_kept_waiting() > 0 }
+
+pub fn Appearance.is_excused(self, second: Int) -> Bool {
+  @lead_ins.any(it => it.has(second)) and not @judged.any(it => it.span.has(second))
+}
 
 pub fn Appearance.has_covered_time(self) -> Bool { @covered.waiting > 0 or @covered.dropout > 0 }
 
@@ -289,14 +300,17 @@ fn appearance_of(
   stays = stays_of(callers, person.id)
   entered = times_in_courtroom(visits, person.id)
   stretches = combine(stays, dropout_limit, case.calls, entered: entered)
-  tally = tally_of(stretches)
+  lead_ins = lead_ins_of(case.calls, stays, entered)
+  judged = combine(stays, dropout_limit, judged_parts(case.calls, stays, entered), entered: entered)
   was_seen = stays.any(stay => case.calls.any(call => call.has(stay.span.start)))
   appearance = Appearance {
     person,
-    status: status_for(tally, was_seen, is_settled),
-    tally,
+    status: status_for(tally_of(judged), was_seen, is_settled),
+    tally: tally_of(stretches),
     covered: covered_by(entered, stays, dropout_limit, case),
     stretches,
+    lead_ins,
+    judged,
   }
 
   proof counts_by_device(appearance, case, callers, visits, dropout_limit)

@@ -88,3 +88,39 @@ test "the waiting and the dropout that an entry covers are given apart from the 
 }
 
 expect in_courtroom(0, 100, []).0 == :absent
+
+// Bo waits from the start of the day until he's admitted. Returns his status, how long he was kept
+// waiting, and his whole time in the waiting room.
+fn admitted_at(time: Second, calls: [(Second, Second)]) -> (Status, Int, Int) {
+  spans = calls.map(((start, end)) => Span { start, end })
+  case = Case { id: "a", number: "A", title: "", calls: spans }
+  person = Person { id: "bo", name: "Bo", roles: [], aliases: [] }
+  row = appearance_of(
+    person,
+    case,
+    [bo(:waiting_room, 0, time), bo(:hearing, time, 900)],
+    [],
+    120,
+    true,
+  )
+  (row.status, row.seconds_kept_waiting(), row.tally.waiting)
+}
+
+expect admitted_at(159, [(100, 220)]) == (:present, 0, 59)
+expect admitted_at(160, [(100, 220)]) == (:partly_present, 60, 60)
+expect admitted_at(101, [(100, 219)]) == (:partly_present, 1, 1)
+
+test "being on time for one call excuses no second of another" {
+  expect admitted_at(330, [(100, 300), (300, 500)]) == (:partly_present, 200, 230)
+  expect admitted_at(135, [(100, 120), (100, 500)]) == (:partly_present, 20, 35)
+  expect admitted_at(170, [(100, 500), (130, 500)]) == (:partly_present, 70, 70)
+  expect admitted_at(135, [(100, 500), (100, 500)]) == (:present, 0, 35)
+}
+
+test "to come and go within a second isn't to be on time" {
+  case = Case { id: "a", number: "A", title: "", calls: [Span { start: 100, end: 400 }] }
+  person = Person { id: "bo", name: "Bo", roles: [], aliases: [] }
+  callers = [bo(:waiting_room, 0, 130), bo(:hearing, 130, 130)]
+  row = appearance_of(person, case, callers, [], 120, true)
+  expect (row.status, row.seconds_kept_waiting()) == (:stuck, 30)
+}
