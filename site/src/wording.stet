@@ -265,7 +265,7 @@ fn set_aside_warning(caveats: Caveats) -> Text? {
 fn waiting_warnings(sheet: Sheet) -> List<Text> {
   sheet.appearances.filter(it => it.was_kept_waiting()).map(appearance => {
     ending = if appearance.status == :stuck { ", and attended none of it" } else { "" }
-    "{appearance.person.name} was in the waiting room for {length_text(appearance.seconds_kept_waiting())} while this case was heard{ending}."
+    "{appearance.person.name} was in the waiting room for {length_text(appearance.judged_tally.waiting)} while this case was heard{ending}."
   })
 }
 

@@ -4,7 +4,7 @@ import ./connection { Connection }
 import ./court { Case, Person }
 import ./courtroom { Visit, is_in_courtroom, times_in_courtroom }
 import ./linking { Caller, has_device_in, stays_of }
-import ./on_time { judged_parts, lead_ins_of }
+import ./on_time { are_the_lead_ins, is_attending, is_judged, judged_parts, lead_ins_of }
 import ./presence {
   Presence, Stay, Stretch, combine, is_during, is_faithful, presence_by_rule, seconds_by_rule,
   seconds_spent, total_length,
@@ -35,8 +35,9 @@ pub data Appearance {
   stretches: List<Stretch>,
   // The times from the start of a call until they came in on time.
   lead_ins: List<Span>,
-  // The stretches without the seconds that being on time excuses.
+  // The stretches and the tally without the seconds that being on time excuses.
   judged: List<Stretch>,
+  judged_tally: Tally,
 }
 
 // Why the log can't yet be trusted to show everyone who came.
@@ -64,9 +65,7 @@ pub data Sheet {
   caveats: Caveats,
 }
 
-pub fn Appearance.seconds_kept_waiting(self) -> Int { seconds_spent(@judged, :waiting) }
-
-pub fn Appearance.was_kept_waiting(self) -> Bool { @seconds_kept_waiting() > 0 }
+pub fn Appearance.was_kept_waiting(self) -> Bool { @judged_tally.waiting > 0 }
 
 pub fn Appearance.is_excused(self, second: Int) -> Bool {
   @lead_ins.any(it => it.has(second)) and not @judged.any(it => it.span.has(second))
@@ -123,15 +122,18 @@ spec fn has_arrived(person_id: Text, case: Case, callers: [Caller]) -> Bool {
   }
 }
 
-// What each status promises about the figures beside it. No two rows can both hold, and which of
-// the last two statuses it is depends on the rest of the sheet.
+// What each status promises about the figures beside it. Someone who attended goes by their judged
+// seconds. No two rows can both hold, and which of the last two statuses it is depends on the rest
+// of the sheet.
 spec fn fits_its_figures(appearance: Appearance, case: Case, callers: [Caller]) -> Bool {
-  Tally { attending, waiting, dropout, away, .. } = appearance.tally
+  Tally { attending, waiting, dropout, .. } = appearance.tally
+  judged = appearance.judged_tally
   has_left_a_trace = dropout > 0 or has_arrived(appearance.person.id, case, callers)
   match appearance.status {
-    :present => attending > 0 and waiting == 0 and dropout == 0 and away == 0
-    :present_with_dropouts => attending > 0 and waiting == 0 and dropout > 0 and away == 0
-    :partly_present => attending > 0 and (waiting > 0 or away > 0)
+    :present => attending > 0 and judged.waiting == 0 and judged.dropout == 0 and judged.away == 0
+    :present_with_dropouts =>
+      attending > 0 and judged.waiting == 0 and judged.dropout > 0 and judged.away == 0
+    :partly_present => attending > 0 and (judged.waiting > 0 or judged.away > 0)
     :stuck => attending == 0 and waiting > 0
     :dropped_out => attending == 0 and waiting == 0 and has_left_a_trace
     :unresolved | :absent => attending == 0 and waiting == 0 and not has_left_a_trace
@@ -159,7 +161,8 @@ spec fn wrongs_nobody(
   }
 }
 
-// One second of the case in the waiting room is enough, unless they were also attending then.
+// One second of the case in the waiting room is enough, unless they were also attending then, or it
+// was before they came in on time.
 spec fn is_highlighted_fairly(
   appearance: Appearance,
   case: Case,
@@ -167,10 +170,72 @@ spec fn is_highlighted_fairly(
   visits: [Visit],
 ) -> Bool {
   id = appearance.person.id
+  stays = stays_of(callers, id)
+  entered = times_in_courtroom(visits, id)
   appearance.was_kept_waiting() == any second in 0..day_length {
-    is_during(case.calls, second)
+    is_judged(case.calls, stays, entered, second)
       and has_device_in(callers, id, :waiting_room, second)
       and not attends(callers, visits, id, second)
+  }
+}
+
+// The judged stretches and their tally add up to the case without the seconds that being on time
+// excuses.
+spec fn is_judged_fairly(
+  appearance: Appearance,
+  case: Case,
+  callers: [Caller],
+  visits: [Visit],
+  limit: Int,
+) -> Bool {
+  stays = stays_of(callers, appearance.person.id)
+  entered = times_in_courtroom(visits, appearance.person.id)
+  are_the_lead_ins(appearance.lead_ins, case.calls, stays, entered)
+    and appearance.judged_tally.waiting == total_length(appearance.judged, :waiting)
+    and appearance.judged_tally.dropout == total_length(appearance.judged, :dropout)
+    and appearance.judged_tally.away == total_length(appearance.judged, :away)
+    and every presence: Presence {
+      total_length(appearance.judged, presence)
+        == seconds_judged(stays, entered, limit, case, presence)
+    }
+}
+
+spec fn seconds_judged(
+  stays: [Stay],
+  entered: [Span],
+  limit: Int,
+  case: Case,
+  presence: Presence,
+) -> Int {
+  range_list(0, day_length).count(second => {
+    is_judged(case.calls, stays, entered, second)
+      and presence_by_rule(stays, entered, limit, second) == presence
+  })
+}
+
+// The harms of being on time, said without its rule. Someone who waited during a call and attended
+// none of it is highlighted, and someone who is plain Present missed no second of a short call, and
+// none after a longer one's first minute.
+spec fn excuses_no_more(
+  appearance: Appearance,
+  case: Case,
+  callers: [Caller],
+  visits: [Visit],
+) -> Bool {
+  id = appearance.person.id
+  every call in case.calls {
+    has_waited = any second in call.start..call.end {
+      has_device_in(callers, id, :waiting_room, second)
+    }
+
+    has_attended = any second in call.start..call.end { attends(callers, visits, id, second) }
+    missed_little = every second in call.start..call.end {
+      attends(callers, visits, id, second)
+        or (second < call.start + 60 and call.end - call.start >= 120)
+    }
+
+    (appearance.was_kept_waiting() or has_attended or not has_waited)
+      and (appearance.status != :present or missed_little)
   }
 }
 
@@ -242,6 +307,8 @@ pub spec fn keeps_the_rules(
         and fits_its_figures(appearance, case, callers)
         and wrongs_nobody(appearance, case, callers, visits)
         and is_highlighted_fairly(appearance, case, callers, visits)
+        and is_judged_fairly(appearance, case, callers, visits, limit)
+        and excuses_no_more(appearance, case, callers, visits)
     }
 }
 
@@ -293,6 +360,8 @@ fn appearance_of(
   claim is_counted_fairly(result, case, callers, visits) and fits_its_figures(result, case, callers)
   claim wrongs_nobody(result, case, callers, visits)
   claim is_highlighted_fairly(result, case, callers, visits)
+  claim is_judged_fairly(result, case, callers, visits, dropout_limit)
+  claim excuses_no_more(result, case, callers, visits)
   claim hides_nothing(result, case, callers, visits, dropout_limit)
   claim if result.status == :absent { is_settled }
   claim if result.status == :unresolved { not is_settled }
@@ -300,22 +369,56 @@ fn appearance_of(
   stays = stays_of(callers, person.id)
   entered = times_in_courtroom(visits, person.id)
   stretches = combine(stays, dropout_limit, case.calls, entered: entered)
+  tally = tally_of(stretches)
   lead_ins = lead_ins_of(case.calls, stays, entered)
-  judged = combine(stays, dropout_limit, judged_parts(case.calls, stays, entered), entered: entered)
+  judged = if lead_ins.is_empty() {
+    stretches
+  } else {
+    judged_stretches(stays, entered, dropout_limit, case)
+  }
+
+  proof if lead_ins.is_empty() {
+    counts_as_judged(case.calls, stays, entered, dropout_limit, case)
+  }
+
+  judged_tally = tally_of(judged)
   was_seen = stays.any(stay => case.calls.any(call => call.has(stay.span.start)))
   appearance = Appearance {
     person,
-    status: status_for(tally_of(judged), was_seen, is_settled),
-    tally: tally_of(stretches),
+    status: status_for(tally, judged_tally, was_seen, is_settled),
+    tally,
     covered: covered_by(entered, stays, dropout_limit, case),
     stretches,
     lead_ins,
     judged,
+    judged_tally,
   }
 
   proof counts_by_device(appearance, case, callers, visits, dropout_limit)
   proof figures_wrong_nobody(appearance, case, callers, visits, dropout_limit)
+  proof judged_seconds_show(appearance, case, callers, visits, dropout_limit)
   appearance
+}
+
+fn judged_stretches(stays: [Stay], entered: [Span], limit: Int, case: Case) -> List<Stretch> {
+  claim every presence: Presence {
+    total_length(result, presence) == seconds_judged(stays, entered, limit, case, presence)
+  }
+
+  parts = judged_parts(case.calls, stays, entered)
+  proof counts_as_judged(parts, stays, entered, limit, case)
+  combine(stays, limit, parts, entered: entered)
+}
+
+proof fn counts_as_judged(parts: [Span], stays: [Stay], entered: [Span], limit: Int, case: Case) {
+  require every second: Int {
+    is_during(parts, second) == is_judged(case.calls, stays, entered, second)
+  }
+
+  claim every presence: Presence {
+    seconds_by_rule(stays, entered, limit, parts, presence, day_length)
+      == seconds_judged(stays, entered, limit, case, presence)
+  }
 }
 
 fn covered_by(entered: [Span], stays: [Stay], limit: Int, case: Case) -> Covered {
@@ -380,8 +483,76 @@ proof fn figures_wrong_nobody(
   require is_counted_fairly(appearance, case, callers, visits)
     and fits_its_figures(appearance, case, callers)
   require hides_nothing(appearance, case, callers, visits, limit)
-  claim is_highlighted_fairly(appearance, case, callers, visits)
   claim wrongs_nobody(appearance, case, callers, visits)
+}
+
+// Likewise, a judged second that they missed shows in their highlight or their status.
+proof fn judged_seconds_show(
+  appearance: Appearance,
+  case: Case,
+  callers: [Caller],
+  visits: [Visit],
+  limit: Int,
+) {
+  spec id = appearance.person.id
+  spec stays = stays_of(callers, id)
+  spec entered = times_in_courtroom(visits, id)
+
+  require stays_of(callers, id) returns _ and times_in_courtroom(visits, id) returns _
+  require is_judged_fairly(appearance, case, callers, visits, limit)
+    and fits_its_figures(appearance, case, callers)
+
+  claim is_highlighted_fairly(appearance, case, callers, visits)
+  claim excuses_no_more(appearance, case, callers, visits)
+
+  prove every second: Int {
+    attends(callers, visits, id, second) == is_attending(stays, entered, second)
+  }
+
+  prove every second: Int {
+    (presence_by_rule(stays, entered, limit, second) == :waiting)
+      == (has_device_in(callers, id, :waiting_room, second)
+        and not attends(callers, visits, id, second))
+  }
+
+  prove every call in case.calls {
+    every second in call.start..call.end {
+      is_judged(case.calls, stays, entered, second)
+        or (second < call.start + 60
+          and call.end - call.start >= 120
+          and any arrival in call.start..call.end { attends(callers, visits, id, arrival) })
+    }
+  }
+
+  is_counted_if_any(stays, entered, limit, case, :waiting)
+  is_counted_if_any(stays, entered, limit, case, :dropout)
+  is_counted_if_any(stays, entered, limit, case, :away)
+  prove appearance.judged_tally.waiting == seconds_judged(stays, entered, limit, case, :waiting)
+  prove appearance.judged_tally.dropout == seconds_judged(stays, entered, limit, case, :dropout)
+  prove appearance.judged_tally.away == seconds_judged(stays, entered, limit, case, :away)
+  prove appearance.was_kept_waiting() == any second in 0..day_length {
+    is_judged(case.calls, stays, entered, second)
+      and presence_by_rule(stays, entered, limit, second) == :waiting
+  }
+
+  prove if appearance.status == :present {
+    every second in 0..day_length {
+      if is_judged(case.calls, stays, entered, second) { is_attending(stays, entered, second) }
+    }
+  }
+}
+
+proof fn is_counted_if_any(
+  stays: [Stay],
+  entered: [Span],
+  limit: Int,
+  case: Case,
+  presence: Presence,
+) {
+  claim (seconds_judged(stays, entered, limit, case, presence) > 0) == any second in 0..day_length {
+    is_judged(case.calls, stays, entered, second)
+      and presence_by_rule(stays, entered, limit, second) == presence
+  }
 }
 
 // Someone who is absent from a sheet was absent from one with no more visits and no more doubt.
@@ -458,10 +629,10 @@ fn tally_of(stretches: [Stretch]) -> Tally {
 }
 
 // Someone can have been seen with nothing to tally, if they joined and left in the same second.
-fn status_for(tally: Tally, was_seen: Bool, is_settled: Bool) -> Status {
+fn status_for(tally: Tally, judged: Tally, was_seen: Bool, is_settled: Bool) -> Status {
   if tally.attending > 0 {
-    if tally.waiting > 0 or tally.away > 0 { return :partly_present }
-    return if tally.dropout > 0 { :present_with_dropouts } else { :present }
+    if judged.waiting > 0 or judged.away > 0 { return :partly_present }
+    return if judged.dropout > 0 { :present_with_dropouts } else { :present }
   }
 
   if tally.waiting > 0 { return :stuck }

@@ -103,7 +103,7 @@ fn admitted_at(time: Second, calls: [(Second, Second)]) -> (Status, Int, Int) {
     120,
     true,
   )
-  (row.status, row.seconds_kept_waiting(), row.tally.waiting)
+  (row.status, row.judged_tally.waiting, row.tally.waiting)
 }
 
 expect admitted_at(159, [(100, 220)]) == (:present, 0, 59)
@@ -122,5 +122,5 @@ test "to come and go within a second isn't to be on time" {
   person = Person { id: "bo", name: "Bo", roles: [], aliases: [] }
   callers = [bo(:waiting_room, 0, 130), bo(:hearing, 130, 130)]
   row = appearance_of(person, case, callers, [], 120, true)
-  expect (row.status, row.seconds_kept_waiting()) == (:stuck, 30)
+  expect (row.status, row.judged_tally.waiting) == (:stuck, 30)
 }
