@@ -8,12 +8,12 @@ const first_minute = 60
 // In a shorter call, someone may have missed most of it by the end of its first minute.
 const shortest_call = 120
 
-pub spec fn is_attending(stays: [Stay], entered: [Span], second: Int) -> Bool {
+spec fn is_attending(stays: [Stay], entered: [Span], second: Int) -> Bool {
   is_during(entered, second) or is_in(stays, :hearing, second)
 }
 
 // Whether they first attend the call at `arrival`, and that's on time.
-pub spec fn is_on_time_from(arrival: Int, call: Span, stays: [Stay], entered: [Span]) -> Bool {
+spec fn is_on_time_from(arrival: Int, call: Span, stays: [Stay], entered: [Span]) -> Bool {
   call.end - call.start >= 120
     and call.start <= arrival < call.start + 60
     and is_attending(stays, entered, arrival)

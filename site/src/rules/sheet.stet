@@ -4,7 +4,7 @@ import ./connection { Connection }
 import ./court { Case, Person }
 import ./courtroom { Visit, is_in_courtroom, times_in_courtroom }
 import ./linking { Caller, has_device_in, stays_of }
-import ./on_time { are_the_lead_ins, is_attending, is_judged, judged_parts, lead_ins_of }
+import ./on_time { are_the_lead_ins, is_judged, judged_parts, lead_ins_of }
 import ./presence {
   Presence, Stay, Stretch, combine, is_during, is_faithful, presence_by_rule, seconds_by_rule,
   seconds_spent, total_length,
@@ -377,10 +377,6 @@ fn appearance_of(
     judged_stretches(stays, entered, dropout_limit, case)
   }
 
-  proof if lead_ins.is_empty() {
-    counts_as_judged(case.calls, stays, entered, dropout_limit, case)
-  }
-
   judged_tally = tally_of(judged)
   was_seen = stays.any(stay => case.calls.any(call => call.has(stay.span.start)))
   appearance = Appearance {
@@ -394,6 +390,9 @@ fn appearance_of(
     judged_tally,
   }
 
+  // The search is long without this step.
+  prove was_seen == has_arrived(person.id, case, callers)
+  proof if appearance.lead_ins.is_empty() { counts_as_judged(stays, entered, dropout_limit, case) }
   proof counts_by_device(appearance, case, callers, visits, dropout_limit)
   proof figures_wrong_nobody(appearance, case, callers, visits, dropout_limit)
   proof judged_seconds_show(appearance, case, callers, visits, dropout_limit)
@@ -405,18 +404,17 @@ fn judged_stretches(stays: [Stay], entered: [Span], limit: Int, case: Case) -> L
     total_length(result, presence) == seconds_judged(stays, entered, limit, case, presence)
   }
 
-  parts = judged_parts(case.calls, stays, entered)
-  proof counts_as_judged(parts, stays, entered, limit, case)
-  combine(stays, limit, parts, entered: entered)
+  combine(stays, limit, judged_parts(case.calls, stays, entered), entered: entered)
 }
 
-proof fn counts_as_judged(parts: [Span], stays: [Stay], entered: [Span], limit: Int, case: Case) {
+// If no second is excused, the whole case's figures are the judged ones.
+proof fn counts_as_judged(stays: [Stay], entered: [Span], limit: Int, case: Case) {
   require every second: Int {
-    is_during(parts, second) == is_judged(case.calls, stays, entered, second)
+    is_during(case.calls, second) == is_judged(case.calls, stays, entered, second)
   }
 
   claim every presence: Presence {
-    seconds_by_rule(stays, entered, limit, parts, presence, day_length)
+    seconds_by_rule(stays, entered, limit, case.calls, presence, day_length)
       == seconds_judged(stays, entered, limit, case, presence)
   }
 }
@@ -505,41 +503,9 @@ proof fn judged_seconds_show(
   claim is_highlighted_fairly(appearance, case, callers, visits)
   claim excuses_no_more(appearance, case, callers, visits)
 
-  prove every second: Int {
-    attends(callers, visits, id, second) == is_attending(stays, entered, second)
-  }
-
-  prove every second: Int {
-    (presence_by_rule(stays, entered, limit, second) == :waiting)
-      == (has_device_in(callers, id, :waiting_room, second)
-        and not attends(callers, visits, id, second))
-  }
-
-  prove every call in case.calls {
-    every second in call.start..call.end {
-      is_judged(case.calls, stays, entered, second)
-        or (second < call.start + 60
-          and call.end - call.start >= 120
-          and any arrival in call.start..call.end { attends(callers, visits, id, arrival) })
-    }
-  }
-
   is_counted_if_any(stays, entered, limit, case, :waiting)
   is_counted_if_any(stays, entered, limit, case, :dropout)
   is_counted_if_any(stays, entered, limit, case, :away)
-  prove appearance.judged_tally.waiting == seconds_judged(stays, entered, limit, case, :waiting)
-  prove appearance.judged_tally.dropout == seconds_judged(stays, entered, limit, case, :dropout)
-  prove appearance.judged_tally.away == seconds_judged(stays, entered, limit, case, :away)
-  prove appearance.was_kept_waiting() == any second in 0..day_length {
-    is_judged(case.calls, stays, entered, second)
-      and presence_by_rule(stays, entered, limit, second) == :waiting
-  }
-
-  prove if appearance.status == :present {
-    every second in 0..day_length {
-      if is_judged(case.calls, stays, entered, second) { is_attending(stays, entered, second) }
-    }
-  }
 }
 
 proof fn is_counted_if_any(
