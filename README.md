@@ -60,15 +60,21 @@ they overlap, for any entries, and for every dropout limit. The claims are in `s
   lies in stretches that are marked as such. An entry with no row counts for nothing.
 - **Waiting room time never counts as attendance.** Their time waiting is exactly the other seconds
   in which one of their devices was in the waiting room. They're flagged as kept waiting just if
-  they have any. Then they aren't plain "Present", and if they attended nothing they're "Stuck in
-  waiting room".
+  they have any that being on time doesn't excuse. Then they aren't plain "Present", and if they
+  attended nothing they're "Stuck in waiting room".
+- **Being on time excuses just the seconds before they came in,** by the rule under "Let in as the
+  case is called", and the status of someone who attended goes by the others. It adds nothing to the
+  time attended, which is counted as above. Someone who is plain "Present" missed no second of a call
+  that's shorter than two minutes, and none after any call's first minute.
+- **Someone who waited during a call and attended none of it is always flagged as kept waiting,**
+  whatever they did in the case's other calls.
 - **Dropouts remain visible.** Every second of a short gap between two connections is tallied as a
   dropout, and lies in a stretch that's marked as one, unless an entry covers it. No other second is.
   The waiting and the dropouts that entries cover are each counted exactly, apart from the tally.
-  Nobody with a second of dropout in their tally is plain "Present", or "Absent". Someone is "Dropped
-  out" just if they neither attended nor waited, but had a dropout or came and went within a second.
-  So someone with no connection and no entry can only be "Absent" or "Unresolved". Listing a dropout
-  that's too brief for the log to time is only tested.
+  Nobody with a second of dropout in their tally is "Absent", or plain "Present" unless being on time
+  excuses it. Someone is "Dropped out" just if they neither attended nor waited, but had a dropout or
+  came and went within a second. So someone with no connection and no entry can only be "Absent" or
+  "Unresolved". Listing a dropout that's too brief for the log to time is only tested.
 - **Nobody is marked absent while an unidentified caller from that period is unresolved,** whichever
   room the caller was in. Someone is only "Unresolved" if there's such a caller, or a doubt about
   the log. Nobody is either if one of their devices was on during the case, or they were recorded in
@@ -115,13 +121,14 @@ a call never panics. So these are only tested:
 - That `state.stet` hands these functions the right texts, decisions, clock, dropout limit and count
   of open lines, and the entries, notes and signatures for the log's date.
 - Writing a new person into the list. That they're read back, in their cases, is checked on every call.
-- All that's drawn, worded or exported, which includes the notes and the remark that gives the times
-  you entered.
+- All that's drawn, worded or exported, which includes the notes, the remark that gives the times you
+  entered, and the one that says "On time" and what it replaces.
 
 The main test acts out random sessions with renames, shared screen names and recesses. It writes
 each log as sentences or as either kind of table, answers the questions truthfully, and compares
 every second and every status on the sheet with what really happened. It runs with random entries for
-the courtroom too, and then looks for their times in the text and the CSV. It's exact only where the log
+the courtroom too, and then looks for their times in the text and the CSV. It has its own model of who
+was on time, with calls that overlap or are just under two minutes long. It's exact only where the log
 can be. Lines about two devices with one name are over ten seconds apart, and if one is renamed after
 they've shared a room, it only checks of the earlier times that nobody gains attendance or an
 absence. Another test lets such lines run together, and checks that the name never attends when none
