@@ -50,92 +50,99 @@ they can't read is pointed out, for you to mend or set aside.
 
 ## The rules, and what's proved
 
-These are proved of `Session.sheets`, which is what the page calls, for every set of callers however
-they overlap, for any entries, and for every dropout limit. The claims are in `site/src/rules/` and
-`site/src/session.stet`.
+The proofs begin once your three texts have been read, and end before anything is drawn. **If a line is
+misread or passed over, a sheet can be wrong though every proof holds.** REVIEWS.md has lines for which
+that happens. The claims are in `site/src/`, most of them in `rules/` and `session.stet`.
+
+These are proved of every sheet, for any callers, entries and dropout limit.
 
 - **A person on two devices is counted once for each second.** Their time attended is exactly the
-  number of seconds of the case in which at least one of their devices was in the hearing, or one of
-  your entries puts them in the courtroom. Their time in the courtroom is exactly the second kind, and
-  lies in stretches that are marked as such. An entry with no row counts for nothing.
-- **Waiting room time never counts as attendance.** Their time waiting is exactly the other seconds
-  in which one of their devices was in the waiting room. They're flagged as kept waiting just if
-  they have any that being on time doesn't excuse. Then they aren't plain "Present", and if they
-  attended nothing they're "Stuck in waiting room".
-- **Being on time excuses just the seconds before they came in,** by the rule under "Let in as the
-  case is called", and the status of someone who attended goes by the others. It adds nothing to the
-  time attended, which is counted as above. Someone who is plain "Present" missed no second of a call
-  that's shorter than two minutes, and none after any call's first minute.
-- **Someone who waited during a call and attended none of it is always flagged as kept waiting,**
-  whatever they did in the case's other calls.
-- **Dropouts remain visible.** Every second of a short gap between two connections is tallied as a
-  dropout, and lies in a stretch that's marked as one, unless an entry covers it. No other second is.
-  The waiting and the dropouts that entries cover are each counted exactly, apart from the tally.
-  Nobody with a second of dropout in their tally is "Absent", or plain "Present" unless being on time
-  excuses it. Someone is "Dropped out" just if they neither attended nor waited, but had a dropout or
-  came and went within a second. So someone with no connection and no entry can only be "Absent" or
-  "Unresolved". Listing a dropout that's too brief for the log to time is only tested.
+  seconds of the case in which one of their devices was in the hearing, or one of your entries puts them
+  in the courtroom. The courtroom's seconds are also counted and marked on their own. An entry with no
+  row counts for nothing.
+- **Waiting room time never counts as attendance.** Their time waiting is exactly the seconds in which
+  one of their devices was in the waiting room, and they weren't attending in another way. They're
+  highlighted just if they have any such second that being on time doesn't excuse. Then they aren't
+  plain "Present", and if they attended nothing they're "Stuck in waiting room".
+- **Someone who waited during a call and attended none of it is always highlighted,** whatever they did
+  in the case's other calls.
+- **Being on time excuses just the seconds before they came in,** and adds nothing to the time attended.
+  Their status goes by the rest of the case. So someone who is plain "Present" missed nothing after a
+  call's first minute, and nothing at all of a call that's shorter than two minutes. See "Let in as the
+  case is called".
+- **Dropouts remain visible.** The seconds that are counted and marked as a dropout are exactly those of
+  a short gap between two connections that no entry covers. Someone with such a second is never "Absent",
+  and is only plain "Present" if being on time excuses it. Waiting and dropouts that an entry covers are
+  counted separately. Listing a dropout that's too brief for the log to time is only tested.
 - **Nobody is marked absent while an unidentified caller from that period is unresolved,** whichever
-  room the caller was in. Someone is only "Unresolved" if there's such a caller, or a doubt about
-  the log. Nobody is either if one of their devices was on during the case, or they were recorded in
-  the courtroom for any of it.
-- **Nobody is marked absent while there's a doubt about the log.** There's one just if a line is
-  still open, whether it's unread or has a question, or if the log misses either end of one of the
-  case's calls, or stops before one ends with people still connected. The question about the court's
-  clock is an open line, and so is an entry or a note with no row. See "When a log covers a case".
-- **Recording someone in the courtroom never makes anyone Absent.** Whoever is Absent after you add an
-  entry was Absent before.
+  room the caller was in.
+- **Nobody is marked absent while there's a doubt about the log.** There's one just if a line is still
+  open, or the log misses either end of one of the case's calls, or it stops before one ends with people
+  still connected. An open line is one that's pointed out as unread or has a question, such as the one
+  about the court's clock. An entry or a note with no row counts as one. See "When a log covers a case".
+- **Nobody is "Absent" or "Unresolved" if a device that's linked to them was on during the case,** or you
+  recorded them in the courtroom for any of it. Someone with no connection and no entry is always one of
+  the two. Only an unidentified caller or a doubt about the log makes anyone "Unresolved".
+- Someone is "Dropped out" just if they neither attended nor waited, but had a dropout or came and went
+  within a second.
+- **Recording someone in the courtroom never makes anyone Absent.**
 
-These are proved of the steps before and after it.
+These are proved of linking devices to people.
 
-- A caller with no match and no decision is unidentified, and so holds back every absence from a
-  case that they were on during. Only a decision can rule a caller out, and a caller is only ever
-  linked to people on the list.
-- A caller stays ruled out just while they have no sure match, and point to nobody, that they didn't
-  when you decided. They can always be ruled out again.
-- A device is only matched by a clue of a sure kind, when nobody else has one as good as both of
-  their names, and each of its earlier names points to that person or to nobody. Times that a rename
-  set apart have no sure clue. Finding those times, and the clues in a name or a number, is only
-  tested.
-- Each line that any of the three readers points out reaches the session that draws up the sheets.
-- Everyone who is flagged as kept waiting is named in one of the sheet's cautions, and so is everyone
-  whose entries cover waiting or a dropout. Whatever holds back an absence has a caution too. There's
-  also one if the readers moved the log's times, or found lines that were set aside or case numbers
-  that weren't called. Finding those, and the rest of the cautions' wording, is only tested.
-- Each row's name, status and figures, and each caution, reach the sheet's `Paper` unchanged. That's
-  the one value from which every form of the sheet is drawn.
-- **A sheet that shows as signed has exactly the `Paper` that was signed.** It's signed just while the
-  latest one is the same, and otherwise it's marked as changed. Signing or withdrawing leaves the other
-  sheets as they were. That each form draws on nothing else is only tested.
+- A caller with no match and no decision is unidentified. Only you can rule a caller out, and a caller
+  is only ever linked to people on the list.
+- A device is only linked for you by a full name, a whole phone number or a name from your list. It isn't
+  linked if someone else fits in one of those ways or by first and last name, or if one of its earlier
+  names points only to other people. Times that a rename set apart are never linked for you.
+- "Not a participant" lapses just if the caller gains a sure match, or points to someone new. You can
+  always rule them out again.
+
+These are proved of cautions, signing and the rest.
+
+- Each line that's pointed out in any of the three texts is taken into account when the sheets are drawn
+  up.
+- A caution names everyone who is highlighted, and everyone whose entries cover waiting or a dropout.
+  There's also one for whatever holds back an absence, and for moved times, lines that were set aside and
+  case numbers that weren't called.
+- Each row's name, status and figures, and each caution, reach the finished sheet unchanged.
+- **A sheet shows as signed just while it says exactly what you last signed.** If it comes to say
+  anything else, it's marked as changed. Signing or withdrawing leaves the other sheets as they were.
 - Signing is refused just if a row is "Unresolved", a line is open or the name is blank.
-- An entry's times are only accepted if the end is after the start. Reading them is only tested.
+- An entry's times are only accepted if the end is after the start.
 - If the log stops early, there's only an end for you to confirm if every call began before it stops.
 - **Start over** only erases your work after a yes.
 
-The proofs begin once the text has been read, and end before anything is drawn. They don't say that
-a call never panics. So these are only tested:
+These are only tested.
 
-- Reading the three texts, which includes pairing joins with leaves, the room that an arrival or a
-  row is in and when that's doubtful, the times when a meeting starts and ends, noticing times in UTC
-  and moving them, each call's number, date and end, and each person's cases.
-- That `state.stet` hands these functions the right texts, decisions, clock, dropout limit and count
-  of open lines, and the entries, notes and signatures for the log's date.
+- Reading the three texts and an entry's times. That includes which lines are pointed out or passed over,
+  where a screen name ends, which room someone is in, pairing joins with leaves, when a meeting starts and
+  ends, times in UTC, each call's number, date and end, and each person's cases.
+- Finding whom a name or a number points to, and the times that a rename sets apart, and that a device
+  which should be linked for you is.
+- Saving your work, and giving the rules the right texts, decisions, clock, dropout limit, open lines,
+  entries, notes and signatures. Nothing proves that a device stays with the people you gave it to when
+  you edit the list or the log, and REVIEWS.md has edits after which it doesn't.
 - Writing a new person into the list. That they're read back, in their cases, is checked on every call.
-- All that's drawn, worded or exported, which includes the notes, the remark that gives the times you
-  entered, and the one that says "On time" and what it replaces.
+- All that's drawn, worded or exported, such as the highlight's color, the remarks, the notes and the
+  lengths in a caution, and that every form of a sheet shows only what a signature covers.
+- That the page never panics.
 
-The main test acts out random sessions with renames, shared screen names and recesses. It writes
-each log as sentences or as either kind of table, answers the questions truthfully, and compares
-every second and every status on the sheet with what really happened. It runs with random entries for
-the courtroom too, and then looks for their times in the text and the CSV. It has its own model of who
-was on time, with calls that overlap or are just under two minutes long. It's exact only where the log
-can be. Lines about two devices with one name are over ten seconds apart, and if one is renamed after
-they've shared a room, it only checks of the earlier times that nobody gains attendance or an
-absence. Another test lets such lines run together, and checks that the name never attends when none
-of its devices did. A third compares the arrivals' rooms and questions with a slow model, a fourth
-cuts a log off at any minute and checks that this makes nobody absent, and a fifth writes a log in UTC
-and compares it with the same one on the court's clock. The page tests read back figures that were
-worked out by hand, and compare the cautions in print, as text and in the CSV.
+The main test acts out random sessions, with renames, shared screen names, recesses, entries for the
+courtroom, and calls that overlap or are just under two minutes long. It writes each log as sentences or
+as either kind of table, answers the questions truthfully, and compares every second and every status
+with what really happened. It has its own model of who was on time, and looks for the entries' times in
+the text and the CSV.
+
+That test is exact only where a log can be. It keeps lines about two devices with one name over ten seconds
+apart. If one of the two is renamed after they've shared a room, it only checks that nobody gains
+attendance or an absence from the earlier times. Other tests do these things:
+
+- Let such lines run together, and check that the name never attends when none of its devices did.
+- Compare the arrivals' rooms and questions with a slow model.
+- Cut a log off at any minute, and check that this makes nobody absent.
+- Write a log in UTC, and compare it with the same one on the court's clock.
+- Read figures that were worked out by hand back from the page, and compare the cautions in print, as
+  text and in the CSV.
 
 ## Let in as the case is called
 
