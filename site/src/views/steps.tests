@@ -26,6 +26,13 @@ pub const five_people = """
   Robert Baptiste, Defendant, 26-CV-0127
   """
 
+pub const four_people = """
+  Amara Okafor, Judge, all
+  Maria Ortiz, Defendant, 26-CV-0113, (555) 010-4477
+  Alma Reyes, Witness, 26-CV-0113
+  Robert Baptiste, Defendant, 26-CV-0127
+  """
+
 // The judge is in the hearing from 8:55 until it ends at 10:00.
 pub fn morning_log(lines: [Str]) -> Text {
   between = lines.map(line => "{line}\n").join("")
@@ -37,6 +44,18 @@ pub fn open_two_cases(lines: [Str]) -> BrowserTab {
   go(tab, "Sheets")
   tab
 }
+
+pub fn open_sheets(log: Str, list: Str = four_people, calls: Str = two_calls) -> BrowserTab {
+  tab = open_with(log, calls, list)
+  go(tab, "Sheets")
+  tab
+}
+
+// What `figures` gives for a case of 15 minutes.
+pub const present = "Present, 15m 00s"
+pub const stuck = "Stuck in waiting room, 0s"
+pub const absent = "Absent, 0s"
+pub const unresolved = "Unresolved, 0s"
 
 // Replaces one of the three texts, and goes back to the sheets.
 pub fn retype(tab: BrowserTab, field: Str, text: Str) {
