@@ -140,6 +140,16 @@ pub fn link(
     }
   }
 
+  // The harm is a sheet that loses someone whom the clerk said was there. However the list and its
+  // matches change, the device stays with each of them who is on it.
+  claim every caller in result {
+    if decisions.get(caller.connection.id) is some(made) and made.identity is :people(chosen) {
+      every person in people {
+        if any id in chosen { id == person.id } { caller.is_used_by(person.id) }
+      }
+    }
+  }
+
   // A caller is never settled on someone who isn't on the list, and so on nobody's sheet.
   claim every caller in result { is_listed(caller.identity, people) }
 
