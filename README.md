@@ -94,6 +94,8 @@ These are proved of linking devices to people.
 - A device is only linked for you by a full name, a whole phone number or a name from your list. It isn't
   linked if someone else fits in one of those ways or by first and last name, or if one of its earlier
   names points only to other people. Times that a rename set apart are never linked for you.
+- **However you edit the list, a device stays with each person on it whom you gave it to.** A new sure
+  match joins them, and nobody else does.
 - "Not a participant" lapses just if the caller gains a sure match, or points to someone new. You can
   always rule them out again.
 
@@ -121,7 +123,7 @@ These are only tested.
   which should be linked for you is.
 - Saving your work, and giving the rules the right texts, decisions, clock, dropout limit, open lines,
   entries, notes and signatures. Nothing proves that a device stays with the people you gave it to when
-  you edit the list or the log, and REVIEWS.md has edits after which it doesn't.
+  you edit the log, and REVIEWS.md has edits after which it doesn't.
 - Writing a new person into the list. That they're read back, in their cases, is checked on every call.
 - All that's drawn, worded or exported, such as the highlight's color, the remarks, the notes and the
   lengths in a caution, and that every form of a sheet shows only what a signature covers.

@@ -147,7 +147,7 @@ pub fn decide(connections: [Connection], identity: Identity) {
   @store.change(saved => for (id, decision) in made { saved.decisions[id] = decision })
 }
 
-// The list changes first, so that a match which the new line makes can't undo the decision.
+// The list changes first, so that the decision is made with the new line in view.
 pub fn add_person(newcomer: Newcomer, connections: [Connection]) {
   set_text(:roster, with_newcomer(@roster_text, newcomer, @session.cases))
   decide(connections, :people([id_of(newcomer.name)]))

@@ -10,7 +10,7 @@ pub type Identity = unidentified | bystander | people(ids: List<Text>)
 
 // `matched` is whom the page had matched when the clerk decided, and `pointed_to` is everyone whom
 // the caller's names and number pointed to then. A change to the list can show that the decision
-// was made without knowing of someone, and then it lapses.
+// was made without knowing of someone.
 pub data Decision { identity: Identity, matched: Text? = none, pointed_to: List<Text> = [] }
 pub Decision is Json
 
@@ -58,9 +58,10 @@ pub fn Caller.is_used_by(self, person_id: Text) -> Bool {
   @identity is :people(ids) and ids.has(person_id)
 }
 
-// Who was on a connection. A decision stands unless someone new has been matched, and failing that
-// a match does. Either only counts if all whom it names are on the list. "Not a participant" also
-// lapses if the caller points to someone new, but then a match that was ruled out doesn't return.
+// Who was on a connection. If the clerk chose people, it's those of them who are on the list, and
+// anyone who has been matched since. Any other decision stands unless someone new has been matched,
+// and failing that a match does. "Not a participant" also lapses if the caller points to someone
+// new, but then a match that was ruled out doesn't return.
 pub spec fn is_linked_fairly(
   caller: Caller,
   people: [Person],
@@ -70,6 +71,13 @@ pub spec fn is_linked_fairly(
 ) -> Bool {
   matched = matches.get(caller.connection.label())
   if decisions.get(caller.connection.id) is some(made) {
+    if made.identity is :people(chosen) {
+      return caller.identity != :bystander and every person in people {
+        is_new_match = matched == person.id and matched != made.matched
+        caller.is_used_by(person.id) == (is_new_match or any id in chosen { id == person.id })
+      }
+    }
+
     if made.identity == :bystander {
       if knew_of_everyone(made, caller.connection, matched, profiles) {
         return caller.identity == :bystander
@@ -77,8 +85,7 @@ pub spec fn is_linked_fairly(
 
       if matched == made.matched { return caller.identity == :unidentified }
     } else if matched is none or matched == made.matched {
-      return caller.identity
-        == if is_listed(made.identity, people) { made.identity } else { :unidentified }
+      return caller.identity == :unidentified
     }
   }
 
@@ -156,10 +163,7 @@ pub fn link(
   connections.map(connection => {
     matched = matches.get(connection.label())
     identity = identify(connection, profiles, matched, decisions.get(connection.id))
-    Caller {
-      connection,
-      identity: if names_only(identity, people) { identity } else { :unidentified },
-    }
+    Caller { connection, identity: only_listed(identity, people) }
   })
 }
 
@@ -171,7 +175,11 @@ fn identify(
 ) -> Identity {
   by_match: Identity = if matched is some(id) { :people([id]) } else { :unidentified }
   made = decision else return by_match
-  if matched is not none and matched != made.matched { return by_match }
+  if matched is some(id) and matched != made.matched {
+    :people(chosen) = made.identity else return by_match
+    return :people(if chosen.has(id) { chosen } else { chosen + [id] })
+  }
+
   if made.identity != :bystander { return made.identity }
   stands = clues_for(connection, profiles).all(clue => made.had_in_view(clue.person_id))
   if stands { :bystander } else { :unidentified }
@@ -182,9 +190,10 @@ fn Decision.had_in_view(self, person_id: Text) -> Bool {
   @matched == person_id or @pointed_to.has(person_id)
 }
 
-pub fn names_only(identity: Identity, people: [Person]) -> Bool {
-  :people(ids) = identity else return true
-  not ids.is_empty() and ids.all(id => people.any(person => person.id == id))
+fn only_listed(identity: Identity, people: [Person]) -> Identity {
+  :people(ids) = identity else return identity
+  listed = ids.filter(id => people.any(person => person.id == id))
+  if listed.is_empty() { :unidentified } else { :people(listed) }
 }
 
 // Whether any of the person's devices was in the room.

@@ -25,7 +25,13 @@ test "a bystander who is then put on the list is matched" {
   expect linked("al", Decision { identity: :bystander }) == :people(["al"])
 }
 
-test "a device is unidentified again if someone on it leaves the list" {
-  expect linked(none, Decision { identity: :people(["al", "cy"]) }) == :unidentified
+test "a new match joins those whom the clerk chose" {
+  chosen: List<Text> = each("bo", "bo al", "cy bo").words().map(id => Text(id))
+  expect linked("al", Decision { identity: :people(chosen) }) == :people(["bo", "al"])
+}
+
+test "a device stays with those who are still on the list, and is unidentified if none is" {
+  expect linked(none, Decision { identity: :people(["al", "cy"]) }) == :people(["al"])
+  expect linked(none, Decision { identity: :people(["cy"]) }) == :unidentified
   expect linked(none, Decision { identity: :people([]) }) == :unidentified
 }
