@@ -2,6 +2,7 @@
 import test_tabs { BrowserTab }
 import ./steps {
   absent, add_person, choose, figures, four_people, go, morning_log, open_sheets, present, retype,
+  unresolved,
 }
 
 with test_tabs
@@ -35,5 +36,32 @@ test "two who share a phone still do once its number is on the list" {
   tab = open_sheets(log, list: four_people.replace(", (555) 010-4477", ""))
   give(tab, "+1 555 010 4477", ["Maria Ortiz", "Alma Reyes"])
   retype(tab, "Expected participants", four_people)
+  expect figures(tab, 0) == [present, present]
+}
+
+const marias_line = "9:00:00 Maria Ortiz joined the meeting"
+
+fn open_shared() -> BrowserTab {
+  tab = open_sheets(morning_log([marias_line]))
+  give(tab, "Maria Ortiz", ["Alma Reyes"])
+  tab
+}
+
+test "two who share a device still do once an earlier line about it is added" {
+  set_time_limit(120s)
+  tab = open_shared()
+  earlier = "8:58:00 Maria Ortiz joined the waiting room"
+  retype(tab, "Connection log", morning_log([earlier, marias_line]))
+  expect figures(tab, 0) == [present, present]
+}
+
+test "if its time is corrected, they're unresolved until the clerk answers" {
+  set_time_limit(120s)
+  tab = open_shared()
+  retype(tab, "Connection log", morning_log([marias_line.replace("9:00", "9:01")]))
+  expect figures(tab, 0) == [unresolved, unresolved]
+  give(tab, "Maria Ortiz", ["Maria Ortiz", "Alma Reyes"])
+  tab.reload()
+  go(tab, "Sheets")
   expect figures(tab, 0) == [present, present]
 }
