@@ -122,8 +122,7 @@ These are only tested.
 - Finding whom a name or a number points to, and the times that a rename sets apart, and that a device
   which should be linked for you is.
 - Saving your work, and giving the rules the right texts, decisions, clock, dropout limit, open lines,
-  entries, notes and signatures. Nothing proves that a device stays with the people you gave it to when
-  you edit the log, and REVIEWS.md has edits after which it doesn't.
+  entries, notes and signatures. That includes following a decision through edits to the log.
 - Writing a new person into the list. That they're read back, in their cases, is checked on every call.
 - All that's drawn, worded or exported, such as the highlight's color, the remarks, the notes and the
   lengths in a caution, and that every form of a sheet shows only what a signature covers.
@@ -141,6 +140,8 @@ attendance or an absence from the earlier times. Other tests do these things:
 
 - Let such lines run together, and check that the name never attends when none of its devices did.
 - Compare the arrivals' rooms and questions with a slow model.
+- Add and remove a log's lines after a decision, and check that the device is still its user's or is
+  unidentified.
 - Cut a log off at any minute, and check that this makes nobody absent.
 - Write a log in UTC, and compare it with the same one on the court's clock.
 - Read figures that were worked out by hand back from the page, and compare the cautions in print, as
@@ -207,6 +208,20 @@ its cautions. Signing is refused while anyone on it is Unresolved or any line is
 
 The CSV ends with "Seconds in courtroom", which are among those attended, "Note" and "Checked by". Its
 heading "Appearance (draft)" stays as it was, so it's "Checked by" that tells a signed row.
+
+## Editing after a decision
+
+- **The list.** A device stays with those you gave it to who are still on the list, and a new sure match
+  joins them. With none of them left and no new match, it's unidentified.
+- **The log.** A decision stands while its connection keeps its names and the line that it began with.
+  So you can add earlier lines about it, or later ones.
+- If that line is changed or removed, the callers that it might have become are unidentified until you
+  answer, whatever their names. They're those with one of its names, and any new name with its join time
+  or its sure match. A connection that you've decided on, and that hasn't changed, is left alone.
+- You're also asked again about the later part of a connection that an edit cuts in two, about two with
+  different decisions that become one, and about one that gains a name which points only to someone else.
+- A log with another date has its own decisions. If it may be the same day, because the date is missing
+  or written differently, you're asked again.
 
 ## When a log covers a case
 
@@ -338,8 +353,8 @@ session may pass midnight in UTC, and every sheet says how far they moved.
 
 In `site/src/`, `reading/` turns text into connections, cases and people, and `rules/` turns those
 into sheets. Neither has any state. `paper.stet` puts a sheet into its final words, `paperwork.stet`
-has the entries and notes, and `signing.stet` the signatures. `state.stet` has what's saved, and
-`views/` draws the stages.
+has the entries and notes, and `signing.stet` the signatures. `decisions.stet` follows a decision
+through edits to the log, `state.stet` has what's saved, and `views/` draws the stages.
 
 It uses Stet's look, data table, code field, uploads, icons, tabs, dialog, toasts, tooltips and
 MultiSelect. These parts were left:

@@ -1,7 +1,7 @@
 // Makes a decision about a caller in one log, and looks for it once the log has been edited.
 import ./reading/log { read_log }
 import ./rules/clock { time_text }
-import ./rules/linking { Caller, Decision, link }
+import ./rules/linking { Caller, link }
 import ./session { Session }
 
 const list = "Maria Ortiz\nAlma Reyes\nRobert Baptiste"
@@ -9,18 +9,27 @@ const alma = "alma reyes"
 
 fn session_for(log_text: Str) -> Session { Session(read_log(log_text), "9:00-10:00 A", list) }
 
+fn lineup_for(log_text: Str) -> Lineup {
+  session = session_for(log_text)
+  Lineup(read_log(log_text), session.profiles, session.matches())
+}
+
+fn give(edit saved: Map<Text, Decision>, log_text: Str, at: Int, person_id: Text) {
+  lineup = lineup_for(log_text)
+  lineup.decide(edit saved, [lineup.log.connections[at].id], :people([person_id]))
+}
+
+fn callers_in(log_text: Str, saved: Map<Text, Decision>) -> List<Caller> {
+  now = session_for(log_text)
+  decisions = lineup_for(log_text).in_force(saved)
+  link(now.connections, now.people, now.profiles, now.matches(), decisions)
+}
+
 // Gives one of the first log's connections to Alma, and returns the second log's callers.
 fn callers_after(before: Str, at: Int, after: Str) -> List<Caller> {
-  (then, now) = (session_for(before), session_for(after))
-  given = then.connections[at]
-  made = Decision(:people([alma]), given, then.matches().get(given.label()), then.profiles)
-  link(
-    now.connections,
-    now.people,
-    now.profiles,
-    now.matches(),
-    Map.of([made], it => (given.id, it)),
-  )
+  var saved = Map<Text, Decision>()
+  give(edit saved, before, at, alma)
+  callers_in(after, saved)
 }
 
 table Name | text: Str {
@@ -93,4 +102,74 @@ test "a decision stands whatever earlier lines are added about its connection" (
   callers = callers_after(before, 0, "{earlier.replace("#", name.text)}\n{before}")
   expect callers.map(it => it.is_used_by(alma)).ends_with([true])
   expect callers.count(it => it.is_used_by(alma)) == 1
+}
+
+// Returns whose each connection is, by their first names.
+fn outline(callers: [Caller]) -> Text {
+  callers
+    .map(caller => match caller.identity {
+      :people(ids) => ids.map(id => Text(id.cut(' ').0)).join("+")
+      :unidentified => "?"
+      :bystander => "nobody"
+    })
+    .join(" ")
+}
+
+// In these logs, M and R stand for two names, and a semicolon ends a line.
+fn spelled(short: Str) -> Text {
+  short.replace("M ", "Maria Ortiz ").replace("R ", "Robert Baptiste ").replace("; ", "\n")
+}
+
+// The first connection is given to Alma.
+fn after_edit(before: Str, after: Str) -> Text {
+  outline(callers_after(spelled(before), 0, spelled(after)))
+}
+
+test after_edit {
+  "9:00 M joined", "9:00 M joined; 9:20 M left"                     => "alma"
+  "9:00 M joined", "8:59 M joined"                                  => "?"
+  "9:00 M joined; 9:10 M left", "9:20 M joined; 9:30 M left"        => "?"
+  "9:00 M joined; 9:10 M left", "9:00 M joined; 9:10 M left; 9:15 M joined" => "alma maria"
+  "9:00 M joined; 9:10 M left", "9:00 M joined; 9:02 M left; 9:03 M joined" => "alma ?"
+  "9:00 M joined; 9:00 R joined", "9:01 M joined; 9:00 R joined"    => "robert ?"
+  "9:00 M joined; 9:00 R joined", "9:00 R joined"                   => "robert"
+  "9:00 iPad joined; 9:00 R joined", "9:00 M joined; 9:00 R joined" => "? robert"
+  "9:00 M joined", "9:01 Ortiz, Maria joined"                       => "?"
+  "9:00 M joined", "9:00 M joined; 9:10 M renamed to Guest"         => "alma"
+  "9:00 M joined", "9:00 M joined; 9:10 M renamed to Mr. Baptiste"  => "?"
+  "9:00 iPad joined", "9:00 iPad joined; 9:10 iPad renamed to M "   => "alma+maria"
+  "9:00 M joined", "1/8/27 8:58 R joined; 9:00 M joined"            => "robert ?"
+  "1/8/27 9:00 M joined", "1/9/27 9:00 M joined"                    => "maria"
+}
+
+test "an answer settles the doubt, and stands through the next edit" {
+  var saved = Map<Text, Decision>()
+  give(edit saved, spelled("9:00 M joined"), 0, alma)
+  corrected = spelled("9:01 M joined; 9:10 M left; 9:15 M joined; 9:20 M left")
+  expect outline(callers_in(corrected, saved)) == "? ?"
+  give(edit saved, corrected, 0, "robert baptiste")
+  expect outline(callers_in(corrected, saved)) == "robert ?"
+  longer = spelled("8:58 M joined the lobby; {corrected}; 9:40 M joined")
+  expect outline(callers_in(longer, saved)) == "robert ? maria"
+  expect outline(callers_in(spelled("9:00 M joined"), saved)) == "alma"
+}
+
+test "two connections that become one keep their decision only if it's the same" {
+  (second, expected) = each((alma, "alma"), ("robert baptiste", "?"))
+  apart = spelled("9:00 M joined; 9:10 M left; 9:15 M joined; 9:20 M left")
+  var saved = Map<Text, Decision>()
+  give(edit saved, apart, 0, alma)
+  give(edit saved, apart, 1, second)
+  expect outline(callers_in(spelled("9:00 M joined; 9:20 M left"), saved)) == expected
+}
+
+test "a decision follows an earlier row of a table, and a new answer about the clock" {
+  (heading, row) = ("Name,Joined,Left,Lobby", "Maria Ortiz,17:00 UTC,17:30 UTC,No")
+  before = Lineup(read_log("{heading}\n{row}", minutes_ahead: -480), [], Map())
+  longer = "{heading}\nMaria Ortiz,16:58 UTC,17:00 UTC,Yes\n{row}"
+  after = Lineup(read_log(longer, minutes_ahead: each(-480, -420)), [], Map())
+  var saved = Map<Text, Decision>()
+  before.decide(edit saved, before.by_id.keys(), :people([alma]))
+  expect after.in_force(saved).map((id, made) => (id, made.identity))
+    == [(after.log.connections[0].id, Identity.people([alma]))]
 }

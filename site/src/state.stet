@@ -2,6 +2,7 @@
 // it.
 import json { Json }
 import storage
+import ./decisions as deciding { Lineup }
 import ./devices { devices_in }
 import ./example/example
 import ./paper { Paper, write_up }
@@ -64,7 +65,7 @@ pub live is_blank = @store.value == Saved {}
 live log_text = @store.value.log
 live docket_text = @store.value.docket
 live roster_text = @store.value.roster
-live decisions = @store.value.decisions
+live saved_decisions = @store.value.decisions
 live connection_log = read_log(@log_text, minutes_ahead: @minutes_ahead)
 
 pub live log_date = @connection_log.date
@@ -79,6 +80,8 @@ pub live paperwork = if @has_log {
 pub live session = Session(@connection_log, @docket_text, @roster_text)
 pub live open_lines = @session.open_lines(@paperwork)
 pub live matches = @session.matches()
+live lineup = Lineup(@connection_log, @session.profiles, @matches)
+pub live decisions = @lineup.in_force(@saved_decisions)
 
 pub live callers =
   link(@session.connections, @session.people, @session.profiles, @matches, @decisions)
@@ -141,10 +144,8 @@ pub fn end_meeting(time: Second) {
 
 // A decision is kept for each connection, so it never passes to a later caller with the same name.
 pub fn decide(connections: [Connection], identity: Identity) {
-  made = connections.map(
-    it => (it.id, Decision(identity, it, @matches.get(it.label()), @session.profiles))
-  )
-  @store.change(saved => for (id, decision) in made { saved.decisions[id] = decision })
+  (now, ids) = (@lineup, connections.map(it => it.id))
+  @store.change(saved => now.decide(edit saved.decisions, ids, identity))
 }
 
 // The list changes first, so that the decision is made with the new line in view.

@@ -64,7 +64,7 @@ test "the same log on the court's clock has none" (sitting: Sitting) {
 }
 
 fn without_ids(log: ConnectionLog) -> ConnectionLog {
-  var plain = log
+  var plain = ConnectionLog { ..log, arrivals: Map() }
   for edit connection in plain.connections { connection.id = "" }
   plain
 }

@@ -14,8 +14,14 @@ import ./replay {
 import ./report { Heading, Row, read_heading }
 import ./stamp { read_stamp }
 
+// A line or a row that has a connection come into a room. A new answer about the court's clock
+// changes `time`, and not `as_logged`.
+pub data Arrival { time: Second, as_logged: Second }
+
 pub data ConnectionLog {
   connections: List<Connection>,
+  // These go by the connections' ids, and each begins with the one that it joined by.
+  arrivals: Map<Text, List<Arrival>> = Map(),
   // As in a Stamp, but on the court's clock.
   date: Text,
   times: LogTimes,
@@ -60,12 +66,14 @@ pub fn read_log(text: Str, minutes_ahead: Offset? = none) -> ConnectionLog {
   replayed = replay(without_handovers(events), end)
   starts_and_ends = events.filter(it => it.action is :meeting_starts | :meeting_ends)
   (placed, questions) = in_their_rooms(reader.rows, starts_and_ends, end)
-  connections = replayed.connections + stitched(placed)
+  connections =
+    with_ids(in_order_of_joining(replayed.connections + stitched(placed)), date, reader.clock)
   notes = reader.blind_tables
     .filter(it => it.0.lists_stays())
     .map(it => it.1.note("No column shows the waiting room, so every row counts as attending."))
   ConnectionLog {
-    connections: with_ids(in_order_of_joining(connections), date, reader.clock),
+    connections,
+    arrivals: arrivals_of(connections, events, reader.clock),
     date,
     times,
     findings: (reader.findings + notes + questions + replayed.findings).sorted_by(it => it.line),
@@ -341,4 +349,20 @@ fn with_ids(connections: [Connection], date: Str, clock: CourtClock) -> List<Con
   }
 
   named
+}
+
+fn arrivals_of(
+  connections: [Connection],
+  events: [Event],
+  clock: CourtClock,
+) -> Map<Text, List<Arrival>> {
+  by_name = events
+    .filter(it => it.action is not :leaves | :leaves_waiting_room | :changes_nothing)
+    .group_by(it => it.name)
+  Map.of(connections, connection => {
+    span = connection.span()
+    lines = connection.names.flat_map(name => by_name.get(name)?.map(it => it.time) else [])
+    times = Set.of(connection.stays.map(it => it.span.start) + lines.filter(it => span.has(it)))
+    (connection.id, times.map(time => Arrival { time, as_logged: clock.as_logged(time) }))
+  })
 }

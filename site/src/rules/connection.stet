@@ -1,9 +1,9 @@
 // One device's time on the call, from when it joined until it left.
-import ./clock { Span, hull }
+import ./clock { Second, Span, hull }
 import ./presence { Stay }
 
 pub data Connection {
-  // This stays the same when other lines of the log change, so a decision can refer to it.
+  // This stays the same when other callers' lines change, so a decision can refer to it.
   key id: Text = "",
   // Its screen names, in the order that it used them.
   names: List<Text>,
@@ -13,6 +13,20 @@ pub data Connection {
   is_left_open: Bool = false,
   // Whether this might be either of two devices that had one name, until one of them took another.
   is_mixed_up: Bool = false,
+}
+
+// A connection as it was when the clerk decided on it.
+pub data Sighting {
+  date: Text,
+  names: List<Text> where not it.is_empty(),
+  email: Text,
+  is_mixed_up: Bool,
+  // This is the log's own time, as in an id.
+  joined: Second,
+  // There's none if it hadn't left.
+  length: Second?,
+  // The labels of other connections that it might later be taken for.
+  others: List<Text>,
 }
 
 pub fn Connection.label(self) -> Text {

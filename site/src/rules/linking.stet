@@ -1,6 +1,6 @@
 // Settles who was on each connection, from the sure matches and the clerk's decisions.
 import json { Json }
-import ./connection { Connection }
+import ./connection { Connection, Sighting }
 import ./court { Person }
 import ./matching { Profile, clues_for }
 import ./presence { Room, Stay, is_in }
@@ -11,7 +11,18 @@ pub type Identity = unidentified | bystander | people(ids: List<Text>)
 // `matched` is whom the page had matched when the clerk decided, and `pointed_to` is everyone whom
 // the caller's names and number pointed to then. A change to the list can show that the decision
 // was made without knowing of someone.
-pub data Decision { identity: Identity, matched: Text? = none, pointed_to: List<Text> = [] }
+pub data Decision {
+  identity: Identity,
+  matched: Text? = none,
+  pointed_to: List<Text> = [],
+  // The older page kept no sighting.
+  seen: Sighting? = none,
+  // Whether this only stands in for an answer, since an edit to the log left one unclear.
+  is_in_doubt: Bool = false,
+  // Whether its connection has gone, and those that it might have become have their own by now.
+  is_superseded: Bool = false,
+}
+
 pub Decision is Json
 
 pub fn Decision.new(

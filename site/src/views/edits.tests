@@ -1,5 +1,5 @@
 // What an edit to the list or the log does to the clerk's choice about a device.
-import test_tabs { BrowserTab }
+import test_tabs { BrowserTab, css }
 import ./steps {
   absent, add_person, choose, figures, four_people, go, morning_log, open_sheets, present, retype,
   unresolved,
@@ -60,6 +60,9 @@ test "if its time is corrected, they're unresolved until the clerk answers" {
   tab = open_shared()
   retype(tab, "Connection log", morning_log([marias_line.replace("9:00", "9:01")]))
   expect figures(tab, 0) == [unresolved, unresolved]
+  go(tab, "Identify")
+  expect tab.texts(css(".unknown .edited"))
+    == ["The log has changed since you decided, so say again who this is."]
   give(tab, "Maria Ortiz", ["Maria Ortiz", "Alma Reyes"])
   tab.reload()
   go(tab, "Sheets")

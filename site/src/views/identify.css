@@ -25,6 +25,6 @@ h4 :global(svg) { color: var(--attending); }
 
 .held-back { font-weight: 600; }
 
-.when, .twins, .reason, .part { color: var(--muted-foreground); }
+.when, .twins, .edited, .reason, .part { color: var(--muted-foreground); }
 
 .split { justify-self: start; font-size: 0.8rem; }

@@ -83,6 +83,11 @@ view DeviceRow(device: Device) {
           "Two devices had this name at once, and the log may not say which left first."
         </small>
       }
+      if device.callers.any(it => state.decisions.get(it.connection.id)?.is_in_doubt == true) {
+        <small class="edited">
+          "The log has changed since you decided, so say again who this is."
+        </small>
+      }
       if not @held_back.is_empty() {
         <small class="held-back">"Leaves {and_list(@held_back)} unresolved"</small>
       }
