@@ -1,6 +1,6 @@
 // Follows the clerk's decisions about callers through edits to the log. Each is saved under its
 // connection's id, with a sighting by which to know that connection again.
-import ./reading/log { ConnectionLog }
+import ./reading/log { ConnectionLog, id_for }
 import ./reading/stamp { could_be_same_day }
 import ./rules/clock { Second, day_length }
 import ./rules/connection { Connection, Sighting }
@@ -81,6 +81,27 @@ pub fn Lineup.decide(self, edit saved: Map<Text, Decision>, ids: [Text], identit
   }
 
   for id, made in holding { saved[id] = @sighted(id, made) }
+}
+
+// Gives a sighting to each of the older page's decisions that's about one of these connections.
+pub fn Lineup.take_over(self, edit saved: Map<Text, Decision>) {
+  holding = @in_force(saved)
+  for id, _ in @by_id {
+    for older_id in if holding.has(id) { [id] } else { @older_ids(id) } {
+      made = copy saved.get(older_id) else continue
+      if made.seen is not none { continue }
+      _ = saved.swap_remove(older_id)
+      saved[id] = @sighted(id, made)
+      break
+    }
+  }
+}
+
+// The older page may not have read a connection's first lines.
+fn Lineup.older_ids(self, id: Text) -> List<Text> {
+  @log.arrivals[id][1..]
+    .map(it => id_for(@log.date, @by_id[id].label(), it.as_logged, 1))
+    .filter(it => not @by_id.has(it))
 }
 
 fn Lineup.match_for(self, id: Text) -> Text? { @matches.get(@by_id[id].label()) }

@@ -94,6 +94,15 @@ pub live papers = @sheets.map(
   sheet => write_up(sheet, @title, @grace.label, @session.people, @callers, @paperwork.notes)
 )
 
+// What the older page saved is brought up to date once the log that it's about has been read.
+task take_over_older_work {
+  restart on @log_text, @minutes_ahead
+
+  if @saved_decisions.all((_, made) => made.seen is not none) { return }
+  now = @lineup
+  @store.change(saved => now.take_over(edit saved.decisions))
+}
+
 pub fn go_to(next: Stage) {
   @stage = next
   Window.scroll_to("top")

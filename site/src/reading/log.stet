@@ -339,16 +339,20 @@ fn hands_over(earlier: Connection, next: Connection) -> Bool {
 // The date keeps a decision from passing to a caller in another day's log. The time is the
 // log's own, so that a new answer about the court's clock neither loses one nor passes it on.
 fn with_ids(connections: [Connection], date: Str, clock: CourtClock) -> List<Connection> {
-  var seen = Map<Text, Int>(), named = connections.list()
+  var seen = Map<(Text, Second), Int>(), named = connections.list()
   for edit connection in named {
     joined = clock.as_logged(connection.span().start)
-    stem = Text("{date} {connection.label()}@{joined}".trim_start())
-    edit count = seen.get_or_insert(stem, 0)
+    edit count = seen.get_or_insert((connection.label(), joined), 0)
     count += 1
-    connection.id = "{stem}#{count}"
+    connection.id = id_for(date, connection.label(), joined, count)
   }
 
   named
+}
+
+// `count` tells apart those that joined under one name in one second.
+pub fn id_for(date: Str, label: Str, joined: Second, count: Int) -> Text {
+  "{date} {label}@{joined}#{count}".trim_start()
 }
 
 fn arrivals_of(

@@ -1,8 +1,9 @@
 // What an edit to the list or the log does to the clerk's choice about a device.
-import test_tabs { BrowserTab, css }
+import json
+import test_tabs { BrowserTab, css, open_blank_tab }
 import ./steps {
   absent, add_person, choose, figures, four_people, go, morning_log, open_sheets, present, retype,
-  unresolved,
+  two_calls, unresolved,
 }
 
 with test_tabs
@@ -66,5 +67,28 @@ test "if its time is corrected, they're unresolved until the clerk answers" {
   give(tab, "Maria Ortiz", ["Maria Ortiz", "Alma Reyes"])
   tab.reload()
   go(tab, "Sheets")
+  expect figures(tab, 0) == [present, present]
+}
+
+test "a decision that the older page saved is followed through edits too" {
+  set_time_limit(120s)
+  (earlier, earliest) = ("8:58 Maria Ortiz is in the lobby", "8:56 Maria Ortiz joined the lobby")
+  saved_log = morning_log(if each(true, false) { [marias_line] } else { [earlier, marias_line] })
+  texts = [saved_log, two_calls, four_people].map(text => json.encode(text))
+  shared = `{"identity":{"people":["maria ortiz","alma reyes"]},"matched":"maria ortiz"}`
+  tab = open_blank_tab()
+  tab.store(
+    :local,
+    "appearances",
+    `{"log":LOG,"docket":CALLS,"roster":LIST,"decisions":{"Maria Ortiz@32400#1":SHARED}}`
+      .replace("LOG", texts[0])
+      .replace("CALLS", texts[1])
+      .replace("LIST", texts[2])
+      .replace("SHARED", shared),
+  )
+  tab.visit("/")
+  go(tab, "Sheets")
+  expect figures(tab, 0) == [present, present]
+  retype(tab, "Connection log", morning_log([earliest, earlier, marias_line]))
   expect figures(tab, 0) == [present, present]
 }
