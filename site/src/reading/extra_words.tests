@@ -1,0 +1,114 @@
+// Adds words to a log's lines, and checks that they give nobody attendance and hide no move.
+import ../rules/presence { Room }
+import ./log { ConnectionLog, read_log }
+
+table Caller | name: Str {
+  phone      | "+1 555 010 4477"
+  person     | "Bo Li"
+}
+
+type Form = sentences | rows
+
+// Writes a log in which one caller does each of these, a minute apart from 9:00.
+fn log_of(form: Form, caller: Caller, events: [Str]) -> ConnectionLog {
+  var text = if form == :rows { "Time\tName\tEvent\n" } else { "" }
+  for minute, words in events {
+    text.add(["9:0{minute}", caller.name, words].join(if form == :rows { "\t" } else { " " }))
+    text.add("\n")
+  }
+
+  read_log("{text}9:30 Meeting ended")
+}
+
+fn attends(log: ConnectionLog) -> Bool {
+  log.connections.any(it => it.stays.any(stay => stay.room == Room.hearing))
+}
+
+fn open_lines(log: ConnectionLog) -> Int { log.findings.count(it => it.severity != :note) }
+
+table Wait | words: Str {
+  joined   | "joined the waiting room"
+  entered  | "entered the lobby"
+  moved    | "was moved to the waiting room"
+  is_there | "is in the waiting room"
+  tagged   | "[Waiting room]"
+  labeled  | "in lobby"
+  pending  | "is waiting for the host"
+}
+
+// None of these says that anyone was let in.
+table Extra | words: Str {
+  dialed    | "dialed in"
+  connected | "connected"
+  entered   | "entered"
+  joined    | "joined"
+  call      | "joined the call"
+  audio     | "audio connected"
+  video     | "started video"
+  muted     | "muted"
+  by_phone  | "by phone"
+  until     | "until admitted"
+  recording | "recording started"
+}
+
+table Joint | pattern: Str {
+  space     | " #"
+  comma     | ", #"
+  dash      | " - #"
+  round     | " (#)"
+  square    | " [#]"
+  with_and  | " and #"
+}
+
+fn Joint.around(self, words: Str) -> Text { @pattern.replace("#", words) }
+
+test "a line that puts someone in the waiting room gives no attendance, whatever else it says" (
+  form: Form,
+  caller: Caller,
+  wait: Wait,
+  before: Extra?,
+  after: List<(Joint, Extra)>,
+) {
+  start = if before is some(extra) { "{extra.words} " } else { "" }
+  end = after.first_items(3).map(((joint, extra)) => joint.around(extra.words)).join("")
+  expect not attends(log_of(form, caller, ["{start}{wait.words}{end}"]))
+}
+
+// Returns ways to tell of nothing but someone's audio or video.
+fn about_media() -> List<Text> {
+  ["audio", "video", "computer audio", "camera"].flat_map(it => [
+    "{it} connected",
+    "{it} disconnected",
+    "{it} reconnected",
+    "{it} joined",
+    "{it} was turned off",
+    "{it} connected to the meeting",
+    "{it} connected in the waiting room",
+    "- {it.upper_ascii()} CONNECTED",
+    "({it} on)",
+    "connected to {it}",
+    "joined {it}",
+    "left {it}",
+    "turned on their {it}",
+  ])
+}
+
+test "a line about audio or video moves nobody, and is only passed over for a connected name" {
+  (form, caller, words) = (each(Form.all), each(Caller.all), each(about_media()))
+  arrival = each("joined the waiting room", "joined the meeting")
+  log = log_of(form, caller, [arrival, words])
+  expect log.connections == log_of(form, caller, [arrival]).connections and log.findings.is_empty()
+  alone = log_of(form, caller, [words])
+  expect alone.connections.is_empty() and open_lines(alone) == 1
+}
+
+test "no other word before an arrival lets in a number that's waiting" (
+  form: Form,
+  letters: List<u8>,
+  joint: Joint,
+) {
+  word = "x" + letters.first_items(8).map(it => "{Char('a' + it % 26)}").join("")
+  line = "{joint.around(word).trim()} {each("connected", "joined", "dialed in")}"
+  log = log_of(form, :phone, ["joined the waiting room", line])
+  expect not attends(log) and open_lines(log) > 0
+}
