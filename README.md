@@ -142,6 +142,7 @@ attendance or an absence from the earlier times. Other tests do these things:
 - Compare the arrivals' rooms and questions with a slow model.
 - Add and remove a log's lines after a decision, and check that the device is still its user's or is
   unidentified.
+- Add words to a line that puts someone in the waiting room, and check that they attend nothing.
 - Cut a log off at any minute, and check that this makes nobody absent.
 - Write a log in UTC, and compare it with the same one on the court's clock.
 - Read figures that were worked out by hand back from the page, and compare the cautions in print, as
@@ -300,6 +301,17 @@ session may pass midnight in UTC, and every sheet says how far they moved.
   two seconds after that name's stay in the waiting room, it's doubtful. Once an admission has
   followed such a row, so is every row that names no room and isn't itself an admission. Such rows
   are only judged against each other, and not against a log's other lines.
+
+## Lines with extra words
+
+- **A line that mentions the waiting room never starts attendance, unless it's an admission.** "(dialed
+  in)" or "(called in)" after an arrival is passed over. If other words can't be read, the line is pointed
+  out. So is a sentence in which someone with "Lobby" or "Waiting" in their name joins the hearing.
+- In a table, a name with the waiting room in brackets is asked about, and counts as waiting until you
+  answer. So does a bare arrival under a waiting phone number with more words around it.
+- **A line or a row that's just about audio or video moves nobody,** as with "audio connected" or "turned
+  off their camera". It's passed over if that name is connected, and is otherwise pointed out.
+- In "Court Video joined", the capital shows that "Video" is part of the name.
 
 ## Where the brief was silent
 

@@ -2,6 +2,7 @@
 // The words are read from the end, since a screen name can be anything.
 import unicode
 import ../rules/presence { Room }
+import ./asides { before_asides, without_joints }
 
 // An arrival is bare unless its words or its row name a room. Of the bare ones, only the plain word
 // "joined" can be an admission, and not "rejoined" or "dialed in".
@@ -61,7 +62,7 @@ table phrases_for(verb: Verb) -> Str {
   :move    => "moved,sent,put,placed,returned"
   :leave   => "left,leave,disconnected,dropped,removed,hung up,lost connection,timed out"
   :be      => "is waiting,is"
-  :other   => "muted,unmuted,raised hand,lowered hand,started video,stopped video"
+  :other   => "muted,unmuted,raised hand,lowered hand"
 }
 
 const waiting_rooms = "waiting room,waiting-room,lobby"
@@ -69,13 +70,70 @@ const hearings = "main room,main session,meeting,hearing,courtroom,call"
 const renamings = [" renamed to ", " changed name to ", " changed their name to "]
 const punctuation = ascii_set(" \t,;:|-\".")
 
-// `room` is the one that the rest of a table's row names.
-pub fn read_happening(text: Str, room: Room? = none) -> Happening? {
+// `room` is the one that the rest of a table's row names, and `names` are the screen names so far.
+pub fn read_happening(text: Str, room: Room? = none, names: Set<Text> = Set()) -> Happening? {
   sentence = text.trim_chars(punctuation).trim_prefix("–").trim_prefix("—")
 
   // This comes first, since a new name can end in any words.
   if read_renaming(sentence) is some(renaming) { return renaming }
   if about_the_meeting(sentence) is some(action) { return Happening { name: "", action } }
+  happening = try read_with_asides(sentence, room, names)
+
+  // Words that weren't understood are taken for part of the name, and may say where it really is.
+  if happening.action is :joins(_) and speaks_of_waiting(sentence) { none } else { happening }
+}
+
+// Reads a table's cell for the event. A stand-in keeps the name's words from being read as its own.
+pub fn read_event(name: Str, words: Str, room: Room?) -> Happening? {
+  happening = read_happening("{stand_in} {words}", room: room) else {
+    action = try about_the_meeting("{name} {words}".trim_chars(punctuation))
+    return Happening { name: "", action }
+  }
+
+  extra_words = happening.name.strip_prefix(stand_in) else return happening
+  Happening { ..happening, name: name_in("{name}{extra_words}") }
+}
+
+const stand_in = "_"
+
+pub fn speaks_of_waiting(text: Str) -> Bool {
+  words = text.lower_ascii()
+  words.split_in(non_letters).any(word => word is "waiting" | "waitingroom" | "lobby")
+}
+
+const non_letters = ascii_set_where(c => c is not 'a'..='z')
+
+fn read_with_asides(sentence: Str, room: Room?, names: Set<Text>) -> Happening? {
+  if before_asides(sentence, names) is some(rest) {
+    return read_with_details(without_joints(rest), room) else about_nothing_more(rest)
+  }
+
+  // An aside may say where it happened, but "the video call" is only a place.
+  var unplaced = sentence
+  if take_place(edit unplaced) != :unsaid and sentence[unplaced.size..].words().count() > 1 {
+    if before_asides(unplaced.trim_end_chars(phrase_edges), names) is some(rest) {
+      return about_nothing_more(rest)
+    }
+  }
+
+  read_with_details(sentence, room)
+}
+
+// If there's more here than a name, then no such name is connected, and the line is pointed out.
+fn about_nothing_more(text: Str) -> Happening? {
+  name = name_in(text)
+  if name.is_empty() { none } else { Happening { name, action: :changes_nothing } }
+}
+
+fn read_with_details(sentence: Str, room: Room?) -> Happening? {
+  // In "joined the waiting room (dialed in)", the last words only say how.
+  var before_how = sentence
+  if take_phrase(edit before_how, "dialed in,called in")
+      and read_movement(without_joints(before_how), room) is some(movement)
+      and movement.action is not :leaves | :leaves_waiting_room {
+    return movement
+  }
+
   if read_movement(sentence, room) is some(movement) { return movement }
 
   // A reason may follow a leave, as in "left (network error)". After any other verb, what's in the

@@ -112,3 +112,38 @@ test "no other word before an arrival lets in a number that's waiting" (
   log = log_of(form, :phone, ["joined the waiting room", line])
   expect not attends(log) and open_lines(log) > 0
 }
+
+test "a device whose name ends in such a word still comes and goes" {
+  (name, arrival) = (each("Court Video", "Courtroom 4 Audio"), each("joined", "joined the call"))
+  for leave in ["left", "disconnected"] {
+    text = "9:00 {name} {arrival}\n9:05 {name} was muted\n9:10 {name} {leave}"
+    log = read_log(text)
+    expect log.connections.map(it => (it.label(), it.span().length())) == [(Text(name), 600)]
+    expect log.findings.is_empty()
+  }
+}
+
+test "a line about audio is passed over during a table's stay, or in the middle of an admission" {
+  text = each(
+    "Name,Joined,Left,Lobby\nBo,9:00,9:05:01,Yes\nBo,9:05:01,9:20,No\n9:05 Bo audio connected",
+    "9:00 Bo joined the lobby\n9:05 Bo left the lobby\n9:05 Bo audio connected\n9:05:01 Bo joined\n9:20 Bo left",
+  )
+
+  log = read_log(text)
+  expect log.connections.map(it => it.stays.size) == [2] and log.findings.is_empty()
+}
+
+test "a row whose name is tagged with the waiting room counts as waiting, and is asked about" {
+  log = read_log(
+    each(
+      "Name,Joined,Left,Lobby\n[Waiting room] Bo,9:00,9:20,No",
+      "Time,Name,Event\n9:00,Bo (lobby),Joined",
+    )
+  )
+
+  expect not attends(log) and log.findings.map(it => it.severity) == [:doubtful]
+}
+
+test "a table can still say that the meeting ended in two cells" {
+  expect read_log("Time,Name,Event\n9:30,Meeting,Ended").times.ends == [34_200]
+}

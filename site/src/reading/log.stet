@@ -5,7 +5,7 @@ import ../rules/coverage { LogTimes }
 import ../rules/presence { Room, Stay }
 import ../rules/sheet { Caveats }
 import ./court_clock { CourtClock }
-import ./events { Action, read_happening }
+import ./events { Action, Happening, read_event, read_happening }
 import ./lines { Finding, Line, Unreadable, count_set_aside, lines_of }
 import ./replay {
   Answer, Event, another_was_admitted, handover_seconds, last_seen_waiting, replay, room_question,
@@ -40,6 +40,8 @@ data Reader {
   // The days that the lines so far could all be from, as in a CourtTime.
   dates: List<Text> = [],
   events: List<Event> = [],
+  // The screen names that the events so far are about.
+  names: Set<Text> = Set(),
   rows: List<StayRow> = [],
   findings: List<Finding> = [],
 }
@@ -63,9 +65,9 @@ pub fn read_log(text: Str, minutes_ahead: Offset? = none) -> ConnectionLog {
 
   end = span?.end else 0
   events = in_order(reader.events)
-  replayed = replay(without_handovers(events), end)
   starts_and_ends = events.filter(it => it.action is :meeting_starts | :meeting_ends)
   (placed, questions) = in_their_rooms(reader.rows, starts_and_ends, end)
+  replayed = replay(without_handovers(without_asides_about(placed, events)), end)
   connections =
     with_ids(in_order_of_joining(replayed.connections + stitched(placed)), date, reader.clock)
   notes = reader.blind_tables
@@ -155,10 +157,8 @@ fn Reader.read_line(edit self, line: Line) {
       @rows.push(StayRow { line, connection, room, answered_room })
       connection.names[0]
     }
-    :event(sentence) => {
-      happening = read_happening(sentence, room: room) else fail Unreadable {
-        reason: "This doesn't say that someone joined, was admitted, was moved or left.",
-      }
+    :event(named, words) => {
+      happening = @read_happening(named, words, room)
 
       // A row that names its room has already said which of two devices is renamed, or leaves.
       needs_no_answer = happening.action is :is_renamed(_) | :leaves and room is not none
@@ -184,6 +184,20 @@ fn Reader.read_line(edit self, line: Line) {
   }
 
   if shows_waiting { @blind_tables.retain(it => it.0 != @heading) }
+}
+
+fn Reader.read_happening(edit self, named: Text?, words: Str, room: Room?) -> Happening {
+  found = match named {
+    some(name) => read_event(name, words, room)
+    none => read_happening(words, names: @names)
+  }
+
+  happening = found else fail Unreadable {
+    reason: "This doesn't say that someone joined, was admitted, was moved or left.",
+  }
+
+  @names.add(if happening.action is :is_renamed(name) { name } else { happening.name })
+  happening
 }
 
 fn Reader.times_of(self, action: Action) -> List<Second> {
@@ -214,7 +228,7 @@ fn Reader.read_row(edit self, line: Line, answered_room: Room?) -> Row {
 
   (stamp, sentence) = read_stamp(line.text)
     else fail Unreadable { reason: "This doesn't begin with a time." }
-  Row { begins: @clock.convert(stamp), entry: :event(sentence) }
+  Row { begins: @clock.convert(stamp), entry: :event(none, sentence) }
 }
 
 // Events in the same second keep their order, so a log that mostly runs backward is turned round.
@@ -228,13 +242,22 @@ fn in_order(events: [Event]) -> List<Event> {
   forward.sorted_by(event => event.time)
 }
 
+// A replay knows nothing of a table's stays, so it would take those names for unconnected.
+fn without_asides_about(stays: [Connection], events: [Event]) -> List<Event> {
+  events.filter(event => {
+    moment = Span { start: event.time, end: event.time }
+    event.action != :changes_nothing
+      or not stays.any(it => it.names[0] == event.name and it.span().touches(moment))
+  })
+}
+
 // Drops each "left the waiting room" that's only the first half of an admission, and marks the
 // second half. The moment between the two counts as waiting, since nobody dropped out.
 fn without_handovers(events: [Event]) -> List<Event> {
   var kept = List<Event>(), second_halves = Set<Size>()
   for i, event in events {
     next = if event.action == :leaves_waiting_room {
-      events[i + 1..].first_where(it => it.name == event.name)
+      events[i + 1..].first_where(it => it.name == event.name and it.action != :changes_nothing)
     } else {
       none
     }

@@ -5,7 +5,7 @@
 import ../rules/clock { Second, Span, time_text }
 import ../rules/connection { Connection }
 import ../rules/presence { Room, Stay }
-import ./events { Action, Wording }
+import ./events { Action, Wording, speaks_of_waiting }
 import ./lines { Finding, Line }
 
 // The clerk answers for an arrival under a name that's already connected by ending its line with a
@@ -125,8 +125,14 @@ fn Replay.play(edit self, event: Event) {
     :leaves_waiting_room => @leave_waiting_room(event)
     :is_renamed(name) => @rename(event, name)
     :meeting_ends => while not @open.is_empty() { @disconnect(0, event.time) }
-    :meeting_starts | :changes_nothing => {}
+    :meeting_starts => {}
+    :changes_nothing => @pass_over(event)
   }
+}
+
+// A line that moves nobody still shows that its name was there, so an arrival may be missing.
+fn Replay.pass_over(edit self, event: Event) {
+  if not event.name.is_empty() and @find_named(event) is none { @report_stray(event, "connected") }
 }
 
 fn Replay.join(edit self, event: Event, wording: Wording) {
@@ -157,6 +163,10 @@ pub const another_was_admitted = "another arrival that named no room had to be a
 
 fn Replay.reason_to_doubt(self, event: Event, wording: Wording) -> Text? {
   if wording == :names_hearing { return none }
+  if @open.first_where(open => open.is_waiting_number_in(event.name)) is some(open) {
+    return "“{open.name()}” is in the waiting room"
+  }
+
   match @last_room.get(event.name) {
     some(:waiting_room) if wording == :plain_join and @left_within(handover_seconds, event) => none
     some(:waiting_room) => last_seen_waiting
@@ -183,7 +193,7 @@ fn Replay.admit(edit self, event: Event) {
 
   at = @find_in(:waiting_room, event)
     else @open.find_where(open => open.is_named(event.name) and open.only_joined())
-    else return @connect(event, :hearing)
+    else return @arrive_admitted(event)
 
   // Nobody is admitted from the hearing, so in this log "joined" meant the waiting room.
   if @open[at].only_joined() or @open[at].unplaced is not none {
@@ -191,6 +201,12 @@ fn Replay.admit(edit self, event: Event) {
   }
 
   @let_in(at, event)
+}
+
+// A name such as "Bo is in the lobby until" is really a line that was misread.
+fn Replay.arrive_admitted(edit self, event: Event) {
+  if speaks_of_waiting(event.name) { return @report_stray(event, "in the waiting room") }
+  @connect(event, :hearing)
 }
 
 // Puts all of a connection's time so far in the waiting room.
@@ -411,6 +427,16 @@ fn Replay.left_within(self, seconds: Int, event: Event) -> Bool {
 fn Open.name(self) -> Str { @names[@names.size - 1] }
 
 fn Open.is_named(self, name: Str) -> Bool { @name() == name }
+
+// A phone number links a device whatever words are around it, so those can't make it another.
+fn Open.is_waiting_number_in(self, longer_name: Str) -> Bool {
+  @room == :waiting_room
+    and longer_name != @name()
+    and longer_name.contains(@name())
+    and @name().bytes.count(byte => byte.is_digit()) >= shortest_number
+}
+
+const shortest_number = 7
 
 fn Open.only_joined(self) -> Bool { @came_by is some(:joins(_)) and @stays.is_empty() }
 

@@ -6,6 +6,7 @@ import ../rules/connection { Connection }
 import ../rules/court { id_of }
 import ../rules/presence { Room, Stay }
 import ./court_clock { CourtClock, CourtTime }
+import ./events { speaks_of_waiting }
 import ./lines { Line, Unreadable, cells_of, separator_of }
 import ./stamp { Stamp, read_stamp }
 
@@ -38,7 +39,8 @@ pub type Heading {
   pub readonly shows_waiting: Bool,
 }
 
-pub type Entry = stay(Connection) | event(sentence: Text)
+// An event has no `name` if that's among its words, as in a sentence.
+pub type Entry = stay(Connection) | event(name: Text?, words: Text)
 
 // `room` is the one that it names. A stay in none is given the hearing.
 pub data Row {
@@ -82,7 +84,7 @@ pub fn Heading.read_row(self, line: Line, answered_room: Room?, edit clock: Cour
     words = if room_named(action) == :waiting_room { "is in the waiting room" } else { action }
     return Row {
       begins: clock.convert(stamp_in(@cell(cells, :time))),
-      entry: :event("{name} {words}"),
+      entry: :event(name, words),
       room,
       shows_waiting: room == :waiting_room or mentions_waiting(action),
       unclear_cell,
@@ -124,8 +126,11 @@ fn Heading.room_of(self, cells: [Text]) -> Room? {
     else fail Unreadable { reason: "This row doesn't say whether it was in the waiting room." }
 }
 
-// An event whose own words speak of waiting is read by those.
+// An event whose own words speak of waiting is read by those. A name only counts with a tag, as in
+// "[Waiting room] Bo".
 fn Heading.cell_about_waiting(self, cells: [Text]) -> Text? {
+  name = @cell(cells, :name)
+  if name.split_in(opening)[1..].any(tag => speaks_of_waiting(tag.cut_in(closing).0)) { return name }
   if not @lists_stays() and mentions_waiting(@cell(cells, :action)) { return none }
   for at, cell in cells {
     is_about_who = at == @columns.find(:name) or at == @columns.find(:email)
@@ -134,6 +139,9 @@ fn Heading.cell_about_waiting(self, cells: [Text]) -> Text? {
 
   none
 }
+
+const opening = ascii_set("([")
+const closing = ascii_set(")]")
 
 fn Heading.cell(self, cells: [Text], column: Column) -> Text {
   cells.get(@columns.find(column) else return "") else ""
