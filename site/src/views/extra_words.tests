@@ -1,6 +1,8 @@
 // From the pasted log to the sheet, for lines that say more than who went where.
 import test_tabs { css }
-import ./steps { absent, figures, go, morning_log, open_sheets, questions, stuck, unresolved }
+import ./steps {
+  absent, figures, go, morning_log, open_sheets, present, questions, stuck, unresolved,
+}
 
 with test_tabs
 
@@ -44,6 +46,32 @@ test "lines that begin with the waiting room are pointed out" {
 
 test "a line about the audio of a caller who isn't connected is pointed out" {
   tab = open_sheets(morning_log(["9:00:02 {phone} audio connected"]))
+  expect figures(tab, 0) == [unresolved, unresolved]
+  expect questions(tab) == ["Line 2"]
+}
+
+test "a join or a move counts though its line ends in “muted”" {
+  set_time_limit(120s)
+  (lines, maria) = each(
+    ("9:00:00 # joined the meeting (muted)", present),
+    ("9:00:00 # joined the waiting room (muted)", stuck),
+    (
+      "9:00:00 # joined the meeting; 9:04:00 # was moved to the waiting room and muted; 9:21:00 # left",
+      stuck,
+    ),
+    (
+      "9:00:00 # joined the waiting room; 9:05:00 # was admitted (muted); 9:06:00 # unmuted; 9:21:00 # left",
+      present,
+    ),
+  )
+
+  tab = open_sheets(morning_log([lines.replace("#", "Maria Ortiz").replace("; ", "\n")]))
+  expect figures(tab, 0) == [maria, absent]
+  expect questions(tab).is_empty()
+}
+
+test "a mute of someone who isn't connected is pointed out" {
+  tab = open_sheets(morning_log(["9:04:00 Maria Ortiz was muted"]))
   expect figures(tab, 0) == [unresolved, unresolved]
   expect questions(tab) == ["Line 2"]
 }
