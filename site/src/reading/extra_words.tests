@@ -147,3 +147,75 @@ test "a row whose name is tagged with the waiting room counts as waiting, and is
 test "a table can still say that the meeting ended in two cells" {
   expect read_log("Time,Name,Event\n9:30,Meeting,Ended").times.ends == [34_200]
 }
+
+// `after` is the line that has to come first, if any does.
+table Move | words: Str                      | after: Str? {
+  joins    | "joined the meeting"            | none
+  bare     | "joined"                        | none
+  waits    | "joined the waiting room"       | none
+  admitted | "was admitted"                  | "joined the waiting room"
+  moved    | "was moved to the waiting room" | "joined the meeting"
+  leaves   | "left"                          | "joined the meeting"
+  cut_off  | "left (network error)"          | "joined the meeting"
+  gives_up | "left the waiting room"         | "joined the waiting room"
+}
+
+fn Move.log(self, form: Form, caller: Caller, line: Str?) -> ConnectionLog {
+  log_of(form, caller, [@after, line].filter_map(it => it))
+}
+
+table Aside | words: Str {
+  muted     | "muted"
+  was_muted | "was muted"
+  unmuted   | "unmuted"
+  by_itself | "auto-muted"
+  mic       | "mic muted"
+  video     | "video off"
+  hand      | "raised hand"
+}
+
+test "a join, a move or a leave counts just as it does without a mute after it" (
+  form: Form,
+  caller: Caller,
+  move: Move,
+  asides: List<(Joint, Aside)>,
+) {
+  end = asides.first_items(3).map(((joint, aside)) => joint.around(aside.words)).join("")
+  expect move.log(form, caller, "{move.words}{end}") == move.log(form, caller, move.words)
+}
+
+// Whatever else a line could tell of.
+table Clause | words: Str {
+  muted      | "was muted"
+  video      | "started video"
+  recording  | "recording started"
+  started    | "meeting started"
+  renamed    | "was renamed to Al Roe"
+  left       | "left"
+  rejoined   | "rejoined"
+  admitted   | "was admitted"
+  moved      | "was moved to the waiting room"
+}
+
+test "a line that tells of a join, a move or a leave is never passed over in silence" (
+  form: Form,
+  caller: Caller,
+  move: Move,
+  clause: Clause,
+  is_move_first: Bool,
+) {
+  (first, second) = if is_move_first {
+    (move.words, clause.words)
+  } else {
+    (clause.words, move.words)
+  }
+
+  log = move.log(form, caller, "{first}{each(", ", " and ", " and then ", "; ")}{second}")
+  if open_lines(log) > 0 { return }
+
+  // Two moves are only read as one if that's an arrival which goes straight to the waiting room.
+  is_two_moves = clause is :left | :rejoined | :admitted | :moved
+  expect not is_two_moves or second.contains("waiting")
+  alone = if is_two_moves { Move.waits.words } else { move.words }
+  expect log.connections == move.log(form, caller, alone).connections
+}
