@@ -143,6 +143,7 @@ attendance or an absence from the earlier times. Other tests do these things:
 - Add and remove a log's lines after a decision, and check that the device is still its user's or is
   unidentified.
 - Add words to a line that puts someone in the waiting room, and check that they attend nothing.
+- Put another clause on a line, and check that its move still counts or the line is pointed out.
 - Cut a log off at any minute, and check that this makes nobody absent.
 - Write a log in UTC, and compare it with the same one on the court's clock.
 - Read figures that were worked out by hand back from the page, and compare the cautions in print, as
@@ -310,7 +311,11 @@ session may pass midnight in UTC, and every sheet says how far they moved.
 - In a table, a name with the waiting room in brackets is asked about, and counts as waiting until you
   answer. So does a bare arrival under a waiting phone number with more words around it.
 - **A line or a row that's just about audio or video moves nobody,** as with "audio connected" or "turned
-  off their camera". It's passed over if that name is connected, and is otherwise pointed out.
+  off their camera". Nor does a mute or a raised hand. It's passed over if that name is connected, and is
+  otherwise pointed out.
+- **A join, a move or a leave counts as it would without such words after it,** as in "joined the meeting
+  (muted)". "Joined and was put in the waiting room" is one arrival there. Any other line that tells of a
+  move and of something more, such as "left and rejoined", is pointed out, so write it as two.
 - In "Court Video joined", the capital shows that "Video" is part of the name.
 
 ## Where the brief was silent

@@ -1,25 +1,24 @@
-// Finds the words at the end of a line that move nobody, such as "audio connected".
+// Finds the words at the end of a line that move nobody, such as "muted" or "audio connected".
 import unicode
 
-const media = "audio and video,video and audio,audio/video,computer audio,phone audio,audio,video,camera,microphone,mic"
+const gestures = "self-muted,auto-muted,automatically muted,muted,unmuted,raised hand,lowered hand"
+const media = "audio and video,video and audio,mic and camera,audio/video,computer audio,phone audio,audio,video,camera,microphone,mic"
 
 // These follow a medium, as in "video was turned off".
-const states = "connected,disconnected,reconnected,joined,rejoined,left,dropped,started,stopped,enabled,disabled,muted,unmuted,turned,on,off,connection,lost,failed,is,was,has,been,not,now"
+const states = "connected,disconnected,reconnected,joined,rejoined,left,dropped,started,stopped,enabled,disabled,muted,unmuted,turned,on,off,connection,lost,failed,timed out,is,was,has,been,not,now"
 
 // These come before one, as in "connected to audio".
 const switches = "connected,disconnected,reconnected,joined,rejoined,left,started,stopped,enabled,disabled,muted,unmuted,turned on,turned off,lost"
 
-const joints = "and,then,but,with,while,is,was,has,been"
+const joints = "and,then,but,with,while,is,was,has,been,got,now,still,remains"
 const openers = ascii_set(" \t,;:|\"-([")
 const closers = ascii_set(" \t\".)]")
 
 // Returns what comes before the asides that the text ends with, or none if it ends with none.
 // `names` are the screen names so far, since one of them may end in a word such as "Video".
 pub fn before_asides(text: Str, names: Set<Text>) -> Str? {
-  var rest = try before_media(text.trim_end_chars(closers), names)
-  while before_media(without_joints(rest).trim_end_chars(closers), names) is some(before) {
-    rest = before
-  }
+  var rest = try before_aside(text, names)
+  while before_aside(without_joints(rest), names) is some(before) { rest = before }
 
   without_openers(rest).trim_suffix("'s").trim_suffix("’s")
 }
@@ -34,6 +33,12 @@ pub fn without_joints(text: Str) -> Str {
 
 fn without_openers(text: Str) -> Str {
   text.trim_end_chars(openers).trim_suffix("–").trim_suffix("—").trim_end_chars(openers)
+}
+
+fn before_aside(text: Str, names: Set<Text>) -> Str? {
+  var rest = text.trim_end_chars(closers)
+  if before_media(rest, names) is some(before) { return before }
+  if take_words(edit rest, gestures) { rest } else { none }
 }
 
 fn before_media(text: Str, names: Set<Text>) -> Str? {

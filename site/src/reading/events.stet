@@ -24,13 +24,12 @@ pub type Action =
 pub data Happening { name: Text, action: Action }
 
 // The verbs are tried in this order, so "waiting to join" is found before "join".
-type Verb = wait | join | connect | admit | move | leave | be | other
+type Verb = wait | join | connect | admit | move | leave | be
 
 // `waiting_room` is that room with no "to" or "from" before it.
 type Place = unsaid | waiting_room | to_waiting_room | from_waiting_room | to_hearing | from_hearing
 
 table action_for(verb: Verb, place: Place) -> Action? {
-  :other                      | _                                   => :changes_nothing
   :wait                       | _                                   => :is_waiting
   :be                         | :to_waiting_room                    => :is_waiting
   :be                         | _                                   => none
@@ -62,7 +61,6 @@ table phrases_for(verb: Verb) -> Str {
   :move    => "moved,sent,put,placed,returned"
   :leave   => "left,leave,disconnected,dropped,removed,hung up,lost connection,timed out"
   :be      => "is waiting,is"
-  :other   => "muted,unmuted,raised hand,lowered hand"
 }
 
 const waiting_rooms = "waiting room,waiting-room,lobby"
@@ -75,7 +73,10 @@ pub fn read_happening(text: Str, room: Room? = none, names: Set<Text> = Set()) -
   sentence = text.trim_chars(punctuation).trim_prefix("–").trim_prefix("—")
 
   // This comes first, since a new name can end in any words.
-  if read_renaming(sentence) is some(renaming) { return renaming }
+  if read_renaming(sentence) is some(renaming) {
+    return if ends_in_a_move(sentence) { none } else { renaming }
+  }
+
   if about_the_meeting(sentence) is some(action) { return Happening { name: "", action } }
   happening = try read_with_asides(sentence, room, names)
 
@@ -138,21 +139,33 @@ fn read_with_details(sentence: Str, room: Room?) -> Happening? {
 
   // A reason may follow a leave, as in "left (network error)". After any other verb, what's in the
   // brackets might be a room that isn't known here, so it can't be passed over.
-  (before_reason, some(_)) = sentence.cut_last('(') else return none
+  (before_reason, some(reason)) = sentence.cut_last('(') else return none
+  if read_clause(sentence, room) is not none or has_verb(reason, [:join, :connect, :admit, :move]) {
+    return none
+  }
+
   movement = try read_movement(before_reason, room)
   if movement.action is :leaves | :leaves_waiting_room { movement } else { none }
 }
 
 fn about_the_meeting(sentence: Str) -> Action? {
   var rest = sentence
-  if take_phrase(edit rest, "ended the meeting,meeting ended,hearing ended,meeting has ended") {
-    return :meeting_ends
+  action: Action = if take_phrase(edit rest, endings) {
+    :meeting_ends
+  } else if take_phrase(edit rest, "meeting started") {
+    :meeting_starts
+  } else if take_phrase(edit rest, "recording started,recording stopped") {
+    :changes_nothing
+  } else {
+    return none
   }
 
-  if take_phrase(edit rest, "meeting started") { return :meeting_starts }
-  is_aside = take_phrase(edit rest, "recording started,recording stopped")
-  if is_aside { :changes_nothing } else { none }
+  // Everyone leaves at the end, but any other move on the line would be lost.
+  lost = Verb.all.filter(verb => verb != :leave or action != :meeting_ends)
+  if has_verb(after_first_word(rest), lost) { none } else { action }
 }
+
+const endings = "ended the meeting,meeting ended,hearing ended,meeting has ended"
 
 fn read_renaming(sentence: Str) -> Happening? {
   for phrase in renamings {
@@ -166,19 +179,68 @@ fn read_renaming(sentence: Str) -> Happening? {
   none
 }
 
+// Whether a line goes on to a move, as in "Bo renamed to Al and left".
+fn ends_in_a_move(sentence: Str) -> Bool {
+  main = before_asides(sentence, Set()).map(it => without_joints(it)) else sentence
+  (before, _) =
+    read_clause(main, none) else (read_clause(main.cut_last('(').0, none) else return false)
+  between = before[without_joints(before).size..]
+  ends_in_joint(before) or between.bytes.any(byte => clause_ends.has(byte))
+}
+
 fn read_movement(sentence: Str, room: Room?) -> Happening? {
+  (before, action) = try read_clause(sentence, room)
+  if not has_a_clause(before) { return Happening { name: name_in(before), action } }
+
+  // The only two that are read as one are as in "joined and was put in the waiting room".
+  (name, first) = try read_clause(without_joints(before), room)
+  is_one_arrival = first is :joins(_) | :joins_waiting_room
+    and action is :joins_waiting_room | :is_sent_to_wait | :is_waiting
+    and not has_a_clause(name)
+  if is_one_arrival {
+    Happening { name: name_in(name), action: :joins_waiting_room }
+  } else {
+    none
+  }
+}
+
+// Whether the words before a verb say something of their own, as in "Bo was muted, then". They
+// would otherwise pass for the name of another device.
+fn has_a_clause(before: Str) -> Bool {
+  if ends_in_joint(before) { return true }
+  at = before.bytes.find_last_where(byte => clause_ends.has(byte)) else return false
+  front = before[..at]
+  has_verb(after_first_word(front), Verb.all)
+    or before_asides(front, Set()) is not none
+    or about_the_meeting(front) is not none
+}
+
+const clause_ends = ascii_set(",;([-")
+
+fn ends_in_joint(before: Str) -> Bool {
+  var rest = before
+  _ = take_phrase(edit rest, "has been,has,was,is")
+  take_phrase(edit rest, "and,then,but")
+}
+
+// A name may begin with any word, as Left Bank does.
+fn after_first_word(text: Str) -> Str { text.trim_start().cut_in(phrase_edges).1 else "" }
+
+fn has_verb(text: Str, verbs: [Verb]) -> Bool {
+  words = " {text.lower_ascii().split_in(non_letters).join(" ")} "
+  verbs.any(verb => phrases_for(verb).split(',').any(phrase => words.contains(" {phrase} ")))
+}
+
+// Returns the words before the last verb, and what that says happened.
+fn read_clause(sentence: Str, room: Room?) -> (Str, Action)? {
   var rest = sentence
   said = take_place(edit rest)
   for verb in Verb.all {
     with_verb = rest
     if not take_phrase(edit rest, phrases_for(verb)) { continue }
-    name = name_in(rest)
     is_to_come = verb != :wait and looks_ahead(rest, with_verb[rest.size..])
-    return if name.is_empty() or denies_verb(rest) or is_to_come {
-      none
-    } else {
-      Happening { name, action: try action_for(verb, place_in(room, verb, said)) }
-    }
+    if name_in(rest).is_empty() or denies_verb(rest) or is_to_come { return none }
+    return (rest, try action_for(verb, place_in(room, verb, said)))
   }
 
   none

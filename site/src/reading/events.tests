@@ -73,7 +73,8 @@ test "no text makes the reader panic" (text: Text) {
 
 test "a new name is only a name, whatever else its words could say" (verb: Verb) {
   about_all: List<Str> = [
-    "meeting ended", "ended the meeting", "meeting started", "recording stopped",
+    "meeting ended", "ended the meeting", "meeting started", "recording stopped", "muted",
+    "unmuted", "raised hand", "lowered hand", "started video", "stopped video",
   ]
   for phrase in about_all + phrases_for(verb).split(',').list() {
     happening = read_happening("Bo renamed to Al {phrase}")

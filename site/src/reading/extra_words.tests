@@ -219,3 +219,5 @@ test "a line that tells of a join, a move or a leave is never passed over in sil
   alone = if is_two_moves { Move.waits.words } else { move.words }
   expect log.connections == move.log(form, caller, alone).connections
 }
+
+expect open_lines(log_of(:rows, :person, ["joined", "renamed to Al, left (network error)"])) == 1
