@@ -1,0 +1,50 @@
+// From the pasted log to the sheet, for tables that have the date in a column of its own.
+import test_tabs { css }
+import ./steps {
+  absent, figures, go, open_lines, open_sheets, present, record, retype, stuck, two_calls,
+  unresolved,
+}
+
+with test_tabs
+
+const judges_day = """
+  Date, Name, Join Time, Leave Time, In Waiting Room
+  2027-01-08, Amara Okafor, 8:55:00, 10:00:00, No
+  """
+
+test "yesterday's row is pointed out, and gives no attendance today" {
+  set_time_limit(120s)
+  tab = open_sheets("""
+    {judges_day}
+    2027-01-08, Maria Ortiz, 9:00:00, 9:30:00, Yes
+    2027-01-07, Maria Ortiz, 9:00:00, 9:30:00, No
+    """)
+  expect figures(tab, 0) == [stuck, unresolved]
+  expect open_lines(tab) == ["Line 4: This is from another day than the lines above it."]
+  tab.click("Set aside line 4")
+  go(tab, "Sheets")
+  expect figures(tab, 0) == [stuck, absent]
+}
+
+test "an entry for the courtroom stays with its own day" {
+  set_time_limit(120s)
+  tab = open_sheets(judges_day)
+  record(tab, "Alma Reyes")
+  retype(tab, "Connection log", judges_day.replace("01-08", "01-11"))
+  expect figures(tab, 0) == [absent, absent]
+  retype(tab, "Connection log", judges_day)
+  expect figures(tab, 0) == [absent, present]
+}
+
+test "a call from another day than the log is pointed out, and nobody is absent" {
+  set_time_limit(120s)
+  log = """
+    Date, Time, Name, Event
+    2027-01-07, 8:55:00, Amara Okafor, Joined the meeting
+    2027-01-07, 10:00:00, Amara Okafor, Left
+    """
+  tab = open_sheets(log, calls: "2027-01-08 {two_calls}")
+  expect tab.texts(css(".verdict")) == ["Present", "Unresolved"]
+  expect open_lines(tab)
+    == ["Line 1: This is from another day than the log, or the calls above it."]
+}
