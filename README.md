@@ -146,6 +146,7 @@ attendance or an absence from the earlier times. Other tests do these things:
 - Put another clause on a line, and check that its move still counts or the line is pointed out.
 - Cut a log off at any minute, and check that this makes nobody absent.
 - Write a log in UTC, and compare it with the same one on the court's clock.
+- Write a table with a Date column, and compare it with the same one dated in its times.
 - Read figures that were worked out by hand back from the page, and compare the cautions in print, as
   text and in the CSV.
 
@@ -364,6 +365,8 @@ session may pass midnight in UTC, and every sheet says how far they moved.
   places as a case that was called, since it may be a slip that followed a comma.
 - A session lies within one of the court's days, so a line or a call with another date is pointed out
   as unread. A call's date only needs the same numbers as the log's, so 1/8 passes for 8/1.
+- A table's column that's headed `Date` does all that a date in the time's cell does. A blank cell gives
+  no date. One that can't be read, or that disagrees with the time's own date, is pointed out.
 - `1:30` with no AM or PM is in the afternoon, as are the hours up to 6, unless it's written `01:30`.
 
 ## The code

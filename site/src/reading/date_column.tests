@@ -41,3 +41,22 @@ fn Export.read(self, has_column: Bool) -> ConnectionLog {
 test "a Date column does all that a date in the time's cell does" (export: Export) {
   expect export.read(true) == export.read(false)
 }
+
+// Returns the date of a table with one row, or else what's said about that.
+fn date_of(cell: Str, joined: Str) -> Text {
+  log = read_log("Date\tName\tJoined\tLeft\tLobby\n{cell}\tBo\t{joined}\t\tNo", minutes_ahead: -480)
+  log.findings.first()?.message else log.date
+}
+
+test date_of {
+  "", "9:00"                        => ""
+  "Fri, Jan 8", "9:00"              => "fri/jan/8"
+  "1/8/2027 12:00:00 AM", "9:00"    => "1/8/2027"
+  "1/8/27", "2027-01-08 9:00"       => "2027/1/8"
+  "2027-01-08", "2027-01-09T00:30Z" => "2027/1/8"
+  "2027-01-07", "2027-01-08 9:00"   => "This row has two different dates."
+  "today", "9:00"                   => "“today” isn't a date."
+  "-", "9:00"                       => "“-” isn't a date."
+  "9:00", "9:00"                    => "“9:00” isn't a date."
+  "2027-13-45", "9:00"              => "“2027-13-45” isn't a date."
+}

@@ -8,9 +8,9 @@ import ../rules/presence { Room, Stay }
 import ./court_clock { CourtClock, CourtTime }
 import ./events { speaks_of_waiting }
 import ./lines { Line, Unreadable, cells_of, separator_of }
-import ./stamp { Stamp, read_stamp }
+import ./stamp { Stamp, could_be_same_day, read_date, read_stamp }
 
-type Column = name | email | joined | left | time | action | room | waiting
+type Column = name | email | date | joined | left | time | action | room | waiting
 
 fn column_headed(title: Str) -> Column? {
   if mentions_waiting(title) { return :waiting }
@@ -19,6 +19,7 @@ fn column_headed(title: Str) -> Column? {
     "name" | "full name" | "display name" | "screen name" | "user name" | "name original name" =>
       :name
     "participant" | "user" | "attendee" | "device" => :name
+    "date" => :date
     "join" | "joined" | "join time" | "time joined" => :joined
     "leave" | "left" | "leave time" | "time left" => :left
     "time" | "timestamp" | "date and time" => :time
@@ -83,7 +84,7 @@ pub fn Heading.read_row(self, line: Line, answered_room: Room?, edit clock: Cour
     action = @cell(cells, :action)
     words = if room_named(action) == :waiting_room { "is in the waiting room" } else { action }
     return Row {
-      begins: clock.convert(stamp_in(@cell(cells, :time))),
+      begins: @start_of(cells, :time, edit clock),
       entry: :event(name, words),
       room,
       shows_waiting: room == :waiting_room or mentions_waiting(action),
@@ -91,7 +92,7 @@ pub fn Heading.read_row(self, line: Line, answered_room: Room?, edit clock: Cour
     }
   }
 
-  joined = clock.convert(stamp_in(@cell(cells, :joined)))
+  joined = @start_of(cells, :joined, edit clock)
   is_left_open = @cell(cells, :left).is_empty()
   left = if is_left_open { joined } else { clock.convert(stamp_in(@cell(cells, :left))) }
   is_same_day = left.dates.is_empty() or left.dates.any(date => joined.dates.has(date))
@@ -109,6 +110,22 @@ pub fn Heading.read_row(self, line: Line, answered_room: Room?, edit clock: Cour
     shows_waiting: room == :waiting_room,
     unclear_cell,
   }
+}
+
+// Reads the time in a column, with the row's date unless it has its own.
+fn Heading.start_of(self, cells: [Text], column: Column, edit clock: CourtClock) -> CourtTime {
+  (stamp, cell) = (stamp_in(@cell(cells, column)), @cell(cells, :date))
+  if cell.is_empty() { return clock.convert(stamp) }
+  date = read_date(cell) else fail Unreadable { reason: "“{cell}” isn't a date." }
+  if stamp.date.is_empty() { return clock.convert(Stamp { ..stamp, date }) }
+
+  // Beside a time in UTC, the column may have the court's date.
+  start = clock.convert(stamp)
+  if not ([stamp.date] + start.dates).any(it => could_be_same_day(it, date)) {
+    fail Unreadable { reason: "This row has two different dates." }
+  }
+
+  start
 }
 
 // Any cell but the name can name the row's room, and the waiting room outranks the hearing.

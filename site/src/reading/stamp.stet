@@ -54,6 +54,13 @@ pub fn read_stamp(text: Str) -> (Stamp, Str)? {
   (stamp, without_zone(after_mark else rest))
 }
 
+// Reads a cell that has a date, with or without a time.
+pub fn read_date(cell: Str) -> Text? {
+  date = read_stamp(cell)?.0.date else (try date_in(cell))
+  is_real = months.any(month => date.contains(month)) or not dates_after(date, 0).is_empty()
+  if is_real { date } else { none }
+}
+
 // Returns "" if nothing comes before the time, and none if what comes before it isn't a date.
 fn date_in(prefix: Str) -> Text? {
   words = unicode.split_where(prefix.trim_suffix("T"), c => not unicode.is_word_char(c))
