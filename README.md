@@ -205,6 +205,8 @@ its cautions. Signing is refused while anyone on it is Unresolved or any line is
 - Like your decisions, they belong to the log's date as it's written. A log with another date has its
   own, and they're back if the first log is. Those that you make before there's a log, or before you
   answer about its clock, go to the next log that's read.
+- Work that was saved before the page read a Date column belongs to the dates of the log that it was
+  saved with.
 - A note, or an entry for a whole case, needs that person's row on that case's sheet. Any other entry
   needs a row of theirs on some sheet. One that has none counts on no sheet, is pointed out under
   Paste, and is an open line until its row is back or you remove it.

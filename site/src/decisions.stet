@@ -97,11 +97,13 @@ pub fn Lineup.take_over(self, edit saved: Map<Text, Decision>) {
   }
 }
 
-// The older page may not have read a connection's first lines.
+// The older page may not have read a connection's first lines, or the log's date.
 fn Lineup.older_ids(self, id: Text) -> List<Text> {
-  @log.arrivals[id][1..]
+  later = @log.arrivals[id][1..]
     .map(it => id_for(@log.date, @by_id[id].label(), it.as_logged, 1))
     .filter(it => not @by_id.has(it))
+  older_date = @log.date_column?.older_date else return later
+  ([id] + later).map(it => Text("{older_date}{it.trim_prefix(@log.date)}".trim_start()))
 }
 
 fn Lineup.match_for(self, id: Text) -> Text? { @matches.get(@by_id[id].label()) }

@@ -8,7 +8,7 @@ import ./example/example
 import ./paper { Paper, write_up }
 import ./paperwork { Note, Paperwork, Stray }
 import ./reading/lines
-import ./reading/log { read_log }
+import ./reading/log { DateColumn, read_log }
 import ./reading/replay { Answer, room_tag }
 import ./reading/roster { Newcomer, with_newcomer }
 import ./rules/clock { Offset, Second, time_text }
@@ -47,9 +47,18 @@ data Saved {
   paperwork_by_date: Map<Text, Paperwork> = Map(),
   // What was done with no log to go by. It's for the next one that's read.
   early_paperwork: Paperwork = Paperwork {},
+  // Until a log has been read, any paperwork is the older page's, which ignored a Date column.
+  has_read_log: Bool = false,
 }
 
 Saved is Json
+
+fn Saved.date_older_paperwork(edit self, column: DateColumn?) {
+  if replace(edit @has_read_log, true) { return }
+  DateColumn { older_date, days } = column else return
+  older = @paperwork_by_date.swap_remove(older_date) else return
+  for day in days { @paperwork_by_date.get_or_insert(day, Paperwork {}).take_in(older) }
+}
 
 live store = storage.slot("appearances", Saved {})
 
@@ -59,7 +68,7 @@ pub live grace = @store.value.grace
 pub live dropout_limit = @grace.seconds
 pub live minutes_ahead = @store.value.minutes_ahead
 pub live title = @store.value.title
-pub live is_blank = @store.value == Saved {}
+pub live is_blank = Saved { ..@store.value, has_read_log: false } == Saved {}
 
 // Each text has a live value of its own, so that a long log isn't read again when another changes.
 live log_text = @store.value.log
@@ -97,6 +106,11 @@ pub live papers = @sheets.map(
 // What the older page saved is brought up to date once the log that it's about has been read.
 task take_over_older_work {
   restart on @log_text, @minutes_ahead
+
+  if @has_log and not @store.value.has_read_log {
+    column = @connection_log.date_column
+    @store.change(saved => saved.date_older_paperwork(column))
+  }
 
   if @saved_decisions.all((_, made) => made.seen is not none) { return }
   now = @lineup

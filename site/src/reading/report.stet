@@ -46,6 +46,8 @@ pub type Entry = stay(Connection) | event(name: Text?, words: Text)
 // `room` is the one that it names. A stay in none is given the hearing.
 pub data Row {
   begins: CourtTime,
+  // Whether it's the Date column that gave `begins` its date.
+  is_dated_apart: Bool = false,
   entry: Entry,
   room: Room? = none,
   shows_waiting: Bool = false,
@@ -80,11 +82,15 @@ pub fn Heading.read_row(self, line: Line, answered_room: Room?, edit clock: Cour
   var room = @room_of(cells)
   unclear_cell = if room == :waiting_room { none } else { @cell_about_waiting(cells) }
   if unclear_cell is not none { room = answered_room else :waiting_room }
+  start = stamp_in(@cell(cells, if @lists_stays() { :joined } else { :time }))
+  begins = with_date(start, @cell(cells, :date), edit clock)
+  is_dated_apart = start.date.is_empty() and not begins.dates.is_empty()
   if not @lists_stays() {
     action = @cell(cells, :action)
     words = if room_named(action) == :waiting_room { "is in the waiting room" } else { action }
     return Row {
-      begins: @start_of(cells, :time, edit clock),
+      begins,
+      is_dated_apart,
       entry: :event(name, words),
       room,
       shows_waiting: room == :waiting_room or mentions_waiting(action),
@@ -92,19 +98,19 @@ pub fn Heading.read_row(self, line: Line, answered_room: Room?, edit clock: Cour
     }
   }
 
-  joined = @start_of(cells, :joined, edit clock)
   is_left_open = @cell(cells, :left).is_empty()
-  left = if is_left_open { joined } else { clock.convert(stamp_in(@cell(cells, :left))) }
-  is_same_day = left.dates.is_empty() or left.dates.any(date => joined.dates.has(date))
-  if left.time < joined.time or not is_same_day {
+  left = if is_left_open { begins } else { clock.convert(stamp_in(@cell(cells, :left))) }
+  is_same_day = left.dates.is_empty() or left.dates.any(date => begins.dates.has(date))
+  if left.time < begins.time or not is_same_day {
     fail Unreadable { reason: "This row has to end after it starts, and on the same day." }
   }
 
-  span = Span { start: joined.time, end: left.time }
+  span = Span { start: begins.time, end: left.time }
   stays: List<Stay> = [Stay { span, room: room else :hearing }]
   connection = Connection { names: [name], email: @cell(cells, :email), stays, is_left_open }
   Row {
-    begins: joined,
+    begins,
+    is_dated_apart,
     entry: :stay(connection),
     room,
     shows_waiting: room == :waiting_room,
@@ -112,9 +118,8 @@ pub fn Heading.read_row(self, line: Line, answered_room: Room?, edit clock: Cour
   }
 }
 
-// Reads the time in a column, with the row's date unless it has its own.
-fn Heading.start_of(self, cells: [Text], column: Column, edit clock: CourtClock) -> CourtTime {
-  (stamp, cell) = (stamp_in(@cell(cells, column)), @cell(cells, :date))
+// Gives a time the date in its row's Date cell, unless it has its own.
+fn with_date(stamp: Stamp, cell: Str, edit clock: CourtClock) -> CourtTime {
   if cell.is_empty() { return clock.convert(stamp) }
   date = read_date(cell) else fail Unreadable { reason: "“{cell}” isn't a date." }
   if stamp.date.is_empty() { return clock.convert(Stamp { ..stamp, date }) }

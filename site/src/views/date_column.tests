@@ -1,8 +1,8 @@
 // From the pasted log to the sheet, for tables that have the date in a column of its own.
-import test_tabs { css }
+import test_tabs { BrowserTab, css, open_blank_tab }
 import ./steps {
-  absent, figures, go, open_lines, open_sheets, present, record, retype, stuck, two_calls,
-  unresolved,
+  absent, figures, go, open_lines, open_sheets, present, record, retype, standings, stuck,
+  two_calls, unresolved,
 }
 
 with test_tabs
@@ -47,4 +47,51 @@ test "a call from another day than the log is pointed out, and nobody is absent"
   expect tab.texts(css(".verdict")) == ["Present", "Unresolved"]
   expect open_lines(tab)
     == ["Line 1: This is from another day than the log, or the calls above it."]
+}
+
+// As the page saved it before it read the column. Alma shares Maria's device and has a note, Sam is
+// recorded in the courtroom, and the sheet is signed.
+const dated_earlier: Str = embed "dated_earlier.json"
+
+fn open_saved(saved: Str) -> BrowserTab {
+  tab = open_blank_tab()
+  tab.store(:local, "appearances", saved)
+  tab.visit("/")
+  tab
+}
+
+fn work_shown(tab: BrowserTab) -> List<Text> {
+  go(tab, "Sheets")
+  figures(tab, 0) + tab.texts(css(".note")) + standings(tab)
+}
+
+const finished: List<Text> = [present, present, present, "Note: Sworn", "Checked by T. Brooks"]
+
+test "work that was saved before the column was read is kept, for that day alone" {
+  set_time_limit(120s)
+  tab = open_saved(dated_earlier)
+  log = tab.value("Connection log")
+  expect work_shown(tab) == finished
+  retype(tab, "Connection log", log.replace("01-08", "01-11"))
+  tab.reload()
+  expect work_shown(tab) == [present, absent, absent, "Draft"]
+  retype(tab, "Connection log", log)
+  expect work_shown(tab) == finished
+}
+
+test "it's kept if another day's row came first, and is then set aside" {
+  set_time_limit(120s)
+  yesterday = `Waiting Room\n2027-01-07, Amara Okafor, 8:00:00, 8:01:00, No`
+  tab = open_saved(dated_earlier.replace("Waiting Room", yesterday))
+  retype(tab, "Connection log", tab.value("Connection log").replace("2027-01-07", "# 2027-01-07"))
+  expect work_shown(tab) == finished[..4] + ["Draft"]
+}
+
+test "work that's done on a log with no date doesn't go to one with the column" {
+  set_time_limit(120s)
+  tab = open_sheets(judges_day.replace("2027-01-08", ""))
+  record(tab, "Alma Reyes")
+  retype(tab, "Connection log", judges_day)
+  tab.reload()
+  expect work_shown(tab)[..2] == [absent, absent]
 }
