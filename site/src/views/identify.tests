@@ -1,5 +1,8 @@
 import test_tabs { css, open_tab }
-import ./steps { choose, go, open_example, open_with, verdicts }
+import ./steps {
+  absent, choose, figures, four_people, go, morning_log, open_example, open_sheets, open_with,
+  present, stuck, unresolved, verdicts,
+}
 
 with test_tabs
 
@@ -150,4 +153,31 @@ test "the clerk says whose the times are from before one of two devices was rena
   choose(tab, "Al (before a rename), connection 1", "bo", "Bo")
   go(tab, "Sheets")
   expect verdicts(tab, 0) == ["Absent", "Present"]
+}
+
+test "someone's interpreter or attorney isn't linked to her for a word in her role" {
+  set_time_limit(120s)
+  (role, caller) = each(
+    ("Defendant (needs interpreter)", "Maria Ortiz's interpreter"),
+    ("Defendant (needs interpreter)", "Maria Ortiz - interpreter"),
+    ("Defendant with attorney", "Maria Ortiz's attorney"),
+  )
+
+  log = morning_log([
+    "9:00:00 Maria Ortiz joined the waiting room",
+    "9:00:00 {caller} joined the meeting",
+  ])
+  tab = open_sheets(log, list: four_people.replace_first("Defendant", role))
+  expect figures(tab, 0) == [stuck, unresolved]
+  go(tab, "Identify")
+  expect tab.texts(css(".unknown h4")) == [caller]
+  expect tab.texts(css(".suggestion b")) == ["Maria Ortiz?"]
+}
+
+test "her own role and her own phone still link her" {
+  set_time_limit(120s)
+  caller = each("Maria Ortiz (Defendant)", "Maria Ortiz's iPhone")
+  list = four_people.replace_first("Defendant", "Defendant (needs interpreter)")
+  tab = open_sheets(morning_log(["9:00:00 {caller} joined the meeting"]), list: list)
+  expect figures(tab, 0) == [present, absent]
 }
