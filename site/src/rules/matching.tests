@@ -112,3 +112,42 @@ test "ten digits are a phone number just if no letters come between them" {
   clue = sure_clue(named("Caller {number}"), [person("Amy Roe", "", aliases: ["2026000114"])])
   expect (clue?.reason == :phone) == (between is not "-CV-" | "x")
 }
+
+type Calling = defendant | interpreter | counsel
+
+// How a screen name has a role's word, and whether that makes it someone of hers.
+table Mention | pattern: Str             | is_hers: Bool {
+  bracketed   | "Amy Reyes (#)"          | false
+  dashed      | "Amy Reyes - #"          | false
+  before      | "# Amy Reyes"            | false
+  after_phone | "Amy Reyes's iPhone (#)" | false
+  hers        | "Amy Reyes's #"          | true
+  curly       | "AMY REYES’S #"          | true
+  bare        | "Amy Reyes' #"           | true
+  by_phone    | "Amy Reyes's phone #"    | true
+  set_apart   | "Amy Reyes's (#)"        | true
+}
+
+test "a role's word links a device just if it says who she is herself" (
+  role: List<(Calling, Bool)>,
+  word: Calling,
+  mention: Mention,
+) {
+  (open, close) = each(("(", ")"), ("[", "]"))
+  title = role.map(((it, is_aside)) => if is_aside {
+    "{open}needs {it.name}{close}"
+  } else {
+    "{it.name}"
+  })
+
+  (them, caller) =
+    ([person("Amy Reyes", title.join(" "))], named(mention.pattern.replace("#", word.name)))
+  expect (sure_clue(caller, them) is not none) == (role.has((word, false)) and not mention.is_hers)
+  expect clues_for(caller, them).size == 1
+}
+
+test "a role that has its own “'s” still links a device" {
+  them = [person("Amy Roe", "Plaintiff's counsel")]
+  name = each("Amy Roe (Plaintiff's counsel)", "Plaintiff's counsel Amy Roe")
+  expect sure_clue(named(name), them)?.name == "Amy Roe"
+}
