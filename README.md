@@ -337,6 +337,9 @@ session may pass midnight in UTC, and every sheet says how far they moved.
   from your list, and only if nobody else fits. Anything less is a suggestion. Your decision covers
   the connections that you saw, and not a later caller with the same screen name, or one in a log
   with another date.
+- A full name may have words from the person's role beside it, as in "Maria Ortiz (Defendant)". But it's
+  only a suggestion if such a word follows the name and "'s", as in "Maria Ortiz's attorney", or if the
+  role has that word only in brackets.
 - A name or a number **points to** whoever it would suggest, by a first or last name, a nickname, a
   role or some digits. A device isn't linked for you if one of its earlier names, taken alone, points
   to somebody on the list and not to the person whom it would be linked to. Both are suggested, and

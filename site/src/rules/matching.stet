@@ -43,6 +43,8 @@ pub type Profile {
   last: Text,
   nicknames: List<Text>,
   role_words: List<Text>,
+  // Those that aren't in brackets, as "interpreter" is in "Defendant (needs interpreter)".
+  title_words: List<Text>,
   aliases: List<Shown>,
 }
 
@@ -62,8 +64,20 @@ pub fn Profile.new(person: Person) -> Profile {
     last: names.last() else "",
     nicknames: nicknames.filter(group => is_among(first, group)).flat_map(group => words_of(group)),
     role_words: person.roles.flat_map(role => words_of(role.title)),
+    title_words: person.roles.flat_map(role => words_of(outside_brackets(role.title))),
     aliases: person.aliases.map(alias => Shown(alias)),
   }
+}
+
+fn outside_brackets(title: Str) -> Text {
+  var outside = "", depth = 0
+  for c in title.chars {
+    if c is '(' | '[' { depth += 1 }
+    outside.push_char(if depth == 0 { c } else { ' ' })
+    if c is ')' | ']' and depth > 0 { depth -= 1 }
+  }
+
+  outside
 }
 
 // Returns the best clue for each person whom the connection might be, with the best first.
@@ -138,15 +152,37 @@ pub fn sure_clue(connection: Connection, people: [Profile]) -> Clue? {
 }
 
 // A screen name, as the words and the digits that it has. The `telling` words aren't fillers.
-data Shown { words: List<Text>, telling: List<Text>, digits: List<u8> }
+data Shown { words: List<Text>, telling: List<Text>, belongings: List<Belonging>, digits: List<u8> }
+
+// In "Ortiz's lawyer", the `owner` is "ortiz" and the `word` is "lawyer".
+data Belonging { owner: Text, word: Text }
 
 fn Shown.new(name: Str) -> Shown {
   words = words_of(name)
   Shown {
     words,
     telling: words.filter(word => not is_among(word, fillers)),
+    belongings: belongings_in(name),
     digits: digits_of(name),
   }
+}
+
+// What follows an "'s" runs to the next punctuation, so "Ortiz's iPhone (defendant)" has only the
+// phone, which is a filler.
+fn belongings_in(name: Str) -> List<Belonging> {
+  plain = name.lower_ascii().replace("’", "'").replace("s' ", "s's ")
+  parts = plain.split_text("'s ")
+  var belongings = List<Belonging>()
+  for i in 1..parts.size {
+    owner = copy words_of(parts[i - 1]).last() else continue
+    (_, rest) = unicode.split_prefix_where(parts[i], c => not unicode.is_word_char(c))
+    (phrase, _) = unicode.split_prefix_where(rest, c => unicode.is_word_char(c) or c == ' ')
+    for word in words_of(phrase) {
+      if not is_among(word, fillers) { belongings.push(Belonging { owner, word }) }
+    }
+  }
+
+  belongings
 }
 
 fn Shown.reason_for(self, person: Profile) -> Reason? {
@@ -168,9 +204,12 @@ fn Shown.reason_by_name(self, person: Profile) -> Reason? {
     (person.words[..], person.role_words[..], person.first[..], person.last[..])
   if first.is_empty() { return none }
 
-  // "Maria Ortiz (defendant)" is Maria, but "Maria Ortiz's lawyer" isn't.
+  // "Maria Ortiz (defendant)" is Maria, but "Maria Ortiz's lawyer" isn't, whatever her role.
   has_every_name = name.all(word => @words.count(it => it == word) >= name.count(it => it == word))
-  if has_every_name and @telling.all(word => name.has(word) or role.has(word)) { return :full_name }
+  is_full_name = has_every_name
+    and @telling.all(word => name.has(word) or person.title_words.has(word))
+    and not @belongings.any(it => name.has(it.owner) and not name.has(it.word))
+  if is_full_name { return :full_name }
 
   initial = first.first_chars(1)
   if @has(first) and @has(last) or @has(first + last) { return :both_names }
