@@ -215,3 +215,39 @@ test "a shared name only attends while one of its devices really does" (
     for second in stay.span.start..stay.span.end { expect attended.has(second) }
   }
 }
+
+table Return | words: Str {
+  returned   | "returned to the main room"
+  to_meeting | "has returned to the meeting"
+  moved_back | "was moved back to the main room"
+  sent_back  | "was sent back to the main session"
+}
+
+// Each visit has 100 seconds, and may be admitted after 50. One of them has a return too.
+test "a return admits a name that counts as waiting, and changes nothing for anyone else" (
+  visits: List<(Name, Arrival, Bool)>,
+  returning: u8,
+  said: Return,
+) {
+  few = visits.first_items(6)
+  if few.is_empty() { return }
+  var text = ""
+  for i, (name, arrival, is_admitted) in few {
+    start = 32_400 + 100 * i
+    text.add("{time_text(start)} {name.name} {arrival.words}\n")
+    if is_admitted {
+      text.add("{time_text(start + 50)} {name.name} was admitted\n")
+    }
+
+    text.add("{time_text(start + 60)} {name.name} left\n")
+  }
+
+  at = Int(returning) % few.size
+  (name, _, is_admitted) = few[at]
+  second = 32_400 + 100 * at + if is_admitted { 55 } else { each(5, 40) }
+  line = "{time_text(second)} {name.name}"
+  (plain, log) = (read_log(text), read_log("{text}{line} {said.words}"))
+  is_waiting = room_at(plain, name, second) == :waiting_room
+  expected = if is_waiting { read_log("{text}{line} was admitted") } else { plain }
+  expect log.connections == expected.connections and open_lines(log) == open_lines(expected)
+}
