@@ -288,6 +288,9 @@ session may pass midnight in UTC, and every sheet says how far they moved.
 - The plain word "joined" is an admission if the name is still waiting, or left the waiting room up
   to two seconds before. Then it's never doubtful. A bare "rejoined", "reconnected", "entered" or
   "dialed in" isn't an admission.
+- A **return**, such as "returned to the main room" or "was moved back to the meeting", only admits a name
+  that already counts as waiting. For anyone else who is connected it gets a note, changes nothing, and
+  casts no doubt on other arrivals. For a name that isn't connected, it's an arrival in the hearing.
 - **Any other bare arrival is in the hearing, with no question.** So if a log writes "joined" for the
   waiting room, and shows nobody admitted after one, someone who was never let in is counted as
   attending.

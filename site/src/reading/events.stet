@@ -12,6 +12,8 @@ pub type Action =
   | joins(Wording)
   | joins_waiting_room
   | is_admitted
+  // To the hearing, which may be from a breakout room and not from the waiting room.
+  | returns
   | is_sent_to_wait
   | is_waiting
   | leaves
@@ -240,10 +242,16 @@ fn read_clause(sentence: Str, room: Room?) -> (Str, Action)? {
     if not take_phrase(edit rest, phrases_for(verb)) { continue }
     is_to_come = verb != :wait and looks_ahead(rest, with_verb[rest.size..])
     if name_in(rest).is_empty() or denies_verb(rest) or is_to_come { return none }
-    return (rest, try action_for(verb, place_in(room, verb, said)))
+    place = place_in(room, verb, said)
+    is_return = (verb, place) == (:move, :to_hearing) and says_back(sentence[rest.size..])
+    return (rest, if is_return { :returns } else { try action_for(verb, place) })
   }
 
   none
+}
+
+fn says_back(words: Str) -> Bool {
+  words.lower_ascii().split_in(non_letters).any(word => word is "returned" | "back")
 }
 
 const not_yet =

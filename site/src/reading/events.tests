@@ -11,8 +11,12 @@ expect action_of(each("has joined the meeting.", "rejoined the hearing")) == :jo
 expect action_of(each("joined the waiting room", "joined (waiting room)", "admitted to the lobby"))
   == :joins_waiting_room
 
-expect action_of(each("was admitted", "admitted from the lobby", "moved back to the main room"))
+expect action_of(each("was admitted", "admitted from the lobby", "moved to the main room"))
   == :is_admitted
+
+expect action_of(each("returned to the meeting", "moved back to the main room")) == :returns
+expect action_of("returned from the waiting room") == :is_admitted
+expect action_of("returned to the waiting room") == :is_sent_to_wait
 
 expect action_of(each("was moved to the waiting room", "put in lobby", "removed to lobby"))
   == :is_sent_to_wait

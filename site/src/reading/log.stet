@@ -281,7 +281,7 @@ fn without_handovers(events: [Event]) -> List<Event> {
     }
 
     if next is some(it)
-        and it.action is :joins(:plain_join | :names_hearing) | :is_admitted
+        and it.action is :joins(:plain_join | :names_hearing) | :is_admitted | :returns
         and it.time - event.time <= handover_seconds {
       second_halves.add(it.line.number)
     } else {

@@ -255,7 +255,7 @@ test "the clerk's answer settles a reconnection by someone who is still waiting"
 
 test "only a plain join, or one that names the hearing, completes a handover" {
   start = "9:00 Bo {each("joined the lobby", "joined")}\n9:05 Bo left the lobby"
-  text = "{start}\n9:05:02 Bo {each("joined", "entered the hearing")}\n9:20 Bo left"
+  text = "{start}\n9:05:02 Bo {each("joined", "entered the hearing", "returned to the hearing")}\n9:20 Bo left"
   expect outline(text) == ["Bo: wait 9:00:00–9:05:02, hear 9:05:02–9:20:00"]
   expect read_log(text).findings.all(it => it.severity == :note)
   expect outline(

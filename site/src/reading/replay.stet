@@ -119,6 +119,7 @@ fn Replay.play(edit self, event: Event) {
     :joins_waiting_room => @connect(event, :waiting_room)
     :joins(wording) => @join(event, wording)
     :is_admitted => @admit(event)
+    :returns => @come_back(event)
     :is_sent_to_wait => @send_to_wait(event)
     :is_waiting => @keep_waiting(event)
     :leaves => @leave(event)
@@ -201,6 +202,15 @@ fn Replay.admit(edit self, event: Event) {
   }
 
   @let_in(at, event)
+}
+
+// Someone who is already in the hearing has only been in a breakout room.
+fn Replay.come_back(edit self, event: Event) {
+  is_outside = @find_in(:waiting_room, event) is not none or @find_named(event) is none
+  if is_outside or event.is_handover { return @admit(Event { ..event, action: :is_admitted }) }
+  @findings.push(
+    event.line.note("“{event.name}” was already in the hearing, so this changes nothing.")
+  )
 }
 
 // A name such as "Bo is in the lobby until" is really a line that was misread.

@@ -181,7 +181,9 @@ test "a line about a device that isn't there has to be looked at" {
 
 type Name = al | bo
 
-test "only a join or an admission starts time in the hearing" (steps: List<(u8, Name, Action)>) {
+test "only a join, an admission or a return starts time in the hearing" (
+  steps: List<(u8, Name, Action)>,
+) {
   var events = List<Event>(), time: Second = 0
   for (pause, name, action) in steps.first_items(200) {
     time += pause
@@ -196,7 +198,9 @@ test "only a join or an admission starts time in the hearing" (steps: List<(u8, 
       continue
     }
 
-    expect events.any(it => it.time == stay.span.start and it.action is :joins(_) | :is_admitted)
+    expect events.any(
+      it => it.time == stay.span.start and it.action is :joins(_) | :is_admitted | :returns
+    )
   }
 }
 
@@ -211,4 +215,10 @@ test "a leave from the waiting room that echoes one twin's admission isn't the o
   script = "0 Bo joined; 50 Bo joined the lobby; 60 Bo admitted; 61 Bo left the lobby"
   expect outline("{script}; 80 Bo left; 90 Bo left")
     == ["Bo: hear 0-80", "Bo: wait 50-60, hear 60-90"]
+}
+
+test "a return that changes nothing gets a note, and one by a name that has left is an arrival" {
+  back = "50 Bo returned to the meeting; 60 Bo left"
+  expect findings("0 Bo joined; {back}") == ["2 note"]
+  expect outline("0 Bo joined; 20 Bo left; {back}") == ["Bo: hear 0-20", "Bo: hear 50-60"]
 }
