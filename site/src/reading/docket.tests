@@ -79,3 +79,42 @@ test span_between {
   "9:05", ""               => "Write each time as in the calls, such as 9:05 or 1:30 PM."
   "9:05-9:10", "9:20"      => "Write each time as in the calls, such as 9:05 or 1:30 PM."
 }
+
+type Office = Int where 1 <= it <= 12
+type Year = Int where 0 <= it <= 99
+type Letter = Int where 0 <= it < 26
+
+table Shape | pattern: Str {
+  dashes    | "YY-CR-0113"
+  spaces    | "20YY CF 113"
+  federal   | "O:YY-cv-00127"
+  judge     | "O:YY-CR-113-ABC"
+  tight     | "O:YYcv127"
+  long_year | "O:20YY-cv-127"
+  no_kind   | "O:YY-00127"
+}
+
+test "a number of any shape reads back whole, and leaves the call's times alone" (
+  shape: Shape,
+  office: Office,
+  year: Year,
+  letter: Letter?,
+  has_end: Bool,
+) {
+  number = shape.pattern.replace("O", "{office}").replace("YY", year.zero_pad(2))
+    + (letter.map(it => " {Char(u8('A' + it))}") else "")
+  (between, title) = (each(", ", "\t"), each("", "State v. Li"))
+  (times, end) = if has_end { ("9:05-9:20", "9:20") } else { ("9:05", "10:00") }
+  line = [times, number, title].filter(it => not it.is_empty()).join(between)
+  expect outline(line) == ["{number}|{title}|9:05:00–{end}:00"]
+
+  // With no time before it, it isn't a call.
+  expect outline("{number}{between}{title}").is_empty()
+}
+
+test "a letter is still the title's if more of that follows, and a time is still a time" {
+  expect outline("9:05-9:20 CV-1 A v. B") == ["CV-1|A v. B|9:05:00–9:20:00"]
+  expect outline("9:05-9:20, CV-1, A") == ["CV-1|A|9:05:00–9:20:00"]
+  times = each("9:05am-9:20am ", "9:05AM-9:20AM-", "9:05-9:20-", "9:05EST-9:20EST,", "9:05,9:20,")
+  expect outline("{times}26-CV-1") == ["26-CV-1||9:05:00–9:20:00"]
+}
