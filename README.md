@@ -366,7 +366,8 @@ session may pass midnight in UTC, and every sheet says how far they moved.
 - Someone with no leave is counted until their meeting ends, or else until the log or the last case
   does.
 - A case's number runs to its last word with a digit, before any comma and any "v." or "re". If
-  that takes too much or too little, put a comma after the number.
+  that takes too much or too little, put a comma after the number. A lone letter between the number
+  and its comma, or the end of the line, is part of it. A number such as `2:26-cv-00127` is never a time.
 - Every sheet names the case numbers that are on the list but weren't called, and says how many
   lines of each text were set aside. These cautions don't hold back an absence. Something among a
   person's phone numbers and screen names is named too if it has its letters and numbers in the same

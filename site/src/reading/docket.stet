@@ -1,5 +1,6 @@
 // Reads the times when cases were called, from lines such as "9:05-9:20, 26-CV-0113, Hale v.
 // Ortiz".
+import unicode
 import ../rules/clock { Second, Span, noon, time_text }
 import ../rules/court { Case, id_of }
 import ./lines { Finding, Line, Unreadable, lines_of, on_one_line }
@@ -61,10 +62,10 @@ fn is_heading(line: Line) -> Bool {
 }
 
 fn read_call(line: Line) -> Call {
-  (first, after_start) = read_stamp(line.text)
+  (first, after_start) = read_time(line.text)
     else fail Unreadable { reason: "Begin with the time, as in “9:05-9:20, 26-CV-0113”." }
   var start = first.time, end: Second? = none, rest = after_start
-  if read_stamp(without_dash(after_start)) is some((last, after_end)) {
+  if read_time(without_dash(after_start)) is some((last, after_end)) {
     (start, end, rest) = (start_of_range(first, last), last.time, after_end)
     if last.time <= start {
       fail Unreadable { reason: "This call has to end after it starts." }
@@ -76,11 +77,28 @@ fn read_call(line: Line) -> Call {
     fail Unreadable { reason: "Put the case number after the time." }
   }
 
-  if number.has(':') {
-    fail Unreadable { reason: "“{number}” isn't a time or a case number." }
+  for word in number.words() {
+    if word.has(':') and not has_number_at_colon(word) {
+      fail Unreadable { reason: "“{word}” isn't a time or a case number." }
+    }
   }
 
   Call { line, date: first.date, start, end, number, title }
+}
+
+fn read_time(text: Str) -> (Stamp, Str)? {
+  if has_number_at_colon(text) { none } else { read_stamp(text) }
+}
+
+// Whether the text's first colon is in a case's number, such as "2:26-cv-00127" or "2:26-00127".
+fn has_number_at_colon(text: Str) -> Bool {
+  (_, some(after_colon)) = text.cut(':') else return false
+  word = after_colon.cut_in(separators).0.cut(' ').0
+  (_, after_year) = unicode.split_prefix_where(word, c => c.is_digit())
+  (kind, after_kind) = unicode.split_prefix_where(after_year.trim_prefix("-"), unicode.is_letter)
+  (serial, _) = unicode.split_prefix_where(after_kind.trim_prefix("-"), c => c.is_digit())
+  is_time = word.has(':') or kind.lower_ascii() is "am" | "pm"
+  not is_time and serial.size >= if kind.is_empty() { "00127".size } else { 1 }
 }
 
 // Reads a start and an end that are each written as a call's are.
@@ -122,17 +140,22 @@ fn start_of_range(first: Stamp, last: Stamp) -> Second {
 
 // A number such as "2026 CV 113" runs to its last word with a digit, before any comma and any "v."
 // of the title. One such as "26-CV-0113" is whole already, unless a comma shows that there's more.
+// A lone letter is part of it too, if nothing else comes before the comma or the line's end.
 fn split_number(text: Str) -> (Text, Str) {
   (cell, after_cell) = text.cut_in(separators)
   words = cell.words().list()
   first = words.first() else return ("", "")
   title_at = words.find_where(word => word is "v" | "v." | "vs" | "vs." | "re") else words.size
   last = words[..title_at].find_last_where(word => word.bytes.any(byte => byte.is_digit())) else 0
-  fills_cell = after_cell is not none and last == words.size - 1
+  has_letter = last == words.size - 2 and is_lone_letter(words[last + 1])
+  fills_cell = after_cell is not none and (last == words.size - 1 or has_letter)
   is_whole = first.to_int() is none and first[first.size - 1].is_digit()
-  taken = words[..if is_whole and not fills_cell { 1 } else { last + 1 }]
+  count = if is_whole and not fills_cell { 1 } else { last + 1 }
+  taken = if has_letter and count == last + 1 { words[..] } else { words[..count] }
 
   var title = text
   for word in taken { title = title.trim_start().trim_prefix(word) }
   (taken.join(" ").trim_chars(padding), without_dash(title).trim_end_chars(padding))
 }
+
+fn is_lone_letter(word: Str) -> Bool { id_of(word).char_list() is [c] and unicode.is_letter(c) }
