@@ -16,14 +16,69 @@ It's written in Stet, whose pages are experimental. It has only been tried in Ch
 
 In each of these a sheet can be wrong with no caution.
 
-- **One name's two lines within ten seconds are one move.** So if "iPad was admitted" and then "iPad
-  joined" were two iPads, and the second is never mentioned again, its owner is Absent.
-- **Decisions can pass between logs with no dates.** One passes to the next day's caller with the same
-  name and join time, unless you press **Start over**. So do entries for the courtroom and notes, and a
-  signature if the sheet reads the same.
+In a log of any kind:
+
+- **A line or a row that begins "# " counts as set aside,** even if that's a caller's name. Remove the "#".
+- **One name's two lines within ten seconds are one move,** even if they were two iPads. Rename one.
+- **A lone bare "joined" is attendance,** even if it meant the waiting room. Add "the waiting room".
+- **"Hung up in the waiting room" doesn't end a wait,** nor does "timed out in" or "disconnected in".
+  Write "left".
+- **"Was moved to the main room" is an admission,** so the time before a breakout may turn into waiting.
+  Write "returned to".
+- **A move under a name that isn't connected is another device,** so the first may go on attending. Write
+  the name as it joined.
+- **A rename takes the device's earlier time with it,** so a kiosk's earlier user is Absent. Write a leave
+  and a join in its place.
+- **A rejoin to the waiting room at the same time as a leave shows no dropout.** Make it a second later.
+- **Initials such as "P.M." after a time move it.** Write the time's own AM or PM before them.
+- **"Meeting started" ends no earlier connection.** Add "Meeting ended" where the earlier meeting stopped.
+- **A later meeting can withdraw an earlier "another device?" question,** so waiting counts as attendance.
+  Answer it before you paste the later one.
+- **A log covers a call though it lacks the middle,** so whoever came then is Absent. Paste every meeting's
+  log.
+
+In a log that's a table:
+
+- **A row with no leave time attends through that name's later waiting.** Fill in when it ended.
+- **Any heading about the waiting room means "in" it,** so `Admitted from Waiting Room` reads backward.
+  Delete that column, or swap its Yes and No.
+- **The first heading with "Email" is the caller's,** even `Host Email`. Rename that one to `Host`.
+- **A table of events ignores emails,** so two callers with one name become one. Give them different names.
+- **A column that the page doesn't know is ignored,** such as a `Status` of "Not admitted", a `Meeting` or a
+  `Time Zone`. Write "Waiting room" in such a cell, set other meetings' rows aside, and put "UTC" after
+  each time.
+
+In the calls and the list:
+
+- **A last call with no end time ends where the log does,** so whoever hadn't yet come is Absent. Give it
+  one.
+- **An ending such as " AB" or " - A" isn't part of a case's number,** so two cases can share a sheet. Write
+  `26-CR-0113-AB`.
+- **A mistyped case number after a comma can pass for a screen name,** which leaves its person off that
+  sheet. Put semicolons between cases.
 - **Namesakes on the list are one person,** with only a note under Paste. Give them different names.
-- **A last call with no end time ends where the log does.** So give it one, or a meeting that ended
-  early will pass for a short case, and whoever hadn't yet come is Absent.
+- **Every cell after the cases is the person's own screen name,** even under a heading such as `Attorney`.
+  Delete that column.
+- **A screen name with a comma is two,** so `"Ortiz, Maria"` links any Maria. Leave the comma out.
+- **A "|" or a stray tab makes one name of most of a line.** Delete it.
+- **A file whose lines end in a carriage return alone is one line.** Save it as CSV UTF-8, or paste it.
+- **A phone number outweighs someone else's name,** as in "Alma 555 010 4477". Correct it under Identify.
+
+In your own work:
+
+- **Decisions can pass between logs with no dates,** to a caller with the same name and time. So do entries
+  and notes, and a signature if the sheet reads the same. Press **Start over** each day.
+- **Entries stay with the date as the log wrote it,** even if it was the wrong log. Put that log back to
+  see them, and enter them again with the right one.
+- **Respelling a name on the list makes a new person,** who loses a device that they shared. Give it to
+  them again.
+- **A sure match who joined your choice drops out if someone else comes to fit the name.** Give the device
+  to them too.
+- **A decision is lost if you change both a caller's name and its join time,** and it comes to match someone
+  else. Decide again under Identify.
+- **Ctrl+Z doesn't take back "Set aside",** and may empty another text. Press Ctrl+Shift+Z, and delete the
+  "# " by hand.
+- **A long sheet's later pages have no case number and no "Draft".** Keep its pages together, or mark them.
 
 ## Using it
 
@@ -51,8 +106,8 @@ they can't read is pointed out, for you to mend or set aside.
 ## The rules, and what's proved
 
 The proofs begin once your three texts have been read, and end before anything is drawn. **If a line is
-misread or passed over, a sheet can be wrong though every proof holds.** REVIEWS.md has lines for which
-that happens. The claims are in `site/src/`, most of them in `rules/` and `session.stet`.
+misread or passed over, a sheet can be wrong though every proof holds.** "Limits" has the known ways in
+which that happens. The claims are in `site/src/`, most of them in `rules/` and `session.stet`.
 
 These are proved of every sheet, for any callers, entries and dropout limit.
 
@@ -95,7 +150,7 @@ These are proved of linking devices to people.
   linked if someone else fits in one of those ways or by first and last name, or if one of its earlier
   names points only to other people. Times that a rename set apart are never linked for you.
 - **However you edit the list, a device stays with each person on it whom you gave it to.** A new sure
-  match joins them, and nobody else does.
+  match joins them, and nobody else does. Finding your decision after an edit to the log is only tested.
 - "Not a participant" lapses just if the caller gains a sure match, or points to someone new. You can
   always rule them out again.
 
@@ -251,7 +306,8 @@ everyone is "Unresolved". Those times and their dates then move before anything 
 session may pass midnight in UTC, and every sheet says how far they moved.
 
 - Any other time is the court's own. That includes one marked `EST`, `-05:00` or `GMT-5`, and every
-  time in the case calls.
+  time in the case calls. But an offset is only read as in `2027-01-08T09:00:00-05:00`. Delete one that's
+  written another way, or its row is pointed out, and in a sentence it becomes part of the name.
 - The mark has to follow the time, in the same cell. A `Z` with a space on each side is taken for the
   start of a name.
 - Your answer is kept until you press **Start over**, and applies to the next log too, so check it
