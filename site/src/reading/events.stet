@@ -142,12 +142,15 @@ fn read_with_details(sentence: Str, room: Room?) -> Happening? {
   // A reason may follow a leave, as in "left (network error)". After any other verb, what's in the
   // brackets might be a room that isn't known here, so it can't be passed over.
   (before_reason, some(reason)) = sentence.cut_last('(') else return none
-  if read_clause(sentence, room) is not none or has_verb(reason, [:join, :connect, :admit, :move]) {
-    return none
-  }
-
+  if read_clause(sentence, room) is not none or is_more_than_a_reason(reason) { return none }
   movement = try read_movement(before_reason, room)
   if movement.action is :leaves | :leaves_waiting_room { movement } else { none }
+}
+
+// "Rejoined at 9:12" tells of another move, and "not admitted" doesn't.
+fn is_more_than_a_reason(after_bracket: Str) -> Bool {
+  (inside, after) = after_bracket.cut(')')
+  has_verb("{inside.cut(' ').0} {after else ""}", [:join, :connect, :admit, :move])
 }
 
 fn about_the_meeting(sentence: Str) -> Action? {

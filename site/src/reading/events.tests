@@ -42,6 +42,8 @@ expect read_happening("Bo Li {each("attempted to join", "is waiting for the host
   is none
 
 expect action_of(each("left the waiting room", "removed from lobby")) == :leaves_waiting_room
+expect action_of("left the lobby (not admitted)") == :leaves_waiting_room
+expect action_of(each("left (rejoined at 9:12)", "left (network error) and rejoined later")) is none
 expect action_of("was renamed to Robert Li") == :is_renamed("Robert Li")
 expect action_of("was muted") == :changes_nothing
 
