@@ -57,7 +57,9 @@ fn Saved.date_older_paperwork(edit self, column: DateColumn?) {
   if replace(edit @has_read_log, true) { return }
   DateColumn { older_date, days } = column else return
   older = @paperwork_by_date.swap_remove(older_date) else return
-  for day in days { @paperwork_by_date.get_or_insert(day, Paperwork {}).take_in(older) }
+  for day in days {
+    @paperwork_by_date.get_or_insert(day, Paperwork {}).take_in(older)
+  }
 }
 
 live store = storage.slot("appearances", Saved {})

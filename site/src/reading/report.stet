@@ -152,7 +152,10 @@ fn Heading.room_of(self, cells: [Text]) -> Room? {
 // "[Waiting room] Bo".
 fn Heading.cell_about_waiting(self, cells: [Text]) -> Text? {
   name = @cell(cells, :name)
-  if name.split_in(opening)[1..].any(tag => speaks_of_waiting(tag.cut_in(closing).0)) { return name }
+  if name.split_in(opening)[1..].any(tag => speaks_of_waiting(tag.cut_in(closing).0)) {
+    return name
+  }
+
   if not @lists_stays() and mentions_waiting(@cell(cells, :action)) { return none }
   for at, cell in cells {
     is_about_who = at == @columns.find(:name) or at == @columns.find(:email)
