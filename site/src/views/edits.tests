@@ -2,17 +2,11 @@
 import json
 import test_tabs { BrowserTab, css, open_blank_tab }
 import ./steps {
-  absent, add_person, choose, figures, four_people, go, morning_log, open_sheets, present, retype,
+  absent, add_person, figures, four_people, give, go, morning_log, open_sheets, present, retype,
   two_calls, unresolved,
 }
 
 with test_tabs
-
-fn give(tab: BrowserTab, device: Str, names: [Str]) {
-  go(tab, "Identify")
-  for name in names { choose(tab, device, name, name) }
-  go(tab, "Sheets")
-}
 
 test "someone who sits with her lawyer is still present once he's on the list" {
   set_time_limit(120s)

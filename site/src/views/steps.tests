@@ -101,6 +101,12 @@ pub fn choose(tab: BrowserTab, device: Str, typed: Str, name: Str) {
   tab.click(css("[role=option]", text: name))
 }
 
+pub fn give(tab: BrowserTab, device: Str, names: [Str]) {
+  go(tab, "Identify")
+  for name in names { choose(tab, device, name, name) }
+  go(tab, "Sheets")
+}
+
 // Downloads the CSV, and returns the cells under some of its headings, with a | between them.
 pub fn csv_columns(tab: BrowserTab, headings: [Text]) -> List<Text> {
   before = tab.downloads().size
