@@ -258,6 +258,33 @@ pub proof fn strangers_hold_back_absences(
   }
 }
 
+// A corrected name can't be told from a deleted person, and anyone on the list may be that person.
+// So if someone who was given a device isn't on the list, nobody is marked absent from a case that
+// it was on for, whoever else has it.
+pub proof fn corrections_make_nobody_absent(
+  session: Session,
+  matches: Map<Text, Text>,
+  decisions: Map<Text, Decision>,
+  dropout_limit: Second,
+  paperwork: Paperwork,
+  at: Int,
+  person_id: Text,
+) {
+  require 0 <= at < session.connections.size
+
+  spec device = session.connections[at]
+
+  require decisions.get(device.id)?.identity is some(:people(chosen)) and chosen.has(person_id)
+  require every person in session.people { person.id != person_id }
+
+  spec callers = link(session.connections, session.people, session.profiles, matches, decisions)
+  claim every sheet in session.sheets(callers, dropout_limit, paperwork: paperwork) {
+    if device.stays.any(stay => sheet.case.calls.any(call => call.touches(stay.span))) {
+      every appearance in sheet.appearances { appearance.status != :absent }
+    }
+  }
+}
+
 // Recording someone in the courtroom never makes anyone absent, on any row of any sheet.
 pub proof fn entries_make_nobody_absent(
   session: Session,
