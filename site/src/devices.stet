@@ -1,8 +1,9 @@
 // Gathers the callers by what the log calls them, so that the clerk decides once for each device.
-import ./rules/court { Person }
+import ./rules/court { Person, distinct }
 import ./rules/linking { Caller, Identity }
 import ./rules/matching { Profile, clues_for, earlier_users }
 import ./rules/sheet { Sheet }
+import ./wording { and_list }
 
 pub data Device { key label: Text, callers: List<Caller> }
 
@@ -23,6 +24,39 @@ pub fn Device.identity(self) -> Identity? {
 }
 
 pub fn Device.is_unresolved(self) -> Bool { @callers.any(it => it.identity == :unidentified) }
+
+pub fn Device.is_settled(self) -> Bool {
+  not @is_unresolved() and not @callers.any(it => it.is_in_question())
+}
+
+// Says why the device is in question, if it is.
+pub fn Device.question(self) -> Text? {
+  var numbers = List<Text>()
+  for i, caller in @callers {
+    if caller.is_in_question() { numbers.push("{i + 1}") }
+  }
+
+  if numbers.is_empty() { return none }
+  gone = distinct(@callers.flat_map(it => it.gone))
+  left_out = distinct(@callers.flat_map(it => it.left_out))
+  var sentences = List<Text>()
+  if not gone.is_empty() {
+    verb = if gone.size == 1 { "is" } else { "are" }
+    sentences.push("You gave “{@label}” to {and_list(gone)}, who {verb} no longer on the list.")
+  }
+
+  if not left_out.is_empty() {
+    verb = if left_out.size == 1 { "doesn't" } else { "don't" }
+    sentences.push("“{@label}” now points to {and_list(left_out)}, who {verb} have it.")
+  }
+
+  if numbers.size < @callers.size {
+    noun = if numbers.size == 1 { "connection" } else { "connections" }
+    sentences.push("This is only about its {noun} {and_list(numbers)}.")
+  }
+
+  sentences.join(" ")
+}
 
 // Whether two connections had this name at once. The callers are in the order that they joined.
 pub fn Device.has_overlaps(self) -> Bool {

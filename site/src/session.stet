@@ -90,15 +90,19 @@ pub fn Session.findings_in(self, source: Source) -> List<Finding> {
 }
 
 // How many lines the clerk still has to mend, answer for or set aside. An entry or a note that has
-// lost its row counts as one.
-pub fn Session.open_lines(self, paperwork: Paperwork) -> Int {
-  claim result >= 0 and (result > 0) == has_open_line(self, paperwork)
+// lost its row counts as one, and so does a device that's in question.
+pub fn Session.open_lines(self, callers: [Caller], paperwork: Paperwork) -> Int {
+  claim result >= 0 and (result > 0) == has_open_line(self, callers, paperwork)
 
-  @findings.count(it => it.1.severity != :note) + paperwork.strays(@people, @cases).size
+  in_question = callers.filter(it => it.is_in_question()).map(it => it.connection.label())
+  @findings.count(it => it.1.severity != :note)
+    + paperwork.strays(@people, @cases).size
+    + Set.of(in_question).size
 }
 
-spec fn has_open_line(session: Session, paperwork: Paperwork) -> Bool {
+spec fn has_open_line(session: Session, callers: [Caller], paperwork: Paperwork) -> Bool {
   (any finding in session.findings { finding.1.severity != :note })
+    or (any caller in callers { caller.is_in_question() })
     or not has_all_its_rows(paperwork, session.people, session.cases)
 }
 
@@ -149,9 +153,9 @@ pub fn Session.end_to_confirm(self) -> Second? {
 
 // The log can be trusted about a case if no line is open, it covers each of the case's calls, and
 // it doesn't stop before one ends with people still connected.
-spec fn is_beyond_doubt(session: Session, case: Case, paperwork: Paperwork) -> Bool {
+spec fn is_beyond_doubt(session: Session, case: Case, callers: [Caller], paperwork: Paperwork) -> Bool {
   is_anyone_left = any connection in session.connections { connection.is_left_open }
-  not has_open_line(session, paperwork)
+  not has_open_line(session, callers, paperwork)
     and session.log_times.span is some(span)
     and every call in case.calls {
       is_covered_by_rule(session.log_times, session.connections, call)
@@ -200,12 +204,13 @@ pub fn Session.sheets(
   }
 
   claim every sheet in result {
-    (sheet.doubt is none) == is_beyond_doubt(self, sheet.case, paperwork)
+    (sheet.doubt is none) == is_beyond_doubt(self, sheet.case, callers, paperwork)
   }
 
   // A line that couldn't be read might be the very one that shows someone arriving, and one
-  // with a question about it might put them in either room. An entry with no row might be theirs.
-  claim if has_open_line(self, paperwork) {
+  // with a question about it might put them in either room. An entry with no row might be theirs,
+  // and so might a device that's in question.
+  claim if has_open_line(self, callers, paperwork) {
     every sheet in result {
       every appearance in sheet.appearances { appearance.status != :absent }
     }
@@ -218,7 +223,7 @@ pub fn Session.sheets(
     }
   }
 
-  has_open_lines = @open_lines(paperwork) > 0
+  has_open_lines = @open_lines(callers, paperwork) > 0
   visits = visits_for(paperwork.entries, @people, @cases)
   @cases.map(
     case => draw_up(

@@ -246,7 +246,7 @@ test "a call is used just if it's from the session's day, however that's written
       + other.spellings().map(it => "{it} 9:15-9:20 B")
     session = Session(log, calls.join("\n"), "")
     expect session.cases.map(it => it.calls.size).sum() == if other == day { 8 } else { 4 }
-    expect session.open_lines(Paperwork {}) == if other == day { 0 } else { 4 }
+    expect session.open_lines([], Paperwork {}) == if other == day { 0 } else { 4 }
   }
 }
 

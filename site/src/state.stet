@@ -89,7 +89,6 @@ pub live paperwork = if @has_log {
 }
 
 pub live session = Session(@connection_log, @docket_text, @roster_text)
-pub live open_lines = @session.open_lines(@paperwork)
 pub live matches = @session.matches()
 live lineup = Lineup(@connection_log, @session.profiles, @matches)
 pub live decisions = @lineup.in_force(@saved_decisions)
@@ -97,6 +96,7 @@ pub live decisions = @lineup.in_force(@saved_decisions)
 pub live callers =
   link(@session.connections, @session.people, @session.profiles, @matches, @decisions)
 
+pub live open_lines = @session.open_lines(@callers, @paperwork)
 pub live devices = devices_in(@callers)
 pub live visits = visits_for(@paperwork.entries, @session.people, @session.cases)
 pub live sheets = @session.sheets(@callers, @dropout_limit, paperwork: @paperwork)

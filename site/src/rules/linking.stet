@@ -1,5 +1,6 @@
 // Settles who was on each connection, from the sure matches and the clerk's decisions.
 import json { Json }
+import unicode
 import ./connection { Connection, Sighting }
 import ./court { Person }
 import ./matching { Profile, clues_for }
@@ -15,6 +16,8 @@ pub data Decision {
   identity: Identity,
   matched: Text? = none,
   pointed_to: List<Text> = [],
+  // The names of the people who were chosen, by their ids, to say who has since left the list.
+  names: Map<Text, Text> = Map(),
   // The older page kept no sighting.
   seen: Sighting? = none,
   // Whether this only stands in for an answer, since an edit to the log left one unclear.
@@ -40,7 +43,18 @@ pub fn Decision.new(
   }
 
   pointed_to = clues_for(connection, profiles).map(clue => clue.person_id)
-  Decision { identity, matched, pointed_to }
+  chosen = profiles.filter(it => identity is :people(ids) and ids.has(it.id))
+  Decision { identity, matched, pointed_to, names: Map.of(chosen, it => (it.id, it.name)) }
+}
+
+// The older page only kept an id, which is the name in small letters.
+fn Decision.name_of(self, person_id: Text) -> Text {
+  @names.get(person_id) else person_id.words().map(word => capitalized(word)).join(" ")
+}
+
+fn capitalized(word: Str) -> Text {
+  initial = word.first_chars(1)
+  "{unicode.upper(initial)}{word.trim_prefix(initial)}"
 }
 
 spec fn knew_of(made: Decision, person_id: Text) -> Bool {
@@ -58,7 +72,16 @@ spec fn knew_of_everyone(
   every clue in clues_for(connection, profiles) { knew_of(made, clue.person_id) }
 }
 
-pub data Caller { connection: Connection, identity: Identity }
+pub data Caller {
+  connection: Connection,
+  identity: Identity,
+  // The names of those whom the clerk gave it to, and who are no longer on the list.
+  gone: List<Text> = [],
+  // The names of those whom it has come to point to since then, and who don't have it.
+  left_out: List<Text> = [],
+}
+
+pub fn Caller.is_in_question(self) -> Bool { not @gone.is_empty() or not @left_out.is_empty() }
 
 pub fn Caller.is_used_by(self, person_id: Text) -> Bool {
   claim result == match @identity {
@@ -107,6 +130,24 @@ pub spec fn is_linked_fairly(
   }
 }
 
+// A corrected name can't be told from a deleted person and a new one. So the clerk is asked about a
+// caller who was given to people and still has some, if one of those people has left the list, or
+// it has come to point to someone who doesn't have it.
+spec fn needs_asking(
+  caller: Caller,
+  people: [Person],
+  profiles: [Profile],
+  decisions: Map<Text, Decision>,
+) -> Bool {
+  made = decisions.get(caller.connection.id) else return false
+  :people(chosen) = made.identity else return false
+  if caller.identity == :unidentified { return false }
+  (any id in chosen { every person in people { person.id != id } })
+    or any clue in clues_for(caller.connection, profiles) {
+      not caller.is_used_by(clue.person_id) and not knew_of(made, clue.person_id)
+    }
+}
+
 spec fn is_listed(identity: Identity, people: [Person]) -> Bool {
   match identity {
     :people(ids) => ids.size > 0 and every id in ids {
@@ -128,6 +169,10 @@ pub fn link(
   claim every i, caller in result { caller.connection == connections[i] }
   claim every caller in result {
     is_linked_fairly(caller, people, profiles, matches, decisions)
+  }
+
+  claim every caller in result {
+    caller.is_in_question() == needs_asking(caller, people, profiles, decisions)
   }
 
   // The rule about absence rests on this: nothing but a match or a decision settles a caller.
@@ -173,9 +218,26 @@ pub fn link(
 
   connections.map(connection => {
     matched = matches.get(connection.label())
-    identity = identify(connection, profiles, matched, decisions.get(connection.id))
-    Caller { connection, identity: only_listed(identity, people) }
+    decision = decisions.get(connection.id)
+    identity = only_listed(identify(connection, profiles, matched, decision), people)
+    (gone, left_out) = to_ask_about(connection, identity, profiles, decision)
+    Caller { connection, identity, gone, left_out }
   })
+}
+
+// Returns a caller's `gone` and `left_out`.
+fn to_ask_about(
+  connection: Connection,
+  identity: Identity,
+  profiles: [Profile],
+  decision: read Decision?,
+) -> (List<Text>, List<Text>) {
+  made = decision else return ([], [])
+  (:people(chosen), :people(users)) = (made.identity, identity) else return ([], [])
+  gone = chosen.filter(id => not users.has(id))
+  left_out = clues_for(connection, profiles)
+    .filter(clue => not users.has(clue.person_id) and not made.had_in_view(clue.person_id))
+  (gone.map(id => made.name_of(id)), left_out.map(clue => clue.name))
 }
 
 fn identify(

@@ -36,8 +36,8 @@ const nicknames = [
 
 // A person's names, taken apart once, since they're compared with every device's.
 pub type Profile {
-  id: Text,
-  name: Text,
+  pub readonly id: Text,
+  pub readonly name: Text,
   words: List<Text>,
   first: Text,
   last: Text,

@@ -1,5 +1,5 @@
 // An edit to the list that may have cost someone a device is asked about.
-import test_tabs { BrowserTab, css }
+import test_tabs { BrowserTab, css, open_blank_tab }
 import ./steps {
   absent, figures, give, go, morning_log, open_lines, open_sheets, present, retype, sign, standings,
   stuck, unresolved,
@@ -34,12 +34,24 @@ fn everyone(tab: BrowserTab) -> List<Text> {
   figures(tab, 0) + figures(tab, 1)
 }
 
+// Returns what Identify asks, having checked that just the same is open under Paste.
+fn asked(tab: BrowserTab) -> List<Text> {
+  go(tab, "Identify")
+  questions = tab.texts(css(".unknown .question"))
+  expect open_lines(tab) == questions.map(it => "{it} Check who has it under Identify.")
+  questions
+}
+
+const maria_gone: Text = "You gave “Sam Whitfield” to Maria Ortiz, who is no longer on the list."
+const samuel_left_out: Text = "“Sam Whitfield” now points to Samuel Whitfield, who doesn't have it."
+
 test "once her name is corrected, nobody is absent and no sheet can be signed" {
   set_time_limit(120s)
   tab = open_shared()
   relist(tab, with_sam.replace("Maria Ortiz", each("Maria L. Ortiz", "María Ortiz")))
   expect everyone(tab) == [unresolved, unresolved, present, unresolved]
   tab.reload()
+  expect asked(tab) == [maria_gone]
   expect everyone(tab) == [unresolved, unresolved, present, unresolved]
   sign(tab, "26-CV-0113")
   sign(tab, "26-CV-0127")
@@ -68,8 +80,8 @@ test "if they were stuck in the waiting room, her highlight comes back with the 
   expect everyone(tab) == [unresolved, unresolved, stuck, unresolved]
   give(tab, "Sam Whitfield", ["Maria L. Ortiz"])
   expect everyone(tab) == [stuck, absent, stuck, absent]
-  expect tab.texts(css("#sheet-0 .notice"))
-    .has("Maria L. Ortiz was in the waiting room for 15m 00s while this case was heard.")
+  expect tab.texts(css("#sheet-0 .notice"))[0]
+    == "Maria L. Ortiz was in the waiting room for 15m 00s while this case was heard, and attended none of it."
 }
 
 test "someone new whom the device's name points to isn't absent" {
@@ -77,6 +89,7 @@ test "someone new whom the device's name points to isn't absent" {
   tab = open_shared(list: without_sam)
   relist(tab, with_samuel)
   expect everyone(tab) == [present, unresolved, unresolved, unresolved]
+  expect asked(tab) == [samuel_left_out]
 }
 
 test "nor is either of them, if a name is corrected after a sure match joined her" {
@@ -87,6 +100,7 @@ test "nor is either of them, if a name is corrected after a sure match joined he
   (list, maria, sam) = each((with_samuel, present, unresolved), (with_initial, unresolved, present))
   relist(tab, list)
   expect everyone(tab) == [maria, unresolved, sam, unresolved]
+  expect asked(tab) == [if sam == present { maria_gone } else { samuel_left_out }]
 }
 
 test "deciding about another caller doesn't settle it" {
@@ -95,7 +109,9 @@ test "deciding about another caller doesn't settle it" {
   relist(tab, with_initial)
   go(tab, "Identify")
   tab.click("iPad is not a participant")
+  expect tab.texts(css(".progress")) == ["2 of 3 settled"]
   expect everyone(tab) == [unresolved, unresolved, present, unresolved]
+  expect asked(tab) == [maria_gone]
 }
 
 test "new capitals, a new role and an unrelated person raise no question" {
@@ -104,4 +120,50 @@ test "new capitals, a new role and an unrelated person raise no question" {
   recased = with_sam.replace("Maria Ortiz, Defendant", "MARIA ORTIZ, Tenant")
   relist(tab, "{recased}\nLena Park, Witness, 26-CV-0127")
   expect everyone(tab) == [present, absent, present, absent, absent] and open_lines(tab).is_empty()
+}
+
+test "a device is one open line, which names everyone as the list spelled them" {
+  set_time_limit(120s)
+  rejoins = [sams_line, "9:21:00 Sam Whitfield left", "9:22:00 Sam Whitfield joined the meeting"]
+  tab = open_shared(list: with_sam.replace("Alma Reyes", "Alma de la Cruz-Rey"), lines: rejoins)
+  give(tab, "Sam Whitfield", ["Alma de la Cruz-Rey"])
+  relist(tab, "{with_initial}\nDana Whitfield, Counsel, all\nSam Li, Witness, all")
+  expect asked(tab) == [
+    "You gave “Sam Whitfield” to Maria Ortiz and Alma de la Cruz-Rey, who are no longer on the list. "
+      + "“Sam Whitfield” now points to Dana Whitfield and Sam Li, who don't have it.",
+  ]
+  expect tab.texts(css(".to-do")) == ["1 to check"]
+}
+
+test "a device with nobody left on it is just unidentified" {
+  set_time_limit(120s)
+  tab = open_shared(list: without_sam)
+  relist(tab, without_sam.replace("Maria Ortiz", "Maria L. Ortiz"))
+  expect asked(tab).is_empty() and tab.texts(css(".to-do")) == ["1 unknown"]
+  expect everyone(tab) == [unresolved, unresolved, unresolved]
+}
+
+// As the page saved it before it asked. Maria shares Sam's device, and the first sheet is signed.
+const shared_earlier: Str = embed "shared_earlier.json"
+
+test "work that the older page saved is kept, and is asked about after a correction" {
+  set_time_limit(120s)
+  tab = open_blank_tab()
+  tab.store(:local, "appearances", shared_earlier)
+  tab.visit("/")
+  expect asked(tab).is_empty() and everyone(tab) == [present, absent, present, absent]
+  expect standings(tab) == ["Checked by T. Brooks", "Draft"]
+  relist(tab, with_initial)
+  expect asked(tab) == [maria_gone]
+  relist(tab, with_sam)
+  expect standings(tab) == ["Checked by T. Brooks", "Draft"]
+}
+
+test "a connection that was never decided on isn't asked about" {
+  set_time_limit(120s)
+  first = [sams_line, "9:21:00 Sam Whitfield left"]
+  tab = open_shared(lines: first)
+  retype(tab, "Connection log", morning_log(first + ["9:22:00 Sam Whitfield joined the meeting"]))
+  relist(tab, with_initial)
+  expect asked(tab) == ["{maria_gone} This is only about its connection 1."]
 }

@@ -1,5 +1,6 @@
 // What the readers had to say about one text, with a button wherever one click can settle it.
 import icons { Icon }
+import ../devices { Device }
 import ../paperwork { Stray }
 import ../reading/lines { Finding }
 import ../rules/clock { Second, time_text }
@@ -28,6 +29,7 @@ pub view Findings(source: Source) {
       for i, stray in state.paperwork.strays(state.session.people, state.session.cases) key i {
         <StrayRow stray={stray}/>
       }
+      for device in state.devices { <DeviceQuestion device={device}/> }
     }
     if @findings.size > most_shown {
       <li class="row">
@@ -94,6 +96,15 @@ view StrayRow(stray: Stray) {
     <div class="row">
       <Settle aria-label="Remove the {@what}" on.press={state.remove_stray(stray)}>"Remove"</Settle>
     </div>
+  </li>
+}
+
+view DeviceQuestion(device: Device) {
+  question = device.question() else return
+
+  <li class="finding open">
+    <Icon name={icons.triangle_alert}/>
+    <p>"{question} Check who has it under Identify."</p>
   </li>
 }
 

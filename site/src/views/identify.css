@@ -21,9 +21,9 @@ h4 { display: flex; align-items: center; gap: 0.45rem; font-size: 1rem; overflow
 
 h4 :global(svg) { color: var(--attending); }
 
-.unknown h4 :global(svg), .held-back { color: var(--warning); }
+.unknown h4 :global(svg), .held-back, .question { color: var(--warning); }
 
-.held-back { font-weight: 600; }
+.held-back, .question { font-weight: 600; }
 
 .when, .twins, .edited, .reason, .part { color: var(--muted-foreground); }
 

@@ -16,7 +16,7 @@ import ./strip { Legend, Strip }
 pub view IdentifyStage() {
   live unmatched = state.devices.filter(it => not state.matches.has(it.label))
   live matched = state.devices.filter(it => state.matches.has(it.label))
-  live unknown = state.devices.count(it => it.is_unresolved())
+  live settled = state.devices.count(it => it.is_settled())
 
   if state.devices.is_empty() {
     <NothingYet title="No devices yet" button="Paste the log">
@@ -36,10 +36,10 @@ pub view IdentifyStage() {
     <p class="progress" role="status">
       <progress
         aria-hidden="true"
-        value={state.devices.size - @unknown}
+        value={@settled}
         max={state.devices.size}
       ></progress>
-      "{state.devices.size - @unknown} of {state.devices.size} settled"
+      "{@settled} of {state.devices.size} settled"
     </p>
   </header>
   <DeviceList title="For you to decide" devices={@unmatched}/>
@@ -63,12 +63,12 @@ view DeviceRow(device: Device) {
   live held_back = held_back_by(device.callers, state.sheets).map(it => it.name)
   live reason = sure_clue(device.callers[0].connection, state.session.profiles)
 
-  <li class="device" class.unknown={device.is_unresolved()}>
+  <li class="device" class.unknown={not device.is_settled()}>
     <div class="facts">
       <h4>
         <Icon
           name={
-            if device.is_unresolved() { icons.circle_question_mark } else { icons.circle_check }
+            if device.is_settled() { icons.circle_check } else { icons.circle_question_mark }
           }
         />
         {device.label}
@@ -88,6 +88,7 @@ view DeviceRow(device: Device) {
           "The log has changed since you decided, so say again who this is."
         </small>
       }
+      if device.question() is some(question) { <small class="question">{question}</small> }
       if not @held_back.is_empty() {
         <small class="held-back">"Leaves {and_list(@held_back)} unresolved"</small>
       }
