@@ -4,7 +4,7 @@ import ./reading/log { ConnectionLog, id_for }
 import ./reading/stamp { could_be_same_day }
 import ./rules/clock { Second, day_length }
 import ./rules/connection { Connection, Sighting }
-import ./rules/linking { Decision, Identity }
+import ./rules/linking { Caller, Decision, Identity }
 import ./rules/matching { Profile, clues_for }
 
 // The log's connections as they are now, with the ways to look one up.
@@ -62,9 +62,26 @@ pub fn Lineup.in_force(self, saved: Map<Text, Decision>) -> Map<Text, Decision> 
   found
 }
 
-// Saves the clerk's answer. The other decisions are saved afresh as they hold now, so that none of
-// them can contradict it after another edit.
 pub fn Lineup.decide(self, edit saved: Map<Text, Decision>, ids: [Text], identity: Identity) {
+  @save(edit saved, Map.of(ids, id => (id, @decision_on(id, identity))))
+}
+
+// Settles each of these callers that's in question on those who have it now.
+pub fn Lineup.keep(self, edit saved: Map<Text, Decision>, callers: [Caller]) {
+  asked = callers.filter(it => it.is_in_question())
+  @save(
+    edit saved,
+    Map.of(asked, it => (it.connection.id, @decision_on(it.connection.id, it.identity))),
+  )
+}
+
+fn Lineup.decision_on(self, id: Text, identity: Identity) -> Decision {
+  Decision(identity, @by_id[id], @match_for(id), @profiles)
+}
+
+// Saves the clerk's answers. The other decisions are saved afresh as they hold now, so that none of
+// them can contradict one after another edit.
+fn Lineup.save(self, edit saved: Map<Text, Decision>, answers: Map<Text, Decision>) {
   var holding = @in_force(saved)
   for id, made in copy saved {
     fate = @fate_of(id, made)
@@ -75,11 +92,7 @@ pub fn Lineup.decide(self, edit saved: Map<Text, Decision>, ids: [Text], identit
     }
   }
 
-  for id in ids {
-    connection = @by_id[id]
-    holding[id] = Decision(identity, connection, @match_for(id), @profiles)
-  }
-
+  for id, made in answers { holding[id] = made }
   for id, made in holding { saved[id] = @sighted(id, made) }
 }
 

@@ -1,8 +1,10 @@
 // Gives a device to some people on one list, and looks at the sheet once the list has been edited.
 import ./decisions { Lineup }
+import ./paperwork { Paperwork }
 import ./reading/log { read_log }
 import ./rules/court { id_of }
 import ./rules/linking { Caller, Decision, link }
+import ./rules/matching { clues_for }
 import ./session { Session }
 
 // Every spelling but the last has something of the person's screen name in it.
@@ -49,7 +51,7 @@ fn Desk.callers(self) -> List<Caller> {
 
 fn Desk.give(edit self, ids: [Text]) {
   (lineup, device) = (@lineup(), @session().connections[0])
-  lineup.decide(edit @saved, [device.id], :people(ids))
+  lineup.decide(edit @saved, [device.id], if ids.is_empty() { :unidentified } else { :people(ids) })
 }
 
 test "no edit to the list makes anyone absent who was given the device, or newly fits its name" (
@@ -72,5 +74,52 @@ test "no edit to the list makes anyone absent who was given the device, or newly
     if human == owner and is_respelled and after.spelling(human) != 3 {
       expect row.status != :absent
     }
+  }
+}
+
+type Step = respell(Human, Spelling?) | toggle(Human) | keep | decide_another
+
+fn Desk.pointed_to(self) -> List<Text> {
+  now = @session()
+  clues_for(now.connections[0], now.profiles).map(it => it.person_id)
+}
+
+fn Desk.users(self) -> List<Text> {
+  caller = @callers()[0]
+  Human.all.filter_map(it => @listing.id(it)).filter(id => caller.is_used_by(id))
+}
+
+test "a line is open just while a user is gone or someone new is left out, through any edits and answers" (
+  owner: Human,
+  first: Human,
+  start: Listing,
+  steps: List<Step>,
+) {
+  var desk = Desk(owner, start), given = List<Text>(), in_view = List<Text>()
+  for step in [Step.toggle(first)] + steps.first_items(12) {
+    users = desk.users()
+    match step {
+      :respell(:maria, spelling) => desk.listing.maria = spelling
+      :respell(:sam, spelling) => desk.listing.sam = spelling
+      :respell(:alma, spelling) => desk.listing.alma = spelling
+      :toggle(human) => if desk.listing.id(human) is some(id) {
+        given = if users.has(id) { users.filter(it => it != id) } else { users + [id] }
+        in_view = desk.pointed_to()
+        desk.give(given)
+      }
+      :keep => if desk.callers()[0].is_in_question() {
+        (given, in_view) = (users, desk.pointed_to())
+        desk.lineup().keep(edit desk.saved, desk.callers())
+        expect desk.users() == users
+      }
+      :decide_another => desk.lineup().decide(edit desk.saved, [], :bystander)
+    }
+
+    (listed, now) = (desk.session().people.map(it => it.id), desk.users())
+    expect given.all(id => now.has(id) or not listed.has(id))
+    has_changed = given.any(id => not listed.has(id))
+      or desk.pointed_to().any(id => not now.has(id) and not in_view.has(id))
+    is_open = not given.is_empty() and not now.is_empty() and has_changed
+    expect desk.session().open_lines(desk.callers(), Paperwork {}) == if is_open { 1 } else { 0 }
   }
 }

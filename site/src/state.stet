@@ -3,7 +3,7 @@
 import json { Json }
 import storage
 import ./decisions as deciding { Lineup }
-import ./devices { devices_in }
+import ./devices { Device, devices_in }
 import ./example/example
 import ./paper { Paper, write_up }
 import ./paperwork { Note, Paperwork, Stray }
@@ -171,6 +171,11 @@ pub fn end_meeting(time: Second) {
 pub fn decide(connections: [Connection], identity: Identity) {
   (now, ids) = (@lineup, connections.map(it => it.id))
   @store.change(saved => now.decide(edit saved.decisions, ids, identity))
+}
+
+pub fn keep(device: Device) {
+  now = @lineup
+  @store.change(saved => now.keep(edit saved.decisions, device.callers))
 }
 
 // The list changes first, so that the decision is made with the new line in view.

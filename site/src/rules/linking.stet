@@ -225,6 +225,29 @@ pub fn link(
   })
 }
 
+// An answer settles a caller on just the people whom it names, and leaves nothing to ask.
+pub proof fn answers_settle(
+  connections: [Connection],
+  people: [Person],
+  profiles: [Profile],
+  matches: Map<Text, Text>,
+  decisions: Map<Text, Decision>,
+  at: Int,
+  ids: List<Text>,
+) {
+  require 0 <= at < connections.size and is_listed(:people(ids), people)
+
+  spec connection = connections[at]
+
+  require decisions.get(connection.id) is some(made)
+    and made.identity == :people(ids)
+    and knew_of_everyone(made, connection, matches.get(connection.label()), profiles)
+
+  spec caller = link(connections, people, profiles, matches, decisions)[at]
+  claim not caller.is_in_question()
+  claim every person in people { caller.is_used_by(person.id) == ids.has(person.id) }
+}
+
 // Returns a caller's `gone` and `left_out`.
 fn to_ask_about(
   connection: Connection,

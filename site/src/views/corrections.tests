@@ -1,5 +1,5 @@
 // An edit to the list that may have cost someone a device is asked about.
-import test_tabs { BrowserTab, css, open_blank_tab }
+import test_tabs { BrowserTab, css, open_blank_tab, open_tab }
 import ./steps {
   absent, figures, give, go, morning_log, open_lines, open_sheets, present, retype, sign, standings,
   stuck, unresolved,
@@ -84,6 +84,21 @@ test "if they were stuck in the waiting room, her highlight comes back with the 
     == "Maria L. Ortiz was in the waiting room for 15m 00s while this case was heard, and attended none of it."
 }
 
+const without_maria = with_sam.replace("Maria Ortiz, Defendant, 26-CV-0113\n", "")
+const keep = "Keep Sam Whitfield as it is"
+
+test "once she's deleted, one press keeps the device as it is" {
+  set_time_limit(120s)
+  tab = open_shared()
+  relist(tab, without_maria)
+  expect everyone(tab) == [unresolved, present, unresolved] and asked(tab) == [maria_gone]
+  go(tab, each("Paste", "Identify"))
+  tab.click(keep)
+  expect everyone(tab) == [absent, present, absent] and asked(tab).is_empty()
+  tab.reload()
+  expect everyone(tab) == [absent, present, absent] and asked(tab).is_empty()
+}
+
 test "someone new whom the device's name points to isn't absent" {
   set_time_limit(120s)
   tab = open_shared(list: without_sam)
@@ -166,4 +181,22 @@ test "a connection that was never decided on isn't asked about" {
   retype(tab, "Connection log", morning_log(first + ["9:22:00 Sam Whitfield joined the meeting"]))
   relist(tab, with_initial)
   expect asked(tab) == ["{maria_gone} This is only about its connection 1."]
+  tab.click(keep)
+  relist(tab, "{with_initial}\nDana Whitfield, Counsel, all")
+  expect asked(tab) == [
+    "“Sam Whitfield” now points to Dana Whitfield, who doesn't have it. This is only about its connection 1.",
+  ]
+}
+
+test "two tabs that each answer about a device keep both answers" {
+  set_time_limit(120s)
+  first = open_shared(lines: [sams_line, "9:00:00 Alma Reyes joined the meeting"])
+  give(first, "Alma Reyes", ["Maria Ortiz"])
+  relist(first, with_initial)
+  second = open_tab("/")
+  go(first, "Identify")
+  expect second.texts(css(".to-do")) == ["2 to check"]
+  second.click(keep)
+  give(first, "Alma Reyes", ["Maria L. Ortiz"])
+  expect asked(first).is_empty() and everyone(second) == [present, present, present, absent]
 }

@@ -105,7 +105,14 @@ view DeviceQuestion(device: Device) {
   <li class="finding open">
     <Icon name={icons.triangle_alert}/>
     <p>"{question} Check who has it under Identify."</p>
+    <div class="row"><KeepButton device={device}/></div>
   </li>
+}
+
+pub view KeepButton(device: Device) {
+  <Settle aria-label="Keep {device.label} as it is" on.press={state.keep(device)}>
+    "Keep it as it is"
+  </Settle>
 }
 
 view FindingRow(source: Source, finding: Finding) {

@@ -8,6 +8,7 @@ import ../rules/presence { combine }
 import ../rules/sheet { is_near }
 import ../state
 import ../wording { and_list }
+import ./findings { KeepButton }
 import ./nothing_yet { NothingYet }
 import ./picker { Picker }
 import ./strip { Legend, Strip }
@@ -88,7 +89,10 @@ view DeviceRow(device: Device) {
           "The log has changed since you decided, so say again who this is."
         </small>
       }
-      if device.question() is some(question) { <small class="question">{question}</small> }
+      if device.question() is some(question) {
+        <small class="question">{question}</small>
+        <div class="row"><KeepButton device={device}/></div>
+      }
       if not @held_back.is_empty() {
         <small class="held-back">"Leaves {and_list(@held_back)} unresolved"</small>
       }
