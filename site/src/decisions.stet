@@ -68,11 +68,16 @@ pub fn Lineup.decide(self, edit saved: Map<Text, Decision>, ids: [Text], identit
 
 // Settles each of these callers that's in question on those who have it now.
 pub fn Lineup.keep(self, edit saved: Map<Text, Decision>, callers: [Caller]) {
-  asked = callers.filter(it => it.is_in_question())
-  @save(
-    edit saved,
-    Map.of(asked, it => (it.connection.id, @decision_on(it.connection.id, it.identity))),
-  )
+  holding = @in_force(saved)
+  var answers = Map<Text, Decision>()
+  for caller in callers.filter(it => it.is_in_question()) {
+    id = caller.connection.id
+    made = holding.get(id) else continue  // Another tab has started over.
+    unlisted = made.given_to().filter(person_id => not caller.is_used_by(person_id))
+    answers[id] = Decision { ..@decision_on(id, caller.identity), unlisted }
+  }
+
+  @save(edit saved, answers)
 }
 
 fn Lineup.decision_on(self, id: Text, identity: Identity) -> Decision {

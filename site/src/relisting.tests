@@ -79,6 +79,17 @@ test "no edit to the list makes anyone absent who was given the device, or newly
 
 type Step = respell(Human, Spelling?) | toggle(Human) | keep | decide_another
 
+fn Desk.respell(edit self, human: Human, spelling: Spelling?) {
+  match human {
+    :maria => @listing.maria = spelling
+    :sam => @listing.sam = spelling
+    :alma => @listing.alma = spelling
+  }
+
+  people = @session().people
+  for _, edit made in @saved { made.take_back(people) }
+}
+
 fn Desk.pointed_to(self) -> List<Text> {
   now = @session()
   clues_for(now.connections[0], now.profiles).map(it => it.person_id)
@@ -96,19 +107,19 @@ test "a line is open just while a user is gone or someone new is left out, throu
   steps: List<Step>,
 ) {
   var desk = Desk(owner, start), given = List<Text>(), in_view = List<Text>()
+  var kept_without = List<Text>()
   for step in [Step.toggle(first)] + steps.first_items(12) {
     users = desk.users()
     match step {
-      :respell(:maria, spelling) => desk.listing.maria = spelling
-      :respell(:sam, spelling) => desk.listing.sam = spelling
-      :respell(:alma, spelling) => desk.listing.alma = spelling
+      :respell(human, spelling) => desk.respell(human, spelling)
       :toggle(human) => if desk.listing.id(human) is some(id) {
         given = if users.has(id) { users.filter(it => it != id) } else { users + [id] }
-        in_view = desk.pointed_to()
+        (kept_without, in_view) = ([], desk.pointed_to())
         desk.give(given)
       }
       :keep => if desk.callers()[0].is_in_question() {
-        (given, in_view) = (users, desk.pointed_to())
+        given += users
+        (kept_without, in_view) = (given.filter(id => not users.has(id)), desk.pointed_to())
         desk.lineup().keep(edit desk.saved, desk.callers())
         expect desk.users() == users
       }
@@ -117,7 +128,8 @@ test "a line is open just while a user is gone or someone new is left out, throu
 
     (listed, now) = (desk.session().people.map(it => it.id), desk.users())
     expect given.all(id => now.has(id) or not listed.has(id))
-    has_changed = given.any(id => not listed.has(id))
+    kept_without.retain(id => not listed.has(id))
+    has_changed = given.any(id => not listed.has(id) and not kept_without.has(id))
       or desk.pointed_to().any(id => not now.has(id) and not in_view.has(id))
     is_open = not given.is_empty() and not now.is_empty() and has_changed
     expect desk.session().open_lines(desk.callers(), Paperwork {}) == if is_open { 1 } else { 0 }

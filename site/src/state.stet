@@ -139,6 +139,7 @@ pub fn set_text(source: Source, text: Text) {
     :roster => saved.roster = text
   })
 
+  if source == :roster { take_back_relisted() }
   date_early_paperwork()
 }
 
@@ -176,6 +177,13 @@ pub fn decide(connections: [Connection], identity: Identity) {
 pub fn keep(device: Device) {
   now = @lineup
   @store.change(saved => now.keep(edit saved.decisions, device.callers))
+}
+
+// This is saved as it happens, so that the clerk is asked again if they leave the list once more.
+fn take_back_relisted() {
+  people = @session.people
+  if @saved_decisions.all((_, made) => made.unlisted.is_empty()) { return }
+  @store.change(saved => for _, edit made in saved.decisions { made.take_back(people) })
 }
 
 // The list changes first, so that the decision is made with the new line in view.

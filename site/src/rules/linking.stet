@@ -18,6 +18,8 @@ pub data Decision {
   pointed_to: List<Text> = [],
   // The names of the people who were chosen, by their ids, to say who has since left the list.
   names: Map<Text, Text> = Map(),
+  // Those who had been chosen, and were off the list when the clerk kept the device as it was.
+  unlisted: List<Text> = [],
   // The older page kept no sighting.
   seen: Sighting? = none,
   // Whether this only stands in for an answer, since an edit to the log left one unclear.
@@ -45,6 +47,25 @@ pub fn Decision.new(
   pointed_to = clues_for(connection, profiles).map(clue => clue.person_id)
   chosen = profiles.filter(it => identity is :people(ids) and ids.has(it.id))
   Decision { identity, matched, pointed_to, names: Map.of(chosen, it => (it.id, it.name)) }
+}
+
+// Returns everyone who was given the device, whether or not they're on the list.
+pub fn Decision.given_to(self) -> List<Text> {
+  if @identity is :people(chosen) { chosen + @unlisted } else { [] }
+}
+
+// Keeping a device as it is takes it from nobody, so whoever is back on the list has it again.
+pub fn Decision.take_back(edit self, people: [Person]) {
+  claim every person in people {
+    (@identity is :people(now) and now.has(person.id))
+      == (old @identity is :people(chosen) and (chosen.has(person.id) or old @unlisted.has(person.id)))
+  }
+
+  :people(chosen) = @identity else return
+  back = people.filter(person => @unlisted.has(person.id))
+  @identity = :people(chosen + back.map(person => person.id))
+  @unlisted.retain(id => not back.any(person => person.id == id))
+  for person in back { @names[person.id] = person.name }
 }
 
 // The older page only kept an id, which is the name in small letters.

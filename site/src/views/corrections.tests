@@ -99,6 +99,19 @@ test "once she's deleted, one press keeps the device as it is" {
   expect everyone(tab) == [absent, present, absent] and asked(tab).is_empty()
 }
 
+test "if she's then put back she has it again, and correcting her name is asked about afresh" {
+  set_time_limit(120s)
+  tab = open_shared()
+  go(tab, "Paste")
+  tab.type("Expected participants", without_maria)
+  tab.click(keep)
+  tab.reload()
+  relist(tab, with_sam)
+  expect everyone(tab) == [present, absent, present, absent] and asked(tab).is_empty()
+  relist(tab, with_initial)
+  expect asked(tab) == [maria_gone]
+}
+
 test "someone new whom the device's name points to isn't absent" {
   set_time_limit(120s)
   tab = open_shared(list: without_sam)
