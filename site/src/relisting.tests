@@ -135,3 +135,17 @@ test "a line is open just while a user is gone or someone new is left out, throu
     expect desk.session().open_lines(desk.callers(), Paperwork {}) == if is_open { 1 } else { 0 }
   }
 }
+
+// The log is pasted again, and now shows the device taking another name.
+fn Desk.rename(edit self, name: Str) {
+  @log = @log.replace("\n", "\n9:10 {@session().connections[0].label()} renamed to {name}\n")
+}
+
+test "a device that has since taken her name stays with him when hers is corrected" {
+  var desk = Desk(:sam, Listing { maria: 0, sam: 0, alma: 0 })
+  desk.give(["maria ortiz", "sam whitfield"])
+  desk.rename("Ms. Ortiz")
+  expect desk.users() == ["maria ortiz", "sam whitfield"]
+  desk.respell(:maria, 2)
+  expect desk.users() == ["sam whitfield"] and desk.callers()[0].gone == ["Maria Ortiz"]
+}
