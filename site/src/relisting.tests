@@ -54,9 +54,15 @@ fn Desk.give(edit self, ids: [Text]) {
   lineup.decide(edit @saved, [device.id], if ids.is_empty() { :unidentified } else { :people(ids) })
 }
 
+// The log is pasted again, and now shows the device taking another name.
+fn Desk.rename(edit self, name: Str) {
+  @log = @log.replace("\n", "\n9:10 {@session().connections[0].label()} renamed to {name}\n")
+}
+
 test "no edit to the list makes anyone absent who was given the device, or newly fits its name" (
   owner: Human,
   users: List<Human>,
+  renamed_for: Human?,
   before: Listing,
   after: Listing,
 ) {
@@ -64,6 +70,10 @@ test "no edit to the list makes anyone absent who was given the device, or newly
   if given.is_empty() { return }
   var desk = Desk(owner, before)
   desk.give(given.filter_map(it => before.id(it)))
+  if renamed_for is some(user) and given.has(user) and before.name(user) is some(name) {
+    desk.rename("{name}'s iPad")
+  }
+
   desk.listing = after
   rows = desk.session().sheets(desk.callers(), 120)[0].appearances
   for human in Human.all {
@@ -134,11 +144,6 @@ test "a line is open just while a user is gone or someone new is left out, throu
     is_open = not given.is_empty() and not now.is_empty() and has_changed
     expect desk.session().open_lines(desk.callers(), Paperwork {}) == if is_open { 1 } else { 0 }
   }
-}
-
-// The log is pasted again, and now shows the device taking another name.
-fn Desk.rename(edit self, name: Str) {
-  @log = @log.replace("\n", "\n9:10 {@session().connections[0].label()} renamed to {name}\n")
 }
 
 test "a device that has since taken her name stays with him when hers is corrected" {
