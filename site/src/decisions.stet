@@ -215,10 +215,13 @@ fn Lineup.lookalikes(self, joined: Second, matched: Text?) -> List<Connection> {
 }
 
 // Whether the connection has gained a name that points only to people whom the decision leaves out.
+// A name that fits one of those who were chosen still does once theirs is corrected on the list.
 fn Lineup.has_changed_hands(self, id: Text, made: Decision) -> Bool {
   seen = made.seen else return false
   @by_id[id].names.filter(name => not seen.names.has(name)).any(name => {
-    people = clues_for(Connection { names: [name], stays: [] }, @profiles).map(it => it.person_id)
+    alone = Connection { names: [name], stays: [] }
+    clues = clues_for(alone, @profiles) + clues_for(alone, made.chosen_profiles())
+    people = clues.map(it => it.person_id)
     is_allowed_for = people.any(person => {
       made.pointed_to.has(person)
         or person == @match_for(id)

@@ -68,6 +68,11 @@ pub fn Decision.take_back(edit self, people: [Person]) {
   for person in back { @names[person.id] = person.name }
 }
 
+// Returns the people who were chosen, by the names that they had then.
+pub fn Decision.chosen_profiles(self) -> List<Profile> {
+  @given_to().map(id => Profile(Person { id, name: @name_of(id), roles: [], aliases: [] }))
+}
+
 // The older page only kept an id, which is the name in small letters.
 fn Decision.name_of(self, person_id: Text) -> Text {
   @names.get(person_id) else person_id.words().map(word => capitalized(word)).join(" ")
@@ -239,7 +244,7 @@ pub fn link(
 
   connections.map(connection => {
     matched = matches.get(connection.label())
-    decision = decisions.get(connection.id)
+    decision: read Decision? = decisions.get(connection.id)
     identity = only_listed(identify(connection, profiles, matched, decision), people)
     (gone, left_out) = to_ask_about(connection, identity, profiles, decision)
     Caller { connection, identity, gone, left_out }
