@@ -153,7 +153,12 @@ pub fn Session.end_to_confirm(self) -> Second? {
 
 // The log can be trusted about a case if no line is open, it covers each of the case's calls, and
 // it doesn't stop before one ends with people still connected.
-spec fn is_beyond_doubt(session: Session, case: Case, callers: [Caller], paperwork: Paperwork) -> Bool {
+spec fn is_beyond_doubt(
+  session: Session,
+  case: Case,
+  callers: [Caller],
+  paperwork: Paperwork,
+) -> Bool {
   is_anyone_left = any connection in session.connections { connection.is_left_open }
   not has_open_line(session, callers, paperwork)
     and session.log_times.span is some(span)

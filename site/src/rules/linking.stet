@@ -3,7 +3,7 @@ import json { Json }
 import unicode
 import ./connection { Connection, Sighting }
 import ./court { Person }
-import ./matching { Profile, clues_for }
+import ./matching { Clue, Profile, clues_by_names, clues_for }
 import ./presence { Room, Stay, is_in }
 
 // Several people may share one device. A `bystander` is known not to be anyone on the list.
@@ -58,7 +58,8 @@ pub fn Decision.given_to(self) -> List<Text> {
 pub fn Decision.take_back(edit self, people: [Person]) {
   claim every person in people {
     (@identity is :people(now) and now.has(person.id))
-      == (old @identity is :people(chosen) and (chosen.has(person.id) or old @unlisted.has(person.id)))
+      == (old @identity is :people(chosen)
+        and (chosen.has(person.id) or old @unlisted.has(person.id)))
   }
 
   :people(chosen) = @identity else return
@@ -167,8 +168,10 @@ spec fn needs_asking(
 ) -> Bool {
   made = decisions.get(caller.connection.id) else return false
   :people(chosen) = made.identity else return false
-  if caller.identity == :unidentified { return false }
-  (any id in chosen { every person in people { person.id != id } })
+  if caller.identity is not :people(_) { return false }
+  (any id in chosen {
+    every person in people { person.id != id }
+  })
     or any clue in clues_for(caller.connection, profiles) {
       not caller.is_used_by(clue.person_id) and not knew_of(made, clue.person_id)
     }
@@ -242,13 +245,57 @@ pub fn link(
   // A caller is never settled on someone who isn't on the list, and so on nobody's sheet.
   claim every caller in result { is_listed(caller.identity, people) }
 
+  clues = clues_by_names(connections.filter(it => decisions.has(it.id)), profiles)
   connections.map(connection => {
-    matched = matches.get(connection.label())
-    decision: read Decision? = decisions.get(connection.id)
-    identity = only_listed(identify(connection, profiles, matched, decision), people)
-    (gone, left_out) = to_ask_about(connection, identity, profiles, decision)
-    Caller { connection, identity, gone, left_out }
+    caller = settle(connection, people, profiles, matches, decisions)
+    made = decisions.get(connection.id) else return caller
+    its_clues = clues[(copy connection.names, connection.email)]
+    Caller { ..caller, gone: made.gone_from(caller), left_out: made.left_out_of(caller, its_clues) }
   })
+}
+
+fn settle(
+  connection: Connection,
+  people: [Person],
+  profiles: [Profile],
+  matches: Map<Text, Text>,
+  decisions: Map<Text, Decision>,
+) -> Caller {
+  claim result.connection == connection and not result.is_in_question()
+  claim is_linked_fairly(result, people, profiles, matches, decisions)
+  claim is_listed(result.identity, people)
+
+  matched = matches.get(connection.label())
+  identity = identify(connection, profiles, matched, decisions.get(connection.id))
+  Caller { connection, identity: only_listed(identity, people) }
+}
+
+fn Decision.gone_from(self, caller: Caller) -> List<Text> {
+  claim result.is_empty()
+    == if @identity is :people(chosen) and caller.identity is :people(_) {
+      every id in chosen { caller.is_used_by(id) }
+    } else {
+      true
+    }
+
+  (:people(chosen), :people(_)) = (@identity, caller.identity) else return []
+  chosen.filter(id => not caller.is_used_by(id)).map(id => @name_of(id))
+}
+
+fn Decision.left_out_of(self, caller: Caller, clues: [Clue]) -> List<Text> {
+  claim result.is_empty()
+    == if @identity is :people(_) and caller.identity is :people(_) {
+      every clue in clues {
+        caller.is_used_by(clue.person_id) or knew_of(self, clue.person_id)
+      }
+    } else {
+      true
+    }
+
+  if @identity is not :people(_) or caller.identity is not :people(_) { return [] }
+  clues
+    .filter(clue => not caller.is_used_by(clue.person_id) and not @had_in_view(clue.person_id))
+    .map(clue => clue.name)
 }
 
 // An answer settles a caller on just the people whom it names, and leaves nothing to ask.
@@ -272,21 +319,6 @@ pub proof fn answers_settle(
   spec caller = link(connections, people, profiles, matches, decisions)[at]
   claim not caller.is_in_question()
   claim every person in people { caller.is_used_by(person.id) == ids.has(person.id) }
-}
-
-// Returns a caller's `gone` and `left_out`.
-fn to_ask_about(
-  connection: Connection,
-  identity: Identity,
-  profiles: [Profile],
-  decision: read Decision?,
-) -> (List<Text>, List<Text>) {
-  made = decision else return ([], [])
-  (:people(chosen), :people(users)) = (made.identity, identity) else return ([], [])
-  gone = chosen.filter(id => not users.has(id))
-  left_out = clues_for(connection, profiles)
-    .filter(clue => not users.has(clue.person_id) and not made.had_in_view(clue.person_id))
-  (gone.map(id => made.name_of(id)), left_out.map(clue => clue.name))
 }
 
 fn identify(

@@ -91,6 +91,19 @@ pub fn clues_for(connection: Connection, people: [Profile]) -> List<Clue> {
   clues.sorted_by(clue => Int(clue.reason))
 }
 
+// Returns the clues for these connections, by their names and email. A device that keeps rejoining
+// only has them worked out once.
+pub fn clues_by_names(
+  connections: [Connection],
+  people: [Profile],
+) -> Map<(List<Text>, Text), List<Clue>> {
+  claim every it in connections { result.get((it.names, it.email)) == clues_for(it, people) }
+
+  Map.of(Set.of(connections.map(it => (it.names, it.email))).keys(), ((names, email)) => {
+    ((names, email), clues_for(Connection { names, email, stays: [] }, people))
+  })
+}
+
 // The clues in one screen name, taken alone.
 fn clues_in(name: Text, people: [Profile]) -> List<Clue> {
   clues_for(Connection { names: [name], stays: [] }, people)

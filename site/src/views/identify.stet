@@ -35,11 +35,7 @@ pub view IdentifyStage() {
       </p>
     </hgroup>
     <p class="progress" role="status">
-      <progress
-        aria-hidden="true"
-        value={@settled}
-        max={state.devices.size}
-      ></progress>
+      <progress aria-hidden="true" value={@settled} max={state.devices.size}></progress>
       "{@settled} of {state.devices.size} settled"
     </p>
   </header>
@@ -68,9 +64,7 @@ view DeviceRow(device: Device) {
     <div class="facts">
       <h4>
         <Icon
-          name={
-            if device.is_settled() { icons.circle_check } else { icons.circle_question_mark }
-          }
+          name={if device.is_settled() { icons.circle_check } else { icons.circle_question_mark }}
         />
         {device.label}
       </h4>
