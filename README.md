@@ -70,10 +70,8 @@ In your own work:
   and notes, and a signature if the sheet reads the same. Press **Start over** each day.
 - **Entries stay with the date as the log wrote it,** even if it was the wrong log. Put that log back to
   see them, and enter them again with the right one.
-- **Respelling a name on the list makes a new person,** who loses a device that they shared. Give it to
-  them again.
-- **A sure match who joined your choice drops out if someone else comes to fit the name.** Give the device
-  to them too.
+- **A sure match who joined your choice can drop out unasked,** if the device no longer points to them at
+  all, or already did when you decided. Give it to them again.
 - **A decision is lost if you change both a caller's name and its join time,** and it comes to match someone
   else. Decide again under Identify.
 - **Ctrl+Z doesn't take back "Set aside",** and may empty another text. Press Ctrl+Shift+Z, and delete the
@@ -134,7 +132,8 @@ These are proved of every sheet, for any callers, entries and dropout limit.
 - **Nobody is marked absent while there's a doubt about the log.** There's one just if a line is still
   open, or the log misses either end of one of the case's calls, or it stops before one ends with people
   still connected. An open line is one that's pointed out as unread or has a question, such as the one
-  about the court's clock. An entry or a note with no row counts as one. See "When a log covers a case".
+  about the court's clock. An entry or a note with no row counts as one, and so does a device that's in
+  question. See "When a log covers a case".
 - **Nobody is "Absent" or "Unresolved" if a device that's linked to them was on during the case,** or you
   recorded them in the courtroom for any of it. Someone with no connection and no entry is always one of
   the two. Only an unidentified caller or a doubt about the log makes anyone "Unresolved".
@@ -151,6 +150,12 @@ These are proved of linking devices to people.
   names points only to other people. Times that a rename set apart are never linked for you.
 - **However you edit the list, a device stays with each person on it whom you gave it to.** A new sure
   match joins them, and nobody else does. Finding your decision after an edit to the log is only tested.
+- **While someone you gave a device to is off the list, nobody is marked absent** from a case that it was
+  on for, until you answer. So correcting their name can't make them Absent there.
+- A device that you gave to people, and that still has some, is in question just while one of those you
+  chose is off the list, or it points to someone new who doesn't have it. An answer leaves it with just the
+  people in that answer, and no longer in question. That **Keep it as it is** gives the right answer is only
+  tested, as is giving the device back to someone who then returns to the list.
 - "Not a participant" lapses just if the caller gains a sure match, or points to someone new. You can
   always rule them out again.
 
@@ -197,6 +202,8 @@ attendance or an absence from the earlier times. Other tests do these things:
 - Compare the arrivals' rooms and questions with a slow model.
 - Add and remove a log's lines after a decision, and check that the device is still its user's or is
   unidentified.
+- Respell, add and delete people after a decision, and check that nobody who was given the device is absent.
+  Mix such edits with answers, and compare when a line is open with a model.
 - Add words to a line that puts someone in the waiting room, and check that they attend nothing.
 - Put another clause on a line, and check that its move still counts or the line is pointed out.
 - Cut a log off at any minute, and check that this makes nobody absent.
@@ -272,16 +279,34 @@ heading "Appearance (draft)" stays as it was, so it's "Checked by" that tells a 
 ## Editing after a decision
 
 - **The list.** A device stays with those you gave it to who are still on the list, and a new sure match
-  joins them. With none of them left and no new match, it's unidentified.
+  joins them. With none of them left and no new match, it's unidentified. A name that changes by more than
+  its capitals, spacing or punctuation is a new person, so the device may be in question, as below.
 - **The log.** A decision stands while its connection keeps its names and the line that it began with.
   So you can add earlier lines about it, or later ones.
 - If that line is changed or removed, the callers that it might have become are unidentified until you
   answer, whatever their names. They're those with one of its names, and any new name with its join time
   or its sure match. A connection that you've decided on, and that hasn't changed, is left alone.
 - You're also asked again about the later part of a connection that an edit cuts in two, about two with
-  different decisions that become one, and about one that gains a name which points only to someone else.
+  different decisions that become one, and about one that gains a name which points only to someone else,
+  even someone who is put on the list later.
 - A log with another date has its own decisions. If it may be the same day, because the date is missing
   or written differently, you're asked again.
+
+A device that you gave to someone, and that has anyone left on it, is **in question** while either of these
+holds. It stays with its people, but it's an open line, which Paste and Identify show with the names.
+
+- Someone you gave it to is no longer on the list.
+- Its name or number points to someone who doesn't have it, and whom it didn't point to when you decided.
+
+Change who has it, press **Keep it as it is**, or undo the edit. After an answer, only a further edit can
+raise it again. A reload doesn't close it, nor does deciding about another caller.
+
+- A device is one open line, however many people or connections it's about. Each connection goes by its own
+  decision, and the line says which are meant if that isn't all of them.
+- Keeping it takes it from nobody, so someone who is then put back on the list has it again. Changing who has
+  it replaces your earlier choice. After either, a sure match who had joined it counts as someone you chose.
+- A decision that was saved before the page kept track of whom a device pointed to is in question if it points
+  to anyone who doesn't have it, apart from a match that you overruled.
 
 ## When a log covers a case
 
