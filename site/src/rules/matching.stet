@@ -124,6 +124,7 @@ pub fn earlier_users(connection: Connection, people: [Profile], person_id: Text)
 
   var users = List<Text>()
   for at in 0..connection.names.size - 1 {
+    // While nobody has been found, each name so far points to this person or to nobody.
     invariant not users.is_empty()
       or every i in 0..at { allows(connection.names[i], people, person_id) }
 
