@@ -1,12 +1,12 @@
 // From the pasted calls to the sheets, for case numbers that are easily cut short.
 import test_tabs { BrowserTab, css }
-import ./steps { morning_log, open_sheets }
+import ./steps { open_morning }
 
 with test_tabs
 
 fn open_calls(calls: Str, marias: Str, roberts: Str) -> BrowserTab {
   list = "Amara Okafor, Judge, all\nMaria Ortiz, Defendant, {marias}\nRobert Baptiste, Defendant, {roberts}"
-  open_sheets(morning_log([]), list: list, calls: calls)
+  open_morning(list, [], calls: calls)
 }
 
 // Returns each sheet's heading and its people.

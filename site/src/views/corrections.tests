@@ -1,8 +1,8 @@
 // An edit to the list that may have cost someone a device is asked about.
-import test_tabs { BrowserTab, css, open_blank_tab, open_tab }
+import test_tabs { BrowserTab, css, open_tab }
 import ./steps {
-  absent, figures, give, go, morning_log, open_lines, open_sheets, present, retype, sign, standings,
-  stuck, unresolved,
+  absent, figures, give, go, morning_log, open_lines, open_morning, open_saved, present, questions,
+  retype, sign, standings, stuck, unresolved,
 }
 
 with test_tabs
@@ -21,7 +21,7 @@ const sams_line = "9:00:00 Sam Whitfield joined the meeting"
 
 // Opens the sheets, once Sam's device has been given to Maria.
 fn open_shared(list: Str = with_sam, lines: [Str] = [sams_line]) -> BrowserTab {
-  tab = open_sheets(morning_log(lines), list: list)
+  tab = open_morning(list, lines)
   give(tab, "Sam Whitfield", ["Maria Ortiz"])
   tab
 }
@@ -176,9 +176,7 @@ const shared_earlier: Str = embed "shared_earlier.json"
 
 test "work that the older page saved is kept, and is asked about after a correction" {
   set_time_limit(120s)
-  tab = open_blank_tab()
-  tab.store(:local, "appearances", shared_earlier)
-  tab.visit("/")
+  tab = open_saved(shared_earlier)
   expect asked(tab).is_empty() and everyone(tab) == [present, absent, present, absent]
   expect standings(tab) == ["Checked by T. Brooks", "Draft"]
   relist(tab, with_initial)

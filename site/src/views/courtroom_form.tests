@@ -1,6 +1,6 @@
 import test_tabs { css }
 import ./steps {
-  copied_sheet, csv_columns, figures, go, open_two_cases, record, record_times, remove_entry,
+  copied_sheet, csv_columns, figures, five_people, open_morning, record, record_times, remove_entry,
   retype, two_calls,
 }
 
@@ -8,7 +8,7 @@ with test_tabs
 
 test "an entry for a whole case, or for all of them, follows the calls until it's removed" {
   set_time_limit(120s)
-  tab = open_two_cases([])
+  tab = open_morning(five_people, [])
   record(tab, "Dana Whitfield", choice: "For all of their cases")
   record(tab, "Maria Ortiz")
   expect figures(tab, 0) == ["Present, 15m 00s", "Present, 15m 00s", "Absent, 0s"]
@@ -24,7 +24,7 @@ test "an entry for a whole case, or for all of them, follows the calls until it'
 
 test "entries combine with the log second by second, and make no dropout" {
   set_time_limit(120s)
-  tab = open_two_cases([
+  tab = open_morning(five_people, [
     "9:10:00 Maria Ortiz joined the meeting",
     "9:14:00 Maria Ortiz left",
     "9:15:00 Maria Ortiz joined the meeting",
@@ -57,7 +57,7 @@ test "entries combine with the log second by second, and make no dropout" {
 
 test "waiting that an entry covers is a caution, and every form says which time was entered" {
   set_time_limit(120s)
-  tab = open_two_cases(["9:00:00 Maria Ortiz joined the waiting room"])
+  tab = open_morning(five_people, ["9:00:00 Maria Ortiz joined the waiting room"])
   record_times(tab, "Maria Ortiz", "9:11", "9:20")
   cautions: List<Text> = [
     "Maria Ortiz was in the waiting room for 6m 00s while this case was heard.",
@@ -91,7 +91,7 @@ test "waiting that an entry covers is a caution, and every form says which time 
 
 test "times outside a person's cases count for nothing, and a double click removes one entry" {
   set_time_limit(120s)
-  tab = open_two_cases([])
+  tab = open_morning(five_people, [])
   record_times(tab, "Maria Ortiz", "9:05", "9:10")
   record_times(tab, "Maria Ortiz", "9:25", "9:30")
   tab.click("Maria Ortiz in the courtroom, 26-CV-0113")

@@ -1,8 +1,8 @@
 // From the pasted log to the sheet, for tables that have the date in a column of its own.
-import test_tabs { BrowserTab, css, open_blank_tab }
+import test_tabs { BrowserTab, css }
 import ./steps {
-  absent, figures, go, open_lines, open_sheets, present, record, retype, standings, stuck,
-  two_calls, unresolved,
+  absent, figures, four_people, go, open_lines, open_saved, open_with, present, record, retype,
+  standings, stuck, two_calls, unresolved,
 }
 
 with test_tabs
@@ -14,11 +14,13 @@ const judges_day = """
 
 test "yesterday's row is pointed out, and gives no attendance today" {
   set_time_limit(120s)
-  tab = open_sheets("""
+  log = """
     {judges_day}
     2027-01-08, Maria Ortiz, 9:00:00, 9:30:00, Yes
     2027-01-07, Maria Ortiz, 9:00:00, 9:30:00, No
-    """)
+    """
+  tab = open_with(log, two_calls, four_people)
+  go(tab, "Sheets")
   expect figures(tab, 0) == [stuck, unresolved]
   expect open_lines(tab) == ["Line 4: This is from another day than the lines above it."]
   tab.click("Set aside line 4")
@@ -28,7 +30,8 @@ test "yesterday's row is pointed out, and gives no attendance today" {
 
 test "an entry for the courtroom stays with its own day" {
   set_time_limit(120s)
-  tab = open_sheets(judges_day)
+  tab = open_with(judges_day, two_calls, four_people)
+  go(tab, "Sheets")
   record(tab, "Alma Reyes")
   retype(tab, "Connection log", judges_day.replace("01-08", "01-11"))
   expect figures(tab, 0) == [absent, absent]
@@ -43,7 +46,8 @@ test "a call from another day than the log is pointed out, and nobody is absent"
     2027-01-07, 8:55:00, Amara Okafor, Joined the meeting
     2027-01-07, 10:00:00, Amara Okafor, Left
     """
-  tab = open_sheets(log, calls: "2027-01-08 {two_calls}")
+  tab = open_with(log, "2027-01-08 {two_calls}", four_people)
+  go(tab, "Sheets")
   expect tab.texts(css(".verdict")) == ["Present", "Unresolved"]
   expect open_lines(tab)
     == ["Line 1: This is from another day than the log, or the calls above it."]
@@ -52,13 +56,6 @@ test "a call from another day than the log is pointed out, and nobody is absent"
 // As the page saved it before it read the column. Alma shares Maria's device and has a note, Sam is
 // recorded in the courtroom, and the sheet is signed.
 const dated_earlier: Str = embed "dated_earlier.json"
-
-fn open_saved(saved: Str) -> BrowserTab {
-  tab = open_blank_tab()
-  tab.store(:local, "appearances", saved)
-  tab.visit("/")
-  tab
-}
 
 fn work_shown(tab: BrowserTab) -> List<Text> {
   go(tab, "Sheets")
@@ -89,7 +86,8 @@ test "it's kept if another day's row came first, and is then set aside" {
 
 test "work that's done on a log with no date doesn't go to one with the column" {
   set_time_limit(120s)
-  tab = open_sheets(judges_day.replace("2027-01-08", ""))
+  tab = open_with(judges_day.replace("2027-01-08", ""), two_calls, four_people)
+  go(tab, "Sheets")
   record(tab, "Alma Reyes")
   retype(tab, "Connection log", judges_day)
   tab.reload()

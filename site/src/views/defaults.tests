@@ -1,27 +1,13 @@
 // A judge may enter a default from a sheet. These go from the pasted texts to the sheet, for the
 // ways in which one could mislead them.
-import json
-import test_tabs { BrowserTab, css, open_blank_tab, open_tab }
+import test_tabs { BrowserTab, css, open_tab }
 import ./steps {
-  answer, choose, csv_cautions, figures, five_people, go, line_for, open_lines, open_two_cases,
-  open_with, questions, retype, verdicts,
+  answer, choose, csv_cautions, figures, five_people, four_people, go, line_for, morning_log,
+  one_call, open_lines, open_morning, open_saved, open_with, questions, retype, saved_with,
+  three_people, verdicts,
 }
 
 with test_tabs
-
-const call = "9:05-9:20, 26-CV-0113, Hale v. Ortiz"
-
-const people = """
-  Amara Okafor, Judge, all
-  Maria Ortiz, Defendant, 26-CV-0113
-  Alma Reyes, Witness, 26-CV-0113
-  """
-
-// The first of `lines` is line 2 of the log.
-fn open_morning(lines: [Str], list: Str = people) -> BrowserTab {
-  log = "8:55:00 Amara Okafor joined the meeting\n{lines.join("\n")}\n10:00:00 Meeting ended"
-  open_with(log, call, list)
-}
 
 // Returns what the sheet says of Maria and of Alma.
 fn parties(tab: BrowserTab) -> List<Text> {
@@ -37,7 +23,7 @@ test "a row whose event is “Admitted” is an admission, though its cell says 
     9:30,Maria Ortiz,Left,Meeting
     10:00,Amara Okafor,Left,Meeting
     """
-  tab = open_with(log, call, people)
+  tab = open_with(log, one_call, three_people)
   expect questions(tab).is_empty()
   expect parties(tab) == ["Present in part, 12m 00s", "Absent, 0s"]
   expect tab.texts(css(".remark")) == ["In the waiting room, 3m 00s: 9:05:00–9:08:00"]
@@ -50,7 +36,7 @@ const comes_back = """
   """
 
 test "where “joined” means waiting, the clerk is asked about a rejoin that's never admitted" {
-  tab = open_morning(["9:00:00 Maria Ortiz joined", comes_back])
+  tab = open_morning(four_people, ["9:00:00 Maria Ortiz joined", comes_back])
   expect questions(tab) == ["Line 5"]
   expect parties(tab) == ["Present in part, 3m 00s", "Unresolved, 0s"]
   expect tab.texts(css("tr:has(.waited) .who b")) == ["Maria Ortiz"]
@@ -61,13 +47,13 @@ test "where “joined” means waiting, the clerk is asked about a rejoin that's
 }
 
 test "where the log names the waiting room, that rejoin is in the hearing" {
-  tab = open_morning(["9:00:00 Maria Ortiz joined the waiting room", comes_back])
+  tab = open_morning(four_people, ["9:00:00 Maria Ortiz joined the waiting room", comes_back])
   expect questions(tab).is_empty()
   expect parties(tab) == ["Present, with dropouts, 14m 00s", "Absent, 0s"]
 }
 
 test "the clerk is asked about someone who “joined” and is then still waiting" {
-  tab = open_morning([
+  tab = open_morning(four_people, [
     "9:00:00 Maria Ortiz joined",
     "9:30:00 Maria Ortiz is still waiting to be admitted",
   ])
@@ -80,7 +66,7 @@ test "the clerk is asked about someone who “joined” and is then still waitin
 }
 
 fn open_until(end: Str) -> BrowserTab {
-  open_with("8:55:00 Amara Okafor joined the meeting\n{end} Meeting ended", call, people)
+  open_with("8:55:00 Amara Okafor joined the meeting\n{end} Meeting ended", one_call, three_people)
 }
 
 test "nobody is absent if the meeting ended before the call's last two minutes" {
@@ -99,13 +85,14 @@ test "a meeting that runs a second into those two minutes allows an absence" {
 
 fn open_renamed(first_name: Str, list: Str) -> BrowserTab {
   open_morning(
+    list,
     ["9:00:00 {first_name} joined the meeting", "9:22:00 {first_name} renamed to Maria Ortiz"],
-    list: list,
+    calls: one_call,
   )
 }
 
 test "a device that may have changed hands is left to the clerk, who can share it" {
-  tab = open_renamed("Ms. Reyes", people)
+  tab = open_renamed("Ms. Reyes", three_people)
   expect parties(tab) == ["Unresolved, 0s", "Unresolved, 0s"]
   go(tab, "Identify")
   expect tab.texts(css("[aria-label='For you to decide'] h4")) == ["Ms. Reyes → Maria Ortiz"]
@@ -116,7 +103,7 @@ test "a device that may have changed hands is left to the clerk, who can share i
 }
 
 test "a device whose earlier name fits its owner is linked, though it fits someone else too" {
-  tab = open_renamed("Maria's iPhone", "{people}\nMaria Lopez, Witness, 26-CV-0113")
+  tab = open_renamed("Maria's iPhone", "{three_people}\nMaria Lopez, Witness, 26-CV-0113")
   expect parties(tab) == ["Present, 15m 00s", "Absent, 0s"]
 }
 
@@ -141,7 +128,7 @@ fn rule_out(tab: BrowserTab, device: Str) {
 
 test "“Not a participant” lapses when the caller points to someone new, and can be said again" {
   set_time_limit(120s)
-  tab = open_morning(["9:00:00 Bobby's Galaxy joined the meeting"])
+  tab = open_morning(three_people, ["9:00:00 Bobby's Galaxy joined the meeting"], calls: one_call)
   rule_out(tab, "Bobby's Galaxy")
   expect statuses(tab) == ["Absent", "Absent"]
   add_witness(tab, "Linh Nguyen")
@@ -158,7 +145,7 @@ test "“Not a participant” lapses when the caller points to someone new, and 
 
 test "it also lapses when someone who was only suggested becomes a sure match" {
   set_time_limit(120s)
-  tab = open_two_cases(["9:00:00 Bobby's Galaxy joined the meeting"])
+  tab = open_morning(five_people, ["9:00:00 Bobby's Galaxy joined the meeting"])
   go(tab, "Identify")
   expect tab.texts(css(".suggestion b")) == ["Robert Baptiste?"]
   rule_out(tab, "Bobby's Galaxy")
@@ -175,15 +162,8 @@ test "it also lapses when someone who was only suggested becomes a sure match" {
 test "an older page's “Not a participant” stands if the caller points to nobody" {
   (device, alma) = each(("iPad", "Absent"), ("Ms. Reyes", "Unresolved"))
   log = "9:00 {device} joined\n10:00 Meeting ended"
-  texts = [log, call, people].map(text => json.encode(text))
   decisions = `{"DEVICE@32400#1":{"identity":"bystander"}}`.replace("DEVICE", device)
-  tab = open_blank_tab()
-  tab.store(
-    :local,
-    "appearances",
-    "\{\"log\":{texts[0]},\"docket\":{texts[1]},\"roster\":{texts[2]},\"decisions\":{decisions}}",
-  )
-  tab.visit("/")
+  tab = open_saved(saved_with(log, one_call, three_people, decisions))
   expect statuses(tab) == [alma, alma]
 }
 
@@ -200,13 +180,11 @@ fn expect_cautions(tab: BrowserTab, cautions: [Text]) {
 }
 
 test "slips in the calls and the list are on the sheet, and allow an absence" {
-  list = people.replace("Defendant, 26-CV-0113", "Defendant, 26-CV-0131")
-  tab = open_morning(
-    ["9:00:00 Maria Ortiz joined the waiting room"],
-    list: "{list}\n, Clerk\n# Bo Li",
-  )
+  list = three_people.replace("Defendant, 26-CV-0113", "Defendant, 26-CV-0131")
+  log = morning_log(["9:00:00 Maria Ortiz joined the waiting room"])
+  tab = open_with(log, one_call, "{list}\n, Clerk\n# Bo Li")
   tab.click("Set aside line 4")
-  tab.type("Case calls", "{call}\nRecess")
+  tab.type("Case calls", "{one_call}\nRecess")
   tab.click("Set aside line 2")
   expect line_for(tab, "Alma Reyes") == "Absent, 0s"
   expect_cautions(tab, [
@@ -223,7 +201,8 @@ test "a log in UTC doesn't make someone absent from the afternoon case that they
     20:50:00 UTC Maria Ortiz joined the meeting
     22:00:00 UTC Meeting ended
     """
-  expect parties(open_with(log, afternoon_call, people)) == ["Unresolved, 0s", "Unresolved, 0s"]
+  expect parties(open_with(log, afternoon_call, three_people))
+    == ["Unresolved, 0s", "Unresolved, 0s"]
 }
 
 const log_in_utc = """
@@ -244,7 +223,7 @@ fn set_clock(tab: BrowserTab, hours: Str, minutes: Str, way: Str) {
 
 test "a log in UTC is moved to the court's clock, by an answer that's kept and can be changed" {
   set_time_limit(120s)
-  tab = open_with(log_in_utc, afternoon_call, people)
+  tab = open_with(log_in_utc, afternoon_call, three_people)
   expect open_lines(tab) == [clock_question]
   expect parties(tab) == ["Unresolved, 0s", "Unresolved, 0s"]
   expect tab.texts(css(".notice p")) == [
@@ -283,7 +262,11 @@ test "zero is an answer, and so is a clock that's ahead, but a blank or an hour 
     ),
   )
 
-  tab = open_with("{hour} GMT Maria Ortiz joined\n16:30 Meeting ended", afternoon_call, people)
+  tab = open_with(
+    "{hour} GMT Maria Ortiz joined\n16:30 Meeting ended",
+    afternoon_call,
+    three_people,
+  )
   expect tab.is_disabled("Move the times")
   set_clock(tab, "24", "0", "ahead of UTC")
   expect tab.texts(css(".finding.open > p")) == [clock_question]
@@ -295,7 +278,7 @@ test "zero is an answer, and so is a clock that's ahead, but a blank or an hour 
 
 test "a new answer in one tab shows in another, and keeps the decisions about callers" {
   set_time_limit(120s)
-  first = open_with(log_in_utc.replace("Maria Ortiz", "iPad"), afternoon_call, people)
+  first = open_with(log_in_utc.replace("Maria Ortiz", "iPad"), afternoon_call, three_people)
   set_clock(first, "8", "", "behind UTC")
   second = open_tab("/")
   rule_out(first, "iPad")
@@ -310,7 +293,7 @@ test "a log with any other zone is on the court's clock" {
     2027-01-08T15:50:00Z Maria Ortiz joined the meeting
     2027-01-08T16:30:00Z Meeting ended
     """
-  tab = open_with(log.replace("Z", each("-05:00", " EST")), afternoon_call, people)
+  tab = open_with(log.replace("Z", each("-05:00", " EST")), afternoon_call, three_people)
   expect tab.count(css(".finding")) == 0
   expect parties(tab) == ["Present, 15m 00s", "Absent, 0s"]
   expect tab.count(css(".notice")) == 0

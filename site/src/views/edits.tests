@@ -1,16 +1,15 @@
 // What an edit to the list or the log does to the clerk's choice about a device.
-import json
-import test_tabs { BrowserTab, css, open_blank_tab }
+import test_tabs { BrowserTab, css }
 import ./steps {
-  absent, add_person, figures, four_people, give, go, morning_log, open_sheets, present, retype,
-  two_calls, unresolved,
+  absent, add_person, figures, four_people, give, go, morning_log, open_morning, open_saved,
+  present, retype, saved_with, two_calls, unresolved,
 }
 
 with test_tabs
 
 test "someone who sits with her lawyer is still present once he's on the list" {
   set_time_limit(120s)
-  tab = open_sheets(morning_log(["9:00:00 Sam Whitfield joined the meeting"]))
+  tab = open_morning(four_people, ["9:00:00 Sam Whitfield joined the meeting"])
   give(tab, "Sam Whitfield", ["Maria Ortiz"])
   if each(true, false) {
     tab.click("Add a person to 26-CV-0113")
@@ -27,8 +26,8 @@ test "someone who sits with her lawyer is still present once he's on the list" {
 
 test "two who share a phone still do once its number is on the list" {
   set_time_limit(120s)
-  log = morning_log(["9:00:00 +1 555 010 4477 joined the meeting"])
-  tab = open_sheets(log, list: four_people.replace(", (555) 010-4477", ""))
+  list = four_people.replace(", (555) 010-4477", "")
+  tab = open_morning(list, ["9:00:00 +1 555 010 4477 joined the meeting"])
   give(tab, "+1 555 010 4477", ["Maria Ortiz", "Alma Reyes"])
   retype(tab, "Expected participants", four_people)
   expect figures(tab, 0) == [present, present]
@@ -37,7 +36,7 @@ test "two who share a phone still do once its number is on the list" {
 const marias_line = "9:00:00 Maria Ortiz joined the meeting"
 
 fn open_shared() -> BrowserTab {
-  tab = open_sheets(morning_log([marias_line]))
+  tab = open_morning(four_people, [marias_line])
   give(tab, "Maria Ortiz", ["Alma Reyes"])
   tab
 }
@@ -68,19 +67,9 @@ test "a decision that the older page saved is followed through edits too" {
   set_time_limit(120s)
   (earlier, earliest) = ("8:58 Maria Ortiz is in the lobby", "8:56 Maria Ortiz joined the lobby")
   saved_log = morning_log(if each(true, false) { [marias_line] } else { [earlier, marias_line] })
-  texts = [saved_log, two_calls, four_people].map(text => json.encode(text))
   shared = `{"identity":{"people":["maria ortiz","alma reyes"]},"matched":"maria ortiz"}`
-  tab = open_blank_tab()
-  tab.store(
-    :local,
-    "appearances",
-    `{"log":LOG,"docket":CALLS,"roster":LIST,"decisions":{"Maria Ortiz@32400#1":SHARED}}`
-      .replace("LOG", texts[0])
-      .replace("CALLS", texts[1])
-      .replace("LIST", texts[2])
-      .replace("SHARED", shared),
-  )
-  tab.visit("/")
+  decisions = `{"Maria Ortiz@32400#1":SHARED}`.replace("SHARED", shared)
+  tab = open_saved(saved_with(saved_log, two_calls, four_people, decisions))
   go(tab, "Sheets")
   expect figures(tab, 0) == [present, present]
   retype(tab, "Connection log", morning_log([earliest, earlier, marias_line]))

@@ -1,7 +1,8 @@
 // From the pasted log to the sheet, for lines that say more than who went where.
 import test_tabs { css }
 import ./steps {
-  absent, figures, go, morning_log, open_sheets, present, questions, stuck, unresolved,
+  absent, figures, four_people, go, morning_log, open_morning, open_with, present, questions, stuck,
+  two_calls, unresolved,
 }
 
 with test_tabs
@@ -24,7 +25,8 @@ test "a caller whose audio connects in the waiting room is still waiting, on one
     9:21:00, {phone}, Left
     10:00:00 Meeting ended
     """
-  tab = open_sheets(each(sentences, rows))
+  tab = open_with(each(sentences, rows), two_calls, four_people)
+  go(tab, "Sheets")
   expect figures(tab, 0) == [stuck, absent]
   expect tab.texts(css("tr:has(.waited) .who b")) == ["Maria Ortiz"]
   expect questions(tab).is_empty()
@@ -33,19 +35,19 @@ test "a caller whose audio connects in the waiting room is still waiting, on one
 }
 
 test "a caller who dialed in to the waiting room is waiting" {
-  tab = open_sheets(morning_log(["9:00:00 {phone} joined the waiting room (dialed in)"]))
+  tab = open_morning(four_people, ["9:00:00 {phone} joined the waiting room (dialed in)"])
   expect figures(tab, 0) == [stuck, absent]
 }
 
 test "lines that begin with the waiting room are pointed out" {
   caller = "[Waiting room] {phone}"
-  tab = open_sheets(morning_log(["9:00:00 {caller} joined", "9:21:00 {caller} left"]))
+  tab = open_morning(four_people, ["9:00:00 {caller} joined", "9:21:00 {caller} left"])
   expect figures(tab, 0) == [unresolved, unresolved]
   expect questions(tab) == ["Line 2", "Line 3"]
 }
 
 test "a line about the audio of a caller who isn't connected is pointed out" {
-  tab = open_sheets(morning_log(["9:00:02 {phone} audio connected"]))
+  tab = open_morning(four_people, ["9:00:02 {phone} audio connected"])
   expect figures(tab, 0) == [unresolved, unresolved]
   expect questions(tab) == ["Line 2"]
 }
@@ -65,13 +67,13 @@ test "a join or a move counts though its line ends in “muted”" {
     ),
   )
 
-  tab = open_sheets(morning_log([lines.replace("#", "Maria Ortiz").replace("; ", "\n")]))
+  tab = open_morning(four_people, [lines.replace("#", "Maria Ortiz").replace("; ", "\n")])
   expect figures(tab, 0) == [maria, absent]
   expect questions(tab).is_empty()
 }
 
 test "a mute of someone who isn't connected is pointed out" {
-  tab = open_sheets(morning_log(["9:04:00 Maria Ortiz was muted"]))
+  tab = open_morning(four_people, ["9:04:00 Maria Ortiz was muted"])
   expect figures(tab, 0) == [unresolved, unresolved]
   expect questions(tab) == ["Line 2"]
 }

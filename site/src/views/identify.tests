@@ -1,7 +1,7 @@
 import test_tabs { css, open_tab }
 import ./steps {
-  absent, choose, figures, four_people, go, morning_log, open_example, open_sheets, open_with,
-  present, stuck, unresolved, verdicts,
+  absent, choose, figures, four_people, go, open_example, open_morning, open_with, present, stuck,
+  unresolved, verdicts,
 }
 
 with test_tabs
@@ -163,11 +163,8 @@ test "someone's interpreter or attorney isn't linked to her for a word in her ro
     ("Defendant with attorney", "Maria Ortiz's attorney"),
   )
 
-  log = morning_log([
-    "9:00:00 Maria Ortiz joined the waiting room",
-    "9:00:00 {caller} joined the meeting",
-  ])
-  tab = open_sheets(log, list: four_people.replace_first("Defendant", role))
+  lines = ["9:00:00 Maria Ortiz joined the waiting room", "9:00:00 {caller} joined the meeting"]
+  tab = open_morning(four_people.replace_first("Defendant", role), lines)
   expect figures(tab, 0) == [stuck, unresolved]
   go(tab, "Identify")
   expect tab.texts(css(".unknown h4")) == [caller]
@@ -178,6 +175,6 @@ test "her own role and her own phone still link her" {
   set_time_limit(120s)
   caller = each("Maria Ortiz (Defendant)", "Maria Ortiz's iPhone")
   list = four_people.replace_first("Defendant", "Defendant (needs interpreter)")
-  tab = open_sheets(morning_log(["9:00:00 {caller} joined the meeting"]), list: list)
+  tab = open_morning(list, ["9:00:00 {caller} joined the meeting"])
   expect figures(tab, 0) == [present, absent]
 }

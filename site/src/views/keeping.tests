@@ -1,7 +1,7 @@
 // How long the clerk's entries, notes and signatures last, and what an edit does to them.
 import test_tabs { BrowserTab, css }
 import ./steps {
-  figures, five_people, go, morning_log, open_lines, open_two_cases, open_with, record, retype,
+  figures, five_people, go, morning_log, open_lines, open_morning, open_with, record, retype,
   set_note, sign, standings, two_calls,
 }
 
@@ -12,7 +12,7 @@ const marias_entry = "entry that puts Maria Ortiz in the courtroom for the whole
 
 test "an entry that loses its row is an open line, until the row is back or it's removed" {
   set_time_limit(120s)
-  tab = open_two_cases([])
+  tab = open_morning(five_people, [])
   record(tab, "Maria Ortiz")
   retype(tab, "Expected participants", renamed)
   expect figures(tab, 0) + figures(tab, 1) == List.filled(5, "Unresolved, 0s")
@@ -33,7 +33,7 @@ test "an entry that loses its row is an open line, until the row is back or it's
 
 test "so is a note, though its person is still on another sheet" {
   set_time_limit(120s)
-  tab = open_two_cases([])
+  tab = open_morning(five_people, [])
   set_note(tab, "Dana Whitfield", "Excused")
   retype(tab, "Case calls", two_calls.replace("0113", "0131"))
   expect figures(tab, 1) == List.filled(2, "Unresolved, 0s")

@@ -1,11 +1,11 @@
 import test_tabs { css }
-import ./steps { copied_sheet, csv_columns, figures, open_two_cases, set_note }
+import ./steps { copied_sheet, csv_columns, figures, five_people, open_morning, set_note }
 
 with test_tabs
 
 test "a note is on one row of one sheet, in every form, and changes no status" {
   set_time_limit(120s)
-  tab = open_two_cases([])
+  tab = open_morning(five_people, [])
   note = `Excused, said "ill"`
   set_note(tab, "Dana Whitfield", " {note} ")
   set_note(tab, "Alma Reyes", "=1+1")
@@ -18,7 +18,7 @@ test "a note is on one row of one sheet, in every form, and changes no status" {
 
 test "a note can be edited, left as it was, or cleared" {
   set_time_limit(120s)
-  tab = open_two_cases([])
+  tab = open_morning(five_people, [])
   set_note(tab, "Alma Reyes", "Late")
   set_note(tab, "Alma Reyes", "Excused")
   tab.click("Note on Alma Reyes, 26-CV-0113")
@@ -31,7 +31,7 @@ test "a note can be edited, left as it was, or cleared" {
 }
 
 test "printing with a form open prints the sheets" {
-  tab = open_two_cases([])
+  tab = open_morning(five_people, [])
   tab.click("Note on Alma Reyes, 26-CV-0113")
   expect tab.is_visible("Save")
   tab.set_printing(true)

@@ -1,8 +1,8 @@
 // People who are let in as their case is called.
-import test_tabs { BrowserTab, css, open_tab }
+import test_tabs { BrowserTab, css }
 import ./steps {
-  copied_sheet, csv_columns, figures, go, open_two_cases, record_times, retype, standings,
-  two_calls,
+  copied_sheet, csv_columns, figures, five_people, go, open_morning, open_saved, record_times,
+  retype, standings, two_calls,
 }
 
 with test_tabs
@@ -27,7 +27,7 @@ fn waited(name: Str, length: Str, ending: Str = "") -> Text {
 
 test "someone who comes in during the first minute is plain Present, with one remark in every form" {
   set_time_limit(120s)
-  tab = open_two_cases([
+  tab = open_morning(five_people, [
     maria_waits,
     "9:05:00 Dana Whitfield joined the meeting",
     maria_is_admitted,
@@ -64,7 +64,7 @@ test "someone who comes in during the first minute is plain Present, with one re
 
 test "a whole minute is too late, and someone who is never let in is highlighted for any wait" {
   set_time_limit(120s)
-  tab = open_two_cases([
+  tab = open_morning(five_people, [
     maria_waits,
     "9:00:00 Alma Reyes joined the waiting room",
     "9:05:30 Alma Reyes left",
@@ -82,7 +82,7 @@ test "a whole minute is too late, and someone who is never let in is highlighted
 
 test "waiting after they first came in still counts, even in the first minute" {
   set_time_limit(120s)
-  tab = open_two_cases([
+  tab = open_morning(five_people, [
     maria_waits,
     "9:00:00 Alma Reyes joined the meeting",
     "9:05:10 Alma Reyes was moved to the waiting room",
@@ -105,14 +105,14 @@ test "waiting after they first came in still counts, even in the first minute" {
 
 test "leaving early is still held against someone who was on time" {
   set_time_limit(120s)
-  tab = open_two_cases([maria_waits, maria_is_admitted, "9:19:30 Maria Ortiz left"])
+  tab = open_morning(five_people, [maria_waits, maria_is_admitted, "9:19:30 Maria Ortiz left"])
   expect figures(tab, 0)[1] == "Present in part, 13m 55s" and highlighted(tab).is_empty()
   expect remarks(tab) == ["On time, from 9:05:35", "Not connected, 30s: 9:19:30–9:20:00"]
 }
 
 test "each call has its own first minute, unless it's shorter than two" {
   set_time_limit(120s)
-  tab = open_two_cases([
+  tab = open_morning(five_people, [
     maria_waits,
     maria_is_admitted,
     "9:21:00 Maria Ortiz was moved to the waiting room",
@@ -133,7 +133,7 @@ test "each call has its own first minute, unless it's shorter than two" {
 
 test "someone can be on time in the courtroom" {
   set_time_limit(120s)
-  tab = open_two_cases([])
+  tab = open_morning(five_people, [])
   record_times(tab, "Alma Reyes", "9:05:30", "9:20")
   expect figures(tab, 0)[2] == "Present, 14m 30s"
   expect remarks(tab) == [
@@ -148,9 +148,7 @@ const signed_earlier: Str = embed "signed_earlier.json"
 
 test "a sheet that was signed before there was this rule stays signed, unless the rule changes it" {
   set_time_limit(120s)
-  tab = open_tab("/")
-  tab.store(:local, "appearances", signed_earlier)
-  tab.reload()
+  tab = open_saved(signed_earlier)
   go(tab, "Sheets")
   expect standings(tab) == ["Draft", "Checked by T. Brooks"]
   expect cautions(tab) == ["This sheet has changed since it was signed."]

@@ -1,5 +1,5 @@
 import test_tabs { BrowserTab, css }
-import ./steps { add_person, figures, five_people, go, open_two_cases, record, sign, standings }
+import ./steps { add_person, figures, five_people, go, open_morning, record, sign, standings }
 
 with test_tabs
 
@@ -10,7 +10,7 @@ fn list(tab: BrowserTab) -> Text {
 
 test "someone who is added from a caller is on the list under their whole name, and has that caller" {
   set_time_limit(120s)
-  tab = open_two_cases(["9:00:00 iPad joined the meeting"])
+  tab = open_morning(five_people, ["9:00:00 iPad joined the meeting"])
   record(tab, "Maria Ortiz")
   expect figures(tab, 0)[1..] == ["Present, 15m 00s", "Unresolved, 0s"]
   go(tab, "Identify")
@@ -28,7 +28,7 @@ test "someone who is added from a caller is on the list under their whole name, 
 
 test "someone who is added from a sheet is in that case, and absent until they're recorded" {
   set_time_limit(120s)
-  tab = open_two_cases([])
+  tab = open_morning(five_people, [])
   tab.click("Add a person to 26-CV-0127")
   add_person(tab, "Linh Nguyen", "Witness")
   expect figures(tab, 0).size == 3 and figures(tab, 1)[2] == "Absent, 0s"
@@ -40,7 +40,7 @@ test "someone who is added from a sheet is in that case, and absent until they'r
 
 test "a blank name or no case is refused, and a name that's on the list is pointed out" {
   set_time_limit(120s)
-  tab = open_two_cases(["9:00:00 iPad joined the meeting"])
+  tab = open_morning(five_people, ["9:00:00 iPad joined the meeting"])
   go(tab, "Identify")
   tab.click("iPad is someone new")
   add_person(tab, "alma reyes", "Witness")
@@ -54,7 +54,7 @@ test "a blank name or no case is refused, and a name that's on the list is point
 
 test "someone who is added from one of a device's connections is only given that one" {
   set_time_limit(120s)
-  tab = open_two_cases(["9:00 iPad joined", "9:10 iPad left", "9:15 iPad joined"])
+  tab = open_morning(five_people, ["9:00 iPad joined", "9:10 iPad left", "9:15 iPad joined"])
   go(tab, "Identify")
   tab.click("Decide its 2 connections separately")
   tab.click("iPad, connection 2 is someone new")

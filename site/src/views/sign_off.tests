@@ -1,7 +1,7 @@
 import test_tabs { css, open_tab }
 import ./steps {
-  copied_sheet, csv_columns, go, morning_log, open_two_cases, open_with, record, retype, set_note,
-  sign, standings,
+  copied_sheet, csv_columns, five_people, go, morning_log, open_morning, open_with, record, retype,
+  set_note, sign, standings,
 }
 
 with test_tabs
@@ -11,7 +11,7 @@ const changed = "This sheet has changed since it was signed."
 
 test "a signed sheet says who checked it, and isn't a draft, in every form" {
   set_time_limit(120s)
-  tab = open_two_cases([maria_joins])
+  tab = open_morning(five_people, [maria_joins])
   set_note(tab, "Alma Reyes", `Excused, said "ill"`)
   sign(tab, "26-CV-0113")
   sign(tab, "26-CV-0127")
@@ -47,7 +47,7 @@ test "a signed sheet says who checked it, and isn't a draft, in every form" {
 
 test "a sheet that changes is a draft that says so, until it reads as before" {
   set_time_limit(120s)
-  tab = open_two_cases([maria_joins])
+  tab = open_morning(five_people, [maria_joins])
   set_note(tab, "Alma Reyes", "Excused")
   sign(tab, "26-CV-0113")
   sign(tab, "26-CV-0127")
@@ -70,7 +70,7 @@ test "a sheet that changes is a draft that says so, until it reads as before" {
 
 test "a name that drops off “Also in the hearing” makes a draft, until it's back" {
   set_time_limit(120s)
-  tab = open_two_cases([maria_joins])
+  tab = open_morning(five_people, [maria_joins])
   sign(tab, "26-CV-0127")
   expect tab.texts(css(".onlookers")) == ["Also in the hearing: Maria Ortiz"]
   retype(tab, "Connection log", morning_log([maria_joins, "9:18:00 Maria Ortiz left"]))
@@ -89,7 +89,7 @@ test "a name that drops off “Also in the hearing” makes a draft, until it's 
 
 test "a changed sheet can be signed again, and a signature withdrawn" {
   set_time_limit(120s)
-  tab = open_two_cases([])
+  tab = open_morning(five_people, [])
   tab.type("Your name, to sign 26-CV-0113", "T. Brooks")
   tab.double_click("Sign 26-CV-0113")
   record(tab, "Maria Ortiz")
@@ -102,7 +102,7 @@ test "a changed sheet can be signed again, and a signature withdrawn" {
 
 test "the heading, the legend, a device's name and someone new in the hearing all change what's signed" {
   set_time_limit(120s)
-  tab = open_two_cases([maria_joins])
+  tab = open_morning(five_people, [maria_joins])
   sign(tab, "26-CV-0113")
   log = morning_log([maria_joins])
   for (stage, field, edited, as_before) in [
@@ -122,7 +122,7 @@ test "the heading, the legend, a device's name and someone new in the hearing al
 
 test "signing is refused while anyone is unresolved, and the signed sheet keeps its cautions" {
   set_time_limit(120s)
-  tab = open_two_cases(["9:00:00 iPad joined the meeting"])
+  tab = open_morning(five_people, ["9:00:00 iPad joined the meeting"])
   record(tab, "Maria Ortiz")
   sign(tab, "26-CV-0113")
   expect tab.texts(css(".refusal"))
@@ -155,7 +155,7 @@ test "a signed sheet with nobody on it has a row in the CSV" {
 
 test "two tabs keep each other's work, and one's entry undoes the other's signature" {
   set_time_limit(120s)
-  first = open_two_cases([])
+  first = open_morning(five_people, [])
   second = open_tab("/")
   go(second, "Sheets")
   second.click("Maria Ortiz in the courtroom, 26-CV-0113")

@@ -1,29 +1,16 @@
 // What the page tests of several stages share.
 import csv
-import test_tabs { BrowserTab, css, open_tab }
+import json
+import test_tabs { BrowserTab, css, open_blank_tab, open_tab }
 
-pub fn open_example() -> BrowserTab {
-  tab = open_tab("/")
-  tab.click("Try an example morning")
-  tab
-}
-
-pub fn open_with(log: Str, calls: Str, people: Str) -> BrowserTab {
-  tab = open_tab("/")
-  tab.type("Connection log", log)
-  tab.type("Case calls", calls)
-  tab.type("Expected participants", people)
-  tab
-}
-
+pub const one_call = "9:05-9:20, 26-CV-0113, Hale v. Ortiz"
 pub const two_calls = "9:05-9:20, 26-CV-0113\n9:25-9:40, 26-CV-0127"
 
-pub const five_people = """
+// This list is for `one_call`, and the other two are for `two_calls`.
+pub const three_people = """
   Amara Okafor, Judge, all
-  Dana Whitfield, Counsel, 26-CV-0113; 26-CV-0127
   Maria Ortiz, Defendant, 26-CV-0113
   Alma Reyes, Witness, 26-CV-0113
-  Robert Baptiste, Defendant, 26-CV-0127
   """
 
 pub const four_people = """
@@ -33,22 +20,54 @@ pub const four_people = """
   Robert Baptiste, Defendant, 26-CV-0127
   """
 
-// The judge is in the hearing from 8:55 until it ends at 10:00.
+pub const five_people = """
+  Amara Okafor, Judge, all
+  Dana Whitfield, Counsel, 26-CV-0113; 26-CV-0127
+  Maria Ortiz, Defendant, 26-CV-0113
+  Alma Reyes, Witness, 26-CV-0113
+  Robert Baptiste, Defendant, 26-CV-0127
+  """
+
+// The judge is in the hearing from 8:55 until it ends at 10:00. The first of `lines` is line 2.
 pub fn morning_log(lines: [Str]) -> Text {
   between = lines.map(line => "{line}\n").join("")
   "8:55:00 Amara Okafor joined the meeting\n{between}10:00:00 Meeting ended"
 }
 
-pub fn open_two_cases(lines: [Str]) -> BrowserTab {
-  tab = open_with(morning_log(lines), two_calls, five_people)
+pub fn open_example() -> BrowserTab {
+  tab = open_tab("/")
+  tab.click("Try an example morning")
+  tab
+}
+
+// Pastes the three texts, and stays on Paste.
+pub fn open_with(log: Str, calls: Str, list: Str) -> BrowserTab {
+  tab = open_tab("/")
+  tab.type("Connection log", log)
+  tab.type("Case calls", calls)
+  tab.type("Expected participants", list)
+  tab
+}
+
+// Pastes a morning whose log has these lines, and goes on to its sheets.
+pub fn open_morning(list: Str, lines: [Str], calls: Str = two_calls) -> BrowserTab {
+  tab = open_with(morning_log(lines), calls, list)
   go(tab, "Sheets")
   tab
 }
 
-pub fn open_sheets(log: Str, list: Str = four_people, calls: Str = two_calls) -> BrowserTab {
-  tab = open_with(log, calls, list)
-  go(tab, "Sheets")
+// Opens the page in a browser that has this work saved.
+pub fn open_saved(saved: Str) -> BrowserTab {
+  tab = open_blank_tab()
+  tab.store(:local, "appearances", saved)
+  tab.visit("/")
   tab
+}
+
+// Returns saved work that has nothing but the three texts and the JSON of some decisions.
+pub fn saved_with(log: Str, calls: Str, list: Str, decisions: Str) -> Text {
+  texts = json.fill(`{"log":?,"docket":?,"roster":?}`, log, calls, list)
+  "{texts.trim_suffix("}")},\"decisions\":{decisions}}"
 }
 
 // What `figures` gives for a case of 15 minutes.

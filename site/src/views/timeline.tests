@@ -1,5 +1,7 @@
 import test_tabs { BrowserTab, css }
-import ./steps { go, open_example, open_two_cases, open_with, record, record_times, verdicts }
+import ./steps {
+  five_people, go, open_example, open_morning, open_with, record, record_times, verdicts,
+}
 
 with test_tabs
 
@@ -102,7 +104,7 @@ test "a log of one line can be drawn" {
 
 test "time in the courtroom has its own color, and is counted once beside the log's" {
   set_time_limit(120s)
-  tab = open_two_cases(["9:10:00 Maria Ortiz joined the meeting"])
+  tab = open_morning(five_people, ["9:10:00 Maria Ortiz joined the meeting"])
   record_times(tab, "Maria Ortiz", "9:07", "9:14")
   go(tab, "Timeline")
   tab.type("Show", "26-CV-0113")

@@ -1,24 +1,11 @@
 // From the pasted log to the sheet, for the ways in which a log shows someone who wasn't let in.
 import test_tabs { BrowserTab, css }
-import ./steps { answer, csv_cautions, go, line_for, open_lines, open_with, questions }
+import ./steps {
+  answer, csv_cautions, five_people, go, line_for, open_lines, open_morning, open_with, questions,
+  two_calls,
+}
 
 with test_tabs
-
-const call = "9:05-9:20, 26-CV-0113, Hale v. Ortiz"
-
-// Alma never connects.
-const people = """
-  Amara Okafor, Judge, all
-  Maria Ortiz, Defendant, 26-CV-0113
-  Dana Whitfield, Counsel, 26-CV-0113
-  Alma Reyes, Witness, 26-CV-0113
-  """
-
-// The first of `lines` is line 2 of the log.
-fn open_morning(lines: [Str]) -> BrowserTab {
-  log = "8:55:00 Amara Okafor joined the meeting\n{lines.join("\n")}\n10:00:00 Meeting ended"
-  open_with(log, call, people)
-}
 
 fn expect_maria_stuck(tab: BrowserTab) {
   expect line_for(tab, "Maria Ortiz") == "Stuck in waiting room, 0s"
@@ -29,7 +16,7 @@ fn expect_maria_stuck(tab: BrowserTab) {
 }
 
 test "someone who is waiting to be admitted is in the waiting room, under their own name" {
-  tab = open_morning(["9:00:00 Maria Ortiz is waiting to be admitted"])
+  tab = open_morning(five_people, ["9:00:00 Maria Ortiz is waiting to be admitted"])
   expect open_lines(tab).is_empty()
   go(tab, "Identify")
   expect tab.texts(css(".device h4")) == ["Amara Okafor", "Maria Ortiz"]
@@ -37,7 +24,7 @@ test "someone who is waiting to be admitted is in the waiting room, under their 
 }
 
 test "a line that says someone was not admitted is unread" {
-  tab = open_morning([
+  tab = open_morning(five_people, [
     "9:00:00 Maria Ortiz is waiting to be admitted",
     "9:04:00 Maria Ortiz was not admitted",
   ])
@@ -57,7 +44,7 @@ test "a stay is in the waiting room if its row says so under any heading" {
     Maria Ortiz,9:00,9:12,In waiting room
     Maria Ortiz,9:12,9:30,In meeting
     """
-  tab = open_with(log, call, people)
+  tab = open_with(log, two_calls, five_people)
   notes = tab.texts(css(".finding"))
   expect line_for(tab, "Maria Ortiz") == "Present in part, 8m 00s"
   expect tab.texts(css(".remark")) == ["In the waiting room, 7m 00s: 9:05:00–9:12:00"]
@@ -72,7 +59,7 @@ test "an event is in the waiting room if its row says so under any heading" {
     9:30,Maria Ortiz,Left,Waiting room
     10:00,Amara Okafor,Left,Meeting
     """
-  tab = open_with(log, call, people)
+  tab = open_with(log, two_calls, five_people)
   expect_maria_stuck(tab)
   expect line_for(tab, "Alma Reyes") == "Absent, 0s"
 }
@@ -86,7 +73,7 @@ test "a table that never shows the waiting room is cautioned in every form, and 
     9:30,Maria Ortiz,Left
     10:00,Amara Okafor,Left
     """
-  tab = open_with(log, call, people)
+  tab = open_with(log, two_calls, five_people)
   tab.click("Set aside line 1")
   expect line_for(tab, "Maria Ortiz") == "Present, 15m 00s"
   expect line_for(tab, "Alma Reyes") == "Absent, 0s"
@@ -95,17 +82,17 @@ test "a table that never shows the waiting room is cautioned in every form, and 
     "Drawn up without 1 line of the log that the clerk set aside.",
   ]
 
-  expect tab.texts(css(".notice p")) == cautions
+  expect tab.texts(css(".notice p")) == cautions + cautions
   tab.click("Copy 26-CV-0113 as text")
   expect tab.copied()?.ends_with(cautions.join("\n")) == true
-  expect csv_cautions(tab) == List.filled(4, cautions.join(" "))
+  expect csv_cautions(tab) == List.filled(7, cautions.join(" "))
 }
 
 test "the clerk is asked about someone who reconnects from the waiting room" {
   set_time_limit(120s)
   (room, maria) =
     each(("Waiting room", "Stuck in waiting room, 0s"), ("Hearing", "Present, 15m 00s"))
-  tab = open_morning([
+  tab = open_morning(five_people, [
     "8:58:00 Maria Ortiz joined the waiting room",
     "9:03:00 Maria Ortiz disconnected",
     "9:03:30 Maria Ortiz reconnected",
@@ -124,7 +111,7 @@ test "the clerk is asked about someone who reconnects from the waiting room" {
 }
 
 test "an admission only answers for its own connection" {
-  tab = open_morning([
+  tab = open_morning(five_people, [
     "8:58:00 Maria Ortiz joined the waiting room",
     "9:06:00 Maria Ortiz left",
     "9:06:30 Maria Ortiz rejoined",
@@ -145,7 +132,7 @@ test "an admission only answers for its own connection" {
 }
 
 test "if one person's plain join meant waiting, the clerk is asked about another's" {
-  tab = open_morning([
+  tab = open_morning(five_people, [
     "9:00:00 Dana Whitfield joined",
     "9:01:00 Maria Ortiz joined",
     "9:04:00 Dana Whitfield was admitted",
@@ -159,13 +146,13 @@ test "if one person's plain join meant waiting, the clerk is asked about another
 }
 
 test "with nothing to suggest otherwise, a plain join is in the hearing" {
-  tab = open_morning(["9:01:00 Maria Ortiz joined", "9:25:00 Maria Ortiz left"])
+  tab = open_morning(five_people, ["9:01:00 Maria Ortiz joined", "9:25:00 Maria Ortiz left"])
   expect questions(tab).is_empty()
   expect line_for(tab, "Maria Ortiz") == "Present, 15m 00s"
 }
 
 test "a plain join from the waiting room is an admission, and a rejoin after it is in the hearing" {
-  tab = open_morning([
+  tab = open_morning(five_people, [
     "8:58:00 Maria Ortiz joined the waiting room",
     "9:04:00 Maria Ortiz joined",
     "9:08:00 Maria Ortiz left (network error)",
@@ -178,7 +165,7 @@ test "a plain join from the waiting room is an admission, and a rejoin after it 
 }
 
 test "the clerk is asked which of two devices with one name took a new one" {
-  tab = open_morning([
+  tab = open_morning(five_people, [
     "9:00:00 iPad joined the meeting",
     "9:01:00 iPad joined the waiting room",
     "9:06:00 iPad renamed to Maria Ortiz",
@@ -196,7 +183,7 @@ test "the clerk is asked which of two devices with one name took a new one" {
 }
 
 test "the clerk is asked which of two devices with one name left" {
-  tab = open_morning([
+  tab = open_morning(five_people, [
     "9:00:00 Maria Ortiz joined the meeting",
     "9:01:00 Maria Ortiz joined the waiting room",
     "9:02:00 Maria Ortiz left",
@@ -214,12 +201,12 @@ test "the clerk is asked which of two devices with one name left" {
 
 test "a row's “In Waiting Room” counts, though another column names its room" {
   rows = ["Name,Joined,Left,Room,In Waiting Room", "Maria Ortiz,9:00,9:30,Courtroom,Yes"]
-  expect_maria_stuck(open_with(rows.join("\n"), call, people))
+  expect_maria_stuck(open_with(rows.join("\n"), two_calls, five_people))
 }
 
 test "the clerk is asked about a row that speaks of waiting in other words" {
   rows = ["Name,Joined,Left,Status", "Alma Reyes,8:00,8:01,Lobby", "Maria Ortiz,9:00,9:30,Waiting"]
-  tab = open_with(rows.join("\n"), call, people)
+  tab = open_with(rows.join("\n"), two_calls, five_people)
   expect open_lines(tab) == [
     "Line 3: Which room is “Maria Ortiz” in? This doesn't say, and a cell has “Waiting”. It counts as waiting until you answer.",
   ]
@@ -229,12 +216,13 @@ test "the clerk is asked about a row that speaks of waiting in other words" {
 }
 
 test "a double click doesn't let the next person in too" {
-  tab = open_morning([
+  tab = open_morning(five_people, [
     "8:58 Dana Whitfield joined the waiting room\n8:58 Maria Ortiz joined the waiting room",
     "9:03 Dana Whitfield disconnected\n9:03 Maria Ortiz disconnected",
     "9:04 Dana Whitfield reconnected\n9:04 Maria Ortiz reconnected",
   ])
 
+  go(tab, "Paste")
   tab.double_click(css(".finding:first-child button", text: "Hearing"))
   expect line_for(tab, "Dana Whitfield") == "Present, 15m 00s"
   expect_maria_stuck(tab)
