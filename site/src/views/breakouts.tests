@@ -8,7 +8,7 @@ test "someone who returns from a breakout was present before it" {
   set_time_limit(120s)
   arrival = "9:00:00 Maria Ortiz {each("joined the meeting", "joined")}"
   tab = open_morning(four_people, [arrival, "9:25:00 Maria Ortiz returned to the main room"])
-  expect figures(tab, 0) == [present, absent]
+  expect figures(tab, sheet: 0) == [present, absent]
   expect questions(tab).is_empty()
 }
 
@@ -18,7 +18,7 @@ test "someone who returns from the waiting room is admitted" {
     "9:10:00 Maria Ortiz returned to the main room",
   ])
 
-  expect figures(tab, 0) == ["Present in part, 10m 00s", absent]
+  expect figures(tab, sheet: 0) == ["Present in part, 10m 00s", absent]
   expect tab.texts(css("tr:has(.waited) .who b")) == ["Maria Ortiz"]
   expect tab.texts(css(".remark")) == ["In the waiting room, 5m 00s: 9:05:00–9:10:00"]
 }

@@ -28,12 +28,6 @@ fn open_shared(list: Str = with_sam, lines: [Str] = [sams_line]) -> BrowserTab {
 
 fn relist(tab: BrowserTab, list: Str) { retype(tab, "Expected participants", list) }
 
-// Returns the figures of those on the first sheet, such as Maria, Alma and Sam, and then Robert's.
-fn everyone(tab: BrowserTab) -> List<Text> {
-  go(tab, "Sheets")
-  figures(tab, 0) + figures(tab, 1)
-}
-
 // Returns what Identify asks, having checked that just the same is open under Paste.
 fn asked(tab: BrowserTab) -> List<Text> {
   go(tab, "Identify")
@@ -49,10 +43,10 @@ test "once her name is corrected, nobody is absent and no sheet can be signed" {
   set_time_limit(120s)
   tab = open_shared()
   relist(tab, with_sam.replace("Maria Ortiz", each("Maria L. Ortiz", "María Ortiz")))
-  expect everyone(tab) == [unresolved, unresolved, present, unresolved]
+  expect figures(tab) == [unresolved, unresolved, present, unresolved]
   tab.reload()
   expect asked(tab) == [maria_gone]
-  expect everyone(tab) == [unresolved, unresolved, present, unresolved]
+  expect figures(tab) == [unresolved, unresolved, present, unresolved]
   sign(tab, "26-CV-0113")
   sign(tab, "26-CV-0127")
   expect standings(tab) == ["Draft", "Draft"]
@@ -70,16 +64,16 @@ test "giving her the device again settles it, and so does putting her old name b
     relist(tab, with_sam)
   }
 
-  expect everyone(tab) == [present, absent, present, absent] and open_lines(tab).is_empty()
+  expect figures(tab) == [present, absent, present, absent] and open_lines(tab).is_empty()
 }
 
 test "if they were stuck in the waiting room, her highlight comes back with the device" {
   set_time_limit(120s)
   tab = open_shared(lines: ["9:00:00 Sam Whitfield joined the waiting room"])
   relist(tab, with_initial)
-  expect everyone(tab) == [unresolved, unresolved, stuck, unresolved]
+  expect figures(tab) == [unresolved, unresolved, stuck, unresolved]
   give(tab, "Sam Whitfield", ["Maria L. Ortiz"])
-  expect everyone(tab) == [stuck, absent, stuck, absent]
+  expect figures(tab) == [stuck, absent, stuck, absent]
   expect tab.texts(css("#sheet-0 .notice"))[0]
     == "Maria L. Ortiz was in the waiting room for 15m 00s while this case was heard, and attended none of it."
 }
@@ -91,12 +85,12 @@ test "once she's deleted, one press keeps the device as it is" {
   set_time_limit(120s)
   tab = open_shared()
   relist(tab, without_maria)
-  expect everyone(tab) == [unresolved, present, unresolved] and asked(tab) == [maria_gone]
+  expect figures(tab) == [unresolved, present, unresolved] and asked(tab) == [maria_gone]
   go(tab, each("Paste", "Identify"))
   tab.click(keep)
-  expect everyone(tab) == [absent, present, absent] and asked(tab).is_empty()
+  expect figures(tab) == [absent, present, absent] and asked(tab).is_empty()
   tab.reload()
-  expect everyone(tab) == [absent, present, absent] and asked(tab).is_empty()
+  expect figures(tab) == [absent, present, absent] and asked(tab).is_empty()
 }
 
 test "if she's then put back she has it again, and correcting her name is asked about afresh" {
@@ -107,7 +101,7 @@ test "if she's then put back she has it again, and correcting her name is asked 
   tab.click(keep)
   tab.reload()
   relist(tab, with_sam)
-  expect everyone(tab) == [present, absent, present, absent] and asked(tab).is_empty()
+  expect figures(tab) == [present, absent, present, absent] and asked(tab).is_empty()
   relist(tab, with_initial)
   expect asked(tab) == [maria_gone]
 }
@@ -116,7 +110,7 @@ test "someone new whom the device's name points to isn't absent" {
   set_time_limit(120s)
   tab = open_shared(list: without_sam)
   relist(tab, with_samuel)
-  expect everyone(tab) == [present, unresolved, unresolved, unresolved]
+  expect figures(tab) == [present, unresolved, unresolved, unresolved]
   expect asked(tab) == [samuel_left_out]
 }
 
@@ -124,10 +118,10 @@ test "nor is either of them, if a name is corrected after a sure match joined he
   set_time_limit(120s)
   tab = open_shared(list: without_sam)
   relist(tab, with_sam)
-  expect everyone(tab) == [present, absent, present, absent] and open_lines(tab).is_empty()
+  expect figures(tab) == [present, absent, present, absent] and open_lines(tab).is_empty()
   (list, maria, sam) = each((with_samuel, present, unresolved), (with_initial, unresolved, present))
   relist(tab, list)
-  expect everyone(tab) == [maria, unresolved, sam, unresolved]
+  expect figures(tab) == [maria, unresolved, sam, unresolved]
   expect asked(tab) == [if sam == present { maria_gone } else { samuel_left_out }]
 }
 
@@ -138,7 +132,7 @@ test "deciding about another caller doesn't settle it" {
   go(tab, "Identify")
   tab.click("iPad is not a participant")
   expect tab.texts(css(".progress")) == ["2 of 3 settled"]
-  expect everyone(tab) == [unresolved, unresolved, present, unresolved]
+  expect figures(tab) == [unresolved, unresolved, present, unresolved]
   expect asked(tab) == [maria_gone]
 }
 
@@ -147,7 +141,7 @@ test "new capitals, a new role and an unrelated person raise no question" {
   tab = open_shared()
   recased = with_sam.replace("Maria Ortiz, Defendant", "MARIA ORTIZ, Tenant")
   relist(tab, "{recased}\nLena Park, Witness, 26-CV-0127")
-  expect everyone(tab) == [present, absent, present, absent, absent] and open_lines(tab).is_empty()
+  expect figures(tab) == [present, absent, present, absent, absent] and open_lines(tab).is_empty()
 }
 
 test "a device is one open line, which names everyone as the list spelled them" {
@@ -168,7 +162,7 @@ test "a device with nobody left on it is just unidentified" {
   tab = open_shared(list: without_sam)
   relist(tab, without_sam.replace("Maria Ortiz", "Maria L. Ortiz"))
   expect asked(tab).is_empty() and tab.texts(css(".to-do")) == ["1 unknown"]
-  expect everyone(tab) == [unresolved, unresolved, unresolved]
+  expect figures(tab) == [unresolved, unresolved, unresolved]
 }
 
 // As the page saved it before it asked. Maria shares Sam's device, and the first sheet is signed.
@@ -177,7 +171,7 @@ const shared_earlier: Str = embed "shared_earlier.json"
 test "work that the older page saved is kept, and is asked about after a correction" {
   set_time_limit(120s)
   tab = open_saved(shared_earlier)
-  expect asked(tab).is_empty() and everyone(tab) == [present, absent, present, absent]
+  expect asked(tab).is_empty() and figures(tab) == [present, absent, present, absent]
   expect standings(tab) == ["Checked by T. Brooks", "Draft"]
   relist(tab, with_initial)
   expect asked(tab) == [maria_gone]
@@ -209,5 +203,5 @@ test "two tabs that each answer about a device keep both answers" {
   expect second.texts(css(".to-do")) == ["2 to check"]
   second.click(keep)
   give(first, "Alma Reyes", ["Maria L. Ortiz"])
-  expect asked(first).is_empty() and everyone(second) == [present, present, present, absent]
+  expect asked(first).is_empty() and figures(second) == [present, present, present, absent]
 }

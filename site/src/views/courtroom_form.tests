@@ -1,7 +1,7 @@
 import test_tabs { css }
 import ./steps {
-  copied_sheet, csv_columns, figures, five_people, open_morning, record, record_times, remove_entry,
-  retype, two_calls,
+  absent, copied_sheet, csv_columns, figures, five_people, open_morning, present, record,
+  record_times, remove_entry, retype, two_calls,
 }
 
 with test_tabs
@@ -11,15 +11,15 @@ test "an entry for a whole case, or for all of them, follows the calls until it'
   tab = open_morning(five_people, [])
   record(tab, "Dana Whitfield", choice: "For all of their cases")
   record(tab, "Maria Ortiz")
-  expect figures(tab, 0) == ["Present, 15m 00s", "Present, 15m 00s", "Absent, 0s"]
-  expect figures(tab, 1) == ["Present, 15m 00s", "Absent, 0s"]
+  expect figures(tab, sheet: 0) == [present, present, absent]
+  expect figures(tab, sheet: 1) == [present, absent]
   expect csv_columns(tab, ["Participant", "Seconds attended", "Seconds in courtroom"])[..4]
     == ["Amara Okafor|900|0", "Dana Whitfield|900|900", "Maria Ortiz|900|900", "Alma Reyes|0|0"]
   tab.reload()
   retype(tab, "Case calls", two_calls.replace("9:20", "9:22"))
-  expect figures(tab, 0) == ["Present, 17m 00s", "Present, 17m 00s", "Absent, 0s"]
+  expect figures(tab, sheet: 0) == ["Present, 17m 00s", "Present, 17m 00s", absent]
   remove_entry(tab, "Maria Ortiz", "for the whole of 26-CV-0113")
-  expect figures(tab, 0) == ["Present, 17m 00s", "Absent, 0s", "Absent, 0s"]
+  expect figures(tab, sheet: 0) == ["Present, 17m 00s", absent, absent]
 }
 
 test "entries combine with the log second by second, and make no dropout" {
@@ -32,14 +32,14 @@ test "entries combine with the log second by second, and make no dropout" {
 
   dropout = "1 dropout, 1m 00s: 9:14:00–9:15:00"
   record_times(tab, "Maria Ortiz", "9:00", "9:08")
-  expect figures(tab, 0)[1] == "Present in part, 12m 00s"
+  expect figures(tab, sheet: 0)[1] == "Present in part, 12m 00s"
   expect tab.texts(css("#sheet-0 .remark")) == [
     "In the courtroom, as entered by the clerk, 3m 00s: 9:05:00–9:08:00",
     dropout,
     "Not connected, 2m 00s: 9:08:00–9:10:00",
   ]
   record_times(tab, "Maria Ortiz", "9:07", "9:12")
-  expect figures(tab, 0)[1] == "Present, with dropouts, 14m 00s"
+  expect figures(tab, sheet: 0)[1] == "Present, with dropouts, 14m 00s"
   expect tab.texts(css("#sheet-0 .remark"))
     == ["In the courtroom, as entered by the clerk, 7m 00s: 9:05:00–9:12:00", dropout]
   record_times(tab, "Maria Ortiz", "9:12", "9:12")
@@ -48,11 +48,12 @@ test "entries combine with the log second by second, and make no dropout" {
   tab.click("Close")
   expect tab.count(css(".notice")) == 0
   record(tab, "Maria Ortiz")
-  expect figures(tab, 0)[1] == "Present, 15m 00s"
+  expect figures(tab, sheet: 0)[1] == present
   expect tab.texts(css(".notice p"))
     == ["Maria Ortiz is recorded in the courtroom, and the entry covers 1m 00s of dropout."]
   record_times(tab, "Dana Whitfield", "9:15", "9:30")
-  expect [figures(tab, 0)[0], figures(tab, 1)[0]] == List.filled(2, "Present in part, 5m 00s")
+  expect [figures(tab, sheet: 0)[0], figures(tab, sheet: 1)[0]]
+    == List.filled(2, "Present in part, 5m 00s")
 }
 
 test "waiting that an entry covers is a caution, and every form says which time was entered" {
@@ -71,7 +72,7 @@ test "waiting that an entry covers is a caution, and every form says which time 
 
   for is_printing in [true, false] {
     tab.set_printing(is_printing)
-    expect figures(tab, 0)[1] == "Present in part, 9m 00s"
+    expect figures(tab, sheet: 0)[1] == "Present in part, 9m 00s"
     expect tab.texts(css("tr:has(.waited) .who b")) == ["Maria Ortiz"]
     expect (tab.texts(css(".notice p")), tab.texts(css("#sheet-0 .remark"))) == (cautions, remarks)
     expect tab.count(css(".strip .mark-courtroom")) == 1
@@ -84,7 +85,7 @@ test "waiting that an entry covers is a caution, and every form says which time 
   expect csv_columns(tab, ["Seconds in waiting room", "Remarks", "Cautions"])[2]
     == "360|{remarks.join("; ")}|{cautions.join(" ")}"
   record(tab, "Maria Ortiz")
-  expect figures(tab, 0)[1] == "Present, 15m 00s"
+  expect figures(tab, sheet: 0)[1] == present
   expect tab.count(css(".waited, .kept-waiting")) == 0
   expect tab.texts(css(".notice p")) == [cautions[1].replace("9m", "15m")]
 }
@@ -97,5 +98,5 @@ test "times outside a person's cases count for nothing, and a double click remov
   tab.click("Maria Ortiz in the courtroom, 26-CV-0113")
   tab.double_click("Remove the entry for 9:05–9:10")
   expect tab.texts(css(".entries span")) == ["Recorded for 9:25–9:30, which is outside their cases"]
-  expect figures(tab, 0)[1] == "Absent, 0s"
+  expect figures(tab, sheet: 0)[1] == absent
 }

@@ -20,12 +20,10 @@ test "yesterday's row is pointed out, and gives no attendance today" {
     2027-01-07, Maria Ortiz, 9:00:00, 9:30:00, No
     """
   tab = open_with(log, two_calls, four_people)
-  go(tab, "Sheets")
-  expect figures(tab, 0) == [stuck, unresolved]
+  expect figures(tab, sheet: 0) == [stuck, unresolved]
   expect open_lines(tab) == ["Line 4: This is from another day than the lines above it."]
   tab.click("Set aside line 4")
-  go(tab, "Sheets")
-  expect figures(tab, 0) == [stuck, absent]
+  expect figures(tab, sheet: 0) == [stuck, absent]
 }
 
 test "an entry for the courtroom stays with its own day" {
@@ -34,9 +32,9 @@ test "an entry for the courtroom stays with its own day" {
   go(tab, "Sheets")
   record(tab, "Alma Reyes")
   retype(tab, "Connection log", judges_day.replace("01-08", "01-11"))
-  expect figures(tab, 0) == [absent, absent]
+  expect figures(tab, sheet: 0) == [absent, absent]
   retype(tab, "Connection log", judges_day)
-  expect figures(tab, 0) == [absent, present]
+  expect figures(tab, sheet: 0) == [absent, present]
 }
 
 test "a call from another day than the log is pointed out, and nobody is absent" {
@@ -58,8 +56,7 @@ test "a call from another day than the log is pointed out, and nobody is absent"
 const dated_earlier: Str = embed "dated_earlier.json"
 
 fn work_shown(tab: BrowserTab) -> List<Text> {
-  go(tab, "Sheets")
-  figures(tab, 0) + tab.texts(css(".note")) + standings(tab)
+  figures(tab, sheet: 0) + tab.texts(css(".note")) + standings(tab)
 }
 
 const finished: List<Text> = [present, present, present, "Note: Sworn", "Checked by T. Brooks"]

@@ -2,17 +2,12 @@
 // ways in which one could mislead them.
 import test_tabs { BrowserTab, css, open_tab }
 import ./steps {
-  answer, choose, csv_cautions, figures, five_people, four_people, go, line_for, morning_log,
-  one_call, open_lines, open_morning, open_saved, open_with, questions, retype, saved_with,
-  three_people, verdicts,
+  absent, answer, choose, csv_cautions, figures, figures_of, five_people, four_people, go,
+  morning_log, one_call, open_lines, open_morning, open_saved, open_with, present, questions,
+  retype, saved_with, stuck, three_people, unresolved, verdicts,
 }
 
 with test_tabs
-
-// Returns what the sheet says of Maria and of Alma.
-fn parties(tab: BrowserTab) -> List<Text> {
-  [line_for(tab, "Maria Ortiz"), line_for(tab, "Alma Reyes")]
-}
 
 test "a row whose event is “Admitted” is an admission, though its cell says “Waiting room”" {
   log = """
@@ -25,7 +20,7 @@ test "a row whose event is “Admitted” is an admission, though its cell says 
     """
   tab = open_with(log, one_call, three_people)
   expect questions(tab).is_empty()
-  expect parties(tab) == ["Present in part, 12m 00s", "Absent, 0s"]
+  expect figures(tab, sheet: 0) == ["Present in part, 12m 00s", absent]
   expect tab.texts(css(".remark")) == ["In the waiting room, 3m 00s: 9:05:00–9:08:00"]
 }
 
@@ -38,18 +33,18 @@ const comes_back = """
 test "where “joined” means waiting, the clerk is asked about a rejoin that's never admitted" {
   tab = open_morning(four_people, ["9:00:00 Maria Ortiz joined", comes_back])
   expect questions(tab) == ["Line 5"]
-  expect parties(tab) == ["Present in part, 3m 00s", "Unresolved, 0s"]
+  expect figures(tab, sheet: 0) == ["Present in part, 3m 00s", unresolved]
   expect tab.texts(css("tr:has(.waited) .who b")) == ["Maria Ortiz"]
   expect tab.texts(css(".remark"))
     == ["In the waiting room, 11m 00s: 9:09:00–9:20:00", "1 dropout, 1m 00s: 9:08:00–9:09:00"]
   answer(tab, "Hearing")
-  expect parties(tab) == ["Present, with dropouts, 14m 00s", "Absent, 0s"]
+  expect figures(tab, sheet: 0) == ["Present, with dropouts, 14m 00s", absent]
 }
 
 test "where the log names the waiting room, that rejoin is in the hearing" {
   tab = open_morning(four_people, ["9:00:00 Maria Ortiz joined the waiting room", comes_back])
   expect questions(tab).is_empty()
-  expect parties(tab) == ["Present, with dropouts, 14m 00s", "Absent, 0s"]
+  expect figures(tab, sheet: 0) == ["Present, with dropouts, 14m 00s", absent]
 }
 
 test "the clerk is asked about someone who “joined” and is then still waiting" {
@@ -59,10 +54,10 @@ test "the clerk is asked about someone who “joined” and is then still waitin
   ])
 
   expect questions(tab) == ["Line 2"]
-  expect parties(tab) == ["Stuck in waiting room, 0s", "Unresolved, 0s"]
+  expect figures(tab, sheet: 0) == [stuck, unresolved]
   expect tab.texts(css(".remark")) == ["In the waiting room, 15m 00s: 9:05:00–9:20:00"]
   answer(tab, "Hearing")
-  expect parties(tab) == ["Present, 15m 00s", "Absent, 0s"]
+  expect figures(tab, sheet: 0) == [present, absent]
 }
 
 fn open_until(end: Str) -> BrowserTab {
@@ -71,7 +66,7 @@ fn open_until(end: Str) -> BrowserTab {
 
 test "nobody is absent if the meeting ended before the call's last two minutes" {
   tab = open_until(each("9:05:10", "9:18:00"))
-  expect parties(tab) == ["Unresolved, 0s", "Unresolved, 0s"]
+  expect figures(tab, sheet: 0) == [unresolved, unresolved]
   expect tab.texts(css(".notice p")) == [
     "Nobody is marked absent, since the log's meeting wasn't running in the last two minutes of a call of this case.",
   ]
@@ -79,7 +74,7 @@ test "nobody is absent if the meeting ended before the call's last two minutes" 
 
 test "a meeting that runs a second into those two minutes allows an absence" {
   tab = open_until("9:18:01")
-  expect parties(tab) == ["Absent, 0s", "Absent, 0s"]
+  expect figures(tab, sheet: 0) == [absent, absent]
   expect tab.count(css(".notice")) == 0
 }
 
@@ -93,24 +88,18 @@ fn open_renamed(first_name: Str, list: Str) -> BrowserTab {
 
 test "a device that may have changed hands is left to the clerk, who can share it" {
   tab = open_renamed("Ms. Reyes", three_people)
-  expect parties(tab) == ["Unresolved, 0s", "Unresolved, 0s"]
+  expect figures(tab, sheet: 0) == [unresolved, unresolved]
   go(tab, "Identify")
   expect tab.texts(css("[aria-label='For you to decide'] h4")) == ["Ms. Reyes → Maria Ortiz"]
   expect tab.texts(css(".suggestion b")) == ["Maria Ortiz?", "Alma Reyes?"]
   tab.click("Ms. Reyes → Maria Ortiz is Maria Ortiz")
   choose(tab, "Ms. Reyes → Maria Ortiz", "alma", "Alma Reyes")
-  expect parties(tab) == ["Present, 15m 00s", "Present, 15m 00s"]
+  expect figures(tab, sheet: 0) == [present, present]
 }
 
 test "a device whose earlier name fits its owner is linked, though it fits someone else too" {
   tab = open_renamed("Maria's iPhone", "{three_people}\nMaria Lopez, Witness, 26-CV-0113")
-  expect parties(tab) == ["Present, 15m 00s", "Absent, 0s"]
-}
-
-// Returns the statuses of everyone but the judge.
-fn statuses(tab: BrowserTab) -> List<Text> {
-  go(tab, "Sheets")
-  verdicts(tab, 0)[1..]
+  expect figures(tab, sheet: 0) == [present, absent, absent]
 }
 
 fn add_witness(tab: BrowserTab, name: Str) {
@@ -130,17 +119,17 @@ test "“Not a participant” lapses when the caller points to someone new, and 
   set_time_limit(120s)
   tab = open_morning(three_people, ["9:00:00 Bobby's Galaxy joined the meeting"], calls: one_call)
   rule_out(tab, "Bobby's Galaxy")
-  expect statuses(tab) == ["Absent", "Absent"]
+  expect figures(tab, sheet: 0) == [absent, absent]
   add_witness(tab, "Linh Nguyen")
-  expect statuses(tab) == List.filled(3, "Absent")
+  expect figures(tab, sheet: 0) == List.filled(3, absent)
   add_witness(tab, "Robert Baptiste")
-  expect statuses(tab) == List.filled(4, "Unresolved")
+  expect figures(tab, sheet: 0) == List.filled(4, unresolved)
   go(tab, "Identify")
   expect tab.texts(css(".unknown h4")) == ["Bobby's Galaxy"]
   rule_out(tab, "Bobby's Galaxy")
-  expect statuses(tab) == List.filled(4, "Absent")
+  expect figures(tab, sheet: 0) == List.filled(4, absent)
   tab.reload()
-  expect statuses(tab) == List.filled(4, "Absent")
+  expect figures(tab, sheet: 0) == List.filled(4, absent)
 }
 
 test "it also lapses when someone who was only suggested becomes a sure match" {
@@ -149,22 +138,20 @@ test "it also lapses when someone who was only suggested becomes a sure match" {
   go(tab, "Identify")
   expect tab.texts(css(".suggestion b")) == ["Robert Baptiste?"]
   rule_out(tab, "Bobby's Galaxy")
-  go(tab, "Sheets")
-  expect figures(tab, 1)[1] == "Absent, 0s"
+  expect figures(tab, sheet: 1)[1] == absent
   retype(tab, "Expected participants", "{five_people}, Bobby's Galaxy")
-  expect figures(tab, 1)[1] == "Present, 15m 00s"
+  expect figures(tab, sheet: 1)[1] == present
   rule_out(tab, "Bobby's Galaxy")
-  go(tab, "Sheets")
-  expect figures(tab, 1)[1] == "Absent, 0s"
+  expect figures(tab, sheet: 1)[1] == absent
 }
 
 // Such a decision doesn't say whom the caller pointed to.
 test "an older page's “Not a participant” stands if the caller points to nobody" {
-  (device, alma) = each(("iPad", "Absent"), ("Ms. Reyes", "Unresolved"))
+  (device, alma) = each(("iPad", absent), ("Ms. Reyes", unresolved))
   log = "9:00 {device} joined\n10:00 Meeting ended"
   decisions = `{"DEVICE@32400#1":{"identity":"bystander"}}`.replace("DEVICE", device)
   tab = open_saved(saved_with(log, one_call, three_people, decisions))
-  expect statuses(tab) == [alma, alma]
+  expect figures(tab, sheet: 0) == [alma, alma]
 }
 
 // Expects these cautions and no others on the screen, in print, as text and on each row of the CSV.
@@ -173,7 +160,7 @@ fn expect_cautions(tab: BrowserTab, cautions: [Text]) {
   expect tab.texts(css(".notice p")) == cautions
   tab.click("Copy 26-CV-0113 as text")
   expect tab.copied()?.ends_with("\n\n{cautions.join("\n")}") == true
-  expect csv_cautions(tab) == List.filled(verdicts(tab, 0).size, cautions.join(" "))
+  expect csv_cautions(tab) == List.filled(verdicts(tab, sheet: 0).size, cautions.join(" "))
   tab.set_printing(true)
   expect tab.texts(css(".notice p")) == cautions
   tab.set_printing(false)
@@ -186,7 +173,7 @@ test "slips in the calls and the list are on the sheet, and allow an absence" {
   tab.click("Set aside line 4")
   tab.type("Case calls", "{one_call}\nRecess")
   tab.click("Set aside line 2")
-  expect line_for(tab, "Alma Reyes") == "Absent, 0s"
+  expect figures_of(tab, "Alma Reyes") == absent
   expect_cautions(tab, [
     "26-CV-0131 is on the list but wasn't called.",
     "1 line of the calls and 2 of the list were set aside.",
@@ -201,8 +188,8 @@ test "a log in UTC doesn't make someone absent from the afternoon case that they
     20:50:00 UTC Maria Ortiz joined the meeting
     22:00:00 UTC Meeting ended
     """
-  expect parties(open_with(log, afternoon_call, three_people))
-    == ["Unresolved, 0s", "Unresolved, 0s"]
+  tab = open_with(log, afternoon_call, three_people)
+  expect figures(tab, sheet: 0) == [unresolved, unresolved]
 }
 
 const log_in_utc = """
@@ -225,7 +212,7 @@ test "a log in UTC is moved to the court's clock, by an answer that's kept and c
   set_time_limit(120s)
   tab = open_with(log_in_utc, afternoon_call, three_people)
   expect open_lines(tab) == [clock_question]
-  expect parties(tab) == ["Unresolved, 0s", "Unresolved, 0s"]
+  expect figures(tab, sheet: 0) == [unresolved, unresolved]
   expect tab.texts(css(".notice p")) == [
     "Nobody is marked absent until the clerk says how far the court's clock is from the log's, which is in UTC.",
   ]
@@ -234,13 +221,13 @@ test "a log in UTC is moved to the court's clock, by an answer that's kept and c
   for _ in 0..2 {
     expect open_lines(tab).is_empty()
     expect (tab.texts(css(".finding p")), tab.value("Hours")) == ([moved], "8")
-    expect parties(tab) == ["Present, 15m 00s", "Absent, 0s"]
+    expect figures(tab, sheet: 0) == [present, absent]
     tab.reload()
   }
 
   expect_cautions(tab, [moved])
   set_clock(tab, "7", "40", "behind UTC")
-  expect parties(tab) == ["Absent, 0s", "Absent, 0s"]
+  expect figures(tab, sheet: 0) == [absent, absent]
   expect tab.texts(css(".notice p"))
     == ["The log's times were moved back 7 hours 40 minutes, wherever they were marked as UTC."]
 }
@@ -272,7 +259,7 @@ test "zero is an answer, and so is a clock that's ahead, but a blank or an hour 
   expect tab.texts(css(".finding.open > p")) == [clock_question]
   set_clock(tab, hours, minutes, "ahead of UTC")
   tab.reload()
-  expect parties(tab) == ["Present, 15m 00s", "Absent, 0s"]
+  expect figures(tab, sheet: 0) == [present, absent]
   expect tab.texts(css(".notice p")) == [caution]
 }
 
@@ -284,7 +271,7 @@ test "a new answer in one tab shows in another, and keeps the decisions about ca
   rule_out(first, "iPad")
   set_clock(first, "7", "50", "behind UTC")
   expect [second.value("Hours"), second.value("Minutes")] == ["7", "50"]
-  expect parties(second) == ["Absent, 0s", "Absent, 0s"]
+  expect figures(second, sheet: 0) == [absent, absent]
 }
 
 test "a log with any other zone is on the court's clock" {
@@ -295,6 +282,6 @@ test "a log with any other zone is on the court's clock" {
     """
   tab = open_with(log.replace("Z", each("-05:00", " EST")), afternoon_call, three_people)
   expect tab.count(css(".finding")) == 0
-  expect parties(tab) == ["Present, 15m 00s", "Absent, 0s"]
+  expect figures(tab, sheet: 0) == [present, absent]
   expect tab.count(css(".notice")) == 0
 }

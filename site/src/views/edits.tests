@@ -18,10 +18,9 @@ test "someone who sits with her lawyer is still present once he's on the list" {
     retype(tab, "Expected participants", "{four_people}\nSam Whitfield, Counsel, 26-CV-0113")
   }
 
-  expect figures(tab, 0) == [present, absent, present]
+  expect figures(tab, sheet: 0) == [present, absent, present]
   tab.reload()
-  go(tab, "Sheets")
-  expect figures(tab, 0) == [present, absent, present]
+  expect figures(tab, sheet: 0) == [present, absent, present]
 }
 
 test "two who share a phone still do once its number is on the list" {
@@ -30,7 +29,7 @@ test "two who share a phone still do once its number is on the list" {
   tab = open_morning(list, ["9:00:00 +1 555 010 4477 joined the meeting"])
   give(tab, "+1 555 010 4477", ["Maria Ortiz", "Alma Reyes"])
   retype(tab, "Expected participants", four_people)
-  expect figures(tab, 0) == [present, present]
+  expect figures(tab, sheet: 0) == [present, present]
 }
 
 const marias_line = "9:00:00 Maria Ortiz joined the meeting"
@@ -46,21 +45,20 @@ test "two who share a device still do once an earlier line about it is added" {
   tab = open_shared()
   earlier = "8:58:00 Maria Ortiz joined the waiting room"
   retype(tab, "Connection log", morning_log([earlier, marias_line]))
-  expect figures(tab, 0) == [present, present]
+  expect figures(tab, sheet: 0) == [present, present]
 }
 
 test "if its time is corrected, they're unresolved until the clerk answers" {
   set_time_limit(120s)
   tab = open_shared()
   retype(tab, "Connection log", morning_log([marias_line.replace("9:00", "9:01")]))
-  expect figures(tab, 0) == [unresolved, unresolved]
+  expect figures(tab, sheet: 0) == [unresolved, unresolved]
   go(tab, "Identify")
   expect tab.texts(css(".unknown .edited"))
     == ["The log has changed since you decided, so say again who this is."]
   give(tab, "Maria Ortiz", ["Maria Ortiz", "Alma Reyes"])
   tab.reload()
-  go(tab, "Sheets")
-  expect figures(tab, 0) == [present, present]
+  expect figures(tab, sheet: 0) == [present, present]
 }
 
 test "a decision that the older page saved is followed through edits too" {
@@ -70,8 +68,7 @@ test "a decision that the older page saved is followed through edits too" {
   shared = `{"identity":{"people":["maria ortiz","alma reyes"]},"matched":"maria ortiz"}`
   decisions = `{"Maria Ortiz@32400#1":SHARED}`.replace("SHARED", shared)
   tab = open_saved(saved_with(saved_log, two_calls, four_people, decisions))
-  go(tab, "Sheets")
-  expect figures(tab, 0) == [present, present]
+  expect figures(tab, sheet: 0) == [present, present]
   retype(tab, "Connection log", morning_log([earliest, earlier, marias_line]))
-  expect figures(tab, 0) == [present, present]
+  expect figures(tab, sheet: 0) == [present, present]
 }

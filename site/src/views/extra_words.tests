@@ -26,8 +26,7 @@ test "a caller whose audio connects in the waiting room is still waiting, on one
     10:00:00 Meeting ended
     """
   tab = open_with(each(sentences, rows), two_calls, four_people)
-  go(tab, "Sheets")
-  expect figures(tab, 0) == [stuck, absent]
+  expect figures(tab, sheet: 0) == [stuck, absent]
   expect tab.texts(css("tr:has(.waited) .who b")) == ["Maria Ortiz"]
   expect questions(tab).is_empty()
   go(tab, "Identify")
@@ -36,19 +35,19 @@ test "a caller whose audio connects in the waiting room is still waiting, on one
 
 test "a caller who dialed in to the waiting room is waiting" {
   tab = open_morning(four_people, ["9:00:00 {phone} joined the waiting room (dialed in)"])
-  expect figures(tab, 0) == [stuck, absent]
+  expect figures(tab, sheet: 0) == [stuck, absent]
 }
 
 test "lines that begin with the waiting room are pointed out" {
   caller = "[Waiting room] {phone}"
   tab = open_morning(four_people, ["9:00:00 {caller} joined", "9:21:00 {caller} left"])
-  expect figures(tab, 0) == [unresolved, unresolved]
+  expect figures(tab, sheet: 0) == [unresolved, unresolved]
   expect questions(tab) == ["Line 2", "Line 3"]
 }
 
 test "a line about the audio of a caller who isn't connected is pointed out" {
   tab = open_morning(four_people, ["9:00:02 {phone} audio connected"])
-  expect figures(tab, 0) == [unresolved, unresolved]
+  expect figures(tab, sheet: 0) == [unresolved, unresolved]
   expect questions(tab) == ["Line 2"]
 }
 
@@ -68,12 +67,12 @@ test "a join or a move counts though its line ends in “muted”" {
   )
 
   tab = open_morning(four_people, [lines.replace("#", "Maria Ortiz").replace("; ", "\n")])
-  expect figures(tab, 0) == [maria, absent]
+  expect figures(tab, sheet: 0) == [maria, absent]
   expect questions(tab).is_empty()
 }
 
 test "a mute of someone who isn't connected is pointed out" {
   tab = open_morning(four_people, ["9:04:00 Maria Ortiz was muted"])
-  expect figures(tab, 0) == [unresolved, unresolved]
+  expect figures(tab, sheet: 0) == [unresolved, unresolved]
   expect questions(tab) == ["Line 2"]
 }

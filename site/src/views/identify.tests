@@ -26,8 +26,7 @@ test "taking a suggestion puts the device's time on the sheet, and outlasts a re
   go(tab, "Identify")
   tab.click("Bobby's Galaxy is Robert Baptiste")
   tab.reload()
-  go(tab, "Sheets")
-  expect verdicts(tab, 1) == ["Present", "Present", "Present in part"]
+  expect verdicts(tab, sheet: 1) == ["Present", "Present", "Present in part"]
   expect tab.texts(css("#sheet-1 .attended"))[2] == "4m 24s"
   expect tab.texts(css("#sheet-1 .notice"))
     == ["Robert Baptiste was in the waiting room for 3m 10s while this case was heard."]
@@ -38,8 +37,7 @@ test "ruling a caller out allows an absence, and taking that back withdraws it" 
   for expected in ["Absent", "Unresolved"] {
     go(tab, "Identify")
     tab.click("Call-in User_3 is not a participant")
-    go(tab, "Sheets")
-    expect verdicts(tab, 3)[2] == expected
+    expect verdicts(tab, sheet: 3)[2] == expected
   }
 }
 
@@ -54,8 +52,7 @@ test "two people can share a device" {
   tab = open_with("9:00 Al joined\n9:30 Al left", "9:00-9:30 A", "Al\nBo\nCy")
   go(tab, "Identify")
   choose(tab, "Al", "b", "Bo")
-  go(tab, "Sheets")
-  expect verdicts(tab, 0) == ["Present", "Present", "Absent"]
+  expect verdicts(tab, sheet: 0) == ["Present", "Present", "Absent"]
 }
 
 test "a match that the clerk removes is unidentified again" {
@@ -64,8 +61,7 @@ test "a match that the clerk removes is unidentified again" {
   expect tab.texts(css(".reason")) == ["Matched by name"]
   tab.click(css(".chip-remove"))
   expect tab.count(css(".reason")) == 0
-  go(tab, "Sheets")
-  expect verdicts(tab, 0) == ["Unresolved", "Unresolved"]
+  expect verdicts(tab, sheet: 0) == ["Unresolved", "Unresolved"]
 }
 
 test "two callers with the same screen name can be told apart" {
@@ -75,13 +71,12 @@ test "two callers with the same screen name can be told apart" {
   expect tab.count(css(".twins")) == 0
   tab.click("Decide its 2 connections separately")
   choose(tab, "iPad, connection 1", "al", "Al")
-  go(tab, "Sheets")
-  expect verdicts(tab, 0) == ["Present in part", "Unresolved", "Unresolved"]
+  expect verdicts(tab, sheet: 0) == ["Present in part", "Unresolved", "Unresolved"]
   go(tab, "Identify")
   choose(tab, "iPad, connection 2", "bo", "Bo")
   go(tab, "Sheets")
   expect tab.texts(css(".attended")) == ["10m 00s", "15m 00s", "0s"]
-  expect verdicts(tab, 0)[2] == "Absent"
+  expect verdicts(tab, sheet: 0)[2] == "Absent"
 }
 
 test "a decision doesn't pass to a later caller with the same screen name" {
@@ -91,8 +86,7 @@ test "a decision doesn't pass to a later caller with the same screen name" {
   tab.click("iPad is not a participant")
   go(tab, "Paste")
   tab.type("Connection log", "{log}\n9:15 iPad joined\n9:30 iPad left")
-  go(tab, "Sheets")
-  expect verdicts(tab, 0) == ["Unresolved"]
+  expect verdicts(tab, sheet: 0) == ["Unresolved"]
 }
 
 test "nor to the next day's caller who joins at the same time" {
@@ -101,8 +95,7 @@ test "nor to the next day's caller who joins at the same time" {
   tab.click("iPad is not a participant")
   go(tab, "Paste")
   tab.type("Connection log", "1/9/27 9:00 iPad joined\n1/9/27 9:45 iPad left")
-  go(tab, "Sheets")
-  expect verdicts(tab, 0) == ["Unresolved"]
+  expect verdicts(tab, sheet: 0) == ["Unresolved"]
 }
 
 test "two tabs that decide on different devices keep both decisions" {
@@ -143,16 +136,14 @@ test "a device's bar shows its waiting, its attendance and its dropout" {
 test "the clerk says whose the times are from before one of two devices was renamed" {
   twins = "9:00 Al joined\n9:25 Al joined [another device]"
   tab = open_with("{twins}\n9:30 Al renamed to Bo\n10:00 Meeting ended", "9:05-9:20 A", "Al\nBo")
-  go(tab, "Sheets")
-  expect verdicts(tab, 0) == ["Unresolved", "Unresolved"]
+  expect verdicts(tab, sheet: 0) == ["Unresolved", "Unresolved"]
   go(tab, "Identify")
   expect tab.texts(css(".unknown h4")) == ["Al (before a rename)", "Al → Bo"]
   expect tab.texts(css(".twins"))
     == ["Two devices had this name until one was renamed, and the log doesn't say which."]
   tab.click("Decide its 2 connections separately")
   choose(tab, "Al (before a rename), connection 1", "bo", "Bo")
-  go(tab, "Sheets")
-  expect verdicts(tab, 0) == ["Absent", "Present"]
+  expect verdicts(tab, sheet: 0) == ["Absent", "Present"]
 }
 
 test "someone's interpreter or attorney isn't linked to her for a word in her role" {
@@ -165,7 +156,7 @@ test "someone's interpreter or attorney isn't linked to her for a word in her ro
 
   lines = ["9:00:00 Maria Ortiz joined the waiting room", "9:00:00 {caller} joined the meeting"]
   tab = open_morning(four_people.replace_first("Defendant", role), lines)
-  expect figures(tab, 0) == [stuck, unresolved]
+  expect figures(tab, sheet: 0) == [stuck, unresolved]
   go(tab, "Identify")
   expect tab.texts(css(".unknown h4")) == [caller]
   expect tab.texts(css(".suggestion b")) == ["Maria Ortiz?"]
@@ -176,5 +167,5 @@ test "her own role and her own phone still link her" {
   caller = each("Maria Ortiz (Defendant)", "Maria Ortiz's iPhone")
   list = four_people.replace_first("Defendant", "Defendant (needs interpreter)")
   tab = open_morning(list, ["9:00:00 {caller} joined the meeting"])
-  expect figures(tab, 0) == [present, absent]
+  expect figures(tab, sheet: 0) == [present, absent]
 }

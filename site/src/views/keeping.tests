@@ -1,8 +1,8 @@
 // How long the clerk's entries, notes and signatures last, and what an edit does to them.
 import test_tabs { BrowserTab, css }
 import ./steps {
-  figures, five_people, go, morning_log, open_lines, open_morning, open_with, record, retype,
-  set_note, sign, standings, two_calls,
+  absent, figures, five_people, go, morning_log, open_lines, open_morning, open_with, present,
+  record, retype, set_note, sign, standings, two_calls, unresolved,
 }
 
 with test_tabs
@@ -15,7 +15,7 @@ test "an entry that loses its row is an open line, until the row is back or it's
   tab = open_morning(five_people, [])
   record(tab, "Maria Ortiz")
   retype(tab, "Expected participants", renamed)
-  expect figures(tab, 0) + figures(tab, 1) == List.filled(5, "Unresolved, 0s")
+  expect figures(tab) == List.filled(5, unresolved)
   sign(tab, "26-CV-0113")
   sign(tab, "26-CV-0127")
   expect standings(tab) == ["Draft", "Draft"] and tab.count(css(".refusal")) == 2
@@ -23,12 +23,11 @@ test "an entry that loses its row is an open line, until the row is back or it's
     == ["Your {marias_entry} has lost its row. Mend the list or the calls, or remove it."]
   expect tab.texts(css(".to-do")) == ["1 to check"]
   retype(tab, "Expected participants", five_people)
-  expect figures(tab, 0) == ["Absent, 0s", "Present, 15m 00s", "Absent, 0s"]
+  expect figures(tab, sheet: 0) == [absent, present, absent]
   go(tab, "Paste")
   tab.type("Expected participants", renamed)
   tab.click("Remove the {marias_entry}")
-  go(tab, "Sheets")
-  expect figures(tab, 0) + figures(tab, 1) == List.filled(5, "Absent, 0s")
+  expect figures(tab) == List.filled(5, absent)
 }
 
 test "so is a note, though its person is still on another sheet" {
@@ -36,11 +35,11 @@ test "so is a note, though its person is still on another sheet" {
   tab = open_morning(five_people, [])
   set_note(tab, "Dana Whitfield", "Excused")
   retype(tab, "Case calls", two_calls.replace("0113", "0131"))
-  expect figures(tab, 1) == List.filled(2, "Unresolved, 0s")
+  expect figures(tab, sheet: 1) == List.filled(2, unresolved)
   expect open_lines(tab).size == 1
   tab.click("Remove the note “Excused” on Dana Whitfield in 26-CV-0113")
   retype(tab, "Case calls", two_calls)
-  expect figures(tab, 1) == List.filled(2, "Absent, 0s") and tab.count(css(".note")) == 0
+  expect figures(tab, sheet: 1) == List.filled(2, absent) and tab.count(css(".note")) == 0
 }
 
 fn dated(date: Str) -> Text {
@@ -49,14 +48,14 @@ fn dated(date: Str) -> Text {
 
 // Returns Maria's figures, the notes, the first sheet's standing and its cautions.
 fn paperwork(tab: BrowserTab) -> List<Text> {
-  [figures(tab, 0)[1]]
+  [figures(tab, sheet: 0)[1]]
     + tab.texts(css(".note"))
     + [standings(tab)[0]]
     + tab.texts(css("#sheet-0 .notice p"))
 }
 
-const finished: List<Text> = ["Present, 15m 00s", "Note: Excused", "Checked by T. Brooks"]
-const untouched: List<Text> = ["Absent, 0s", "Draft"]
+const finished: List<Text> = [present, "Note: Excused", "Checked by T. Brooks"]
+const untouched: List<Text> = [absent, "Draft"]
 
 fn open_finished(log: Str) -> BrowserTab {
   tab = open_with(log, two_calls, five_people)
@@ -93,7 +92,7 @@ test "those that are made before there's a log go to the next one, and to no oth
   set_time_limit(120s)
   tab = open_finished("")
   retype(tab, "Connection log", dated("2027-01-08"))
-  expect paperwork(tab) == ["Present, 15m 00s", "Note: Excused", "Draft"]
+  expect paperwork(tab) == [present, "Note: Excused", "Draft"]
   retype(tab, "Connection log", "")
   retype(tab, "Connection log", dated("2027-01-09"))
   expect paperwork(tab) == untouched

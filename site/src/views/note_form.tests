@@ -1,5 +1,5 @@
 import test_tabs { css }
-import ./steps { copied_sheet, csv_columns, figures, five_people, open_morning, set_note }
+import ./steps { absent, copied_sheet, csv_columns, figures, five_people, open_morning, set_note }
 
 with test_tabs
 
@@ -9,7 +9,7 @@ test "a note is on one row of one sheet, in every form, and changes no status" {
   note = `Excused, said "ill"`
   set_note(tab, "Dana Whitfield", " {note} ")
   set_note(tab, "Alma Reyes", "=1+1")
-  expect figures(tab, 0) == List.filled(3, "Absent, 0s")
+  expect figures(tab, sheet: 0) == List.filled(3, absent)
   expect copied_sheet(tab, "26-CV-0113").contains("Counsel: Absent\n  Note: {note}\nMaria")
   expect csv_columns(tab, ["Note"]) == ["", note, "", "'=1+1", "", "", ""]
   tab.set_printing(true)

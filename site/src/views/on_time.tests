@@ -1,8 +1,8 @@
 // People who are let in as their case is called.
 import test_tabs { BrowserTab, css }
 import ./steps {
-  copied_sheet, csv_columns, figures, five_people, go, open_morning, open_saved, record_times,
-  retype, standings, two_calls,
+  copied_sheet, csv_columns, figures, five_people, go, open_morning, open_saved, present,
+  record_times, retype, standings, stuck, two_calls,
 }
 
 with test_tabs
@@ -36,7 +36,7 @@ test "someone who comes in during the first minute is plain Present, with one re
 
   for is_printing in [true, false] {
     tab.set_printing(is_printing)
-    expect figures(tab, 0) == ["Present, 15m 00s", "Present, 14m 25s", "Present, 14m 01s"]
+    expect figures(tab, sheet: 0) == [present, "Present, 14m 25s", "Present, 14m 01s"]
     expect remarks(tab) == ["On time, from 9:05:35", "On time, from 9:05:59"]
     expect highlighted(tab).is_empty() and cautions(tab).is_empty()
   }
@@ -71,7 +71,7 @@ test "a whole minute is too late, and someone who is never let in is highlighted
     "9:06:00 Maria Ortiz was admitted",
   ])
 
-  expect figures(tab, 0)[1..] == ["Present in part, 14m 00s", "Stuck in waiting room, 0s"]
+  expect figures(tab, sheet: 0)[1..] == ["Present in part, 14m 00s", stuck]
   expect highlighted(tab) == ["Maria Ortiz", "Alma Reyes"]
   expect cautions(tab) == [
     waited("Maria Ortiz", "1m 00s"),
@@ -92,7 +92,7 @@ test "waiting after they first came in still counts, even in the first minute" {
     "9:12:00 Maria Ortiz was admitted",
   ])
 
-  expect figures(tab, 0)[1..] == ["Present in part, 12m 25s", "Present in part, 14m 30s"]
+  expect figures(tab, sheet: 0)[1..] == ["Present in part, 12m 25s", "Present in part, 14m 30s"]
   expect highlighted(tab) == ["Maria Ortiz", "Alma Reyes"]
   expect cautions(tab) == [waited("Maria Ortiz", "2m 00s"), waited("Alma Reyes", "30s")]
   expect remarks(tab) == [
@@ -106,7 +106,7 @@ test "waiting after they first came in still counts, even in the first minute" {
 test "leaving early is still held against someone who was on time" {
   set_time_limit(120s)
   tab = open_morning(five_people, [maria_waits, maria_is_admitted, "9:19:30 Maria Ortiz left"])
-  expect figures(tab, 0)[1] == "Present in part, 13m 55s" and highlighted(tab).is_empty()
+  expect figures(tab, sheet: 0)[1] == "Present in part, 13m 55s" and highlighted(tab).is_empty()
   expect remarks(tab) == ["On time, from 9:05:35", "Not connected, 30s: 9:19:30–9:20:00"]
 }
 
@@ -121,12 +121,13 @@ test "each call has its own first minute, unless it's shorter than two" {
 
   for (end, attended) in [("9:50", "19m 05s"), ("9:47", "16m 05s")] {
     retype(tab, "Case calls", "{two_calls}\n9:45-{end}, 26-CV-0113")
-    expect figures(tab, 0)[1] == "Present, {attended}" and highlighted(tab).is_empty()
+    expect figures(tab, sheet: 0)[1] == "Present, {attended}" and highlighted(tab).is_empty()
     expect remarks(tab) == ["On time, from 9:05:35 and from 9:45:20"]
   }
 
   retype(tab, "Case calls", "{two_calls}\n9:45-9:46, 26-CV-0113")
-  expect figures(tab, 0)[1] == "Present in part, 15m 05s" and highlighted(tab) == ["Maria Ortiz"]
+  expect figures(tab, sheet: 0)[1] == "Present in part, 15m 05s"
+    and highlighted(tab) == ["Maria Ortiz"]
   expect cautions(tab) == [waited("Maria Ortiz", "20s")]
   expect remarks(tab) == ["On time, from 9:05:35", "In the waiting room, 20s: 9:45:00–9:45:20"]
 }
@@ -135,7 +136,7 @@ test "someone can be on time in the courtroom" {
   set_time_limit(120s)
   tab = open_morning(five_people, [])
   record_times(tab, "Alma Reyes", "9:05:30", "9:20")
-  expect figures(tab, 0)[2] == "Present, 14m 30s"
+  expect figures(tab, sheet: 0)[2] == "Present, 14m 30s"
   expect remarks(tab) == [
     "On time, from 9:05:30",
     "In the courtroom, as entered by the clerk, 14m 30s: 9:05:30–9:20:00",

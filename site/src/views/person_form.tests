@@ -1,5 +1,8 @@
 import test_tabs { BrowserTab, css }
-import ./steps { add_person, figures, five_people, go, open_morning, record, sign, standings }
+import ./steps {
+  absent, add_person, figures, five_people, go, open_morning, present, record, sign, standings,
+  unresolved,
+}
 
 with test_tabs
 
@@ -12,7 +15,7 @@ test "someone who is added from a caller is on the list under their whole name, 
   set_time_limit(120s)
   tab = open_morning(five_people, ["9:00:00 iPad joined the meeting"])
   record(tab, "Maria Ortiz")
-  expect figures(tab, 0)[1..] == ["Present, 15m 00s", "Unresolved, 0s"]
+  expect figures(tab, sheet: 0)[1..] == [present, unresolved]
   go(tab, "Identify")
   tab.click("iPad is someone new")
   add_person(tab, "Owen Pike, Jr.", "Counsel", case: "26-CV-0113")
@@ -20,8 +23,8 @@ test "someone who is added from a caller is on the list under their whole name, 
   go(tab, "Sheets")
   expect tab.texts(css("#sheet-0 .who b"))[4] == "Owen Pike, Jr."
   expect tab.texts(css(".devices")) == ["As “iPad”"]
-  expect figures(tab, 0)[2..] == ["Absent, 0s", "Present, 15m 00s"]
-  expect figures(tab, 1).size == 2
+  expect figures(tab, sheet: 0)[2..] == [absent, present]
+  expect figures(tab, sheet: 1).size == 2
   sign(tab, "26-CV-0113")
   expect standings(tab) == ["Checked by T. Brooks", "Draft"]
 }
@@ -31,10 +34,10 @@ test "someone who is added from a sheet is in that case, and absent until they'r
   tab = open_morning(five_people, [])
   tab.click("Add a person to 26-CV-0127")
   add_person(tab, "Linh Nguyen", "Witness")
-  expect figures(tab, 0).size == 3 and figures(tab, 1)[2] == "Absent, 0s"
+  expect figures(tab, sheet: 0).size == 3 and figures(tab, sheet: 1)[2] == absent
   tab.click("Linh Nguyen in the courtroom, 26-CV-0127")
   tab.click("Record")
-  expect figures(tab, 1)[2] == "Present, 15m 00s"
+  expect figures(tab, sheet: 1)[2] == present
   expect list(tab) == "{five_people}\nLinh Nguyen, Witness, 26-CV-0127"
 }
 
@@ -59,6 +62,5 @@ test "someone who is added from one of a device's connections is only given that
   tab.click("Decide its 2 connections separately")
   tab.click("iPad, connection 2 is someone new")
   add_person(tab, "Owen Pike", "", case: "26-CV-0113")
-  go(tab, "Sheets")
-  expect figures(tab, 0)[2..] == ["Unresolved, 0s", "Present in part, 5m 00s"]
+  expect figures(tab, sheet: 0)[2..] == [unresolved, "Present in part, 5m 00s"]
 }

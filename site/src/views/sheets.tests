@@ -10,7 +10,7 @@ test "a sheet counts two devices once, and lists each dropout" {
   expect tab.texts(css("#sheet-0 .called")) == ["Case 26-CV-0113 · Heard 9:05–9:21"]
   expect tab.texts(css("#sheet-0 .who b"))
     == ["Amara Okafor", "Dana Whitfield", "Maria Ortiz", "Sofía Marín"]
-  expect verdicts(tab, 0) == ["Present", "Present", "Present, with dropouts", "Present"]
+  expect verdicts(tab, sheet: 0) == ["Present", "Present", "Present, with dropouts", "Present"]
   expect tab.texts(css("#sheet-0 .attended")) == ["16m 00s", "16m 00s", "13m 33s", "16m 00s"]
   expect tab.texts(css("#sheet-0 .devices"))[1]
     == "As “Dana Whitfield” and “Dana Whitfield's iPhone”"
@@ -25,7 +25,7 @@ test "someone who was stuck in the waiting room is highlighted, and attended not
     "Linh Nguyen was in the waiting room for 10m 31s while this case was heard, and attended none of it.",
   ]
   expect tab.texts(css("tr:has(.waited) .who b")) == ["Linh Nguyen"]
-  expect verdicts(tab, 2) == ["Present", "Stuck in waiting room", "Present", "Absent"]
+  expect verdicts(tab, sheet: 2) == ["Present", "Stuck in waiting room", "Present", "Absent"]
   expect tab.texts(css("#sheet-2 .attended")) == ["11m 00s", "0s", "11m 00s", "0s"]
   expect tab.texts(css(".flags .badge"))
     == ["1 unresolved", "1 kept waiting", "1 absent", "1 unresolved", "1 unresolved"]
@@ -46,12 +46,10 @@ test "the bar puts each stretch where it happened, and a dropout of one second s
 test "an unread line holds back an absence until it's set aside" {
   tab = open_with("9:00 Al joined\n9:05 Bo showed up\n9:30 Al left", "9:00-9:30 A", "Al\nBo")
   expect tab.texts(css(".to-do")) == ["1 to check"]
-  go(tab, "Sheets")
-  expect verdicts(tab, 0) == ["Present", "Unresolved"]
+  expect verdicts(tab, sheet: 0) == ["Present", "Unresolved"]
   tab.click("Check the text")
   tab.click("Set aside line 2")
-  go(tab, "Sheets")
-  expect verdicts(tab, 0) == ["Present", "Absent"]
+  expect verdicts(tab, sheet: 0) == ["Present", "Absent"]
   expect tab.texts(css(".set-aside"))
     == ["Drawn up without 1 line of the log that the clerk set aside."]
 }
@@ -63,9 +61,8 @@ test "nobody is absent from a case that the log doesn't cover, and the sheet say
   )
 
   tab = open_with(log, "9:05-9:20 A\n9:30-9:40 B", "Al, Judge, all\nBo, Witness, all")
-  go(tab, "Sheets")
-  expect verdicts(tab, 0) == ["Unresolved", "Unresolved"]
-  expect verdicts(tab, 1) == ["Present", "Absent"]
+  expect verdicts(tab, sheet: 0) == ["Unresolved", "Unresolved"]
+  expect verdicts(tab, sheet: 1) == ["Present", "Absent"]
   expect tab.texts(css(".notice p"))
     == ["Nobody is marked absent, since the log doesn't cover a time when this case was called."]
 }
@@ -81,8 +78,7 @@ test "a long sheet leaves nobody off" {
   set_time_limit(120s)
   tab = open_with("", "9:00-9:30 A", "")
   tab.paste("Expected participants", List.filled_by(137, i => "Juror {i}").join("\n"))
-  go(tab, "Sheets")
-  expect verdicts(tab, 0).size == 137
+  expect verdicts(tab, sheet: 0).size == 137
 }
 
 test "with no cases, the page says what's missing" {

@@ -70,12 +70,6 @@ pub fn saved_with(log: Str, calls: Str, list: Str, decisions: Str) -> Text {
   "{texts.trim_suffix("}")},\"decisions\":{decisions}}"
 }
 
-// What `figures` gives for a case of 15 minutes.
-pub const present = "Present, 15m 00s"
-pub const stuck = "Stuck in waiting room, 0s"
-pub const absent = "Absent, 0s"
-pub const unresolved = "Unresolved, 0s"
-
 // Replaces one of the three texts, and goes back to the sheets.
 pub fn retype(tab: BrowserTab, field: Str, text: Str) {
   go(tab, "Paste")
@@ -83,29 +77,49 @@ pub fn retype(tab: BrowserTab, field: Str, text: Str) {
   go(tab, "Sheets")
 }
 
-// Returns the status and the time attended of everyone on a sheet but the judge.
-pub fn figures(tab: BrowserTab, sheet: Int) -> List<Text> {
-  (statuses, times) = (verdicts(tab, sheet), tab.texts(css("#sheet-{sheet} .attended")))
-  List.filled_by(statuses.size - 1, i => "{statuses[i + 1]}, {times[i + 1]}")
+data SheetRow { name: Text, status: Text, attended: Text }
+
+fn SheetRow.figures(self) -> Text { "{@status}, {@attended}" }
+
+// Goes to the sheets, and reads the rows of one, counting from 0, or else those of them all.
+fn rows_on(tab: BrowserTab, sheet: Int?) -> List<SheetRow> {
+  if tab.count(css(".desk")) == 0 { go(tab, "Sheets") }
+  within = if sheet is some(number) { "#sheet-{number}" } else { ".sheet" }
+  statuses = tab.texts(css("{within} .verdict"))
+  (names, times) = (tab.texts(css("{within} .who b")), tab.texts(css("{within} .attended")))
+  List.filled_by(names.size, i => SheetRow {
+    name: names[i],
+    status: statuses[i],
+    attended: times[i],
+  })
 }
+
+// Returns everyone's status.
+pub fn verdicts(tab: BrowserTab, sheet: Int? = none) -> List<Text> {
+  rows_on(tab, sheet).map(it => it.status)
+}
+
+// Returns the status and the time attended of everyone but the judge.
+pub fn figures(tab: BrowserTab, sheet: Int? = none) -> List<Text> {
+  rows_on(tab, sheet).filter(it => it.name != "Amara Okafor").map(it => it.figures())
+}
+
+// Likewise for one person on the first sheet.
+pub fn figures_of(tab: BrowserTab, name: Str) -> Text {
+  rows_on(tab, 0).first_where(it => it.name == name)?.figures() else panic("they're on the sheet")
+}
+
+// What `figures` gives for a case of 15 minutes.
+pub const present: Text = "Present, 15m 00s"
+pub const stuck: Text = "Stuck in waiting room, 0s"
+pub const absent: Text = "Absent, 0s"
+pub const unresolved: Text = "Unresolved, 0s"
 
 pub fn go(tab: BrowserTab, stage: Str) { tab.click(css(".stage-name", text: stage)) }
-
-// Returns the statuses on one sheet, counting the sheets from 0.
-pub fn verdicts(tab: BrowserTab, sheet: Int) -> List<Text> {
-  tab.texts(css("#sheet-{sheet} .verdict"))
-}
 
 pub fn open_lines(tab: BrowserTab) -> List<Text> {
   go(tab, "Paste")
   tab.texts(css(".finding.open p"))
-}
-
-// Returns a person's status and their time attended.
-pub fn line_for(tab: BrowserTab, name: Str) -> Text {
-  go(tab, "Sheets")
-  row = tab.texts(css(".who b")).find(name) else panic("they're on the list")
-  "{verdicts(tab, 0)[row]}, {tab.texts(css(".attended"))[row]}"
 }
 
 pub fn questions(tab: BrowserTab) -> List<Text> { open_lines(tab).map(it => Text(it.cut(':').0)) }

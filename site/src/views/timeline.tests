@@ -69,8 +69,7 @@ test "a shorter limit changes what a gap is called, and not the time attended" {
   tab = open_example()
   go(tab, "Timeline")
   tab.type("Longest short dropout", "1 minute")
-  go(tab, "Sheets")
-  expect verdicts(tab, 0)[2] == "Present in part"
+  expect verdicts(tab, sheet: 0)[2] == "Present in part"
   expect tab.texts(css("#sheet-0 .attended"))[2] == "13m 33s"
   expect tab.texts(css("#sheet-0 .remark")) == [
     "2 dropouts, 1m 05s: 9:09:44–9:10:31, 9:14:09–9:14:27",
@@ -92,8 +91,7 @@ test "each limit reaches the sheets, to the second" {
   tab = open_with("{log}\n9:30 Meeting ended", "9:00-9:30 A", "Al\nBo")
   go(tab, "Timeline")
   tab.type("Longest short dropout", limit)
-  go(tab, "Sheets")
-  expect verdicts(tab, 0) == ["Present, with dropouts", "Present in part"]
+  expect verdicts(tab, sheet: 0) == ["Present, with dropouts", "Present in part"]
 }
 
 test "a log of one line can be drawn" {

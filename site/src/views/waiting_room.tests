@@ -1,14 +1,14 @@
 // From the pasted log to the sheet, for the ways in which a log shows someone who wasn't let in.
 import test_tabs { BrowserTab, css }
 import ./steps {
-  answer, csv_cautions, five_people, go, line_for, open_lines, open_morning, open_with, questions,
-  two_calls,
+  absent, answer, csv_cautions, figures_of, five_people, go, open_lines, open_morning, open_with,
+  present, questions, stuck, two_calls, unresolved,
 }
 
 with test_tabs
 
 fn expect_maria_stuck(tab: BrowserTab) {
-  expect line_for(tab, "Maria Ortiz") == "Stuck in waiting room, 0s"
+  expect figures_of(tab, "Maria Ortiz") == stuck
   expect tab.texts(css("tr:has(.waited) .who b")) == ["Maria Ortiz"]
   expect tab.texts(css(".kept-waiting")) == [
     "Maria Ortiz was in the waiting room for 15m 00s while this case was heard, and attended none of it.",
@@ -34,7 +34,7 @@ test "a line that says someone was not admitted is unread" {
   go(tab, "Identify")
   expect tab.texts(css(".device h4")) == ["Amara Okafor", "Maria Ortiz"]
   expect_maria_stuck(tab)
-  expect line_for(tab, "Alma Reyes") == "Unresolved, 0s"
+  expect figures_of(tab, "Alma Reyes") == unresolved
 }
 
 test "a stay is in the waiting room if its row says so under any heading" {
@@ -46,7 +46,7 @@ test "a stay is in the waiting room if its row says so under any heading" {
     """
   tab = open_with(log, two_calls, five_people)
   notes = tab.texts(css(".finding"))
-  expect line_for(tab, "Maria Ortiz") == "Present in part, 8m 00s"
+  expect figures_of(tab, "Maria Ortiz") == "Present in part, 8m 00s"
   expect tab.texts(css(".remark")) == ["In the waiting room, 7m 00s: 9:05:00–9:12:00"]
   expect notes.is_empty() and tab.count(css(".notice:not(.kept-waiting)")) == 0
 }
@@ -61,7 +61,7 @@ test "an event is in the waiting room if its row says so under any heading" {
     """
   tab = open_with(log, two_calls, five_people)
   expect_maria_stuck(tab)
-  expect line_for(tab, "Alma Reyes") == "Absent, 0s"
+  expect figures_of(tab, "Alma Reyes") == absent
 }
 
 test "a table that never shows the waiting room is cautioned in every form, and allows an absence" {
@@ -75,8 +75,8 @@ test "a table that never shows the waiting room is cautioned in every form, and 
     """
   tab = open_with(log, two_calls, five_people)
   tab.click("Set aside line 1")
-  expect line_for(tab, "Maria Ortiz") == "Present, 15m 00s"
-  expect line_for(tab, "Alma Reyes") == "Absent, 0s"
+  expect figures_of(tab, "Maria Ortiz") == present
+  expect figures_of(tab, "Alma Reyes") == absent
   cautions: List<Text> = [
     "This log can't tell waiting from attending, since a table in it never shows the waiting room.",
     "Drawn up without 1 line of the log that the clerk set aside.",
@@ -90,8 +90,7 @@ test "a table that never shows the waiting room is cautioned in every form, and 
 
 test "the clerk is asked about someone who reconnects from the waiting room" {
   set_time_limit(120s)
-  (room, maria) =
-    each(("Waiting room", "Stuck in waiting room, 0s"), ("Hearing", "Present, 15m 00s"))
+  (room, maria) = each(("Waiting room", stuck), ("Hearing", present))
   tab = open_morning(five_people, [
     "8:58:00 Maria Ortiz joined the waiting room",
     "9:03:00 Maria Ortiz disconnected",
@@ -99,13 +98,13 @@ test "the clerk is asked about someone who reconnects from the waiting room" {
   ])
 
   expect_maria_stuck(tab)
-  expect line_for(tab, "Alma Reyes") == "Unresolved, 0s"
+  expect figures_of(tab, "Alma Reyes") == unresolved
   expect questions(tab) == ["Line 4"]
   expect tab.texts(css(".to-do")) == ["1 to check", "1 kept waiting"]
   answer(tab, room)
   for _ in 0..2 {
     expect questions(tab).is_empty()
-    expect (line_for(tab, "Maria Ortiz"), line_for(tab, "Alma Reyes")) == (maria, "Absent, 0s")
+    expect (figures_of(tab, "Maria Ortiz"), figures_of(tab, "Alma Reyes")) == (maria, absent)
     tab.reload()
   }
 }
@@ -121,12 +120,12 @@ test "an admission only answers for its own connection" {
   ])
 
   dropouts = "2 dropouts, 1m 00s: 9:06:00–9:06:30, 9:10:00–9:10:30"
-  expect line_for(tab, "Maria Ortiz") == "Present in part, 5m 00s"
+  expect figures_of(tab, "Maria Ortiz") == "Present in part, 5m 00s"
   expect tab.texts(css(".remark"))
     == ["In the waiting room, 9m 00s: 9:05:00–9:06:00, 9:06:30–9:10:00, 9:10:30–9:15:00", dropouts]
   expect questions(tab) == ["Line 4"]
   answer(tab, "Hearing")
-  expect line_for(tab, "Maria Ortiz") == "Present in part, 8m 30s"
+  expect figures_of(tab, "Maria Ortiz") == "Present in part, 8m 30s"
   expect tab.texts(css(".remark"))
     == ["In the waiting room, 5m 30s: 9:05:00–9:06:00, 9:10:30–9:15:00", dropouts]
 }
@@ -140,15 +139,15 @@ test "if one person's plain join meant waiting, the clerk is asked about another
   ])
 
   expect_maria_stuck(tab)
-  expect line_for(tab, "Dana Whitfield") == "Present, 15m 00s"
-  expect line_for(tab, "Amara Okafor") == "Present, 15m 00s"
+  expect figures_of(tab, "Dana Whitfield") == present
+  expect figures_of(tab, "Amara Okafor") == present
   expect questions(tab) == ["Line 3"]
 }
 
 test "with nothing to suggest otherwise, a plain join is in the hearing" {
   tab = open_morning(five_people, ["9:01:00 Maria Ortiz joined", "9:25:00 Maria Ortiz left"])
   expect questions(tab).is_empty()
-  expect line_for(tab, "Maria Ortiz") == "Present, 15m 00s"
+  expect figures_of(tab, "Maria Ortiz") == present
 }
 
 test "a plain join from the waiting room is an admission, and a rejoin after it is in the hearing" {
@@ -160,7 +159,7 @@ test "a plain join from the waiting room is an admission, and a rejoin after it 
   ])
 
   expect questions(tab).is_empty()
-  expect line_for(tab, "Maria Ortiz") == "Present, with dropouts, 14m 30s"
+  expect figures_of(tab, "Maria Ortiz") == "Present, with dropouts, 14m 30s"
   expect tab.texts(css(".remark")) == ["1 dropout, 30s: 9:08:00–9:08:30"]
 }
 
@@ -179,7 +178,7 @@ test "the clerk is asked which of two devices with one name took a new one" {
   expect_maria_stuck(tab)
   answer(tab, "Hearing")
   expect questions(tab).is_empty()
-  expect line_for(tab, "Maria Ortiz") == "Present, 15m 00s"
+  expect figures_of(tab, "Maria Ortiz") == present
 }
 
 test "the clerk is asked which of two devices with one name left" {
@@ -196,7 +195,7 @@ test "the clerk is asked which of two devices with one name left" {
   expect_maria_stuck(tab)
   answer(tab, "Waiting room")
   expect questions(tab).is_empty()
-  expect line_for(tab, "Maria Ortiz") == "Present, 15m 00s"
+  expect figures_of(tab, "Maria Ortiz") == present
 }
 
 test "a row's “In Waiting Room” counts, though another column names its room" {
@@ -212,7 +211,7 @@ test "the clerk is asked about a row that speaks of waiting in other words" {
   ]
   expect_maria_stuck(tab)
   answer(tab, "Hearing")
-  expect line_for(tab, "Maria Ortiz") == "Present, 15m 00s"
+  expect figures_of(tab, "Maria Ortiz") == present
 }
 
 test "a double click doesn't let the next person in too" {
@@ -224,6 +223,6 @@ test "a double click doesn't let the next person in too" {
 
   go(tab, "Paste")
   tab.double_click(css(".finding:first-child button", text: "Hearing"))
-  expect line_for(tab, "Dana Whitfield") == "Present, 15m 00s"
+  expect figures_of(tab, "Dana Whitfield") == present
   expect_maria_stuck(tab)
 }
