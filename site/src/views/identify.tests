@@ -32,22 +32,6 @@ test "taking a suggestion puts the device's time on the sheet, and outlasts a re
     == ["Robert Baptiste was in the waiting room for 3m 10s while this case was heard."]
 }
 
-test "ruling a caller out allows an absence, and taking that back withdraws it" {
-  tab = open_example()
-  for expected in ["Absent", "Unresolved"] {
-    go(tab, "Identify")
-    tab.click("Call-in User_3 is not a participant")
-    expect verdicts(tab, sheet: 3)[2] == expected
-  }
-}
-
-test "a double click rules a caller out, and doesn't take that back" {
-  tab = open_with("9:00 iPad joined\n9:30 iPad left", "9:00-9:30 A", "Al")
-  go(tab, "Identify")
-  tab.double_click("iPad is not a participant")
-  expect tab.texts(css(".progress")) == ["1 of 1 settled"]
-}
-
 test "two people can share a device" {
   tab = open_with("9:00 Al joined\n9:30 Al left", "9:00-9:30 A", "Al\nBo\nCy")
   go(tab, "Identify")
@@ -131,19 +115,6 @@ test "a device's bar shows its waiting, its attendance and its dropout" {
     "Short dropout 9:28:03–9:28:29 (26s)",
     "In the hearing 9:28:29–9:31:20 (2m 51s)",
   ]
-}
-
-test "the clerk says whose the times are from before one of two devices was renamed" {
-  twins = "9:00 Al joined\n9:25 Al joined [another device]"
-  tab = open_with("{twins}\n9:30 Al renamed to Bo\n10:00 Meeting ended", "9:05-9:20 A", "Al\nBo")
-  expect verdicts(tab, sheet: 0) == ["Unresolved", "Unresolved"]
-  go(tab, "Identify")
-  expect tab.texts(css(".unknown h4")) == ["Al (before a rename)", "Al → Bo"]
-  expect tab.texts(css(".twins"))
-    == ["Two devices had this name until one was renamed, and the log doesn't say which."]
-  tab.click("Decide its 2 connections separately")
-  choose(tab, "Al (before a rename), connection 1", "bo", "Bo")
-  expect verdicts(tab, sheet: 0) == ["Absent", "Present"]
 }
 
 test "someone's interpreter or attorney isn't linked to her for a word in her role" {

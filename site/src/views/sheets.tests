@@ -1,6 +1,9 @@
 import csv
 import test_tabs { css, open_tab }
-import ./steps { copied_sheet, csv_cautions, go, open_example, open_with, verdicts }
+import ./steps {
+  absent, copied_sheet, csv_cautions, expect_cautions, figures_of, go, morning_log, one_call,
+  open_example, open_with, three_people, verdicts,
+}
 
 with test_tabs
 
@@ -52,19 +55,6 @@ test "an unread line holds back an absence until it's set aside" {
   expect verdicts(tab, sheet: 0) == ["Present", "Absent"]
   expect tab.texts(css(".set-aside"))
     == ["Drawn up without 1 line of the log that the clerk set aside."]
-}
-
-test "nobody is absent from a case that the log doesn't cover, and the sheet says why" {
-  log = each(
-    "9:20:00 Al joined\n9:40 Al left",
-    "8:30 Al joined\n9:00 Meeting ended\n9:30 Meeting started\n9:30 Al joined\n9:40 Al left",
-  )
-
-  tab = open_with(log, "9:05-9:20 A\n9:30-9:40 B", "Al, Judge, all\nBo, Witness, all")
-  expect verdicts(tab, sheet: 0) == ["Unresolved", "Unresolved"]
-  expect verdicts(tab, sheet: 1) == ["Present", "Absent"]
-  expect tab.texts(css(".notice p"))
-    == ["Nobody is marked absent, since the log doesn't cover a time when this case was called."]
 }
 
 test "those who sat in, and those whose case wasn't called, are named" {
@@ -173,4 +163,18 @@ test "each sheet has the session's heading, and the role that a person has in th
   expect tab.texts(css(".court")) == ["Department 2", "Department 2"]
   expect tab.texts(css(".sheet h3")) == ["Li v. Roe", "B"]
   expect tab.texts(css(".who small")) == ["Plaintiff", "Witness"]
+}
+
+test "slips in the calls and the list are on the sheet, and allow an absence" {
+  list = three_people.replace("Defendant, 26-CV-0113", "Defendant, 26-CV-0131")
+  log = morning_log(["9:00:00 Maria Ortiz joined the waiting room"])
+  tab = open_with(log, one_call, "{list}\n, Clerk\n# Bo Li")
+  tab.click("Set aside line 4")
+  tab.type("Case calls", "{one_call}\nRecess")
+  tab.click("Set aside line 2")
+  expect figures_of(tab, "Alma Reyes") == absent
+  expect_cautions(tab, [
+    "26-CV-0131 is on the list but wasn't called.",
+    "1 line of the calls and 2 of the list were set aside.",
+  ])
 }

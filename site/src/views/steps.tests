@@ -206,3 +206,20 @@ pub fn sign(tab: BrowserTab, number: Str, name: Str = "T. Brooks") {
 
 // Returns each sheet's mark as a draft, or else the line that says who checked it.
 pub fn standings(tab: BrowserTab) -> List<Text> { tab.texts(css(".stamp, .checked")) }
+
+pub fn rule_out(tab: BrowserTab, device: Str) {
+  go(tab, "Identify")
+  tab.click("{device} is not a participant")
+}
+
+// Expects these cautions and no others on the screen, in print, as text and on each row of the CSV.
+pub fn expect_cautions(tab: BrowserTab, cautions: [Text]) {
+  go(tab, "Sheets")
+  expect tab.texts(css(".notice p")) == cautions
+  tab.click("Copy 26-CV-0113 as text")
+  expect tab.copied()?.ends_with("\n\n{cautions.join("\n")}") == true
+  expect csv_cautions(tab) == List.filled(verdicts(tab, sheet: 0).size, cautions.join(" "))
+  tab.set_printing(true)
+  expect tab.texts(css(".notice p")) == cautions
+  tab.set_printing(false)
+}

@@ -1,8 +1,9 @@
-// From the pasted log to the sheet, for the ways in which a log shows someone who wasn't let in.
+// From the pasted log to the sheet, for the ways in which a log shows whether someone was let in.
 import test_tabs { BrowserTab, css }
 import ./steps {
-  absent, answer, csv_cautions, figures_of, five_people, go, open_lines, open_morning, open_with,
-  present, questions, stuck, two_calls, unresolved,
+  absent, answer, csv_cautions, figures, figures_of, five_people, four_people, go, one_call,
+  open_lines, open_morning, open_with, present, questions, stuck, three_people, two_calls,
+  unresolved,
 }
 
 with test_tabs
@@ -225,4 +226,74 @@ test "a double click doesn't let the next person in too" {
   tab.double_click(css(".finding:first-child button", text: "Hearing"))
   expect figures_of(tab, "Dana Whitfield") == present
   expect_maria_stuck(tab)
+}
+
+test "a row whose event is “Admitted” is an admission, though its cell says “Waiting room”" {
+  log = """
+    Time,Name,Event,Location
+    8:55,Amara Okafor,Joined,Meeting
+    9:00,Maria Ortiz,Joined,Waiting room
+    9:08,Maria Ortiz,Admitted,Waiting room
+    9:30,Maria Ortiz,Left,Meeting
+    10:00,Amara Okafor,Left,Meeting
+    """
+  tab = open_with(log, one_call, three_people)
+  expect questions(tab).is_empty()
+  expect figures(tab, sheet: 0) == ["Present in part, 12m 00s", absent]
+  expect tab.texts(css(".remark")) == ["In the waiting room, 3m 00s: 9:05:00–9:08:00"]
+}
+
+const comes_back = """
+  9:01:00 Maria Ortiz was admitted
+  9:08:00 Maria Ortiz left
+  9:09:00 Maria Ortiz joined
+  """
+
+test "where “joined” means waiting, the clerk is asked about a rejoin that's never admitted" {
+  tab = open_morning(four_people, ["9:00:00 Maria Ortiz joined", comes_back])
+  expect questions(tab) == ["Line 5"]
+  expect figures(tab, sheet: 0) == ["Present in part, 3m 00s", unresolved]
+  expect tab.texts(css("tr:has(.waited) .who b")) == ["Maria Ortiz"]
+  expect tab.texts(css(".remark"))
+    == ["In the waiting room, 11m 00s: 9:09:00–9:20:00", "1 dropout, 1m 00s: 9:08:00–9:09:00"]
+  answer(tab, "Hearing")
+  expect figures(tab, sheet: 0) == ["Present, with dropouts, 14m 00s", absent]
+}
+
+test "where the log names the waiting room, that rejoin is in the hearing" {
+  tab = open_morning(four_people, ["9:00:00 Maria Ortiz joined the waiting room", comes_back])
+  expect questions(tab).is_empty()
+  expect figures(tab, sheet: 0) == ["Present, with dropouts, 14m 00s", absent]
+}
+
+test "the clerk is asked about someone who “joined” and is then still waiting" {
+  tab = open_morning(four_people, [
+    "9:00:00 Maria Ortiz joined",
+    "9:30:00 Maria Ortiz is still waiting to be admitted",
+  ])
+
+  expect questions(tab) == ["Line 2"]
+  expect figures(tab, sheet: 0) == [stuck, unresolved]
+  expect tab.texts(css(".remark")) == ["In the waiting room, 15m 00s: 9:05:00–9:20:00"]
+  answer(tab, "Hearing")
+  expect figures(tab, sheet: 0) == [present, absent]
+}
+
+test "someone who returns from a breakout was present before it" {
+  set_time_limit(120s)
+  arrival = "9:00:00 Maria Ortiz {each("joined the meeting", "joined")}"
+  tab = open_morning(four_people, [arrival, "9:25:00 Maria Ortiz returned to the main room"])
+  expect figures(tab, sheet: 0) == [present, absent]
+  expect questions(tab).is_empty()
+}
+
+test "someone who returns from the waiting room is admitted" {
+  tab = open_morning(four_people, [
+    "9:00:00 Maria Ortiz joined the waiting room",
+    "9:10:00 Maria Ortiz returned to the main room",
+  ])
+
+  expect figures(tab, sheet: 0) == ["Present in part, 10m 00s", absent]
+  expect tab.texts(css("tr:has(.waited) .who b")) == ["Maria Ortiz"]
+  expect tab.texts(css(".remark")) == ["In the waiting room, 5m 00s: 9:05:00–9:10:00"]
 }

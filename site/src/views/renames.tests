@@ -1,0 +1,45 @@
+// Whose a device is, if the log shows it taking a new name.
+import test_tabs { BrowserTab, css }
+import ./steps {
+  absent, choose, figures, go, one_call, open_morning, open_with, present, three_people, unresolved,
+  verdicts,
+}
+
+with test_tabs
+
+fn open_renamed(first_name: Str, list: Str) -> BrowserTab {
+  open_morning(
+    list,
+    ["9:00:00 {first_name} joined the meeting", "9:22:00 {first_name} renamed to Maria Ortiz"],
+    calls: one_call,
+  )
+}
+
+test "a device that may have changed hands is left to the clerk, who can share it" {
+  tab = open_renamed("Ms. Reyes", three_people)
+  expect figures(tab, sheet: 0) == [unresolved, unresolved]
+  go(tab, "Identify")
+  expect tab.texts(css("[aria-label='For you to decide'] h4")) == ["Ms. Reyes → Maria Ortiz"]
+  expect tab.texts(css(".suggestion b")) == ["Maria Ortiz?", "Alma Reyes?"]
+  tab.click("Ms. Reyes → Maria Ortiz is Maria Ortiz")
+  choose(tab, "Ms. Reyes → Maria Ortiz", "alma", "Alma Reyes")
+  expect figures(tab, sheet: 0) == [present, present]
+}
+
+test "a device whose earlier name fits its owner is linked, though it fits someone else too" {
+  tab = open_renamed("Maria's iPhone", "{three_people}\nMaria Lopez, Witness, 26-CV-0113")
+  expect figures(tab, sheet: 0) == [present, absent, absent]
+}
+
+test "the clerk says whose the times are from before one of two devices was renamed" {
+  twins = "9:00 Al joined\n9:25 Al joined [another device]"
+  tab = open_with("{twins}\n9:30 Al renamed to Bo\n10:00 Meeting ended", "9:05-9:20 A", "Al\nBo")
+  expect verdicts(tab, sheet: 0) == ["Unresolved", "Unresolved"]
+  go(tab, "Identify")
+  expect tab.texts(css(".unknown h4")) == ["Al (before a rename)", "Al → Bo"]
+  expect tab.texts(css(".twins"))
+    == ["Two devices had this name until one was renamed, and the log doesn't say which."]
+  tab.click("Decide its 2 connections separately")
+  choose(tab, "Al (before a rename), connection 1", "bo", "Bo")
+  expect verdicts(tab, sheet: 0) == ["Absent", "Present"]
+}
