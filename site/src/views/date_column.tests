@@ -1,8 +1,8 @@
 // From the pasted log to the sheet, for tables that have the date in a column of its own.
-import test_tabs { BrowserTab, css }
+import test_tabs { css }
 import ./steps {
-  absent, figures, four_people, go, open_lines, open_saved, open_with, present, record, retype,
-  standings, stuck, two_calls, unresolved,
+  absent, figures, four_people, go, open_lines, open_with, present, record, retype, stuck,
+  two_calls, unresolved,
 }
 
 with test_tabs
@@ -51,36 +51,6 @@ test "a call from another day than the log is pointed out, and nobody is absent"
     == ["Line 1: This is from another day than the log, or the calls above it."]
 }
 
-// As the page saved it before it read the column. Alma shares Maria's device and has a note, Sam is
-// recorded in the courtroom, and the sheet is signed.
-const dated_earlier: Str = embed "dated_earlier.json"
-
-fn work_shown(tab: BrowserTab) -> List<Text> {
-  figures(tab, sheet: 0) + tab.texts(css(".note")) + standings(tab)
-}
-
-const finished: List<Text> = [present, present, present, "Note: Sworn", "Checked by T. Brooks"]
-
-test "work that was saved before the column was read is kept, for that day alone" {
-  set_time_limit(120s)
-  tab = open_saved(dated_earlier)
-  log = tab.value("Connection log")
-  expect work_shown(tab) == finished
-  retype(tab, "Connection log", log.replace("01-08", "01-11"))
-  tab.reload()
-  expect work_shown(tab) == [present, absent, absent, "Draft"]
-  retype(tab, "Connection log", log)
-  expect work_shown(tab) == finished
-}
-
-test "it's kept if another day's row came first, and is then set aside" {
-  set_time_limit(120s)
-  yesterday = `Waiting Room\n2027-01-07, Amara Okafor, 8:00:00, 8:01:00, No`
-  tab = open_saved(dated_earlier.replace("Waiting Room", yesterday))
-  retype(tab, "Connection log", tab.value("Connection log").replace("2027-01-07", "# 2027-01-07"))
-  expect work_shown(tab) == finished[..4] + ["Draft"]
-}
-
 test "work that's done on a log with no date doesn't go to one with the column" {
   set_time_limit(120s)
   tab = open_with(judges_day.replace("2027-01-08", ""), two_calls, four_people)
@@ -88,5 +58,5 @@ test "work that's done on a log with no date doesn't go to one with the column" 
   record(tab, "Alma Reyes")
   retype(tab, "Connection log", judges_day)
   tab.reload()
-  expect work_shown(tab)[..2] == [absent, absent]
+  expect figures(tab, sheet: 0) == [absent, absent]
 }

@@ -2,7 +2,7 @@
 import test_tabs { BrowserTab, css }
 import ./steps {
   absent, figures, five_people, go, one_call, open_example, open_morning, open_with, present,
-  retype, rule_out, three_people, unresolved, verdicts,
+  relist, rule_out, three_people, unresolved, verdicts,
 }
 
 with test_tabs
@@ -55,7 +55,7 @@ test "it also lapses when someone who was only suggested becomes a sure match" {
   expect tab.texts(css(".suggestion b")) == ["Robert Baptiste?"]
   rule_out(tab, "Bobby's Galaxy")
   expect figures(tab, sheet: 1)[1] == absent
-  retype(tab, "Expected participants", "{five_people}, Bobby's Galaxy")
+  relist(tab, "{five_people}, Bobby's Galaxy")
   expect figures(tab, sheet: 1)[1] == present
   rule_out(tab, "Bobby's Galaxy")
   expect figures(tab, sheet: 1)[1] == absent

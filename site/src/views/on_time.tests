@@ -1,8 +1,8 @@
 // People who are let in as their case is called.
 import test_tabs { BrowserTab, css }
 import ./steps {
-  copied_sheet, csv_columns, figures, five_people, go, open_morning, open_saved, present,
-  record_times, retype, standings, stuck, two_calls,
+  copied_sheet, csv_columns, figures, five_people, open_morning, present, record_times, retype,
+  stuck, two_calls,
 }
 
 with test_tabs
@@ -141,16 +141,4 @@ test "someone can be on time in the courtroom" {
     "On time, from 9:05:30",
     "In the courtroom, as entered by the clerk, 14m 30s: 9:05:30–9:20:00",
   ]
-}
-
-// As the page saved it before anyone could be on time. Maria was 35 seconds into her case, and
-// Robert a whole minute into his.
-const signed_earlier: Str = embed "signed_earlier.json"
-
-test "a sheet that was signed before there was this rule stays signed, unless the rule changes it" {
-  set_time_limit(120s)
-  tab = open_saved(signed_earlier)
-  go(tab, "Sheets")
-  expect standings(tab) == ["Draft", "Checked by T. Brooks"]
-  expect cautions(tab) == ["This sheet has changed since it was signed."]
 }

@@ -223,3 +223,13 @@ pub fn expect_cautions(tab: BrowserTab, cautions: [Text]) {
   expect tab.texts(css(".notice p")) == cautions
   tab.set_printing(false)
 }
+
+pub fn relist(tab: BrowserTab, list: Str) { retype(tab, "Expected participants", list) }
+
+// Returns what Identify asks, having checked that just the same is open under Paste.
+pub fn asked(tab: BrowserTab) -> List<Text> {
+  go(tab, "Identify")
+  questions = tab.texts(css(".unknown .question"))
+  expect open_lines(tab) == questions.map(it => "{it} Check who has it under Identify.")
+  questions
+}

@@ -2,7 +2,7 @@
 import test_tabs { BrowserTab, css }
 import ./steps {
   absent, figures, five_people, go, morning_log, open_lines, open_morning, open_with, present,
-  record, retype, set_note, sign, standings, two_calls, unresolved,
+  record, relist, retype, set_note, sign, standings, two_calls, unresolved,
 }
 
 with test_tabs
@@ -14,7 +14,7 @@ test "an entry that loses its row is an open line, until the row is back or it's
   set_time_limit(120s)
   tab = open_morning(five_people, [])
   record(tab, "Maria Ortiz")
-  retype(tab, "Expected participants", renamed)
+  relist(tab, renamed)
   expect figures(tab) == List.filled(5, unresolved)
   sign(tab, "26-CV-0113")
   sign(tab, "26-CV-0127")
@@ -22,7 +22,7 @@ test "an entry that loses its row is an open line, until the row is back or it's
   expect open_lines(tab)
     == ["Your {marias_entry} has lost its row. Mend the list or the calls, or remove it."]
   expect tab.texts(css(".to-do")) == ["1 to check"]
-  retype(tab, "Expected participants", five_people)
+  relist(tab, five_people)
   expect figures(tab, sheet: 0) == [absent, present, absent]
   go(tab, "Paste")
   tab.type("Expected participants", renamed)

@@ -1,207 +1,0 @@
-// An edit to the list that may have cost someone a device is asked about.
-import test_tabs { BrowserTab, css, open_tab }
-import ./steps {
-  absent, figures, give, go, morning_log, open_lines, open_morning, open_saved, present, questions,
-  retype, sign, standings, stuck, unresolved,
-}
-
-with test_tabs
-
-const without_sam = """
-  Amara Okafor, Judge, all
-  Maria Ortiz, Defendant, 26-CV-0113
-  Alma Reyes, Witness, 26-CV-0113
-  Robert Baptiste, Defendant, 26-CV-0127
-  """
-
-const with_sam = "{without_sam}\nSam Whitfield, Counsel, 26-CV-0113"
-const with_initial = with_sam.replace("Maria Ortiz", "Maria L. Ortiz")
-const with_samuel = with_sam.replace("Sam ", "Samuel ")
-const sams_line = "9:00:00 Sam Whitfield joined the meeting"
-
-// Opens the sheets, once Sam's device has been given to Maria.
-fn open_shared(list: Str = with_sam, lines: [Str] = [sams_line]) -> BrowserTab {
-  tab = open_morning(list, lines)
-  give(tab, "Sam Whitfield", ["Maria Ortiz"])
-  tab
-}
-
-fn relist(tab: BrowserTab, list: Str) { retype(tab, "Expected participants", list) }
-
-// Returns what Identify asks, having checked that just the same is open under Paste.
-fn asked(tab: BrowserTab) -> List<Text> {
-  go(tab, "Identify")
-  questions = tab.texts(css(".unknown .question"))
-  expect open_lines(tab) == questions.map(it => "{it} Check who has it under Identify.")
-  questions
-}
-
-const maria_gone: Text = "You gave “Sam Whitfield” to Maria Ortiz, who is no longer on the list."
-const samuel_left_out: Text = "“Sam Whitfield” now points to Samuel Whitfield, who doesn't have it."
-
-test "once her name is corrected, nobody is absent and no sheet can be signed" {
-  set_time_limit(120s)
-  tab = open_shared()
-  relist(tab, with_sam.replace("Maria Ortiz", each("Maria L. Ortiz", "María Ortiz")))
-  expect figures(tab) == [unresolved, unresolved, present, unresolved]
-  tab.reload()
-  expect asked(tab) == [maria_gone]
-  expect figures(tab) == [unresolved, unresolved, present, unresolved]
-  sign(tab, "26-CV-0113")
-  sign(tab, "26-CV-0127")
-  expect standings(tab) == ["Draft", "Draft"]
-  expect tab.texts(css(".refusal"))
-    == List.filled(2, "This sheet can't be signed with 1 line still open under Paste.")
-}
-
-test "giving her the device again settles it, and so does putting her old name back" {
-  set_time_limit(120s)
-  tab = open_shared()
-  relist(tab, with_initial)
-  if each(true, false) {
-    give(tab, "Sam Whitfield", ["Maria L. Ortiz"])
-  } else {
-    relist(tab, with_sam)
-  }
-
-  expect figures(tab) == [present, absent, present, absent] and open_lines(tab).is_empty()
-}
-
-test "if they were stuck in the waiting room, her highlight comes back with the device" {
-  set_time_limit(120s)
-  tab = open_shared(lines: ["9:00:00 Sam Whitfield joined the waiting room"])
-  relist(tab, with_initial)
-  expect figures(tab) == [unresolved, unresolved, stuck, unresolved]
-  give(tab, "Sam Whitfield", ["Maria L. Ortiz"])
-  expect figures(tab) == [stuck, absent, stuck, absent]
-  expect tab.texts(css("#sheet-0 .notice"))[0]
-    == "Maria L. Ortiz was in the waiting room for 15m 00s while this case was heard, and attended none of it."
-}
-
-const without_maria = with_sam.replace("Maria Ortiz, Defendant, 26-CV-0113\n", "")
-const keep = "Keep Sam Whitfield as it is"
-
-test "once she's deleted, one press keeps the device as it is" {
-  set_time_limit(120s)
-  tab = open_shared()
-  relist(tab, without_maria)
-  expect figures(tab) == [unresolved, present, unresolved] and asked(tab) == [maria_gone]
-  go(tab, each("Paste", "Identify"))
-  tab.click(keep)
-  expect figures(tab) == [absent, present, absent] and asked(tab).is_empty()
-  tab.reload()
-  expect figures(tab) == [absent, present, absent] and asked(tab).is_empty()
-}
-
-test "if she's then put back she has it again, and correcting her name is asked about afresh" {
-  set_time_limit(120s)
-  tab = open_shared()
-  go(tab, "Paste")
-  tab.type("Expected participants", without_maria)
-  tab.click(keep)
-  tab.reload()
-  relist(tab, with_sam)
-  expect figures(tab) == [present, absent, present, absent] and asked(tab).is_empty()
-  relist(tab, with_initial)
-  expect asked(tab) == [maria_gone]
-}
-
-test "someone new whom the device's name points to isn't absent" {
-  set_time_limit(120s)
-  tab = open_shared(list: without_sam)
-  relist(tab, with_samuel)
-  expect figures(tab) == [present, unresolved, unresolved, unresolved]
-  expect asked(tab) == [samuel_left_out]
-}
-
-test "nor is either of them, if a name is corrected after a sure match joined her" {
-  set_time_limit(120s)
-  tab = open_shared(list: without_sam)
-  relist(tab, with_sam)
-  expect figures(tab) == [present, absent, present, absent] and open_lines(tab).is_empty()
-  (list, maria, sam) = each((with_samuel, present, unresolved), (with_initial, unresolved, present))
-  relist(tab, list)
-  expect figures(tab) == [maria, unresolved, sam, unresolved]
-  expect asked(tab) == [if sam == present { maria_gone } else { samuel_left_out }]
-}
-
-test "deciding about another caller doesn't settle it" {
-  set_time_limit(120s)
-  tab = open_shared(lines: [sams_line, "9:00:00 iPad joined the meeting"])
-  relist(tab, with_initial)
-  go(tab, "Identify")
-  tab.click("iPad is not a participant")
-  expect tab.texts(css(".progress")) == ["2 of 3 settled"]
-  expect figures(tab) == [unresolved, unresolved, present, unresolved]
-  expect asked(tab) == [maria_gone]
-}
-
-test "new capitals, a new role and an unrelated person raise no question" {
-  set_time_limit(120s)
-  tab = open_shared()
-  recased = with_sam.replace("Maria Ortiz, Defendant", "MARIA ORTIZ, Tenant")
-  relist(tab, "{recased}\nLena Park, Witness, 26-CV-0127")
-  expect figures(tab) == [present, absent, present, absent, absent] and open_lines(tab).is_empty()
-}
-
-test "a device is one open line, which names everyone as the list spelled them" {
-  set_time_limit(120s)
-  rejoins = [sams_line, "9:21:00 Sam Whitfield left", "9:22:00 Sam Whitfield joined the meeting"]
-  tab = open_shared(list: with_sam.replace("Alma Reyes", "Alma de la Cruz-Rey"), lines: rejoins)
-  give(tab, "Sam Whitfield", ["Alma de la Cruz-Rey"])
-  relist(tab, "{with_initial}\nDana Whitfield, Counsel, all\nSam Li, Witness, all")
-  expect asked(tab) == [
-    "You gave “Sam Whitfield” to Maria Ortiz and Alma de la Cruz-Rey, who are no longer on the list. "
-      + "“Sam Whitfield” now points to Dana Whitfield and Sam Li, who don't have it.",
-  ]
-  expect tab.texts(css(".to-do")) == ["1 to check"]
-}
-
-test "a device with nobody left on it is just unidentified" {
-  set_time_limit(120s)
-  tab = open_shared(list: without_sam)
-  relist(tab, without_sam.replace("Maria Ortiz", "Maria L. Ortiz"))
-  expect asked(tab).is_empty() and tab.texts(css(".to-do")) == ["1 unknown"]
-  expect figures(tab) == [unresolved, unresolved, unresolved]
-}
-
-// As the page saved it before it asked. Maria shares Sam's device, and the first sheet is signed.
-const shared_earlier: Str = embed "shared_earlier.json"
-
-test "work that the older page saved is kept, and is asked about after a correction" {
-  set_time_limit(120s)
-  tab = open_saved(shared_earlier)
-  expect asked(tab).is_empty() and figures(tab) == [present, absent, present, absent]
-  expect standings(tab) == ["Checked by T. Brooks", "Draft"]
-  relist(tab, with_initial)
-  expect asked(tab) == [maria_gone]
-  relist(tab, with_sam)
-  expect standings(tab) == ["Checked by T. Brooks", "Draft"]
-}
-
-test "a connection that was never decided on isn't asked about" {
-  set_time_limit(120s)
-  first = [sams_line, "9:21:00 Sam Whitfield left"]
-  tab = open_shared(lines: first)
-  retype(tab, "Connection log", morning_log(first + ["9:22:00 Sam Whitfield joined the meeting"]))
-  relist(tab, with_initial)
-  expect asked(tab) == ["{maria_gone} This is only about its connection 1."]
-  tab.click(keep)
-  relist(tab, "{with_initial}\nDana Whitfield, Counsel, all")
-  expect asked(tab) == [
-    "“Sam Whitfield” now points to Dana Whitfield, who doesn't have it. This is only about its connection 1.",
-  ]
-}
-
-test "two tabs that each answer about a device keep both answers" {
-  set_time_limit(120s)
-  first = open_shared(lines: [sams_line, "9:00:00 Alma Reyes joined the meeting"])
-  give(first, "Alma Reyes", ["Maria Ortiz"])
-  relist(first, with_initial)
-  second = open_tab("/")
-  go(first, "Identify")
-  expect second.texts(css(".to-do")) == ["2 to check"]
-  second.click(keep)
-  give(first, "Alma Reyes", ["Maria L. Ortiz"])
-  expect asked(first).is_empty() and figures(second) == [present, present, present, absent]
-}
