@@ -1,7 +1,7 @@
 import test_tabs { css }
 import ./steps {
-  absent, copied_sheet, csv_columns, figures, five_people, open_morning, present, record,
-  record_times, remove_entry, retype, two_calls,
+  absent, copied_sheet, csv_columns, figures, five_people, four_people, open_morning, present,
+  record, record_times, remove_entry, retype, two_calls,
 }
 
 with test_tabs
@@ -99,4 +99,15 @@ test "times outside a person's cases count for nothing, and a double click remov
   tab.double_click("Remove the entry for 9:05–9:10")
   expect tab.texts(css(".entries span")) == ["Recorded for 9:25–9:30, which is outside their cases"]
   expect figures(tab, sheet: 0)[1] == absent
+}
+
+test "an entry for a whole case counts in another of theirs whose call overlaps it" {
+  list = four_people.replace_first("0113", "0113; 26-CV-0127")
+  tab = open_morning(list, [], calls: "9:05-9:20, 26-CV-0113\n9:15-9:30, 26-CV-0127")
+  record(tab, "Maria Ortiz")
+  expect figures(tab) == [present, absent, "Present in part, 5m 00s", absent]
+  expect tab.texts(css("#sheet-1 .remark")) == [
+    "In the courtroom, as entered by the clerk, 5m 00s: 9:15:00–9:20:00",
+    "Not connected, 10m 00s: 9:20:00–9:30:00",
+  ]
 }

@@ -1,8 +1,9 @@
 // What an edit to the list or the log does to the clerk's choice about a device.
 import test_tabs { BrowserTab, css, open_tab }
 import ./steps {
-  absent, add_person, asked, figures, four_people, give, go, morning_log, open_lines, open_morning,
-  present, relist, retype, sign, standings, stuck, unresolved,
+  absent, add_person, asked, figures, figures_of, four_people, give, go, morning_log, open_lines,
+  open_morning, present, relist, retype, set_note, sign, standings, stuck, unresolved,
+  with_marias_phone,
 }
 
 with test_tabs
@@ -25,10 +26,9 @@ test "someone who sits with her lawyer is still present once he's on the list" {
 
 test "two who share a phone still do once its number is on the list" {
   set_time_limit(120s)
-  list = four_people.replace(", (555) 010-4477", "")
-  tab = open_morning(list, ["9:00:00 +1 555 010 4477 joined the meeting"])
+  tab = open_morning(four_people, ["9:00:00 +1 555 010 4477 joined the meeting"])
   give(tab, "+1 555 010 4477", ["Maria Ortiz", "Alma Reyes"])
-  relist(tab, four_people)
+  relist(tab, with_marias_phone)
   expect figures(tab, sheet: 0) == [present, present]
 }
 
@@ -61,14 +61,7 @@ test "if its time is corrected, they're unresolved until the clerk answers" {
   expect figures(tab, sheet: 0) == [present, present]
 }
 
-const without_sam = """
-  Amara Okafor, Judge, all
-  Maria Ortiz, Defendant, 26-CV-0113
-  Alma Reyes, Witness, 26-CV-0113
-  Robert Baptiste, Defendant, 26-CV-0127
-  """
-
-const with_sam = "{without_sam}\nSam Whitfield, Counsel, 26-CV-0113"
+const with_sam = "{four_people}\nSam Whitfield, Counsel, 26-CV-0113"
 const with_initial = with_sam.replace("Maria Ortiz", "Maria L. Ortiz")
 const with_samuel = with_sam.replace("Sam ", "Samuel ")
 const sams_line = "9:00:00 Sam Whitfield joined the meeting"
@@ -152,7 +145,7 @@ test "if she's then put back she has it again, and correcting her name is asked 
 
 test "someone new whom the device's name points to isn't absent" {
   set_time_limit(120s)
-  tab = open_shared(list: without_sam)
+  tab = open_shared(list: four_people)
   relist(tab, with_samuel)
   expect figures(tab) == [present, unresolved, unresolved, unresolved]
   expect asked(tab) == [samuel_left_out]
@@ -160,7 +153,7 @@ test "someone new whom the device's name points to isn't absent" {
 
 test "nor is either of them, if a name is corrected after a sure match joined her" {
   set_time_limit(120s)
-  tab = open_shared(list: without_sam)
+  tab = open_shared(list: four_people)
   relist(tab, with_sam)
   expect figures(tab) == [present, absent, present, absent] and open_lines(tab).is_empty()
   (list, maria, sam) = each((with_samuel, present, unresolved), (with_initial, unresolved, present))
@@ -203,8 +196,8 @@ test "a device is one open line, which names everyone as the list spelled them" 
 
 test "a device with nobody left on it is just unidentified" {
   set_time_limit(120s)
-  tab = open_shared(list: without_sam)
-  relist(tab, without_sam.replace("Maria Ortiz", "Maria L. Ortiz"))
+  tab = open_shared(list: four_people)
+  relist(tab, four_people.replace("Maria Ortiz", "Maria L. Ortiz"))
   expect asked(tab).is_empty() and tab.texts(css(".to-do")) == ["1 unknown"]
   expect figures(tab) == [unresolved, unresolved, unresolved]
 }
@@ -234,4 +227,23 @@ test "two tabs that each answer about a device keep both answers" {
   second.click(keep)
   give(first, "Alma Reyes", ["Maria L. Ortiz"])
   expect asked(first).is_empty() and figures(second) == [present, present, present, absent]
+}
+
+test "a device and a note are each an open line, and both come back with her old name" {
+  set_time_limit(120s)
+  tab = open_shared()
+  set_note(tab, "Maria Ortiz", "Sworn")
+  relist(tab, with_initial)
+  expect tab.texts(css(".to-do")) == ["2 to check"]
+  sign(tab, "26-CV-0113")
+  expect tab.texts(css(".refusal"))
+    == ["This sheet can't be signed with 2 lines still open under Paste."]
+  go(tab, "Paste")
+  tab.click(keep)
+  expect tab.texts(css(".to-do")) == ["1 to check"]
+  expect figures_of(tab, "Maria L. Ortiz") == unresolved
+  relist(tab, with_sam)
+  expect figures(tab, sheet: 0) == [present, absent, present]
+  expect tab.texts(css("#sheet-0 tr:has(.note) .who b")) == ["Maria Ortiz"]
+  expect tab.texts(css(".note")) == ["Note: Sworn"] and open_lines(tab).is_empty()
 }

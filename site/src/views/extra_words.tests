@@ -1,8 +1,8 @@
 // From the pasted log to the sheet, for lines that say more than who went where.
 import test_tabs { css }
 import ./steps {
-  absent, figures, four_people, go, morning_log, open_morning, open_with, present, questions, stuck,
-  two_calls, unresolved,
+  absent, figures, four_people, go, morning_log, open_lines, open_morning, open_with, present,
+  questions, stuck, two_calls, unresolved, with_marias_phone,
 }
 
 with test_tabs
@@ -25,7 +25,7 @@ test "a caller whose audio connects in the waiting room is still waiting, on one
     9:21:00, {phone}, Left
     10:00:00 Meeting ended
     """
-  tab = open_with(each(sentences, rows), two_calls, four_people)
+  tab = open_with(each(sentences, rows), two_calls, with_marias_phone)
   expect figures(tab, sheet: 0) == [stuck, absent]
   expect tab.texts(css("tr:has(.waited) .who b")) == ["Maria Ortiz"]
   expect questions(tab).is_empty()
@@ -34,19 +34,19 @@ test "a caller whose audio connects in the waiting room is still waiting, on one
 }
 
 test "a caller who dialed in to the waiting room is waiting" {
-  tab = open_morning(four_people, ["9:00:00 {phone} joined the waiting room (dialed in)"])
+  tab = open_morning(with_marias_phone, ["9:00:00 {phone} joined the waiting room (dialed in)"])
   expect figures(tab, sheet: 0) == [stuck, absent]
 }
 
 test "lines that begin with the waiting room are pointed out" {
   caller = "[Waiting room] {phone}"
-  tab = open_morning(four_people, ["9:00:00 {caller} joined", "9:21:00 {caller} left"])
+  tab = open_morning(with_marias_phone, ["9:00:00 {caller} joined", "9:21:00 {caller} left"])
   expect figures(tab, sheet: 0) == [unresolved, unresolved]
   expect questions(tab) == ["Line 2", "Line 3"]
 }
 
 test "a line about the audio of a caller who isn't connected is pointed out" {
-  tab = open_morning(four_people, ["9:00:02 {phone} audio connected"])
+  tab = open_morning(with_marias_phone, ["9:00:02 {phone} audio connected"])
   expect figures(tab, sheet: 0) == [unresolved, unresolved]
   expect questions(tab) == ["Line 2"]
 }
@@ -66,13 +66,31 @@ test "a join or a move counts though its line ends in “muted”" {
     ),
   )
 
-  tab = open_morning(four_people, [lines.replace("#", "Maria Ortiz").replace("; ", "\n")])
+  tab = open_morning(with_marias_phone, [lines.replace("#", "Maria Ortiz").replace("; ", "\n")])
   expect figures(tab, sheet: 0) == [maria, absent]
   expect questions(tab).is_empty()
 }
 
 test "a mute of someone who isn't connected is pointed out" {
-  tab = open_morning(four_people, ["9:04:00 Maria Ortiz was muted"])
+  tab = open_morning(with_marias_phone, ["9:04:00 Maria Ortiz was muted"])
   expect figures(tab, sheet: 0) == [unresolved, unresolved]
   expect questions(tab) == ["Line 2"]
+}
+
+test "brackets and hyphens decide whether a line is a leave, an aside or unread" {
+  set_time_limit(120s)
+  (words, expected, pointed_out) = each(
+    (" left (audio)", [Text("Present in part, 5m 00s"), absent], 0),
+    (" left audio", [present, absent], 0),
+    ("-muted", [present, absent], 0),
+    ("-left", [present, unresolved], 1),
+  )
+
+  lines = ["9:00:00 Maria Ortiz joined the meeting", "9:10:00 Maria Ortiz{words}"]
+  tab = open_morning(four_people, lines)
+  expect figures(tab, sheet: 0) == expected
+  expect open_lines(tab) == List<Text>.filled(
+    pointed_out,
+    "Line 3: This doesn't say that someone joined, was admitted, was moved or left.",
+  )
 }

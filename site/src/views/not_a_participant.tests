@@ -1,8 +1,8 @@
 // What ruling a caller out does, and when that lapses.
 import test_tabs { BrowserTab, css }
 import ./steps {
-  absent, figures, five_people, go, one_call, open_example, open_morning, open_with, present,
-  relist, rule_out, three_people, unresolved, verdicts,
+  absent, figures, five_people, four_people, go, one_call, open_example, open_morning, open_with,
+  present, relist, rule_out, three_people, unresolved, verdicts,
 }
 
 with test_tabs
@@ -59,4 +59,13 @@ test "it also lapses when someone who was only suggested becomes a sure match" {
   expect figures(tab, sheet: 1)[1] == present
   rule_out(tab, "Bobby's Galaxy")
   expect figures(tab, sheet: 1)[1] == absent
+}
+
+test "a caller who is ruled out is named on the sheet of each case that they heard" {
+  tab = open_morning(four_people, ["9:00:00 iPad joined the meeting", "9:22:00 iPad left"])
+  rule_out(tab, "iPad")
+  expect figures(tab, sheet: 0) == [absent, absent]
+  expect tab.texts(css("#sheet-0 .onlookers"))
+    == ["Also in the hearing: “iPad” (not a participant)"]
+  expect tab.count(css("#sheet-1 .onlookers")) == 0
 }

@@ -1,8 +1,8 @@
 // How long the clerk's entries, notes and signatures last, and what an edit does to them.
 import test_tabs { BrowserTab, css }
 import ./steps {
-  absent, figures, five_people, go, morning_log, open_lines, open_morning, open_with, present,
-  record, relist, retype, set_note, sign, standings, two_calls, unresolved,
+  absent, figures, five_people, four_people, go, morning_log, open_lines, open_morning, open_with,
+  present, record, relist, retype, set_note, sign, standings, two_calls, unresolved,
 }
 
 with test_tabs
@@ -106,4 +106,19 @@ test "so do those that are made before the clerk answers about the clock" {
   tab.click("Move the times")
   go(tab, "Sheets")
   expect paperwork(tab)[..2] == finished[..2]
+}
+
+test "a note that's made while the log is empty replaces just that row's, once the log is back" {
+  set_time_limit(120s)
+  tab = open_with(dated("2027-01-08"), two_calls, four_people)
+  go(tab, "Sheets")
+  record(tab, "Maria Ortiz")
+  set_note(tab, "Maria Ortiz", "Sworn")
+  set_note(tab, "Alma Reyes", "Late")
+  retype(tab, "Connection log", "")
+  expect figures(tab, sheet: 0) == [unresolved, unresolved] and tab.count(css(".note")) == 0
+  set_note(tab, "Alma Reyes", "Excused")
+  retype(tab, "Connection log", dated("2027-01-08"))
+  expect figures(tab, sheet: 0) == [present, absent]
+  expect tab.texts(css(".note")) == ["Note: Sworn", "Note: Excused"]
 }

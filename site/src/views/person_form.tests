@@ -1,7 +1,7 @@
 import test_tabs { BrowserTab, css }
 import ./steps {
-  absent, add_person, figures, five_people, go, open_morning, present, record, sign, standings,
-  unresolved,
+  absent, add_person, figures, five_people, four_people, go, open_lines, open_morning, present,
+  record, sign, standings, unresolved,
 }
 
 with test_tabs
@@ -63,4 +63,17 @@ test "someone who is added from one of a device's connections is only given that
   tab.click("iPad, connection 2 is someone new")
   add_person(tab, "Owen Pike", "", case: "26-CV-0113")
   expect figures(tab, sheet: 0)[2..] == [unresolved, "Present in part, 5m 00s"]
+}
+
+test "someone who is already on the list gains the role and the case" {
+  tab = open_morning(four_people, ["9:00:00 Alma Reyes joined the meeting"])
+  tab.click("Add a person to 26-CV-0127")
+  add_person(tab, "alma reyes", "Interpreter")
+  expect figures(tab) == [absent, present, present, absent]
+  expect tab.texts(css(".who b"))[2..5] == ["Alma Reyes", "Amara Okafor", "Alma Reyes"]
+  expect tab.texts(css(".who small"))[2..5] == ["Witness", "Judge", "Interpreter"]
+  expect open_lines(tab).is_empty()
+  expect tab.texts(css(".finding p")) == [
+    "Line 5: alma reyes is listed above too. If these are two people, give them different names.",
+  ]
 }

@@ -1,8 +1,8 @@
 // Whose a device is, if the log shows it taking a new name.
 import test_tabs { BrowserTab, css }
 import ./steps {
-  absent, choose, figures, go, one_call, open_morning, open_with, present, three_people, unresolved,
-  verdicts,
+  absent, choose, figures, four_people, go, one_call, open_lines, open_morning, open_with, present,
+  three_people, two_calls, unresolved, verdicts,
 }
 
 with test_tabs
@@ -42,4 +42,19 @@ test "the clerk says whose the times are from before one of two devices was rena
   tab.click("Decide its 2 connections separately")
   choose(tab, "Al (before a rename), connection 1", "bo", "Bo")
   expect verdicts(tab, sheet: 0) == ["Absent", "Present"]
+}
+
+test "a device that takes her name is hers, until the judge ends the meeting" {
+  log = """
+    8:55:00 Amara Okafor joined the meeting
+    9:00:00 iPad joined the meeting
+    9:01:00 iPad changed their name to Maria Ortiz
+    9:30:00 Amara Okafor ended the meeting
+    """
+  tab = open_with(log, two_calls, four_people)
+  expect open_lines(tab).is_empty()
+  expect figures(tab, sheet: 0) == [present, absent]
+  expect tab.texts(css("#sheet-0 .devices")) == ["As “iPad → Maria Ortiz”"]
+  expect verdicts(tab, sheet: 1) == ["Present in part", "Unresolved"]
+  expect tab.texts(css("#sheet-1 .attended")) == ["5m 00s", "0s"]
 }

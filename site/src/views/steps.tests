@@ -6,7 +6,7 @@ import test_tabs { BrowserTab, css, open_blank_tab, open_tab }
 pub const one_call = "9:05-9:20, 26-CV-0113, Hale v. Ortiz"
 pub const two_calls = "9:05-9:20, 26-CV-0113\n9:25-9:40, 26-CV-0127"
 
-// This list is for `one_call`, and the other two are for `two_calls`.
+// This list is for `one_call`, and the others are for `two_calls`.
 pub const three_people = """
   Amara Okafor, Judge, all
   Maria Ortiz, Defendant, 26-CV-0113
@@ -15,10 +15,12 @@ pub const three_people = """
 
 pub const four_people = """
   Amara Okafor, Judge, all
-  Maria Ortiz, Defendant, 26-CV-0113, (555) 010-4477
+  Maria Ortiz, Defendant, 26-CV-0113
   Alma Reyes, Witness, 26-CV-0113
   Robert Baptiste, Defendant, 26-CV-0127
   """
+
+pub const with_marias_phone = four_people.replace_first("0113", "0113, (555) 010-4477")
 
 pub const five_people = """
   Amara Okafor, Judge, all
@@ -43,10 +45,14 @@ pub fn open_example() -> BrowserTab {
 // Pastes the three texts, and stays on Paste.
 pub fn open_with(log: Str, calls: Str, list: Str) -> BrowserTab {
   tab = open_tab("/")
+  paste(tab, log, calls, list)
+  tab
+}
+
+pub fn paste(tab: BrowserTab, log: Str, calls: Str, list: Str) {
   tab.type("Connection log", log)
   tab.type("Case calls", calls)
   tab.type("Expected participants", list)
-  tab
 }
 
 // Pastes a morning whose log has these lines, and goes on to its sheets.

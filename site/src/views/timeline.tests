@@ -1,6 +1,7 @@
 import test_tabs { BrowserTab, css }
 import ./steps {
-  five_people, go, open_example, open_morning, open_with, record, record_times, verdicts,
+  figures_of, five_people, four_people, go, morning_log, open_example, open_morning, open_with,
+  paste, record, record_times, two_calls, verdicts,
 }
 
 with test_tabs
@@ -122,4 +123,25 @@ test "there's a timeline of the courtroom even if nobody called in" {
   record(tab, "Al")
   go(tab, "Timeline")
   expect column(tab, ".total") == ["Al: 15m 00s"]
+}
+
+test "the limit outlasts a reload, and not Start over" {
+  set_time_limit(120s)
+  lines = [
+    "9:00:00 Maria Ortiz joined the meeting",
+    "9:10:00 Maria Ortiz left",
+    "9:13:00 Maria Ortiz joined the meeting",
+  ]
+
+  tab = open_morning(four_people, lines)
+  expect figures_of(tab, "Maria Ortiz") == "Present in part, 12m 00s"
+  go(tab, "Timeline")
+  tab.type("Longest short dropout", "5 minutes")
+  tab.reload()
+  expect figures_of(tab, "Maria Ortiz") == "Present, with dropouts, 12m 00s"
+  expect tab.texts(css(".remark")) == ["1 dropout, 3m 00s: 9:10:00–9:13:00"]
+  tab.click("Start over")
+  tab.click("Erase it all")
+  paste(tab, morning_log(lines), two_calls, four_people)
+  expect figures_of(tab, "Maria Ortiz") == "Present in part, 12m 00s"
 }
