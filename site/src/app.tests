@@ -41,7 +41,6 @@ test "with nothing pasted, each stage says what it needs" {
 }
 
 test "random use of the example breaks nothing" {
-  set_time_limit(120s)
   tab = open_example()
   go(tab, each("Paste", "Identify", "Timeline", "Sheets"))
   tab.run_random_steps(25)

@@ -17,7 +17,6 @@ fn sheets(tab: BrowserTab) -> List<Text> {
 }
 
 test "cases that differ in a last letter have a sheet each" {
-  set_time_limit(120s)
   calls = "9:05-9:20, 26-CR-0113 A, State v. Ortiz\n9:25-9:40, 26-CR-0113 B, State v. Baptiste"
   expect sheets(open_calls(calls, "26-CR-0113 A", "26-CR-0113 B")) == [
     "State v. Ortiz|Case 26-CR-0113 A · Heard 9:05–9:20|Amara Okafor|Maria Ortiz",
@@ -26,7 +25,6 @@ test "cases that differ in a last letter have a sheet each" {
 }
 
 test "so do those with no titles" {
-  set_time_limit(120s)
   calls = "9:05-9:20, 2026 CF 113 A\n9:25-9:40, 2026 CF 113 B"
   expect sheets(open_calls(calls, "2026 CF 113 A", "2026 CF 113 B")) == [
     "2026 CF 113 A|Case 2026 CF 113 A · Heard 9:05–9:20|Amara Okafor|Maria Ortiz",
@@ -35,7 +33,6 @@ test "so do those with no titles" {
 }
 
 test "a number with a colon isn't a time" {
-  set_time_limit(120s)
   calls = "9:05-9:20, 2:26-cv-00113\n9:25, 2:26-cv-00127"
   expect sheets(open_calls(calls, "2:26-cv-00113", "2:26-cv-00127")) == [
     "2:26-cv-00113|Case 2:26-cv-00113 · Heard 9:05–9:20|Amara Okafor|Maria Ortiz",

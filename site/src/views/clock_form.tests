@@ -60,7 +60,6 @@ test "a log in UTC is moved to the court's clock, by an answer that's kept and c
 }
 
 test "zero is an answer, and so is a clock that's ahead, but a blank or an hour too many isn't" {
-  set_time_limit(120s)
   (hour, hours, minutes, caution) = each(
     (
       "15:50",
@@ -91,7 +90,6 @@ test "zero is an answer, and so is a clock that's ahead, but a blank or an hour 
 }
 
 test "a new answer in one tab shows in another, and keeps the decisions about callers" {
-  set_time_limit(120s)
   first = open_with(log_in_utc.replace("Maria Ortiz", "iPad"), afternoon_call, three_people)
   set_clock(first, "8", "", "behind UTC")
   second = open_tab("/")

@@ -7,7 +7,6 @@ import ./steps {
 with test_tabs
 
 test "an entry for a whole case, or for all of them, follows the calls until it's removed" {
-  set_time_limit(120s)
   tab = open_morning(five_people, [])
   record(tab, "Dana Whitfield", choice: "For all of their cases")
   record(tab, "Maria Ortiz")

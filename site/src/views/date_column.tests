@@ -13,7 +13,6 @@ const judges_day = """
   """
 
 test "yesterday's row is pointed out, and gives no attendance today" {
-  set_time_limit(120s)
   log = """
     {judges_day}
     2027-01-08, Maria Ortiz, 9:00:00, 9:30:00, Yes
@@ -27,7 +26,6 @@ test "yesterday's row is pointed out, and gives no attendance today" {
 }
 
 test "an entry for the courtroom stays with its own day" {
-  set_time_limit(120s)
   tab = open_with(judges_day, two_calls, four_people)
   go(tab, "Sheets")
   record(tab, "Alma Reyes")
@@ -38,7 +36,6 @@ test "an entry for the courtroom stays with its own day" {
 }
 
 test "a call from another day than the log is pointed out, and nobody is absent" {
-  set_time_limit(120s)
   log = """
     Date, Time, Name, Event
     2027-01-07, 8:55:00, Amara Okafor, Joined the meeting
@@ -52,7 +49,6 @@ test "a call from another day than the log is pointed out, and nobody is absent"
 }
 
 test "work that's done on a log with no date doesn't go to one with the column" {
-  set_time_limit(120s)
   tab = open_with(judges_day.replace("2027-01-08", ""), two_calls, four_people)
   go(tab, "Sheets")
   record(tab, "Alma Reyes")

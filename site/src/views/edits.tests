@@ -25,7 +25,6 @@ test "someone who sits with her lawyer is still present once he's on the list" {
 }
 
 test "two who share a phone still do once its number is on the list" {
-  set_time_limit(120s)
   tab = open_morning(four_people, ["9:00:00 +1 555 010 4477 joined the meeting"])
   give(tab, "+1 555 010 4477", ["Maria Ortiz", "Alma Reyes"])
   relist(tab, with_marias_phone)
@@ -41,7 +40,6 @@ fn open_marias_shared() -> BrowserTab {
 }
 
 test "two who share a device still do once an earlier line about it is added" {
-  set_time_limit(120s)
   tab = open_marias_shared()
   earlier = "8:58:00 Maria Ortiz joined the waiting room"
   retype(tab, "Connection log", morning_log([earlier, marias_line]))
@@ -49,7 +47,6 @@ test "two who share a device still do once an earlier line about it is added" {
 }
 
 test "if its time is corrected, they're unresolved until the clerk answers" {
-  set_time_limit(120s)
   tab = open_marias_shared()
   retype(tab, "Connection log", morning_log([marias_line.replace("9:00", "9:01")]))
   expect figures(tab, sheet: 0) == [unresolved, unresolved]
@@ -105,7 +102,6 @@ test "giving her the device again settles it, and so does putting her old name b
 }
 
 test "if they were stuck in the waiting room, her highlight comes back with the device" {
-  set_time_limit(120s)
   tab = open_shared(lines: ["9:00:00 Sam Whitfield joined the waiting room"])
   relist(tab, with_initial)
   expect figures(tab) == [unresolved, unresolved, stuck, unresolved]

@@ -10,7 +10,6 @@ with test_tabs
 const phone = "+1 555 010 4477"
 
 test "a caller whose audio connects in the waiting room is still waiting, on one device" {
-  set_time_limit(120s)
   sentences = morning_log([
     "9:00:00 {phone} joined the waiting room",
     "9:00:02 {phone} audio connected",
@@ -52,7 +51,6 @@ test "a line about the audio of a caller who isn't connected is pointed out" {
 }
 
 test "a join or a move counts though its line ends in “muted”" {
-  set_time_limit(120s)
   (lines, maria) = each(
     ("9:00:00 # joined the meeting (muted)", present),
     ("9:00:00 # joined the waiting room (muted)", stuck),
@@ -78,7 +76,6 @@ test "a mute of someone who isn't connected is pointed out" {
 }
 
 test "brackets and hyphens decide whether a line is a leave, an aside or unread" {
-  set_time_limit(120s)
   (words, expected, pointed_out) = each(
     (" left (audio)", [Text("Present in part, 5m 00s"), absent], 0),
     (" left audio", [present, absent], 0),

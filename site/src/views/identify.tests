@@ -118,7 +118,6 @@ test "a device's bar shows its waiting, its attendance and its dropout" {
 }
 
 test "someone's interpreter or attorney isn't linked to her for a word in her role" {
-  set_time_limit(120s)
   (role, caller) = each(
     ("Defendant (needs interpreter)", "Maria Ortiz's interpreter"),
     ("Defendant (needs interpreter)", "Maria Ortiz - interpreter"),
@@ -134,7 +133,6 @@ test "someone's interpreter or attorney isn't linked to her for a word in her ro
 }
 
 test "her own role and her own phone still link her" {
-  set_time_limit(120s)
   caller = each("Maria Ortiz (Defendant)", "Maria Ortiz's iPhone")
   list = four_people.replace_first("Defendant", "Defendant (needs interpreter)")
   tab = open_morning(list, ["9:00:00 {caller} joined the meeting"])

@@ -4,7 +4,6 @@ import ./steps { absent, copied_sheet, csv_columns, figures, five_people, open_m
 with test_tabs
 
 test "a note is on one row of one sheet, in every form, and changes no status" {
-  set_time_limit(120s)
   tab = open_morning(five_people, [])
   note = `Excused, said "ill"`
   set_note(tab, "Dana Whitfield", " {note} ")
@@ -17,7 +16,6 @@ test "a note is on one row of one sheet, in every form, and changes no status" {
 }
 
 test "a note can be edited, left as it was, or cleared" {
-  set_time_limit(120s)
   tab = open_morning(five_people, [])
   set_note(tab, "Alma Reyes", "Late")
   set_note(tab, "Alma Reyes", "Excused")

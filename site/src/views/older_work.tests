@@ -16,7 +16,6 @@ test "a “Not a participant” with no `pointed_to` stands if the caller points
 }
 
 test "a decision with no sighting is followed through edits too" {
-  set_time_limit(120s)
   marias_line = "9:00:00 Maria Ortiz joined the meeting"
   (earlier, earliest) = ("8:58 Maria Ortiz is in the lobby", "8:56 Maria Ortiz joined the lobby")
   saved_log = morning_log(if each(true, false) { [marias_line] } else { [earlier, marias_line] })
@@ -33,7 +32,6 @@ test "a decision with no sighting is followed through edits too" {
 const before_on_time: Str = embed "older_work/before_on_time.json"
 
 test "a sheet that was signed before anyone could be on time stays signed, unless that changes it" {
-  set_time_limit(120s)
   tab = open_saved(before_on_time)
   go(tab, "Sheets")
   expect standings(tab) == ["Draft", "Checked by T. Brooks"]
@@ -51,7 +49,6 @@ fn work_shown(tab: BrowserTab) -> List<Text> {
 const finished: List<Text> = [present, present, present, "Note: Sworn", "Checked by T. Brooks"]
 
 test "work that was saved before a Date column was read is kept, for that day alone" {
-  set_time_limit(120s)
   tab = open_saved(before_date_column)
   log = tab.value("Connection log")
   expect work_shown(tab) == finished
@@ -63,7 +60,6 @@ test "work that was saved before a Date column was read is kept, for that day al
 }
 
 test "it's kept if another day's row came first, and is then set aside" {
-  set_time_limit(120s)
   yesterday = `Waiting Room\n2027-01-07, Amara Okafor, 8:00:00, 8:01:00, No`
   tab = open_saved(before_date_column.replace("Waiting Room", yesterday))
   retype(tab, "Connection log", tab.value("Connection log").replace("2027-01-07", "# 2027-01-07"))
@@ -75,7 +71,6 @@ test "it's kept if another day's row came first, and is then set aside" {
 const before_names: Str = embed "older_work/before_names.json"
 
 test "a decision with no names is kept, and is asked about after a correction" {
-  set_time_limit(120s)
   tab = open_saved(before_names)
   expect asked(tab).is_empty() and figures(tab) == [present, absent, present, absent]
   expect standings(tab) == ["Checked by T. Brooks", "Draft"]

@@ -26,7 +26,6 @@ fn waited(name: Str, length: Str, ending: Str = "") -> Text {
 }
 
 test "someone who comes in during the first minute is plain Present, with one remark in every form" {
-  set_time_limit(120s)
   tab = open_morning(five_people, [
     maria_waits,
     "9:05:00 Dana Whitfield joined the meeting",
@@ -63,7 +62,6 @@ test "someone who comes in during the first minute is plain Present, with one re
 }
 
 test "a whole minute is too late, and someone who is never let in is highlighted for any wait" {
-  set_time_limit(120s)
   tab = open_morning(five_people, [
     maria_waits,
     "9:00:00 Alma Reyes joined the waiting room",
@@ -81,7 +79,6 @@ test "a whole minute is too late, and someone who is never let in is highlighted
 }
 
 test "waiting after they first came in still counts, even in the first minute" {
-  set_time_limit(120s)
   tab = open_morning(five_people, [
     maria_waits,
     "9:00:00 Alma Reyes joined the meeting",
@@ -104,7 +101,6 @@ test "waiting after they first came in still counts, even in the first minute" {
 }
 
 test "leaving early is still held against someone who was on time" {
-  set_time_limit(120s)
   tab = open_morning(five_people, [maria_waits, maria_is_admitted, "9:19:30 Maria Ortiz left"])
   expect figures(tab, sheet: 0)[1] == "Present in part, 13m 55s" and highlighted(tab).is_empty()
   expect remarks(tab) == ["On time, from 9:05:35", "Not connected, 30s: 9:19:30–9:20:00"]
@@ -133,7 +129,6 @@ test "each call has its own first minute, unless it's shorter than two" {
 }
 
 test "someone can be on time in the courtroom" {
-  set_time_limit(120s)
   tab = open_morning(five_people, [])
   record_times(tab, "Alma Reyes", "9:05:30", "9:20")
   expect figures(tab, sheet: 0)[2] == "Present, 14m 30s"

@@ -109,7 +109,6 @@ test "so do those that are made before the clerk answers about the clock" {
 }
 
 test "a note that's made while the log is empty replaces just that row's, once the log is back" {
-  set_time_limit(120s)
   tab = open_with(dated("2027-01-08"), two_calls, four_people)
   go(tab, "Sheets")
   record(tab, "Maria Ortiz")

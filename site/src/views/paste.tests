@@ -88,7 +88,6 @@ test "no button stretches a log over a case that was called after it stops" {
 }
 
 test "a double click on any finding's button settles that line alone" {
-  set_time_limit(120s)
   (lines, button) = each(
     ("what\nwhat", 1),
     ("9:00 Al joined\n9:01 Al joined\n9:02 Al joined", each(1, 2)),

@@ -12,7 +12,6 @@ fn list(tab: BrowserTab) -> Text {
 }
 
 test "someone who is added from a caller is on the list under their whole name, and has that caller" {
-  set_time_limit(120s)
   tab = open_morning(five_people, ["9:00:00 iPad joined the meeting"])
   record(tab, "Maria Ortiz")
   expect figures(tab, sheet: 0)[1..] == [present, unresolved]
@@ -30,7 +29,6 @@ test "someone who is added from a caller is on the list under their whole name, 
 }
 
 test "someone who is added from a sheet is in that case, and absent until they're recorded" {
-  set_time_limit(120s)
   tab = open_morning(five_people, [])
   tab.click("Add a person to 26-CV-0127")
   add_person(tab, "Linh Nguyen", "Witness")
@@ -42,7 +40,6 @@ test "someone who is added from a sheet is in that case, and absent until they'r
 }
 
 test "a blank name or no case is refused, and a name that's on the list is pointed out" {
-  set_time_limit(120s)
   tab = open_morning(five_people, ["9:00:00 iPad joined the meeting"])
   go(tab, "Identify")
   tab.click("iPad is someone new")
@@ -56,7 +53,6 @@ test "a blank name or no case is refused, and a name that's on the list is point
 }
 
 test "someone who is added from one of a device's connections is only given that one" {
-  set_time_limit(120s)
   tab = open_morning(five_people, ["9:00 iPad joined", "9:10 iPad left", "9:15 iPad joined"])
   go(tab, "Identify")
   tab.click("Decide its 2 connections separately")

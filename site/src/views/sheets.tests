@@ -65,7 +65,6 @@ test "those who sat in, and those whose case wasn't called, are named" {
 }
 
 test "a long sheet leaves nobody off" {
-  set_time_limit(120s)
   tab = open_with("", "9:00-9:30 A", "")
   tab.paste("Expected participants", List.filled_by(137, i => "Juror {i}").join("\n"))
   expect verdicts(tab, sheet: 0).size == 137
@@ -136,7 +135,6 @@ test "the copied text and the spreadsheet say that lines were set aside" {
 
 // Whatever the printout says in a paragraph of its own, around the table, is a caution.
 test "a sheet has the same cautions in print, as text and in the spreadsheet" {
-  set_time_limit(120s)
   (log, people) = each(
     ("9:00 Al joined the lobby\n9:01 iPad joined the lobby\nwhat\n# one\n# two", "Al\nBo"),
     ("Name,Joined,Left\nAl,9:00,", "Al\nBo"),

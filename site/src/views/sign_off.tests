@@ -10,7 +10,6 @@ const maria_joins = "9:00:00 Maria Ortiz joined the meeting"
 const changed = "This sheet has changed since it was signed."
 
 test "a signed sheet says who checked it, and isn't a draft, in every form" {
-  set_time_limit(120s)
   tab = open_morning(five_people, [maria_joins])
   set_note(tab, "Alma Reyes", `Excused, said "ill"`)
   sign(tab, "26-CV-0113")
@@ -88,7 +87,6 @@ test "a name that drops off “Also in the hearing” makes a draft, until it's 
 }
 
 test "a changed sheet can be signed again, and a signature withdrawn" {
-  set_time_limit(120s)
   tab = open_morning(five_people, [])
   tab.type("Your name, to sign 26-CV-0113", "T. Brooks")
   tab.double_click("Sign 26-CV-0113")
@@ -154,7 +152,6 @@ test "a signed sheet with nobody on it has a row in the CSV" {
 }
 
 test "two tabs keep each other's work, and one's entry undoes the other's signature" {
-  set_time_limit(120s)
   first = open_morning(five_people, [])
   second = open_tab("/")
   go(second, "Sheets")

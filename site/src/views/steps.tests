@@ -1,4 +1,9 @@
-// What the page tests of several stages share.
+// What the page tests share: some mornings to paste, the clerk's steps, and ways to read the page.
+//
+// The page needs Chromium, where every step is slow, and a run of a test gets 30 seconds. So one
+// that `stet test -v` shows taking 10 or more begins with `set_time_limit(120s)`, in case it meets
+// a busier machine. Stet only accepts that line in the test itself, so it can't be shared from
+// here.
 import csv
 import json
 import test_tabs { BrowserTab, css, open_blank_tab, open_tab }

@@ -79,7 +79,6 @@ test "a shorter limit changes what a gap is called, and not the time attended" {
 }
 
 test "each limit reaches the sheets, to the second" {
-  set_time_limit(120s)
   gaps = [
     ("30 seconds", "9:10:30", "9:10:31"),
     ("1 minute", "9:11:00", "9:11:01"),
@@ -102,7 +101,6 @@ test "a log of one line can be drawn" {
 }
 
 test "time in the courtroom has its own color, and is counted once beside the log's" {
-  set_time_limit(120s)
   tab = open_morning(five_people, ["9:10:00 Maria Ortiz joined the meeting"])
   record_times(tab, "Maria Ortiz", "9:07", "9:14")
   go(tab, "Timeline")

@@ -90,7 +90,6 @@ test "a table that never shows the waiting room is cautioned in every form, and 
 }
 
 test "the clerk is asked about someone who reconnects from the waiting room" {
-  set_time_limit(120s)
   (room, maria) = each(("Waiting room", stuck), ("Hearing", present))
   tab = open_morning(five_people, [
     "8:58:00 Maria Ortiz joined the waiting room",
@@ -250,6 +249,7 @@ const comes_back = """
   """
 
 test "where “joined” means waiting, the clerk is asked about a rejoin that's never admitted" {
+  set_time_limit(120s)
   tab = open_morning(four_people, ["9:00:00 Maria Ortiz joined", comes_back])
   expect questions(tab) == ["Line 5"]
   expect figures(tab, sheet: 0) == ["Present in part, 3m 00s", unresolved]
@@ -261,6 +261,7 @@ test "where “joined” means waiting, the clerk is asked about a rejoin that's
 }
 
 test "where the log names the waiting room, that rejoin is in the hearing" {
+  set_time_limit(120s)
   tab = open_morning(four_people, ["9:00:00 Maria Ortiz joined the waiting room", comes_back])
   expect questions(tab).is_empty()
   expect figures(tab, sheet: 0) == ["Present, with dropouts, 14m 00s", absent]
@@ -280,7 +281,6 @@ test "the clerk is asked about someone who “joined” and is then still waitin
 }
 
 test "someone who returns from a breakout was present before it" {
-  set_time_limit(120s)
   arrival = "9:00:00 Maria Ortiz {each("joined the meeting", "joined")}"
   tab = open_morning(four_people, [arrival, "9:25:00 Maria Ortiz returned to the main room"])
   expect figures(tab, sheet: 0) == [present, absent]
