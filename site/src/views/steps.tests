@@ -54,12 +54,6 @@ pub fn open_with(log: Str, calls: Str, list: Str) -> BrowserTab {
   tab
 }
 
-pub fn paste(tab: BrowserTab, log: Str, calls: Str, list: Str) {
-  tab.type("Connection log", log)
-  tab.type("Case calls", calls)
-  tab.type("Expected participants", list)
-}
-
 // Pastes a morning whose log has these lines, and goes on to its sheets.
 pub fn open_morning(list: Str, lines: [Str], calls: Str = two_calls) -> BrowserTab {
   tab = open_with(morning_log(lines), calls, list)
@@ -81,12 +75,92 @@ pub fn saved_with(log: Str, calls: Str, list: Str, decisions: Str) -> Text {
   "{texts.trim_suffix("}")},\"decisions\":{decisions}}"
 }
 
+// The clerk's steps.
+
+pub fn go(tab: BrowserTab, stage: Str) { tab.click(css(".stage-name", text: stage)) }
+
+pub fn paste(tab: BrowserTab, log: Str, calls: Str, list: Str) {
+  tab.type("Connection log", log)
+  tab.type("Case calls", calls)
+  tab.type("Expected participants", list)
+}
+
 // Replaces one of the three texts, and goes back to the sheets.
 pub fn retype(tab: BrowserTab, field: Str, text: Str) {
   go(tab, "Paste")
   tab.type(field, text)
   go(tab, "Sheets")
 }
+
+pub fn relist(tab: BrowserTab, list: Str) { retype(tab, "Expected participants", list) }
+
+pub fn answer(tab: BrowserTab, room: Str) {
+  go(tab, "Paste")
+  tab.click(room)
+}
+
+pub fn choose(tab: BrowserTab, device: Str, typed: Str, name: Str) {
+  tab.type("Who is {device}?", typed)
+  tab.click(css("[role=option]", text: name))
+}
+
+pub fn give(tab: BrowserTab, device: Str, names: [Str]) {
+  go(tab, "Identify")
+  for name in names { choose(tab, device, name, name) }
+  go(tab, "Sheets")
+}
+
+pub fn rule_out(tab: BrowserTab, device: Str) {
+  go(tab, "Identify")
+  tab.click("{device} is not a participant")
+}
+
+// Fills in the open form for someone who wasn't expected.
+pub fn add_person(tab: BrowserTab, name: Str, role: Str, case: Str? = none) {
+  if case is some(number) {
+    tab.type("Their cases", number)
+    tab.click(css("[role=option]", text: number))
+  }
+
+  tab.type("Name", name)
+  tab.type("Role", role)
+  tab.click("Add")
+}
+
+pub fn sign(tab: BrowserTab, number: Str, name: Str = "T. Brooks") {
+  tab.type("Your name, to sign {number}", name)
+  tab.click("Sign {number}")
+}
+
+// These steps use a person's row on the sheet for 26-CV-0113.
+
+pub fn record(tab: BrowserTab, name: Str, choice: Str = "For this whole case") {
+  tab.click("{name} in the courtroom, 26-CV-0113")
+  tab.click(choice)
+  tab.click("Record")
+}
+
+pub fn record_times(tab: BrowserTab, name: Str, from: Str, until: Str) {
+  tab.click("{name} in the courtroom, 26-CV-0113")
+  tab.click("Between two times")
+  tab.type("From", from)
+  tab.type("Until", until)
+  tab.click("Record")
+}
+
+pub fn remove_entry(tab: BrowserTab, name: Str, when: Str) {
+  tab.click("{name} in the courtroom, 26-CV-0113")
+  tab.click("Remove the entry {when}")
+  tab.click("Close")
+}
+
+pub fn set_note(tab: BrowserTab, name: Str, text: Str) {
+  tab.click("Note on {name}, 26-CV-0113")
+  tab.type("Note", text)
+  tab.click("Save")
+}
+
+// The rest read the page.
 
 data SheetRow { name: Text, status: Text, attended: Text }
 
@@ -126,7 +200,8 @@ pub const stuck: Text = "Stuck in waiting room, 0s"
 pub const absent: Text = "Absent, 0s"
 pub const unresolved: Text = "Unresolved, 0s"
 
-pub fn go(tab: BrowserTab, stage: Str) { tab.click(css(".stage-name", text: stage)) }
+// Returns each sheet's mark as a draft, or else the line that says who checked it.
+pub fn standings(tab: BrowserTab) -> List<Text> { tab.texts(css(".stamp, .checked")) }
 
 pub fn open_lines(tab: BrowserTab) -> List<Text> {
   go(tab, "Paste")
@@ -135,20 +210,17 @@ pub fn open_lines(tab: BrowserTab) -> List<Text> {
 
 pub fn questions(tab: BrowserTab) -> List<Text> { open_lines(tab).map(it => Text(it.cut(':').0)) }
 
-pub fn answer(tab: BrowserTab, room: Str) {
-  go(tab, "Paste")
-  tab.click(room)
-}
-
-pub fn choose(tab: BrowserTab, device: Str, typed: Str, name: Str) {
-  tab.type("Who is {device}?", typed)
-  tab.click(css("[role=option]", text: name))
-}
-
-pub fn give(tab: BrowserTab, device: Str, names: [Str]) {
+// Returns what Identify asks, having checked that just the same is open under Paste.
+pub fn asked(tab: BrowserTab) -> List<Text> {
   go(tab, "Identify")
-  for name in names { choose(tab, device, name, name) }
-  go(tab, "Sheets")
+  questions = tab.texts(css(".unknown .question"))
+  expect open_lines(tab) == questions.map(it => "{it} Check who has it under Identify.")
+  questions
+}
+
+pub fn copied_sheet(tab: BrowserTab, number: Str) -> Text {
+  tab.click("Copy {number} as text")
+  tab.copied() else panic("the sheet was copied")
 }
 
 // Downloads the CSV, and returns the cells under some of its headings, with a | between them.
@@ -165,64 +237,6 @@ pub fn csv_columns(tab: BrowserTab, headings: [Text]) -> List<Text> {
 
 pub fn csv_cautions(tab: BrowserTab) -> List<Text> { csv_columns(tab, ["Cautions"]) }
 
-pub fn copied_sheet(tab: BrowserTab, number: Str) -> Text {
-  tab.click("Copy {number} as text")
-  tab.copied() else panic("the sheet was copied")
-}
-
-// These use a person's row on the first of the two cases' sheets.
-
-pub fn record(tab: BrowserTab, name: Str, choice: Str = "For this whole case") {
-  tab.click("{name} in the courtroom, 26-CV-0113")
-  tab.click(choice)
-  tab.click("Record")
-}
-
-pub fn record_times(tab: BrowserTab, name: Str, from: Str, until: Str) {
-  tab.click("{name} in the courtroom, 26-CV-0113")
-  tab.click("Between two times")
-  tab.type("From", from)
-  tab.type("Until", until)
-  tab.click("Record")
-}
-
-pub fn remove_entry(tab: BrowserTab, name: Str, when: Str) {
-  tab.click("{name} in the courtroom, 26-CV-0113")
-  tab.click("Remove the entry {when}")
-  tab.click("Close")
-}
-
-pub fn set_note(tab: BrowserTab, name: Str, text: Str) {
-  tab.click("Note on {name}, 26-CV-0113")
-  tab.type("Note", text)
-  tab.click("Save")
-}
-
-// Fills in the open form for someone who wasn't expected.
-pub fn add_person(tab: BrowserTab, name: Str, role: Str, case: Str? = none) {
-  if case is some(number) {
-    tab.type("Their cases", number)
-    tab.click(css("[role=option]", text: number))
-  }
-
-  tab.type("Name", name)
-  tab.type("Role", role)
-  tab.click("Add")
-}
-
-pub fn sign(tab: BrowserTab, number: Str, name: Str = "T. Brooks") {
-  tab.type("Your name, to sign {number}", name)
-  tab.click("Sign {number}")
-}
-
-// Returns each sheet's mark as a draft, or else the line that says who checked it.
-pub fn standings(tab: BrowserTab) -> List<Text> { tab.texts(css(".stamp, .checked")) }
-
-pub fn rule_out(tab: BrowserTab, device: Str) {
-  go(tab, "Identify")
-  tab.click("{device} is not a participant")
-}
-
 // Expects these cautions and no others on the screen, in print, as text and on each row of the CSV.
 pub fn expect_cautions(tab: BrowserTab, cautions: [Text]) {
   go(tab, "Sheets")
@@ -233,14 +247,4 @@ pub fn expect_cautions(tab: BrowserTab, cautions: [Text]) {
   tab.set_printing(true)
   expect tab.texts(css(".notice p")) == cautions
   tab.set_printing(false)
-}
-
-pub fn relist(tab: BrowserTab, list: Str) { retype(tab, "Expected participants", list) }
-
-// Returns what Identify asks, having checked that just the same is open under Paste.
-pub fn asked(tab: BrowserTab) -> List<Text> {
-  go(tab, "Identify")
-  questions = tab.texts(css(".unknown .question"))
-  expect open_lines(tab) == questions.map(it => "{it} Check who has it under Identify.")
-  questions
 }
