@@ -1,6 +1,7 @@
 // Compares the sheet from an acted-out session's log with what really happened in it.
 import ./acting { Acted, Form, Move, Pause, Spell, act, busy_moves, clock }
 import ./exports { minute_entry, spreadsheet }
+import ./helpers { callers_of }
 import ./paper { Paper, write_up }
 import ./paperwork { Paperwork }
 import ./reading/lines { add_to_line }
@@ -8,7 +9,7 @@ import ./reading/log { read_log }
 import ./reading/replay { Answer, room_tag }
 import ./rules/clock as time_rules { Span, length_text }
 import ./rules/courtroom { Entry, Extent }
-import ./rules/linking { Decision, link }
+import ./rules/linking { Decision }
 import ./rules/presence { Presence }
 import ./rules/sheet { Sheet, Status }
 import ./session { Session }
@@ -83,7 +84,7 @@ fn sheet_for(log_text: Str, setting: Setting, recorded: [Recorded]) -> Sheet {
     }
   }
 
-  callers = link(session.connections, session.people, session.profiles, matches, decisions)
+  callers = callers_of(session, decisions: decisions)
   session.sheets(callers, setting.limit, paperwork: Paperwork {
     entries: recorded.map(it => it.entry()),
   })[0]

@@ -1,7 +1,8 @@
 // Makes a decision about a caller in one log, and looks for it once the log has been edited.
+import ./helpers { callers_of }
 import ./reading/log { read_log }
 import ./rules/clock { time_text }
-import ./rules/linking { Caller, link }
+import ./rules/linking { Caller }
 import ./session { Session }
 
 const list = "Maria Ortiz\nAlma Reyes\nRobert Baptiste"
@@ -20,9 +21,7 @@ fn give(edit saved: Map<Text, Decision>, log_text: Str, at: Int, person_id: Text
 }
 
 fn callers_in(log_text: Str, saved: Map<Text, Decision>) -> List<Caller> {
-  now = session_for(log_text)
-  decisions = lineup_for(log_text).in_force(saved)
-  link(now.connections, now.people, now.profiles, now.matches(), decisions)
+  callers_of(session_for(log_text), decisions: lineup_for(log_text).in_force(saved))
 }
 
 // Gives one of the first log's connections to Alma, and returns the second log's callers.

@@ -1,5 +1,5 @@
+import ./helpers { callers_of }
 import ./reading/log { read_log }
-import ./rules/linking { link }
 import ./session { Session }
 
 // Each of these points to Alma Reyes.
@@ -29,7 +29,7 @@ test "a device that was someone else's is never linked, and both people are sugg
     9:02 {last_name} renamed to Maria Ortiz
     """)
   session = Session(log, "", list)
-  callers = link(session.connections, session.people, session.profiles, session.matches(), Map())
+  callers = callers_of(session)
   expect callers.map(it => it.identity) == [:unidentified]
   suggested = suggestions_for(callers, session.profiles, []).map(it => it.person_id)
   expect suggested.has("maria ortiz") and suggested.has("alma reyes")

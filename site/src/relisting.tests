@@ -1,9 +1,10 @@
 // Gives a device to some people on one list, and looks at the sheet once the list has been edited.
 import ./decisions { Lineup }
+import ./helpers { callers_of }
 import ./paperwork { Paperwork }
 import ./reading/log { read_log }
 import ./rules/court { id_of }
-import ./rules/linking { Caller, Decision, link }
+import ./rules/linking { Caller, Decision }
 import ./rules/matching { clues_for }
 import ./session { Session }
 
@@ -45,8 +46,7 @@ fn Desk.lineup(self) -> Lineup {
 }
 
 fn Desk.callers(self) -> List<Caller> {
-  now = @session()
-  link(now.connections, now.people, now.profiles, now.matches(), @lineup().in_force(@saved))
+  callers_of(@session(), decisions: @lineup().in_force(@saved))
 }
 
 fn Desk.give(edit self, ids: [Text]) {

@@ -1,14 +1,12 @@
 import ./example/example
+import ./helpers { callers_of }
 import ./reading/log { read_log }
 import ./rules/clock { time_text }
-import ./rules/linking { Decision, Identity, link }
+import ./rules/linking { Decision, Identity }
 
 fn sheets_for(log_text: Str, docket_text: Str, roster_text: Str) -> List<Sheet> {
   session = Session(read_log(log_text), docket_text, roster_text)
-  session.sheets(
-    link(session.connections, session.people, session.profiles, session.matches(), Map()),
-    120,
-  )
+  session.sheets(callers_of(session), 120)
 }
 
 fn outline(sheet: Sheet) -> List<Text> {
@@ -256,13 +254,7 @@ fn ruled_out(name: Str, before: Str, after: Str) -> Identity {
   (then, now) = (Session(log, "", before), Session(log, "", after))
   caller = then.connections[0]
   made = Decision(:bystander, caller, then.matches().get(caller.label()), then.profiles)
-  link(
-    now.connections,
-    now.people,
-    now.profiles,
-    now.matches(),
-    Map.of([made], it => (caller.id, it)),
-  )[0].identity
+  callers_of(now, decisions: Map.of([made], it => (caller.id, it)))[0].identity
 }
 
 test ruled_out {

@@ -1,6 +1,6 @@
+import ./helpers { callers_of }
 import ./reading/log { read_log }
 import ./rules/clock { minute_text, whole_day }
-import ./rules/linking { link }
 import ./session { Session }
 
 // Al waits for 5 minutes, and then attends for 20 on a laptop and for 10 of those on a phone.
@@ -17,11 +17,7 @@ fn tracks(step: Step) -> List<Track> {
     9:25 Al left
     """)
   session = Session(log, "", "Al\nBo")
-  tracks_at(
-    step,
-    session.people,
-    link(session.connections, session.people, session.profiles, session.matches(), Map()),
-  )
+  tracks_at(step, session.people, callers_of(session))
 }
 
 fn outline(step: Step) -> List<Text> {

@@ -1,13 +1,13 @@
+import ./helpers { callers_of }
 import ./paperwork { Paperwork }
 import ./reading/log { read_log }
 import ./rules/courtroom { Entry }
-import ./rules/linking { link }
 import ./session { Session }
 
 // Al's case is heard from 9:10 to 9:20. Bo has another.
 fn sheet_for(log_text: Str) -> (Sheet, List<Caller>, List<Person>) {
   session = Session(read_log("{log_text}\n10:00 Meeting ended"), "9:10-9:20 A", "Al,,A\nBo,,B")
-  callers = link(session.connections, session.people, session.profiles, session.matches(), Map())
+  callers = callers_of(session)
   (session.sheets(callers, 120)[0], callers, session.people)
 }
 
@@ -138,7 +138,7 @@ test "a dropout too brief to time stays in the remarks beside an entry, and a le
     "9:00 Al joined\n9:12 Al left\n9:12 Al rejoined\n9:15 Al left\n10:00 Meeting ended"
   )
   session = Session(log, "9:10-9:20 A", "Al")
-  callers = link(session.connections, session.people, session.profiles, session.matches(), Map())
+  callers = callers_of(session)
   entry = Entry { person_id: "al", name: "Al", extent: :all_cases }
   expect remarks_on(
     session.sheets(callers, 120, paperwork: Paperwork { entries: [entry] })[0].appearances[0],
