@@ -1,233 +1,247 @@
-// Follows the clerk's decisions about callers through edits to the log. Each is saved under its
-// connection's id, with a sighting by which to know that connection again.
-import ./reading/log { ConnectionLog, id_for }
-import ./reading/stamp { could_be_same_day }
-import ./rules/clock { Second, day_length }
-import ./rules/connection { Connection, Sighting }
+// Keeps the clerk's decisions about callers, and says what an edit does to them.
+//
+// - After an edit to the log, `ruling_on` says whether a connection keeps a decision, or the clerk
+//   is asked again.
+// - An edit to the list changes no decision, except that `take_back` gives a kept device back to
+//   someone who returns. `link` then weighs each decision against the list as it now is.
+import format { Flat }
+import json { Json }
+import ./lineup { Fate, Lineup, Sighting }
+import ./reading/log { id_for }
+import ./rules/connection { Connection }
+import ./rules/court { Person }
 import ./rules/linking { Caller, Decision, Identity }
 import ./rules/matching { Profile, clues_for }
 
-// The log's connections as they are now, with the ways to look one up.
-pub type Lineup {
-  log: ConnectionLog,
-  profiles: List<Profile>,
-  matches: Map<Text, Text>,
-  by_id: Map<Text, Connection>,
-  by_name: Map<Text, List<Connection>>,
-  by_joining: Map<Second, List<Connection>>,
-  by_match: Map<Text?, List<Connection>>,
+// A decision as it's saved, with what it takes to follow it through edits.
+pub data Record {
+  decision: Flat<Decision>,
+  // Those who had been chosen, and were off the list when the clerk kept the device as it was.
+  unlisted: List<Text> = [],
+  // The older page kept no sighting.
+  seen: Sighting? = none,
+  // Whether this is a saved `:ask_again`, and not an answer of the clerk's.
+  asks_again: Bool = false,
+  // Whether its connection has gone, and those that it might have become have their own by now.
+  is_superseded: Bool = false,
 }
 
-pub fn Lineup.new(log: ConnectionLog, profiles: [Profile], matches: Map<Text, Text>) -> Lineup {
-  var by_name = Map<Text, List<Connection>>()
-  for connection in log.connections {
-    for name in Set.of(connection.names) { by_name.get_or_insert(name, []).push(connection) }
-  }
+pub Record is Json { asks_again as "is_in_doubt" }
 
-  Lineup {
-    log,
-    profiles,
-    matches,
-    by_id: Map.of(log.connections, it => (it.id, it)),
-    by_name,
-    by_joining: log.connections.group_by(it => log.arrivals[it.id][0].as_logged),
-    by_match: log.connections.group_by(it => matches.get(it.label())),
-  }
-}
+// Each record is under the id that its connection had when it was saved.
+pub type Records = Map<Text, Record>
 
-// Returns the decisions that hold now, by their connections' ids. Where it's unclear which holds,
-// there's one that leaves the caller unidentified.
-pub fn Lineup.in_force(self, saved: Map<Text, Decision>) -> Map<Text, Decision> {
-  fates = saved.map((id, made) => (made, @fate_of(id, made)))
-  var found = Map<Text, Decision>()
-  for (made, fate) in fates {
-    id = fate.same else continue
-    is_clear = (found.get(id)?.identity else made.identity) == made.identity
-      and not made.is_in_doubt
-      and not @has_changed_hands(id, made)
-    found[id] = if is_clear { made } else { @in_doubt(id) }
-  }
+// What holds for a connection in the log as it is now.
+type Ruling = stands(Record) | ask_again
 
-  for (made, fate) in fates {
-    for id in fate.unclear {
-      if found.get(id)?.identity != made.identity { found[id] = @in_doubt(id) }
+// These go by the connections' present ids. `link` leaves those `to_ask_again` unidentified.
+pub data InForce { decisions: Map<Text, Decision>, to_ask_again: Set<Text> }
+
+pub fn in_force(saved: Records, lineup: Lineup) -> InForce {
+  var now = InForce { decisions: Map(), to_ask_again: Set() }
+  for id, ruling in rulings(saved, lineup) {
+    if ruling is :stands(record) {
+      now.decisions[id] = record.decision.value
+    } else {
+      now.decisions[id] = left_unidentified(id, lineup)
+      now.to_ask_again.add(id)
     }
   }
 
-  // Nothing casts doubt on a connection that's just as it was when the clerk decided on it.
-  for id, made in saved {
-    if @is_unchanged(id, made) and not made.is_in_doubt { found[id] = made }
-  }
-
-  found
+  now
 }
 
-pub fn Lineup.decide(self, edit saved: Map<Text, Decision>, ids: [Text], identity: Identity) {
-  @save(edit saved, Map.of(ids, id => (id, @decision_on(id, identity))))
+// This overrules even a sure match, since the clerk's own answer may have done so.
+fn left_unidentified(id: Text, lineup: Lineup) -> Decision {
+  Decision { identity: :unidentified, matched: lineup.match_for(id) }
+}
+
+// The saved ids of the records that are surely about one connection, and of those that may be.
+data Candidates { sure: List<Text> = [], possible: List<Text> = [] }
+
+// There's one for each connection that any record is about, or may be.
+fn rulings(saved: Records, lineup: Lineup) -> Map<Text, Ruling> {
+  fates = saved.map((saved_id, record) => (saved_id, record.fate(saved_id, lineup)))
+  var found = Map<Text, Candidates>()
+  for (saved_id, fate) in fates {
+    if fate.same is some(id) { found.get_or_insert(id, Candidates {}).sure.push(saved_id) }
+  }
+
+  for (saved_id, fate) in fates {
+    for id in fate.unclear {
+      found.get_or_insert(id, Candidates {}).possible.push(saved_id)
+    }
+  }
+
+  var all = Map<Text, Ruling>()
+  for id, candidates in found { all[id] = ruling_on(id, candidates, saved, lineup) }
+  all
+}
+
+fn ruling_on(id: Text, candidates: Candidates, saved: Records, lineup: Lineup) -> Ruling {
+  // An answer about a connection that's just as the clerk saw it outranks any other.
+  if saved.get(id) is some(own) and not own.asks_again and lineup.is_unchanged(id, own.seen) {
+    return :stands(own)
+  }
+
+  // Otherwise it needs an answer that's surely about it. There are several if an edit has made one
+  // connection of two, and then each has to agree with the ruling so far.
+  var ruling = Ruling.ask_again
+  for i, saved_id in candidates.sure {
+    record = saved[saved_id]
+    agrees = i == 0 or record.identity() == ruling.identity()
+    holds = agrees and not record.asks_again and not record.has_changed_hands(id, lineup)
+    ruling = if holds { :stands(record) } else { :ask_again }
+  }
+
+  // And no record that may be about it can say otherwise.
+  is_disputed = candidates.possible.any(it => saved[it].identity() != ruling.identity())
+  if is_disputed { :ask_again } else { ruling }
+}
+
+fn Ruling.identity(self) -> Identity {
+  if self is :stands(record) { record.identity() } else { :unidentified }
+}
+
+fn Record.identity(self) -> Identity { @decision.value.identity }
+
+fn Record.fate(self, saved_id: Text, lineup: Lineup) -> Fate {
+  if lineup.is_unchanged(saved_id, @seen) { return Fate { same: saved_id } }
+  seen = @seen else return Fate {}
+  if lineup.follow(saved_id, seen) is some(fate) { return fate }
+  if @is_superseded { return Fate {} }
+  Fate { unclear: lineup.guesses_for(seen, @decision.value.matched) }
+}
+
+// Whether the connection has gained a name that points only to people whom the decision leaves out.
+// A name that fits one of those who were chosen still does once theirs is corrected on the list.
+fn Record.has_changed_hands(self, id: Text, lineup: Lineup) -> Bool {
+  seen = @seen else return false
+  made = @decision.value
+  lineup.by_id[id].names.filter(name => not seen.names.has(name)).any(name => {
+    alone = Connection { names: [name], stays: [] }
+    clues = clues_for(alone, lineup.profiles) + clues_for(alone, @chosen_profiles())
+    people = clues.map(it => it.person_id)
+    is_allowed_for = people.any(person => {
+      made.pointed_to.has(person)
+        or person == lineup.match_for(id)
+        or made.identity is :people(chosen) and chosen.has(person)
+    })
+
+    not people.is_empty() and not is_allowed_for
+  })
+}
+
+// Returns everyone who was given the device, whether or not they're on the list.
+fn Record.given_to(self) -> List<Text> {
+  if @identity() is :people(chosen) { chosen + @unlisted } else { [] }
+}
+
+// Returns those people, by the names that they had then.
+fn Record.chosen_profiles(self) -> List<Profile> {
+  @given_to().map(id => {
+    Profile(Person { id, name: @decision.value.name_of(id), roles: [], aliases: [] })
+  })
+}
+
+pub fn awaits_anyone(saved: Records) -> Bool { saved.any((_, it) => not it.unlisted.is_empty()) }
+
+// Keeping a device as it is takes it from nobody, so whoever is back on the list has it again. The
+// result has to be saved, so that the clerk is asked again if they leave the list once more.
+pub fn take_back(edit saved: Records, people: [Person]) {
+  for _, edit record in saved { record.take_back(people) }
+}
+
+fn Record.take_back(edit self, people: [Person]) {
+  claim every person in people {
+    (@decision.value.identity is :people(now) and now.has(person.id))
+      == (old @decision.value.identity is :people(chosen)
+        and (chosen.has(person.id) or old @unlisted.has(person.id)))
+  }
+
+  :people(chosen) = @identity() else return
+  back = people.filter(person => @unlisted.has(person.id))
+  edit made = @decision.value
+  made.identity = :people(chosen + back.map(person => person.id))
+  for person in back { made.names[person.id] = person.name }
+  @unlisted.retain(id => not back.any(person => person.id == id))
+}
+
+// A decision is kept for each connection, so it never passes to a later caller with the same name.
+pub fn decide(edit saved: Records, lineup: Lineup, ids: [Text], identity: Identity) {
+  save(edit saved, lineup, Map.of(ids, id => (id, record_of(identity, id, lineup))))
 }
 
 // Settles each of these callers that's in question on those who have it now.
-pub fn Lineup.keep(self, edit saved: Map<Text, Decision>, callers: [Caller]) {
-  holding = @in_force(saved)
-  var answers = Map<Text, Decision>()
+pub fn keep(edit saved: Records, lineup: Lineup, callers: [Caller]) {
+  holding = rulings(saved, lineup)
+  var answers = Records()
   for caller in callers.filter(it => it.is_in_question()) {
     id = caller.connection.id
-    made = holding.get(id) else continue  // Another tab has started over.
-    unlisted = made.given_to().filter(person_id => not caller.is_used_by(person_id))
-    answers[id] = Decision { ..@decision_on(id, caller.identity), unlisted }
+    ruling = holding.get(id) else continue  // Another tab has started over.
+    given = if ruling is :stands(record) { record.given_to() } else { [] }
+    unlisted = given.filter(person_id => not caller.is_used_by(person_id))
+    answers[id] = Record { ..record_of(caller.identity, id, lineup), unlisted }
   }
 
-  @save(edit saved, answers)
+  save(edit saved, lineup, answers)
 }
 
-fn Lineup.decision_on(self, id: Text, identity: Identity) -> Decision {
-  Decision(identity, @by_id[id], @match_for(id), @profiles)
+fn record_of(identity: Identity, id: Text, lineup: Lineup) -> Record {
+  made = Decision(identity, lineup.by_id[id], lineup.match_for(id), lineup.profiles)
+  Record { decision: Flat(made) }
 }
 
-// Saves the clerk's answers. The other decisions are saved afresh as they hold now, so that none of
+// Saves the clerk's answers. The other rulings are saved afresh as they hold now, so that none of
 // them can contradict one after another edit.
-fn Lineup.save(self, edit saved: Map<Text, Decision>, answers: Map<Text, Decision>) {
-  var holding = @in_force(saved)
-  for id, made in copy saved {
-    fate = @fate_of(id, made)
+fn save(edit saved: Records, lineup: Lineup, answers: Records) {
+  var holding = rulings(saved, lineup)
+  for saved_id, record in copy saved {
+    fate = record.fate(saved_id, lineup)
     if fate.same is not none {
-      _ = saved.swap_remove(id)
-    } else if fate.unclear.any(it => holding[it].is_in_doubt) {
-      saved[id].is_superseded = true
+      _ = saved.swap_remove(saved_id)
+    } else if fate.unclear.any(it => holding[it] is :ask_again) {
+      saved[saved_id].is_superseded = true
     }
   }
 
-  for id, made in answers { holding[id] = made }
-  for id, made in holding { saved[id] = @sighted(id, made) }
+  for id, record in answers { holding[id] = :stands(record) }
+  for id, ruling in holding {
+    saved[id] = match ruling {
+      :stands(record) => record.sighted(id, lineup)
+      :ask_again => Record {
+        decision: Flat(left_unidentified(id, lineup)),
+        asks_again: true,
+      }.sighted(id, lineup)
+    }
+  }
+}
+
+// Returns the record as it's to be saved under this connection's id.
+pub fn Record.sighted(self, id: Text, lineup: Lineup) -> Record {
+  Record { ..self, seen: lineup.sighting_of(id, @decision.value.matched), is_superseded: false }
 }
 
 // Gives a sighting to each of the older page's decisions that's about one of these connections.
-pub fn Lineup.take_over(self, edit saved: Map<Text, Decision>) {
-  holding = @in_force(saved)
-  for id, _ in @by_id {
-    for older_id in if holding.has(id) { [id] } else { @older_ids(id) } {
-      made = copy saved.get(older_id) else continue
-      if made.seen is not none { continue }
+pub fn take_over(edit saved: Records, lineup: Lineup) {
+  holding = rulings(saved, lineup)
+  for id, _ in lineup.by_id {
+    for older_id in if holding.has(id) { [id] } else { older_ids(id, lineup) } {
+      record = copy saved.get(older_id) else continue
+      if record.seen is not none { continue }
       _ = saved.swap_remove(older_id)
-      saved[id] = @sighted(id, made)
+      saved[id] = record.sighted(id, lineup)
       break
     }
   }
 }
 
 // The older page may not have read a connection's first lines, or the log's date.
-fn Lineup.older_ids(self, id: Text) -> List<Text> {
-  later = @log.arrivals[id][1..]
-    .map(it => id_for(@log.date, @by_id[id].label(), it.as_logged, 1))
-    .filter(it => not @by_id.has(it))
-  older_date = @log.date_column?.older_date else return later
-  ([id] + later).map(it => Text("{older_date}{it.trim_prefix(@log.date)}".trim_start()))
-}
-
-fn Lineup.match_for(self, id: Text) -> Text? { @matches.get(@by_id[id].label()) }
-
-fn Lineup.in_doubt(self, id: Text) -> Decision {
-  Decision { identity: :unidentified, matched: @match_for(id), is_in_doubt: true }
-}
-
-fn Lineup.sighted(self, id: Text, made: Decision) -> Decision {
-  connection = @by_id[id]
-  joined = @log.arrivals[id][0].as_logged
-  others = @lookalikes(joined, made.matched).filter(it => {
-    @matches.has(it.label()) or it.names.any(name => connection.names.has(name))
-  })
-
-  seen = Sighting {
-    date: @log.date,
-    names: connection.names,
-    email: connection.email,
-    is_mixed_up: connection.is_mixed_up,
-    joined,
-    length: length_of(connection),
-    others: Set.of(others.map(it => it.label())).filter(it => it != connection.label()).keys(),
-  }
-
-  Decision { ..made, seen, is_superseded: false }
-}
-
-fn length_of(connection: Connection) -> Second? {
-  if connection.is_left_open { none } else { connection.span().length() }
-}
-
-// One with no leave is taken to stay on.
-fn end_of(connection: Connection) -> Second {
-  if connection.is_left_open { day_length } else { connection.span().end }
-}
-
-fn Lineup.is_unchanged(self, id: Text, made: Decision) -> Bool {
-  connection = @by_id.get(id) else return false
-  seen = made.seen else return true
-  seen.length == length_of(connection)
-}
-
-// `same` is the connection that a decision is surely about, and `unclear` has any others that it
-// may be about.
-data Fate { same: Text? = none, unclear: List<Text> = [] }
-
-fn Lineup.fate_of(self, id: Text, made: Decision) -> Fate {
-  if @is_unchanged(id, made) { return Fate { same: id } }
-  seen = made.seen else return Fate {}
-  if @successor(id, seen) is some((connection, joined)) {
-    // If it now leaves sooner, the rest of the time that the clerk saw may be under another id.
-    (left, until) = (end_of(connection), joined + (seen.length else day_length))
-    rest = @named(seen.names + connection.names)
-      .filter(it => left < end_of(it) and max(left, it.span().start) < until)
-    return Fate { same: connection.id, unclear: rest.map(it => it.id) }
-  }
-
-  if made.is_superseded or not could_be_same_day(seen.date, @log.date) { return Fate {} }
-  renamed = @lookalikes(seen.joined, made.matched).filter(it => not seen.others.has(it.label()))
-  Fate { unclear: (@named(seen.names) + renamed).map(it => it.id) }
-}
-
-// Returns the one connection that has the line with which the sighted one began, and that line's
-// time. Lines that are added can give it an earlier start, or more names.
-fn Lineup.successor(self, id: Text, seen: Sighting) -> (Connection, Second)? {
-  if @by_id.get(id) is some(connection) { return (connection, connection.span().start) }
-  if seen.date != @log.date { return none }
-  fitting = @named(seen.names[..1]).filter_map(connection => {
-    arrivals = @log.arrivals[connection.id]
-    line = try arrivals.first_where(it => it.as_logged == seen.joined)
-    is_twin = line == arrivals[0] and connection.names == seen.names
-    fits = seen.names.all(name => connection.names.has(name))
-      and (connection.email, connection.is_mixed_up) == (seen.email, seen.is_mixed_up)
-      and not seen.others.has(connection.label())
-    if fits and not is_twin { (connection, line.time) } else { none }
-  })
-
-  [only] = fitting else return none
-  only
-}
-
-fn Lineup.named(self, names: [Text]) -> List<Connection> {
-  names.flat_map(name => @by_name.get(name) else [])
-}
-
-// Those that a connection could have become if its name was corrected.
-fn Lineup.lookalikes(self, joined: Second, matched: Text?) -> List<Connection> {
-  same_match = if matched is none { [] } else { @by_match.get(matched) else [] }
-  (@by_joining.get(joined) else []) + same_match
-}
-
-// Whether the connection has gained a name that points only to people whom the decision leaves out.
-// A name that fits one of those who were chosen still does once theirs is corrected on the list.
-fn Lineup.has_changed_hands(self, id: Text, made: Decision) -> Bool {
-  seen = made.seen else return false
-  @by_id[id].names.filter(name => not seen.names.has(name)).any(name => {
-    alone = Connection { names: [name], stays: [] }
-    clues = clues_for(alone, @profiles) + clues_for(alone, made.chosen_profiles())
-    people = clues.map(it => it.person_id)
-    is_allowed_for = people.any(person => {
-      made.pointed_to.has(person)
-        or person == @match_for(id)
-        or made.identity is :people(chosen) and chosen.has(person)
-    })
-
-    not people.is_empty() and not is_allowed_for
-  })
+fn older_ids(id: Text, lineup: Lineup) -> List<Text> {
+  log = lineup.log
+  later = log.arrivals[id][1..]
+    .map(it => id_for(log.date, lineup.by_id[id].label(), it.as_logged, 1))
+    .filter(it => not lineup.by_id.has(it))
+  older_date = log.date_column?.older_date else return later
+  ([id] + later).map(it => Text("{older_date}{it.trim_prefix(log.date)}".trim_start()))
 }

@@ -2,7 +2,6 @@
 import ./helpers { callers_of }
 import ./reading/log { read_log }
 import ./rules/clock { time_text }
-import ./rules/linking { Caller }
 import ./session { Session }
 
 const list = "Maria Ortiz\nAlma Reyes\nRobert Baptiste"
@@ -15,18 +14,18 @@ fn lineup_for(log_text: Str) -> Lineup {
   Lineup(read_log(log_text), session.profiles, session.matches())
 }
 
-fn give(edit saved: Map<Text, Decision>, log_text: Str, at: Int, person_id: Text) {
+fn give(edit saved: Records, log_text: Str, at: Int, person_id: Text) {
   lineup = lineup_for(log_text)
-  lineup.decide(edit saved, [lineup.log.connections[at].id], :people([person_id]))
+  decide(edit saved, lineup, [lineup.log.connections[at].id], :people([person_id]))
 }
 
-fn callers_in(log_text: Str, saved: Map<Text, Decision>) -> List<Caller> {
-  callers_of(session_for(log_text), decisions: lineup_for(log_text).in_force(saved))
+fn callers_in(log_text: Str, saved: Records) -> List<Caller> {
+  callers_of(session_for(log_text), decisions: in_force(saved, lineup_for(log_text)).decisions)
 }
 
 // Gives one of the first log's connections to Alma, and returns the second log's callers.
 fn callers_after(before: Str, at: Int, after: Str) -> List<Caller> {
-  var saved = Map<Text, Decision>()
+  var saved = Records()
   give(edit saved, before, at, alma)
   callers_in(after, saved)
 }
@@ -141,8 +140,8 @@ test after_edit {
   "1/8/27 9:00 M joined", "1/9/27 9:00 M joined"                    => "maria"
 }
 
-test "an answer settles the doubt, and stands through the next edit" {
-  var saved = Map<Text, Decision>()
+test "an answer settles a caller who was asked about again, and stands through the next edit" {
+  var saved = Records()
   give(edit saved, spelled("9:00 M joined"), 0, alma)
   corrected = spelled("9:01 M joined; 9:10 M left; 9:15 M joined; 9:20 M left")
   expect outline(callers_in(corrected, saved)) == "? ?"
@@ -156,7 +155,7 @@ test "an answer settles the doubt, and stands through the next edit" {
 test "two connections that become one keep their decision only if it's the same" {
   (second, expected) = each((alma, "alma"), ("robert baptiste", "?"))
   apart = spelled("9:00 M joined; 9:10 M left; 9:15 M joined; 9:20 M left")
-  var saved = Map<Text, Decision>()
+  var saved = Records()
   give(edit saved, apart, 0, alma)
   give(edit saved, apart, 1, second)
   expect outline(callers_in(spelled("9:00 M joined; 9:20 M left"), saved)) == expected
@@ -167,8 +166,8 @@ test "a decision follows an earlier row of a table, and a new answer about the c
   before = Lineup(read_log("{heading}\n{row}", minutes_ahead: -480), [], Map())
   longer = "{heading}\nMaria Ortiz,16:58 UTC,17:00 UTC,Yes\n{row}"
   after = Lineup(read_log(longer, minutes_ahead: each(-480, -420)), [], Map())
-  var saved = Map<Text, Decision>()
-  before.decide(edit saved, before.by_id.keys(), :people([alma]))
-  expect after.in_force(saved).map((id, made) => (id, made.identity))
+  var saved = Records()
+  decide(edit saved, before, before.by_id.keys(), :people([alma]))
+  expect in_force(saved, after).decisions.map((id, made) => (id, made.identity))
     == [(after.log.connections[0].id, Identity.people([alma]))]
 }

@@ -1,10 +1,11 @@
 // Gives a device to some people on one list, and looks at the sheet once the list has been edited.
-import ./decisions { Lineup }
+import ./decisions { Records, decide, in_force, keep, take_back }
 import ./helpers { callers_of }
+import ./lineup { Lineup }
 import ./paperwork { Paperwork }
 import ./reading/log { read_log }
 import ./rules/court { id_of }
-import ./rules/linking { Caller, Decision }
+import ./rules/linking { Caller }
 import ./rules/matching { clues_for }
 import ./session { Session }
 
@@ -29,7 +30,7 @@ fn Listing.name(self, human: Human) -> Text? {
 fn Listing.id(self, human: Human) -> Text? { id_of(try @name(human)) }
 
 // What the page holds, with one device that's on throughout the one case.
-data Desk { log: Text, listing: Listing, saved: Map<Text, Decision> = Map() }
+data Desk { log: Text, listing: Listing, saved: Records = Map() }
 
 fn Desk.new(owner: Human, listing: Listing) -> Desk {
   Desk { log: "9:00 {owner.screen_name} joined\n9:30 Meeting ended", listing }
@@ -46,12 +47,17 @@ fn Desk.lineup(self) -> Lineup {
 }
 
 fn Desk.callers(self) -> List<Caller> {
-  callers_of(@session(), decisions: @lineup().in_force(@saved))
+  callers_of(@session(), decisions: in_force(@saved, @lineup()).decisions)
 }
 
 fn Desk.give(edit self, ids: [Text]) {
   (lineup, device) = (@lineup(), @session().connections[0])
-  lineup.decide(edit @saved, [device.id], if ids.is_empty() { :unidentified } else { :people(ids) })
+  decide(
+    edit @saved,
+    lineup,
+    [device.id],
+    if ids.is_empty() { :unidentified } else { :people(ids) },
+  )
 }
 
 // The log is pasted again, and now shows the device taking another name.
@@ -97,7 +103,7 @@ fn Desk.respell(edit self, human: Human, spelling: Spelling?) {
   }
 
   people = @session().people
-  for _, edit made in @saved { made.take_back(people) }
+  take_back(edit @saved, people)
 }
 
 fn Desk.pointed_to(self) -> List<Text> {
@@ -130,10 +136,10 @@ test "a line is open just while a user is gone or someone new is left out, throu
       :keep => if desk.callers()[0].is_in_question() {
         given += users
         (kept_without, in_view) = (given.filter(id => not users.has(id)), desk.pointed_to())
-        desk.lineup().keep(edit desk.saved, desk.callers())
+        keep(edit desk.saved, desk.lineup(), desk.callers())
         expect desk.users() == users
       }
-      :decide_another => desk.lineup().decide(edit desk.saved, [], :bystander)
+      :decide_another => decide(edit desk.saved, desk.lineup(), [], :bystander)
     }
 
     (listed, now) = (desk.session().people.map(it => it.id), desk.users())

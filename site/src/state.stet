@@ -2,9 +2,10 @@
 // it.
 import json { Json }
 import storage
-import ./decisions as deciding { Lineup }
+import ./decisions { Records, in_force }
 import ./devices { Device, devices_in }
 import ./example/example
+import ./lineup { Lineup }
 import ./paper { Paper, write_up }
 import ./paperwork { Note, Paperwork, Stray }
 import ./reading/lines
@@ -15,7 +16,7 @@ import ./rules/clock { Offset, Second, time_text }
 import ./rules/connection { Connection }
 import ./rules/court { id_of }
 import ./rules/courtroom { Entry, visits_for }
-import ./rules/linking { Decision, Identity, link }
+import ./rules/linking { Identity, link }
 import ./rules/presence { Room }
 import ./session { Session, Source }
 
@@ -39,7 +40,7 @@ data Saved {
   log: Text = "",
   docket: Text = "",
   roster: Text = "",
-  decisions: Map<Text, Decision> = Map(),
+  decisions: Records = Map(),
   grace: Grace = :two_minutes,
   // How far the court's clock is from UTC, once the clerk has said.
   minutes_ahead: Offset? = none,
@@ -91,10 +92,10 @@ pub live paperwork = if @has_log {
 pub live session = Session(@connection_log, @docket_text, @roster_text)
 pub live matches = @session.matches()
 live lineup = Lineup(@connection_log, @session.profiles, @matches)
-pub live decisions = @lineup.in_force(@saved_decisions)
+pub live decided = in_force(@saved_decisions, @lineup)
 
 pub live callers =
-  link(@session.connections, @session.people, @session.profiles, @matches, @decisions)
+  link(@session.connections, @session.people, @session.profiles, @matches, @decided.decisions)
 
 pub live open_lines = @session.open_lines(@callers, @paperwork)
 pub live devices = devices_in(@callers)
@@ -116,7 +117,7 @@ task take_over_older_work {
 
   if @saved_decisions.all((_, made) => made.seen is not none) { return }
   now = @lineup
-  @store.change(saved => now.take_over(edit saved.decisions))
+  @store.change(saved => decisions.take_over(edit saved.decisions, now))
 }
 
 pub fn go_to(next: Stage) {
@@ -139,7 +140,11 @@ pub fn set_text(source: Source, text: Text) {
     :roster => saved.roster = text
   })
 
-  if source == :roster { take_back_relisted() }
+  if source == :roster and decisions.awaits_anyone(@saved_decisions) {
+    people = @session.people
+    @store.change(saved => decisions.take_back(edit saved.decisions, people))
+  }
+
   date_early_paperwork()
 }
 
@@ -168,22 +173,14 @@ pub fn end_meeting(time: Second) {
   set_text(:log, "{@log_text.trim_end()}\n{time_text(time).pad_start(8, '0')} Meeting ended")
 }
 
-// A decision is kept for each connection, so it never passes to a later caller with the same name.
 pub fn decide(connections: [Connection], identity: Identity) {
   (now, ids) = (@lineup, connections.map(it => it.id))
-  @store.change(saved => now.decide(edit saved.decisions, ids, identity))
+  @store.change(saved => decisions.decide(edit saved.decisions, now, ids, identity))
 }
 
 pub fn keep(device: Device) {
   now = @lineup
-  @store.change(saved => now.keep(edit saved.decisions, device.callers))
-}
-
-// This is saved as it happens, so that the clerk is asked again if they leave the list once more.
-fn take_back_relisted() {
-  people = @session.people
-  if @saved_decisions.all((_, made) => made.unlisted.is_empty()) { return }
-  @store.change(saved => for _, edit made in saved.decisions { made.take_back(people) })
+  @store.change(saved => decisions.keep(edit saved.decisions, now, device.callers))
 }
 
 // The list changes first, so that the decision is made with the new line in view.

@@ -1,5 +1,5 @@
 // One device's time on the call, from when it joined until it left.
-import ./clock { Second, Span, hull }
+import ./clock { Span, hull }
 import ./presence { Stay }
 
 pub data Connection {
@@ -13,20 +13,6 @@ pub data Connection {
   is_left_open: Bool = false,
   // Whether this might be either of two devices that had one name, until one of them took another.
   is_mixed_up: Bool = false,
-}
-
-// A connection as it was when the clerk decided on it.
-pub data Sighting {
-  date: Text,
-  names: List<Text> where not it.is_empty(),
-  email: Text,
-  is_mixed_up: Bool,
-  // This is the log's own time, as in an id.
-  joined: Second,
-  // There's none if it hadn't left.
-  length: Second?,
-  // The labels of other connections that it might later be taken for.
-  others: List<Text>,
 }
 
 pub fn Connection.label(self) -> Text {

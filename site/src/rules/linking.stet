@@ -1,7 +1,7 @@
 // Settles who was on each connection, from the sure matches and the clerk's decisions.
 import json { Json }
 import unicode
-import ./connection { Connection, Sighting }
+import ./connection { Connection }
 import ./court { Person }
 import ./matching { Clue, Profile, clues_by_names, clues_for }
 import ./presence { Room, Stay, is_in }
@@ -9,23 +9,16 @@ import ./presence { Room, Stay, is_in }
 // Several people may share one device. A `bystander` is known not to be anyone on the list.
 pub type Identity = unidentified | bystander | people(ids: List<Text>)
 
-// `matched` is whom the page had matched when the clerk decided, and `pointed_to` is everyone whom
-// the caller's names and number pointed to then. A change to the list can show that the decision
-// was made without knowing of someone.
+// The clerk's answer about a caller, with what they had in view. A change to the list can then show
+// that it was given without knowing of someone.
 pub data Decision {
   identity: Identity,
+  // Whom the page had matched.
   matched: Text? = none,
+  // Everyone whom the caller's names and number pointed to.
   pointed_to: List<Text> = [],
   // The names of the people who were chosen, by their ids, to say who has since left the list.
   names: Map<Text, Text> = Map(),
-  // Those who had been chosen, and were off the list when the clerk kept the device as it was.
-  unlisted: List<Text> = [],
-  // The older page kept no sighting.
-  seen: Sighting? = none,
-  // Whether this only stands in for an answer, since an edit to the log left one unclear.
-  is_in_doubt: Bool = false,
-  // Whether its connection has gone, and those that it might have become have their own by now.
-  is_superseded: Bool = false,
 }
 
 pub Decision is Json
@@ -49,33 +42,8 @@ pub fn Decision.new(
   Decision { identity, matched, pointed_to, names: Map.of(chosen, it => (it.id, it.name)) }
 }
 
-// Returns everyone who was given the device, whether or not they're on the list.
-pub fn Decision.given_to(self) -> List<Text> {
-  if @identity is :people(chosen) { chosen + @unlisted } else { [] }
-}
-
-// Keeping a device as it is takes it from nobody, so whoever is back on the list has it again.
-pub fn Decision.take_back(edit self, people: [Person]) {
-  claim every person in people {
-    (@identity is :people(now) and now.has(person.id))
-      == (old @identity is :people(chosen)
-        and (chosen.has(person.id) or old @unlisted.has(person.id)))
-  }
-
-  :people(chosen) = @identity else return
-  back = people.filter(person => @unlisted.has(person.id))
-  @identity = :people(chosen + back.map(person => person.id))
-  @unlisted.retain(id => not back.any(person => person.id == id))
-  for person in back { @names[person.id] = person.name }
-}
-
-// Returns the people who were chosen, by the names that they had then.
-pub fn Decision.chosen_profiles(self) -> List<Profile> {
-  @given_to().map(id => Profile(Person { id, name: @name_of(id), roles: [], aliases: [] }))
-}
-
 // The older page only kept an id, which is the name in small letters.
-fn Decision.name_of(self, person_id: Text) -> Text {
+pub fn Decision.name_of(self, person_id: Text) -> Text {
   @names.get(person_id) else person_id.words().map(word => capitalized(word)).join(" ")
 }
 

@@ -78,7 +78,7 @@ view DeviceRow(device: Device) {
           "Two devices had this name at once, and the log may not say which left first."
         </small>
       }
-      if device.callers.any(it => state.decisions.get(it.connection.id)?.is_in_doubt == true) {
+      if device.callers.any(it => state.decided.to_ask_again.has(it.connection.id)) {
         <small class="edited">
           "The log has changed since you decided, so say again who this is."
         </small>
