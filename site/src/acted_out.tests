@@ -63,10 +63,10 @@ fn Setting.seconds(self) -> List<Int> {
 fn answered_log(acted: Acted) -> Text {
   var text = acted.lines.join("\n")
   loop {
-    question = read_log(text).findings.first_where(it => it.severity is :ambiguous | :doubtful)
+    question = read_log(text).findings.first_where(it => it.severity is :which_device | :which_room)
       else return text
     room = acted.rooms.get(question.line) else :hearing
-    tag = if question.severity == :doubtful { room_tag(room) } else { Answer.another_device.tag }
+    tag = if question.severity == :which_room { room_tag(room) } else { Answer.another_device.tag }
     text = add_to_line(text, question.line, tag)
   }
 }

@@ -52,7 +52,7 @@ fn Visit.is_followed_by_admission(self) -> Bool { @sequel is :admitted | :waits_
 
 // A slow model of the rules in README.md. It's told how each visit ends, where the reader has to
 // find that out. `last` is the room that the name left, and how long ago. Returns the arrival's
-// room, or none if it's doubtful.
+// room, or none if it's asked about.
 fn room_by_rule(visit: Visit, last: (Room, Int)?, all: [Visit]) -> Room? {
   if visit.sequel == :admitted { return :waiting_room }
   if visit.arrival.room is some(named) { return named }

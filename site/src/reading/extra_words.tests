@@ -141,7 +141,7 @@ test "a row whose name is tagged with the waiting room counts as waiting, and is
     )
   )
 
-  expect not attends(log) and log.findings.map(it => it.severity) == [:doubtful]
+  expect not attends(log) and log.findings.map(it => it.severity) == [:which_room]
 }
 
 test "a table can still say that the meeting ended in two cells" {

@@ -5,11 +5,18 @@ import unicode
 // Lines are numbered from 1, as the clerk sees them.
 pub data Line { number: Size, text: Text }
 
-// A line that's `unread` plays no part in the record, so it has to be mended or set aside. One
-// that's `ambiguous` needs the clerk to say whether it's about a second device, and one that's
-// `doubtful` which room it's about. One that's `in_utc` needs to know how far off the court's clock
-// is. A `note` only says how a line was taken.
-pub type Severity = unread | ambiguous | doubtful | in_utc | note
+// Every finding but a note is an open line.
+pub type Severity =
+  // The line plays no part in the record, so it has to be mended or set aside.
+  | unread
+  // The clerk has to say whether it's about a second device.
+  | which_device
+  // The clerk has to say which room it's about.
+  | which_room
+  // The clerk has to say how far off the court's clock is.
+  | in_utc
+  // This only says how a line was taken.
+  | note
 
 pub data Finding { line: Size, severity: Severity, message: Text }
 
@@ -24,12 +31,12 @@ pub fn Line.note(self, message: Str) -> Finding {
   Finding { line: @number, severity: :note, message }
 }
 
-pub fn Line.ambiguous(self, message: Str) -> Finding {
-  Finding { line: @number, severity: :ambiguous, message }
+pub fn Line.ask_which_device(self, message: Str) -> Finding {
+  Finding { line: @number, severity: :which_device, message }
 }
 
-pub fn Line.doubtful(self, message: Str) -> Finding {
-  Finding { line: @number, severity: :doubtful, message }
+pub fn Line.ask_which_room(self, message: Str) -> Finding {
+  Finding { line: @number, severity: :which_room, message }
 }
 
 const aside_mark = "# "

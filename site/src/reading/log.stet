@@ -292,9 +292,10 @@ fn without_handovers(events: [Event]) -> List<Event> {
   kept
 }
 
-// A row that names no room is a bare arrival. It's doubtful if that name's last stay was in the
+// A row that names no room is a bare arrival. It's asked about if that name's last stay was in the
 // waiting room, and ended too long before for this to be the admission. Once such a row is followed
-// by an admission, the rows are placed again, and any that isn't itself an admission is doubtful.
+// by an admission, the rows are placed again, and any that isn't itself an admission is asked
+// about.
 fn in_their_rooms(
   rows: [StayRow],
   starts_and_ends: [Event],
@@ -307,15 +308,15 @@ fn in_their_rooms(
     var connection = with_an_end(row.connection, starts_and_ends, log_end)
     name = row.connection.names[0]
     edit stay = connection.stays[0]
-    var doubt: Str? = if admits_bare { another_was_admitted } else { none }
+    var why_ask: Str? = if admits_bare { another_was_admitted } else { none }
     if latest.get(name) is some((last, last_row)) and last.room == :waiting_room {
       gap = stay.span.start - last.span.end
       if gap >= 0 {
-        doubt = if gap > handover_seconds { last_seen_waiting } else { none }
+        why_ask = if gap > handover_seconds { last_seen_waiting } else { none }
       }
 
       if row.room == :hearing and 0 <= gap <= handover_seconds {
-        // This is an admission, which settles any doubt about the stay before it.
+        // This is an admission, which settles any question about the stay before it.
         _ = questions.swap_remove(last_row.line.number)
         if last_row.room is none and not admits_bare {
           return in_their_rooms(rows, starts_and_ends, log_end, admits_bare: true)
@@ -325,7 +326,7 @@ fn in_their_rooms(
 
     if row.room is none and row.answered_room is some(room) {
       stay.room = room
-    } else if row.room is none and doubt is some(reason) {
+    } else if row.room is none and why_ask is some(reason) {
       stay.room = :waiting_room
       questions[row.line.number] = room_question(row.line, name, reason)
     }

@@ -170,7 +170,7 @@ test "an admission whose row speaks of waiting in other words is the clerk's to 
   (tag, is_let_in) = each(("", false), (room_tag(:waiting_room), false), (room_tag(:hearing), true))
   text = with_row("Status", "Admitted", "Waiting for host {tag}")
   expect outline(text).any(it => it.contains("hear")) == is_let_in
-  expect read_log(text).findings.any(it => it.severity == :doubtful) == tag.is_empty()
+  expect read_log(text).findings.any(it => it.severity == :which_room) == tag.is_empty()
 }
 
 test "a row with no leave time stays until the log ends" {
@@ -211,7 +211,7 @@ test "a row with no leave time lasts as long as the meeting that it joined" (
 test "the clerk's answer settles a second arrival" {
   start = "9:00 Bo joined\n9:10 Bo entered the lobby"
   end = "\n9:30 Meeting ended"
-  expect read_log(start + end).findings.map(it => it.severity) == [:ambiguous]
+  expect read_log(start + end).findings.map(it => it.severity) == [:which_device]
   expect outline("{start} [same device]{end}")
     == ["Bo: hear 9:00:00–9:10:00", "Bo: wait 9:10:00–9:30:00"]
   expect outline("{start} [another device]{end}")
@@ -274,7 +274,7 @@ test "an event isn't bare if its row names a room" {
 
 const waited = "Name,Joined,Left,Status\nBo,9:00,9:03,Lobby"
 
-test "a stay that names no room is doubtful after one in the waiting room" {
+test "a stay that names no room is asked about after one in the waiting room" {
   (ending, room, questions) = each(
     ("", "wait", 1),
     ("In meeting", "hear", 0),
@@ -286,7 +286,7 @@ test "a stay that names no room is doubtful after one in the waiting room" {
   expect outline(text)
     == ["Bo: wait 9:00:00–9:03:00", "Al: hear 9:00:00–9:30:00", "Bo: {room} 9:03:03–9:20:00"]
   expect read_log(text).findings.map(it => (it.line, it.severity))
-    == List.filled(questions, (4, Severity.doubtful))
+    == List.filled(questions, (4, Severity.which_room))
 }
 
 test "a stay is judged with the answer about the one before it in place" {
@@ -294,14 +294,14 @@ test "a stay is judged with the answer about the one before it in place" {
   expect findings("{waited}\nBo,9:11,9:20,\nBo,9:04,9:10, {tag}").size == questions
 }
 
-test "a stay isn't doubtful if it's the admission, or the admission follows it" {
+test "a stay isn't asked about if it's the admission, or the admission follows it" {
   rows =
     each("Bo,9:03:02,9:20,", "Bo,9:02,9:20,\nBo,9:21,9:30,", "Bo,9:04,9:10,\nBo,9:10,9:20,Meeting")
   expect findings("{waited}\n{rows}").is_empty()
   expect outline("{waited}\n{rows}").last()?.contains("hear") == true
 }
 
-test "once a stay that names no room has been admitted, every other such stay is doubtful" {
+test "once a stay that names no room has been admitted, every other such stay is asked about" {
   (tag, room, questions) = each(("", "wait", 1), (room_tag(:hearing), "hear", 0))
   admitted = "Bo,9:04,9:10, {each("", room_tag(:waiting_room))}\nBo,9:10,9:20,Meeting"
   text = "{waited}\n{admitted}\n{each("Al", "Bo")},9:30,9:40, {tag}"

@@ -15,7 +15,7 @@ pub table Answer | tag: Str {
   another_device | "[another device]"
 }
 
-// Likewise for the room of a doubtful arrival.
+// Likewise for the room that a line is about.
 pub table room_tag(room: Room) -> Str {
   :waiting_room => "[clerk: waiting room]"
   :hearing      => "[clerk: hearing]"
@@ -55,8 +55,8 @@ data Open {
   // The bare arrival that it began with, if no earlier line bears on its room and it hasn't been
   // moved.
   unplaced: Event?,
-  // The lines of its doubtful arrivals since it was last moved, which an admission would settle.
-  doubts: List<Size> = [],
+  // Its lines whose room has been asked since it was last moved, which an admission would settle.
+  asked_lines: List<Size> = [],
   // Whether it has shared a room with another of its name, after which lines can't tell them apart.
   has_met_twin: Bool = false,
   // The last time when it or a twin was renamed, and the names that it had then.
@@ -71,7 +71,7 @@ data Replay {
   // Those that have left, each with the time when it did.
   closed: List<(Open, Second)> = [],
   findings: List<Finding> = [],
-  // The doubtful arrivals, by their lines.
+  // The questions about rooms, by their lines.
   questions: Map<Size, Finding> = Map(),
   last_left: Map<Text, Second> = Map(),
   last_room: Map<Text, Room> = Map(),
@@ -85,16 +85,16 @@ pub fn replay(events: [Event], end: Second) -> Replayed {
 
   // A second arrival with no second leave may really be a move or a rejoin. Taking it for another
   // device could count waiting as attendance, so it's the same device until the clerk answers.
-  ambiguous = play_all(events, admits_bare).unconfirmed
+  unconfirmed = play_all(events, admits_bare).unconfirmed
   assumed = events.map(event => {
-    is_ambiguous = ambiguous.any(it => it.line.number == event.line.number)
-    Event { ..event, answer: if is_ambiguous { :same_device } else { event.answer } }
+    is_unconfirmed = unconfirmed.any(it => it.line.number == event.line.number)
+    Event { ..event, answer: if is_unconfirmed { :same_device } else { event.answer } }
   })
 
   var state = play_all(assumed, admits_bare)
-  for event in ambiguous {
+  for event in unconfirmed {
     state.findings.push(
-      event.line.ambiguous(
+      event.line.ask_which_device(
         "“{event.name}” arrives while already connected, and no later line shows both leaving."
       )
     )
@@ -151,7 +151,7 @@ fn Replay.join(edit self, event: Event, wording: Wording) {
     @admit(event)
   } else if event.answered_room is some(room) {
     @connect(event, room)
-  } else if @reason_to_doubt(event, wording) is some(reason) {
+  } else if @reason_to_ask(event, wording) is some(reason) {
     @connect(event, :waiting_room)
     @ask(@open.size - 1, event, reason)
   } else {
@@ -162,7 +162,7 @@ fn Replay.join(edit self, event: Event, wording: Wording) {
 pub const last_seen_waiting = "they were last in the waiting room"
 pub const another_was_admitted = "another arrival that named no room had to be admitted"
 
-fn Replay.reason_to_doubt(self, event: Event, wording: Wording) -> Text? {
+fn Replay.reason_to_ask(self, event: Event, wording: Wording) -> Text? {
   if wording == :names_hearing { return none }
   if @open.first_where(open => open.is_waiting_number_in(event.name)) is some(open) {
     return "“{open.name()}” is in the waiting room"
@@ -176,12 +176,12 @@ fn Replay.reason_to_doubt(self, event: Event, wording: Wording) -> Text? {
 }
 
 fn Replay.ask(edit self, at: Int, event: Event, reason: Str) {
-  @open[at].doubts.push(event.line.number)
+  @open[at].asked_lines.push(event.line.number)
   @questions[event.line.number] = room_question(event.line, event.name, reason)
 }
 
 pub fn room_question(line: Line, name: Str, reason: Str) -> Finding {
-  line.doubtful(
+  line.ask_which_room(
     "Which room is “{name}” in? This doesn't say, and {reason}. It counts as waiting until you answer."
   )
 }
@@ -234,14 +234,14 @@ fn Replay.count_as_waiting(edit self, at: Int, event: Event, reason: Str) {
 
 fn Replay.let_in(edit self, at: Int, event: Event) {
   if @open[at].has_arrived_bare { @admits_bare = true }
-  @settle_doubts(at)
+  @settle_questions(at)
   @move(at, :hearing, event)
 }
 
-// A line settles no doubt if it might be about a twin.
-fn Replay.settle_doubts(edit self, at: Int) {
+// A line settles no question if it might be about a twin.
+fn Replay.settle_questions(edit self, at: Int) {
   if @open[at].has_met_twin { return }
-  for line in @open[at].doubts { _ = @questions.swap_remove(line) }
+  for line in @open[at].asked_lines { _ = @questions.swap_remove(line) }
 }
 
 fn Replay.send_to_wait(edit self, event: Event) {
@@ -249,7 +249,7 @@ fn Replay.send_to_wait(edit self, event: Event) {
   at = @find_in(:waiting_room, event) else return @connect(event, :waiting_room)
 
   // A later admission would end this wait, and say nothing of where a bare arrival had been.
-  if @open[at].has_arrived_bare or not @open[at].doubts.is_empty() {
+  if @open[at].has_arrived_bare or not @open[at].asked_lines.is_empty() {
     @move(at, :waiting_room, event)
   }
 }
@@ -274,7 +274,7 @@ fn Replay.start_waiting(edit self, event: Event) {
 
 fn Replay.leave(edit self, event: Event) {
   if @is_in_both_rooms(event) and event.answered_room is none {
-    @questions[event.line.number] = event.line.doubtful(
+    @questions[event.line.number] = event.line.ask_which_room(
       "Which room did “{event.name}” leave? This doesn't say, and there's a device with that name in each. It counts as the hearing until you answer."
     )
   }
@@ -287,9 +287,9 @@ fn Replay.leave(edit self, event: Event) {
 
 fn Replay.leave_waiting_room(edit self, event: Event) {
   if @find_in(:waiting_room, event) is some(at) {
-    if @open[at].is_only_doubted() {
+    if @open[at].is_only_presumed_waiting() {
       @count_as_waiting(at, event, "leaves the waiting room here")
-      @settle_doubts(at)
+      @settle_questions(at)
     }
 
     return @see_off(at, event)
@@ -417,14 +417,14 @@ fn Replay.find_echoed(self, event: Event) -> Int? {
   })
 }
 
-// The wording that left a connection in doubt can't also let it in, so that's another arrival. Nor
-// can a plain "joined" let in one that no line has shown waiting.
+// The wording that raised a question about a connection can't also let it in, so that's another
+// arrival. Nor can a plain "joined" let in one that no line has shown waiting.
 fn Replay.find_awaiting(self, event: Event) -> Int? {
   @open.find_where(open => {
-    needs_more = event.action == :joins(:plain_join) and open.is_only_doubted()
+    needs_more = event.action == :joins(:plain_join) and open.is_only_presumed_waiting()
     open.room == :waiting_room
       and open.is_named(event.name)
-      and (open.doubts.is_empty() or open.came_by != event.action and not needs_more)
+      and (open.asked_lines.is_empty() or open.came_by != event.action and not needs_more)
   })
 }
 
@@ -453,7 +453,7 @@ fn Open.only_joined(self) -> Bool { @came_by is some(:joins(_)) and @stays.is_em
 fn Open.is_bare(self) -> Bool { @only_joined() and @came_by != Action.joins(:names_hearing) }
 
 // Whether it counts as waiting for no reason but that another bare arrival was admitted.
-fn Open.is_only_doubted(self) -> Bool {
+fn Open.is_only_presumed_waiting(self) -> Bool {
   @room == :waiting_room and @is_bare() and @unplaced is some(it) and it.answered_room is none
 }
 
@@ -466,7 +466,7 @@ fn Open.current_stay(self, end: Second) -> Stay {
 fn Open.move_to(edit self, room: Room, event: Event) {
   @stays.push(@current_stay(event.time))
   (@room, @since, @came_by) = (room, event.time, event.action)
-  @doubts.clear()
+  @asked_lines.clear()
 
   // To say that someone is waiting isn't to say that they were ever anywhere else.
   if event.action != :is_waiting { (@has_arrived_bare, @unplaced) = (false, none) }

@@ -46,7 +46,7 @@ test "a leave that could be from either room is taken from the hearing until the
 test "a new name that could be from either room counts as waiting, and is asked about" {
   start = "0 iPad joined; 20 iPad joined the lobby; 40 iPad renamed to Bo"
   expect outline("{start}; 50 Bo left; 60 iPad left")[0] == "iPad → Bo: wait 20-50"
-  expect findings("{start}; 50 Bo left; 60 iPad left") == ["3 doubtful"]
+  expect findings("{start}; 50 Bo left; 60 iPad left") == ["3 which_room"]
   expect findings("{start}; 50 Bo admitted; 60 iPad left").is_empty()
 }
 
@@ -62,7 +62,7 @@ test "someone who is waiting doesn't get their twin's attendance by taking a new
 }
 
 test "a new name is only pointed out if its device has been in a room with its twin" {
-  (second, finding) = each(("joined", "4 note"), ("joined the lobby", "3 doubtful"))
+  (second, finding) = each(("joined", "4 note"), ("joined the lobby", "3 which_room"))
   script = "0 iPad joined; 20 iPad {second}; 30 iPad left; 40 iPad renamed to Bo; 50 Bo left"
   expect findings(script) == [finding]
 }
@@ -70,7 +70,7 @@ test "a new name is only pointed out if its device has been in a room with its t
 test "a second arrival with no second leave is the same device, until the clerk answers" {
   script = "0 Bo joined; 50 Bo entered the lobby; 80 Bo admitted; 90 Bo left"
   expect outline(script) == ["Bo: hear 0-50", "Bo: wait 50-80, hear 80-90"]
-  expect findings(script) == ["2 ambiguous"]
+  expect findings(script) == ["2 which_device"]
 }
 
 test "two lines for one move make one connection" {
@@ -99,11 +99,11 @@ test "a line that says someone is waiting puts them there, or leaves them there"
     == ["Bo: hear 0-20", "Bo: wait 5-30"]
 }
 
-test "a bare arrival that's next said to be waiting is doubtful, whatever lines move nobody" {
+test "a bare arrival that's next said to be waiting is asked about, whatever lines move nobody" {
   between = each("", "5 Al joined the meeting; ", "5 Bo was muted; ", "5 Bo renamed to Bo; ")
   script = "0 Bo joined; {between}9 Bo is in the lobby; 20 Bo left"
   expect outline(script)[0].ends_with("Bo: wait 0-9, wait 9-20")
-  expect findings(script) == ["1 doubtful"]
+  expect findings(script) == ["1 which_room"]
 }
 
 test "a plain join that's an admission stays one, whatever else the log shows" {
@@ -114,56 +114,56 @@ test "a plain join that's an admission stays one, whatever else the log shows" {
   expect findings(script) == ["2 note"]
 }
 
-test "a reconnection that's then admitted casts doubt on other bare arrivals" {
+test "a reconnection that's then admitted raises a question about other bare arrivals" {
   script = "0 Al joined; 10 Bo joined the lobby; 50 Bo reconnected; 70 Bo admitted"
-  expect findings(script) == ["1 doubtful"]
+  expect findings(script) == ["1 which_room"]
 }
 
 test "to reconnect while still waiting isn't to be admitted" {
   start = "0 Bo joined the lobby; 50 Bo reconnected"
   expect outline("{start}; 90 Bo left") == ["Bo: wait 0-90"]
-  expect findings("{start}; 90 Bo left") == ["2 doubtful"]
+  expect findings("{start}; 90 Bo left") == ["2 which_room"]
   admitted = "{start}; 70 Bo {each("admitted", "joined", "entered the hearing")}; 90 Bo left"
   expect outline(admitted) == ["Bo: wait 0-70, hear 70-90"]
   expect findings(admitted).is_empty()
 }
 
-test "a twin's admission doesn't settle a doubtful arrival" {
+test "a twin's admission doesn't settle the question of an arrival's room" {
   start = "0 Bo joined the lobby; 9 Bo left; 50 Bo rejoined"
   rest = each("80 Bo admitted; 90 Bo left", "75 Bo renamed to Al; 80 Bo admitted; 90 Al left")
-  expect findings("{start}; 70 Bo joined the lobby; {rest}; 99 Bo left").has("3 doubtful")
+  expect findings("{start}; 70 Bo joined the lobby; {rest}; 99 Bo left").has("3 which_room")
 }
 
 test "a name was last in the waiting room if it was given or taken there" {
   name = each("iPad", "Bo")
   script = "0 iPad joined the lobby; 5 iPad renamed to Bo; 9 Bo left; 50 {name} rejoined"
-  expect findings(script) == ["4 doubtful"]
+  expect findings(script) == ["4 which_room"]
 }
 
 test "someone whose own join had to be admitted is asked about when they rejoin, under any name" {
   script = "0 Al joined; 20 Al admitted; 30 Al renamed to Bo; 40 Bo left; 50 Bo rejoined"
-  expect findings(script) == ["2 note", "5 doubtful"]
+  expect findings(script) == ["2 note", "5 which_room"]
 }
 
-test "a first arrival is doubtful however late the log shows that such a one was waiting" {
+test "a first arrival is asked about however late the log shows that such a one was waiting" {
   between = each("", "110 Al is waiting to be admitted; ", "110 Al renamed to Al; ")
   script = "0 Bo joined; 50 Bo left; 100 Al joined; {between}200 Al admitted; 300 Al left"
   expect outline(script)[0] == "Bo: wait 0-50"
-  expect findings(script).filter(it => not it.ends_with("note")) == ["1 doubtful"]
+  expect findings(script).filter(it => not it.ends_with("note")) == ["1 which_room"]
   expect played(script).connections[1].stays
     .all(it => it.room == :waiting_room or it.span.start == 200)
 }
 
-test "a plain join doesn't admit someone whom a plain join left in doubt" {
+test "a plain join doesn't admit someone whose first plain join is being asked about" {
   script = "0 Al joined; 20 Al admitted; 30 Bo joined; 60 Bo joined; 80 Al left; 90 Bo left"
   expect outline(script) == ["Bo: wait 30-60", "Al: wait 0-20, hear 20-80", "Bo: wait 60-90"]
-  expect findings(script).sorted() == ["2 note", "3 doubtful", "4 ambiguous", "4 doubtful"]
+  expect findings(script).sorted() == ["2 note", "3 which_room", "4 which_device", "4 which_room"]
 }
 
-test "nor someone whom any other bare arrival left in doubt, for no reason but another's admission" {
+test "nor someone whose other bare arrival is being asked about, for no reason but another's admission" {
   script = "0 Bo joined; 20 Bo admitted; 30 Bo left; 40 Bo reconnected; 60 Bo joined; 90 Bo left"
   expect outline(script) == ["Bo: wait 0-20, hear 20-30", "Bo: wait 40-60", "Bo: wait 60-90"]
-  expect findings(script).sorted() == ["2 note", "4 doubtful", "5 ambiguous", "5 doubtful"]
+  expect findings(script).sorted() == ["2 note", "4 which_room", "5 which_device", "5 which_room"]
 }
 
 test "the end of the meeting closes every connection" {

@@ -128,11 +128,11 @@ view FindingRow(source: Source, finding: Finding) {
           "Set aside"
         </Settle>
       </div>
-      :ambiguous => <div class="row">
+      :which_device => <div class="row">
         <Settle on.press={state.answer(finding.line, :same_device)}>"Same device"</Settle>
         <Settle on.press={state.answer(finding.line, :another_device)}>"Another device"</Settle>
       </div>
-      :doubtful => <div class="row">
+      :which_room => <div class="row">
         <Settle on.press={state.answer_room(finding.line, :waiting_room)}>"Waiting room"</Settle>
         <Settle on.press={state.answer_room(finding.line, :hearing)}>"Hearing"</Settle>
       </div>
