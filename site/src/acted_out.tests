@@ -6,7 +6,7 @@ import ./paper { Paper, write_up }
 import ./paperwork { Paperwork }
 import ./reading/lines { add_to_line }
 import ./reading/log { read_log }
-import ./reading/replay { Answer, room_tag }
+import ./reading/questions { Answer, room_tag }
 import ./rules/clock as time_rules { Span, length_text }
 import ./rules/courtroom { Entry, Extent }
 import ./rules/linking { Decision }

@@ -10,7 +10,7 @@ import ./paper { Paper, write_up }
 import ./paperwork { Note, Paperwork, Stray }
 import ./reading/lines
 import ./reading/log { DateColumn, read_log }
-import ./reading/replay { Answer, room_tag }
+import ./reading/questions { Answer, room_tag }
 import ./reading/roster { Newcomer, with_newcomer }
 import ./rules/clock { Offset, Second, time_text }
 import ./rules/connection { Connection }

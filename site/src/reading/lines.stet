@@ -31,14 +31,6 @@ pub fn Line.note(self, message: Str) -> Finding {
   Finding { line: @number, severity: :note, message }
 }
 
-pub fn Line.ask_which_device(self, message: Str) -> Finding {
-  Finding { line: @number, severity: :which_device, message }
-}
-
-pub fn Line.ask_which_room(self, message: Str) -> Finding {
-  Finding { line: @number, severity: :which_room, message }
-}
-
 const aside_mark = "# "
 
 // Returns the lines that aren't blank or set aside.

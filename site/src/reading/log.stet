@@ -5,13 +5,12 @@ import ../rules/coverage { LogTimes }
 import ../rules/presence { Room, Stay }
 import ../rules/sheet { Caveats }
 import ./court_clock { CourtClock }
-import ./events { Action, Happening, read_event, read_happening }
+import ./events { Action, Event, handover_seconds, in_order, without_handovers }
 import ./lines { Finding, Line, Unreadable, count_set_aside, lines_of }
-import ./replay {
-  Answer, Event, another_was_admitted, handover_seconds, last_seen_waiting, replay, room_question,
-  room_tag,
-}
+import ./questions { another_was_admitted, last_seen_waiting, read_tags, room_question }
+import ./replay { replay }
 import ./report { Heading, Row, read_heading }
+import ./sentences { Happening, read_event, read_happening }
 import ./stamp { read_stamp }
 
 // A line or a row that has a connection come into a room. A new answer about the court's clock
@@ -222,22 +221,6 @@ fn Reader.times_of(self, action: Action) -> List<Second> {
   @events.filter(event => event.action == action).map(event => event.time)
 }
 
-// Takes the clerk's answers off the end of a line. It can have both kinds, in either order.
-fn read_tags(text: Str) -> (Str, Answer?, Room?) {
-  var rest = text.trim_end(), answer: Answer? = none, room: Room? = none
-  loop {
-    if Answer.all.first_where(it => rest.ends_with(it.tag)) is some(given) {
-      answer = given
-      rest = rest.trim_suffix(given.tag).trim_end()
-    } else if Room.all.first_where(it => rest.ends_with(room_tag(it))) is some(given) {
-      room = given
-      rest = rest.trim_suffix(room_tag(given)).trim_end()
-    } else {
-      return (rest, answer, room)
-    }
-  }
-}
-
 // A sentence such as "10:45 Meeting ended" may follow a table.
 fn Reader.read_row(edit self, line: Line, answered_room: Room?) -> Row {
   if @heading is some(heading) and heading.could_have(line) {
@@ -249,17 +232,6 @@ fn Reader.read_row(edit self, line: Line, answered_room: Room?) -> Row {
   Row { begins: @clock.convert(stamp), entry: :event(none, sentence) }
 }
 
-// Events in the same second keep their order, so a log that mostly runs backward is turned round.
-fn in_order(events: [Event]) -> List<Event> {
-  var direction = 0
-  for i in 1..events.size {
-    direction += (events[i].time - events[i - 1].time).clamp(-1, 1)
-  }
-
-  forward = if direction < 0 { events.reversed() } else { events.list() }
-  forward.sorted_by(event => event.time)
-}
-
 // A replay knows nothing of a table's stays, so it would take those names for unconnected.
 fn without_asides_about(stays: [Connection], events: [Event]) -> List<Event> {
   events.filter(event => {
@@ -267,29 +239,6 @@ fn without_asides_about(stays: [Connection], events: [Event]) -> List<Event> {
     event.action != :changes_nothing
       or not stays.any(it => it.names[0] == event.name and it.span().touches(moment))
   })
-}
-
-// Drops each "left the waiting room" that's only the first half of an admission, and marks the
-// second half. The moment between the two counts as waiting, since nobody dropped out.
-fn without_handovers(events: [Event]) -> List<Event> {
-  var kept = List<Event>(), second_halves = Set<Size>()
-  for i, event in events {
-    next = if event.action == :leaves_waiting_room {
-      events[i + 1..].first_where(it => it.name == event.name and it.action != :changes_nothing)
-    } else {
-      none
-    }
-
-    if next is some(it)
-        and it.action is :joins(:plain_join | :names_hearing) | :is_admitted | :returns
-        and it.time - event.time <= handover_seconds {
-      second_halves.add(it.line.number)
-    } else {
-      kept.push(Event { ..event, is_handover: second_halves.has(event.line.number) })
-    }
-  }
-
-  kept
 }
 
 // A row that names no room is a bare arrival. It's asked about if that name's last stay was in the

@@ -1,4 +1,5 @@
 import ./lines { Severity }
+import ./questions { Answer, room_tag }
 
 fn outline(text: Str) -> List<Text> {
   read_log(text).connections.map(connection => {

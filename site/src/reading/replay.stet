@@ -5,42 +5,18 @@
 import ../rules/clock { Second, Span, time_text }
 import ../rules/connection { Connection }
 import ../rules/presence { Room, Stay }
-import ./events { Action, Wording, speaks_of_waiting }
-import ./lines { Finding, Line }
-
-// The clerk answers for an arrival under a name that's already connected by ending its line with a
-// tag.
-pub table Answer | tag: Str {
-  same_device    | "[same device]"
-  another_device | "[another device]"
+import ./events { Action, Event, Wording, handover_seconds }
+import ./lines { Finding }
+import ./questions {
+  another_was_admitted, device_question, last_seen_waiting, leave_question, room_question,
 }
-
-// Likewise for the room that a line is about.
-pub table room_tag(room: Room) -> Str {
-  :waiting_room => "[clerk: waiting room]"
-  :hearing      => "[clerk: hearing]"
-}
-
-pub data Event {
-  line: Line,
-  time: Second,
-  name: Text,
-  action: Action,
-  answer: Answer? = none,
-  answered_room: Room? = none,
-  // Whether the log has only just said that this name left the waiting room.
-  is_handover: Bool = false,
-}
+import ./sentences { speaks_of_waiting }
 
 pub data Replayed { connections: List<Connection>, findings: List<Finding> }
 
 // Some logs have two lines for one move, such as "admitted" and then "joined". A second line that
 // comes within this many seconds is taken for such an echo.
 const echo_seconds = 10
-
-// A log may show an admission as leaving the waiting room and then entering the hearing, up to this
-// much later.
-pub const handover_seconds = 2
 
 // A connection that hasn't left yet.
 data Open {
@@ -92,13 +68,7 @@ pub fn replay(events: [Event], end: Second) -> Replayed {
   })
 
   var state = play_all(assumed, admits_bare)
-  for event in unconfirmed {
-    state.findings.push(
-      event.line.ask_which_device(
-        "“{event.name}” arrives while already connected, and no later line shows both leaving."
-      )
-    )
-  }
+  for event in unconfirmed { state.findings.push(device_question(event.line, event.name)) }
 
   Replayed {
     connections: state.closed.flat_map(((gone, left)) => gone.parts(left, is_left_open: false))
@@ -159,9 +129,6 @@ fn Replay.join(edit self, event: Event, wording: Wording) {
   }
 }
 
-pub const last_seen_waiting = "they were last in the waiting room"
-pub const another_was_admitted = "another arrival that named no room had to be admitted"
-
 fn Replay.reason_to_ask(self, event: Event, wording: Wording) -> Text? {
   if wording == :names_hearing { return none }
   if @open.first_where(open => open.is_waiting_number_in(event.name)) is some(open) {
@@ -178,12 +145,6 @@ fn Replay.reason_to_ask(self, event: Event, wording: Wording) -> Text? {
 fn Replay.ask(edit self, at: Int, event: Event, reason: Str) {
   @open[at].asked_lines.push(event.line.number)
   @questions[event.line.number] = room_question(event.line, event.name, reason)
-}
-
-pub fn room_question(line: Line, name: Str, reason: Str) -> Finding {
-  line.ask_which_room(
-    "Which room is “{name}” in? This doesn't say, and {reason}. It counts as waiting until you answer."
-  )
 }
 
 fn Replay.admit(edit self, event: Event) {
@@ -274,9 +235,7 @@ fn Replay.start_waiting(edit self, event: Event) {
 
 fn Replay.leave(edit self, event: Event) {
   if @is_in_both_rooms(event) and event.answered_room is none {
-    @questions[event.line.number] = event.line.ask_which_room(
-      "Which room did “{event.name}” leave? This doesn't say, and there's a device with that name in each. It counts as the hearing until you answer."
-    )
+    @questions[event.line.number] = leave_question(event.line, event.name)
   }
 
   room = event.answered_room else :hearing

@@ -1,4 +1,5 @@
-import ./events { read_happening }
+import ./lines { Line }
+import ./sentences { read_happening }
 
 // Plays lines such as "10 Bo joined", which begin with a number of seconds.
 fn played(script: Str) -> Replayed {

@@ -6,8 +6,8 @@ import ../rules/connection { Connection }
 import ../rules/court { id_of }
 import ../rules/presence { Room, Stay }
 import ./court_clock { CourtClock, CourtTime }
-import ./events { speaks_of_waiting }
 import ./lines { Line, Unreadable, cells_of, separator_of }
+import ./sentences { speaks_of_waiting }
 import ./stamp { Stamp, could_be_same_day, read_date, read_stamp }
 
 type Column = name | email | date | joined | left | time | action | room | waiting
