@@ -7,7 +7,7 @@
 import format { Flat }
 import json { Json }
 import ./lineup { Fate, Lineup, Sighting }
-import ./reading/log { id_for }
+import ./reading/ids { id_for }
 import ./rules/connection { Connection }
 import ./rules/court { Person }
 import ./rules/linking { Caller, Decision, Identity }

@@ -2,10 +2,10 @@
 import ./paperwork { Paperwork, adds_entries, has_all_its_rows }
 import ./reading/docket { read_docket }
 import ./reading/lines { Finding, count_set_aside }
-import ./reading/log { ConnectionLog, held_until, is_held_over }
+import ./reading/log { ConnectionLog }
 import ./reading/roster { read_roster }
 import ./rules/clock { Second, Span, hull }
-import ./rules/connection { Connection }
+import ./rules/connection { Connection, held_until, is_held_over }
 import ./rules/court { Case, Person }
 import ./rules/courtroom { visits_for }
 import ./rules/coverage { LogTimes, has_anyone_heard, is_covered_by_rule }

@@ -41,14 +41,15 @@ pub type Heading {
 }
 
 // An event has no `name` if that's among its words, as in a sentence.
-pub type Entry = stay(Connection) | event(name: Text?, words: Text)
+pub type Content = stay(Connection) | event(name: Text?, words: Text)
 
-// `room` is the one that it names. A stay in none is given the hearing.
-pub data Row {
+// A table's row, or a sentence with its time. `room` is the one that it names. A stay in none is
+// given the hearing.
+pub data LogRow {
   begins: CourtTime,
   // Whether it's the Date column that gave `begins` its date.
   is_dated_apart: Bool = false,
-  entry: Entry,
+  content: Content,
   room: Room? = none,
   shows_waiting: Bool = false,
   // A cell that speaks of waiting in words that aren't known here, so the clerk gives the room.
@@ -71,7 +72,7 @@ pub fn Heading.lists_stays(self) -> Bool { @has(:joined) and @has(:left) }
 
 pub fn Heading.could_have(self, line: Line) -> Bool { line.text.has(@separator) }
 
-pub fn Heading.read_row(self, line: Line, answered_room: Room?, edit clock: CourtClock) -> Row {
+pub fn Heading.read_row(self, line: Line, answered_room: Room?, edit clock: CourtClock) -> LogRow {
   cells = cells_of(line.text, @separator)
   if cells.size > @columns.size and cells[@columns.size..].any(cell => not cell.is_empty()) {
     fail Unreadable { reason: "This row has more cells than the heading." }
@@ -88,10 +89,10 @@ pub fn Heading.read_row(self, line: Line, answered_room: Room?, edit clock: Cour
   if not @lists_stays() {
     action = @cell(cells, :action)
     words = if room_named(action) == :waiting_room { "is in the waiting room" } else { action }
-    return Row {
+    return LogRow {
       begins,
       is_dated_apart,
-      entry: :event(name, words),
+      content: :event(name, words),
       room,
       shows_waiting: room == :waiting_room or mentions_waiting(action),
       unclear_cell,
@@ -108,10 +109,10 @@ pub fn Heading.read_row(self, line: Line, answered_room: Room?, edit clock: Cour
   span = Span { start: begins.time, end: left.time }
   stays: List<Stay> = [Stay { span, room: room else :hearing }]
   connection = Connection { names: [name], email: @cell(cells, :email), stays, is_left_open }
-  Row {
+  LogRow {
     begins,
     is_dated_apart,
-    entry: :stay(connection),
+    content: :stay(connection),
     room,
     shows_waiting: room == :waiting_room,
     unclear_cell,
