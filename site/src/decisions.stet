@@ -7,7 +7,6 @@
 import format { Flat }
 import json { Json }
 import ./lineup { Fate, Lineup, Sighting }
-import ./reading/ids { id_for }
 import ./rules/connection { Connection }
 import ./rules/court { Person }
 import ./rules/linking { Caller, Decision, Identity }
@@ -18,7 +17,7 @@ pub data Record {
   decision: Flat<Decision>,
   // Those who had been chosen, and were off the list when the clerk kept the device as it was.
   unlisted: List<Text> = [],
-  // The older page kept no sighting.
+  // Without this, which older_work.stet supplies, a record is only known by its id.
   seen: Sighting? = none,
   // Whether this is a saved `:ask_again`, and not an answer of the clerk's.
   asks_again: Bool = false,
@@ -220,28 +219,4 @@ fn save(edit saved: Records, lineup: Lineup, answers: Records) {
 // Returns the record as it's to be saved under this connection's id.
 pub fn Record.sighted(self, id: Text, lineup: Lineup) -> Record {
   Record { ..self, seen: lineup.sighting_of(id, @decision.value.matched), is_superseded: false }
-}
-
-// Gives a sighting to each of the older page's decisions that's about one of these connections.
-pub fn take_over(edit saved: Records, lineup: Lineup) {
-  holding = rulings(saved, lineup)
-  for id, _ in lineup.by_id {
-    for older_id in if holding.has(id) { [id] } else { older_ids(id, lineup) } {
-      record = copy saved.get(older_id) else continue
-      if record.seen is not none { continue }
-      _ = saved.swap_remove(older_id)
-      saved[id] = record.sighted(id, lineup)
-      break
-    }
-  }
-}
-
-// The older page may not have read a connection's first lines, or the log's date.
-fn older_ids(id: Text, lineup: Lineup) -> List<Text> {
-  log = lineup.log
-  later = log.arrivals[id][1..]
-    .map(it => id_for(log.date, lineup.by_id[id].label(), it.as_logged, 1))
-    .filter(it => not lineup.by_id.has(it))
-  older_date = log.date_column?.older_date else return later
-  ([id] + later).map(it => Text("{older_date}{it.trim_prefix(log.date)}".trim_start()))
 }

@@ -1,15 +1,15 @@
 // What the clerk has pasted and decided, which is saved in the browser, and all that follows from
 // it.
-import json { Json }
 import storage
-import ./decisions { Records, in_force }
+import ./decisions { in_force }
 import ./devices { Device, devices_in }
 import ./example/example
 import ./lineup { Lineup }
+import ./older_work
 import ./paper { Paper, write_up }
 import ./paperwork { Note, Paperwork, Stray }
 import ./reading/lines
-import ./reading/log { DateColumn, read_log }
+import ./reading/log { read_log }
 import ./reading/questions { Answer, room_tag }
 import ./reading/roster { Newcomer, with_newcomer }
 import ./rules/clock { Offset, Second, time_text }
@@ -18,6 +18,7 @@ import ./rules/court { id_of }
 import ./rules/courtroom { Entry, visits_for }
 import ./rules/linking { Identity, link }
 import ./rules/presence { Room }
+import ./saved { Grace, Saved }
 import ./session { Session, Source }
 
 pub table Stage | label: Str {
@@ -25,42 +26,6 @@ pub table Stage | label: Str {
   identify      | "Identify"
   timeline      | "Timeline"
   sheets        | "Sheets"
-}
-
-// The longest gap that counts as a short dropout.
-pub table Grace | seconds: Int | label: Str {
-  half_minute   | 30           | "30 seconds"
-  one_minute    | 60           | "1 minute"
-  two_minutes   | 120          | "2 minutes"
-  five_minutes  | 300          | "5 minutes"
-}
-
-data Saved {
-  title: Text = "",
-  log: Text = "",
-  docket: Text = "",
-  roster: Text = "",
-  decisions: Records = Map(),
-  grace: Grace = :two_minutes,
-  // How far the court's clock is from UTC, once the clerk has said.
-  minutes_ahead: Offset? = none,
-  // This goes by the log's date, as a decision does, so that it never passes to another day.
-  paperwork_by_date: Map<Text, Paperwork> = Map(),
-  // What was done with no log to go by. It's for the next one that's read.
-  early_paperwork: Paperwork = Paperwork {},
-  // Until a log has been read, any paperwork is the older page's, which ignored a Date column.
-  has_read_log: Bool = false,
-}
-
-Saved is Json
-
-fn Saved.date_older_paperwork(edit self, column: DateColumn?) {
-  if replace(edit @has_read_log, true) { return }
-  DateColumn { older_date, days } = column else return
-  older = @paperwork_by_date.swap_remove(older_date) else return
-  for day in days {
-    @paperwork_by_date.get_or_insert(day, Paperwork {}).take_in(older)
-  }
 }
 
 live store = storage.slot("appearances", Saved {})
@@ -71,7 +36,7 @@ pub live grace = @store.value.grace
 pub live dropout_limit = @grace.seconds
 pub live minutes_ahead = @store.value.minutes_ahead
 pub live title = @store.value.title
-pub live is_blank = Saved { ..@store.value, has_read_log: false } == Saved {}
+pub live is_blank = @store.value.is_blank()
 
 // Each text has a live value of its own, so that a long log isn't read again when another changes.
 live log_text = @store.value.log
@@ -106,18 +71,12 @@ pub live papers = @sheets.map(
   sheet => write_up(sheet, @title, @grace.label, @session.people, @callers, @paperwork.notes)
 )
 
-// What the older page saved is brought up to date once the log that it's about has been read.
-task take_over_older_work {
+task catch_up_older_work {
   restart on @log_text, @minutes_ahead
 
-  if @has_log and not @store.value.has_read_log {
-    column = @connection_log.date_column
-    @store.change(saved => saved.date_older_paperwork(column))
-  }
-
-  if @saved_decisions.all((_, made) => made.seen is not none) { return }
-  now = @lineup
-  @store.change(saved => decisions.take_over(edit saved.decisions, now))
+  if not @has_log or not older_work.is_behind(@store.value) { return }
+  (now, text, ahead) = (@lineup, @log_text, @minutes_ahead)
+  @store.change(saved => older_work.catch_up(edit saved, now, text, ahead))
 }
 
 pub fn go_to(next: Stage) {

@@ -39,7 +39,7 @@ fn Export.read(self, has_column: Bool) -> ConnectionLog {
 }
 
 test "a Date column does all that a date in the time's cell does" (export: Export) {
-  expect ConnectionLog { ..export.read(true), date_column: none } == export.read(false)
+  expect export.read(true) == export.read(false)
 }
 
 // Returns the date of a table with one row, or else what's said about that.

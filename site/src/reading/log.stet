@@ -16,17 +16,12 @@ import ./stamp { read_stamp }
 import ./stays { Placed, StayRow, place, stitched, without_asides_about }
 import ./tables { Heading, LogRow, read_heading }
 
-// The older page didn't read a Date column, so it saved the clerk's work under `older_date`. That
-// work may be for any of the `days`, which include those of the rows that are pointed out.
-pub data DateColumn { older_date: Text, days: List<Text> }
-
 pub data ConnectionLog {
   connections: List<Connection>,
   // These go by the connections' ids, and each begins with the one that it joined by.
   arrivals: Map<Text, List<Arrival>> = Map(),
   // As in a Stamp, but on the court's clock.
   date: Text,
-  date_column: DateColumn? = none,
   times: LogTimes,
   findings: List<Finding>,
   caveats: Caveats,
@@ -39,8 +34,6 @@ data Reader {
   blind_tables: List<(Heading, Line)> = [],
   // The days that the lines so far could all be from, as in a CourtTime.
   dates: List<Text> = [],
-  // Every row's date, with whether it's from a Date column.
-  row_dates: Set<(Text, Bool)> = Set(),
   events: List<Event> = [],
   // The screen names that the events so far are about.
   names: Set<Text> = Set(),
@@ -78,7 +71,6 @@ pub fn read_log(text: Str, minutes_ahead: Offset? = none) -> ConnectionLog {
     connections,
     arrivals: arrivals_of(connections, events, reader.clock),
     date,
-    date_column: reader.date_column(),
     times,
     findings: (reader.findings + notes + questions + replayed.findings).sorted_by(it => it.line),
     caveats: Caveats {
@@ -109,10 +101,9 @@ fn Reader.read_line(edit self, line: Line) {
   }
 
   (untagged, answer, answered_room) = read_tags(line.text)
-  LogRow { begins, is_dated_apart, content, room, shows_waiting, unclear_cell } =
-    @read_row(Line { ..line, text: untagged }, answered_room)
+  LogRow { begins, content, room, shows_waiting, unclear_cell } =
+    read_row(Line { ..line, text: untagged }, @heading, answered_room, edit @clock)
   if not begins.dates.is_empty() {
-    for date in begins.dates { @row_dates.add((date, is_dated_apart)) }
     shared = begins.dates.filter(date => @dates.is_empty() or @dates.has(date))
     if shared.is_empty() {
       fail Unreadable { reason: "This is from another day than the lines above it." }
@@ -169,26 +160,23 @@ fn Reader.read_happening(edit self, named: Text?, words: Str, room: Room?) -> Ha
   happening
 }
 
-fn Reader.date_column(self) -> DateColumn? {
-  dates = @row_dates.keys()
-  if not dates.any(it => it.1) { return none }
-  DateColumn {
-    older_date: dates.first_where(it => not it.1)?.0 else "",
-    days: dates.map(it => it.0),
-  }
-}
-
 fn Reader.times_of(self, action: Action) -> List<Second> {
   @events.filter(event => event.action == action).map(event => event.time)
 }
 
-// A sentence such as "10:45 Meeting ended" may follow a table.
-fn Reader.read_row(edit self, line: Line, answered_room: Room?) -> LogRow {
-  if @heading is some(heading) and heading.could_have(line) {
-    return heading.read_row(line, answered_room, edit @clock)
+// `under` is the last heading above the line. A sentence such as "10:45 Meeting ended" may follow a
+// table.
+pub fn read_row(
+  line: Line,
+  under: read Heading?,
+  answered_room: Room?,
+  edit clock: CourtClock,
+) -> LogRow {
+  if under is some(heading) and heading.could_have(line) {
+    return heading.read_row(line, answered_room, edit clock)
   }
 
   (stamp, sentence) = read_stamp(line.text)
     else fail Unreadable { reason: "This doesn't begin with a time." }
-  LogRow { begins: @clock.convert(stamp), content: :event(none, sentence) }
+  LogRow { begins: clock.convert(stamp), content: :event(none, sentence) }
 }

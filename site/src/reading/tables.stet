@@ -10,7 +10,7 @@ import ./lines { Line, Unreadable, cells_of, separator_of }
 import ./sentences { speaks_of_waiting }
 import ./stamp { Stamp, could_be_same_day, read_date, read_stamp }
 
-type Column = name | email | date | joined | left | time | action | room | waiting
+pub type Column = name | email | date | joined | left | time | action | room | waiting
 
 fn column_headed(title: Str) -> Column? {
   if mentions_waiting(title) { return :waiting }
@@ -47,8 +47,6 @@ pub type Content = stay(Connection) | event(name: Text?, words: Text)
 // given the hearing.
 pub data LogRow {
   begins: CourtTime,
-  // Whether it's the Date column that gave `begins` its date.
-  is_dated_apart: Bool = false,
   content: Content,
   room: Room? = none,
   shows_waiting: Bool = false,
@@ -66,14 +64,14 @@ pub fn read_heading(line: Line) -> Heading? {
   if heading.has(:name) and (heading.lists_stays() or lists_events) { heading } else { none }
 }
 
-fn Heading.has(self, column: Column) -> Bool { @columns.has(column) }
+pub fn Heading.has(self, column: Column) -> Bool { @columns.has(column) }
 
 pub fn Heading.lists_stays(self) -> Bool { @has(:joined) and @has(:left) }
 
 pub fn Heading.could_have(self, line: Line) -> Bool { line.text.has(@separator) }
 
 pub fn Heading.read_row(self, line: Line, answered_room: Room?, edit clock: CourtClock) -> LogRow {
-  cells = cells_of(line.text, @separator)
+  cells = @cells_of(line)
   if cells.size > @columns.size and cells[@columns.size..].any(cell => not cell.is_empty()) {
     fail Unreadable { reason: "This row has more cells than the heading." }
   }
@@ -83,15 +81,12 @@ pub fn Heading.read_row(self, line: Line, answered_room: Room?, edit clock: Cour
   var room = @room_of(cells)
   unclear_cell = if room == :waiting_room { none } else { @cell_about_waiting(cells) }
   if unclear_cell is not none { room = answered_room else :waiting_room }
-  start = stamp_in(@cell(cells, if @lists_stays() { :joined } else { :time }))
-  begins = with_date(start, @cell(cells, :date), edit clock)
-  is_dated_apart = start.date.is_empty() and not begins.dates.is_empty()
+  begins = with_date(@start_in(cells), @cell(cells, :date), edit clock)
   if not @lists_stays() {
     action = @cell(cells, :action)
     words = if room_named(action) == :waiting_room { "is in the waiting room" } else { action }
     return LogRow {
       begins,
-      is_dated_apart,
       content: :event(name, words),
       room,
       shows_waiting: room == :waiting_room or mentions_waiting(action),
@@ -111,12 +106,18 @@ pub fn Heading.read_row(self, line: Line, answered_room: Room?, edit clock: Cour
   connection = Connection { names: [name], email: @cell(cells, :email), stays, is_left_open }
   LogRow {
     begins,
-    is_dated_apart,
     content: :stay(connection),
     room,
     shows_waiting: room == :waiting_room,
     unclear_cell,
   }
+}
+
+pub fn Heading.cells_of(self, line: Line) -> List<Text> { cells_of(line.text, @separator) }
+
+// Returns when a row begins, as its time's own cell has it.
+pub fn Heading.start_in(self, cells: [Text]) -> Stamp {
+  stamp_in(@cell(cells, if @lists_stays() { :joined } else { :time }))
 }
 
 // Gives a time the date in its row's Date cell, unless it has its own.

@@ -38,5 +38,14 @@ pub fn id_of(name: Str) -> Text {
   words.filter(word => not word.is_empty()).join(" ")
 }
 
+// Returns the nearest thing to a name that its id still holds.
+pub fn name_from(id: Str) -> Text { id.words().map(word => capitalized(word)).join(" ") }
+
+fn capitalized(word: Str) -> Text {
+  initial = word.first_chars(1)
+  "{unicode.upper(initial)}{word.trim_prefix(initial)}"
+}
+
+expect name_from(id_of("élan de la CRUZ-rey")) == "Élan De La Cruz Rey"
 expect id_of(" 26-CV 0113") == id_of("26 cv-0113")
 expect id_of("1-23") != id_of("12-3")

@@ -1,8 +1,7 @@
 // Settles who was on each connection, from the sure matches and the clerk's decisions.
 import json { Json }
-import unicode
 import ./connection { Connection }
-import ./court { Person }
+import ./court { Person, name_from }
 import ./matching { Clue, Profile, clues_by_names, clues_for }
 import ./presence { Room, Stay, is_in }
 
@@ -42,14 +41,9 @@ pub fn Decision.new(
   Decision { identity, matched, pointed_to, names: Map.of(chosen, it => (it.id, it.name)) }
 }
 
-// The older page only kept an id, which is the name in small letters.
+// `names` has only those who were on the list, and a kept device remembers others by their ids.
 pub fn Decision.name_of(self, person_id: Text) -> Text {
-  @names.get(person_id) else person_id.words().map(word => capitalized(word)).join(" ")
-}
-
-fn capitalized(word: Str) -> Text {
-  initial = word.first_chars(1)
-  "{unicode.upper(initial)}{word.trim_prefix(initial)}"
+  @names.get(person_id) else name_from(person_id)
 }
 
 spec fn knew_of(made: Decision, person_id: Text) -> Bool {
@@ -307,7 +301,6 @@ fn identify(
   if stands { :bystander } else { :unidentified }
 }
 
-// A decision that was saved before there was `pointed_to` only has its match.
 fn Decision.had_in_view(self, person_id: Text) -> Bool {
   @matched == person_id or @pointed_to.has(person_id)
 }

@@ -2,7 +2,8 @@
 import ../rules/clock { hull }
 import ../rules/court { Case }
 import ../rules/sheet { is_near }
-import ../state { Grace }
+import ../saved { Grace }
+import ../state
 import ../tracks { Step, Track, tracks_at, window_around }
 import ./chart { Chart }
 import ./nothing_yet { NothingYet }
