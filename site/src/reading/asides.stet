@@ -1,5 +1,6 @@
 // Finds the words at the end of a line that move nobody, such as "muted" or "audio connected".
 import unicode
+import ./phrases { aside_closers, take_aside_words, without_joints, without_openers }
 
 const gestures = "self-muted,auto-muted,automatically muted,muted,unmuted,raised hand,lowered hand"
 const media = "audio and video,video and audio,mic and camera,audio/video,computer audio,phone audio,audio,video,camera,microphone,mic"
@@ -10,10 +11,6 @@ const states = "connected,disconnected,reconnected,joined,rejoined,left,dropped,
 // These come before one, as in "connected to audio".
 const switches = "connected,disconnected,reconnected,joined,rejoined,left,started,stopped,enabled,disabled,muted,unmuted,turned on,turned off,lost"
 
-const joints = "and,then,but,with,while,is,was,has,been,got,now,still,remains"
-const openers = ascii_set(" \t,;:|\"-([")
-const closers = ascii_set(" \t\".)]")
-
 // Returns what comes before the asides that the text ends with, or none if it ends with none.
 // `names` are the screen names so far, since one of them may end in a word such as "Video".
 pub fn before_asides(text: Str, names: Set<Text>) -> Str? {
@@ -23,41 +20,29 @@ pub fn before_asides(text: Str, names: Set<Text>) -> Str? {
   without_openers(rest).trim_suffix("'s").trim_suffix("’s")
 }
 
-// Takes off what joins a clause to the next, as in ", and was".
-pub fn without_joints(text: Str) -> Str {
-  var rest = without_openers(text)
-  while take_words(edit rest, joints) { rest = without_openers(rest) }
-
-  rest
-}
-
-fn without_openers(text: Str) -> Str {
-  text.trim_end_chars(openers).trim_suffix("–").trim_suffix("—").trim_end_chars(openers)
-}
-
 fn before_aside(text: Str, names: Set<Text>) -> Str? {
-  var rest = text.trim_end_chars(closers)
+  var rest = text.trim_end_chars(aside_closers)
   if before_media(rest, names) is some(before) { return before }
-  if take_words(edit rest, gestures) { rest } else { none }
+  if take_aside_words(edit rest, gestures) { rest } else { none }
 }
 
 fn before_media(text: Str, names: Set<Text>) -> Str? {
   var rest = text
-  while take_words(edit rest, states) {}
+  while take_aside_words(edit rest, states) {}
   with_medium = rest.trim_end()
-  if not take_words(edit rest, media) { return none }
+  if not take_aside_words(edit rest, media) { return none }
   (medium, state) = (with_medium[rest.size..], text[with_medium.size..].trim())
 
   // "Courtroom Video joined" is about a device.
   looks_like_name = rest.chars.any(c => unicode.is_letter(c)) and medium[0] is 'A'..='Z'
   if names.has(with_medium.trim()) or looks_like_name and is_coming_or_going(state) { return none }
 
-  _ = take_words(edit rest, "their,his,her,the")
+  _ = take_aside_words(edit rest, "their,his,her,the")
   if state.is_empty() {
-    _ = take_words(edit rest, "to,from")
-    if not take_words(edit rest, switches) { return none }
+    _ = take_aside_words(edit rest, "to,from")
+    if not take_aside_words(edit rest, switches) { return none }
   } else {
-    _ = take_words(edit rest, "turned")
+    _ = take_aside_words(edit rest, "turned")
   }
 
   if without_openers(rest).is_empty() { none } else { rest }
@@ -65,21 +50,5 @@ fn before_media(text: Str, names: Set<Text>) -> Str? {
 
 fn is_coming_or_going(words: Str) -> Bool {
   var rest = words
-  take_words(edit rest, "joined,rejoined,left")
+  take_aside_words(edit rest, "joined,rejoined,left")
 }
-
-// If the text ends with one of the phrases and then nothing but spaces, this takes that off. So
-// "left (audio)" isn't read as "left audio".
-fn take_words(edit rest: Str, phrases: Str) -> Bool {
-  lower = rest.trim_end_chars(spaces).lower_ascii()
-  for phrase in phrases.split(',') {
-    before = lower.strip_suffix(phrase) else continue
-    if before.bytes.last() is some(byte) and not openers.has(byte) { continue }
-    rest = rest[..before.size]
-    return true
-  }
-
-  false
-}
-
-const spaces = ascii_set(" ")

@@ -10,7 +10,7 @@ import ./lines { Finding }
 import ./questions {
   another_was_admitted, device_question, last_seen_waiting, leave_question, room_question,
 }
-import ./sentences { speaks_of_waiting }
+import ./verbs { speaks_of_waiting }
 
 pub data Replayed { connections: List<Connection>, findings: List<Finding> }
 

@@ -1,3 +1,5 @@
+import ./verbs { phrases_for }
+
 fn action_of(words: Str) -> Action? {
   happening = try read_happening("Bo Li {words}")
   expect happening.name == "Bo Li"

@@ -7,8 +7,8 @@ import ../rules/court { id_of }
 import ../rules/presence { Room, Stay }
 import ./court_clock { CourtClock, CourtTime }
 import ./lines { Line, Unreadable, cells_of, separator_of }
-import ./sentences { speaks_of_waiting }
 import ./stamp { Stamp, could_be_same_day, read_date, read_stamp }
+import ./verbs { speaks_of_waiting }
 
 pub type Column = name | email | date | joined | left | time | action | room | waiting
 
