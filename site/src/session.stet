@@ -4,6 +4,7 @@ import ./reading/docket { read_docket }
 import ./reading/lines { Finding, count_set_aside }
 import ./reading/log { ConnectionLog }
 import ./reading/roster { read_roster }
+import ./rules/caveats { Caveats }
 import ./rules/clock { Second, Span, hull }
 import ./rules/connection { Connection, held_until, is_held_over }
 import ./rules/court { Case, Person }
@@ -11,7 +12,7 @@ import ./rules/courtroom { visits_for }
 import ./rules/coverage { LogTimes, has_anyone_heard, is_covered_by_rule }
 import ./rules/linking { Caller, Decision, link }
 import ./rules/matching { Profile, sure_clue }
-import ./rules/sheet { Caveats, Doubt, Sheet, draw_up, keeps_the_rules, was_already_absent }
+import ./rules/sheet { Doubt, Sheet, draw_up, keeps_the_rules, was_already_absent }
 
 pub table Source | label: Str {
   log            | "Connection log"

@@ -1,11 +1,12 @@
 // Puts a sheet into words, once for the screen, the printout and the exports alike.
+import ./rules/caveats { Caveats }
 import ./rules/clock { Offset, Second, Span, hull, length_text, minute_text, time_text, whole_day }
 import ./rules/connection { Connection }
 import ./rules/court { Case, Person, distinct }
 import ./rules/courtroom { Extent }
 import ./rules/linking { Caller, stays_of }
 import ./rules/presence { Presence, combine, seconds_spent }
-import ./rules/sheet { Appearance, Caveats, Covered, Doubt, Sheet, is_near }
+import ./rules/sheet { Appearance, Covered, Doubt, Sheet, is_near }
 
 pub table presence_label(presence: Presence) -> Str {
   :attending => "In the hearing"

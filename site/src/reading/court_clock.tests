@@ -1,8 +1,8 @@
 // Writes one session's log on the court's clock and in UTC, and compares how they're read.
 import time
 import zone
+import ../rules/caveats { Caveats }
 import ../rules/clock { time_text }
-import ../rules/sheet { Caveats }
 import ./log { ConnectionLog, read_log }
 
 // The ways to write a time. A "#" stands for the mark, which the court's own times don't have.

@@ -1,10 +1,10 @@
 // Reads a whole log, whose lines are sentences or the rows of a table. Its events go to replay.stet
 // and its stays to stays.stet, which each make connections of them.
+import ../rules/caveats { Caveats }
 import ../rules/clock { Offset, Second, Span, hull }
 import ../rules/connection { Connection, in_order_of_joining }
 import ../rules/coverage { LogTimes }
 import ../rules/presence { Room }
-import ../rules/sheet { Caveats }
 import ./court_clock { CourtClock }
 import ./events { Action, Event, in_order, without_handovers }
 import ./ids { Arrival, arrivals_of, with_ids }

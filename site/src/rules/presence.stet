@@ -81,6 +81,29 @@ pub fn presence_at(
   if back - left <= dropout_limit { :dropout } else { :away }
 }
 
+// Returns the times that are in both.
+pub fn in_common(ones: [Span], others: [Span]) -> List<Span> {
+  claim every second: Int {
+    is_during(result, second) == (is_during(ones, second) and is_during(others, second))
+  }
+
+  var shared = List<Span>()
+  for i, one in ones {
+    for j, other in others {
+      invariant every second: Int {
+        is_during(shared, second)
+          == ((is_during(ones[..i], second) and is_during(others, second))
+            or (one.has(second) and is_during(others[..j], second)))
+      }
+
+      (start, end) = (max(one.start, other.start), min(one.end, other.end))
+      if start < end { shared.push(Span { start, end }) }
+    }
+  }
+
+  shared
+}
+
 pub spec fn total_length(stretches: [Stretch], presence: Presence) -> Int {
   stretches.sum(it => if it.presence == presence { it.span.end - it.span.start } else { 0 })
 }
