@@ -4,12 +4,12 @@ import ./decisions { Records }
 import ./paperwork { Paperwork }
 import ./rules/clock { Offset }
 
-// The longest gap that counts as a short dropout.
-pub table Grace | seconds: Int | label: Str {
-  half_minute   | 30           | "30 seconds"
-  one_minute    | 60           | "1 minute"
-  two_minutes   | 120          | "2 minutes"
-  five_minutes  | 300          | "5 minutes"
+// The longest gap that counts as a short dropout. The rules are given its `seconds`.
+pub table DropoutLimit | seconds: Int | label: Str {
+  half_minute          | 30           | "30 seconds"
+  one_minute           | 60           | "1 minute"
+  two_minutes          | 120          | "2 minutes"
+  five_minutes         | 300          | "5 minutes"
 }
 
 pub data Saved {
@@ -18,7 +18,7 @@ pub data Saved {
   docket: Text = "",
   roster: Text = "",
   decisions: Records = Map(),
-  grace: Grace = :two_minutes,
+  dropout_limit: DropoutLimit = :two_minutes,
   // How far the court's clock is from UTC, once the clerk has said.
   minutes_ahead: Offset? = none,
   // This goes by the log's date, as a decision does, so that it never passes to another day.
@@ -29,7 +29,10 @@ pub data Saved {
   has_caught_up: Bool = false,
 }
 
-pub Saved is Json { has_caught_up as "has_read_log" }
+pub Saved is Json {
+  dropout_limit as "grace"
+  has_caught_up as "has_read_log"
+}
 
 // Whether there's nothing of the clerk's in it.
 pub fn Saved.is_blank(self) -> Bool { Saved { ..self, has_caught_up: false } == Saved {} }

@@ -18,7 +18,7 @@ import ./rules/court { id_of }
 import ./rules/courtroom { Entry, visits_for }
 import ./rules/linking { Identity, link }
 import ./rules/presence { Room }
-import ./saved { Grace, Saved }
+import ./saved { DropoutLimit, Saved }
 import ./session { Session, Source }
 
 pub table Stage | label: Str {
@@ -32,8 +32,7 @@ live store = storage.slot("appearances", Saved {})
 
 pub var stage = Stage.paste
 
-pub live grace = @store.value.grace
-pub live dropout_limit = @grace.seconds
+pub live dropout_limit = @store.value.dropout_limit
 pub live minutes_ahead = @store.value.minutes_ahead
 pub live title = @store.value.title
 pub live is_blank = @store.value.is_blank()
@@ -65,10 +64,12 @@ pub live callers =
 pub live open_lines = @session.open_lines(@callers, @paperwork)
 pub live devices = devices_in(@callers)
 pub live visits = visits_for(@paperwork.entries, @session.people, @session.cases)
-pub live sheets = @session.sheets(@callers, @dropout_limit, paperwork: @paperwork)
+pub live sheets = @session.sheets(@callers, @dropout_limit.seconds, paperwork: @paperwork)
 
 pub live papers = @sheets.map(
-  sheet => write_up(sheet, @title, @grace.label, @session.people, @callers, @paperwork.notes)
+  sheet => write_up(
+    sheet, @title, @dropout_limit.label, @session.people, @callers, @paperwork.notes,
+  )
 )
 
 task catch_up_older_work {
@@ -109,7 +110,9 @@ pub fn set_text(source: Source, text: Text) {
 
 pub fn set_title(text: Text) { @store.change(saved => saved.title = text) }
 
-pub fn set_grace(chosen: Grace) { @store.change(saved => saved.grace = chosen) }
+pub fn set_dropout_limit(chosen: DropoutLimit) {
+  @store.change(saved => saved.dropout_limit = chosen)
+}
 
 pub fn set_clock(ahead: Offset) {
   @store.change(saved => saved.minutes_ahead = ahead)

@@ -124,12 +124,12 @@ pub spec fn is_faithful(
   stretch: Stretch,
   stays: [Stay],
   entered: [Span],
-  limit: Int,
+  dropout_limit: Int,
   periods: [Span],
 ) -> Bool {
   every second in stretch.span.start..stretch.span.end {
     is_during(periods, second)
-      and presence_by_rule(stays, entered, limit, second) == stretch.presence
+      and presence_by_rule(stays, entered, dropout_limit, second) == stretch.presence
   }
 }
 
@@ -239,13 +239,13 @@ proof fn counts_its_length(
   stretch: Stretch,
   stays: [Stay],
   entered: [Span],
-  limit: Int,
+  dropout_limit: Int,
   periods: [Span],
 ) {
-  require is_faithful(stretch, stays, entered, limit, periods)
+  require is_faithful(stretch, stays, entered, dropout_limit, periods)
   claim every presence: Presence {
-    seconds_by_rule(stays, entered, limit, periods, presence, stretch.span.end)
-      == seconds_by_rule(stays, entered, limit, periods, presence, stretch.span.start)
+    seconds_by_rule(stays, entered, dropout_limit, periods, presence, stretch.span.end)
+      == seconds_by_rule(stays, entered, dropout_limit, periods, presence, stretch.span.start)
         + if presence == stretch.presence { stretch.span.length() } else { 0 }
   }
 
@@ -258,13 +258,13 @@ proof fn counts_nothing(
   to: Second,
   stays: [Stay],
   entered: [Span],
-  limit: Int,
+  dropout_limit: Int,
   periods: [Span],
 ) {
   require from <= to, every second in from..to { not is_during(periods, second) }
   claim every presence: Presence {
-    seconds_by_rule(stays, entered, limit, periods, presence, to)
-      == seconds_by_rule(stays, entered, limit, periods, presence, from)
+    seconds_by_rule(stays, entered, dropout_limit, periods, presence, to)
+      == seconds_by_rule(stays, entered, dropout_limit, periods, presence, from)
   }
 
   // The count splits at `from`, and no second after that is counted.

@@ -162,19 +162,24 @@ fn tally_of(stretches: [Stretch]) -> Tally {
   }
 }
 
-fn judged_stretches(stays: [Stay], entered: [Span], limit: Int, case: Case) -> List<Stretch> {
+fn judged_stretches(
+  stays: [Stay],
+  entered: [Span],
+  dropout_limit: Int,
+  case: Case,
+) -> List<Stretch> {
   claim every presence: Presence {
-    total_length(result, presence) == seconds_judged(stays, entered, limit, case, presence)
+    total_length(result, presence) == seconds_judged(stays, entered, dropout_limit, case, presence)
   }
 
-  combine(stays, limit, judged_parts(case.calls, stays, entered), entered: entered)
+  combine(stays, dropout_limit, judged_parts(case.calls, stays, entered), entered: entered)
 }
 
-fn covered_by(entered: [Span], stays: [Stay], limit: Int, case: Case) -> Covered {
-  claim result.waiting == seconds_covered(stays, entered, limit, case, :waiting)
-  claim result.dropout == seconds_covered(stays, entered, limit, case, :dropout)
+fn covered_by(entered: [Span], stays: [Stay], dropout_limit: Int, case: Case) -> Covered {
+  claim result.waiting == seconds_covered(stays, entered, dropout_limit, case, :waiting)
+  claim result.dropout == seconds_covered(stays, entered, dropout_limit, case, :dropout)
 
-  logged = combine(stays, limit, in_common(entered, case.calls))
+  logged = combine(stays, dropout_limit, in_common(entered, case.calls))
   Covered { waiting: seconds_spent(logged, :waiting), dropout: seconds_spent(logged, :dropout) }
 }
 

@@ -2,14 +2,14 @@
 part of sheet
 
 // If no second is excused, the whole case's figures are the judged ones.
-proof fn counts_as_judged(stays: [Stay], entered: [Span], limit: Int, case: Case) {
+proof fn counts_as_judged(stays: [Stay], entered: [Span], dropout_limit: Int, case: Case) {
   require every second: Int {
     is_during(case.calls, second) == is_judged(case.calls, stays, entered, second)
   }
 
   claim every presence: Presence {
-    seconds_by_rule(stays, entered, limit, case.calls, presence, day_length)
-      == seconds_judged(stays, entered, limit, case, presence)
+    seconds_by_rule(stays, entered, dropout_limit, case.calls, presence, day_length)
+      == seconds_judged(stays, entered, dropout_limit, case, presence)
   }
 }
 
@@ -19,17 +19,17 @@ proof fn counts_by_device(
   case: Case,
   callers: [Caller],
   visits: [Visit],
-  limit: Int,
+  dropout_limit: Int,
 ) {
   spec stays = stays_of(callers, appearance.person.id)
   spec entered = times_in_courtroom(visits, appearance.person.id)
 
   require appearance.tally.courtroom
-    == seconds_by_rule(stays, entered, limit, case.calls, :courtroom, day_length)
+    == seconds_by_rule(stays, entered, dropout_limit, case.calls, :courtroom, day_length)
   require appearance.tally.attending - appearance.tally.courtroom
-    == seconds_by_rule(stays, entered, limit, case.calls, :attending, day_length)
+    == seconds_by_rule(stays, entered, dropout_limit, case.calls, :attending, day_length)
   require appearance.tally.waiting
-    == seconds_by_rule(stays, entered, limit, case.calls, :waiting, day_length)
+    == seconds_by_rule(stays, entered, dropout_limit, case.calls, :waiting, day_length)
 
   claim is_counted_fairly(appearance, case, callers, visits)
 }
@@ -40,11 +40,11 @@ proof fn figures_wrong_nobody(
   case: Case,
   callers: [Caller],
   visits: [Visit],
-  limit: Int,
+  dropout_limit: Int,
 ) {
   require is_counted_fairly(appearance, case, callers, visits)
     and fits_its_figures(appearance, case, callers)
-  require hides_nothing(appearance, case, callers, visits, limit)
+  require hides_nothing(appearance, case, callers, visits, dropout_limit)
   claim wrongs_nobody(appearance, case, callers, visits)
 }
 
@@ -54,35 +54,36 @@ proof fn judged_seconds_show(
   case: Case,
   callers: [Caller],
   visits: [Visit],
-  limit: Int,
+  dropout_limit: Int,
 ) {
   spec id = appearance.person.id
   spec stays = stays_of(callers, id)
   spec entered = times_in_courtroom(visits, id)
 
   require stays_of(callers, id) returns _ and times_in_courtroom(visits, id) returns _
-  require is_judged_fairly(appearance, case, callers, visits, limit)
+  require is_judged_fairly(appearance, case, callers, visits, dropout_limit)
     and fits_its_figures(appearance, case, callers)
 
   claim is_highlighted_fairly(appearance, case, callers, visits)
   claim excuses_no_more(appearance, case, callers, visits)
 
-  is_counted_if_any(stays, entered, limit, case, :waiting)
-  is_counted_if_any(stays, entered, limit, case, :dropout)
-  is_counted_if_any(stays, entered, limit, case, :away)
+  is_counted_if_any(stays, entered, dropout_limit, case, :waiting)
+  is_counted_if_any(stays, entered, dropout_limit, case, :dropout)
+  is_counted_if_any(stays, entered, dropout_limit, case, :away)
 }
 
 proof fn is_counted_if_any(
   stays: [Stay],
   entered: [Span],
-  limit: Int,
+  dropout_limit: Int,
   case: Case,
   presence: Presence,
 ) {
-  claim (seconds_judged(stays, entered, limit, case, presence) > 0) == any second in 0..day_length {
-    is_judged(case.calls, stays, entered, second)
-      and presence_by_rule(stays, entered, limit, second) == presence
-  }
+  claim (seconds_judged(stays, entered, dropout_limit, case, presence) > 0)
+    == any second in 0..day_length {
+      is_judged(case.calls, stays, entered, second)
+        and presence_by_rule(stays, entered, dropout_limit, second) == presence
+    }
 }
 
 // Someone who is absent from a sheet was absent from one with no more visits and no more doubt.
@@ -93,11 +94,11 @@ pub proof fn was_already_absent(
   callers: [Caller],
   fewer: [Visit],
   more: [Visit],
-  limit: Int,
+  dropout_limit: Int,
   row: Int,
 ) {
-  require keeps_the_rules(before, people, callers, fewer, limit)
-    and keeps_the_rules(after, people, callers, more, limit)
+  require keeps_the_rules(before, people, callers, fewer, dropout_limit)
+    and keeps_the_rules(after, people, callers, more, dropout_limit)
   require before.case == after.case and (before.doubt is none or after.doubt is not none)
   require every id: Text {
     every second: Int {
@@ -117,7 +118,7 @@ pub proof fn was_already_absent(
     callers,
     fewer,
     more,
-    limit,
+    dropout_limit,
   )
 }
 
@@ -129,7 +130,7 @@ proof fn is_untouched(
   callers: [Caller],
   fewer: [Visit],
   more: [Visit],
-  limit: Int,
+  dropout_limit: Int,
 ) {
   spec id = after.person.id
 
@@ -139,9 +140,9 @@ proof fn is_untouched(
   }
 
   require wrongs_nobody(after, case, callers, more)
-    and hides_nothing(after, case, callers, more, limit)
+    and hides_nothing(after, case, callers, more, dropout_limit)
   require is_counted_fairly(before, case, callers, fewer)
-    and hides_nothing(before, case, callers, fewer, limit)
+    and hides_nothing(before, case, callers, fewer, dropout_limit)
 
   claim before.tally.attending == 0 and before.tally.waiting == 0
   claim before.tally.dropout == after.tally.dropout

@@ -30,12 +30,12 @@ spec fn is_counted_fairly(
 
 // A caller is from a case's period if they were on during a call, or so close to a brief one that a
 // short dropout of theirs could have covered it.
-spec fn has_unidentified_caller(case: Case, callers: [Caller], limit: Int) -> Bool {
+spec fn has_unidentified_caller(case: Case, callers: [Caller], dropout_limit: Int) -> Bool {
   any caller in callers {
     caller.identity == :unidentified and any stay in caller.connection.stays {
       any call in case.calls {
-        (stay.span.start <= call.end or stay.span.start - call.start <= limit)
-          and (call.start <= stay.span.end or call.end - stay.span.end <= limit)
+        (stay.span.start <= call.end or stay.span.start - call.start <= dropout_limit)
+          and (call.start <= stay.span.end or call.end - stay.span.end <= dropout_limit)
       }
     }
   }
@@ -113,7 +113,7 @@ spec fn is_judged_fairly(
   case: Case,
   callers: [Caller],
   visits: [Visit],
-  limit: Int,
+  dropout_limit: Int,
 ) -> Bool {
   stays = stays_of(callers, appearance.person.id)
   entered = times_in_courtroom(visits, appearance.person.id)
@@ -123,20 +123,20 @@ spec fn is_judged_fairly(
     and appearance.judged_tally.away == total_length(appearance.judged, :away)
     and every presence: Presence {
       total_length(appearance.judged, presence)
-        == seconds_judged(stays, entered, limit, case, presence)
+        == seconds_judged(stays, entered, dropout_limit, case, presence)
     }
 }
 
 spec fn seconds_judged(
   stays: [Stay],
   entered: [Span],
-  limit: Int,
+  dropout_limit: Int,
   case: Case,
   presence: Presence,
 ) -> Int {
   range_list(0, day_length).count(second => {
     is_judged(case.calls, stays, entered, second)
-      and presence_by_rule(stays, entered, limit, second) == presence
+      and presence_by_rule(stays, entered, dropout_limit, second) == presence
   })
 }
 
@@ -173,20 +173,20 @@ spec fn hides_nothing(
   case: Case,
   callers: [Caller],
   visits: [Visit],
-  limit: Int,
+  dropout_limit: Int,
 ) -> Bool {
   stays = stays_of(callers, appearance.person.id)
   entered = times_in_courtroom(visits, appearance.person.id)
   appearance.tally.dropout
-      == seconds_by_rule(stays, entered, limit, case.calls, :dropout, day_length)
+      == seconds_by_rule(stays, entered, dropout_limit, case.calls, :dropout, day_length)
     and appearance.tally.dropout == total_length(appearance.stretches, :dropout)
     and appearance.tally.courtroom == total_length(appearance.stretches, :courtroom)
     and appearance.tally.away
-      == seconds_by_rule(stays, entered, limit, case.calls, :away, day_length)
-    and appearance.covered.waiting == seconds_covered(stays, entered, limit, case, :waiting)
-    and appearance.covered.dropout == seconds_covered(stays, entered, limit, case, :dropout)
+      == seconds_by_rule(stays, entered, dropout_limit, case.calls, :away, day_length)
+    and appearance.covered.waiting == seconds_covered(stays, entered, dropout_limit, case, :waiting)
+    and appearance.covered.dropout == seconds_covered(stays, entered, dropout_limit, case, :dropout)
     and every stretch in appearance.stretches {
-      is_faithful(stretch, stays, entered, limit, case.calls)
+      is_faithful(stretch, stays, entered, dropout_limit, case.calls)
     }
 }
 
@@ -194,20 +194,20 @@ spec fn hides_nothing(
 spec fn seconds_covered(
   stays: [Stay],
   entered: [Span],
-  limit: Int,
+  dropout_limit: Int,
   case: Case,
   logged: Presence,
 ) -> Int {
   range_list(0, day_length).count(second => {
     is_during(case.calls, second)
       and is_during(entered, second)
-      and presence_by_rule(stays, [], limit, second) == logged
+      and presence_by_rule(stays, [], dropout_limit, second) == logged
   })
 }
 
 // An absence is held back just if the sheet gives a reason, and an unidentified caller is one.
-spec fn holds_back_absences(sheet: Sheet, callers: [Caller], limit: Int) -> Bool {
-  has_stranger = has_unidentified_caller(sheet.case, callers, limit)
+spec fn holds_back_absences(sheet: Sheet, callers: [Caller], dropout_limit: Int) -> Bool {
+  has_stranger = has_unidentified_caller(sheet.case, callers, dropout_limit)
   sheet.unidentified.is_empty() == not has_stranger and every appearance in sheet.appearances {
     match appearance.status {
       :absent => sheet.doubt is none and not has_stranger
@@ -223,18 +223,18 @@ pub spec fn keeps_the_rules(
   people: [Person],
   callers: [Caller],
   visits: [Visit],
-  limit: Int,
+  dropout_limit: Int,
 ) -> Bool {
   case = sheet.case
   sheet.appearances.map(it => it.person) == people.filter(it => it.is_expected_at(case))
-    and holds_back_absences(sheet, callers, limit)
+    and holds_back_absences(sheet, callers, dropout_limit)
     and every appearance in sheet.appearances {
       is_counted_fairly(appearance, case, callers, visits)
-        and hides_nothing(appearance, case, callers, visits, limit)
+        and hides_nothing(appearance, case, callers, visits, dropout_limit)
         and fits_its_figures(appearance, case, callers)
         and wrongs_nobody(appearance, case, callers, visits)
         and is_highlighted_fairly(appearance, case, callers, visits)
-        and is_judged_fairly(appearance, case, callers, visits, limit)
+        and is_judged_fairly(appearance, case, callers, visits, dropout_limit)
         and excuses_no_more(appearance, case, callers, visits)
     }
 }

@@ -69,12 +69,12 @@ pub view Chart(
 }
 
 view Row(track: Track, step: Step, window: Span, counted: List<Span>, moment: Second) {
-  live lanes = track.lanes(step, state.dropout_limit, window)
+  live lanes = track.lanes(step, state.dropout_limit.seconds, window)
   live seconds = track.seconds(step, counted)
   live stays = track.stays()
   live presence = presence_at(
     @stays,
-    if step == :marked { state.dropout_limit } else { 0 },
+    if step == :marked { state.dropout_limit.seconds } else { 0 },
     moment,
     entered: track.entered,
   )

@@ -41,7 +41,7 @@ pub view IdentifyStage() {
   </header>
   <DeviceList title="For you to decide" devices={@unmatched}/>
   <DeviceList title="Matched for you" devices={@matched}/>
-  <Legend dropout_limit={state.grace.label}/>
+  <Legend dropout_limit={state.dropout_limit.label}/>
 }
 
 view DeviceList(title: Str, devices: List<Device>) {
@@ -127,7 +127,7 @@ view Sighting(callers: List<Caller>) {
   live cases = state.session.cases.filter(case => is_near(@stays, case)).map(it => it.number)
 
   if state.session.span() is some(session_span) and hull(@stays.map(it => it.span)) is some(span) {
-    <Strip stretches={combine(@stays, state.dropout_limit, [session_span])}/>
+    <Strip stretches={combine(@stays, state.dropout_limit.seconds, [session_span])}/>
     <small class="when">
       "{span.text()}, during "
       if @cases.is_empty() {

@@ -2,7 +2,7 @@
 import ../rules/clock { hull }
 import ../rules/court { Case }
 import ../rules/sheet { is_near }
-import ../saved { Grace }
+import ../saved { DropoutLimit }
 import ../state
 import ../tracks { Step, Track, tracks_at, window_around }
 import ./chart { Chart }
@@ -55,8 +55,8 @@ pub view TimelineStage() {
       </label>
       <label>
         "Longest short dropout"
-        <select value={state.grace} on.change={state.set_grace(value)}>
-          for grace in Grace.all { <option value={grace.name}>{grace.label}</option> }
+        <select value={state.dropout_limit} on.change={state.set_dropout_limit(value)}>
+          for choice in DropoutLimit.all { <option value={choice.name}>{choice.label}</option> }
         </select>
       </label>
     </div>
@@ -84,7 +84,7 @@ pub view TimelineStage() {
     }
     if @step.has_reached(:separated) {
       <Legend
-        dropout_limit={state.grace.label}
+        dropout_limit={state.dropout_limit.label}
         has_courtroom={@step.has_reached(:combined) and not state.visits.is_empty()}
       />
     }

@@ -19,8 +19,11 @@ const snippet = """
 const heard = Span { start: 32_700, end: 33_600 }
 
 pub view Welcome() {
-  live stretches =
-    combine(read_log(snippet).connections.flat_map(it => it.stays), state.dropout_limit, [heard])
+  live stretches = combine(
+    read_log(snippet).connections.flat_map(it => it.stays),
+    state.dropout_limit.seconds,
+    [heard],
+  )
 
   <section class="welcome card">
     <div class="pitch">
@@ -45,7 +48,7 @@ pub view Welcome() {
           </span>
         </p>
         <Strip stretches={@stretches}/>
-        <Legend dropout_limit={state.grace.label}/>
+        <Legend dropout_limit={state.dropout_limit.label}/>
       </div>
     </figure>
   </section>
