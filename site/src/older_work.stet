@@ -32,7 +32,7 @@ fn lacks_sightings(records: Records) -> Bool { records.any((_, it) => it.seen is
 pub fn catch_up(edit work: Saved, lineup: Lineup, log_text: Str, minutes_ahead: Offset?) {
   // Only the paperwork that's there when the first log is read can be from before 0006.
   needs_dates = not replace(edit work.has_caught_up, true) and not work.paperwork_by_date.is_empty()
-  needs_sightings = lacks_sightings(work.decisions)
+  needs_sightings = lacks_sightings(work.decisions) and might_find_any(work.decisions, lineup)
   if not needs_dates and not needs_sightings { return }
 
   column = date_column_in(log_text, minutes_ahead)
@@ -40,6 +40,19 @@ pub fn catch_up(edit work: Saved, lineup: Lineup, log_text: Str, minutes_ahead: 
   if needs_sightings {
     add_sightings(edit work.decisions, lineup, column?.older_date)
   }
+}
+
+// A record whose connection has gone stays unsighted, and mustn't have the log read again for its
+// dates after every edit. So this looks for a record's label and time, with or without a date.
+fn might_find_any(records: Records, lineup: Lineup) -> Bool {
+  arrivals = Set.of(lineup.log.connections.flat_map(connection => {
+    lineup.log.arrivals[connection.id].map(it => "{connection.label()}@{it.as_logged}")
+  }))
+
+  records.any((id, record) => {
+    uncounted = id.cut_last('#').0
+    record.seen is none and (arrivals.has(uncounted) or arrivals.has(uncounted.cut(' ').1 else ""))
+  })
 }
 
 // `older_date` is the date that the log has without its Date column. Work that was saved under that
