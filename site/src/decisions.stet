@@ -205,15 +205,13 @@ fn save(edit saved: Records, lineup: Lineup, answers: Records) {
   }
 
   for id, record in answers { holding[id] = :stands(record) }
-  for id, ruling in holding {
-    saved[id] = match ruling {
-      :stands(record) => record.sighted(id, lineup)
-      :ask_again => Record {
-        decision: Flat(left_unidentified(id, lineup)),
-        asks_again: true,
-      }.sighted(id, lineup)
-    }
-  }
+  for id, ruling in holding { saved[id] = ruling.to_save(id, lineup) }
+}
+
+fn Ruling.to_save(self, id: Text, lineup: Lineup) -> Record {
+  if self is :stands(record) { return record.sighted(id, lineup) }
+  unanswered = Record { decision: Flat(left_unidentified(id, lineup)), asks_again: true }
+  unanswered.sighted(id, lineup)
 }
 
 // Returns the record as it's to be saved under this connection's id.

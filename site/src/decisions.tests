@@ -1,4 +1,5 @@
 // Makes a decision about a caller in one log, and looks for it once the log has been edited.
+import json
 import ./helpers { callers_of }
 import ./reading/log { read_log }
 import ./rules/clock { time_text }
@@ -170,4 +171,25 @@ test "a decision follows an earlier row of a table, and a new answer about the c
   decide(edit saved, before, before.by_id.keys(), :people([alma]))
   expect in_force(saved, after).decisions.map((id, made) => (id, made.identity))
     == [(after.log.connections[0].id, Identity.people([alma]))]
+}
+
+test "an answer about an unchanged connection outranks one that may be about it" {
+  apart = spelled("9:00 M joined; 9:10 M left; 9:15 M joined; 9:20 M left")
+  var saved = Records()
+  give(edit saved, apart, 0, alma)
+  give(edit saved, apart, 1, "robert baptiste")
+  expect outline(callers_in(spelled("9:15 M joined; 9:20 M left"), saved)) == "robert"
+  expect outline(callers_in(spelled("9:15 M joined; 9:21 M left"), saved)) == "?"
+}
+
+test "a caller who is to be asked about again still is, once that has been saved and read back" {
+  var saved = Records()
+  give(edit saved, spelled("9:00 M joined"), 0, alma)
+  corrected = spelled("9:01 M joined; 9:02 R joined")
+  give(edit saved, corrected, 1, "robert baptiste")
+  text = json.encode(saved)
+  expect text.contains(`"Maria Ortiz@32460#1":{"identity":"unidentified"`)
+    and text.contains(`"is_in_doubt":true`)
+  now = in_force(json.decode<Records>(text), lineup_for(corrected))
+  expect now.to_ask_again.keys() == ["Maria Ortiz@32460#1"]
 }
